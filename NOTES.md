@@ -1,0 +1,31 @@
+# Notes
+
+## Open questions
+The brief leaves these open. Each says what the app does until the owner decides otherwise.
+
+- **What does "right" do to a range?** It doesn't narrow it. But once both partners have called the same amount right, and nothing rules it out, that amount is suggested in place of the middle.
+- **What's the middle when the overlap has only one end?** There isn't one, and half of "45 minutes is too much" would be raw chicken. The app suggests an amount that someone called right, or else the recipe's own, if that's still in range. Otherwise it goes a modest step past the end.
+- **Do old verdicts expire?** No. Someone whose taste has changed can change or take back their own.
+- **May a settled amount go against a verdict?** Yes, since it's the way out when no amount suits both. The app first says whose verdict it goes against.
+- **May relatives see meals and verdicts?** No. The brief gives them the recipes.
+- **Can a partner leave, or be replaced?** No. The ranges belong to those two people.
+
+## Rules that always hold
+Who may do what:
+
+- Anyone can create an account and start a book, and is then one of its partners.
+- A **partner** sees everything in the book. They write recipes, record meals, give their own verdicts, settle amounts, and invite or remove relatives.
+- A **relative** reads the recipes, and can leave. They change nothing else, and never see a meal, a verdict, a suggestion or anyone's email address.
+- **Anyone else** sees nothing of a book. There's no administrator.
+
+What must never go wrong:
+
+1. A suggestion is above every amount that either partner called too little, and below every amount that either called too much.
+2. The app says that no such amount exists when there is none, and only then.
+3. Nobody can give, change or remove another person's verdict, not even by removing its meal.
+4. A recorded meal never changes. Editing a recipe, settling an amount or putting a recipe away touches no meal and no verdict.
+5. Only a book's partners change its recipes, record its meals and give verdicts on them.
+6. A book has at most two partners, and neither is ever replaced.
+7. Nobody gets into a book without an invitation from one of its partners.
+
+## Other rules that you'd notice
