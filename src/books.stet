@@ -1,0 +1,30 @@
+// The recipe books on someone's shelf.
+import server/backend { Tx, User }
+import ./access { Member }
+import ./account
+import ./state { Book, State }
+
+pub type BookTitle = state.BookTitle
+
+// `couple` has the partners' names, with the founder's first.
+pub data Cover { key id: Text, title: BookTitle, couple: List<Text>, is_partner: Bool }
+
+fn cover_for(db: State, member: Member) -> Cover {
+  book = member.book(db)
+  Cover {
+    id: member.book_id,
+    title: book.title,
+    couple: book.partner_ids().map(id => account.name_of(db, id)),
+    is_partner: member.is_partner,
+  }
+}
+
+export query shelf(user: User, db: State) -> List<Cover> {
+  access.memberships(db, user).map(member => cover_for(db, member))
+}
+
+export mutation start(user: User, edit db: State, edit tx: Tx, title: BookTitle) -> Text {
+  id = tx.new_id()
+  db.books.insert(id, Book { title, founder_id: user.id })
+  id
+}
