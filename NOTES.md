@@ -29,3 +29,5 @@ What must never go wrong:
 7. Nobody gets into a book without an invitation from one of its partners.
 
 ## Other rules that you'd notice
+- An amount is from 0 to 9999, to a thousandth of its unit. "No such amount" means none of those.
+- A middle is rounded to a kitchen measure, such as ¼ tsp or 5 g, and to a finer one as the overlap narrows.
