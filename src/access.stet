@@ -2,22 +2,89 @@
 // don't test the user themselves.
 import calls
 import server/backend { User }
-import ./state { Book, State }
+import ./state { Book, Invitation, State }
 
-// Someone who may read a book. Only this module can make one.
+// A partner or a relative, who may read a book's recipes. Only this module can make one.
 pub check Member { pub readonly book_id: Text, pub readonly is_partner: Bool }
 
-// A stranger gets the same answer whether or not the book exists.
+// One of the couple, who may see and change all of a book. Only this module can make one.
+pub check Partner { pub readonly book_id: Text }
+
+// A stranger gets this whether or not the book exists.
+const no_such_book = "That book isn't on your shelf."
+
 pub fn member(db: State, user: User, book_id: Str) -> Member {
+  claim succeeds
+    == (db.is_partner(book_id, user.id) or db.relatives.row((book_id, user.id)) is not none)
+  claim if succeeds {
+    result.book_id == book_id and result.is_partner == db.is_partner(book_id, user.id)
+  }
+
   is_partner = db.is_partner(book_id, user.id)
-  if not is_partner { fail calls.not_found("That book isn't on your shelf.") }
+  if not is_partner and not db.relatives.has((book_id, user.id)) {
+    fail calls.not_found(no_such_book)
+  }
+
   Member { book_id, is_partner }
 }
 
-pub fn Member.book(self, db: State) -> Book {
-  db.books.get(@book_id) else panic("a book that has members exists")
+pub fn partner(db: State, user: User, book_id: Str) -> Partner {
+  claim succeeds == db.is_partner(book_id, user.id)
+  claim if succeeds { result.book_id == book_id }
+
+  if not member(db, user, book_id).is_partner {
+    fail calls.forbidden("That's only for the two who keep this book. You can read its recipes.")
+  }
+
+  Partner { book_id }
 }
 
+// ## Books
+
 pub fn memberships(db: State, user: User) -> List<Member> {
-  db.books.all_with_key(it => it.partner, user.id).keys().map(id => member(db, user, id))
+  kept = db.books.all_with_key(it => it.partner, user.id).keys()
+  shared = db.relatives.all_with_key(it => it.user, user.id).keys().map(key => key.0)
+  (kept + shared).map(id => member(db, user, id))
+}
+
+pub fn Member.book(self, db: State) -> Book { existing_book(db, @book_id) }
+pub fn Partner.book(self, db: State) -> Book { existing_book(db, @book_id) }
+
+fn existing_book(db: State, id: Str) -> Book {
+  db.books.get(id) else panic("a book that has members or invitations exists")
+}
+
+// ## People
+
+// The ids of the book's relatives, with their email addresses.
+pub fn Partner.relatives(self, db: State) -> List<(Text, Text)> {
+  db.relatives.all().under(@book_id).keys().map(key => (key.1, address_of(db, key.1)))
+}
+
+pub fn Partner.couples_addresses(self, db: State) -> List<Text> {
+  @book(db).partner_ids().map(id => address_of(db, id))
+}
+
+// The book's open invitations, with the addresses that they're to.
+pub fn Partner.invitations(self, db: State) -> List<(Text, Invitation)> {
+  db.invitations.all().under(@book_id).map(row => (row.key().1, row.value()))
+}
+
+// An invitation lets its recipient see the book's title and who keeps it, and no more.
+pub data Received { book_id: Text, address: Text, book: Book, invitation: Invitation }
+
+pub fn invitation(db: State, user: User, book_id: Str) -> Received {
+  address = address_of(db, user.id)
+  found = db.invitations.get((book_id, address))
+    else fail calls.not_found("That invitation is no longer open.")
+  Received { book_id, address, book: existing_book(db, book_id), invitation: found }
+}
+
+pub fn invitations(db: State, user: User) -> List<Received> {
+  keys = db.invitations.all_with_key(it => it.address, address_of(db, user.id)).keys()
+  keys.map(key => invitation(db, user, key.0))
+}
+
+fn address_of(db: State, user_id: Str) -> Text {
+  db.addresses.get(user_id) else panic("joining saves an address")
 }

@@ -1,18 +1,49 @@
 import server/access_test { Customer }
 import server/scenarios
 import ./account { joined }
+import ./books
+import ./family { address, let_in }
 import ./main { play }
 
 // This finds each export by itself, and fails if one family can see or change what's another's.
 test "each route keeps families apart" with scenarios {
-  set_time_limit(5m)
+  set_time_limit(10m)
   access_test.run(play, set_up_family, [
     :shared("/_calls/account/join"), :shared("/_calls/reset/*"),
   ])
 }
 
+// What a relative may use comes after `except`, so that a route that's added later is refused too.
+const only_for_partners = """
+  /_calls/* except /_calls/account/* /_calls/reset/* /_calls/session /_calls/sign_out
+  /_calls/books/shelf /_calls/books/cover /_calls/books/start /_calls/invitations/*
+  /_calls/family/leave
+  """
+
+// A removed relative isn't listed in `leavers`, since they rightly keep any book of their own.
+const only_for_members = """
+  /_calls/* except /_calls/account/* /_calls/reset/* /_calls/session /_calls/sign_out
+  /_calls/books/shelf /_calls/books/start /_calls/invitations/mine
+  """
+
 fn set_up_family(name: Str) -> Customer {
-  (user, signed_out) = (joined(name), joined("old-{name}"))
+  founder = joined(name)
+  book = founder.send(Server.books.start("The {name} kitchen"))
+  partner = let_in(founder, book, "partner-{name}", :partner)
+  leaver = let_in(founder, book, "left-{name}", :relative)
+  founder.send(Server.family.remove(book, founder.send(Server.family.list(book)).relatives[0].id))
+  relative = let_in(founder, book, "niece-{name}", :relative)
+  founder.send(Server.family.invite(book, :relative, address("typo-{name}")))
+  founder.send(Server.family.withdraw(book, "typo-{name}@example.com"))
+  founder.send(Server.family.invite(book, :relative, address("asked-{name}")))
+  (invitee, signed_out) = (joined("asked-{name}"), joined("old-{name}"))
   expect signed_out.post("/_calls/sign_out", "").status() == 204
-  Customer { people: [user], refused: [(signed_out, "/_calls/account/my_name")] }
+  Customer {
+    people: [founder, partner, copy relative, invitee],
+    refused: [
+      (signed_out, "/_calls/account/my_name"),
+      (relative, only_for_partners),
+      (leaver, only_for_members),
+    ],
+  }
 }

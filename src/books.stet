@@ -23,6 +23,10 @@ export query shelf(user: User, db: State) -> List<Cover> {
   access.memberships(db, user).map(member => cover_for(db, member))
 }
 
+export query cover(user: User, db: State, book_id: Text) -> Cover {
+  cover_for(db, access.member(db, user, book_id))
+}
+
 export mutation start(user: User, edit db: State, edit tx: Tx, title: BookTitle) -> Text {
   id = tx.new_id()
   db.books.insert(id, Book { title, founder_id: user.id })

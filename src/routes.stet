@@ -4,6 +4,8 @@ import server/http
 import ./account
 import ./account_mail
 import ./books
+import ./family
+import ./invitations
 import ./reset
 import ./state { database }
 
@@ -18,6 +20,8 @@ pub fn config() -> http.Config {
 pub fn add(edit router: backend.Router) {
   account.add_routes(edit router)
   books.add_routes(edit router)
+  family.add_routes(edit router)
+  invitations.add_routes(edit router)
   reset.add_routes(edit router)
   backend.add_sign_out(edit router, database)
   router.background(() => account_mail.send_codes(database))

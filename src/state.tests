@@ -1,13 +1,24 @@
 // These tests break each rule in `State.rules` on purpose. The mutations never do, so nothing else
 // would notice if a rule were weakened or removed.
 
-// Ann and Bo share the book "ours", and Di has started "solo".
+// Ann and Bo share the book "ours", which Cy reads. Di has started "solo", and has invited Ed as
+// her partner and Flo as a relative.
 fn sample_state() -> State {
   var db = State {}
   db.books.insert("ours", book_of("ann", "bo"))
   db.books.insert("solo", book_of("di", none))
+  db.relatives.insert(("ours", "cy"), reader)
+  for id in ["ed", "flo", "mal"] { db.addresses.insert(id, "{id}@example.com") }
+  db.invitations.insert(("solo", "ed@example.com"), Invitation { role: :partner, sender_id: "di" })
+  db.invitations.insert(("solo", "flo@example.com"), Invitation {
+    role: :relative,
+    sender_id: "di",
+  })
+
   db
 }
+
+const reader = Relative { since: Moment.epoch() }
 
 fn book_of(founder_id: Text, partner_id: Text?) -> Book {
   Book { title: "Ours", founder_id, partner_id }
@@ -34,4 +45,31 @@ test "a partner is never replaced" {
   expect not is_allowed(each("ann", "mal"), db => db.books.put("ours", book_of("ann", "mal")))
   expect not is_allowed(each("bo", "mal"), db => db.books.put("ours", book_of("mal", "bo")))
   expect not is_allowed("ann", db => db.books.remove("ours"))
+}
+
+test "an address is set once, by its owner" {
+  expect is_allowed("new", db => db.addresses.put("new", "new@example.com"))
+  expect not is_allowed("mal", db => db.addresses.put(each("mal", "new"), "ed@example.com"))
+}
+
+test "nobody gets in uninvited" {
+  expect is_allowed("ed", db => db.books.put("solo", book_of("di", "ed")))
+  expect not is_allowed("di", db => db.books.put("solo", book_of("di", "ed")))
+  expect not is_allowed("flo", db => db.books.put("solo", book_of("di", "flo")))
+  expect is_allowed("flo", db => db.relatives.put(("solo", "flo"), reader))
+  expect not is_allowed("flo", db => db.relatives.put(("ours", "flo"), reader))
+  expect not is_allowed(each("mal", "flo"), db => db.relatives.put(("solo", "mal"), reader))
+}
+
+test "only a partner invites or removes someone else" {
+  invitation = Invitation { role: :relative, sender_id: "bo" }
+  expect is_allowed("bo", db => db.invitations.put(("ours", "mal@example.com"), invitation))
+  expect not is_allowed(
+    each("cy", "mal"),
+    db => db.invitations.put(("ours", "mal@example.com"), invitation),
+  )
+  expect is_allowed("ed", db => db.invitations.remove(("solo", "ed@example.com")))
+  expect not is_allowed("flo", db => db.invitations.remove(("solo", "ed@example.com")))
+  expect is_allowed(each("ann", "cy"), db => db.relatives.remove(("ours", "cy")))
+  expect not is_allowed("di", db => db.relatives.remove(("ours", "cy")))
 }

@@ -1,0 +1,68 @@
+// The people whom the partners let into their book.
+import calls
+import email { Email }
+import server/backend { User }
+import ./access { Partner }
+import ./account
+import ./state { Invitation, State }
+
+pub type Role = state.Role
+
+pub data Relative { key id: Text, name: Text, address: Text }
+pub data Invited { key address: Text, role: Role }
+pub data Family { relatives: List<Relative>, invited: List<Invited> }
+
+export query list(user: User, db: State, book_id: Text) -> Family {
+  partner = access.partner(db, user, book_id)
+  Family {
+    relatives: partner.relatives(db)
+      .map(((id, address)) => Relative { id, name: account.name_of(db, id), address }),
+    invited: partner.invitations(db).map(((address, sent)) => Invited { address, role: sent.role }),
+  }
+}
+
+// This answers the same whether or not the address has an account.
+export mutation invite(user: User, edit db: State, book_id: Text, role: Role, to: Email) {
+  address = "{to}".lower_ascii()
+  if why_not_invite(db, access.partner(db, user, book_id), role, address) is some(reason) {
+    fail calls.invalid(reason, field: "to")
+  }
+
+  db.invitations.put((book_id, address), Invitation { role, sender_id: user.id })
+}
+
+fn why_not_invite(db: State, partner: Partner, role: Role, address: Str) -> Literal? {
+  open = partner.invitations(db)
+  if open.any(it => it.0 == address) { return "They've been invited already." }
+  if partner.couples_addresses(db).has(address) { return "They already keep this book." }
+  match role {
+    :relative if partner.relatives(db).any(it => it.1 == address) =>
+      "They can already read this book."
+    :partner if partner.book(db).partner_id is not none => "This book already has its two partners."
+    :partner if open.any(it => it.1.role is :partner) =>
+      "You've already invited a partner. Withdraw that invitation first."
+    else => none
+  }
+}
+
+export mutation withdraw(user: User, edit db: State, book_id: Text, address: Text) {
+  partner = access.partner(db, user, book_id)
+  if not partner.invitations(db).any(it => it.0 == address) {
+    fail calls.not_found("That invitation has already been answered or withdrawn.")
+  }
+
+  db.invitations.remove((book_id, address))
+}
+
+export mutation remove(user: User, edit db: State, book_id: Text, relative_id: Text) {
+  partner = access.partner(db, user, book_id)
+  db.relatives.remove((partner.book_id, relative_id))
+}
+
+export mutation leave(user: User, edit db: State, book_id: Text) {
+  if access.member(db, user, book_id).is_partner {
+    fail calls.forbidden("A partner can't leave their own book.")
+  }
+
+  db.relatives.remove((book_id, user.id))
+}

@@ -1,0 +1,104 @@
+import calls { Seen }
+import server/scenarios { TestClient }
+import ./account { joined }
+import ./books
+import ./invitations
+import ./main { play }
+
+// Ann and Bo, and the book that they keep.
+pub data Couple { ann: TestClient, bo: TestClient, book: Text }
+
+pub fn couple() -> Couple {
+  ann = joined("Ann")
+  book = ann.send(Server.books.start("Our kitchen"))
+  Couple { bo: let_in(ann, book, "Bo", :partner), ann, book }
+}
+
+// Invites someone, who then creates an account and accepts.
+pub fn let_in(host: TestClient, book: Str, name: Str, role: Role) -> TestClient {
+  host.send(Server.family.invite(book, role, address(name)))
+  guest = joined(name)
+  guest.send(Server.invitations.accept(book, Seen.of(role)))
+  guest
+}
+
+pub fn address(name: Str) -> Email {
+  Email.read("{name}@example.com") else panic("that's an address")
+}
+
+test "a partner and a relative each get the book on their shelf" with scenarios {
+  play(() => {
+    Couple { bo, book, .. } = couple()
+    cy = let_in(bo, book, "Cy", :relative)
+    expect bo.send(Server.books.shelf()).map(it => it.is_partner) == [true]
+    expect cy.send(Server.books.shelf()).map(it => it.is_partner) == [false]
+    expect cy.send(Server.books.cover(book)).couple == ["Ann", "Bo"]
+    expect bo.send(Server.family.list(book)).invited.is_empty()
+  })
+}
+
+test "an invitation that makes no sense is refused, with the reason" with scenarios {
+  play(() => {
+    Couple { ann, book, .. } = couple()
+    _ = let_in(ann, book, "Cy", :relative)
+    ann.send(Server.family.invite(book, :relative, address("di")))
+    for (role, name, reason) in [
+      (Role.partner, "ed", "This book already has its two partners."),
+      (Role.relative, "BO", "They already keep this book."),
+      (Role.relative, "cy", "They can already read this book."),
+      (Role.relative, "Di", "They've been invited already."),
+    ] {
+      expect ann.send(Server.family.invite(book, role, address(name))) fails e
+        and e.message == reason
+    }
+  })
+}
+
+test "an invitation works for its own address, once, and not after it's withdrawn" with scenarios {
+  play(() => {
+    Couple { ann, book, .. } = couple()
+    accepting = Server.invitations.accept(book, Seen.of(Role.relative))
+    cy = let_in(ann, book, "Cy", :relative)
+    ann.send(Server.family.remove(book, ann.send(Server.family.list(book)).relatives[0].id))
+    ann.send(Server.family.invite(book, :relative, address("di")))
+    expect cy.send(accepting) fails e and e.message == "That invitation is no longer open."
+    expect cy.send(Server.books.cover(book)) fails e and e.kind is :not_found
+
+    ann.send(Server.family.withdraw(book, "di@example.com"))
+    expect joined("Di").send(accepting) fails e and e.kind is :not_found
+  })
+}
+
+test "a relative can become the partner, but only knowingly, and only one is asked" with scenarios {
+  play(() => {
+    ann = joined("Ann")
+    book = ann.send(Server.books.start("Our kitchen"))
+    bo = let_in(ann, book, "Bo", :relative)
+    ann.send(Server.family.invite(book, :partner, address("bo")))
+    expect ann.send(Server.family.invite(book, :partner, address("ed"))) fails e
+      and e.message.contains("Withdraw that invitation first")
+    expect bo.send(Server.invitations.accept(book, Seen.of(Role.relative))) fails e
+      and e.code == "changed_elsewhere"
+    bo.send(Server.invitations.accept(book, Seen.of(Role.partner)))
+    expect bo.send(Server.books.shelf()).map(it => it.is_partner) == [true]
+  })
+}
+
+test "a relative can leave, but can't see or change who else is in the book" with scenarios {
+  play(() => {
+    Couple { ann, book, .. } = couple()
+    cy = let_in(ann, book, "Cy", :relative)
+    expect cy.send(Server.family.list(book)) fails e and e.kind is :forbidden
+    for call in [
+      Server.family.invite(book, :relative, address("mal")),
+      Server.family.withdraw(book, "di@example.com"),
+      Server.family.remove(book, "anyone"),
+    ] {
+      expect cy.send(call) fails e and e.kind is :forbidden
+    }
+
+    expect ann.send(Server.family.leave(book)) fails e and e.kind is :forbidden
+    cy.send(Server.family.leave(book))
+    expect cy.send(Server.books.shelf()).is_empty()
+  })
+}
