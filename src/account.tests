@@ -66,3 +66,12 @@ test "nobody joins without the code that was mailed to their address" with scena
     expect anonymous().send(Server.account.sign_in("bo@example.com", "a-password")) fails _
   })
 }
+
+test "someone changes the name that they go by" with scenarios, test_tabs {
+  play(() => {
+    tab = joined("Ann").open_tab("/account")
+    tab.type("Your name", "Annie")
+    tab.click("Change name")
+    expect tab.is_visible("Menu for Annie")
+  })
+}

@@ -1,4 +1,5 @@
 // The recipe books on someone's shelf.
+import calls { Edit }
 import server/backend { Tx, User }
 import ./access { Member }
 import ./account
@@ -31,4 +32,16 @@ export mutation start(user: User, edit db: State, edit tx: Tx, title: BookTitle)
   id = tx.new_id()
   db.books.insert(id, Book { title, founder_id: user.id })
   id
+}
+
+export mutation rename(
+  user: User,
+  edit db: State,
+  book_id: Text,
+  title: Edit<BookTitle>,
+) -> BookTitle {
+  var book = access.partner(db, user, book_id).book(db)
+  book.title = title.over(book.title)
+  db.books.put(book_id, book)
+  book.title
 }

@@ -1,6 +1,7 @@
 import test_tabs { css, open_tab }
 import server/scenarios
 import ./account { join_by_form, joined }
+import ./family { Couple, address, couple, let_in }
 import ./main { play }
 
 test "a newcomer starts a book, which is on nobody else's shelf" with scenarios, test_tabs {
@@ -12,5 +13,33 @@ test "a newcomer starts a book, which is on nobody else's shelf" with scenarios,
     tab.visit("/books")
     expect tab.texts(css(".cover h2")) == ["Our kitchen"]
     expect joined("Mal").send(Server.books.shelf()).is_empty()
+  })
+}
+
+test "someone with one book goes straight to it, unless they're invited to another"
+    with scenarios, test_tabs {
+  play(() => {
+    Couple { bo, book, .. } = couple()
+    tab = bo.open_tab("/")
+    expect tab.address() == "/books/{book}"
+
+    di = joined("Di")
+    di.send(Server.family.invite(di.send(Server.books.start("Pies")), :relative, address("bo")))
+    tab.visit("/")
+    expect tab.is_visible("Di invites you to read “Pies”.")
+    tab.click("Decline Pies")
+    tab.click("Decline")
+    expect tab.texts(css(".cover h2")) == ["Our kitchen"] and not tab.is_visible("Accept Pies")
+  })
+}
+
+test "a relative takes a book off their shelf" with scenarios, test_tabs {
+  play(() => {
+    Couple { ann, book, .. } = couple()
+    tab = let_in(ann, book, "Cy", :relative).open_tab("/books")
+    expect tab.is_visible("Kept by Ann and Bo")
+    tab.click("Leave Our kitchen")
+    tab.click("Leave the book")
+    expect tab.count(css(".cover")) == 0
   })
 }

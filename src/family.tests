@@ -1,6 +1,7 @@
 import calls { Seen }
-import server/scenarios { TestClient }
-import ./account { joined }
+import test_tabs { css, open_tab }
+import server/scenarios { TestClient, becomes_true }
+import ./account { join_by_form, joined }
 import ./books
 import ./invitations
 import ./main { play }
@@ -100,5 +101,43 @@ test "a relative can leave, but can't see or change who else is in the book" wit
     expect ann.send(Server.family.leave(book)) fails e and e.kind is :forbidden
     cy.send(Server.family.leave(book))
     expect cy.send(Server.books.shelf()).is_empty()
+  })
+}
+
+// ## Through the page
+
+test "Ann invites Bo as her partner, and sees him arrive" with scenarios, test_tabs {
+  play(() => {
+    ann = joined("Ann")
+    hers = ann.open_tab("/books/{ann.send(Server.books.start("Our kitchen"))}/family")
+    hers.type("Your partner's email", "Bo@Example.com")
+    hers.click("Invite your partner")
+    expect hers.texts(css(".couple li > div")) == ["Ann", "bo@example.com Invited"]
+
+    his = open_tab("/", browser: "phone")
+    join_by_form(his, "Bo")
+    his.click("Accept Our kitchen")
+    expect his.is_visible("Family")
+    expect becomes_true(5s, () => hers.texts(css(".couple li > div")) == ["Ann", "Bo"])
+  })
+}
+
+test "a partner renames the book, withdraws an invitation and removes a relative"
+    with scenarios, test_tabs {
+  play(() => {
+    Couple { ann, bo, book } = couple()
+    _ = let_in(ann, book, "Cy", :relative)
+    tab = bo.open_tab("/books/{book}/family")
+    tab.type("Name of the book", "Sunday best")
+    tab.click("Rename")
+    expect tab.texts(css(".brand")) == ["Sunday best"]
+
+    tab.type("A relative's email", "di@example.com")
+    tab.click("Invite a relative")
+    expect tab.texts(css(".relatives li > div")) == ["Cy cy@example.com", "di@example.com Invited"]
+    tab.click("Withdraw the invitation to di@example.com")
+    tab.click("Remove Cy")
+    tab.click("Remove them")
+    expect tab.count(css(".relatives li")) == 0
   })
 }

@@ -106,6 +106,13 @@ pub State is saved_state.Stored {
     kept_couple = tx.keeps_rule("a partner is never replaced", couple_stays)
     proved require kept_couple
 
+    partners_rename = books.all_changes(before.books, (id, was, now) => {
+      was is none or was?.title == now?.title or before.is_partner(id, user_id)
+    })
+
+    kept_title = tx.keeps_rule("only a partner renames a book", partners_rename)
+    proved require kept_title
+
     partners_invited = books.all_changes(before.books, (id, was, now) => {
       was?.partner_id == now?.partner_id
         or (now?.partner_id == user_id and before.invited_as(id, user_id) == :partner)

@@ -73,3 +73,9 @@ test "only a partner invites or removes someone else" {
   expect is_allowed(each("ann", "cy"), db => db.relatives.remove(("ours", "cy")))
   expect not is_allowed("di", db => db.relatives.remove(("ours", "cy")))
 }
+
+test "only a partner renames a book" {
+  renamed = Book { ..book_of("ann", "bo"), title: "Mine" }
+  expect is_allowed(each("ann", "bo"), db => db.books.put("ours", renamed))
+  expect not is_allowed(each("cy", "di"), db => db.books.put("ours", renamed))
+}

@@ -3,6 +3,8 @@ import calls { CallError }
 import site
 import ./layout { Layout }
 import ./account_screen
+import ./contents_screen
+import ./family_screen
 import ./reset_screens
 import ./shelf_screen
 import ./sign_in { SignInForm }

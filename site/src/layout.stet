@@ -1,10 +1,12 @@
 // What the screens share.
 import avatar { Avatar }
 import icons { Icon }
+import router
 import widgets/dialog
 import widgets/menus
 import widgets/toasts
 import ../../src/account
+import ../../src/books
 import ./sign_in { SignInAgain }
 
 // Goes around every screen.
@@ -40,7 +42,34 @@ pub view HomeLayout(children: view()) in Layout {
   </div>
 }
 
-pub view AccountMenu(name: Str) {
+// For the screens inside a book. A relative has only its recipes.
+pub view BookLayout(book: Text, children: view()) at "/books/{book}" in Layout {
+  live name = await Server.account.my_name()
+  live cover = await Server.books.cover(book)
+  live section: Text = router.segments().get(2) else "recipes"
+
+  <div class="shell">
+    <header>
+      <a class="brand" href="/books/{book}">
+        <Icon name={icons.blend}/><span>{@cover.title}</span>
+      </a>
+      if @cover.is_partner {
+        <nav>
+          <a href="/books/{book}" aria-current={if @section == "recipes" { "page" }}>
+            <Icon name={icons.book_open}/>"Recipes"
+          </a>
+          <a href="/books/{book}/family" aria-current={if @section == "family" { "page" }}>
+            <Icon name={icons.users}/>"Family"
+          </a>
+        </nav>
+      }
+      <AccountMenu name={@name}/>
+    </header>
+    <main class="flow">children()</main>
+  </div>
+}
+
+view AccountMenu(name: Str) {
   <div class="row end">
     <menus.Menu class="ghost" aria-label="Menu for {name}">
       view label() {
