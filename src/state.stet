@@ -1,5 +1,7 @@
 // What the server saves, and the rules that every change has to follow. Rows are held in memory,
 // and each change is synced to a log on disk before the reply is sent.
+part rules
+
 import server/members
 import server/saved_state
 import server/store
@@ -75,10 +77,6 @@ pub fn State.is_partner(self, book_id: Str, user_id: Str) -> Bool {
   book.founder_id == user_id or book.partner_id == user_id
 }
 
-fn State.invited_as(self, book_id: Str, user_id: Str) -> Role? {
-  @invitations.get((book_id, try @addresses.get(user_id)))?.role
-}
-
 pub State is saved_state.Stored {
   keeps_members = true
   keeps_jobs = true
@@ -86,56 +84,26 @@ pub State is saved_state.Stored {
   // This runs after every change, and nothing is saved if a rule is broken. Each `proved require`
   // has `stet prove` show that no mutation can break that rule.
   fn rules(before: State, after: State, edit tx: saved_state.Tx) {
-    State { names, addresses, books, relatives, invitations } = after
+    // A new table won't compile until it's listed here, as a reminder to give it a rule.
+    State { names: _, addresses: _, books: _, relatives: _, invitations: _ } = after
     user_id = copy tx.user_id
 
-    own_name = names.all_changes(before.names, (id, _, _) => id == user_id)
-    tx.guard_rule("nobody sets someone else's name", own_name)
+    tx.guard_rule("nobody sets someone else's name", own_name(before, after, user_id))
+    tx.guard_rule("an address is set once, by its owner", own_address(before, after, user_id))
 
-    own_address =
-      addresses.all_changes(before.addresses, (id, was, _) => id == user_id and was is none)
-    tx.guard_rule("an address is set once, by its owner", own_address)
-
-    couple_stays = books.all_changes(before.books, (_, was, now) => match (was, now) {
-      (none, some(book)) => book.founder_id == user_id and book.partner_id is none
-      (some(old_book), some(book)) => book.founder_id == old_book.founder_id
-        and (old_book.partner_id is none or book.partner_id == old_book.partner_id)
-      (_, none) => false
-    })
-
-    kept_couple = tx.keeps_rule("a partner is never replaced", couple_stays)
+    kept_couple = tx.keeps_rule("a partner is never replaced", couple_stays(before, after, user_id))
     proved require kept_couple
 
-    partners_rename = books.all_changes(before.books, (id, was, now) => {
-      was is none or was?.title == now?.title or before.is_partner(id, user_id)
-    })
-
-    kept_title = tx.keeps_rule("only a partner renames a book", partners_rename)
+    kept_title =
+      tx.keeps_rule("only a partner renames a book", partners_rename(before, after, user_id))
     proved require kept_title
 
-    partners_invited = books.all_changes(before.books, (id, was, now) => {
-      was?.partner_id == now?.partner_id
-        or (now?.partner_id == user_id and before.invited_as(id, user_id) == :partner)
-    })
-
-    relatives_invited = relatives.all_changes(before.relatives, (key, _, now) => {
-      now is none or (key.1 == user_id and before.invited_as(key.0, user_id) == :relative)
-    })
-
-    kept_invited = tx.keeps_rule("nobody gets in uninvited", partners_invited and relatives_invited)
+    kept_invited = tx.keeps_rule("nobody gets in uninvited", only_invited(before, after, user_id))
     proved require kept_invited
-
-    partners_invite = invitations.all_changes(before.invitations, (key, _, now) => {
-      before.is_partner(key.0, user_id) or (now is none and before.addresses.get(user_id) == key.1)
-    })
-
-    partners_remove = relatives.all_changes(before.relatives, (key, _, _) => {
-      before.is_partner(key.0, user_id) or key.1 == user_id
-    })
 
     kept_hosts = tx.keeps_rule(
       "only a partner invites or removes someone else",
-      partners_invite and partners_remove,
+      partners_host(before, after, user_id),
     )
     proved require kept_hosts
   }
