@@ -34,3 +34,5 @@ What must never go wrong:
 - An invitation is to an email address. Whoever has confirmed that address finds it on their bookshelf, and accepts or declines. It lasts until then, or until a partner withdraws it.
 - Only one person at a time can be invited as a partner. A relative can be, and then stops being a relative.
 - One person can keep or read several books.
+- A recipe is never deleted. A partner can put it away, which hides it from relatives, and bring it back.
+- A recipe has up to 100 lines. One that's being adjusted needs an amount to start from.

@@ -2,13 +2,14 @@
 // don't test the user themselves.
 import calls
 import server/backend { User }
-import ./state { Book, Invitation, State }
+import server/private_rows { Private, Reader }
+import ./state { Book, Invitation, SavedRecipe, State }
 
 // A partner or a relative, who may read a book's recipes. Only this module can make one.
-pub check Member { pub readonly book_id: Text, pub readonly is_partner: Bool }
+pub check Member { pub readonly book_id: Text, pub readonly is_partner: Bool, reader: Reader }
 
 // One of the couple, who may see and change all of a book. Only this module can make one.
-pub check Partner { pub readonly book_id: Text }
+pub check Partner { pub readonly book_id: Text, member: Member }
 
 // A stranger gets this whether or not the book exists.
 const no_such_book = "That book isn't on your shelf."
@@ -20,23 +21,30 @@ pub fn member(db: State, user: User, book_id: Str) -> Member {
     result.book_id == book_id and result.is_partner == db.is_partner(book_id, user.id)
   }
 
+  claim if succeeds { result.reader.owner == book_id }
+
   is_partner = db.is_partner(book_id, user.id)
   if not is_partner and not db.relatives.has((book_id, user.id)) {
     fail calls.not_found(no_such_book)
   }
 
-  Member { book_id, is_partner }
+  Member { book_id, is_partner, reader: private_rows.read_as(book_id) }
 }
 
 pub fn partner(db: State, user: User, book_id: Str) -> Partner {
   claim succeeds == db.is_partner(book_id, user.id)
   claim if succeeds { result.book_id == book_id }
 
-  if not member(db, user, book_id).is_partner {
+  asking = member(db, user, book_id)
+  if not asking.is_partner {
     fail calls.forbidden("That's only for the two who keep this book. You can read its recipes.")
   }
 
-  Partner { book_id }
+  Partner { book_id, member: asking }
+}
+
+fn Member.open<T: Copy + Owned>(self, row: Private<T>) -> T {
+  row.read(@reader) else panic("a row belongs to the book that's in its key")
 }
 
 // ## Books
@@ -87,4 +95,28 @@ pub fn invitations(db: State, user: User) -> List<Received> {
 
 fn address_of(db: State, user_id: Str) -> Text {
   db.addresses.get(user_id) else panic("joining saves an address")
+}
+
+// ## Recipes
+
+fn Member.may_read(self, saved: SavedRecipe) -> Bool { @is_partner or not saved.is_put_away }
+
+// The recipes that this member may read, with their ids.
+pub fn Member.recipes(self, db: State) -> List<(Text, SavedRecipe)> {
+  all = db.recipes.all().under(@book_id).map(row => (row.key().1, @open(row.value())))
+  all.filter(it => @may_read(it.1))
+}
+
+pub fn Member.recipe(self, db: State, id: Str) -> SavedRecipe {
+  if db.recipes.get((@book_id, id)).map(row => @open(row)) is some(saved) and @may_read(saved) {
+    return saved
+  }
+
+  fail calls.not_found("That recipe isn't in this book.")
+}
+
+pub fn Partner.recipe(self, db: State, id: Str) -> SavedRecipe { @member.recipe(db, id) }
+
+pub fn Partner.save_recipe(self, edit db: State, id: Str, saved: SavedRecipe) {
+  db.recipes.put((@book_id, id), Private(@book_id, saved))
 }

@@ -1,9 +1,11 @@
 import server/access_test { Customer }
 import server/scenarios
+import ../share/recipe { Recipe }
 import ./account { joined }
 import ./books
 import ./family { address, let_in }
 import ./main { play }
+import ./recipes { chili }
 
 // This finds each export by itself, and fails if one family can see or change what's another's.
 test "each route keeps families apart" with scenarios {
@@ -17,7 +19,7 @@ test "each route keeps families apart" with scenarios {
 const only_for_partners = """
   /_calls/* except /_calls/account/* /_calls/reset/* /_calls/session /_calls/sign_out
   /_calls/books/shelf /_calls/books/cover /_calls/books/start /_calls/invitations/*
-  /_calls/family/leave
+  /_calls/family/leave /_calls/recipes/contents /_calls/recipes/page
   """
 
 // A removed relative isn't listed in `leavers`, since they rightly keep any book of their own.
@@ -38,6 +40,7 @@ fn set_up_family(name: Str) -> Customer {
   founder.send(Server.family.invite(book, :relative, address("asked-{name}")))
   (invitee, signed_out) = (joined("asked-{name}"), joined("old-{name}"))
   expect signed_out.post("/_calls/sign_out", "").status() == 204
+  _ = founder.send(Server.recipes.add(book, Recipe { ..chili(), title: "Chili for {name}" }))
   Customer {
     people: [founder, partner, copy relative, invitee],
     refused: [

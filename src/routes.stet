@@ -6,6 +6,7 @@ import ./account_mail
 import ./books
 import ./family
 import ./invitations
+import ./recipes
 import ./reset
 import ./state { database }
 
@@ -22,6 +23,7 @@ pub fn add(edit router: backend.Router) {
   books.add_routes(edit router)
   family.add_routes(edit router)
   invitations.add_routes(edit router)
+  recipes.add_routes(edit router)
   reset.add_routes(edit router)
   backend.add_sign_out(edit router, database)
   router.background(() => account_mail.send_codes(database))

@@ -57,3 +57,11 @@ fn partners_host(before: State, after: State, user_id: Str) -> Bool {
 
   inviting and removing
 }
+
+// ## Cooking
+
+fn partners_write(before: State, after: State, user_id: Str) -> Bool {
+  after.recipes.all_changes(before.recipes, ((book_id, _), _, now) => {
+    before.is_partner(book_id, user_id) and now?.owner == book_id
+  })
+}

@@ -3,8 +3,10 @@
 part rules
 
 import server/members
+import server/private_rows { Private }
 import server/saved_state
 import server/store
+import ../share/recipe { Recipe }
 
 // A form shows the message that follows each `where`.
 pub type UserName = Text
@@ -44,6 +46,8 @@ pub InvitationIndexes is store.Indexes<(Text, Text), Invitation> {
   fn add_keys(edit self, key: (Text, Text), _invitation: Invitation) { @address.add(key.1) }
 }
 
+pub data SavedRecipe { recipe: Recipe, is_put_away: Bool = false }
+
 pub type State {
   pub names: store.Table<Text, UserName> = store.Table(),  // by user
   pub addresses: store.Table<Text, Text> = store.Table(),  // by user, in lower case
@@ -56,6 +60,9 @@ pub type State {
   // By book and email address.
   pub invitations: store.Table<(Text, Text), Invitation, store.InMemory, InvitationIndexes> =
     store.Table(),
+
+  // The rest are private. A row's owner is its book, whose id begins its key.
+  pub recipes: store.Table<(Text, Text), Private<SavedRecipe>> = store.Table(),
 }
 
 pub State is store.Tables
@@ -85,7 +92,7 @@ pub State is saved_state.Stored {
   // has `stet prove` show that no mutation can break that rule.
   fn rules(before: State, after: State, edit tx: saved_state.Tx) {
     // A new table won't compile until it's listed here, as a reminder to give it a rule.
-    State { names: _, addresses: _, books: _, relatives: _, invitations: _ } = after
+    State { names: _, addresses: _, books: _, relatives: _, invitations: _, recipes: _ } = after
     user_id = copy tx.user_id
 
     tx.guard_rule("nobody sets someone else's name", own_name(before, after, user_id))
@@ -106,5 +113,9 @@ pub State is saved_state.Stored {
       partners_host(before, after, user_id),
     )
     proved require kept_hosts
+
+    kept_recipes =
+      tx.keeps_rule("only a partner changes a recipe", partners_write(before, after, user_id))
+    proved require kept_recipes
   }
 }

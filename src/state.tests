@@ -15,6 +15,7 @@ fn sample_state() -> State {
     sender_id: "di",
   })
 
+  db.recipes.insert(("ours", "chili"), recipe_in("ours", "Chili"))
   db
 }
 
@@ -22,6 +23,10 @@ const reader = Relative { since: Moment.epoch() }
 
 fn book_of(founder_id: Text, partner_id: Text?) -> Book {
   Book { title: "Ours", founder_id, partner_id }
+}
+
+fn recipe_in(book_id: Str, title: Str) -> Private<SavedRecipe> {
+  Private(book_id, SavedRecipe { recipe: Recipe { title } })
 }
 
 fn is_allowed(user_id: Str, make_edit: fn(edit State)) -> Bool {
@@ -78,4 +83,12 @@ test "only a partner renames a book" {
   renamed = Book { ..book_of("ann", "bo"), title: "Mine" }
   expect is_allowed(each("ann", "bo"), db => db.books.put("ours", renamed))
   expect not is_allowed(each("cy", "di"), db => db.books.put("ours", renamed))
+}
+
+test "only a partner changes a recipe" {
+  key: (Text, Text) = ("ours", each("chili", "new"))
+  expect is_allowed(each("ann", "bo"), db => db.recipes.put(key, recipe_in("ours", "Stew")))
+  expect not is_allowed(each("cy", "di"), db => db.recipes.put(key, recipe_in("ours", "Stew")))
+  expect not is_allowed("ann", db => db.recipes.put(key, recipe_in("solo", "Stew")))
+  expect not is_allowed("ann", db => db.recipes.remove(("ours", "chili")))
 }

@@ -1,0 +1,97 @@
+// Reading and writing recipes. Relatives can call the queries here, so nothing in their answers
+// may come from a meal or a verdict.
+import calls { Edit }
+import server/backend { Tx, User }
+import ../share/recipe { Course, Recipe }
+import ./access
+import ./state { SavedRecipe, State }
+
+const max_lines = 100
+
+// A recipe in the book's list of contents. `ingredients` is for searching.
+pub data Entry {
+  key id: Text,
+  title: Text,
+  course: Course,
+  note: Text,
+  ingredients: List<Text>,
+  adjusting: List<Text>,
+  is_put_away: Bool,
+}
+
+pub data RecipePage { key id: Text, recipe: Recipe, is_put_away: Bool }
+
+export query contents(user: User, db: State, book_id: Text) -> List<Entry> {
+  access.member(db, user, book_id).recipes(db).map(((id, saved)) => Entry {
+    id,
+    title: saved.recipe.title,
+    course: saved.recipe.course,
+    note: saved.recipe.note,
+    ingredients: saved.recipe.lines.map(line => Text(line.name)),
+    adjusting: saved.recipe.adjusting().map(line => Text(line.name)),
+    is_put_away: saved.is_put_away,
+  })
+}
+
+export query page(user: User, db: State, book_id: Text, id: Text) -> RecipePage {
+  saved = access.member(db, user, book_id).recipe(db, id)
+  RecipePage { id, recipe: saved.recipe, is_put_away: saved.is_put_away }
+}
+
+export mutation add(
+  user: User,
+  edit db: State,
+  edit tx: Tx,
+  book_id: Text,
+  recipe: Recipe,
+) -> Text {
+  partner = access.partner(db, user, book_id)
+  check_lines(recipe)
+  id = tx.new_id()
+  partner.save_recipe(edit db, id, SavedRecipe { recipe })
+  id
+}
+
+export mutation update(
+  user: User,
+  edit db: State,
+  book_id: Text,
+  id: Text,
+  change: Edit<Recipe>,
+) -> Recipe {
+  partner = access.partner(db, user, book_id)
+  var saved = partner.recipe(db, id)
+  saved.recipe = change.over(saved.recipe)
+  check_lines(saved.recipe)
+  partner.save_recipe(edit db, id, saved)
+  saved.recipe
+}
+
+// A recipe is put away and never deleted, so that neither partner can lose the other's work.
+export mutation set_put_away(
+  user: User,
+  edit db: State,
+  book_id: Text,
+  id: Text,
+  is_put_away: Bool,
+) {
+  partner = access.partner(db, user, book_id)
+  saved = partner.recipe(db, id)
+  partner.save_recipe(edit db, id, SavedRecipe { ..saved, is_put_away })
+}
+
+fn check_lines(recipe: Recipe) {
+  if recipe.lines.size > max_lines {
+    fail calls.invalid("A recipe can have up to {max_lines} lines.")
+  }
+
+  for i, line in recipe.lines {
+    if line.is_adjusting and line.amount is none {
+      fail calls.invalid("Give an amount to start from.", field: "lines[{i}].amount")
+    }
+
+    if recipe.lines[..i].any(earlier => earlier.id == line.id) {
+      fail calls.invalid("Remove this line, and add it again.", field: "lines[{i}].name")
+    }
+  }
+}
