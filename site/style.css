@@ -8,7 +8,15 @@
   --spacing: 4.5px;
   --radius: 0.7rem;
   --font-heading: "Iowan Old Style", "Palatino Linotype", Palatino, Georgia, "Liberation Serif", serif;
-  --background: light-dark(#fcf8f1, #1b1815);
+  --background: #fcf8f1;
+
+  /* The lightness of a colored surface, and of what's written on it. */
+  --wash: 0.92;
+  --ink: 0.45;
+}
+
+@media screen and (prefers-color-scheme: dark) {
+  :root { --background: #171412; --wash: 0.35; --ink: 0.84 }
 }
 
 h1 { font-size: clamp(1.9rem, 5vw, 2.6rem); line-height: 1.15 }
@@ -23,6 +31,20 @@ h1, h2, h3 { overflow-wrap: anywhere }
 /* A form that has one field, with its button beside it. */
 .one-line { display: flex; flex-flow: row wrap; align-items: end; gap: 0.75rem }
 .one-line > div { flex: 1 1 12rem }
+
+.dish-heading { --mark-size: 4rem; display: flex; flex: 1 1 20rem; align-items: center; gap: 1rem }
+
+/* Like an open cookbook, with the ingredients on the left. */
+.spread { display: grid; gap: 2rem; grid-template-columns: minmax(0, 1fr); align-items: start }
+
+@media (width >= 56rem) {
+  .spread { grid-template-columns: minmax(0, 5fr) minmax(0, 8fr) }
+}
+
+@media print {
+  :root { --background: white }
+  .screen-only { display: none }
+}
 
 .sign-in { width: 100%; max-width: 24rem; margin-inline: auto }
 .signed-out { visibility: hidden }

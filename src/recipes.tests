@@ -1,3 +1,4 @@
+import test_tabs { BrowserTab, css }
 import server/scenarios { TestClient, anonymous }
 import ../share/amount { of }
 import ../share/recipe { Line }
@@ -33,6 +34,10 @@ pub fn kitchen() -> Kitchen {
 
 pub fn Kitchen.relative(self) -> TestClient { let_in(@ann, @book, "Cy", :relative) }
 pub fn Kitchen.recipe(self) -> Recipe { @ann.send(Server.recipes.page(@book, @chili)).recipe }
+
+pub fn Kitchen.open_recipe(self, client: TestClient) -> BrowserTab {
+  client.open_tab("/books/{@book}/recipes/{@chili}")
+}
 
 // Has Ann edit the chili.
 pub fn Kitchen.edit_recipe(self, change: fn(edit Recipe)) {
@@ -83,5 +88,56 @@ test "lines that can't be told apart or adjusted are refused, and so are too man
     home.edit_recipe(it => it.lines = List.filled_by(100, id => Line { id, name: "Salt" }))
     expect home.edit_recipe(it => it.lines.push(Line { id: 100, name: "Salt" })) fails e
       and e.message.contains("up to 100 lines")
+  })
+}
+
+// ## Through the page
+
+test "a relative reads the ingredients, times and steps, with nothing to change"
+    with scenarios, test_tabs {
+  play(() => {
+    tab = kitchen().relative().open_tab("/")
+    expect tab.is_visible("Adjusting: Chili · Simmering") and not tab.is_visible("Add a recipe")
+    tab.click("Bean chili")
+    expect tab.texts(css(".spread h2, .lines li, .method li")) == [
+      "Ingredients",
+      "400 g Beans",
+      "1 tsp Chili Still being adjusted",
+      "Salt",
+      "Time and heat",
+      "40 minutes Simmering Still being adjusted",
+      "Method",
+      "Fry the chili.",
+      "Add the beans, and simmer.",
+    ]
+    expect tab.texts(css("main button, main a")) == ["Print"]
+  })
+}
+
+test "recipes are listed by title, and found by a word or by their section"
+    with scenarios, test_tabs {
+  play(() => {
+    home = kitchen()
+    _ = home.bo.send(Server.recipes.add(home.book, Recipe { title: "apple pie" }))
+    (tab, titles) = (home.ann.open_tab("/"), css(".recipe-cards h2"))
+    expect tab.texts(titles) == ["apple pie", "Bean chili"]
+    tab.type("Search", "SALT ")
+    expect tab.texts(titles) == ["Bean chili"]
+    tab.type("Search", "pie")
+    expect tab.texts(titles) == ["apple pie"]
+    tab.click("Still adjusting")
+    expect tab.is_visible("No recipe here mentions “pie”.")
+    tab.type("Search", "")
+
+    tab.click("Bean chili")
+    tab.click("More")
+    tab.click("Put this recipe away")
+    tab.click("Recipes")
+    expect tab.texts(titles) == ["apple pie"]
+    tab.click("Put away")
+    tab.click("Bean chili")
+    tab.click("Bring it back")
+    tab.click("Recipes")
+    expect tab.texts(titles) == ["apple pie", "Bean chili"]
   })
 }
