@@ -35,7 +35,7 @@ pub Amount is Shown {
 }
 
 pub Amount is FromText {
-  misfit = "Write an amount up to 9999, such as 2, 1.5 or 1 1/2."
+  misfit = "must be an amount up to 9999, such as 2, 1.5 or 1 1/2"
 
   fn read(text: Str) -> Amount? {
     typed = text.trim()

@@ -141,3 +141,57 @@ test "recipes are listed by title, and found by a word or by their section"
     expect tab.texts(titles) == ["apple pie", "Bean chili"]
   })
 }
+
+test "a partner writes a recipe, and is told of each mistake" with scenarios, test_tabs {
+  play(() => {
+    tab = couple().bo.open_tab("/")
+    expect tab.is_visible("There are no recipes in this book yet.")
+    tab.click("Add a recipe")
+    tab.type("Name of the dish", "Roast chicken")
+    tab.click("Add a time or heat")
+    tab.type("Name 1", "In the oven")
+    tab.click("Still adjusting 1")
+    tab.click("Add an ingredient")
+    tab.type("Amount 2", "a bit")
+    tab.type("Unit 2", "tsp")
+    tab.type("Name 2", "Thyme")
+    tab.click("Save the recipe")
+    expect tab.is_visible("This must be an amount up to 9999, such as 2, 1.5 or 1 1/2.")
+    tab.type("Amount 2", "1 1/2")
+    tab.click("Save the recipe")
+    expect tab.is_visible("Give an amount to start from.")
+    tab.type("Amount 1", "75")
+    tab.click("Save the recipe")
+    expect tab.texts(css(".lines li"))
+      == ["1½ tsp Thyme", "75 minutes In the oven Still being adjusted"]
+  })
+}
+
+test "lines are moved and removed, and keep their ids" with scenarios, test_tabs {
+  play(() => {
+    home = kitchen()
+    tab = home.open_recipe(home.bo)
+    tab.click("Edit")
+    tab.click("Remove line 4")
+    tab.press_in("Move Beans", "space")
+    tab.press("arrowdown")
+    tab.press("space")
+    tab.click("Save the recipe")
+    expect home.recipe().lines.map(line => line.id) == [spice, 1, 3]
+  })
+}
+
+test "when both partners edit a recipe at once, neither's change is lost"
+    with scenarios, test_tabs {
+  play(() => {
+    home = kitchen()
+    tab = home.open_recipe(home.bo)
+    tab.click("Edit")
+    tab.type("Amount 1", "500")
+    home.edit_recipe(it => it.title = "Winter chili")
+    tab.click("Save the recipe")
+    expect home.recipe().lines[0].amount == of("400")
+    tab.click("Save the recipe")
+    expect home.recipe().lines[0].amount == of("500") and home.recipe().title == "Winter chili"
+  })
+}

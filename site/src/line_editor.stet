@@ -1,0 +1,116 @@
+// The rows of a recipe's form that hold its ingredients, times and temperatures.
+import editing { Draft }
+import icons { Icon }
+import extra/sortable { Sortable }
+import ../../share/recipe { Line, Recipe }
+import ../../share/units { Unit }
+
+// What the sortable list knows of a line, whose own fields may be half typed.
+data Row { key id: Int, index: Int, name: Text }
+
+pub view LineEditor(edit recipe: Draft<Recipe>) {
+  live rows = List.filled_by(@recipe.lines.size, index => Row {
+    id: @recipe.lines[index].id.value() else panic("a line gets an id when it's added"),
+    index,
+    name: @recipe.lines[index].name.text(),
+  })
+
+  fn add_line(unit: Unit) {
+    id = new_line_id()
+    edit line = @recipe.lines.add()
+    line.id.set(id)
+    line.unit.set(unit)
+    Window.focus("amount-{id}")
+  }
+
+  fn move_line(from: Int, to: Int) {
+    line = @recipe.lines.remove(from)
+    @recipe.lines.insert(to, line)
+  }
+
+  <div class="card stack">
+    <hgroup>
+      <h2>"Ingredients, time and heat"</h2>
+      <p>"Tick “Still adjusting” beside any amount that the two of you haven't agreed on."</p>
+    </hgroup>
+    if not @rows.is_empty() {
+      <Sortable
+        class="line-rows"
+        items={@rows}
+        id={row => row.id}
+        name={row => row.name}
+        label="Lines"
+        by_handle_only
+        on.move={move_line(value.from.index, value.to.index)}
+      >
+        view row(row) {
+          <LineFields
+            number={row.index + 1}
+            id={row.id}
+            line={edit @recipe.lines[row.index]}
+            on.remove={@recipe.lines.retain(it => it.id.value() != row.id)}
+          />
+        }
+      </Sortable>
+    }
+    <div class="row">
+      <button type="button" on.click={add_line(:piece)}>
+        <Icon name={icons.plus}/>"Add an ingredient"
+      </button>
+      <button type="button" on.click={add_line(:minute)}>
+        <Icon name={icons.timer}/>"Add a time or heat"
+      </button>
+    </div>
+  </div>
+}
+
+// It's random so that the partners can't pick the same one, or one that a removed line once had.
+fn new_line_id() -> Int { Random.below(1 << 50) }
+
+view LineFields(number: Int, id: Int, edit line: Draft<Line>, on.remove) {
+  live example = if @line.unit.value()?.is_time_or_heat() == true {
+    "In the oven"
+  } else {
+    "Ingredient"
+  }
+
+  <div class="line">
+    <div class="amount">
+      <input
+        id="amount-{id}"
+        aria-label="Amount {number}"
+        placeholder="Amount"
+        autocomplete="off"
+        value={edit @line.amount}
+      />
+    </div>
+    <div class="unit">
+      <select aria-label="Unit {number}" value={edit @line.unit}>
+        for unit in Unit.all {
+          <option value={unit.name}>
+            if unit is :piece { "no unit" } else { {unit.plural} }
+          </option>
+        }
+      </select>
+    </div>
+    <div class="name">
+      <input aria-label="Name {number}" placeholder={@example} value={edit @line.name} required/>
+    </div>
+    <label>
+      <input
+        type="checkbox"
+        aria-label="Still adjusting {number}"
+        checked={edit @line.is_adjusting}
+      />
+      "Still adjusting"
+    </label>
+    <button
+      type="button"
+      class="icon ghost"
+      aria-label="Remove line {number}"
+      on.click={on.remove()}
+    >
+      <Icon name={icons.x}/>
+    </button>
+  </div>
+}

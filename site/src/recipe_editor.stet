@@ -1,0 +1,116 @@
+// The screens that add a recipe and edit one.
+import drafts
+import editing { Draft }
+import router
+import ../../share/recipe { Course, Recipe }
+import ../../src/books
+import ../../src/recipes
+import ./layout { BookLayout, Field }
+import ./line_editor { LineEditor }
+
+view NewRecipeScreen(book: Text) at "/books/{book}/new-recipe" in BookLayout {
+  live cover = await Server.books.cover(book)
+  var draft = Draft<Recipe>.blank()
+
+  <title>"Add a recipe"</title>
+  if not @cover.is_partner {
+    <OnlyForPartners/>
+    return
+  }
+  <form
+    class="editor"
+    edits={edit @draft}
+    key={book}
+    on.submit={
+      id = await Server.recipes.add(book, form)
+      router.push("/books/{book}/recipes/{id}")
+    }
+  >
+    <h1>"Add a recipe"</h1>
+    <drafts.Autosave name="new recipe"/>
+    <RecipeFields recipe={edit @draft}/>
+    <footer>
+      <button class="primary">"Save the recipe"</button>
+      <button
+        type="button"
+        class="ghost"
+        on.click={
+          form.reset()
+          router.push("/books/{book}")
+        }
+      >
+        "Cancel"
+      </button>
+    </footer>
+  </form>
+}
+
+view EditRecipeScreen(book: Text, id: Text) at "/books/{book}/recipes/{id}/edit" in BookLayout {
+  live cover = await Server.books.cover(book)
+  live page = await Server.recipes.page(book, id)
+  var draft = Draft.of(@page.recipe)
+
+  <title>"Edit {@page.recipe.title}"</title>
+  if not @cover.is_partner {
+    <OnlyForPartners/>
+    return
+  }
+  <form
+    class="editor"
+    edits={edit @draft}
+    key={id}
+    on.submit={
+      await Server.recipes.update(book, id, form)
+      router.push("/books/{book}/recipes/{id}")
+    }
+  >
+    <hgroup><h1>"Edit the recipe"</h1><p>"Past meals stay just as you cooked them."</p></hgroup>
+    <drafts.Autosave name="recipe"/>
+    <RecipeFields recipe={edit @draft}/>
+    <footer>
+      <button class="primary">"Save the recipe"</button>
+      <button
+        type="button"
+        class="ghost"
+        on.click={
+          form.reset()
+          router.push("/books/{book}/recipes/{id}")
+        }
+      >
+        "Cancel"
+      </button>
+    </footer>
+  </form>
+}
+
+// The server would refuse a relative's save, but they shouldn't have to type a recipe to learn
+// that.
+view OnlyForPartners() {
+  <p class="empty">"Only the two who keep this book can write in it."</p>
+}
+
+view RecipeFields(edit recipe: Draft<Recipe>) {
+  <div class="naming">
+    <Field label="Name of the dish" value={edit @recipe.title} required/>
+    <label>
+      "Kind of dish"
+      <select value={edit @recipe.course}>
+        for course in Course.all { <option value={course.name}>{course.label}</option> }
+      </select>
+    </label>
+  </div>
+  <Field
+    label="A note about it"
+    placeholder="Serves two, with a little left over"
+    value={edit @recipe.note}
+  />
+  <LineEditor recipe={edit @recipe}/>
+  <label>
+    "Method"
+    <textarea
+      rows="6"
+      placeholder="Put each step on a line of its own."
+      value={edit @recipe.method}
+    ></textarea>
+  </label>
+}
