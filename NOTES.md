@@ -36,3 +36,6 @@ What must never go wrong:
 - One person can keep or read several books.
 - A recipe is never deleted. A partner can put it away, which hides it from relatives, and bring it back.
 - A recipe has up to 100 lines. One that's being adjusted needs an amount to start from.
+- Whoever records a meal is its cook. It can be for any day up to today, going by the earliest time zone.
+- The same recipe can't be recorded twice for one day with the same amounts.
+- The cook can remove a meal that was a mistake, unless their partner has a verdict on it.

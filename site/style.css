@@ -8,7 +8,7 @@
   --spacing: 4.5px;
   --radius: 0.7rem;
   --font-heading: "Iowan Old Style", "Palatino Linotype", Palatino, Georgia, "Liberation Serif", serif;
-  --background: #fcf8f1;
+  --paper: #fcf8f1;
 
   /* The lightness of a colored surface, and of what's written on it. */
   --wash: 0.92;
@@ -16,9 +16,10 @@
 }
 
 @media screen and (prefers-color-scheme: dark) {
-  :root { --background: #171412; --wash: 0.35; --ink: 0.84 }
+  :root { --paper: var(--sidebar); --wash: 0.35; --ink: 0.84 }
 }
 
+body { background: var(--paper) }
 h1 { font-size: clamp(1.9rem, 5vw, 2.6rem); line-height: 1.15 }
 h2 { font-size: 1.45rem }
 h3 { font-size: 1.3rem }
@@ -42,7 +43,7 @@ h1, h2, h3 { overflow-wrap: anywhere }
 }
 
 @media print {
-  :root { --background: white }
+  :root { --paper: white }
   .screen-only { display: none }
 }
 

@@ -3,13 +3,14 @@
 import calls
 import server/backend { User }
 import server/private_rows { Private, Reader }
-import ./state { Book, Invitation, SavedRecipe, State }
+import ./history { PastMeal }
+import ./state { Book, Invitation, Meal, SavedRecipe, State, Verdicts }
 
 // A partner or a relative, who may read a book's recipes. Only this module can make one.
 pub check Member { pub readonly book_id: Text, pub readonly is_partner: Bool, reader: Reader }
 
 // One of the couple, who may see and change all of a book. Only this module can make one.
-pub check Partner { pub readonly book_id: Text, member: Member }
+pub check Partner { pub readonly book_id: Text, user_id: Text, member: Member }
 
 // A stranger gets this whether or not the book exists.
 const no_such_book = "That book isn't on your shelf."
@@ -33,14 +34,14 @@ pub fn member(db: State, user: User, book_id: Str) -> Member {
 
 pub fn partner(db: State, user: User, book_id: Str) -> Partner {
   claim succeeds == db.is_partner(book_id, user.id)
-  claim if succeeds { result.book_id == book_id }
+  claim if succeeds { result.book_id == book_id and result.user_id == user.id }
 
   asking = member(db, user, book_id)
   if not asking.is_partner {
     fail calls.forbidden("That's only for the two who keep this book. You can read its recipes.")
   }
 
-  Partner { book_id, member: asking }
+  Partner { book_id, user_id: user.id, member: asking }
 }
 
 fn Member.open<T: Copy + Owned>(self, row: Private<T>) -> T {
@@ -119,4 +120,43 @@ pub fn Partner.recipe(self, db: State, id: Str) -> SavedRecipe { @member.recipe(
 
 pub fn Partner.save_recipe(self, edit db: State, id: Str, saved: SavedRecipe) {
   db.recipes.put((@book_id, id), Private(@book_id, saved))
+}
+
+// ## Meals and verdicts
+// These are all methods of Partner, so nothing that's done for a relative can reach them.
+
+pub fn Partner.meal(self, db: State, id: Str) -> PastMeal {
+  row = db.meals.get((@book_id, id)) else fail calls.not_found("That meal has been removed.")
+  book = @book(db)
+  PastMeal {
+    id,
+    meal: @member.open(row),
+    first: @verdicts(db, id, book.founder_id),
+    second: if book.partner_id is some(second_id) { @verdicts(db, id, second_id) } else { Map() },
+  }
+}
+
+// The meals that were cooked from one recipe, in the order that they were eaten.
+pub fn Partner.meals_of(self, db: State, recipe_id: Str) -> List<PastMeal> {
+  keys = db.meals.all_with_key(it => it.recipe, (@book_id, recipe_id)).keys()
+  keys.map(key => @meal(db, key.1)).sorted_by(past => past.meal.day)
+}
+
+pub fn Partner.verdicts(self, db: State, meal_id: Str, giver_id: Str) -> Verdicts {
+  row = db.verdicts.get((@book_id, meal_id, giver_id)) else return Map()
+  @member.open(row)
+}
+
+// The page asks this too, so that it offers only what would be allowed.
+pub fn Partner.why_not_remove(self, db: State, meal_id: Str) -> Literal? {
+  if @meal(db, meal_id).meal.cook_id != @user_id {
+    return "Only the one who recorded a meal can remove it."
+  }
+
+  own = if db.verdicts.has((@book_id, meal_id, @user_id)) { 1 } else { 0 }
+  if db.verdicts.count_under((@book_id, meal_id)) > own {
+    return "Your partner has given a verdict on this meal, so it has to stay."
+  }
+
+  none
 }

@@ -3,9 +3,10 @@ import server/scenarios
 import ../share/recipe { Recipe }
 import ./account { joined }
 import ./books
+import ./cooking { dine }
 import ./family { address, let_in }
 import ./main { play }
-import ./recipes { chili }
+import ./recipes { Kitchen, chili }
 
 // This finds each export by itself, and fails if one family can see or change what's another's.
 test "each route keeps families apart" with scenarios {
@@ -40,7 +41,11 @@ fn set_up_family(name: Str) -> Customer {
   founder.send(Server.family.invite(book, :relative, address("asked-{name}")))
   (invitee, signed_out) = (joined("asked-{name}"), joined("old-{name}"))
   expect signed_out.post("/_calls/sign_out", "").status() == 204
-  _ = founder.send(Server.recipes.add(book, Recipe { ..chili(), title: "Chili for {name}" }))
+  recipe = founder.send(Server.recipes.add(book, Recipe { ..chili(), title: "Chili for {name}" }))
+  home = Kitchen { ann: founder, bo: partner, book, chili: recipe }
+  home.edit_recipe(it => it.note = "A favorite of {name}")
+  dine(home, "1", :too_little, :right)
+  dine(home, "2", :right, none)
   Customer {
     people: [founder, partner, copy relative, invitee],
     refused: [

@@ -4,6 +4,7 @@ import server/http
 import ./account
 import ./account_mail
 import ./books
+import ./cooking
 import ./family
 import ./invitations
 import ./recipes
@@ -21,6 +22,7 @@ pub fn config() -> http.Config {
 pub fn add(edit router: backend.Router) {
   account.add_routes(edit router)
   books.add_routes(edit router)
+  cooking.add_routes(edit router)
   family.add_routes(edit router)
   invitations.add_routes(edit router)
   recipes.add_routes(edit router)

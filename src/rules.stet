@@ -65,3 +65,37 @@ fn partners_write(before: State, after: State, user_id: Str) -> Bool {
     before.is_partner(book_id, user_id) and now?.owner == book_id
   })
 }
+
+fn meals_are_fixed(before: State, after: State, user_id: Str) -> Bool {
+  after.meals.all_changes(before.meals, ((book_id, _), was, now) => {
+    before.is_partner(book_id, user_id) and (now is none or (was is none and now?.owner == book_id))
+  })
+}
+
+fn edits_spare_the_past(before: State, after: State) -> Bool {
+  same_recipes = after.recipes.all_changes(before.recipes, (_, _, _) => false)
+  same_meals = after.meals.all_changes(before.meals, (_, _, _) => false)
+  same_verdicts = after.verdicts.all_changes(before.verdicts, (_, _, _) => false)
+  same_recipes or (same_meals and same_verdicts)
+}
+
+fn own_verdicts(before: State, after: State, user_id: Str) -> Bool {
+  after.verdicts.all_changes(before.verdicts, ((book_id, _, giver_id), _, now) => {
+    giver_id == user_id
+      and before.is_partner(book_id, user_id)
+      and (now is none or now?.owner == book_id)
+  })
+}
+
+// Without this, a partner could silence the other's verdict by removing the meal that it's about.
+fn verdicts_have_meals(before: State, after: State) -> Bool {
+  given = after.verdicts.all_changes(before.verdicts, ((book_id, meal_id, _), _, now) => {
+    now is none or after.meals.has((book_id, meal_id))
+  })
+
+  left = after.meals.all_changes(before.meals, (key, _, now) => {
+    now is not none or after.verdicts.count_under(key) == 0
+  })
+
+  given and left
+}

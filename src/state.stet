@@ -2,11 +2,13 @@
 // and each change is synced to a log on disk before the reply is sent.
 part rules
 
+import time
 import server/members
 import server/private_rows { Private }
 import server/saved_state
 import server/store
-import ../share/recipe { Recipe }
+import ../share/range { Verdict }
+import ../share/recipe { Note, Recipe }
 
 // A form shows the message that follows each `where`.
 pub type UserName = Text
@@ -48,6 +50,21 @@ pub InvitationIndexes is store.Indexes<(Text, Text), Invitation> {
 
 pub data SavedRecipe { recipe: Recipe, is_put_away: Bool = false }
 
+// `cooked` is a whole copy of the recipe, with the amounts that were used in place of its own. So
+// nothing that's later done to the recipe can show in a meal.
+pub data Meal { recipe_id: Text, cooked: Recipe, day: time.Date, cook_id: Text, note: Note }
+
+pub data MealIndexes { recipe: store.Index<(Text, Text)> }
+
+pub MealIndexes is store.Indexes<(Text, Text), Private<Meal>> {
+  fn add_keys(edit self, key: (Text, Text), meal: Private<Meal>) {
+    @recipe.add((key.0, meal.read_for_index(@recipe).recipe_id))
+  }
+}
+
+// What one person said of one meal, by line id.
+pub type Verdicts = Map<Int, Verdict>
+
 pub type State {
   pub names: store.Table<Text, UserName> = store.Table(),  // by user
   pub addresses: store.Table<Text, Text> = store.Table(),  // by user, in lower case
@@ -63,6 +80,10 @@ pub type State {
 
   // The rest are private. A row's owner is its book, whose id begins its key.
   pub recipes: store.Table<(Text, Text), Private<SavedRecipe>> = store.Table(),
+  pub meals: store.Table<(Text, Text), Private<Meal>, store.InMemory, MealIndexes> = store.Table(),
+
+  // By book, meal and the person who gave them.
+  pub verdicts: store.Table<(Text, Text, Text), Private<Verdicts>> = store.Table(),
 }
 
 pub State is store.Tables
@@ -92,7 +113,17 @@ pub State is saved_state.Stored {
   // has `stet prove` show that no mutation can break that rule.
   fn rules(before: State, after: State, edit tx: saved_state.Tx) {
     // A new table won't compile until it's listed here, as a reminder to give it a rule.
-    State { names: _, addresses: _, books: _, relatives: _, invitations: _, recipes: _ } = after
+    State {
+      names: _,
+      addresses: _,
+      books: _,
+      relatives: _,
+      invitations: _,
+      recipes: _,
+      meals: _,
+      verdicts: _,
+    } = after
+
     user_id = copy tx.user_id
 
     tx.guard_rule("nobody sets someone else's name", own_name(before, after, user_id))
@@ -117,5 +148,25 @@ pub State is saved_state.Stored {
     kept_recipes =
       tx.keeps_rule("only a partner changes a recipe", partners_write(before, after, user_id))
     proved require kept_recipes
+
+    kept_meals = tx.keeps_rule(
+      "only a partner records or removes a meal, and nobody edits one",
+      meals_are_fixed(before, after, user_id),
+    )
+    proved require kept_meals
+
+    kept_past = tx.keeps_rule(
+      "a change to a recipe touches no meal or verdict",
+      edits_spare_the_past(before, after),
+    )
+    proved require kept_past
+
+    kept_verdicts =
+      tx.keeps_rule("a verdict is its giver's alone", own_verdicts(before, after, user_id))
+    proved require kept_verdicts
+
+    kept_judged =
+      tx.keeps_rule("a verdict never loses its meal", verdicts_have_meals(before, after))
+    proved require kept_judged
   }
 }

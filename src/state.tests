@@ -2,7 +2,7 @@
 // would notice if a rule were weakened or removed.
 
 // Ann and Bo share the book "ours", which Cy reads. Di has started "solo", and has invited Ed as
-// her partner and Flo as a relative.
+// her partner and Flo as a relative. Of Ann's two meals, Bo has judged Monday's.
 fn sample_state() -> State {
   var db = State {}
   db.books.insert("ours", book_of("ann", "bo"))
@@ -16,6 +16,8 @@ fn sample_state() -> State {
   })
 
   db.recipes.insert(("ours", "chili"), recipe_in("ours", "Chili"))
+  for id in ["monday", "friday"] { db.meals.insert(("ours", id), meal_in("ours", "")) }
+  db.verdicts.insert(bos_verdict, saying(:right))
   db
 }
 
@@ -27,6 +29,23 @@ fn book_of(founder_id: Text, partner_id: Text?) -> Book {
 
 fn recipe_in(book_id: Str, title: Str) -> Private<SavedRecipe> {
   Private(book_id, SavedRecipe { recipe: Recipe { title } })
+}
+
+fn meal_in(book_id: Str, note: Str) -> Private<Meal> {
+  day = time.date(Moment.epoch())
+  Private(book_id, Meal {
+    recipe_id: "chili",
+    cooked: Recipe { title: "Chili" },
+    day,
+    cook_id: "ann",
+    note,
+  })
+}
+
+const bos_verdict: (Text, Text, Text) = ("ours", "monday", "bo")
+
+fn saying(verdict: Verdict) -> Private<Verdicts> {
+  Private("ours", Map.of([1], id => (id, verdict)))
 }
 
 fn is_allowed(user_id: Str, make_edit: fn(edit State)) -> Bool {
@@ -91,4 +110,35 @@ test "only a partner changes a recipe" {
   expect not is_allowed(each("cy", "di"), db => db.recipes.put(key, recipe_in("ours", "Stew")))
   expect not is_allowed("ann", db => db.recipes.put(key, recipe_in("solo", "Stew")))
   expect not is_allowed("ann", db => db.recipes.remove(("ours", "chili")))
+}
+
+test "only a partner records or removes a meal, and nobody edits one" {
+  expect is_allowed("bo", db => db.meals.put(("ours", "new"), meal_in("ours", "")))
+  expect not is_allowed("cy", db => db.meals.put(("ours", "new"), meal_in("ours", "")))
+  expect not is_allowed("bo", db => db.meals.put(("ours", "new"), meal_in("solo", "")))
+  expect not is_allowed("ann", db => db.meals.put(("ours", "friday"), meal_in("ours", "Edited")))
+  expect not is_allowed("cy", db => db.meals.remove(("ours", "friday")))
+}
+
+test "a change to a recipe touches no meal or verdict" {
+  touches_meal = each(true, false)
+  expect not is_allowed("bo", db => {
+    db.recipes.put(("ours", "chili"), recipe_in("ours", "Stew"))
+    if touches_meal { db.meals.remove(("ours", "friday")) } else { db.verdicts.remove(bos_verdict) }
+  })
+}
+
+test "a verdict is its giver's alone" {
+  expect is_allowed("bo", db => db.verdicts.put(bos_verdict, saying(:too_much)))
+  expect is_allowed("bo", db => db.verdicts.remove(bos_verdict))
+  expect not is_allowed("ann", db => db.verdicts.put(bos_verdict, saying(:too_much)))
+  expect not is_allowed("ann", db => db.verdicts.remove(bos_verdict))
+  expect not is_allowed("ann", db => db.verdicts.put(("ours", "friday", "bo"), saying(:right)))
+  expect not is_allowed("cy", db => db.verdicts.put(("ours", "friday", "cy"), saying(:right)))
+}
+
+test "a verdict never loses its meal" {
+  expect is_allowed("ann", db => db.meals.remove(("ours", "friday")))
+  expect not is_allowed("ann", db => db.meals.remove(("ours", "monday")))
+  expect not is_allowed("ann", db => db.verdicts.put(("ours", "never", "ann"), saying(:right)))
 }

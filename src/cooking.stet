@@ -1,0 +1,108 @@
+// Recording a meal, and each partner's verdicts on it.
+import calls { Seen }
+import time
+import server/backend { Tx, User }
+import server/private_rows { Private }
+import ../share/amount { Amount }
+import ../share/range { Verdict }
+import ../share/recipe { Note, Recipe }
+import ./access { Partner }
+import ./account
+import ./state { Meal, State }
+
+pub data Used { key line_id: Int, amount: Amount }
+
+// `used` has an amount for each line that's being adjusted.
+pub data NewMeal { day: time.Date, used: List<Used>, note: Note = "" }
+
+// The server doesn't know the cook's time zone, and none is further ahead of UTC than this.
+const earliest_zone = 14h
+
+// The meal keeps a copy of the recipe, which therefore has to be the one that the cook saw.
+export mutation record(
+  user: User,
+  edit db: State,
+  edit tx: Tx,
+  book_id: Text,
+  recipe_id: Text,
+  seen: Seen<Recipe>,
+  new: NewMeal,
+) -> Text {
+  partner = access.partner(db, user, book_id)
+  saved = partner.recipe(db, recipe_id)
+  if saved.is_put_away {
+    fail calls.invalid("This recipe has been put away. Bring it back first.")
+  }
+
+  seen.check_unchanged(saved.recipe)
+  if new.day > time.date(tx.now + earliest_zone) {
+    fail calls.invalid("That day hasn't come yet.", field: "day")
+  }
+
+  meal = Meal {
+    recipe_id,
+    cooked: as_cooked(saved.recipe, new.used),
+    day: new.day,
+    cook_id: user.id,
+    note: new.note,
+  }
+
+  check_is_new(db, partner, meal)
+  id = tx.new_id()
+  db.meals.insert((book_id, id), Private(book_id, meal))
+  id
+}
+
+fn as_cooked(take recipe: Recipe, used: [Used]) -> Recipe {
+  for edit line in recipe.lines {
+    if not line.is_adjusting { continue }
+    given = used.first_where(it => it.line_id == line.id)
+      else fail calls.invalid("Say how much you used for “{line.name}”.")
+    line.amount = given.amount
+  }
+
+  recipe
+}
+
+// Both partners may reach for their phones after the same dinner.
+fn check_is_new(db: State, partner: Partner, meal: Meal) {
+  for earlier in partner.meals_of(db, meal.recipe_id) {
+    if earlier.meal.day == meal.day and earlier.meal.cooked == meal.cooked {
+      fail calls.invalid(
+        "{account.name_of(db, earlier.meal.cook_id)} has already recorded this meal."
+      )
+    }
+  }
+}
+
+// Gives, changes or takes back the caller's own verdict. There's no way to name anyone else's.
+export mutation judge(
+  user: User,
+  edit db: State,
+  book_id: Text,
+  meal_id: Text,
+  line_id: Int,
+  verdict: Verdict?,
+) {
+  partner = access.partner(db, user, book_id)
+  if partner.meal(db, meal_id).meal.cooked.line(line_id)?.is_adjusting != true {
+    fail calls.invalid("That amount wasn't being adjusted at this meal.")
+  }
+
+  var verdicts = partner.verdicts(db, meal_id, user.id)
+  if verdict is some(given) { verdicts[line_id] = given } else { _ = verdicts.swap_remove(line_id) }
+  key = (book_id, meal_id, user.id)
+  if verdicts.is_empty() {
+    db.verdicts.remove(key)
+  } else {
+    db.verdicts.put(key, Private(book_id, verdicts))
+  }
+}
+
+// For a meal that was recorded by mistake.
+export mutation remove(user: User, edit db: State, book_id: Text, meal_id: Text) {
+  partner = access.partner(db, user, book_id)
+  if partner.why_not_remove(db, meal_id) is some(reason) { fail calls.forbidden(reason) }
+  db.verdicts.remove((book_id, meal_id, user.id))
+  db.meals.remove((book_id, meal_id))
+}
