@@ -39,3 +39,6 @@ What must never go wrong:
 - Whoever records a meal is its cook. It can be for any day up to today, going by the earliest time zone.
 - The same recipe can't be recorded twice for one day with the same amounts.
 - The cook can remove a meal that was a mistake, unless their partner has a verdict on it.
+- Verdicts follow a line through renaming and reordering. If it's removed and added again with the same name and unit, they count again.
+- Once a line has been adjusted at a meal, its unit can't change. A new line in another unit starts with no verdicts.
+- Until the partner joins, suggestions go by the founder's verdicts alone.

@@ -1,12 +1,13 @@
 import server/access_test { Customer }
-import server/scenarios
+import server/scenarios { anonymous }
+import server/two_worlds
 import ../share/recipe { Recipe }
 import ./account { joined }
 import ./books
-import ./cooking { dine }
+import ./cooking { dine, judging, recording }
 import ./family { address, let_in }
 import ./main { play }
-import ./recipes { Kitchen, chili }
+import ./recipes { Kitchen, chili, kitchen }
 
 // This finds each export by itself, and fails if one family can see or change what's another's.
 test "each route keeps families apart" with scenarios {
@@ -16,11 +17,27 @@ test "each route keeps families apart" with scenarios {
   ])
 }
 
+// These play a scene twice, and fail if any route sends a relative or a stranger something
+// different.
+test "only the couple can tell what a verdict was" with scenarios {
+  set_time_limit(10m)
+  two_worlds.run(play, worlds => {
+    home = kitchen()
+    meal = dine(home, "1", :right, none)
+    _ = worlds.secretly_either(
+      owner: home.bo,
+      outsiders: [home.relative(), joined("Mal"), anonymous()],
+      () => home.bo.post_call(judging(home, meal, :too_little)),
+      () => home.bo.post_call(judging(home, meal, :too_much)),
+    )
+  })
+}
+
 // What a relative may use comes after `except`, so that a route that's added later is refused too.
 const only_for_partners = """
   /_calls/* except /_calls/account/* /_calls/reset/* /_calls/session /_calls/sign_out
   /_calls/books/shelf /_calls/books/cover /_calls/books/start /_calls/invitations/*
-  /_calls/family/leave /_calls/recipes/contents /_calls/recipes/page
+  /_calls/family/leave /_calls/recipes/contents /_calls/recipes/page /_calls/adjusting/progress
   """
 
 // A removed relative isn't listed in `leavers`, since they rightly keep any book of their own.

@@ -2,12 +2,17 @@
 import calls { Edit }
 import server/backend { Password, Session, User }
 import ./account_mail
-import ./state { database, State }
+import ./state { Book, database, State }
 
 pub type UserName = state.UserName
 
 pub fn name_of(db: State, user_id: Str) -> UserName {
   db.names.get(user_id) else panic("joining saves a name")
+}
+
+// The founder's comes first.
+pub fn couples_names(db: State, book: Book) -> List<Text> {
+  book.partner_ids().map(id => name_of(db, id))
 }
 
 export query my_name(user: User, db: State) -> UserName { name_of(db, user.id) }

@@ -15,7 +15,7 @@ fn cover_for(db: State, member: Member) -> Cover {
   Cover {
     id: member.book_id,
     title: book.title,
-    couple: book.partner_ids().map(id => account.name_of(db, id)),
+    couple: account.couples_names(db, book),
     is_partner: member.is_partner,
   }
 }

@@ -5,6 +5,7 @@ import server/backend { Tx, User }
 import ../share/recipe { Course, Recipe }
 import ./access
 import ./state { SavedRecipe, State }
+import ./tasted_lines
 
 const max_lines = 100
 
@@ -61,8 +62,12 @@ export mutation update(
 ) -> Recipe {
   partner = access.partner(db, user, book_id)
   var saved = partner.recipe(db, id)
-  saved.recipe = change.over(saved.recipe)
+  before = copy saved.recipe
+  saved.recipe = change.over(before)
   check_lines(saved.recipe)
+  tasted = tasted_lines.among(partner.meals_of(db, id))
+  tasted_lines.check_units(saved.recipe, tasted)
+  tasted_lines.restore_ids(edit saved.recipe, before, tasted)
   partner.save_recipe(edit db, id, saved)
   saved.recipe
 }
