@@ -33,6 +33,10 @@ h1, h2, h3 { overflow-wrap: anywhere }
 .one-line { display: flex; flex-flow: row wrap; align-items: end; gap: 0.75rem }
 .one-line > div { flex: 1 1 12rem }
 
+/* Each partner has one color throughout. */
+.seat-first { --hue: 205 }
+.seat-second { --hue: 320 }
+
 .dish-heading { --mark-size: 4rem; display: flex; flex: 1 1 20rem; align-items: center; gap: 1rem }
 
 /* Like an open cookbook, with the ingredients on the left. */
@@ -41,6 +45,8 @@ h1, h2, h3 { overflow-wrap: anywhere }
 @media (width >= 56rem) {
   .spread { grid-template-columns: minmax(0, 5fr) minmax(0, 8fr) }
 }
+
+.card-pairs { display: grid; gap: 1.1rem; grid-template-columns: repeat(auto-fit, minmax(min(26rem, 100%), 1fr)) }
 
 @media print {
   :root { --paper: white }

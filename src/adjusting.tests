@@ -1,5 +1,6 @@
 import tasks
-import server/scenarios { kill, start }
+import test_tabs { BrowserTab, css }
+import server/scenarios { becomes_true, kill, start }
 import ../share/amount { of }
 import ./cooking { dine, judging, recording }
 import ./main { play }
@@ -76,5 +77,53 @@ test "a line's unit can't change once it has been up for a verdict" with scenari
     home.edit_recipe(it => it.lines[1].is_adjusting = false)
     expect home.edit_recipe(it => it.lines[1].unit = :tablespoon) fails e
       and e.message.contains("You've tasted this as “2 tsp”")
+  })
+}
+
+// ## Through the page
+
+// Finds a part of the chili's card.
+fn part(selector: Str) -> Text { css(".progress:first-child {selector}") }
+
+fn style(tab: BrowserTab, selector: Str) -> Text { tab.attribute(part(selector), "style") else "" }
+
+test "the chart draws each range, the overlap and the suggestion to scale"
+    with scenarios, test_tabs {
+  play(() => {
+    home = kitchen()
+    dine(home, "1", :too_little, :too_little)
+    dine(home, "5", :too_much, :right)
+    dine(home, "2", :right, :too_little)
+    tab = home.open_recipe(each(home.ann, home.bo))
+    expect tab.texts(part(".lane p"))
+      == ["Ann between 1 and 5 tsp", "Bo more than 2 tsp", "Together between 2 and 5 tsp"]
+    expect tab.texts(css(".next-time")) == ["Next time, try 3½ tsp", "Next time, try 40 minutes"]
+    expect tab.texts(css(".lines li"))[1] == "1 tsp Chili Next time, try 3½ tsp"
+
+    // The axis runs from ½ to 5½, so each teaspoon is 20% of it.
+    expect style(tab, ".seat-first .bar") == "left: 10%; width: 80%;"
+    expect style(tab, ".seat-second .bar.open-end") == "left: 30%; width: 70%;"
+    expect style(tab, ".both .bar") == "left: 30%; width: 60%;"
+    expect style(tab, ".seat-first .verdict-right") == "left: 30%;"
+    expect style(tab, ".seat-second .verdict-right") == "left: 90%;"
+    expect style(tab, ".pin") == "left: 60%;" and style(tab, ".suggested") == "left: 60%;"
+    expect tab.texts(part(".scale span")) == ["1", "2", "3½", "5"]
+  })
+}
+
+test "when no amount fits, the page names the verdicts that clash, until one changes"
+    with scenarios, test_tabs {
+  play(() => {
+    home = kitchen()
+    dine(home, "1", :too_little, :too_little)
+    dine(home, "2", :too_much, :right)
+    clash = dine(home, "3", :too_much, :too_little)
+    tab = home.open_recipe(home.ann)
+    expect tab.texts(part(".next-time")) == ["No amount fits all your verdicts"]
+    expect tab.has_text(part(".why"), "Bo called 3 tsp too little, and Ann called 2 tsp too much.")
+    expect tab.count(part(".both .track > *")) == 0
+
+    home.bo.send(judging(home, clash, :right))
+    expect becomes_true(5s, () => tab.texts(part(".next-time")) == ["Next time, try 1½ tsp"])
   })
 }

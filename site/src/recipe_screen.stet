@@ -1,15 +1,20 @@
 // One recipe, to read and cook from.
 import icons { Icon }
 import widgets/menus
+import ../../share/recipe { Line }
+import ../../src/adjusting { Progress }
 import ../../src/books
 import ../../src/recipes { RecipePage }
 import ./course_mark { CourseMark }
 import ./layout { BookLayout }
+import ./progress_card { ProgressCard }
+import ./range_chart { Legend }
 import ./recipe_parts { Ingredients, Method }
 
 view RecipeScreen(book: Text, id: Text) at "/books/{book}/recipes/{id}" in BookLayout {
   live cover = await Server.books.cover(book)
   live page = await Server.recipes.page(book, id)
+  live searches = await Server.adjusting.progress(book, id)
   live recipe = @page.recipe
 
   <title>{@recipe.title}</title>
@@ -34,12 +39,29 @@ view RecipeScreen(book: Text, id: Text) at "/books/{book}/recipes/{id}" in BookL
   }
   <div class="spread">
     <Ingredients recipe={@recipe}>
-      view remark(line) {
-        if line.is_adjusting { <small class="muted">"Still being adjusted"</small> }
-      }
+      view remark(line) { <Remark line={line} progress={@searches.first_where(it => it.line.id == line.id)}/> }
     </Ingredients>
-    <div class="stack"><Method recipe={@recipe}/></div>
+    <Method recipe={@recipe}/>
   </div>
+  if not @searches.is_empty() {
+    <section class="screen-only">
+      <header><h2>"Still adjusting"</h2><Legend/></header>
+      <div class="card-pairs">
+        for progress in @searches key progress.line.id { <ProgressCard progress={progress}/> }
+      </div>
+    </section>
+  }
+}
+
+// `progress` is none for a relative, who only learns that the amount may change.
+view Remark(line: Line, progress: Progress?) {
+  if progress?.suggestion is some(next) {
+    <small class="primary">"Next time, try "<b>{line.unit.show(next.amount)}</b></small>
+  } else if progress is not none {
+    <small class="warning">"No amount fits all your verdicts"</small>
+  } else if line.is_adjusting {
+    <small class="muted">"Still being adjusted"</small>
+  }
 }
 
 view PartnerButtons(book: Text, page: RecipePage) {

@@ -1,0 +1,42 @@
+// Puts ranges and suggestions into words.
+import ../../share/range { Range, Tasting }
+import ../../share/units { Unit }
+import ../../src/adjusting { Progress }
+import locale
+
+pub fn range_words(range: Range, unit: Unit) -> Text {
+  if range.is_empty() { return "no amount is left" }
+  match (range.above, range.below) {
+    (some(low), some(high)) => "between {low} and {unit.show(high)}"
+    (some(low), none) => "more than {unit.show(low)}"
+    (none, some(high)) => "less than {unit.show(high)}"
+    (none, none) => "nothing ruled out yet"
+  }
+}
+
+pub fn explanation(progress: Progress) -> Text {
+  next = progress.suggestion else return conflict(progress)
+  match next.reason {
+    :agreed => "You both called this just right."
+    :middle => "That's about the middle of what's left for you both."
+    :liked => "One of you called this just right, and nothing rules it out."
+    :as_written => "That's what the recipe says, and nothing rules it out."
+    :step_up => "Nothing has been too much yet, so this is a step up."
+    :step_down => "Nothing has been too little yet, so this is a step down."
+  }
+}
+
+// Names the verdicts that leave no room.
+fn conflict(progress: Progress) -> Text {
+  ends = [
+    progress.overlap.above.map(amount => Tasting { amount, verdict: :too_little }),
+    progress.overlap.below.map(amount => Tasting { amount, verdict: :too_much }),
+  ]
+  clauses = ends.filter_map(end => who_said(progress, try end))
+  "{clauses.join(", and ")}. You can look again at your own verdicts, or settle on a compromise."
+}
+
+pub fn who_said(progress: Progress, tasting: Tasting) -> Text {
+  names = progress.tasters.filter(it => it.tastings.has(tasting)).map(it => it.name)
+  "{locale.list(names)} called {progress.line.unit.show(tasting.amount)} {tasting.verdict.words}"
+}
