@@ -21,9 +21,10 @@
 
 body { background: var(--paper) }
 h1 { font-size: clamp(1.9rem, 5vw, 2.6rem); line-height: 1.15 }
-h2 { font-size: 1.45rem }
-h3 { font-size: 1.3rem }
+h2, h3 { font-family: var(--font-heading); font-size: 1.55rem; line-height: 1.2 }
 h1, h2, h3 { overflow-wrap: anywhere }
+.list > li { align-items: center }
+.apart { justify-content: space-between }
 .columns { align-items: start }
 
 .brand { min-width: 0; font-family: var(--font-heading); font-size: 1.3rem }
@@ -32,6 +33,7 @@ h1, h2, h3 { overflow-wrap: anywhere }
 /* A form that has one field, with its button beside it. */
 .one-line { display: flex; flex-flow: row wrap; align-items: end; gap: 0.75rem }
 .one-line > div { flex: 1 1 12rem }
+.one-line > button { align-self: end }
 
 /* Each partner has one color throughout. */
 .seat-first { --hue: 205 }

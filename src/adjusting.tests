@@ -98,7 +98,7 @@ test "the chart draws each range, the overlap and the suggestion to scale"
     expect tab.texts(part(".lane p"))
       == ["Ann between 1 and 5 tsp", "Bo more than 2 tsp", "Together between 2 and 5 tsp"]
     expect tab.texts(css(".next-time")) == ["Next time, try 3½ tsp", "Next time, try 40 minutes"]
-    expect tab.texts(css(".lines li"))[1] == "1 tsp Chili Next time, try 3½ tsp"
+    expect tab.texts(css(".lines li"))[1] == "3½ tsp Chili Suggested in place of 1 tsp"
 
     // The axis runs from ½ to 5½, so each teaspoon is 20% of it.
     expect style(tab, ".seat-first .bar") == "left: 10%; width: 80%;"

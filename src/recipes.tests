@@ -163,7 +163,7 @@ test "a partner writes a recipe, and is told of each mistake" with scenarios, te
     tab.type("Amount 1", "75")
     tab.click("Save the recipe")
     expect tab.texts(css(".lines li"))
-      == ["1½ tsp Thyme", "75 minutes In the oven Next time, try 75 minutes"]
+      == ["1½ tsp Thyme", "75 minutes In the oven Still being adjusted"]
   })
 }
 

@@ -1,4 +1,3 @@
-.finder { justify-content: space-between }
 .finder input { flex: 0 1 20rem }
 
 .recipe-cards {

@@ -59,7 +59,7 @@ view ContentsScreen(
       </span>
     </p>
   }
-  <div class="row finder">
+  <div class="row apart finder">
     if @cover.is_partner {
       <tabs.Tabs
         id="sections"

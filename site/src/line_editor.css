@@ -2,5 +2,5 @@
 .amount, .unit { flex: 1 1 5.8rem; min-width: 0 }
 .name { flex: 12 1 12rem; min-width: 0 }
 .line div > * { width: 100% }
-.line label { min-height: 2.5rem; align-items: center; padding-inline: 0.3rem }
+.line label { padding: 0.4rem 0.3rem }
 .line button { margin-inline-start: auto }

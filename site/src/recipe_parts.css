@@ -1,3 +1,5 @@
+.stack { --gap: 0.8rem }
+
 .lines { margin-inline: -0.6rem; padding: 0; list-style: none }
 .lines li {
   display: grid;

@@ -35,7 +35,7 @@ view Lines(heading: Str, lines: [Line], remark: view(Line)) {
 
 pub view Method(recipe: Recipe) {
   if recipe.method.is_blank() { return }
-  <div class="stack">
+  <div class="card stack">
     <h2>"Method"</h2>
     <ol class="method">
       for i, step in recipe.steps() key i { <li>{step}</li> }

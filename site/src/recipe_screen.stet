@@ -1,7 +1,7 @@
 // One recipe, to read and cook from.
 import icons { Icon }
 import widgets/menus
-import ../../share/recipe { Line }
+import ../../share/recipe { Line, Recipe }
 import ../../src/adjusting { Progress }
 import ../../src/books
 import ../../src/recipes { RecipePage }
@@ -37,28 +37,38 @@ view RecipeScreen(book: Text, id: Text) at "/books/{book}/recipes/{id}" in BookL
   if @page.is_put_away {
     <p class="alert warning">"This recipe has been put away, so relatives can't see it."</p>
   }
+  if not @searches.is_empty() {
+    <div class="stack screen-only">
+      <div class="row apart"><h2>"Still adjusting"</h2><Legend/></div>
+      <div class="card-pairs">
+        for progress in @searches key progress.line.id { <ProgressCard progress={progress}/> }
+      </div>
+    </div>
+  }
   <div class="spread">
-    <Ingredients recipe={@recipe}>
+    <Ingredients recipe={with_suggestions(@recipe, @searches)}>
       view remark(line) { <Remark line={line} progress={@searches.first_where(it => it.line.id == line.id)}/> }
     </Ingredients>
     <Method recipe={@recipe}/>
   </div>
-  if not @searches.is_empty() {
-    <section class="screen-only">
-      <header><h2>"Still adjusting"</h2><Legend/></header>
-      <div class="card-pairs">
-        for progress in @searches key progress.line.id { <ProgressCard progress={progress}/> }
-      </div>
-    </section>
+}
+
+// A partner who cooks from the list shouldn't be handed an amount that's been ruled out.
+fn with_suggestions(take recipe: Recipe, searches: [Progress]) -> Recipe {
+  for edit line in recipe.lines {
+    next = searches.first_where(it => it.line.id == line.id)?.suggestion else continue
+    line.amount = next.amount
   }
+
+  recipe
 }
 
 // `progress` is none for a relative, who only learns that the amount may change.
 view Remark(line: Line, progress: Progress?) {
-  if progress?.suggestion is some(next) {
-    <small class="primary">"Next time, try "<b>{line.unit.show(next.amount)}</b></small>
-  } else if progress is not none {
+  if progress is some(search) and search.suggestion is none {
     <small class="warning">"No amount fits all your verdicts"</small>
+  } else if progress is some(search) and search.line.amount != line.amount {
+    <small class="muted">"Suggested in place of {search.line.quantity()}"</small>
   } else if line.is_adjusting {
     <small class="muted">"Still being adjusted"</small>
   }
