@@ -39,6 +39,16 @@ h1, h2, h3 { overflow-wrap: anywhere }
 .seat-first { --hue: 205 }
 .seat-second { --hue: 320 }
 
+.verdict-chip {
+  display: inline-flex;
+  align-items: center;
+  gap: 0.3rem;
+  padding: 0.1rem 0.65rem;
+  border-radius: 1rem;
+  background: oklch(var(--wash) 0.04 var(--hue));
+  color: oklch(var(--ink) 0.11 var(--hue));
+}
+
 .dish-heading { --mark-size: 4rem; display: flex; flex: 1 1 20rem; align-items: center; gap: 1rem }
 
 /* Like an open cookbook, with the ingredients on the left. */

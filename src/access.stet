@@ -3,7 +3,7 @@
 import calls
 import server/backend { User }
 import server/private_rows { Private, Reader }
-import ./history { PastMeal }
+import ./history { PastMeal, Seat }
 import ./state { Book, Invitation, Meal, SavedRecipe, State, Verdicts }
 
 // A partner or a relative, who may read a book's recipes. Only this module can make one.
@@ -58,6 +58,10 @@ pub fn memberships(db: State, user: User) -> List<Member> {
 
 pub fn Member.book(self, db: State) -> Book { existing_book(db, @book_id) }
 pub fn Partner.book(self, db: State) -> Book { existing_book(db, @book_id) }
+
+pub fn Partner.seat(self, db: State) -> Seat {
+  if @book(db).founder_id == @user_id { :first } else { :second }
+}
 
 fn existing_book(db: State, id: Str) -> Book {
   db.books.get(id) else panic("a book that has members or invitations exists")

@@ -34,7 +34,10 @@ export mutation record(
     fail calls.invalid("This recipe has been put away. Bring it back first.")
   }
 
-  seen.check_unchanged(saved.recipe)
+  seen.check_unchanged(
+    saved.recipe,
+    message: "The recipe has just been changed. Close this, look it over, and record the meal again.",
+  )
   if new.day > time.date(tx.now + earliest_zone) {
     fail calls.invalid("That day hasn't come yet.", field: "day")
   }

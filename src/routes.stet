@@ -8,6 +8,7 @@ import ./books
 import ./cooking
 import ./family
 import ./invitations
+import ./meals
 import ./recipes
 import ./reset
 import ./state { database }
@@ -27,6 +28,7 @@ pub fn add(edit router: backend.Router) {
   cooking.add_routes(edit router)
   family.add_routes(edit router)
   invitations.add_routes(edit router)
+  meals.add_routes(edit router)
   recipes.add_routes(edit router)
   reset.add_routes(edit router)
   backend.add_sign_out(edit router, database)

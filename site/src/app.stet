@@ -5,6 +5,7 @@ import ./layout { Layout }
 import ./account_screen
 import ./contents_screen
 import ./family_screen
+import ./meal_screen
 import ./recipe_editor
 import ./recipe_screen
 import ./reset_screens

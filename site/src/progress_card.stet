@@ -14,7 +14,7 @@ pub view ProgressCard(progress: Progress) {
   </article>
 }
 
-view NextTime(progress: Progress) {
+pub view NextTime(progress: Progress) {
   <p class="next-time">
     if progress.suggestion is some(next) {
       if next.reason is :agreed { "Just right for two " } else { "Next time, try " }

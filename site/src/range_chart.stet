@@ -4,13 +4,14 @@ import ../../share/range { Range, Verdict }
 import ../../share/units { Unit }
 import ../../src/adjusting { Progress }
 import ./axis { Axis }
-import ./verdict_mark { VerdictIcon }
+import ./verdict_icon { VerdictIcon }
 import ./wording
 
 // The amounts on the chart, starting with those that most need a label.
 fn landmarks(progress: Progress) -> List<Amount> {
   deciding = [progress.suggestion?.amount, progress.overlap.above, progress.overlap.below]
-  deciding.filter_map(it => it) + progress.tasters.flat_map(taster => taster.tastings.map(it => it.amount))
+  deciding.filter_map(it => it)
+    + progress.tasters.flat_map(taster => taster.tastings.map(it => it.amount))
 }
 
 pub view RangeChart(progress: Progress) {
@@ -20,21 +21,40 @@ pub view RangeChart(progress: Progress) {
 
   <div class="chart">
     for taster in progress.tasters {
-      <Lane class="seat-{taster.seat.name}" name={taster.name} range={taster.range} unit={@unit} axis={@axis}>
+      <Lane
+        class="seat-{taster.seat.name}"
+        name={taster.name}
+        range={taster.range}
+        unit={@unit}
+        axis={@axis}
+      >
         for i, tasting in taster.tastings key i {
           words = "{@unit.show(tasting.amount)} was {tasting.verdict.words}"
-          <span class="mark verdict-{tasting.verdict.name}" role="img" aria-label={words} data-tip={words} style.left="{@axis.place(tasting.amount)}%">
+          <span
+            class="mark verdict-{tasting.verdict.name}"
+            role="img"
+            aria-label={words}
+            data-tip={words}
+            style.left="{@axis.place(tasting.amount)}%"
+          >
             <VerdictIcon verdict={tasting.verdict}/>
           </span>
         }
       </Lane>
     }
     <Lane class="both" name="Together" range={progress.overlap} unit={@unit} axis={@axis}>
-      if progress.suggestion is some(next) { <span class="pin" style.left="{@axis.place(next.amount)}%"></span> }
+      if progress.suggestion is some(next) {
+        <span class="pin" style.left="{@axis.place(next.amount)}%"></span>
+      }
     </Lane>
     <div class="scale" aria-hidden="true">
       for amount in @axis.labels(@amounts) key amount.thousandths {
-        <span class.suggested={amount == progress.suggestion?.amount} style.left="{@axis.place(amount)}%">"{amount}"</span>
+        <span
+          class.suggested={amount == progress.suggestion?.amount}
+          style.left="{@axis.place(amount)}%"
+        >
+          "{amount}"
+        </span>
       }
     </div>
   </div>
@@ -45,7 +65,13 @@ view Lane(name: Str, range: Range, unit: Unit, axis: Axis, children: view(), ...
     <p><b>"{name} "</b><span>{wording.range_words(range, unit)}</span></p>
     <div class="track">
       if axis.span(range) is some(span) {
-        <span class="bar" class.open-start={range.above is none} class.open-end={range.below is none} style.left="{span.left}%" style.width="{span.width}%"></span>
+        <span
+          class="bar"
+          class.open-start={range.above is none}
+          class.open-end={range.below is none}
+          style.left="{span.left}%"
+          style.width="{span.width}%"
+        ></span>
       }
       children()
     </div>
@@ -55,7 +81,10 @@ view Lane(name: Str, range: Range, unit: Unit, axis: Axis, children: view(), ...
 pub view Legend() {
   <p class="legend">
     for verdict in Verdict.all {
-      <span><span class="mark verdict-{verdict.name}"><VerdictIcon verdict={verdict}/></span>{verdict.words}</span>
+      <span>
+        <span class="mark verdict-{verdict.name}"><VerdictIcon verdict={verdict}/></span>
+        {verdict.words}
+      </span>
     }
     <span><span class="pin"></span>"suggestion"</span>
   </p>

@@ -7,6 +7,7 @@ import ../../src/books
 import ../../src/recipes { RecipePage }
 import ./course_mark { CourseMark }
 import ./layout { BookLayout }
+import ./meal_form { MealForm }
 import ./progress_card { ProgressCard }
 import ./range_chart { Legend }
 import ./recipe_parts { Ingredients, Method }
@@ -28,7 +29,7 @@ view RecipeScreen(book: Text, id: Text) at "/books/{book}/recipes/{id}" in BookL
     </div>
     <div class="row screen-only">
       if @cover.is_partner {
-        <PartnerButtons book={book} page={@page}/>
+        <PartnerButtons book={book} page={@page} searches={@searches}/>
       } else {
         <button on.click={Window.print()}><Icon name={icons.printer}/>"Print"</button>
       }
@@ -47,7 +48,9 @@ view RecipeScreen(book: Text, id: Text) at "/books/{book}/recipes/{id}" in BookL
   }
   <div class="spread">
     <Ingredients recipe={with_suggestions(@recipe, @searches)}>
-      view remark(line) { <Remark line={line} progress={@searches.first_where(it => it.line.id == line.id)}/> }
+      view remark(line) {
+        <Remark line={line} progress={@searches.first_where(it => it.line.id == line.id)}/>
+      }
     </Ingredients>
     <Method recipe={@recipe}/>
   </div>
@@ -74,11 +77,26 @@ view Remark(line: Line, progress: Progress?) {
   }
 }
 
-view PartnerButtons(book: Text, page: RecipePage) {
+view PartnerButtons(book: Text, page: RecipePage, searches: [Progress]) {
+  var is_recording = false
+
   if page.is_put_away {
     <button class="primary" on.click={await Server.recipes.set_put_away(book, page.id, false)}>
       "Bring it back"
     </button>
+  } else {
+    <button class="primary" on.click={@is_recording = true}>
+      <Icon name={icons.chef_hat}/>"I cooked this"
+    </button>
+  }
+  if @is_recording {
+    <MealForm
+      book={book}
+      recipe_id={page.id}
+      recipe={page.recipe}
+      searches={searches}
+      on.close={@is_recording = false}
+    />
   }
   <a class="button" href="/books/{book}/recipes/{page.id}/edit">
     <Icon name={icons.pencil}/>"Edit"

@@ -1,8 +1,8 @@
 // Puts ranges and suggestions into words.
+import locale
 import ../../share/range { Range, Tasting }
 import ../../share/units { Unit }
 import ../../src/adjusting { Progress }
-import locale
 
 pub fn range_words(range: Range, unit: Unit) -> Text {
   if range.is_empty() { return "no amount is left" }

@@ -1,4 +1,5 @@
-// A verdict has the same sign wherever it's shown. An arrow points the way that the amount should go.
+// A verdict has the same sign wherever it's shown. An arrow points the way that the amount should
+// go.
 import icons { Icon }
 import ../../share/range { Verdict }
 

@@ -1,0 +1,134 @@
+// One meal, where each partner gives their verdicts.
+import icons { Icon }
+import locale
+import router
+import widgets/dialog
+import ../../share/range { Verdict }
+import ../../share/recipe { Line }
+import ../../src/adjusting { Progress }
+import ../../src/cooking
+import ../../src/meals { Opinion, Tried }
+import ./course_mark { CourseMark }
+import ./layout { BookLayout }
+import ./progress_card { NextTime }
+import ./range_chart { RangeChart }
+import ./recipe_parts { Ingredients, Method }
+import ./verdict_icon { VerdictIcon }
+
+view MealScreen(book: Text, id: Text) at "/books/{book}/meals/{id}" in BookLayout {
+  live page = await Server.meals.page(book, id)
+  live meal = @page.summary
+  live searches = Server.adjusting.progress(book, @page.recipe_id)
+
+  action remove() {
+    skip if running
+
+    recipe_id = copy @page.recipe_id
+    if await dialog.confirm(
+      "Remove this meal?",
+      detail: "Your verdicts on it will go too.",
+      accept: "Remove it",
+      is_destructive: true,
+    ) {
+      await Server.cooking.remove(book, id)
+      router.replace("/books/{book}/recipes/{recipe_id}")
+    }
+  }
+
+  <title>"{@meal.title}, {locale.date(@meal.day)}"</title>
+  <header>
+    <div class="dish-heading">
+      <CourseMark course={@page.cooked.course}/>
+      <hgroup>
+        <h1>{@meal.title}</h1>
+        <p>"Cooked by {@meal.cook} on {locale.date(@meal.day, :long)}"</p>
+        if not @meal.note.is_blank() { <p><q>{@meal.note}</q></p> }
+      </hgroup>
+    </div>
+    <div class="row screen-only">
+      <a class="button" href="/books/{book}/recipes/{@page.recipe_id}">
+        <Icon name={icons.book_open}/>"Go to the recipe"
+      </a>
+      if @page.may_remove {
+        <button class="ghost" on.click={remove()}>"Remove this meal"</button>
+      }
+    </div>
+  </header>
+  if not @meal.tried.is_empty() {
+    <div class="card-pairs">
+      for tried in @meal.tried key tried.line.id {
+        <TriedCard
+          book={book}
+          meal_id={id}
+          tried={tried}
+          progress={@searches?.first_where(it => it.line.id == tried.line.id)}
+        />
+      }
+    </div>
+  }
+  <p class="muted">"This is the recipe as it was cooked that day."</p>
+  <div class="spread">
+    <Ingredients recipe={@page.cooked}/>
+    <Method recipe={@page.cooked}/>
+  </div>
+}
+
+// `progress` is none if the amount is no longer being adjusted.
+view TriedCard(book: Text, meal_id: Text, tried: Tried, progress: Progress?) {
+  <article class="card stack tried">
+    <h2>"{tried.line.name}: {tried.line.quantity()}"</h2>
+    for opinion in tried.opinions.sorted_by(it => not it.is_mine) {
+      if opinion.is_mine {
+        <OwnVerdict
+          line={tried.line}
+          opinion={opinion}
+          on.judge={await Server.cooking.judge(book, meal_id, tried.line.id, value)}
+        />
+      } else {
+        <PartnersVerdict opinion={opinion}/>
+      }
+    }
+    if progress is some(search) {
+      <div class="outcome"><NextTime progress={search}/><RangeChart progress={search}/></div>
+    }
+  </article>
+}
+
+view OwnVerdict(line: Line, opinion: Opinion, on.judge: Verdict?) {
+  <div class="own seat-{opinion.seat.name}">
+    <div class="row apart">
+      <p>"How was it for you, {opinion.name}?"</p>
+      if opinion.verdict is not none {
+        <button
+          class="link"
+          aria-label="Take back your verdict on {line.name}"
+          on.click={await on.judge(none)}
+        >
+          "Take back"
+        </button>
+      }
+    </div>
+    <div class="choices">
+      for verdict in Verdict.all {
+        <button
+          aria-label="{line.name} was {verdict.words}"
+          aria-pressed={opinion.verdict == verdict}
+          on.click={await on.judge(verdict)}
+        >
+          <VerdictIcon verdict={verdict}/><span>{verdict.words}</span>
+        </button>
+      }
+    </div>
+  </div>
+}
+
+view PartnersVerdict(opinion: Opinion) {
+  <p class="theirs seat-{opinion.seat.name}">
+    if opinion.verdict is some(verdict) {
+      "{opinion.name} says "
+      <span class="verdict-chip"><VerdictIcon verdict={verdict}/>{verdict.words}</span>
+    } else {
+      <span class="muted">"{opinion.name} hasn't said yet."</span>
+    }
+  </p>
+}

@@ -1,0 +1,62 @@
+// Past meals, as the partners see them. All that's shown of one comes from its own copy of the
+// recipe.
+import time
+import server/backend { User }
+import ../share/range { Verdict }
+import ../share/recipe { Line, Recipe }
+import ./access { Partner }
+import ./account
+import ./history { PastMeal, Seat }
+import ./state { State }
+
+pub data Opinion { key seat: Seat, name: Text, is_mine: Bool, verdict: Verdict? }
+
+// An amount that was up for a verdict. `line` has what was used.
+pub data Tried { line: Line, opinions: List<Opinion> }
+
+pub data MealSummary {
+  key id: Text,
+  title: Text,
+  day: time.Date,
+  cook: Text,
+  note: Text,
+  tried: List<Tried>,
+}
+
+pub data MealPage { summary: MealSummary, recipe_id: Text, cooked: Recipe, may_remove: Bool }
+
+export query page(user: User, db: State, book_id: Text, id: Text) -> MealPage {
+  partner = access.partner(db, user, book_id)
+  past = partner.meal(db, id)
+  MealPage {
+    summary: summarize(db, partner, past),
+    recipe_id: past.meal.recipe_id,
+    cooked: past.meal.cooked,
+    may_remove: partner.why_not_remove(db, id) is none,
+  }
+}
+
+fn summarize(db: State, partner: Partner, past: PastMeal) -> MealSummary {
+  (names, own_seat) = (account.couples_names(db, partner.book(db)), partner.seat(db))
+  MealSummary {
+    id: past.id,
+    title: past.meal.cooked.title,
+    day: past.meal.day,
+    cook: account.name_of(db, past.meal.cook_id),
+    note: past.meal.note,
+    tried: past.meal.cooked.adjusting()
+      .map(line => Tried { line, opinions: opinions_on(past, line.id, names, own_seat) }),
+  }
+}
+
+fn opinions_on(past: PastMeal, line_id: Int, names: [Text], own_seat: Seat) -> List<Opinion> {
+  List.filled_by(names.size, i => {
+    seat = Seat.all[i]
+    Opinion {
+      seat,
+      name: names[i],
+      is_mine: seat == own_seat,
+      verdict: past.verdict(seat, line_id),
+    }
+  })
+}

@@ -1,0 +1,116 @@
+import test_tabs { BrowserTab, css }
+import server/scenarios { TestClient, becomes_true, stored_rows, wait }
+import ../share/amount { of }
+import ./cooking { dine, judging }
+import ./main { play }
+import ./recipes { Kitchen, kitchen }
+
+fn open_meal(home: Kitchen, client: TestClient, meal: Str) -> BrowserTab {
+  client.open_tab("/books/{home.book}/meals/{meal}")
+}
+
+const pressed = css("[aria-pressed=true]")
+
+test "Bo records a meal, and each sees the other's verdict move the suggestion"
+    with scenarios, test_tabs {
+  play(() => {
+    home = kitchen()
+    dine(home, "1", :too_little, :too_little)
+    his = home.open_recipe(home.bo)
+    his.click("I cooked this")
+    expect [his.value("Chili"), his.value("Simmering"), his.value("Day")]
+      == ["1½", "40", "2027-03-01"]
+    his.type("Chili", "3")
+    his.type("Day", "2027-03-05")
+    his.click("Save the meal")
+    expect his.is_visible("That day hasn't come yet.")
+    his.type("Day", "2027-02-27")
+    his.click("Save the meal")
+    expect his.is_visible("Cooked by Bo on February 27, 2027")
+    expect his.texts(css(".tried h2")) == ["Chili: 3 tsp", "Simmering: 40 minutes"]
+
+    his.click("Simmering was just right")
+    hers = home.ann.open_tab(his.address())
+    expect hers.texts(css(".theirs")) == ["Bo hasn't said yet.", "Bo says just right"]
+    hers.click("Chili was too much")
+    hers.click("Simmering was just right")
+    expect becomes_true(
+      5s,
+      () => his.texts(css(".theirs")) == ["Ann says too much", "Ann says just right"],
+    )
+    expect his.texts(css(".next-time")) == ["Next time, try 2 tsp", "Just right for two 40 minutes"]
+    expect his.texts(pressed) == ["just right"]
+  })
+}
+
+test "changing a verdict or taking it back leaves the other's alone" with scenarios, test_tabs {
+  play(() => {
+    home = kitchen()
+    tab = open_meal(home, home.ann, dine(home, "1", :right, :too_little))
+    tab.click("Chili was too much")
+    expect tab.texts(pressed) == ["too much"]
+    tab.click("Take back your verdict on Chili")
+    expect tab.count(pressed) == 0 and tab.texts(css(".theirs"))[0] == "Bo says too little"
+    expect not tab.is_visible("Remove this meal")
+  })
+}
+
+test "a meal looks the same after its recipe is rewritten and put away" with scenarios, test_tabs {
+  play(() => {
+    home = kitchen()
+    meal = dine(home, "2", :right, :too_much)
+    before = home.bo.send(Server.meals.page(home.book, meal))
+    home.edit_recipe(it => it = Recipe {
+      title: "Stew",
+      lines: [Line { id: 1, name: "Beef", amount: of("9") }],
+    })
+
+    home.ann.send(Server.recipes.set_put_away(home.book, home.chili, true))
+    expect home.bo.send(Server.meals.page(home.book, meal)) == before
+    expect open_meal(home, home.bo, meal).texts(css("h1, .lines li"))
+      == ["Bean chili", "400 g Beans", "2 tsp Chili", "Salt", "40 minutes Simmering"]
+  })
+}
+
+test "an open form keeps its amounts, and isn't saved if the recipe has changed"
+    with scenarios, test_tabs {
+  play(() => {
+    home = kitchen()
+    meal = dine(home, "1", none, none, day: "2027-02-01")
+    tab = home.open_recipe(home.bo)
+    tab.click("I cooked this")
+    home.ann.send(judging(home, meal, :too_little))
+    home.edit_recipe(it => it.lines[0].amount = of("800"))
+    wait(5s)
+    expect tab.value("Chili") == "1"
+    tab.click("Save the meal")
+    expect tab.has_text(css("dialog"), "The recipe has just been changed.")
+    expect stored_rows("meals").size == 1
+  })
+}
+
+test "a meal is recorded once whatever the network does, and its cook can remove it"
+    with scenarios, test_tabs {
+  play(() => {
+    home = kitchen()
+    tab = home.open_recipe(home.ann)
+    tab.click("I cooked this")
+    tab.set_network(each(:lost_request(1), :lost_reply(1), :repeat(5s)))
+    tab.click("Save the meal")
+    wait(45s)
+    expect stored_rows("meals").size == 1
+    tab.set_network(:ok)
+    tab.click("Remove this meal")
+    tab.click("Remove it")
+    expect stored_rows("meals").is_empty() and tab.is_visible("I cooked this")
+  })
+}
+
+test "a relative who opens a meal's address is told that it isn't for them"
+    with scenarios, test_tabs {
+  play(() => {
+    home = kitchen()
+    tab = open_meal(home, home.relative(), dine(home, "1", :right, :right))
+    expect tab.has_text(css("h1"), "That's only for the two who keep this book.")
+  })
+}
