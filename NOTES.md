@@ -42,3 +42,4 @@ What must never go wrong:
 - Verdicts follow a line through renaming and reordering. If it's removed and added again with the same name and unit, they count again.
 - Once a line has been adjusted at a meal, its unit can't change. A new line in another unit starts with no verdicts.
 - Until the partner joins, suggestions go by the founder's verdicts alone.
+- A partner is reminded of missing verdicts on the book's last three meals. They can still judge older ones.

@@ -44,6 +44,11 @@ pub fn partner(db: State, user: User, book_id: Str) -> Partner {
   Partner { book_id, user_id: user.id, member: asking }
 }
 
+// For a query on a screen that relatives share, which gives them nothing and doesn't refuse them.
+pub fn partner_unless_relative(db: State, user: User, book_id: Str) -> Partner? {
+  if member(db, user, book_id).is_partner { partner(db, user, book_id) } else { none }
+}
+
 fn Member.open<T: Copy + Owned>(self, row: Private<T>) -> T {
   row.read(@reader) else panic("a row belongs to the book that's in its key")
 }
@@ -144,6 +149,11 @@ pub fn Partner.meal(self, db: State, id: Str) -> PastMeal {
 pub fn Partner.meals_of(self, db: State, recipe_id: Str) -> List<PastMeal> {
   keys = db.meals.all_with_key(it => it.recipe, (@book_id, recipe_id)).keys()
   keys.map(key => @meal(db, key.1)).sorted_by(past => past.meal.day)
+}
+
+// The ids of the book's meals, newest first.
+pub fn Partner.meal_ids(self, db: State) -> List<Text> {
+  db.meals.all_by(it => it.day).under(@book_id).reversed().keys().map(key => key.1)
 }
 
 pub fn Partner.verdicts(self, db: State, meal_id: Str, giver_id: Str) -> Verdicts {

@@ -33,11 +33,24 @@ test "only the couple can tell what a verdict was" with scenarios {
   })
 }
 
+test "a relative is sent no sign of a meal" with scenarios {
+  set_time_limit(10m)
+  two_worlds.run(play, worlds => {
+    home = kitchen()
+    _ = worlds.secretly(
+      owner: home.ann,
+      outsiders: [home.relative()],
+      () => home.ann.post_call(recording(home, "2")),
+    )
+  })
+}
+
 // What a relative may use comes after `except`, so that a route that's added later is refused too.
 const only_for_partners = """
   /_calls/* except /_calls/account/* /_calls/reset/* /_calls/session /_calls/sign_out
   /_calls/books/shelf /_calls/books/cover /_calls/books/start /_calls/invitations/*
   /_calls/family/leave /_calls/recipes/contents /_calls/recipes/page /_calls/adjusting/progress
+  /_calls/meals/of_recipe /_calls/meals/awaiting_me
   """
 
 // A removed relative isn't listed in `leavers`, since they rightly keep any book of their own.

@@ -13,10 +13,8 @@ pub data Taster { key seat: Seat, name: Text, tastings: List<Tasting>, range: Ra
 // `suggestion` is none if no amount fits the verdicts.
 pub data Progress { line: Line, tasters: List<Taster>, overlap: Range, suggestion: Suggestion? }
 
-// A recipe's screen asks this whoever is reading, so a relative gets nothing and isn't refused.
 export query progress(user: User, db: State, book_id: Text, recipe_id: Text) -> List<Progress> {
-  if not access.member(db, user, book_id).is_partner { return [] }
-  partner = access.partner(db, user, book_id)
+  partner = access.partner_unless_relative(db, user, book_id) else return []
   names = account.couples_names(db, partner.book(db))
   meals = partner.meals_of(db, recipe_id)
   partner.recipe(db, recipe_id).recipe.adjusting().map(line => progress_of(line, meals, names))

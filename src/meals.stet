@@ -36,6 +36,31 @@ export query page(user: User, db: State, book_id: Text, id: Text) -> MealPage {
   }
 }
 
+// Each of these lists has the newest meal first.
+export query diary(user: User, db: State, book_id: Text) -> List<MealSummary> {
+  partner = access.partner(db, user, book_id)
+  partner.meal_ids(db).map(id => summarize(db, partner, partner.meal(db, id)))
+}
+
+export query of_recipe(user: User, db: State, book_id: Text, recipe_id: Text) -> List<MealSummary> {
+  partner = access.partner_unless_relative(db, user, book_id) else return []
+  partner.meals_of(db, recipe_id).reversed().map(past => summarize(db, partner, past))
+}
+
+// Someone who missed a meal, or has forgotten it, shouldn't be asked about it for ever.
+const remembered_meals = 3
+
+export query awaiting_me(user: User, db: State, book_id: Text) -> List<MealSummary> {
+  partner = access.partner_unless_relative(db, user, book_id) else return []
+  var latest = partner.meal_ids(db)
+  latest.truncate(remembered_meals)
+  latest.map(id => summarize(db, partner, partner.meal(db, id))).filter(lacks_my_verdict)
+}
+
+fn lacks_my_verdict(meal: MealSummary) -> Bool {
+  meal.tried.any(tried => tried.opinions.any(it => it.is_mine and it.verdict is none))
+}
+
 fn summarize(db: State, partner: Partner, past: PastMeal) -> MealSummary {
   (names, own_seat) = (account.couples_names(db, partner.book(db)), partner.seat(db))
   MealSummary {

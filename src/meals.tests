@@ -1,9 +1,9 @@
 import test_tabs { BrowserTab, css }
 import server/scenarios { TestClient, becomes_true, stored_rows, wait }
 import ../share/amount { of }
-import ./cooking { dine, judging }
+import ./cooking { dine, judging, recording }
 import ./main { play }
-import ./recipes { Kitchen, kitchen }
+import ./recipes { Kitchen, chili, kitchen, simmer }
 
 fn open_meal(home: Kitchen, client: TestClient, meal: Str) -> BrowserTab {
   client.open_tab("/books/{home.book}/meals/{meal}")
@@ -112,5 +112,68 @@ test "a relative who opens a meal's address is told that it isn't for them"
     home = kitchen()
     tab = open_meal(home, home.relative(), dine(home, "1", :right, :right))
     expect tab.has_text(css("h1"), "That's only for the two who keep this book.")
+  })
+}
+
+test "the diary has every meal by the day it was eaten, and a recipe has only its own"
+    with scenarios, test_tabs {
+  play(() => {
+    home = kitchen()
+    stew = home.bo.send(Server.recipes.add(home.book, Recipe { ..chili(), title: "Stew" }))
+    dine(home, "2", :right, :too_little, day: "2027-02-20")
+    dine(home, "3", :too_much, none, day: "2026-12-31")
+    _ = home.bo.send(
+      recording(Kitchen { ..home, chili: stew }, "1", minutes: "90", day: "2027-01-05")
+    )
+
+    tab = home.bo.open_tab("/books/{home.book}/meals")
+    expect tab.is_visible("3 meals so far")
+    expect tab.texts(css("tbody td:not(:last-child), .verdicts p")) == [
+      "Feb 20, 2027",
+      "Bean chili",
+      "Ann",
+      "Chili: 2 tsp Ann: just right Bo: too little",
+      "Simmering: 40 minutes",
+      "Jan 5, 2027",
+      "Stew",
+      "Bo",
+      "Chili: 1 tsp",
+      "Simmering: 90 minutes",
+      "Dec 31, 2026",
+      "Bean chili",
+      "Ann",
+      "Chili: 3 tsp Ann: too much",
+      "Simmering: 40 minutes",
+    ]
+    tab.type("Search", "stew")
+    wait(1s)
+    expect tab.texts(css(".used")) == ["Chili: 1 tsp", "Simmering: 90 minutes"]
+    expect home.open_recipe(home.bo).texts(css(".row-link")) == ["Feb 20, 2027", "Dec 31, 2026"]
+  })
+}
+
+test "an open diary follows meals as they're removed" with scenarios, test_tabs {
+  play(() => {
+    home = kitchen()
+    (older, newer) = (dine(home, "1", none, none), dine(home, "2", none, none))
+    tab = home.bo.open_tab("/books/{home.book}/meals")
+    home.ann.send(Server.cooking.remove(home.book, newer))
+    expect becomes_true(5s, () => tab.texts(css(".used b")) == ["1 tsp", "40 minutes"])
+    home.ann.send(Server.cooking.remove(home.book, older))
+    expect becomes_true(5s, () => tab.is_visible("0 meals so far"))
+  })
+}
+
+test "a partner is reminded of the last three meals, until they've judged all of one"
+    with scenarios, test_tabs {
+  play(() => {
+    home = kitchen()
+    meals = [1, 2, 3, 4].map(day => dine(home, "1", :right, :right, day: "2027-02-0{day}"))
+    home.bo.send(judging(home, meals[2], :right, line: simmer))
+    home.ann.send(judging(home, meals[3], :right, line: simmer))
+    expect home.bo.open_tab("/").texts(css(".reminder p")) == [
+      "How was Bean chili? Ann cooked it on February 4, 2027.",
+      "How was Bean chili? Ann cooked it on February 2, 2027.",
+    ]
   })
 }

@@ -54,11 +54,12 @@ pub data SavedRecipe { recipe: Recipe, is_put_away: Bool = false }
 // nothing that's later done to the recipe can show in a meal.
 pub data Meal { recipe_id: Text, cooked: Recipe, day: time.Date, cook_id: Text, note: Note }
 
-pub data MealIndexes { recipe: store.Index<(Text, Text)> }
+pub data MealIndexes { recipe: store.Index<(Text, Text)>, day: store.Index<(Text, time.Date)> }
 
 pub MealIndexes is store.Indexes<(Text, Text), Private<Meal>> {
   fn add_keys(edit self, key: (Text, Text), meal: Private<Meal>) {
     @recipe.add((key.0, meal.read_for_index(@recipe).recipe_id))
+    @day.add((key.0, meal.read_for_index(@day).day))
   }
 }
 

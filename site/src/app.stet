@@ -4,6 +4,7 @@ import site
 import ./layout { Layout }
 import ./account_screen
 import ./contents_screen
+import ./diary_screen
 import ./family_screen
 import ./meal_screen
 import ./recipe_editor

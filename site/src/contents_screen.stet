@@ -4,9 +4,11 @@ import locale
 import text_search
 import widgets/tabs
 import ../../src/books
+import ../../src/meals
 import ../../src/recipes { Entry }
 import ./course_mark { CourseMark }
 import ./layout { BookLayout }
+import ./reminder { Reminder }
 
 table Section | label: Str        | when_empty: Str {
   in_book     | "All"             | "There are no recipes in this book yet."
@@ -40,6 +42,7 @@ view ContentsScreen(
 ) at "/books/{book}" in BookLayout {
   live cover = await Server.books.cover(book)
   live entries = await Server.recipes.contents(book)
+  live unjudged = await Server.meals.awaiting_me(book)
 
   <title>{@cover.title}</title>
   <header>
@@ -59,6 +62,7 @@ view ContentsScreen(
       </span>
     </p>
   }
+  for meal in @unjudged { <Reminder book={book} meal={meal}/> }
   <div class="row apart finder">
     if @cover.is_partner {
       <tabs.Tabs

@@ -61,6 +61,9 @@ pub view BookLayout(book: Text, children: view()) at "/books/{book}" in Layout {
           <a href="/books/{book}" aria-current={if @section == "recipes" { "page" }}>
             <Icon name={icons.book_open}/>"Recipes"
           </a>
+          <a href="/books/{book}/meals" aria-current={if @section == "meals" { "page" }}>
+            <Icon name={icons.utensils}/>"Meals"
+          </a>
           <a href="/books/{book}/family" aria-current={if @section == "family" { "page" }}>
             <Icon name={icons.users}/>"Family"
           </a>

@@ -4,10 +4,12 @@ import widgets/menus
 import ../../share/recipe { Line, Recipe }
 import ../../src/adjusting { Progress }
 import ../../src/books
+import ../../src/meals
 import ../../src/recipes { RecipePage }
 import ./course_mark { CourseMark }
 import ./layout { BookLayout }
 import ./meal_form { MealForm }
+import ./meal_table { MealTable }
 import ./progress_card { ProgressCard }
 import ./range_chart { Legend }
 import ./recipe_parts { Ingredients, Method }
@@ -16,6 +18,7 @@ view RecipeScreen(book: Text, id: Text) at "/books/{book}/recipes/{id}" in BookL
   live cover = await Server.books.cover(book)
   live page = await Server.recipes.page(book, id)
   live searches = await Server.adjusting.progress(book, id)
+  live eaten = await Server.meals.of_recipe(book, id)
   live recipe = @page.recipe
 
   <title>{@recipe.title}</title>
@@ -54,6 +57,12 @@ view RecipeScreen(book: Text, id: Text) at "/books/{book}/recipes/{id}" in BookL
     </Ingredients>
     <Method recipe={@recipe}/>
   </div>
+  if not @eaten.is_empty() {
+    <div class="card stack screen-only">
+      <h2>"Past meals"</h2>
+      <MealTable book={book} meals={@eaten} has_search={false}/>
+    </div>
+  }
 }
 
 // A partner who cooks from the list shouldn't be handed an amount that's been ruled out.
