@@ -43,3 +43,5 @@ What must never go wrong:
 - Once a line has been adjusted at a meal, its unit can't change. A new line in another unit starts with no verdicts.
 - Until the partner joins, suggestions go by the founder's verdicts alone.
 - A partner is reminded of missing verdicts on the book's last three meals. They can still judge older ones.
+- A settled amount shows who settled it, until someone edits it. Either partner can start adjusting it again, and its earlier verdicts still count.
+- In the list of ingredients, partners see the suggested amount and relatives see the written one.

@@ -4,6 +4,7 @@ import calls { Edit }
 import server/backend { Tx, User }
 import ../share/recipe { Course, Recipe }
 import ./access
+import ./account
 import ./state { SavedRecipe, State }
 import ./tasted_lines
 
@@ -20,7 +21,8 @@ pub data Entry {
   is_put_away: Bool,
 }
 
-pub data RecipePage { key id: Text, recipe: Recipe, is_put_away: Bool }
+pub data Settled { line_id: Int, name: Text, at: Moment }
+pub data RecipePage { key id: Text, recipe: Recipe, settled: List<Settled>, is_put_away: Bool }
 
 export query contents(user: User, db: State, book_id: Text) -> List<Entry> {
   access.member(db, user, book_id).recipes(db).map(((id, saved)) => Entry {
@@ -36,7 +38,13 @@ export query contents(user: User, db: State, book_id: Text) -> List<Entry> {
 
 export query page(user: User, db: State, book_id: Text, id: Text) -> RecipePage {
   saved = access.member(db, user, book_id).recipe(db, id)
-  RecipePage { id, recipe: saved.recipe, is_put_away: saved.is_put_away }
+  settled = saved.settlements.map((line_id, it) => Settled {
+    line_id,
+    name: account.name_of(db, it.partner_id),
+    at: it.at,
+  })
+
+  RecipePage { id, recipe: saved.recipe, settled, is_put_away: saved.is_put_away }
 }
 
 export mutation add(
@@ -68,8 +76,15 @@ export mutation update(
   tasted = tasted_lines.among(partner.meals_of(db, id))
   tasted_lines.check_units(saved.recipe, tasted)
   tasted_lines.restore_ids(edit saved.recipe, before, tasted)
+  saved.settlements.retain((line_id, _) => stays_settled(line_id, before, saved.recipe))
   partner.save_recipe(edit db, id, saved)
   saved.recipe
+}
+
+// An amount that has been edited is no longer the one that a partner put their name to.
+fn stays_settled(line_id: Int, before: Recipe, after: Recipe) -> Bool {
+  (some(was), some(now)) = (before.line(line_id), after.line(line_id)) else return false
+  now.amount == was.amount and now.unit == was.unit and not now.is_adjusting
 }
 
 // A recipe is put away and never deleted, so that neither partner can lose the other's work.

@@ -48,7 +48,14 @@ pub InvitationIndexes is store.Indexes<(Text, Text), Invitation> {
   fn add_keys(edit self, key: (Text, Text), _invitation: Invitation) { @address.add(key.1) }
 }
 
-pub data SavedRecipe { recipe: Recipe, is_put_away: Bool = false }
+// Who wrote in a line's settled amount, and when.
+pub data Settlement { partner_id: Text, at: Moment }
+
+pub data SavedRecipe {
+  recipe: Recipe,
+  settlements: Map<Int, Settlement> = Map(),  // by line id
+  is_put_away: Bool = false,
+}
 
 // `cooked` is a whole copy of the recipe, with the amounts that were used in place of its own. So
 // nothing that's later done to the recipe can show in a meal.

@@ -1,16 +1,41 @@
 // One amount that's being adjusted: what to try next, and why.
+import calls
+import icons { Icon }
+import widgets/toasts
 import ../../src/adjusting { Progress }
+import ../../src/settling
 import ./range_chart { RangeChart }
+import ./settle_form { SettleForm }
 import ./wording
 
-pub view ProgressCard(progress: Progress) {
+pub view ProgressCard(book: Text, recipe_id: Text, progress: Progress) {
+  live line = progress.line
+  live decision = calls.deciding_on(@line)
+  var is_settling = false
+
   <article class="card stack progress" class.agreed={progress.suggestion?.reason == :agreed}>
     <div class="top">
       <h3>{progress.line.name}</h3>
       <NextTime progress={progress}/>
     </div>
     <RangeChart progress={progress}/>
-    <div class="bottom"><p class="why">{wording.explanation(progress)}</p></div>
+    <div class="bottom">
+      <p class="why">{wording.explanation(progress)}</p>
+      <button aria-label="Settle {@line.name}" on.click={@is_settling = true}>
+        <Icon name={icons.pen_line}/>"Settle"
+      </button>
+    </div>
+    if @is_settling {
+      <SettleForm
+        progress={progress}
+        on.settle={
+          news = "{@line.name} is settled at {@line.unit.show(value)}."
+          await Server.settling.settle(book, recipe_id, @decision.seen, value)
+          toasts.show(news, kind: :success)
+        }
+        on.close={@is_settling = false}
+      />
+    }
   </article>
 }
 

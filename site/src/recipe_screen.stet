@@ -1,11 +1,14 @@
 // One recipe, to read and cook from.
+import calls
 import icons { Icon }
+import locale
 import widgets/menus
 import ../../share/recipe { Line, Recipe }
 import ../../src/adjusting { Progress }
 import ../../src/books
 import ../../src/meals
-import ../../src/recipes { RecipePage }
+import ../../src/recipes { RecipePage, Settled }
+import ../../src/settling
 import ./course_mark { CourseMark }
 import ./layout { BookLayout }
 import ./meal_form { MealForm }
@@ -45,7 +48,9 @@ view RecipeScreen(book: Text, id: Text) at "/books/{book}/recipes/{id}" in BookL
     <div class="stack screen-only">
       <div class="row apart"><h2>"Still adjusting"</h2><Legend/></div>
       <div class="card-pairs">
-        for progress in @searches key progress.line.id { <ProgressCard progress={progress}/> }
+        for progress in @searches key progress.line.id {
+          <ProgressCard book={book} recipe_id={id} progress={progress}/>
+        }
       </div>
     </div>
   }
@@ -53,6 +58,15 @@ view RecipeScreen(book: Text, id: Text) at "/books/{book}/recipes/{id}" in BookL
     <Ingredients recipe={with_suggestions(@recipe, @searches)}>
       view remark(line) {
         <Remark line={line} progress={@searches.first_where(it => it.line.id == line.id)}/>
+        if @page.settled.first_where(it => it.line_id == line.id) is some(settled) {
+          <Settlement
+            book={book}
+            recipe_id={id}
+            line={line}
+            settled={settled}
+            may_reopen={@cover.is_partner}
+          />
+        }
       }
     </Ingredients>
     <Method recipe={@recipe}/>
@@ -83,6 +97,21 @@ view Remark(line: Line, progress: Progress?) {
     <small class="muted">"Suggested in place of {search.line.quantity()}"</small>
   } else if line.is_adjusting {
     <small class="muted">"Still being adjusted"</small>
+  }
+}
+
+view Settlement(book: Text, recipe_id: Text, line: Line, settled: Settled, may_reopen: Bool) {
+  live decision = calls.deciding_on(line)
+
+  <small class="success">"Settled by {settled.name} on {locale.moment_date(settled.at)} "</small>
+  if may_reopen {
+    <button
+      class="link screen-only"
+      aria-label="Adjust {line.name} again"
+      on.click={await Server.settling.reopen(book, recipe_id, @decision.seen)}
+    >
+      <small>"Adjust again"</small>
+    </button>
   }
 }
 

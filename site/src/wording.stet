@@ -1,5 +1,6 @@
 // Puts ranges and suggestions into words.
 import locale
+import ../../share/amount { Amount }
 import ../../share/range { Range, Tasting }
 import ../../share/units { Unit }
 import ../../src/adjusting { Progress }
@@ -26,17 +27,28 @@ pub fn explanation(progress: Progress) -> Text {
   }
 }
 
-// Names the verdicts that leave no room.
 fn conflict(progress: Progress) -> Text {
-  ends = [
-    progress.overlap.above.map(amount => Tasting { amount, verdict: :too_little }),
-    progress.overlap.below.map(amount => Tasting { amount, verdict: :too_much }),
-  ]
-  clauses = ends.filter_map(end => who_said(progress, try end))
-  "{clauses.join(", and ")}. You can look again at your own verdicts, or settle on a compromise."
+  "{verdicts_behind(progress, progress.overlap)}. You can look again at your own verdicts, or settle on a compromise."
 }
 
-pub fn who_said(progress: Progress, tasting: Tasting) -> Text {
+// Names the verdicts that rule out an amount, or is "" if none does.
+pub fn objections(progress: Progress, amount: Amount) -> Text {
+  var crossed = Range {}
+  if amount.thousandths < progress.overlap.lowest() { crossed.above = progress.overlap.above }
+  if amount.thousandths > progress.overlap.highest() { crossed.below = progress.overlap.below }
+  verdicts_behind(progress, crossed)
+}
+
+// Says who set each end of a range.
+fn verdicts_behind(progress: Progress, range: Range) -> Text {
+  ends = [
+    range.above.map(amount => Tasting { amount, verdict: :too_little }),
+    range.below.map(amount => Tasting { amount, verdict: :too_much }),
+  ]
+  ends.filter_map(end => who_said(progress, try end)).join(", and ")
+}
+
+fn who_said(progress: Progress, tasting: Tasting) -> Text {
   names = progress.tasters.filter(it => it.tastings.has(tasting)).map(it => it.name)
   "{locale.list(names)} called {progress.line.unit.show(tasting.amount)} {tasting.verdict.words}"
 }

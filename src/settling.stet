@@ -1,0 +1,57 @@
+// Ending the search for an amount, and taking it up again. Either partner may do either.
+import calls { Seen }
+import server/backend { Now, User }
+import ../share/amount { Amount }
+import ../share/recipe { Line, Recipe }
+import ./access
+import ./state { Settlement, State }
+
+// The amount needn't fit the verdicts, since a compromise is the way out when none does.
+export mutation settle(
+  user: User,
+  edit db: State,
+  now: Now,
+  book_id: Text,
+  recipe_id: Text,
+  seen: Seen<Line>,
+  amount: Amount,
+) {
+  partner = access.partner(db, user, book_id)
+  var saved = partner.recipe(db, recipe_id)
+  edit line = saved.recipe.lines[position(saved.recipe, seen.value.id)]
+  if not line.is_adjusting {
+    fail calls.invalid("“{line.name}” is no longer being adjusted.")
+  }
+
+  seen.check_unchanged(line)
+
+  line = Line { ..line, amount, is_adjusting: false }
+  saved.settlements[line.id] = Settlement { partner_id: user.id, at: now }
+  partner.save_recipe(edit db, recipe_id, saved)
+}
+
+// The line's earlier verdicts count again.
+export mutation reopen(
+  user: User,
+  edit db: State,
+  book_id: Text,
+  recipe_id: Text,
+  seen: Seen<Line>,
+) {
+  partner = access.partner(db, user, book_id)
+  var saved = partner.recipe(db, recipe_id)
+  edit line = saved.recipe.lines[position(saved.recipe, seen.value.id)]
+  if saved.settlements.swap_remove(line.id) is none {
+    fail calls.invalid("“{line.name}” isn't settled.")
+  }
+
+  seen.check_unchanged(line)
+
+  line.is_adjusting = true
+  partner.save_recipe(edit db, recipe_id, saved)
+}
+
+fn position(recipe: Recipe, line_id: Int) -> Int {
+  recipe.lines.find_where(it => it.id == line_id)
+    else fail calls.not_found("That's no longer in the recipe.")
+}

@@ -1,0 +1,98 @@
+import tasks
+import test_tabs { css }
+import server/scenarios
+import ../share/amount { of }
+import ./account { joined }
+import ./cooking { dine }
+import ./main { play }
+import ./recipes { Kitchen, kitchen }
+
+fn settling_at(home: Kitchen, amount: Str) -> calls.ExportCall<()> {
+  Server.settling.settle(home.book, home.chili, Seen.of(home.recipe().lines[1]), of(amount))
+}
+
+fn reopening(home: Kitchen) -> calls.ExportCall<()> {
+  Server.settling.reopen(home.book, home.chili, Seen.of(home.recipe().lines[1]))
+}
+
+test "if both settle an amount at once, one wins and the other is told" with scenarios {
+  play(() => {
+    home = kitchen()
+    racing = [home.ann.new_call(settling_at(home, "2")), home.bo.new_call(settling_at(home, "3"))]
+    replies = simulate(only: [], () => tasks.map_index(2, i => racing[i].send()))
+    expect replies.count(reply => reply.contains("is no longer being adjusted")) == 1
+    expect home.recipe().lines[1].amount == of(if replies[0].status() == 200 { "2" } else { "3" })
+  })
+}
+
+test "relatives and strangers can't settle an amount or reopen one" with scenarios {
+  play(() => {
+    home = kitchen()
+    (cy, mal) = (home.relative(), joined("Mal"))
+    for is_settled in [false, true] {
+      call = if is_settled { reopening(home) } else { settling_at(home, "2") }
+      expect cy.send(call) fails e and e.kind is :forbidden
+      expect mal.send(call) fails e and e.kind is :not_found
+      home.bo.send(call)
+    }
+  })
+}
+
+test "a line that has changed or gone isn't settled from an old screen" with scenarios {
+  play(() => {
+    home = kitchen()
+    stale = settling_at(home, "2")
+    home.edit_recipe(it => it.lines[1].unit = :cup)
+    expect home.bo.send(stale) fails e and e.code == "changed_elsewhere"
+    home.edit_recipe(it => _ = it.lines.remove(1))
+    expect home.bo.send(stale) fails e and e.message == "That's no longer in the recipe."
+    expect home.bo.send(reopening(home)) fails e and e.message == "“Salt” isn't settled."
+  })
+}
+
+test "a partner's name stays on a settled amount only until the amount is edited" with scenarios {
+  play(() => {
+    home = kitchen()
+    reading = Server.recipes.page(home.book, home.chili)
+    home.bo.send(settling_at(home, "2"))
+    home.edit_recipe(it => it.lines[1].name = "Chili flakes")
+    expect home.ann.send(reading).settled.map(it => it.name) == ["Bo"]
+    home.edit_recipe(it => it.lines[1].amount = of("1"))
+    expect home.ann.send(reading).settled.is_empty()
+  })
+}
+
+// ## Through the page
+
+test "Bo writes in the amount that both liked, and a relative sees it" with scenarios, test_tabs {
+  play(() => {
+    home = kitchen()
+    dine(home, "1.25", :right, :right)
+    tab = home.open_recipe(home.bo)
+    tab.click("Settle Chili")
+    expect tab.count(css("dialog .alert")) == 0
+    tab.click("Write it in")
+    expect tab.is_visible("Chili is settled at 1¼ tsp.")
+    expect tab.texts(css(".progress h3")) == ["Simmering"]
+    expect home.open_recipe(home.relative()).texts(css(".lines li"))[1]
+      == "1¼ tsp Chili Settled by Bo on Mar 1, 2027"
+  })
+}
+
+test "a compromise comes with a warning, and reopening it brings the verdicts back"
+    with scenarios, test_tabs {
+  play(() => {
+    home = kitchen()
+    dine(home, "2", :too_much, :too_little)
+    (tab, warning) = (home.open_recipe(home.ann), css("dialog .alert"))
+    tab.click("Settle Chili")
+    tab.type("Chili", "1")
+    expect tab.texts(warning) == ["Bo called 2 tsp too little. You can still settle on this."]
+    tab.type("Chili", "2")
+    expect tab.has_text(warning, "Bo called 2 tsp too little, and Ann called 2 tsp too much.")
+    tab.click("Write it in")
+    expect home.recipe().lines[1].amount == of("2")
+    tab.click("Adjust Chili again")
+    expect tab.texts(css(".lines li"))[1] == "2 tsp Chili No amount fits all your verdicts"
+  })
+}
