@@ -1,7 +1,7 @@
 // Scenes get their users from `joined` and `join_by_form`.
 import test_tabs { BrowserTab, open_tab }
 import server/scenarios {
-  Checkpoint, Reply, TestClient, anonymous, as_user, becomes_true, checkpoint, last_as_reply,
+  Checkpoint, OutgoingCall, Reply, TestClient, anonymous, as_user, becomes_true, checkpoint, last_as_reply,
 }
 import ./main { play }
 
@@ -20,10 +20,14 @@ fn post_join(name: Str, code: Text?) -> Reply {
 // Returns the code in the newest mail to them, which starts with that or with a link that ends in
 // it.
 pub fn mailed_code(name: Str, since: Checkpoint) -> Text {
-  to_them: Text = "MAIL {name.lower_ascii()}@example.com"
-  expect becomes_true(20s, () => not since.outgoing_calls(to_them).is_empty())
-  line = copy last_as_reply(since.outgoing_calls(to_them)).body.lines()[0]
+  expect becomes_true(20s, () => not mails_with_codes(name, since).is_empty())
+  line = copy last_as_reply(mails_with_codes(name, since)).body.lines()[0]
   Text(line.cut('#').1 else line)
+}
+
+// An invitation has no code, and may arrive at about the same time.
+fn mails_with_codes(name: Str, since: Checkpoint) -> List<OutgoingCall> {
+  since.outgoing_calls("MAIL {name.lower_ascii()}@example.com").filter(it => not it.contains("invites you"))
 }
 
 pub fn join_by_form(tab: BrowserTab, name: Str) {

@@ -1,9 +1,10 @@
 // The people whom the partners let into their book.
 import calls
 import email { Email }
-import server/backend { User }
+import server/backend { Tx, User }
 import ./access { Partner }
 import ./account
+import ./invitation_mail { Letter }
 import ./state { Invitation, State }
 
 pub type Role = state.Role
@@ -22,13 +23,27 @@ export query list(user: User, db: State, book_id: Text) -> Family {
 }
 
 // This answers the same whether or not the address has an account.
-export mutation invite(user: User, edit db: State, book_id: Text, role: Role, to: Email) {
+export mutation invite(
+  user: User,
+  edit db: State,
+  edit tx: Tx,
+  book_id: Text,
+  role: Role,
+  to: Email,
+) {
   address = "{to}".lower_ascii()
-  if why_not_invite(db, access.partner(db, user, book_id), role, address) is some(reason) {
+  partner = access.partner(db, user, book_id)
+  if why_not_invite(db, partner, role, address) is some(reason) {
     fail calls.invalid(reason, field: "to")
   }
 
   db.invitations.put((book_id, address), Invitation { role, sender_id: user.id })
+  invitation_mail.post(edit db, edit tx, Letter {
+    address,
+    sender: account.name_of(db, user.id),
+    book_title: partner.book(db).title,
+    is_for_partner: role is :partner,
+  })
 }
 
 fn why_not_invite(db: State, partner: Partner, role: Role, address: Str) -> Literal? {

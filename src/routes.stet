@@ -7,6 +7,7 @@ import ./adjusting
 import ./books
 import ./cooking
 import ./family
+import ./invitation_mail
 import ./invitations
 import ./meals
 import ./recipes
@@ -36,6 +37,7 @@ pub fn add(edit router: backend.Router) {
   backend.add_sign_out(edit router, database)
   router.background(() => account_mail.send_codes(database))
   router.background(() => account_mail.send_links(database))
+  router.background(() => invitation_mail.send_letters())
 }
 
 // Says who sent each request.

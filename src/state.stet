@@ -48,6 +48,8 @@ pub InvitationIndexes is store.Indexes<(Text, Text), Invitation> {
   fn add_keys(edit self, key: (Text, Text), _invitation: Invitation) { @address.add(key.1) }
 }
 
+pub data DailyCount { day: time.Date, count: Int }
+
 // Who wrote in a line's settled amount, and when.
 pub data Settlement { partner_id: Text, at: Moment }
 
@@ -85,6 +87,8 @@ pub type State {
   // By book and email address.
   pub invitations: store.Table<(Text, Text), Invitation, store.InMemory, InvitationIndexes> =
     store.Table(),
+
+  pub letters_sent: store.Table<Text, DailyCount> = store.Table(),  // by sender
 
   // The rest are private. A row's owner is its book, whose id begins its key.
   pub recipes: store.Table<(Text, Text), Private<SavedRecipe>> = store.Table(),
@@ -126,7 +130,7 @@ pub State is saved_state.Stored {
       addresses: _,
       books: _,
       relatives: _,
-      invitations: _,
+      invitations: _, letters_sent: _,
       recipes: _,
       meals: _,
       verdicts: _,

@@ -102,7 +102,7 @@ view InviteForm(book: Text, role: Role, label: Str, button: Str) {
       await Server.family.invite(book, role, form)
       form.reset()
       toasts.show(
-        "They'll find the invitation when they sign in with that address.",
+        "The invitation is on its way by email.",
         kind: :success,
       )
     }

@@ -1,0 +1,33 @@
+import server/scenarios { becomes_true, checkpoint, last_as_reply, wait }
+import ./account { joined }
+import ./books
+import ./family { Couple, address, couple }
+import ./main { play }
+
+test "an invitation is mailed, with who it's from and where to go" with scenarios {
+  play(() => {
+    Couple { bo, book, .. } = couple()
+    since = checkpoint()
+    bo.send(Server.family.invite(book, :relative, address("cy")))
+    expect becomes_true(20s, () => since.outgoing_calls("MAIL cy@example.com").size == 1)
+    letter = last_as_reply(since.outgoing_calls("MAIL cy@example.com"))
+    expect letter.contains("Bo invites you to read the recipe book “Our kitchen”.")
+    expect letter.contains("https://app.example/books")
+  })
+}
+
+test "someone can send twenty invitations a day, even if they withdraw them" with scenarios {
+  play(() => {
+    mal = joined("Mal")
+    book = mal.send(Server.books.start("Spam"))
+    inviting = Server.family.invite(book, :relative, address("cy"))
+    for _ in 0..20 {
+      mal.send(inviting)
+      mal.send(Server.family.withdraw(book, "cy@example.com"))
+    }
+
+    expect mal.send(inviting) fails e and e.message.contains("send the rest tomorrow")
+    wait(24h)
+    mal.send(inviting)
+  })
+}
