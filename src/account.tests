@@ -1,7 +1,8 @@
 // Scenes get their users from `joined` and `join_by_form`.
 import test_tabs { BrowserTab, open_tab }
 import server/scenarios {
-  Checkpoint, OutgoingCall, Reply, TestClient, anonymous, as_user, becomes_true, checkpoint, last_as_reply,
+  Checkpoint, OutgoingCall, Reply, TestClient, anonymous, as_user, becomes_true, checkpoint,
+  last_as_reply,
 }
 import ./main { play }
 
@@ -27,7 +28,8 @@ pub fn mailed_code(name: Str, since: Checkpoint) -> Text {
 
 // An invitation has no code, and may arrive at about the same time.
 fn mails_with_codes(name: Str, since: Checkpoint) -> List<OutgoingCall> {
-  since.outgoing_calls("MAIL {name.lower_ascii()}@example.com").filter(it => not it.contains("invites you"))
+  since.outgoing_calls("MAIL {name.lower_ascii()}@example.com")
+    .filter(it => not it.contains("invites you"))
 }
 
 pub fn join_by_form(tab: BrowserTab, name: Str) {

@@ -195,3 +195,17 @@ test "when both partners edit a recipe at once, neither's change is lost"
     expect home.recipe().lines[0].amount == of("500") and home.recipe().title == "Winter chili"
   })
 }
+
+test "a pasted list becomes lines of the recipe" with scenarios, test_tabs {
+  play(() => {
+    tab = couple().ann.open_tab("/")
+    tab.click("Add a recipe")
+    tab.type("Name of the dish", "Pancakes")
+    tab.click("Paste a list")
+    tab.type("One ingredient on each line", "1 1/2 cups milk\n2 eggs\nbutter")
+    tab.click("Add these")
+    tab.click("Save the recipe")
+    expect tab.texts(css(".lines li")) == ["1½ cups milk", "2 eggs", "butter"]
+    expect not tab.screen().contains("1 1/2")
+  })
+}

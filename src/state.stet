@@ -130,7 +130,8 @@ pub State is saved_state.Stored {
       addresses: _,
       books: _,
       relatives: _,
-      invitations: _, letters_sent: _,
+      invitations: _,
+      letters_sent: _,
       recipes: _,
       meals: _,
       verdicts: _,

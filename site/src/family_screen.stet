@@ -101,10 +101,7 @@ view InviteForm(book: Text, role: Role, label: Str, button: Str) {
     on.submit={
       await Server.family.invite(book, role, form)
       form.reset()
-      toasts.show(
-        "The invitation is on its way by email.",
-        kind: :success,
-      )
+      toasts.show("The invitation is on its way by email.", kind: :success)
     }
   >
     <Field label={label} name="to" type="email" required autocomplete="off"/>

@@ -4,3 +4,4 @@
 .line div > * { width: 100% }
 .line label { padding: 0.4rem 0.3rem }
 .line button { margin-inline-start: auto }
+textarea { min-height: 11rem }

@@ -2,8 +2,10 @@
 import editing { Draft }
 import icons { Icon }
 import extra/sortable { Sortable }
+import widgets/dialog
 import ../../share/recipe { Line, Recipe }
 import ../../share/units { Unit }
+import ./pasted_lines { PastedLine }
 
 // What the sortable list knows of a line, whose own fields may be half typed.
 data Row { key id: Int, index: Int, name: Text }
@@ -15,11 +17,15 @@ pub view LineEditor(edit recipe: Draft<Recipe>) {
     name: @recipe.lines[index].name.text(),
   })
 
-  fn add_line(unit: Unit) {
+  var is_pasting = false
+
+  fn add_line(new: PastedLine) {
     id = new_line_id()
     edit line = @recipe.lines.add()
     line.id.set(id)
-    line.unit.set(unit)
+    line.amount.set(new.amount)
+    line.unit.set(new.unit)
+    editing.enter(edit line.name, new.name)
     Window.focus("amount-{id}")
   }
 
@@ -54,14 +60,53 @@ pub view LineEditor(edit recipe: Draft<Recipe>) {
       </Sortable>
     }
     <div class="row">
-      <button type="button" on.click={add_line(:piece)}>
+      <button type="button" on.click={add_line(PastedLine { name: "" })}>
         <Icon name={icons.plus}/>"Add an ingredient"
       </button>
-      <button type="button" on.click={add_line(:minute)}>
+      <button type="button" on.click={add_line(PastedLine { unit: :minute, name: "" })}>
         <Icon name={icons.timer}/>"Add a time or heat"
+      </button>
+      <button type="button" on.click={@is_pasting = true}>
+        <Icon name={icons.clipboard_list}/>"Paste a list"
       </button>
     </div>
   </div>
+  if @is_pasting {
+    <PasteDialog
+      on.add={for line in pasted_lines.read(value) { add_line(line) }}
+      on.close={@is_pasting = false}
+    />
+  }
+}
+
+view PasteDialog(on.add: Text, on.close) {
+  var text = ""
+
+  <dialog.Dialog aria-label="Paste a list" on.close={on.close()}>
+    <div class="stack">
+      <h2>"Paste a list"</h2>
+      <label>
+        "One ingredient on each line"
+        <textarea
+          placeholder="400 g beans\n1 1/2 tsp chili flakes\nsalt, to taste"
+          value={edit @text}
+        ></textarea>
+      </label>
+      <div class="row">
+        <button type="button" class="ghost end" on.click={on.close()}>"Close"</button>
+        <button
+          type="button"
+          class="primary"
+          on.click={
+            on.add(@text)
+            on.close()
+          }
+        >
+          "Add these"
+        </button>
+      </div>
+    </div>
+  </dialog.Dialog>
 }
 
 // It's random so that the partners can't pick the same one, or one that a removed line once had.
