@@ -65,6 +65,10 @@ h1, h2, h3 { overflow-wrap: anywhere }
   .screen-only { display: none }
 }
 
+.refusal { max-width: 36rem; margin: 3rem auto; padding-inline: 1rem; text-align: center }
+.refusal h1 { font-size: 1.9rem }
+.refusal a { margin-inline: auto }
+
 .sign-in { width: 100%; max-width: 24rem; margin-inline: auto }
 .signed-out { visibility: hidden }
 .sign-in-again { width: 26rem; border: 0; background: none; box-shadow: none }

@@ -1,5 +1,5 @@
 // Scenes get their users from `joined` and `join_by_form`.
-import test_tabs { BrowserTab, open_tab }
+import test_tabs { BrowserTab, css, open_tab }
 import server/scenarios {
   Checkpoint, OutgoingCall, Reply, TestClient, anonymous, as_user, becomes_true, checkpoint,
   last_as_reply,
@@ -35,7 +35,7 @@ fn mails_with_codes(name: Str, since: Checkpoint) -> List<OutgoingCall> {
 pub fn join_by_form(tab: BrowserTab, name: Str) {
   tab.click("Create an account")
   tab.type("Email", "{name}@example.com")
-  tab.type("Name", name)
+  tab.type("First name", name)
   tab.type("Password", "a-password")
   since = checkpoint()
   tab.click("Join")
@@ -79,5 +79,17 @@ test "someone changes the name that they go by" with scenarios, test_tabs {
     tab.type("Your name", "Annie")
     tab.click("Change name")
     expect tab.is_visible("Menu for Annie")
+  })
+}
+
+test "a visitor is shown an example, wherever they arrive, and so is someone who signs out"
+    with scenarios, test_tabs {
+  play(() => {
+    expect open_tab(each("/", "/books/1/recipes/2")).texts(css(".next-time"))
+      == ["Next time, try 3 tsp"]
+    tab = joined("Ann").open_tab("/")
+    tab.click("Menu for Ann")
+    tab.click("Sign out")
+    expect tab.is_visible("How much chili?")
   })
 }

@@ -11,20 +11,20 @@ import ./recipe_editor
 import ./recipe_screen
 import ./reset_screens
 import ./shelf_screen
-import ./sign_in { SignInForm }
+import ./welcome { Welcome }
 
 const config = site.Config {}
 
 // This takes a screen's place if there's no such address, or if a query that the screen awaits is
 // refused.
 view ErrorPage(error: CallError) at else in Layout {
-  <main class="flow narrow">
-    // If a session has just ended, the layout is already offering a sign-in.
-    if error.kind is :signed_out and not Server.session_ended {
-      <SignInForm/>
-    } else {
+  // If a session has just ended, the layout is already offering a sign-in.
+  if error.kind is :signed_out and not Server.session_ended {
+    <Welcome/>
+  } else {
+    <div class="stack refusal">
       <h1>{error.message}</h1>
-      <a href="/">"Back to your recipes"</a>
-    }
-  </main>
+      <a class="button" href="/">"Back to your recipes"</a>
+    </div>
+  }
 }

@@ -7,7 +7,7 @@ pub view SignInForm() {
   var is_joining = false
 
   <div class="card stack sign-in">
-    <h1>"Welcome"</h1>
+    <h2>if @is_joining { "Your new account" } else { "Welcome" }</h2>
     if @is_joining {
       <JoinForm/>
     } else {
@@ -59,7 +59,7 @@ view JoinForm() {
       autocomplete="username"
       autofocus
     />
-    <Field label="Name" name="name" required autocomplete="name"/>
+    <Field label="First name" name="name" required autocomplete="given-name"/>
     <Field label="Password" name="password" type="password" required autocomplete="new-password"/>
     <fieldset name="code">
       if @needs_code {
