@@ -24,6 +24,7 @@ h1 { font-size: clamp(1.9rem, 5vw, 2.6rem); line-height: 1.15 }
 h2, h3 { font-family: var(--font-heading); font-size: 1.55rem; line-height: 1.2 }
 h1, h2, h3 { overflow-wrap: anywhere }
 .list > li { align-items: center }
+article.card p { margin: 0 }
 .apart { justify-content: space-between }
 .columns { align-items: start }
 
@@ -52,13 +53,18 @@ h1, h2, h3 { overflow-wrap: anywhere }
 .dish-heading { --mark-size: 4rem; display: flex; flex: 1 1 20rem; align-items: center; gap: 1rem }
 
 /* Like an open cookbook, with the ingredients on the left. */
-.spread { display: grid; gap: 2rem; grid-template-columns: minmax(0, 1fr); align-items: start }
+.spread { display: grid; gap: 1.1rem; grid-template-columns: minmax(0, 1fr); align-items: start }
 
 @media (width >= 56rem) {
   .spread { grid-template-columns: minmax(0, 5fr) minmax(0, 8fr) }
 }
 
 .card-pairs { display: grid; gap: 1.1rem; grid-template-columns: repeat(auto-fit, minmax(min(26rem, 100%), 1fr)) }
+
+/* On a phone, toasts stay clear of the navigation bar. */
+@media (width < 48rem) {
+  .toasts { --toasts-inset: auto 1rem 4.5rem auto }
+}
 
 @media print {
   :root { --paper: white }
@@ -70,6 +76,7 @@ h1, h2, h3 { overflow-wrap: anywhere }
 .refusal a { margin-inline: auto }
 
 .sign-in { width: 100%; max-width: 24rem; margin-inline: auto }
+.sign-in button { width: 100% }
 .signed-out { visibility: hidden }
 .sign-in-again { width: 26rem; border: 0; background: none; box-shadow: none }
 .sign-in-again[open] { display: grid; gap: 1rem }

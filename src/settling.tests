@@ -72,7 +72,7 @@ test "Bo writes in the amount that both liked, and a relative sees it" with scen
     tab.click("Settle Chili")
     expect tab.count(css("dialog .alert")) == 0
     tab.click("Write it in")
-    expect tab.is_visible("Chili is settled at 1¼ tsp.")
+    expect tab.is_visible("Chili: settled at 1¼ tsp.")
     expect tab.texts(css(".progress h3")) == ["Simmering"]
     expect home.open_recipe(home.relative()).texts(css(".lines li"))[1]
       == "1¼ tsp Chili Settled by Bo on Mar 1, 2027"

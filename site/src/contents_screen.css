@@ -1,3 +1,4 @@
+.finder { row-gap: 1rem }
 .finder input { flex: 0 1 20rem }
 
 .recipe-cards {

@@ -11,7 +11,7 @@ import ./layout { BookLayout }
 import ./reminder { Reminder }
 
 table Section | label: Str        | when_empty: Str {
-  in_book     | "All"             | "There are no recipes in this book yet."
+  in_book     | "All"             | "Every recipe has been put away."
   adjusting   | "Still adjusting" | "No recipe has an amount that you're still adjusting."
   put_away    | "Put away"        | "Recipes that you put away are kept here."
 }
@@ -62,6 +62,10 @@ view ContentsScreen(
       </span>
     </p>
   }
+  if @entries.is_empty() {
+    <BlankBook is_partner={@cover.is_partner}/>
+    return
+  }
   for meal in @unjudged { <Reminder book={book} meal={meal}/> }
   <div class="row apart finder">
     if @cover.is_partner {
@@ -89,6 +93,16 @@ view ContentsScreen(
   } else {
     <Cards book={book} entries={@entries} section={:in_book} search={@search}/>
   }
+}
+
+view BlankBook(is_partner: Bool) {
+  <div class="card empty">
+    <CourseMark course={:main}/>
+    <h2>"There are no recipes in this book yet."</h2>
+    if is_partner {
+      <p>"Start with a dish that the two of you disagree about, and mark the amounts that you're still adjusting."</p>
+    }
+  </div>
 }
 
 view Cards(book: Text, entries: [Entry], section: Section, search: Str) {

@@ -56,19 +56,21 @@ pub view BookLayout(book: Text, children: view()) at "/books/{book}" in Layout {
       <a class="brand" href="/books/{book}">
         <Icon name={icons.blend}/><span>{@cover.title}</span>
       </a>
-      if @cover.is_partner {
-        <nav>
-          <a href="/books/{book}" aria-current={if @section == "recipes" { "page" }}>
-            <Icon name={icons.book_open}/>"Recipes"
-          </a>
+      <nav>
+        <a href="/books/{book}" aria-current={if @section is not ("meals" | "family") { "page" }}>
+          <Icon name={icons.book_open}/>"Recipes"
+        </a>
+        if @cover.is_partner {
           <a href="/books/{book}/meals" aria-current={if @section == "meals" { "page" }}>
             <Icon name={icons.utensils}/>"Meals"
           </a>
           <a href="/books/{book}/family" aria-current={if @section == "family" { "page" }}>
             <Icon name={icons.users}/>"Family"
           </a>
-        </nav>
-      }
+        } else {
+          <a href="/books"><Icon name={icons.library}/>"Bookshelf"</a>
+        }
+      </nav>
       <AccountMenu name={@name}/>
     </header>
     <main class="flow">

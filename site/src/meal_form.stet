@@ -68,7 +68,8 @@ pub view AmountField(label: Str, unit: Unit, edit amount: Draft<Amount>) {
     <label>
       {label}
       <span class="input">
-        <input aria-label={label} autocomplete="off" value={edit @amount} required/>{unit.plural}
+        <input aria-label={label} autocomplete="off" value={edit @amount} required/>
+        <span class="unit">{unit.plural}</span>
       </span>
     </label>
   </div>

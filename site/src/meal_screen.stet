@@ -97,7 +97,7 @@ view TriedCard(book: Text, meal_id: Text, tried: Tried, progress: Progress?) {
 view OwnVerdict(line: Line, opinion: Opinion, on.judge: Verdict?) {
   <div class="own seat-{opinion.seat.name}">
     <div class="row apart">
-      <p>"How was it for you, {opinion.name}?"</p>
+      <p>"What did you think, {opinion.name}?"</p>
       if opinion.verdict is not none {
         <button
           class="link"

@@ -21,7 +21,7 @@ pub view MealTable(book: Text, meals: [MealSummary], has_search: Bool) {
   live columns = [
     data_table.column("day", "Day"),
     data_table.column("title", "Dish", cell_class: "wrap", also_shows: ["note"]),
-    data_table.column("cook", "Cook"),
+    data_table.column("cook", "Cook", cell_class: "card-top"),
     data_table.column("tried", "Verdicts", cell_class: "wrap", has_data: false),
   ]
   live table = data_table.table(@rows, row => row.id, @columns)

@@ -11,5 +11,5 @@
 }
 .next-time .impossible { margin: 0; color: var(--warning); font-size: 1.25rem }
 
-.agreed { border-color: var(--success-mark) }
-.agreed .next-time, .agreed .next-time strong { color: var(--success) }
+.card.agreed { border-color: var(--success-mark) }
+.next-time.agreed, .next-time.agreed strong { color: var(--success) }

@@ -29,7 +29,7 @@ pub view ProgressCard(book: Text, recipe_id: Text, progress: Progress) {
       <SettleForm
         progress={progress}
         on.settle={
-          news = "{@line.name} is settled at {@line.unit.show(value)}."
+          news = "{@line.name}: settled at {@line.unit.show(value)}."
           await Server.settling.settle(book, recipe_id, @decision.seen, value)
           toasts.show(news, kind: :success)
         }
@@ -40,7 +40,7 @@ pub view ProgressCard(book: Text, recipe_id: Text, progress: Progress) {
 }
 
 pub view NextTime(progress: Progress) {
-  <p class="next-time">
+  <p class="next-time" class.agreed={progress.suggestion?.reason == :agreed}>
     if progress.suggestion is some(next) {
       if next.reason is :agreed { "Just right for two " } else { "Next time, try " }
       <strong>{progress.line.unit.show(next.amount)}</strong>

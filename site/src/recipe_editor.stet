@@ -99,16 +99,19 @@ view RecipeFields(edit recipe: Draft<Recipe>) {
       </select>
     </label>
   </div>
-  <Field
-    label="A note about it"
-    placeholder="Serves two, with a little left over"
-    value={edit @recipe.note}
-  />
+  <label>
+    "A note about it"
+    <textarea
+      rows="2"
+      placeholder="Serves two, with a little left over"
+      value={edit @recipe.note}
+    ></textarea>
+  </label>
   <LineEditor recipe={edit @recipe}/>
   <label>
     "Method"
     <textarea
-      rows="6"
+      class="method"
       placeholder="Put each step on a line of its own."
       value={edit @recipe.method}
     ></textarea>

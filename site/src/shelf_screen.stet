@@ -58,6 +58,9 @@ view Invitation(offer: Offer) {
         :relative => "{offer.sender} invites you to read “{offer.title}”."
       }
     </h2>
+    if offer.role is :partner {
+      <p>"You'd both write its recipes and give verdicts. A partner joins for good."</p>
+    }
     <div class="row">
       <button
         class="primary"

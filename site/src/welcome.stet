@@ -15,7 +15,9 @@ pub view Welcome() {
   <main class="welcome">
     <hgroup>
       <h1><Icon name={icons.blend}/>"Just Right for Two"</h1>
-      <p>"A recipe book for two people who don't quite agree. After each meal you both say too little, just right or too much, and it suggests what to try next time."</p>
+      <p>
+        "A recipe book for two people who don't quite agree. After each meal you both say too little, just right or too much, and it suggests what to try next time."
+      </p>
     </hgroup>
     <div class="entrance"><SignInForm/></div>
     <div class="card stack">

@@ -1,0 +1,1 @@
+.unit { padding-inline-end: 0.6rem; color: var(--muted-foreground) }
