@@ -34,7 +34,7 @@ What must never go wrong:
 - An invitation is to an email address. Whoever has confirmed that address finds it on their bookshelf, and accepts or declines. It lasts until then, or until a partner withdraws it.
 - Each invitation is also mailed. One person can send 20 in a day.
 - Only one person at a time can be invited as a partner. A relative can be, and then stops being a relative.
-- One person can keep or read several books.
+- One person can keep or read several books. A book can be thrown away only while it has no recipe, and nobody else is in it or invited.
 - A recipe is never deleted. A partner can put it away, which hides it from relatives, and bring it back.
 - A recipe has up to 100 lines. One that's being adjusted needs an amount to start from.
 - Whoever records a meal is its cook. It can be for any day up to today, going by the earliest time zone.

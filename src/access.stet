@@ -64,6 +64,8 @@ pub fn memberships(db: State, user: User) -> List<Member> {
 pub fn Member.book(self, db: State) -> Book { existing_book(db, @book_id) }
 pub fn Partner.book(self, db: State) -> Book { existing_book(db, @book_id) }
 
+pub fn Member.may_discard(self, db: State) -> Bool { @is_partner and db.is_blank(@book_id) }
+
 pub fn Partner.seat(self, db: State) -> Seat {
   if @book(db).founder_id == @user_id { :first } else { :second }
 }

@@ -8,7 +8,13 @@ import ./state { Book, State }
 pub type BookTitle = state.BookTitle
 
 // `couple` has the partners' names, with the founder's first.
-pub data Cover { key id: Text, title: BookTitle, couple: List<Text>, is_partner: Bool }
+pub data Cover {
+  key id: Text,
+  title: BookTitle,
+  couple: List<Text>,
+  is_partner: Bool,
+  may_discard: Bool,
+}
 
 fn cover_for(db: State, member: Member) -> Cover {
   book = member.book(db)
@@ -17,6 +23,7 @@ fn cover_for(db: State, member: Member) -> Cover {
     title: book.title,
     couple: account.couples_names(db, book),
     is_partner: member.is_partner,
+    may_discard: member.may_discard(db),
   }
 }
 
@@ -44,4 +51,15 @@ export mutation rename(
   book.title = title.over(book.title)
   db.books.put(book_id, book)
   book.title
+}
+
+// For when both partners have started a book, and one is left over.
+export mutation discard(user: User, edit db: State, book_id: Text) {
+  if not access.member(db, user, book_id).may_discard(db) {
+    fail calls.forbidden(
+      "A book can't be thrown away once it has a recipe, or someone else is in it or invited."
+    )
+  }
+
+  db.books.remove(book_id)
 }

@@ -3,6 +3,7 @@ import server/scenarios
 import ./account { join_by_form, joined }
 import ./family { Couple, address, couple, let_in }
 import ./main { play }
+import ./recipes { chili }
 
 test "a newcomer starts a book, which is on nobody else's shelf" with scenarios, test_tabs {
   play(() => {
@@ -41,5 +42,24 @@ test "a relative takes a book off their shelf" with scenarios, test_tabs {
     tab.click("Leave Our kitchen")
     tab.click("Leave the book")
     expect tab.count(css(".cover")) == 0
+  })
+}
+
+test "only a blank book can be thrown away" with scenarios, test_tabs {
+  play(() => {
+    Couple { bo, book, .. } = couple()
+    [written, offered, shared, _] =
+      ["A", "B", "C", "Spare"].map(title => bo.send(Server.books.start(title))) else never
+    _ = bo.send(Server.recipes.add(written, chili()))
+    bo.send(Server.family.invite(offered, :partner, address("di")))
+    _ = let_in(bo, shared, "Cy", :relative)
+    for id in [book, written, offered, shared] {
+      expect bo.send(Server.books.discard(id)) fails e and e.kind is :forbidden
+    }
+
+    tab = bo.open_tab("/books")
+    expect tab.count(css(".cover button")) == 1
+    tab.click("Throw away Spare")
+    expect tab.texts(css(".cover h2")) == ["Our kitchen", "A", "B", "C"]
   })
 }

@@ -13,11 +13,11 @@ fn own_address(before: State, after: State, user_id: Str) -> Bool {
 }
 
 fn couple_stays(before: State, after: State, user_id: Str) -> Bool {
-  after.books.all_changes(before.books, (_, was, now) => match (was, now) {
+  after.books.all_changes(before.books, (id, was, now) => match (was, now) {
     (none, some(book)) => book.founder_id == user_id and book.partner_id is none
     (some(old_book), some(book)) => book.founder_id == old_book.founder_id
       and (old_book.partner_id is none or book.partner_id == old_book.partner_id)
-    (_, none) => false
+    (_, none) => before.is_partner(id, user_id) and before.is_blank(id)
   })
 }
 

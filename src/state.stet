@@ -117,6 +117,14 @@ pub fn State.is_partner(self, book_id: Str, user_id: Str) -> Bool {
   book.founder_id == user_id or book.partner_id == user_id
 }
 
+// Whether a book has only its founder, with nothing written in it and nobody invited.
+pub fn State.is_blank(self, book_id: Str) -> Bool {
+  @books.get(book_id)?.partner_id is none
+    and @recipes.count_under(book_id) == 0
+    and @relatives.count_under(book_id) == 0
+    and @invitations.count_under(book_id) == 0
+}
+
 pub State is saved_state.Stored {
   keeps_members = true
   keeps_jobs = true

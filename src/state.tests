@@ -7,6 +7,7 @@ fn sample_state() -> State {
   var db = State {}
   db.books.insert("ours", book_of("ann", "bo"))
   db.books.insert("solo", book_of("di", none))
+  db.books.insert("blank", book_of("di", none))
   db.relatives.insert(("ours", "cy"), reader)
   for id in ["ed", "flo", "mal"] { db.addresses.insert(id, "{id}@example.com") }
   db.invitations.insert(("solo", "ed@example.com"), Invitation { role: :partner, sender_id: "di" })
@@ -69,6 +70,9 @@ test "a partner is never replaced" {
   expect not is_allowed(each("ann", "mal"), db => db.books.put("ours", book_of("ann", "mal")))
   expect not is_allowed(each("bo", "mal"), db => db.books.put("ours", book_of("mal", "bo")))
   expect not is_allowed("ann", db => db.books.remove("ours"))
+  expect not is_allowed("di", db => db.books.remove("solo"))
+  expect not is_allowed("ann", db => db.books.remove("blank"))
+  expect is_allowed("di", db => db.books.remove("blank"))
 }
 
 test "an address is set once, by its owner" {

@@ -97,6 +97,8 @@ view BookCover(cover: Cover) {
     </div>
     if not cover.is_partner {
       <button class="ghost" aria-label="Leave {cover.title}" on.click={leave()}>"Leave"</button>
+    } else if cover.may_discard {
+      <button class="ghost" aria-label="Throw away {cover.title}" on.click={await Server.books.discard(cover.id)}>"Throw away"</button>
     }
   </div>
 }
