@@ -54,7 +54,11 @@ pub fn Range.narrowed(self, tastings: [Tasting]) -> Range {
 }
 
 // One person's remaining range.
-pub fn left_by(tastings: [Tasting]) -> Range { Range {}.narrowed(tastings) }
+pub fn left_by(tastings: [Tasting]) -> Range {
+  claim every n in 0..=most { (result.lowest() <= n <= result.highest()) == respects(n, tastings) }
+
+  Range {}.narrowed(tastings)
+}
 
 // Where two people's ranges overlap.
 pub fn overlap(first: [Tasting], second: [Tasting]) -> Range {

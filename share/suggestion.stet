@@ -32,6 +32,13 @@ pub fn suggest(first: [Tasting], second: [Tasting], unit: Unit, written: Amount)
       and (any other in second { other.amount == it.amount and other.verdict is :right })
   }
 
+  // The search doesn't pass over an amount that they both liked.
+  claim every liked in first {
+    if liked.verdict is :right and second.has(liked) and respects(liked.amount.thousandths, first) and respects(liked.amount.thousandths, second) {
+      result?.reason == :agreed
+    }
+  }
+
   overlap = range.overlap(first, second)
   if overlap.is_empty() { return none }
   chosen = choose(overlap, first, second, unit, written)
