@@ -1,13 +1,18 @@
+import calls { Seen }
 import server/access_test { Customer }
-import server/scenarios { anonymous }
+import server/scenarios { TestClient, anonymous }
 import server/two_worlds
 import ../share/recipe { Recipe }
 import ./account { joined }
 import ./books
 import ./cooking { dine, judging, recording }
-import ./family { address, let_in }
+import ./family { Role, address, let_in }
+import ./invitations
 import ./main { play }
 import ./recipes { Kitchen, chili, kitchen }
+import ./settling { reopening, settling_at }
+import ./meals
+import ./adjusting
 
 // This finds each export by itself, and fails if one family can see or change what's another's.
 test "each route keeps families apart" with scenarios {
@@ -17,32 +22,46 @@ test "each route keeps families apart" with scenarios {
   ])
 }
 
-// These play a scene twice, and fail if any route sends a relative or a stranger something
-// different.
+// These two play a scene twice, and fail if any route then sends an outsider something different.
 test "only the couple can tell what a verdict was" with scenarios {
-  set_time_limit(10m)
+  set_time_limit(20m)
   two_worlds.run(play, worlds => {
     home = kitchen()
-    meal = dine(home, "1", :right, none)
+    (meal, outsiders) =
+      (dine(home, "1", :right, none), [home.relative(), joined("Mal"), anonymous()])
     _ = worlds.secretly_either(
       owner: home.bo,
-      outsiders: [home.relative(), joined("Mal"), anonymous()],
+      outsiders: outsiders,
       () => home.bo.post_call(judging(home, meal, :too_little)),
       () => home.bo.post_call(judging(home, meal, :too_much)),
     )
+    for outsider in outsiders {
+      read_about_chili(home, outsider)
+      _ = outsider.post_call(Server.meals.page(home.book, meal))
+    }
   })
 }
 
 test "a relative is sent no sign of a meal" with scenarios {
-  set_time_limit(10m)
+  set_time_limit(20m)
   two_worlds.run(play, worlds => {
     home = kitchen()
+    cy = home.relative()
     _ = worlds.secretly(
       owner: home.ann,
-      outsiders: [home.relative()],
+      outsiders: [cy],
       () => home.ann.post_call(recording(home, "2")),
     )
+    read_about_chili(home, cy)
+    for call in [settling_at(home, "2"), reopening(home)] { _ = cy.post_call(call) }
   })
+}
+
+// These take two ids that have to agree, which `two_worlds` might not hit on by itself.
+fn read_about_chili(home: Kitchen, client: TestClient) {
+  _ = client.post_call(Server.recipes.page(home.book, home.chili))
+  _ = client.post_call(Server.adjusting.progress(home.book, home.chili))
+  _ = client.post_call(Server.meals.of_recipe(home.book, home.chili))
 }
 
 // What a relative may use comes after `except`, so that a route that's added later is refused too.
@@ -59,29 +78,44 @@ const only_for_members = """
   /_calls/books/shelf /_calls/books/start /_calls/invitations/mine
   """
 
+// This sends each call that the test can't make up by itself.
 fn set_up_family(name: Str) -> Customer {
-  founder = joined(name)
-  book = founder.send(Server.books.start("The {name} kitchen"))
-  partner = let_in(founder, book, "partner-{name}", :partner)
-  leaver = let_in(founder, book, "left-{name}", :relative)
-  founder.send(Server.family.remove(book, founder.send(Server.family.list(book)).relatives[0].id))
-  relative = let_in(founder, book, "niece-{name}", :relative)
-  founder.send(Server.family.invite(book, :relative, address("typo-{name}")))
-  founder.send(Server.family.withdraw(book, "typo-{name}@example.com"))
-  founder.send(Server.family.invite(book, :relative, address("asked-{name}")))
-  (invitee, signed_out) = (joined("asked-{name}"), joined("old-{name}"))
+  home = cooking_couple(name)
+  leaver = let_in(home.ann, home.book, "left-{name}", :relative)
+  leaver_id = home.ann.send(Server.family.list(home.book)).relatives[0].id
+  home.ann.send(Server.family.remove(home.book, leaver_id))
+  signed_out = joined("old-{name}")
   expect signed_out.post("/_calls/sign_out", "").status() == 204
-  recipe = founder.send(Server.recipes.add(book, Recipe { ..chili(), title: "Chili for {name}" }))
-  home = Kitchen { ann: founder, bo: partner, book, chili: recipe }
-  home.edit_recipe(it => it.note = "A favorite of {name}")
-  dine(home, "1", :too_little, :right)
-  dine(home, "2", :right, none)
+
+  relative = let_in(home.ann, home.book, "niece-{name}", :relative)
+  home.ann.send(Server.family.invite(home.book, :relative, address("typo-{name}")))
+  home.ann.send(Server.family.withdraw(home.book, "typo-{name}@example.com"))
+  others = ["Pies", "Jams"].map(title => home.bo.send(Server.books.start("{title} of {name}")))
+  for other in others {
+    home.bo.send(Server.family.invite(other, :relative, address(name)))
+  }
+
+  home.ann.send(Server.invitations.accept(others[0], Seen.of(Role.relative)))
   Customer {
-    people: [founder, partner, copy relative, invitee],
+    people: [home.ann, home.bo, copy relative],
     refused: [
       (signed_out, "/_calls/account/my_name"),
       (relative, only_for_partners),
       (leaver, only_for_members),
     ],
   }
+}
+
+fn cooking_couple(name: Str) -> Kitchen {
+  ann = joined(name)
+  book = ann.send(Server.books.start("The {name} kitchen"))
+  bo = let_in(ann, book, "partner-{name}", :partner)
+  recipe = ann.send(Server.recipes.add(book, Recipe { ..chili(), title: "Chili for {name}" }))
+  home = Kitchen { ann, bo, book, chili: recipe }
+  home.edit_recipe(it => it.note = "A favorite of {name}")
+  dine(home, "1", :too_little, :right)
+  dine(home, "2", :right, none)
+  home.ann.send(settling_at(home, "2"))
+  home.ann.send(reopening(home))
+  home
 }

@@ -7,11 +7,11 @@ import ./cooking { dine }
 import ./main { play }
 import ./recipes { Kitchen, kitchen }
 
-fn settling_at(home: Kitchen, amount: Str) -> calls.ExportCall<()> {
+pub fn settling_at(home: Kitchen, amount: Str) -> calls.ExportCall<()> {
   Server.settling.settle(home.book, home.chili, Seen.of(home.recipe().lines[1]), of(amount))
 }
 
-fn reopening(home: Kitchen) -> calls.ExportCall<()> {
+pub fn reopening(home: Kitchen) -> calls.ExportCall<()> {
   Server.settling.reopen(home.book, home.chili, Seen.of(home.recipe().lines[1]))
 }
 
