@@ -1,0 +1,99 @@
+#!/usr/bin/env python3
+"""Runs the built server on the largest recipe that it allows, and on ten years of daily meals."""
+import contextlib
+import datetime
+import http.client
+import json
+import os
+import re
+import subprocess
+import time
+
+DAYS = 3650
+
+
+class Client:
+    def __init__(self):
+        self.connection = http.client.HTTPConnection("127.0.0.1", os.environ["PORT"], timeout=60)
+        self.headers = {"content-type": "application/json"}
+
+    def call(self, export, **arguments):
+        self.connection.request("POST", f"/_calls/{export}", json.dumps(arguments), self.headers)
+        reply = self.connection.getresponse()
+        body = reply.read()
+        assert reply.status < 300, (export, reply.status, body[:300])
+        if cookies := reply.headers.get_all("set-cookie"):
+            self.headers["cookie"] = "; ".join(cookie.split(";")[0] for cookie in cookies)
+        return json.loads(body or "null")
+
+
+def logged(pattern):
+    for _ in range(600):
+        with open("server.log") as log:
+            if found := re.search(pattern, log.read()):
+                return found
+        time.sleep(0.1)
+    raise TimeoutError(f"The server never logged {pattern}")
+
+
+@contextlib.contextmanager
+def serving():
+    with open("server.log", "w") as log:
+        settings = os.environ | {"SMTP": "log"}
+        server = subprocess.Popen([os.environ["PROGRAM"]], env=settings, stdout=log, stderr=log)
+    try:
+        logged("listening on")
+        yield Client()
+    finally:
+        server.kill()
+        server.wait()
+
+
+def line(number, name):
+    return {"id": number, "name": name, "amount": "1", "unit": "gram", "is_adjusting": True}
+
+
+def record(ann, book, recipe_id, recipe, day, amount):
+    used = [{"line_id": each["id"], "amount": str(amount)} for each in recipe["lines"]]
+    new = {"day": str(datetime.date(2010, 1, 1) + datetime.timedelta(day)), "used": used}
+    return ann.call("cooking/record", book_id=book, recipe_id=recipe_id, seen=recipe, new=new)
+
+
+def cook_the_largest_recipe(ann, book):
+    lines = [line(number, "🌶" * 80) for number in range(100)]
+    recipe = {"title": "🍲" * 80, "note": "🧂" * 500, "lines": lines, "method": "🥄" * 10_000}
+    recipe_id = ann.call("recipes/add", book_id=book, recipe=recipe)
+    ann.call("recipes/update", book_id=book, id=recipe_id, change={"was": recipe, "now": recipe})
+    meal = record(ann, book, recipe_id, recipe, 0, 9999)
+    assert len(ann.call("meals/page", book_id=book, id=meal)["summary"]["tried"]) == 100
+
+
+def cook_for_ten_years(ann, book):
+    recipe = {"title": "Porridge", "lines": [line(1, "Oats")]}
+    recipe_id = ann.call("recipes/add", book_id=book, recipe=recipe)
+    meals = [record(ann, book, recipe_id, recipe, day, amount=day) for day in range(DAYS)]
+    for day, verdict in [(10, "too_little"), (3600, "too_much")]:
+        ann.call("cooking/judge", book_id=book, meal_id=meals[day], line_id=1, verdict=verdict)
+    return recipe_id
+
+
+def main():
+    login = {"email": "ann@example.com", "password": "a-password"}
+    with serving() as ann:
+        ann.call("account/join", name="Ann", code=None, **login)
+        code = logged(r"mail: +(\w{4}-\w{4}-\w{4})")[1]
+        ann.call("account/join", name="Ann", code=code, **login)
+        book = ann.call("books/start", title="Our kitchen")
+        cook_the_largest_recipe(ann, book)
+        porridge = cook_for_ten_years(ann, book)
+
+    with serving() as ann:
+        ann.call("account/sign_in", **login)
+        started = time.monotonic()
+        [oats] = ann.call("adjusting/progress", book_id=book, recipe_id=porridge)
+        assert oats["suggestion"]["amount"] == "1805", oats["suggestion"]
+        assert len(ann.call("meals/diary", book_id=book)) == DAYS + 1
+        print(f"The suggestion and the diary took {time.monotonic() - started:.2f} s.")
+
+
+main()
