@@ -2,6 +2,8 @@ import tasks
 import test_tabs { BrowserTab, css }
 import server/scenarios { becomes_true, kill, start }
 import ../share/amount { of }
+import ./account { joined }
+import ./books
 import ./cooking { dine, judging, recording }
 import ./main { play }
 import ./recipes { Kitchen, chili, kitchen, simmer, spice }
@@ -80,6 +82,31 @@ test "a line's unit can't change once it has been up for a verdict" with scenari
   })
 }
 
+type Spoons = Int where 0 <= it <= 8
+data Dinner { spoons: Spoons, anns: range.Verdict?, bos: range.Verdict? }
+
+// The proof starts from a list of meals. This covers getting that list out of the store.
+test "after any run of dinners, the server's answer fits every verdict" (dinners: [Dinner; 5])
+    with scenarios {
+  set_time_limit(5m)
+  play(() => {
+    home = kitchen()
+    var too_little = -1, too_much = 9_999
+    for i, dinner in dinners {
+      dine(home, "{dinner.spoons}", dinner.anns, dinner.bos, day: "2027-02-1{9 - i}")
+      verdicts = [dinner.anns, dinner.bos]
+      if verdicts.has(:too_little) { too_little = max(too_little, dinner.spoons) }
+      if verdicts.has(:too_much) { too_much = min(too_much, dinner.spoons) }
+
+      answer = home.ann.send(Server.adjusting.progress(home.book, home.chili))[0].suggestion
+      expect (answer is none) == (too_much <= max(too_little, 0))
+      if answer is some(next) {
+        expect too_little * 1_000 < next.amount.thousandths < too_much * 1_000
+      }
+    }
+  })
+}
+
 // ## Through the page
 
 // Finds a part of the chili's card.
@@ -125,5 +152,30 @@ test "when no amount fits, the page names the verdicts that clash, until one cha
 
     home.bo.send(judging(home, clash, :right))
     expect becomes_true(5s, () => tab.texts(part(".next-time")) == ["Next time, try 1½ tsp"])
+  })
+}
+
+test "a range with one end is explained, and a founder needs no partner to begin"
+    with scenarios, test_tabs {
+  play(() => {
+    ann = joined("Ann")
+    book = ann.send(Server.books.start("Just me"))
+    home = Kitchen { chili: ann.send(Server.recipes.add(book, chili())), ann, bo: ann, book }
+    (verdict, words, why) = each(
+      (
+        range.Verdict.too_little,
+        "more than 1 tsp",
+        "Nothing has been too much yet, so this is a step up.",
+      ),
+      (
+        range.Verdict.too_much,
+        "less than 1 tsp",
+        "Nothing has been too little yet, so this is a step down.",
+      ),
+    )
+    ann.send(judging(home, ann.send(recording(home, "1")), verdict))
+    tab = home.open_recipe(ann)
+    expect tab.texts(part(".lane p")) == ["Ann {words}", "Together {words}"]
+    expect tab.texts(part(".why")) == [why]
   })
 }

@@ -1,6 +1,7 @@
 import test_tabs { BrowserTab, css }
 import server/scenarios { TestClient, becomes_true, stored_rows, wait }
 import ../share/amount { of }
+import ./account { sign_in_by_form }
 import ./cooking { dine, judging, recording }
 import ./main { play }
 import ./recipes { Kitchen, chili, kitchen, simmer }
@@ -175,5 +176,30 @@ test "a partner is reminded of the last three meals, until they've judged all of
       "How was Bean chili? Ann cooked it on February 4, 2027.",
       "How was Bean chili? Ann cooked it on February 2, 2027.",
     ]
+  })
+}
+
+test "a long diary is in pages, which reach its oldest meal" with scenarios, test_tabs {
+  play(() => {
+    home = kitchen()
+    for day in 1..=26 {
+      _ = home.ann.send(recording(home, "1", day: "2027-01-{day.zero_pad(2)}"))
+    }
+
+    tab = home.bo.open_tab("/books/{home.book}/meals")
+    tab.click("Next page")
+    expect tab.texts(css(".row-link")) == ["Jan 1, 2027"]
+  })
+}
+
+test "a meal's day starts as the cook's own, and not the server's" with scenarios, test_tabs {
+  play(() => {
+    home = kitchen()
+    tab = test_tabs.open_blank_tab()
+    tab.set_time_zone("Pacific/Honolulu")
+    tab.visit("/books/{home.book}/recipes/{home.chili}")
+    sign_in_by_form(tab, "Ann", "a-password")
+    tab.click("I cooked this")
+    expect tab.value("Day") == "2027-02-28"
   })
 }

@@ -209,3 +209,19 @@ test "a pasted list becomes lines of the recipe" with scenarios, test_tabs {
     expect not tab.screen().contains("1 1/2")
   })
 }
+
+test "a relative is turned away from the editor, and loses an open recipe when removed"
+    with scenarios, test_tabs {
+  play(() => {
+    home = kitchen()
+    tab = home.open_recipe(home.relative())
+    tab.visit("{tab.address()}/edit")
+    expect tab.is_visible("Only the two who keep this book can write in it.")
+    tab.back()
+    home.ann.send(
+      Server.family.remove(home.book, home.ann.send(Server.family.list(home.book)).relatives[0].id)
+    )
+    expect scenarios.becomes_true(10s, () => tab.is_visible("That book isn't on your shelf."))
+    expect not tab.screen().contains("Beans")
+  })
+}
