@@ -66,8 +66,10 @@ test "verdicts follow a line that's renamed, moved, or removed and typed in agai
     home.edit_recipe(it => it.lines += [Line { ..retyped, id: 8, unit: :pinch }, retyped])
     expect suggestions(home) == ["40 minutes", "1 pinch", "1½ tsp"]
 
+    // A second line of the same name is another thing, such as a garnish.
     home.edit_recipe(it => it.lines[4].name = "Chili flakes")
-    expect suggestions(home) == ["40 minutes", "1 pinch", "1½ tsp"]
+    home.edit_recipe(it => it.lines.push(retyped))
+    expect suggestions(home) == ["40 minutes", "1 pinch", "1½ tsp", "1 tsp"]
   })
 }
 
@@ -133,6 +135,7 @@ test "the chart draws each range, the overlap and the suggestion to scale"
     expect style(tab, ".both .bar") == "left: 30%; width: 60%;"
     expect style(tab, ".seat-first .verdict-right") == "left: 30%;"
     expect style(tab, ".seat-second .verdict-right") == "left: 90%;"
+    expect tab.name_of(part(".seat-first .verdict-too_much")) == "5 tsp was too much"
     expect style(tab, ".pin") == "left: 60%;" and style(tab, ".suggested") == "left: 60%;"
     expect tab.texts(part(".scale span")) == ["1", "2", "3½", "5"]
   })

@@ -149,6 +149,8 @@ test "the diary has every meal by the day it was eaten, and a recipe has only it
     tab.type("Search", "stew")
     wait(1s)
     expect tab.texts(css(".used")) == ["Chili: 1 tsp", "Simmering: 90 minutes"]
+    tab.click("Jan 5, 2027")
+    expect tab.is_visible("Cooked by Bo on January 5, 2027")
     expect home.open_recipe(home.bo).texts(css(".row-link")) == ["Feb 20, 2027", "Dec 31, 2026"]
   })
 }
@@ -172,10 +174,13 @@ test "a partner is reminded of the last three meals, until they've judged all of
     meals = [1, 2, 3, 4].map(day => dine(home, "1", :right, :right, day: "2027-02-0{day}"))
     home.bo.send(judging(home, meals[2], :right, line: simmer))
     home.ann.send(judging(home, meals[3], :right, line: simmer))
-    expect home.bo.open_tab("/").texts(css(".reminder p")) == [
+    tab = home.bo.open_tab("/")
+    expect tab.texts(css(".reminder p")) == [
       "How was Bean chili? Ann cooked it on February 4, 2027.",
       "How was Bean chili? Ann cooked it on February 2, 2027.",
     ]
+    tab.click(css(".reminder + .reminder a"))
+    expect tab.is_visible("Cooked by Ann on February 2, 2027")
   })
 }
 

@@ -134,6 +134,8 @@ test "recipes are listed by title, and found by a word or by their section"
     tab.click("Put this recipe away")
     tab.click("Recipes")
     expect tab.texts(titles) == ["apple pie"]
+    tab.click("Still adjusting")
+    expect tab.count(titles) == 0
     tab.click("Put away")
     tab.click("Bean chili")
     tab.click("Bring it back")

@@ -57,7 +57,13 @@ test "a partner's name stays on a settled amount only until the amount is edited
     home.bo.send(settling_at(home, "2"))
     home.edit_recipe(it => it.lines[1].name = "Chili flakes")
     expect home.ann.send(reading).settled.map(it => it.name) == ["Bo"]
-    home.edit_recipe(it => it.lines[1].amount = of("1"))
+    settled = copy home.recipe().lines[1]
+    edited = each(
+      Line { ..settled, amount: of("1") },
+      Line { ..settled, unit: :cup },
+      Line { ..settled, is_adjusting: true },
+    )
+    home.edit_recipe(it => it.lines[1] = edited)
     expect home.ann.send(reading).settled.is_empty()
   })
 }
@@ -69,6 +75,10 @@ test "Bo writes in the amount that both liked, and a relative sees it" with scen
     home = kitchen()
     dine(home, "1.25", :right, :right)
     tab = home.open_recipe(home.bo)
+    expect tab.texts(css(".why")) == [
+      "You both called this just right.",
+      "That's what the recipe says, and nothing rules it out.",
+    ]
     tab.click("Settle Chili")
     expect tab.count(css("dialog .alert")) == 0
     tab.click("Write it in")
