@@ -55,7 +55,9 @@ pub fn Range.narrowed(self, tastings: [Tasting]) -> Range {
 
 // One person's remaining range.
 pub fn left_by(tastings: [Tasting]) -> Range {
-  claim every n in 0..=most { (result.lowest() <= n <= result.highest()) == respects(n, tastings) }
+  claim every n in 0..=most {
+    (result.lowest() <= n <= result.highest()) == respects(n, tastings)
+  }
 
   Range {}.narrowed(tastings)
 }

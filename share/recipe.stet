@@ -47,7 +47,11 @@ pub data Recipe {
 
 pub fn Recipe.line(self, id: Int) -> Line? {
   // The suggestion and its claim both call this, so only this claim would notice a mistake in it.
-  claim if result is some(found) { found.id == id and @lines.has(found) } else { every other in @lines { other.id != id } }
+  claim if result is some(found) {
+    found.id == id and @lines.has(found)
+  } else {
+    every other in @lines { other.id != id }
+  }
 
   @lines.first_where(it => it.id == id)
 }

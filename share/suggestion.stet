@@ -34,7 +34,10 @@ pub fn suggest(first: [Tasting], second: [Tasting], unit: Unit, written: Amount)
 
   // The search doesn't pass over an amount that they both liked.
   claim every liked in first {
-    if liked.verdict is :right and second.has(liked) and respects(liked.amount.thousandths, first) and respects(liked.amount.thousandths, second) {
+    if liked.verdict is :right
+        and second.has(liked)
+        and respects(liked.amount.thousandths, first)
+        and respects(liked.amount.thousandths, second) {
       result?.reason == :agreed
     }
   }

@@ -100,7 +100,9 @@ view BlankBook(is_partner: Bool) {
     <CourseMark course={:main}/>
     <h2>"There are no recipes in this book yet."</h2>
     if is_partner {
-      <p>"Start with a dish that the two of you disagree about, and mark the amounts that you're still adjusting."</p>
+      <p>
+        "Start with a dish that the two of you disagree about, and mark the amounts that you're still adjusting."
+      </p>
     }
   </div>
 }

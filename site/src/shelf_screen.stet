@@ -98,7 +98,13 @@ view BookCover(cover: Cover) {
     if not cover.is_partner {
       <button class="ghost" aria-label="Leave {cover.title}" on.click={leave()}>"Leave"</button>
     } else if cover.may_discard {
-      <button class="ghost" aria-label="Throw away {cover.title}" on.click={await Server.books.discard(cover.id)}>"Throw away"</button>
+      <button
+        class="ghost"
+        aria-label="Throw away {cover.title}"
+        on.click={await Server.books.discard(cover.id)}
+      >
+        "Throw away"
+      </button>
     }
   </div>
 }
