@@ -42,6 +42,17 @@ pub fn suggest(first: [Tasting], second: [Tasting], unit: Unit, written: Amount)
     }
   }
 
+  // Rounding never takes a suggestion out of the middle half of the overlap.
+  spec ends = range.overlap(first, second)
+  claim if ends.above is some(a)
+      and ends.below is some(b)
+      and result is some(it)
+      and it.reason is not :agreed {
+    3 * a.thousandths + b.thousandths
+      <= 4 * it.amount.thousandths
+      <= a.thousandths + 3 * b.thousandths
+  }
+
   overlap = range.overlap(first, second)
   if overlap.is_empty() { return none }
   chosen = choose(overlap, first, second, unit, written)
@@ -58,13 +69,6 @@ fn choose(
 ) -> Suggestion {
   require not overlap.is_empty()
   claim overlap.has(result.amount)
-
-  // Rounding never takes a suggestion out of the middle half of the overlap.
-  claim if overlap.above is some(a) and overlap.below is some(b) and result.reason is not :agreed {
-    3 * a.thousandths + b.thousandths
-      <= 4 * result.amount.thousandths
-      <= a.thousandths + 3 * b.thousandths
-  }
 
   if first.last_where(it => is_liked(it, overlap) and second.has(it)) is some(shared) {
     return Suggestion { amount: shared.amount, reason: :agreed }
