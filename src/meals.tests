@@ -208,3 +208,13 @@ test "a meal's day starts as the cook's own, and not the server's" with scenario
     expect tab.value("Day") == "2027-02-28"
   })
 }
+
+test "clicking about at random breaks nothing" with scenarios, test_tabs {
+  set_time_limit(5m)
+  play(() => {
+    home = kitchen()
+    meal = dine(home, "1", :too_little, none)
+    screen = each("meals/{meal}", "recipes/{home.chili}", "recipes/{home.chili}/edit")
+    home.ann.open_tab("/books/{home.book}/{screen}").run_random_steps(60)
+  })
+}

@@ -227,3 +227,30 @@ test "a relative is turned away from the editor, and loses an open recipe when r
     expect not tab.screen().contains("Beans")
   })
 }
+
+test "a half-written recipe comes back after a reload" with scenarios, test_tabs {
+  play(() => {
+    tab = couple().ann.open_tab("/")
+    tab.click("Add a recipe")
+    tab.type("Name of the dish", "Toast")
+    tab.click("Add a time or heat")
+    tab.type("Amount 1", "2.5")
+    tab.type("Name 1", "Under the grill")
+    scenarios.wait(5s)
+    tab.reload()
+    tab.click("Save the recipe")
+    expect tab.texts(css("h1, .lines li")) == ["Toast", "2½ minutes Under the grill"]
+  })
+}
+
+test "an open editor follows the other partner's removal of a line" with scenarios, test_tabs {
+  play(() => {
+    home = kitchen()
+    tab = home.open_recipe(home.bo)
+    tab.click("Edit")
+    tab.type("Amount 4", "50")
+    home.edit_recipe(it => _ = it.lines.remove(0))
+    expect scenarios.becomes_true(5s, () => not tab.is_visible("Remove line 4"))
+    expect tab.value("Name 3") == "Simmering" and tab.value("Amount 3") == "50"
+  })
+}
