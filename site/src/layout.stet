@@ -81,7 +81,7 @@ pub view BookLayout(book: Text, children: view()) at "/books/{book}" in Layout {
 }
 
 view AccountMenu(name: Str) {
-  <div class="row end">
+  <div class="row end screen-only">
     <menus.Menu class="ghost" aria-label="Menu for {name}">
       view label() {
         <Avatar name={name}/>

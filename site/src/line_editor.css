@@ -5,3 +5,6 @@
 .line label { padding: 0.4rem 0.3rem }
 .line button { margin-inline-start: auto }
 textarea { min-height: 11rem }
+
+/* An amount's field is narrow, so its message runs on under the unit. */
+.line .amount > :global(.field-error) { display: block; width: 200%; max-width: none }

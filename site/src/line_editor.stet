@@ -41,7 +41,6 @@ pub view LineEditor(edit recipe: Draft<Recipe>) {
     </hgroup>
     if not @rows.is_empty() {
       <Sortable
-        class="line-rows"
         items={@rows}
         id={row => row.id}
         name={row => row.name}
