@@ -16,7 +16,7 @@ Who may do what:
 - Anyone can create an account and start a book, and is then one of its partners.
 - A **partner** sees everything in the book. They write recipes, record meals, give their own verdicts, settle amounts, and invite or remove relatives.
 - A **relative** reads the recipes, and can leave. They change nothing else, and never see a meal, a verdict, a suggestion or anyone's email address.
-- **Anyone else** sees nothing of a book. There's no administrator.
+- **Anyone else** sees nothing of a book, except that an invitation shows its title and who sent it. There's no administrator.
 
 What must never go wrong:
 
