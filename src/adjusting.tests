@@ -8,7 +8,7 @@ import ./cooking { dine, judging, recording }
 import ./main { play }
 import ./recipes { Kitchen, chili, kitchen, simmer, spice }
 
-fn suggestions(home: Kitchen) -> List<Text> {
+pub fn suggestions(home: Kitchen) -> List<Text> {
   home.bo.send(Server.adjusting.progress(home.book, home.chili)).map(it => {
     if it.suggestion is some(next) { it.line.unit.show(next.amount) } else { "none" }
   })
@@ -68,7 +68,7 @@ test "verdicts follow a line that's renamed, moved, or removed and typed in agai
 
     // A second line of the same name is another thing, such as a garnish.
     home.edit_recipe(it => it.lines[4].name = "Chili flakes")
-    home.edit_recipe(it => it.lines.push(retyped))
+    home.edit_recipe(it => it.lines.push(Line { ..retyped, id: 10 }))
     expect suggestions(home) == ["40 minutes", "1 pinch", "1½ tsp", "1 tsp"]
   })
 }

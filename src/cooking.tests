@@ -24,6 +24,14 @@ pub fn recording(
   })
 }
 
+// Ann cooks with the amounts that the recipe has. Returns the meal's id.
+pub fn cook_as_written(home: Kitchen) -> Text {
+  recipe = home.recipe()
+  used = recipe.adjusting().filter_map(it => some(Used { line_id: it.id, amount: try it.amount }))
+  new = NewMeal { day: time.Date.parse(today) else panic("that's a date"), used }
+  home.ann.send(Server.cooking.record(home.book, home.chili, Seen.of(recipe), new))
+}
+
 pub fn judging(home: Kitchen, meal: Str, verdict: Verdict?, line: Int = spice) -> ExportCall<()> {
   Server.cooking.judge(home.book, meal, line, verdict)
 }

@@ -3,6 +3,7 @@ import ../share/amount { Amount, most }
 import ../share/range { Tasting }
 import ../share/recipe { Line }
 import ../share/suggestion { Suggestion }
+import ./lineage { Lineage }
 import ./state { Meal, Verdicts }
 
 // The founder has the first seat. The second is empty until their partner joins.
@@ -14,37 +15,54 @@ pub fn PastMeal.verdict(self, seat: Seat, line_id: Int) -> range.Verdict? {
   if seat is :first { @first.get(line_id) } else { @second.get(line_id) }
 }
 
-fn PastMeal.tasting(self, seat: Seat, line_id: Int) -> Tasting? {
-  Tasting { amount: try @meal.cooked.line(line_id)?.amount, verdict: try @verdict(seat, line_id) }
+fn PastMeal.tasting(self, seat: Seat, tasted: Line) -> Tasting? {
+  Tasting { amount: try tasted.amount, verdict: try @verdict(seat, tasted.id) }
 }
 
-// All that one partner has said of one line.
-pub fn tastings(meals: [PastMeal], seat: Seat, line_id: Int) -> List<Tasting> {
-  meals.filter_map(past => past.tasting(seat, line_id))
+// All that one partner has said of one line, and of those whose place it took.
+pub fn tastings(meals: [PastMeal], known: Lineage, seat: Seat, line: Line) -> List<Tasting> {
+  var said = List<Tasting>()
+  for past in meals {
+    for tasted in past.meal.cooked.lines {
+      if known.counts(past.meal.cooked, tasted, line) and past.tasting(seat, tasted) is some(it) {
+        said.push(it)
+      }
+    }
+  }
+
+  said
 }
 
-// Whether `n` is above what either partner called too little at this meal, and below what either
-// called too much.
-spec fn PastMeal.allows(self, line_id: Int, n: Int) -> Bool {
-  used = @meal.cooked.line(line_id)?.amount else return true
-  (one, other) = (@first.get(line_id), @second.get(line_id))
-  (n > used.thousandths or (one != :too_little and other != :too_little))
-    and (n < used.thousandths or (one != :too_much and other != :too_much))
+// Whether `n` is above what this partner called too little at each of these meals, and below what
+// they called too much.
+pub spec fn allows(meals: [PastMeal], known: Lineage, seat: Seat, line: Line, n: Int) -> Bool {
+  every past in meals { past.allows(known, seat, line, n) }
 }
 
-pub fn suggest(meals: [PastMeal], line: Line) -> Suggestion? {
+spec fn PastMeal.allows(self, known: Lineage, seat: Seat, line: Line, n: Int) -> Bool {
+  verdicts = if seat is :first { @first } else { @second }
+  every tasted in @meal.cooked.lines {
+    if known.counts(@meal.cooked, tasted, line) and tasted.amount is some(used) {
+      (n > used.thousandths or verdicts.get(tasted.id) != :too_little)
+        and (n < used.thousandths or verdicts.get(tasted.id) != :too_much)
+    }
+  }
+}
+
+pub fn suggest(meals: [PastMeal], known: Lineage, line: Line) -> Suggestion? {
   claim if result is some(it) {
-    every past in meals { past.allows(line.id, it.amount.thousandths) }
+    allows(meals, known, :first, line, it.amount.thousandths)
+      and allows(meals, known, :second, line, it.amount.thousandths)
   } else {
     every n in 0..=most {
-      any past in meals { not past.allows(line.id, n) }
+      not (allows(meals, known, :first, line, n) and allows(meals, known, :second, line, n))
     }
   }
 
   written = line.amount else panic("a line that's being adjusted has an amount")
   suggestion.suggest(
-    tastings(meals, :first, line.id),
-    tastings(meals, :second, line.id),
+    tastings(meals, known, :first, line),
+    tastings(meals, known, :second, line),
     line.unit,
     written,
   )

@@ -73,9 +73,10 @@ export mutation update(
   before = copy saved.recipe
   saved.recipe = change.over(before)
   check_lines(saved.recipe)
-  tasted = tasted_lines.among(partner.meals_of(db, id))
-  tasted_lines.check_units(saved.recipe, tasted)
-  tasted_lines.restore_ids(edit saved.recipe, before, tasted)
+  meals = partner.meals_of(db, id)
+  known = tasted_lines.note_names(saved.lineage, meals, before)
+  saved.lineage = tasted_lines.hand_down(known, meals, saved.recipe)
+  tasted_lines.check_units(saved.lineage, meals, saved.recipe)
   saved.settlements.retain((line_id, _) => stays_settled(line_id, before, saved.recipe))
   partner.save_recipe(edit db, id, saved)
   saved.recipe

@@ -9,6 +9,7 @@ import server/saved_state
 import server/store
 import ../share/range { Verdict }
 import ../share/recipe { Note, Recipe }
+import ./lineage { Lineage }
 
 // A form shows the message that follows each `where`.
 pub type UserName = Text
@@ -57,6 +58,7 @@ pub data SavedRecipe {
   recipe: Recipe,
   settlements: Map<Int, Settlement> = Map(),  // by line id
   is_put_away: Bool = false,
+  lineage: Lineage = Lineage {},
 }
 
 // `cooked` is a whole copy of the recipe, with the amounts that were used in place of its own. So

@@ -1,43 +1,63 @@
-// Verdicts count toward a line by its id, and are about amounts in its unit. These functions stop
-// an edit from parting a line from its verdicts, or from changing what they mean.
+// These functions stop an edit from parting a line from its verdicts, or from changing what they
+// mean.
 import calls
 import unicode
 import ../share/recipe { Line, Recipe }
 import ./history { PastMeal }
+import ./lineage { Lineage, lists_as }
 
-// Each line that has been up for a verdict, as it last was, with the most recent first.
-pub fn among(meals: [PastMeal]) -> List<Line> {
-  var seen = Set<Int>(), lines = List<Line>()
-  for past in reverse meals {
-    for line in past.meal.cooked.adjusting() {
-      if not seen.has(line.id) { lines.push(line) }
-      seen.add(line.id)
+// Notes what each tasted line is now called, so that it's still known by that name once it's gone.
+pub fn note_names(known: Lineage, meals: [PastMeal], recipe: Recipe) -> Lineage {
+  var later_names = copy known.later_names
+  for past in meals {
+    for tasted in past.meal.cooked.lines {
+      if not tasted.is_adjusting { continue }
+      for line in recipe.lines {
+        if known.counts(past.meal.cooked, tasted, line) and line.name != tasted.name {
+          later_names.add((tasted.id, unicode.name_key(line.name)))
+        }
+      }
     }
   }
 
-  lines
+  Lineage { ..known, later_names }
 }
 
-// A line that was removed and has now been typed in again gets its old id, and so its verdicts.
-pub fn restore_ids(edit edited: Recipe, before: Recipe, tasted: [Line]) {
-  for i in 0..edited.lines.size {
-    if before.line(edited.lines[i].id) is not none { continue }
-    lost = tasted.first_where(
-      it => edited.line(it.id) is none and is_same_thing(it, edited.lines[i])
-    ) else continue
-    edited.lines[i].id = lost.id
+// Gives the verdicts that have lost their line to each line that takes its place. It doesn't matter
+// whether that one was added in this edit or an earlier one.
+pub fn hand_down(known: Lineage, meals: [PastMeal], edited: Recipe) -> Lineage {
+  var heirs = copy known.heirs
+  for past in meals {
+    for tasted in past.meal.cooked.lines {
+      if not tasted.is_adjusting or edited.line(tasted.id) is not none { continue }
+      for line in edited.lines {
+        if takes_place(known, past.meal.cooked, tasted, edited, line) {
+          heirs.add((tasted.id, line.id))
+        }
+      }
+    }
   }
+
+  Lineage { ..known, heirs }
 }
 
-fn is_same_thing(a: Line, b: Line) -> Bool {
-  a.unit == b.unit and unicode.name_key(a.name) == unicode.name_key(b.name)
+// A namesake is another thing if it was at the meal too, or if an heir has since been renamed.
+fn takes_place(known: Lineage, cooked: Recipe, tasted: Line, edited: Recipe, line: Line) -> Bool {
+  known.is_namesake(tasted, line)
+    and not lists_as(cooked, line.id, line)
+    and edited.lines.all(
+      it => not known.counts(cooked, tasted, it) or lineage.is_same_thing(it, line)
+    )
 }
 
-pub fn check_units(edited: Recipe, tasted: [Line]) {
-  for i, line in edited.lines {
-    if tasted.first_where(it => it.id == line.id and it.unit != line.unit) is some(earlier) {
+pub fn check_units(known: Lineage, meals: [PastMeal], edited: Recipe) {
+  for past in reverse meals {
+    for tasted in past.meal.cooked.lines {
+      if not tasted.is_adjusting { continue }
+      i = edited.lines.find_where(it => it.unit != tasted.unit and known.links(tasted, it))
+        else continue
       fail calls.invalid(
-        "You've tasted this as “{earlier.quantity()}”, so its unit has to stay. To start over in another, add a new line.",
+        "You've tasted this as “{tasted.quantity()}”, so its unit has to stay. To start over in another, add a new line.",
         field: "lines[{i}].name",
       )
     }

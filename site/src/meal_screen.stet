@@ -61,7 +61,7 @@ view MealScreen(book: Text, id: Text) at "/books/{book}/meals/{id}" in BookLayou
           book={book}
           meal_id={id}
           tried={tried}
-          progress={@searches?.first_where(it => it.line.id == tried.line.id)}
+          progress={@searches?.first_where(it => it.line_ids.has(tried.line.id))}
         />
       }
     </div>

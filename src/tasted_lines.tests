@@ -1,0 +1,86 @@
+import test_tabs { css }
+import server/scenarios { kill, start }
+import ../share/amount { of }
+import ./adjusting { suggestions }
+import ./cooking { cook_as_written, dine, judging }
+import ./main { play }
+import ./recipes { Kitchen, kitchen, spice }
+
+// This reads just as the recipe's own line of chili does.
+pub const twin = Line { id: 9, name: "Chili", amount: of("1"), unit: :teaspoon, is_adjusting: true }
+
+fn add_line(home: Kitchen, line: Line) { home.edit_recipe(it => it.lines.push(line)) }
+
+fn remove_line(home: Kitchen, id: Int) {
+  home.edit_recipe(it => it.lines.retain(line => line.id != id))
+}
+
+test "a line gets the verdicts of the one that it replaces, whichever is saved first"
+    with scenarios {
+  play(() => {
+    home = kitchen()
+    dine(home, "1", none, :too_much)
+    name = each("Chili", "Chili flakes")
+    home.edit_recipe(it => it.lines[1].name = name)
+    is_added_first = each(true, false)
+    if is_added_first { add_line(home, Line { ..twin, name }) }
+    remove_line(home, spice)
+    kill()
+    start([])
+    if not is_added_first { add_line(home, Line { ..twin, name }) }
+    expect suggestions(home) == ["40 minutes", "½ tsp"]
+
+    home.edit_recipe(it => it.lines[3].name = "Cayenne")
+    expect suggestions(home) == ["40 minutes", "½ tsp"]
+    expect home.edit_recipe(it => it.lines[3].unit = :cup) fails e and e.field == "lines[3].name"
+  })
+}
+
+test "a line gets those verdicts when its name or its unit is put right later" with scenarios {
+  play(() => {
+    home = kitchen()
+    dine(home, "1", none, :too_much)
+    add_line(home, each(Line { ..twin, name: "Chilli" }, Line { ..twin, unit: :cup }))
+    remove_line(home, spice)
+    expect suggestions(home)[1].starts_with("1 ")
+    home.edit_recipe(it => it.lines[3] = twin)
+    expect suggestions(home) == ["40 minutes", "½ tsp"]
+  })
+}
+
+test "a line that has verdicts of its own gets the earlier line's too" with scenarios {
+  play(() => {
+    home = kitchen()
+    dine(home, "1", none, :too_much)
+    add_line(home, Line { ..twin, amount: of("0.5") })
+    home.ann.send(judging(home, cook_as_written(home), :too_little, line: twin.id))
+    remove_line(home, spice)
+    expect suggestions(home) == ["40 minutes", "¾ tsp"]
+  })
+}
+
+test "a garnish never gets what was said of the chili that it was cooked beside" with scenarios {
+  play(() => {
+    home = kitchen()
+    if each(false, true) { dine(home, "3", none, :too_much) }
+    add_line(home, twin)
+    home.bo.send(judging(home, cook_as_written(home), :too_much))
+    remove_line(home, spice)
+    expect suggestions(home) == ["40 minutes", "1 tsp"]
+    add_line(home, Line { ..twin, id: 10 })
+    expect suggestions(home) == ["40 minutes", "1 tsp", "½ tsp"]
+  })
+}
+
+test "an old meal shows the suggestion for the line that took the place of its own"
+    with scenarios, test_tabs {
+  play(() => {
+    home = kitchen()
+    meal = dine(home, "1", none, :too_much)
+    home.edit_recipe(it => it.lines[1] = twin)
+    tab = home.bo.open_tab("/books/{home.book}/meals/{meal}")
+    expect tab.texts(css(".next-time")) == ["Next time, try ½ tsp", "Next time, try 40 minutes"]
+    tab.click("Chili was too little")
+    expect tab.texts(css(".next-time"))[0] == "Next time, try 1½ tsp"
+  })
+}
