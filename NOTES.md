@@ -40,8 +40,10 @@ What must never go wrong:
 - Whoever records a meal is its cook. It can be for any day up to today, going by the earliest time zone.
 - The same recipe can't be recorded twice for one day with the same amounts.
 - The cook can remove a meal that was a mistake, unless their partner has a verdict on it.
-- Verdicts follow a line through renaming and reordering. If it's removed and added again with the same name and unit, they count again.
-- Once a line has been adjusted at a meal, its unit can't change. A new line in another unit starts with no verdicts.
+- Verdicts follow a line through renaming and reordering. While that line is in the recipe, another with its name, or its old name, starts with none.
+- When a line is removed, its verdicts pass for good to each line that has its unit and a name that it has gone by, whether that line was added before or after. They don't pass to a line that was at the same meal under that name, such as a garnish.
+- A line that has been adjusted at a meal can't trade names with another in the same unit.
+- Once a line has been adjusted at a meal, or has taken the place of one that was, its unit can't change. A new line in another unit starts with no verdicts.
 - Until the partner joins, suggestions go by the founder's verdicts alone.
 - A partner is reminded of missing verdicts on the book's last three meals. They can still judge older ones.
 - A settled amount shows who settled it, until someone edits it. Either partner can start adjusting it again, and its earlier verdicts still count.

@@ -74,9 +74,7 @@ export mutation update(
   saved.recipe = change.over(before)
   check_lines(saved.recipe)
   meals = partner.meals_of(db, id)
-  known = tasted_lines.note_names(saved.lineage, meals, before)
-  saved.lineage = tasted_lines.hand_down(known, meals, saved.recipe)
-  tasted_lines.check_units(saved.lineage, meals, saved.recipe)
+  saved.lineage = tasted_lines.follow_edit(saved.lineage, meals, before, saved.recipe)
   saved.settlements.retain((line_id, _) => stays_settled(line_id, before, saved.recipe))
   partner.save_recipe(edit db, id, saved)
   saved.recipe

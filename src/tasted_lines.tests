@@ -72,6 +72,39 @@ test "a garnish never gets what was said of the chili that it was cooked beside"
   })
 }
 
+test "a tasted line can't trade names with another" with scenarios {
+  play(() => {
+    home = kitchen()
+    was_cumin_cooked = each(true, false)
+    if was_cumin_cooked { add_line(home, Line { ..twin, name: "Cumin" }) }
+    home.bo.send(judging(home, cook_as_written(home), :too_much))
+    if not was_cumin_cooked { add_line(home, Line { ..twin, name: "Cumin" }) }
+    expect home.edit_recipe(it => {
+      it.lines[1].name = "Cumin"
+      it.lines[4].name = "Chili"
+    }) fails e
+      and e.message.contains("tasted this as “Chili”")
+      and e.field == "lines[1].name"
+  })
+}
+
+test "nor can the trade be made over several saves" with scenarios {
+  play(() => {
+    home = kitchen()
+    add_line(home, Line { ..twin, name: "Cumin" })
+    home.bo.send(judging(home, cook_as_written(home), :too_much))
+    remove_line(home, twin.id)
+    home.edit_recipe(it => it.lines[1].name = "Cumin")
+    expect add_line(home, Line { ..twin, id: 10 }) fails e and e.message.contains("trade names")
+
+    // Typing both in afresh is a way out.
+    remove_line(home, spice)
+    add_line(home, Line { ..twin, id: 10 })
+    add_line(home, Line { ..twin, id: 11, name: "Cumin" })
+    expect suggestions(home) == ["40 minutes", "½ tsp", "1 tsp"]
+  })
+}
+
 test "an old meal shows the suggestion for the line that took the place of its own"
     with scenarios, test_tabs {
   play(() => {
