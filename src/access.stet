@@ -120,6 +120,10 @@ pub fn Member.recipes(self, db: State) -> List<(Text, SavedRecipe)> {
 }
 
 pub fn Member.recipe(self, db: State, id: Str) -> SavedRecipe {
+  spec stored = db.stored_recipe(@book_id, id)
+  claim succeeds == (stored is some(it) and (@is_partner or not it.is_put_away))
+  claim if succeeds { identical(stored, some(result)) }
+
   if db.recipes.get((@book_id, id)).map(row => @open(row)) is some(saved) and @may_read(saved) {
     return saved
   }
@@ -137,6 +141,13 @@ pub fn Partner.save_recipe(self, edit db: State, id: Str, saved: SavedRecipe) {
 // These are all methods of Partner, so nothing that's done for a relative can reach them.
 
 pub fn Partner.meal(self, db: State, id: Str) -> PastMeal {
+  claim succeeds == (db.meals.row((@book_id, id)) is not none)
+  claim if succeeds {
+    result.id == id and db.stored_meal(@book_id, id) == result.meal
+  }
+
+  claim if succeeds { identical(history.stored(db, @book_id, id), some(result)) }
+
   row = db.meals.get((@book_id, id)) else fail calls.not_found("That meal has been removed.")
   book = @book(db)
   PastMeal {
@@ -149,8 +160,23 @@ pub fn Partner.meal(self, db: State, id: Str) -> PastMeal {
 
 // The meals that were cooked from one recipe, in the order that they were eaten.
 pub fn Partner.meals_of(self, db: State, recipe_id: Str) -> List<PastMeal> {
+  claim succeeds and history.are_all_meals(result, db, @book_id, recipe_id)
+
   keys = db.meals.all_with_key(it => it.recipe, (@book_id, recipe_id)).keys()
-  keys.map(key => @meal(db, key.1)).sorted_by(past => past.meal.day)
+  prove every key in keys {
+    key.0 == @book_id and db.stored_meal(@book_id, key.1)?.recipe_id == recipe_id
+  }
+
+  prove every id: Text {
+    if db.stored_meal(@book_id, id)?.recipe_id == recipe_id { keys.has((@book_id, id)) }
+  }
+
+  meals = keys.map(key => @meal(db, key.1))
+  prove every i, key in keys {
+    meals[i].id == key.1 and meals[i].meal.recipe_id == recipe_id
+  }
+
+  meals.sorted_by(past => past.meal.day)
 }
 
 // The ids of the book's meals, newest first.

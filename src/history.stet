@@ -4,33 +4,74 @@ import ../share/range { Tasting }
 import ../share/recipe { Line }
 import ../share/suggestion { Suggestion }
 import ./lineage { Lineage }
-import ./state { Meal, Verdicts }
+import ./state { Meal, State, Verdicts }
 
 // The founder has the first seat. The second is empty until their partner joins.
 pub type Seat = first | second
 
 pub data PastMeal { id: Text, meal: Meal, first: Verdicts, second: Verdicts }
 
+// A meal and the couple's verdicts on it, as the store has them.
+pub spec fn stored(db: State, book_id: Str, id: Str) -> PastMeal? {
+  book = try db.books.row(book_id)
+  PastMeal {
+    id,
+    meal: try db.stored_meal(book_id, id),
+    first: db.stored_verdicts(book_id, id, book.founder_id),
+    second: if book.partner_id is some(it) { db.stored_verdicts(book_id, id, it) } else { Map() },
+  }
+}
+
+// Whether these are all of the meals that the store has for a recipe, and no others.
+pub spec fn are_all_meals(meals: [PastMeal], db: State, book_id: Str, recipe_id: Str) -> Bool {
+  are_stored = every past in meals {
+    past.meal.recipe_id == recipe_id and identical(stored(db, book_id, past.id), some(past))
+  }
+
+  are_stored and every id: Text {
+    if db.stored_meal(book_id, id)?.recipe_id == recipe_id {
+      any past in meals { past.id == id }
+    }
+  }
+}
+
 pub fn PastMeal.verdict(self, seat: Seat, line_id: Int) -> range.Verdict? {
   if seat is :first { @first.get(line_id) } else { @second.get(line_id) }
 }
 
-fn PastMeal.tasting(self, seat: Seat, tasted: Line) -> Tasting? {
-  Tasting { amount: try tasted.amount, verdict: try @verdict(seat, tasted.id) }
+fn PastMeal.tastings(self, known: Lineage, seat: Seat, line: Line) -> List<Tasting> {
+  claim every it: Tasting { result.has(it) == @says(known, seat, line, it) }
+  claim every n: Int { range.respects(n, result) == @allows(known, seat, line, n) }
+
+  @meal.cooked.lines.filter_map(tasted => {
+    if not known.counts(@meal.cooked, tasted, line) { return none }
+    some(Tasting { amount: try tasted.amount, verdict: try @verdict(seat, tasted.id) })
+  })
 }
 
 // All that one partner has said of one line, and of those whose place it took.
 pub fn tastings(meals: [PastMeal], known: Lineage, seat: Seat, line: Line) -> List<Tasting> {
-  var said = List<Tasting>()
-  for past in meals {
-    for tasted in past.meal.cooked.lines {
-      if known.counts(past.meal.cooked, tasted, line) and past.tasting(seat, tasted) is some(it) {
-        said.push(it)
-      }
-    }
+  claim every n: Int {
+    range.respects(n, result) == allows(meals, known, seat, line, n)
   }
 
-  said
+  claim every it: Tasting { result.has(it) == says(meals, known, seat, line, it) }
+
+  meals.flat_map(past => past.tastings(known, seat, line))
+}
+
+// Whether this partner said that of `line` at any of these meals.
+pub spec fn says(meals: [PastMeal], known: Lineage, seat: Seat, line: Line, said: Tasting) -> Bool {
+  any past in meals { past.says(known, seat, line, said) }
+}
+
+pub spec fn PastMeal.says(self, known: Lineage, seat: Seat, line: Line, said: Tasting) -> Bool {
+  verdicts = if seat is :first { @first } else { @second }
+  any tasted in @meal.cooked.lines {
+    known.counts(@meal.cooked, tasted, line)
+      and tasted.amount == said.amount
+      and verdicts.get(tasted.id) == said.verdict
+  }
 }
 
 // Whether `n` is above what this partner called too little at each of these meals, and below what
@@ -39,7 +80,7 @@ pub spec fn allows(meals: [PastMeal], known: Lineage, seat: Seat, line: Line, n:
   every past in meals { past.allows(known, seat, line, n) }
 }
 
-spec fn PastMeal.allows(self, known: Lineage, seat: Seat, line: Line, n: Int) -> Bool {
+pub spec fn PastMeal.allows(self, known: Lineage, seat: Seat, line: Line, n: Int) -> Bool {
   verdicts = if seat is :first { @first } else { @second }
   every tasted in @meal.cooked.lines {
     if known.counts(@meal.cooked, tasted, line) and tasted.amount is some(used) {
@@ -49,8 +90,9 @@ spec fn PastMeal.allows(self, known: Lineage, seat: Seat, line: Line, n: Int) ->
   }
 }
 
-pub fn suggest(meals: [PastMeal], known: Lineage, line: Line) -> Suggestion? {
-  claim if result is some(it) {
+// The brief's rule: the suggestion fits every verdict, and there's none only if no amount would.
+pub spec fn is_sound(offered: Suggestion?, meals: [PastMeal], known: Lineage, line: Line) -> Bool {
+  if offered is some(it) {
     allows(meals, known, :first, line, it.amount.thousandths)
       and allows(meals, known, :second, line, it.amount.thousandths)
   } else {
@@ -58,6 +100,10 @@ pub fn suggest(meals: [PastMeal], known: Lineage, line: Line) -> Suggestion? {
       not (allows(meals, known, :first, line, n) and allows(meals, known, :second, line, n))
     }
   }
+}
+
+pub fn suggest(meals: [PastMeal], known: Lineage, line: Line) -> Suggestion? {
+  claim is_sound(result, meals, known, line)
 
   written = line.amount else panic("a line that's being adjusted has an amount")
   suggestion.suggest(

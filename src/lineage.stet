@@ -34,6 +34,12 @@ pub fn Lineage.linked_ids(self, line_id: Int) -> List<Int> {
 // Whether what was said of `tasted`, a line of the meal `cooked`, counts toward `line`. Two lines
 // that were cooked side by side under one name are different things, such as a spice and a garnish.
 pub fn Lineage.counts(self, cooked: Recipe, tasted: Line, line: Line) -> Bool {
+  // The suggestion and its claims both call this, so only these would notice a mistake in it.
+  claim if tasted.id == line.id and tasted.unit == line.unit { result }
+  claim if result {
+    tasted.unit == line.unit and (tasted.id == line.id or @heirs.has((tasted.id, line.id)))
+  }
+
   tasted.unit == line.unit
     and @links(tasted, line)
     and (tasted.id == line.id or not lists_as(cooked, line.id, tasted))

@@ -1,0 +1,20 @@
+// What the store holds, for claims to go by. These read the rows themselves, and share no code with
+// the exports that they judge.
+part of state
+
+spec fn inside<T: Copy + Owned>(row: Private<T>?) -> T? {
+  found = try row
+  found.read(private_rows.read_as(found.owner))
+}
+
+pub spec fn State.stored_recipe(self, book_id: Str, id: Str) -> SavedRecipe? {
+  inside(@recipes.row((book_id, id)))
+}
+
+pub spec fn State.stored_meal(self, book_id: Str, id: Str) -> Meal? {
+  inside(@meals.row((book_id, id)))
+}
+
+pub spec fn State.stored_verdicts(self, book_id: Str, meal_id: Str, giver_id: Str) -> Verdicts {
+  inside(@verdicts.row((book_id, meal_id, giver_id))) else Map()
+}
