@@ -62,13 +62,15 @@ pub fn tastings(meals: [PastMeal], known: Lineage, seat: Seat, line: Line) -> Li
 
 // Whether this partner said that of `line` at any of these meals.
 pub spec fn says(meals: [PastMeal], known: Lineage, seat: Seat, line: Line, said: Tasting) -> Bool {
+  opaque
   any past in meals { past.says(known, seat, line, said) }
 }
 
 pub spec fn PastMeal.says(self, known: Lineage, seat: Seat, line: Line, said: Tasting) -> Bool {
+  opaque
   verdicts = if seat is :first { @first } else { @second }
   any tasted in @meal.cooked.lines {
-    known.counts(@meal.cooked, tasted, line)
+    known.applies(@meal.cooked, tasted, line)
       and tasted.amount == said.amount
       and verdicts.get(tasted.id) == said.verdict
   }
@@ -77,13 +79,15 @@ pub spec fn PastMeal.says(self, known: Lineage, seat: Seat, line: Line, said: Ta
 // Whether `n` is above what this partner called too little at each of these meals, and below what
 // they called too much.
 pub spec fn allows(meals: [PastMeal], known: Lineage, seat: Seat, line: Line, n: Int) -> Bool {
+  opaque
   every past in meals { past.allows(known, seat, line, n) }
 }
 
 pub spec fn PastMeal.allows(self, known: Lineage, seat: Seat, line: Line, n: Int) -> Bool {
+  opaque
   verdicts = if seat is :first { @first } else { @second }
   every tasted in @meal.cooked.lines {
-    if known.counts(@meal.cooked, tasted, line) and tasted.amount is some(used) {
+    if known.applies(@meal.cooked, tasted, line) and tasted.amount is some(used) {
       (n > used.thousandths or verdicts.get(tasted.id) != :too_little)
         and (n < used.thousandths or verdicts.get(tasted.id) != :too_much)
     }
@@ -92,6 +96,7 @@ pub spec fn PastMeal.allows(self, known: Lineage, seat: Seat, line: Line, n: Int
 
 // The brief's rule: the suggestion fits every verdict, and there's none only if no amount would.
 pub spec fn is_sound(offered: Suggestion?, meals: [PastMeal], known: Lineage, line: Line) -> Bool {
+  opaque
   if offered is some(it) {
     allows(meals, known, :first, line, it.amount.thousandths)
       and allows(meals, known, :second, line, it.amount.thousandths)

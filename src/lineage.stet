@@ -1,6 +1,6 @@
 // Which lines of a recipe stand for the lines that were tasted at its meals.
 import unicode
-import ../share/recipe { Line, Recipe }
+import ../share/recipe { Line, LineName, Recipe }
 
 // This is saved beside the recipe and not in it, since it would tell a relative what was tasted.
 // Each pair begins with the id of a line that has been up for a verdict.
@@ -9,12 +9,22 @@ pub data Lineage {
   later_names: Set<(Int, Text)> = Set(),  // with the key of a name that it or an heir was given
 }
 
+pub fn name_key(line: Line) -> Text {
+  claim result == key_of(line.name)
+
+  unicode.name_key(line.name)
+}
+
 pub fn is_same_thing(a: Line, b: Line) -> Bool {
-  a.unit == b.unit and unicode.name_key(a.name) == unicode.name_key(b.name)
+  claim result == are_alike(a, b)
+
+  a.unit == b.unit and name_key(a) == name_key(b)
 }
 
 // Whether the recipe has a line with this id, under the name and unit of `like`.
 pub fn lists_as(recipe: Recipe, line_id: Int, like: Line) -> Bool {
+  claim result == has_as(recipe, line_id, like)
+
   recipe.lines.any(it => it.id == line_id and is_same_thing(it, like))
 }
 
@@ -34,7 +44,7 @@ pub fn Lineage.linked_ids(self, line_id: Int) -> List<Int> {
 // Whether what was said of `tasted`, a line of the meal `cooked`, counts toward `line`. Two lines
 // that were cooked side by side under one name are different things, such as a spice and a garnish.
 pub fn Lineage.counts(self, cooked: Recipe, tasted: Line, line: Line) -> Bool {
-  // The suggestion and its claims both call this, so only these would notice a mistake in it.
+  claim result == @applies(cooked, tasted, line)
   claim if tasted.id == line.id and tasted.unit == line.unit { result }
   claim if result {
     tasted.unit == line.unit and (tasted.id == line.id or @heirs.has((tasted.id, line.id)))
@@ -47,6 +57,35 @@ pub fn Lineage.counts(self, cooked: Recipe, tasted: Line, line: Line) -> Bool {
 
 // Whether `line` has the unit of `tasted`, and a name that it has gone by.
 pub fn Lineage.is_namesake(self, tasted: Line, line: Line) -> Bool {
+  claim result == @goes_by(tasted, line)
+
   is_same_thing(tasted, line)
-    or (tasted.unit == line.unit and @later_names.has((tasted.id, unicode.name_key(line.name))))
+    or (tasted.unit == line.unit and @later_names.has((tasted.id, name_key(line))))
+}
+
+// ## The same words, for claims
+// The claims go by these, and the code doesn't.
+
+// Making a key could run out of memory, as far as a proof knows. This always has an answer.
+pub spec fn key_of(name: LineName) -> Text {
+  if unicode.name_key(name) returns found { return found }
+  name
+}
+
+pub spec fn are_alike(a: Line, b: Line) -> Bool {
+  (a.unit, key_of(a.name)) == (b.unit, key_of(b.name))
+}
+
+pub spec fn has_as(recipe: Recipe, line_id: Int, like: Line) -> Bool {
+  any line in recipe.lines { line.id == line_id and are_alike(line, like) }
+}
+
+pub spec fn Lineage.applies(self, cooked: Recipe, tasted: Line, line: Line) -> Bool {
+  took_its_place = @heirs.has((tasted.id, line.id)) and not has_as(cooked, line.id, tasted)
+  line.unit == tasted.unit and (line.id == tasted.id or took_its_place)
+}
+
+pub spec fn Lineage.goes_by(self, tasted: Line, line: Line) -> Bool {
+  is_later_name = @later_names.has((tasted.id, key_of(line.name)))
+  are_alike(tasted, line) or (line.unit == tasted.unit and is_later_name)
 }

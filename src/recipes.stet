@@ -68,6 +68,25 @@ export mutation update(
   id: Text,
   change: Edit<Recipe>,
 ) -> Recipe {
+  spec was = (old db).stored_recipe(book_id, id)
+
+  // What's saved is what was sent, so it can't show a relative anything of the meals.
+  claim if succeeds {
+    was is some(it)
+      and change.over(it.recipe) == result
+      and db.stored_recipe(book_id, id)?.recipe == result
+  }
+
+  claim if succeeds and was is some(earlier) and db.stored_recipe(book_id, id) is some(now) {
+    every meal_id: Text {
+      if (old db).stored_meal(book_id, meal_id) is some(meal) and meal.recipe_id == id {
+        tasted_lines.spares_meal(
+          meal.cooked, earlier.lineage, earlier.recipe, now.lineage, now.recipe,
+        )
+      }
+    }
+  }
+
   partner = access.partner(db, user, book_id)
   var saved = partner.recipe(db, id)
   before = copy saved.recipe

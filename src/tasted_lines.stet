@@ -1,10 +1,11 @@
 // These functions stop an edit from parting a line from its verdicts, or from changing what they
 // mean.
+part tasted_lines_claims
+
 import calls
-import unicode
 import ../share/recipe { Line, Recipe }
 import ./history { PastMeal }
-import ./lineage { Lineage, is_same_thing, lists_as }
+import ./lineage { Lineage, are_alike, has_as, is_same_thing, lists_as, name_key }
 
 // Returns the recipe's lineage after an edit, or refuses the edit.
 pub fn follow_edit(
@@ -13,88 +14,141 @@ pub fn follow_edit(
   before: Recipe,
   edited: Recipe,
 ) -> Lineage {
-  followed = hand_down(note_names(known, meals, before), meals, edited)
-  check_units(followed, meals, edited)
-  check_names(followed, meals, before, edited)
+  claim if succeeds {
+    every past in meals {
+      spares_meal(past.meal.cooked, old known, before, result, edited)
+    }
+  }
+
+  claim if succeeds { adds_only_namesakes(meals, old known, result, edited) }
+
+  named = note_names(known, meals, before)
+  spec noted = named
+  followed = hand_down(named, meals, edited)
+  for at, past in reverse meals {
+    invariant every done in meals[at..] {
+      spares_meal(done.meal.cooked, old known, before, followed, edited)
+    }
+
+    check_units(followed, past.meal.cooked, edited)
+    check_names(followed, past.meal.cooked, before, edited)
+    proof steps_spare_meal(past.meal.cooked, old known, noted, followed, before, edited)
+  }
+
   followed
 }
 
 // Notes what each tasted line is now called, so that it's still known by that name once it's gone.
 fn note_names(take known: Lineage, meals: [PastMeal], recipe: Recipe) -> Lineage {
-  var later_names = copy known.later_names
-  for past in meals {
-    for tasted in past.meal.cooked.lines {
-      if not tasted.is_adjusting { continue }
-      for line in recipe.lines {
-        if known.counts(past.meal.cooked, tasted, line) and line.name != tasted.name {
-          later_names.add((tasted.id, unicode.name_key(line.name)))
-        }
+  claim identical(result.heirs, (old known).heirs)
+  claim every name in (old known).later_names { result.later_names.has(name) }
+  claim every past in meals { has_noted(past.meal.cooked, old known, result, recipe) }
+
+  found = meals.flat_map(past => new_names(known, past.meal.cooked, recipe))
+  for name in found { known.later_names.add(name) }
+  known
+}
+
+fn new_names(known: Lineage, cooked: Recipe, recipe: Recipe) -> List<(Int, Text)> {
+  claim every tasted in cooked.lines {
+    every line in recipe.lines {
+      if tasted.is_adjusting and known.applies(cooked, tasted, line) {
+        line.name == tasted.name or result.has((tasted.id, lineage.key_of(line.name)))
       }
     }
   }
 
-  Lineage { ..known, later_names }
+  cooked.adjusting().flat_map(tasted => {
+    renamed = recipe.lines.filter(it => known.counts(cooked, tasted, it) and it.name != tasted.name)
+    renamed.map(line => (tasted.id, name_key(line)))
+  })
 }
 
 // Gives the verdicts that have lost their line to each line that takes its place. It doesn't matter
 // whether that one was added in this edit or an earlier one.
 fn hand_down(take known: Lineage, meals: [PastMeal], edited: Recipe) -> Lineage {
-  var heirs = copy known.heirs
-  for past in meals {
-    for tasted in past.meal.cooked.lines {
-      if not tasted.is_adjusting or edited.line(tasted.id) is not none { continue }
-      for line in edited.lines {
-        if takes_place(known, past.meal.cooked, tasted, edited, line) {
-          heirs.add((tasted.id, line.id))
-        }
+  claim identical(result.later_names, (old known).later_names)
+  claim every pair in (old known).heirs { result.heirs.has(pair) }
+  claim adds_only_namesakes(meals, old known, result, edited)
+  claim every past in meals { has_handed_down(past.meal.cooked, old known, result, edited) }
+
+  found = meals.flat_map(past => new_heirs(known, past.meal.cooked, edited))
+  for pair in found { known.heirs.add(pair) }
+  known
+}
+
+fn new_heirs(known: Lineage, cooked: Recipe, edited: Recipe) -> List<(Int, Int)> {
+  claim every pair: (Int, Int) {
+    result.has(pair) == any tasted in cooked.lines {
+      any line in edited.lines {
+        pair == (tasted.id, line.id)
+          and tasted.is_adjusting
+          and edited.line(tasted.id) is none
+          and is_due(known, cooked, tasted, edited, line)
       }
     }
   }
 
-  Lineage { ..known, heirs }
+  gone = cooked.lines.filter(it => it.is_adjusting and edited.line(it.id) is none)
+  gone.flat_map(tasted => {
+    heirs = edited.lines.filter(it => takes_place(known, cooked, tasted, edited, it))
+    heirs.map(line => (tasted.id, line.id))
+  })
 }
 
 // A namesake is another thing if it was at the meal too, or if an heir has since been renamed.
 fn takes_place(known: Lineage, cooked: Recipe, tasted: Line, edited: Recipe, line: Line) -> Bool {
+  claim result == is_due(known, cooked, tasted, edited, line)
+
   known.is_namesake(tasted, line)
     and not lists_as(cooked, line.id, line)
     and edited.lines.all(it => not known.counts(cooked, tasted, it) or is_same_thing(it, line))
 }
 
-fn check_units(known: Lineage, meals: [PastMeal], edited: Recipe) {
-  for past in reverse meals {
-    for tasted in past.meal.cooked.lines {
-      if not tasted.is_adjusting { continue }
-      i = edited.lines.find_where(it => it.unit != tasted.unit and known.links(tasted, it))
-        else continue
-      fail calls.invalid(
-        "You've tasted this as “{tasted.quantity()}”, so its unit has to stay. To start over in another, add a new line.",
-        field: "lines[{i}].name",
-      )
-    }
+fn check_units(known: Lineage, cooked: Recipe, edited: Recipe) {
+  claim succeeds == keeps_units(known, cooked, edited)
+
+  for tasted in cooked.lines {
+    if not tasted.is_adjusting { continue }
+    i = edited.lines.find_where(it => it.unit != tasted.unit and known.links(tasted, it))
+      else continue
+    fail calls.invalid(
+      "You've tasted this as “{tasted.quantity()}”, so its unit has to stay. To start over in another, add a new line.",
+      field: "lines[{i}].name",
+    )
   }
 }
 
 // Verdicts follow a line that's renamed. So if Chili and Cumin traded names, the recipe could read
 // just as it did while each had the other's verdicts.
-fn check_names(known: Lineage, meals: [PastMeal], before: Recipe, edited: Recipe) {
-  for past in meals {
-    cooked = past.meal.cooked
-    for tasted in cooked.lines {
-      if not tasted.is_adjusting { continue }
-      for i, line in edited.lines {
-        if known.counts(cooked, tasted, line)
-            and line.name != tasted.name
-            and has_anothers_name(line, cooked, before)
-            and has_lost_name(known, cooked, tasted, edited) {
-          fail calls.invalid(
-            "You've tasted this as “{tasted.name}”, so it can't trade names with another line. To move a line, drag it.",
-            field: "lines[{i}].name",
-          )
-        }
-      }
-    }
+fn check_names(known: Lineage, cooked: Recipe, before: Recipe, edited: Recipe) {
+  claim if succeeds { has_no_trades(known, cooked, edited) }
+
+  for tasted in cooked.lines {
+    if not tasted.is_adjusting { continue }
+    i = edited.lines.find_where(it => has_traded(known, cooked, tasted, before, edited, it))
+      else continue
+    fail calls.invalid(
+      "You've tasted this as “{tasted.name}”, so it can't trade names with another line. To move a line, drag it.",
+      field: "lines[{i}].name",
+    )
   }
+}
+
+fn has_traded(
+  known: Lineage,
+  cooked: Recipe,
+  tasted: Line,
+  before: Recipe,
+  edited: Recipe,
+  line: Line,
+) -> Bool {
+  claim if edited.lines.has(line) and is_trade(known, cooked, tasted, edited, line) { result }
+
+  known.counts(cooked, tasted, line)
+    and line.name != tasted.name
+    and has_anothers_name(line, cooked, before)
+    and has_lost_name(known, cooked, tasted, edited)
 }
 
 fn has_anothers_name(line: Line, cooked: Recipe, before: Recipe) -> Bool {
