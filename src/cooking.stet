@@ -1,11 +1,13 @@
 // Recording a meal, and each partner's verdicts on it.
+part cooking_claims
+
 import calls { Seen }
 import time
 import server/backend { Tx, User }
 import server/private_rows { Private }
 import ../share/amount { Amount }
 import ../share/range { Verdict }
-import ../share/recipe { Note, Recipe }
+import ../share/recipe { Line, Note, Recipe }
 import ./access { Partner }
 import ./account
 import ./state { Meal, State }
@@ -28,6 +30,19 @@ export mutation record(
   seen: Seen<Recipe>,
   new: NewMeal,
 ) -> Text {
+  claim succeeds == may_record(old db, user.id, old tx.now, book_id, recipe_id, seen.value, new)
+  claim if succeeds {
+    db.stored_meal(book_id, result) is some(it)
+      and (it.recipe_id, it.day, it.cook_id, it.note) == (recipe_id, new.day, user.id, new.note)
+      and is_cooked_with(it.cooked, seen.value, new.used)
+  }
+
+  claim if succeeds {
+    (old db).stored_meal(book_id, result) is none
+      and db.meals.differs_only_at((old db).meals, (book_id, result))
+      and identical(db.verdicts, (old db).verdicts)
+  }
+
   partner = access.partner(db, user, book_id)
   saved = partner.recipe(db, recipe_id)
   if saved.is_put_away {
@@ -57,6 +72,9 @@ export mutation record(
 }
 
 fn as_cooked(take recipe: Recipe, used: [Used]) -> Recipe {
+  claim succeeds == has_every_amount(old recipe, used)
+  claim if succeeds { is_cooked_with(result, old recipe, used) }
+
   for edit line in recipe.lines {
     if not line.is_adjusting { continue }
     given = used.first_where(it => it.line_id == line.id)
@@ -69,6 +87,13 @@ fn as_cooked(take recipe: Recipe, used: [Used]) -> Recipe {
 
 // Both partners may reach for their phones after the same dinner.
 fn check_is_new(db: State, partner: Partner, meal: Meal) {
+  claim fails == any id: Text {
+    db.stored_meal(partner.book_id, id) is some(it)
+      and it.recipe_id == meal.recipe_id
+      and it.day == meal.day
+      and it.cooked == meal.cooked
+  }
+
   for earlier in partner.meals_of(db, meal.recipe_id) {
     if earlier.meal.day == meal.day and earlier.meal.cooked == meal.cooked {
       fail calls.invalid(
@@ -87,6 +112,23 @@ export mutation judge(
   line_id: Int,
   verdict: Verdict?,
 ) {
+  claim succeeds == may_judge(old db, user.id, book_id, meal_id, line_id)
+  claim if succeeds {
+    every id: Int {
+      db.stored_verdicts(book_id, meal_id, user.id).get(id)
+        == if id == line_id {
+          verdict
+        } else {
+          (old db).stored_verdicts(book_id, meal_id, user.id).get(id)
+        }
+    }
+  }
+
+  claim if succeeds {
+    db.verdicts.differs_only_at((old db).verdicts, (book_id, meal_id, user.id))
+      and identical(db.meals, (old db).meals)
+  }
+
   partner = access.partner(db, user, book_id)
   if partner.meal(db, meal_id).meal.cooked.line(line_id)?.is_adjusting != true {
     fail calls.invalid("That amount wasn't being adjusted at this meal.")
@@ -104,6 +146,13 @@ export mutation judge(
 
 // For a meal that was recorded by mistake.
 export mutation remove(user: User, edit db: State, book_id: Text, meal_id: Text) {
+  claim if succeeds {
+    (old db).stored_meal(book_id, meal_id)?.cook_id == user.id
+      and db.stored_meal(book_id, meal_id) is none
+      and db.meals.differs_only_at((old db).meals, (book_id, meal_id))
+      and db.verdicts.differs_only_at((old db).verdicts, (book_id, meal_id, user.id))
+  }
+
   partner = access.partner(db, user, book_id)
   if partner.why_not_remove(db, meal_id) is some(reason) { fail calls.forbidden(reason) }
   db.verdicts.remove((book_id, meal_id, user.id))
