@@ -133,6 +133,10 @@ pub fn Member.recipe(self, db: State, id: Str) -> SavedRecipe {
 
 pub fn Partner.recipe(self, db: State, id: Str) -> SavedRecipe { @member.recipe(db, id) }
 
+pub fn Partner.add_recipe(self, edit db: State, id: Str, saved: SavedRecipe) {
+  db.recipes.insert((@book_id, id), Private(@book_id, saved))
+}
+
 pub fn Partner.save_recipe(self, edit db: State, id: Str, saved: SavedRecipe) {
   claim identical(db.stored_recipe(@book_id, id), some(saved))
 

@@ -16,8 +16,9 @@ import ./access
 import ./routes
 import ./state { database }
 
-// The only way to look inside a private row is to be found a member of its book.
-claim never uses private_rows.read_as except [access.member]
+// The only way to look inside a private row is to be found a member of its book. The store's rules
+// can look too, but they return nothing.
+claim never uses private_rows.read_as except [access.member, state.State.rules]
 
 fn main() {
   system.private_file_modes()  // so that this machine's other users can't read what it saves

@@ -57,7 +57,7 @@ export mutation add(
   partner = access.partner(db, user, book_id)
   check_lines(recipe)
   id = tx.new_id()
-  partner.save_recipe(edit db, id, SavedRecipe { recipe })
+  partner.add_recipe(edit db, id, SavedRecipe { recipe })
   id
 }
 

@@ -66,6 +66,67 @@ fn partners_write(before: State, after: State, user_id: Str) -> Bool {
   })
 }
 
+// A meal begins in its recipe's units, and the recipe can't then leave those that were tasted.
+fn units_stay(before: State, after: State) -> Bool {
+  in_meals = after.meals.all_changes(before.meals, ((book_id, _), _, now) => {
+    meal = opened(now) else return true
+    saved = opened(after.recipes.get((book_id, meal.recipe_id))) else return false
+    meal.cooked.lines.all(line => has_unit_of(saved.recipe, line))
+  })
+
+  in_recipes = after.recipes.all_changes(before.recipes, (key, was, now) => {
+    (some(earlier), some(saved)) = (opened(was), opened(now)) else return true
+    changed = saved.recipe.lines.filter(line => not has_unit_of(earlier.recipe, line))
+    changed.is_empty() or before.agrees_on_units(key, changed)
+  })
+
+  in_meals and in_recipes
+}
+
+fn has_unit_of(recipe: Recipe, line: Line) -> Bool {
+  recipe.lines.any(it => it.id == line.id and it.unit == line.unit)
+}
+
+// Whether each of these lines has the unit that it had at every meal where it was up for a verdict.
+fn State.agrees_on_units(self, recipe_key: (Text, Text), lines: [Line]) -> Bool {
+  claim result == every id: Text {
+    if @stored_meal(recipe_key.0, id) is some(meal) and meal.recipe_id == recipe_key.1 {
+      meal.agrees_on_units(lines)
+    }
+  }
+
+  keys = @meals.all_with_key(it => it.recipe, recipe_key).keys()
+  prove every key in keys {
+    key.0 == recipe_key.0 and @stored_meal(key.0, key.1)?.recipe_id == recipe_key.1
+  }
+
+  prove every id: Text {
+    if @stored_meal(recipe_key.0, id)?.recipe_id == recipe_key.1 { keys.has((recipe_key.0, id)) }
+  }
+
+  keys.all(key => opened(@meals.get(key))?.agrees_on_units(lines) != false)
+}
+
+fn Meal.agrees_on_units(self, lines: [Line]) -> Bool {
+  @cooked.lines.all(
+    tasted => not tasted.is_adjusting
+      or lines.all(it => it.id != tasted.id or it.unit == tasted.unit)
+  )
+}
+
+fn heirs_stay(before: State, after: State) -> Bool {
+  after.recipes.all_changes(before.recipes, (_, was, now) => {
+    (some(earlier), some(saved)) = (opened(was), opened(now)) else return true
+    earlier.lineage.heirs.all(pair => saved.lineage.heirs.has(pair))
+  })
+}
+
+// The claim in main.stet keeps this from any code but the rules.
+fn opened<T: Copy + Owned>(row: Private<T>?) -> T? {
+  found = try row
+  found.read(private_rows.read_as(found.owner))
+}
+
 fn meals_are_fixed(before: State, after: State, user_id: Str) -> Bool {
   after.meals.all_changes(before.meals, ((book_id, _), was, now) => {
     before.is_partner(book_id, user_id) and (now is none or (was is none and now?.owner == book_id))

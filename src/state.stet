@@ -9,7 +9,7 @@ import server/private_rows { Private }
 import server/saved_state
 import server/store
 import ../share/range { Verdict }
-import ../share/recipe { Note, Recipe }
+import ../share/recipe { Line, Note, Recipe }
 import ./lineage { Lineage }
 
 // A form shows the message that follows each `where`.
@@ -172,6 +172,15 @@ pub State is saved_state.Stored {
     kept_recipes =
       tx.keeps_rule("only a partner changes a recipe", partners_write(before, after, user_id))
     proved require kept_recipes
+
+    kept_units = tx.keeps_rule("a tasted line keeps its unit", units_stay(before, after))
+    proved require kept_units
+
+    kept_heirs = tx.keeps_rule(
+      "a line keeps the verdicts that were handed down to it",
+      heirs_stay(before, after),
+    )
+    proved require kept_heirs
 
     kept_meals = tx.keeps_rule(
       "only a partner records or removes a meal, and nobody edits one",

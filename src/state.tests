@@ -2,7 +2,8 @@
 // would notice if a rule were weakened or removed.
 
 // Ann and Bo share the book "ours", which Cy reads. Di has started "solo", and has invited Ed as
-// her partner and Flo as a relative. Of Ann's two meals, Bo has judged Monday's.
+// her partner and Flo as a relative. Of Ann's two meals of chili, Bo has judged Monday's. She made
+// soup on Sunday.
 fn sample_state() -> State {
   var db = State {}
   db.books.insert("ours", book_of("ann", "bo"))
@@ -18,6 +19,8 @@ fn sample_state() -> State {
 
   db.recipes.insert(("ours", "chili"), recipe_in("ours", "Chili"))
   for id in ["monday", "friday"] { db.meals.insert(("ours", id), meal_in("ours", "")) }
+  db.recipes.insert(("ours", "soup"), Private("ours", soup()))
+  db.meals.insert(("ours", "sunday"), soup_meal(soup().recipe))
   db.verdicts.insert(bos_verdict, saying(:right))
   db
 }
@@ -40,6 +43,24 @@ fn meal_in(book_id: Str, note: Str) -> Private<Meal> {
     day,
     cook_id: "ann",
     note,
+  })
+}
+
+fn soup() -> SavedRecipe {
+  salt = Line { id: 1, name: "Salt", unit: :teaspoon, is_adjusting: true }
+  SavedRecipe {
+    recipe: Recipe { title: "Soup", lines: [salt, Line { id: 2, name: "Leeks" }] },
+    lineage: Lineage { heirs: Set.of([(7, 1)]) },
+  }
+}
+
+fn soup_meal(cooked: Recipe, recipe_id: Str = "soup") -> Private<Meal> {
+  Private("ours", Meal {
+    recipe_id,
+    cooked,
+    day: time.date(Moment.epoch()),
+    cook_id: "ann",
+    note: "",
   })
 }
 
@@ -114,6 +135,33 @@ test "only a partner changes a recipe" {
   expect not is_allowed(each("cy", "di"), db => db.recipes.put(key, recipe_in("ours", "Stew")))
   expect not is_allowed("ann", db => db.recipes.put(key, recipe_in("solo", "Stew")))
   expect not is_allowed("ann", db => db.recipes.remove(("ours", "chili")))
+}
+
+fn may_edit_soup(change: fn(edit SavedRecipe)) -> Bool {
+  var saved = soup()
+  change(edit saved)
+  is_allowed("ann", db => db.recipes.put(("ours", "soup"), Private("ours", saved)))
+}
+
+test "a tasted line keeps its unit" {
+  expect may_edit_soup(it => it.recipe.lines[0].name = "Sea salt")
+  expect may_edit_soup(it => it.recipe.lines[1].unit = :gram)
+  expect may_edit_soup(it => it.recipe.lines[0] = Line { id: 3, name: "Salt", unit: :gram })
+  expect not may_edit_soup(it => it.recipe.lines[0].unit = :gram)
+
+  var cooked = soup().recipe
+  expect is_allowed("ann", db => db.meals.put(("ours", "new"), soup_meal(cooked)))
+  expect not is_allowed(
+    "ann",
+    db => db.meals.put(("ours", "new"), soup_meal(cooked, recipe_id: "none")),
+  )
+  cooked.lines[0].unit = :gram
+  expect not is_allowed("ann", db => db.meals.put(("ours", "new"), soup_meal(cooked)))
+}
+
+test "a line keeps the verdicts that were handed down to it" {
+  expect may_edit_soup(it => it.lineage.heirs = Set.of([(7, 1), (8, 2)]))
+  expect not may_edit_soup(it => it.lineage = Lineage {})
 }
 
 test "only a partner records or removes a meal, and nobody edits one" {

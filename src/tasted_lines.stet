@@ -20,6 +20,10 @@ pub fn follow_edit(
     }
   }
 
+  claim if succeeds {
+    every pair in (old known).heirs { result.heirs.has(pair) }
+  }
+
   claim if succeeds { adds_only_namesakes(meals, old known, result, edited) }
 
   named = note_names(known, meals, before)
