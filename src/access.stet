@@ -4,6 +4,7 @@ import calls
 import server/backend { User }
 import server/private_rows { Private, Reader }
 import ./history { PastMeal, Seat }
+import ./lineage { Lineage }
 import ./state { Book, Invitation, Meal, SavedRecipe, State, Verdicts }
 
 // A partner or a relative, who may read a book's recipes. Only this module can make one.
@@ -193,6 +194,19 @@ pub fn Partner.meal_ids(self, db: State) -> List<Text> {
 pub fn Partner.verdicts(self, db: State, meal_id: Str, giver_id: Str) -> Verdicts {
   row = db.verdicts.get((@book_id, meal_id, giver_id)) else return Map()
   @member.open(row)
+}
+
+pub fn Partner.lineage(self, db: State, recipe_id: Str) -> Lineage {
+  claim identical(result, db.stored_lineage(@book_id, recipe_id))
+
+  row = db.lineages.get((@book_id, recipe_id)) else return Lineage {}
+  @member.open(row)
+}
+
+pub fn Partner.save_lineage(self, edit db: State, recipe_id: Str, known: Lineage) {
+  claim identical(db.stored_lineage(@book_id, recipe_id), known)
+
+  db.lineages.put((@book_id, recipe_id), Private(@book_id, known))
 }
 
 // The page asks this too, so that it offers only what would be allowed.

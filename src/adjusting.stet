@@ -49,11 +49,12 @@ export query progress(user: User, db: State, book_id: Text, recipe_id: Text) -> 
   names = account.couples_names(db, partner.book(db))
   meals = partner.meals_of(db, recipe_id)
   saved = partner.recipe(db, recipe_id)
-  answers = saved.recipe.adjusting().map(line => progress_of(line, meals, saved.lineage, names))
+  known = partner.lineage(db, recipe_id)
+  answers = saved.recipe.adjusting().map(line => progress_of(line, meals, known, names))
   prove every it in answers {
     it.has_saved_tastings(db, book_id, recipe_id) and it.is_sound(db, book_id, recipe_id)
   } by {
-    from_list_to_store(it, db, book_id, recipe_id, meals, saved.lineage)
+    from_list_to_store(it, db, book_id, recipe_id, meals, known)
   }
 
   answers

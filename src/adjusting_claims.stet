@@ -36,11 +36,11 @@ spec fn has_said(
   line: Line,
   tasting: Tasting,
 ) -> Bool {
-  saved = db.stored_recipe(book_id, recipe_id) else return false
+  known = db.stored_lineage(book_id, recipe_id)
   any id: Text {
     history.stored(db, book_id, id) is some(past)
       and past.meal.recipe_id == recipe_id
-      and past.says(saved.lineage, seat, line, tasting)
+      and past.says(known, seat, line, tasting)
   }
 }
 
@@ -56,10 +56,10 @@ spec fn Progress.is_sound(self, db: State, book_id: Str, recipe_id: Str) -> Bool
 
 // Whether `n` fits what both said of `line` at every meal that's saved for the recipe.
 spec fn suits_both(db: State, book_id: Str, recipe_id: Str, line: Line, n: Int) -> Bool {
-  saved = db.stored_recipe(book_id, recipe_id) else return false
+  known = db.stored_lineage(book_id, recipe_id)
   every id: Text {
     if history.stored(db, book_id, id) is some(past) and past.meal.recipe_id == recipe_id {
-      past.allows(saved.lineage, :first, line, n) and past.allows(saved.lineage, :second, line, n)
+      past.allows(known, :first, line, n) and past.allows(known, :second, line, n)
     }
   }
 }
@@ -76,7 +76,7 @@ proof fn from_list_to_store(
   known: Lineage,
 ) {
   require history.are_all_meals(meals, db, book_id, recipe_id)
-  require db.stored_recipe(book_id, recipe_id) is some(saved) and identical(saved.lineage, known)
+  require identical(db.stored_lineage(book_id, recipe_id), known)
   require answer.agrees_with(meals, known)
   claim answer.has_saved_tastings(db, book_id, recipe_id)
   claim answer.is_sound(db, book_id, recipe_id)

@@ -81,7 +81,11 @@ export mutation update(
     every meal_id: Text {
       if (old db).stored_meal(book_id, meal_id) is some(meal) and meal.recipe_id == id {
         tasted_lines.spares_meal(
-          meal.cooked, earlier.lineage, earlier.recipe, now.lineage, now.recipe,
+          meal.cooked,
+          (old db).stored_lineage(book_id, id),
+          earlier.recipe,
+          db.stored_lineage(book_id, id),
+          now.recipe,
         )
       }
     }
@@ -93,7 +97,8 @@ export mutation update(
   saved.recipe = change.over(before)
   check_lines(saved.recipe)
   meals = partner.meals_of(db, id)
-  saved.lineage = tasted_lines.follow_edit(saved.lineage, meals, before, saved.recipe)
+  known = tasted_lines.follow_edit(partner.lineage(db, id), meals, before, saved.recipe)
+  partner.save_lineage(edit db, id, known)
   saved.settlements.retain((line_id, _) => stays_settled(line_id, before, saved.recipe))
   partner.save_recipe(edit db, id, saved)
   saved.recipe

@@ -114,10 +114,13 @@ fn Meal.agrees_on_units(self, lines: [Line]) -> Bool {
   )
 }
 
-fn heirs_stay(before: State, after: State) -> Bool {
-  after.recipes.all_changes(before.recipes, (_, was, now) => {
-    (some(earlier), some(saved)) = (opened(was), opened(now)) else return true
-    earlier.lineage.heirs.all(pair => saved.lineage.heirs.has(pair))
+fn heirs_stay(before: State, after: State, user_id: Str) -> Bool {
+  after.lineages.all_changes(before.lineages, ((book_id, _), was, now) => {
+    known = opened(now) else return false
+    earlier = opened(was) else Lineage {}
+    before.is_partner(book_id, user_id)
+      and now?.owner == book_id
+      and earlier.heirs.all(pair => known.heirs.has(pair))
   })
 }
 

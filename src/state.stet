@@ -59,7 +59,6 @@ pub data SavedRecipe {
   recipe: Recipe,
   settlements: Map<Int, Settlement> = Map(),  // by line id
   is_put_away: Bool = false,
-  lineage: Lineage = Lineage {},
 }
 
 // `cooked` is a whole copy of the recipe, with the amounts that were used in place of its own. So
@@ -96,6 +95,9 @@ pub type State {
   // The rest are private. A row's owner is its book, whose id begins its key.
   pub recipes: store.Table<(Text, Text), Private<SavedRecipe>> = store.Table(),
   pub meals: store.Table<(Text, Text), Private<Meal>, store.InMemory, MealIndexes> = store.Table(),
+
+  // By book and recipe.
+  pub lineages: store.Table<(Text, Text), Private<Lineage>> = store.Table(),
 
   // By book, meal and the person who gave them.
   pub verdicts: store.Table<(Text, Text, Text), Private<Verdicts>> = store.Table(),
@@ -145,6 +147,7 @@ pub State is saved_state.Stored {
       letters_sent: _,
       recipes: _,
       meals: _,
+      lineages: _,
       verdicts: _,
     } = after
 
@@ -178,7 +181,7 @@ pub State is saved_state.Stored {
 
     kept_heirs = tx.keeps_rule(
       "a line keeps the verdicts that were handed down to it",
-      heirs_stay(before, after),
+      heirs_stay(before, after, user_id),
     )
     proved require kept_heirs
 

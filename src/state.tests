@@ -20,6 +20,7 @@ fn sample_state() -> State {
   db.recipes.insert(("ours", "chili"), recipe_in("ours", "Chili"))
   for id in ["monday", "friday"] { db.meals.insert(("ours", id), meal_in("ours", "")) }
   db.recipes.insert(("ours", "soup"), Private("ours", soup()))
+  db.lineages.insert(("ours", "soup"), salt_after([7]))
   db.meals.insert(("ours", "sunday"), soup_meal(soup().recipe))
   db.verdicts.insert(bos_verdict, saying(:right))
   db
@@ -48,10 +49,12 @@ fn meal_in(book_id: Str, note: Str) -> Private<Meal> {
 
 fn soup() -> SavedRecipe {
   salt = Line { id: 1, name: "Salt", unit: :teaspoon, is_adjusting: true }
-  SavedRecipe {
-    recipe: Recipe { title: "Soup", lines: [salt, Line { id: 2, name: "Leeks" }] },
-    lineage: Lineage { heirs: Set.of([(7, 1)]) },
-  }
+  SavedRecipe { recipe: Recipe { title: "Soup", lines: [salt, Line { id: 2, name: "Leeks" }] } }
+}
+
+// The soup's salt has taken the place of each of these lines.
+fn salt_after(tasted_ids: [Int], book_id: Str = "ours") -> Private<Lineage> {
+  Private(book_id, Lineage { heirs: Set.of(tasted_ids.map(id => (id, 1))) })
 }
 
 fn soup_meal(cooked: Recipe, recipe_id: Str = "soup") -> Private<Meal> {
@@ -160,8 +163,12 @@ test "a tasted line keeps its unit" {
 }
 
 test "a line keeps the verdicts that were handed down to it" {
-  expect may_edit_soup(it => it.lineage.heirs = Set.of([(7, 1), (8, 2)]))
-  expect not may_edit_soup(it => it.lineage = Lineage {})
+  key: (Text, Text) = ("ours", "soup")
+  expect is_allowed("ann", db => db.lineages.put(key, salt_after([7, 8])))
+  expect not is_allowed("cy", db => db.lineages.put(key, salt_after([7, 8])))
+  expect not is_allowed("ann", db => db.lineages.put(key, salt_after([7], book_id: "solo")))
+  expect not is_allowed("ann", db => db.lineages.put(key, salt_after([8])))
+  expect not is_allowed("ann", db => db.lineages.remove(key))
 }
 
 test "only a partner records or removes a meal, and nobody edits one" {

@@ -11,6 +11,10 @@ pub spec fn State.stored_recipe(self, book_id: Str, id: Str) -> SavedRecipe? {
   inside(@recipes.row((book_id, id)))
 }
 
+pub spec fn State.stored_lineage(self, book_id: Str, recipe_id: Str) -> Lineage {
+  inside(@lineages.row((book_id, recipe_id))) else Lineage {}
+}
+
 pub spec fn State.stored_meal(self, book_id: Str, id: Str) -> Meal? {
   inside(@meals.row((book_id, id)))
 }
