@@ -9,7 +9,7 @@ import ./cooking { dine, judging, recording }
 import ./family { Role, address, let_in }
 import ./invitations
 import ./main { play }
-import ./recipes { Kitchen, chili, kitchen }
+import ./recipes { Kitchen, chili, kitchen, spice }
 import ./settling { reopening, settling_at }
 import ./meals
 import ./adjusting
@@ -47,13 +47,37 @@ test "a relative is sent no sign of a meal" with scenarios {
   two_worlds.run(play, worlds => {
     home = kitchen()
     cy = home.relative()
-    _ = worlds.secretly(
+    recorded = worlds.secretly(
       owner: home.ann,
       outsiders: [cy],
       () => home.ann.post_call(recording(home, "2")),
     )
+    _ = cy.post_call(Server.meals.page(home.book, recorded.text_at("")))
+    read_about_chili(home, cy)
+
+    // A line that's typed in again looks the same whether or not it has verdicts to take over.
+    home.edit_recipe(it => it.lines[1].id = 9)
     read_about_chili(home, cy)
     for call in [settling_at(home, "2"), reopening(home)] { _ = cy.post_call(call) }
+  })
+}
+
+// The proof in privacy.stet is about calls that name someone else's book, so it leaves this out.
+test "a relative can't reach the couple's meals through a book of their own" with scenarios {
+  play(() => {
+    home = kitchen()
+    (meal, cy) = (dine(home, "1", :right, :too_much), home.relative())
+    own = cy.send(Server.books.start("Cy's"))
+    expect cy.send(Server.meals.diary(own)).is_empty()
+    expect cy.send(Server.meals.awaiting_me(own)).is_empty()
+    expect cy.send(Server.meals.of_recipe(own, home.chili)).is_empty()
+    expect cy.send(Server.adjusting.progress(own, home.chili)) fails e and e.kind is :not_found
+    for id in [meal, "no such meal"] {
+      gone = "That meal has been removed."
+      expect cy.send(Server.meals.page(own, id)) fails e and e.message == gone
+      expect cy.send(Server.cooking.judge(own, id, spice, :right)) fails e and e.message == gone
+      expect cy.send(Server.cooking.remove(own, id)) fails e and e.message == gone
+    }
   })
 }
 
