@@ -44,6 +44,35 @@ test "Bo records a meal, and each sees the other's verdict move the suggestion"
   })
 }
 
+// These pick out each icon by a stroke, in a box that's 24 wide. An arrow's head starts in the
+// middle and goes 7 to the right for too little, and 7 to the left for too much. The heart has
+// arcs.
+table stroke_of(verdict: Verdict) -> Str {
+  :too_little => `path[d*="M12 5l7 7"]`
+  :right      => `path[d*="a"]`
+  :too_much   => `path[d*="M12 19l-7-7"]`
+}
+
+test "a verdict's arrow points the way that the amount should go, wherever it's shown"
+    with scenarios, test_tabs {
+  play(() => {
+    home = kitchen()
+    (verdict, words) = each(
+      (Verdict.too_little, "too little"),
+      (Verdict.right, "just right"),
+      (Verdict.too_much, "too much"),
+    )
+    (tab, icon) =
+      (open_meal(home, home.ann, dine(home, "1", none, verdict)), ":has({stroke_of(verdict)})")
+    expect tab.texts(css(".choices button{icon}")) == [words, words]  // chili and simmering
+    expect tab.texts(css(".theirs{icon}")) == ["Bo says {words}"]
+    expect tab.name_of(css(".chart .mark{icon}")) == "1 tsp was {words}"
+    tab.click("Go to the recipe")
+    expect tab.texts(css(".legend > span{icon}")) == [words]
+    expect tab.texts(css(".verdicts .verdict-chip{icon}")) == ["Bo: {words}"]
+  })
+}
+
 test "changing a verdict or taking it back leaves the other's alone" with scenarios, test_tabs {
   play(() => {
     home = kitchen()
