@@ -59,6 +59,15 @@ test "a line that has verdicts of its own gets the earlier line's too" with scen
   })
 }
 
+test "a second line of the same name has no verdicts while the first is there" with scenarios {
+  play(() => {
+    home = kitchen()
+    dine(home, "1", none, :too_much)
+    add_line(home, twin)
+    expect suggestions(home) == ["½ tsp", "40 minutes", "1 tsp"]
+  })
+}
+
 test "a garnish never gets what was said of the chili that it was cooked beside" with scenarios {
   play(() => {
     home = kitchen()
