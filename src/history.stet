@@ -39,12 +39,17 @@ pub fn PastMeal.verdict(self, seat: Seat, line_id: Int) -> range.Verdict? {
   if seat is :first { @first.get(line_id) } else { @second.get(line_id) }
 }
 
-fn PastMeal.tastings(self, known: Lineage, seat: Seat, line: Line) -> List<Tasting> {
+// `ids` saves a search of the lineage for each line that was cooked.
+fn PastMeal.tastings(self, known: Lineage, seat: Seat, line: Line, ids: [Int]) -> List<Tasting> {
+  proved require every id: Int {
+    ids.has(id) == (id == line.id or known.heirs.has((id, line.id)))
+  }
+
   claim every it: Tasting { result.has(it) == @says(known, seat, line, it) }
   claim every n: Int { range.respects(n, result) == @allows(known, seat, line, n) }
 
   @meal.cooked.lines.filter_map(tasted => {
-    if not known.counts(@meal.cooked, tasted, line) { return none }
+    if not (ids.has(tasted.id) and known.counts(@meal.cooked, tasted, line)) { return none }
     some(Tasting { amount: try tasted.amount, verdict: try @verdict(seat, tasted.id) })
   })
 }
@@ -57,7 +62,8 @@ pub fn tastings(meals: [PastMeal], known: Lineage, seat: Seat, line: Line) -> Li
 
   claim every it: Tasting { result.has(it) == says(meals, known, seat, line, it) }
 
-  meals.flat_map(past => past.tastings(known, seat, line))
+  ids = known.linked_ids(line.id)
+  meals.flat_map(past => past.tastings(known, seat, line, ids))
 }
 
 // Whether this partner said that of `line` at any of these meals.

@@ -33,8 +33,16 @@ pub fn Lineage.links(self, tasted: Line, line: Line) -> Bool {
 }
 
 pub fn Lineage.linked_ids(self, line_id: Int) -> List<Int> {
+  claim every id: Int {
+    result.has(id) == (id == line_id or @heirs.has((id, line_id)))
+  }
+
   var ids: List<Int> = [line_id]
   for (tasted_id, heir_id) in @heirs {
+    invariant every id: Int {
+      ids.has(id) == (id == line_id or (@heirs.has((id, line_id)) and not _rest.has((id, line_id))))
+    }
+
     if heir_id == line_id { ids.push(tasted_id) }
   }
 
@@ -55,12 +63,24 @@ pub fn Lineage.counts(self, cooked: Recipe, tasted: Line, line: Line) -> Bool {
     and (tasted.id == line.id or not lists_as(cooked, line.id, tasted))
 }
 
-// Whether `line` has the unit of `tasted`, and a name that it has gone by.
-pub fn Lineage.is_namesake(self, tasted: Line, line: Line) -> Bool {
-  claim result == @goes_by(tasted, line)
+// The keys of the names that a tasted line has gone by.
+pub fn Lineage.names_of(self, tasted: Line) -> List<Text> {
+  claim every name: Text {
+    result.has(name) == (name == key_of(tasted.name) or @later_names.has((tasted.id, name)))
+  }
 
-  is_same_thing(tasted, line)
-    or (tasted.unit == line.unit and @later_names.has((tasted.id, name_key(line))))
+  var names: List<Text> = [name_key(tasted)]
+  for (id, name) in @later_names {
+    invariant every it: Text {
+      names.has(it)
+        == (it == key_of(tasted.name)
+          or (@later_names.has((tasted.id, it)) and not _rest.has((tasted.id, it))))
+    }
+
+    if id == tasted.id { names.push(name) }
+  }
+
+  names
 }
 
 // ## The same words, for claims
@@ -85,6 +105,7 @@ pub spec fn Lineage.applies(self, cooked: Recipe, tasted: Line, line: Line) -> B
   line.unit == tasted.unit and (line.id == tasted.id or took_its_place)
 }
 
+// Whether `line` has the unit of `tasted`, and a name that it has gone by.
 pub spec fn Lineage.goes_by(self, tasted: Line, line: Line) -> Bool {
   is_later_name = @later_names.has((tasted.id, key_of(line.name)))
   are_alike(tasted, line) or (line.unit == tasted.unit and is_later_name)

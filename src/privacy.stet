@@ -40,6 +40,7 @@ fn is_blind<T: Owned, E>(
   call: fn(edit State) -> T fails E,
 ) -> ProofOnly<Bool> {
   var one = copy db, two = with_secrets_of(db, other)
+
   // allow(lost-edit): it's a dry run.
   (first, second) = (outcome(edit one, call), outcome(edit two, call))
   proof_only(identical(first, second))
@@ -123,8 +124,10 @@ pub fn no_recipe_tells(
   claim result
 
   var one = copy db, two = with_secrets_of(db, other)
+
   // allow(lost-edit): it's a dry run.
   change_recipe(edit one, user, now, change, book_id, id) catch _ { return proof_only(true) }
+
   // allow(lost-edit): it's a dry run.
   change_recipe(edit two, user, now, change, book_id, id) catch _ { return proof_only(true) }
   proof_only(identical(one.stored_recipe(book_id, id), two.stored_recipe(book_id, id)))
@@ -164,11 +167,13 @@ pub fn no_mutation_tells(
       is_blind(db, other, it => change_recipe(edit it, user, now, change, book_id, id))
     :add_recipe(recipe) => is_blind(db, other, it => {
       var own_tx = copy tx
+
       // allow(lost-edit): it's a dry run.
       recipes.add(user, edit it, edit own_tx, book_id, recipe)
     })
     :record(seen, new) => is_blind(db, other, it => {
       var own_tx = copy tx
+
       // allow(lost-edit): it's a dry run.
       cooking.record(user, edit it, edit own_tx, book_id, id, seen, new)
     })
@@ -179,6 +184,7 @@ pub fn no_mutation_tells(
     :discard_book => is_blind(db, other, it => books.discard(user, edit it, book_id))
     :invite(role, to) => is_blind(db, other, it => {
       var own_tx = copy tx
+
       // allow(lost-edit): it's a dry run.
       family.invite(user, edit it, edit own_tx, book_id, role, to)
     })

@@ -76,36 +76,97 @@ fn hand_down(take known: Lineage, meals: [PastMeal], edited: Recipe) -> Lineage 
   claim adds_only_namesakes(meals, old known, result, edited)
   claim every past in meals { has_handed_down(past.meal.cooked, old known, result, edited) }
 
-  found = meals.flat_map(past => new_heirs(known, past.meal.cooked, edited))
-  for pair in found { known.heirs.add(pair) }
-  known
-}
+  keys = edited.lines.map(line => name_key(line))
+  var found = List<(Int, Int)>()
+  for at, past in meals {
+    invariant every pair: (Int, Int) {
+      found.has(pair) == any it in meals[..at] {
+        is_new_heir(known, it.meal.cooked, it.meal.cooked.lines, edited, pair)
+      }
+    }
 
-fn new_heirs(known: Lineage, cooked: Recipe, edited: Recipe) -> List<(Int, Int)> {
-  claim every pair: (Int, Int) {
-    result.has(pair) == any tasted in cooked.lines {
-      any line in edited.lines {
-        pair == (tasted.id, line.id)
-          and tasted.is_adjusting
-          and edited.line(tasted.id) is none
-          and is_due(known, cooked, tasted, edited, line)
+    found.append(new_heirs(known, past.meal.cooked, edited, keys))
+  }
+
+  for pair in found { known.heirs.add(pair) }
+  prove every past in meals {
+    every tasted in past.meal.cooked.lines {
+      every line in edited.lines {
+        if is_new_heir(
+          old known,
+          past.meal.cooked,
+          past.meal.cooked.lines,
+          edited,
+          (tasted.id, line.id),
+        ) {
+          known.heirs.has((tasted.id, line.id))
+        }
       }
     }
   }
 
-  gone = cooked.lines.filter(it => it.is_adjusting and edited.line(it.id) is none)
-  gone.flat_map(tasted => {
-    heirs = edited.lines.filter(it => takes_place(known, cooked, tasted, edited, it))
-    heirs.map(line => (tasted.id, line.id))
-  })
+  known
+}
+
+// `keys` has the key of each edited line's name, since those are slow to make.
+fn new_heirs(known: Lineage, cooked: Recipe, edited: Recipe, keys: [Text]) -> List<(Int, Int)> {
+  proved require are_keys_of(keys, edited)
+  claim every pair: (Int, Int) {
+    result.has(pair) == is_new_heir(known, cooked, cooked.lines, edited, pair)
+  }
+
+  var found = List<(Int, Int)>()
+  for at, tasted in cooked.lines {
+    invariant every pair: (Int, Int) {
+      found.has(pair) == is_new_heir(known, cooked, cooked.lines[..at], edited, pair)
+    }
+
+    if tasted.is_adjusting and edited.line(tasted.id) is none {
+      found.append(heirs_of(known, cooked, tasted, edited, keys))
+    }
+  }
+
+  found
+}
+
+fn heirs_of(
+  known: Lineage,
+  cooked: Recipe,
+  tasted: Line,
+  edited: Recipe,
+  keys: [Text],
+) -> List<(Int, Int)> {
+  proved require are_keys_of(keys, edited)
+  claim every pair: (Int, Int) {
+    result.has(pair) == any line in edited.lines {
+      pair == (tasted.id, line.id) and is_due(known, cooked, tasted, edited, line)
+    }
+  }
+
+  names = known.names_of(tasted)
+  var found = List<(Int, Int)>()
+  for i, line in edited.lines {
+    invariant every pair: (Int, Int) {
+      found.has(pair) == any it in edited.lines[..i] {
+        pair == (tasted.id, it.id) and is_due(known, cooked, tasted, edited, it)
+      }
+    }
+
+    is_namesake = line.unit == tasted.unit and names.has(keys[i])
+    prove is_namesake == known.goes_by(tasted, line)
+    if is_namesake and takes_place(known, cooked, tasted, edited, line) {
+      found.push((tasted.id, line.id))
+    }
+  }
+
+  found
 }
 
 // A namesake is another thing if it was at the meal too, or if an heir has since been renamed.
 fn takes_place(known: Lineage, cooked: Recipe, tasted: Line, edited: Recipe, line: Line) -> Bool {
-  claim result == is_due(known, cooked, tasted, edited, line)
+  claim if known.goes_by(tasted, line) { result == is_due(known, cooked, tasted, edited, line) }
 
-  known.is_namesake(tasted, line)
-    and not lists_as(cooked, line.id, line)
+  not lists_as(cooked, line.id, line)
     and edited.lines.all(it => not known.counts(cooked, tasted, it) or is_same_thing(it, line))
 }
 

@@ -112,7 +112,27 @@ spec fn has_handed_down(cooked: Recipe, was: Lineage, now: Lineage, edited: Reci
   }
 }
 
+spec fn are_keys_of(keys: [Text], recipe: Recipe) -> Bool {
+  keys.size == recipe.lines.size
+    and every i, line in recipe.lines { keys[i] == lineage.key_of(line.name) }
+}
+
+spec fn is_new_heir(
+  was: Lineage,
+  cooked: Recipe,
+  among: [Line],
+  edited: Recipe,
+  pair: (Int, Int),
+) -> Bool {
+  any tasted in among {
+    tasted.is_adjusting and edited.line(tasted.id) is none and any line in edited.lines {
+      pair == (tasted.id, line.id) and is_due(was, cooked, tasted, edited, line)
+    }
+  }
+}
+
 spec fn is_due(was: Lineage, cooked: Recipe, tasted: Line, edited: Recipe, line: Line) -> Bool {
+  opaque
   was.goes_by(tasted, line)
     and not has_as(cooked, line.id, line)
     and every it in edited.lines { not was.applies(cooked, tasted, it) or are_alike(it, line) }

@@ -74,6 +74,8 @@ def cook_for_ten_years(ann, book):
     meals = [record(ann, book, recipe_id, recipe, day, amount=day) for day in range(DAYS)]
     for day, verdict in [(10, "too_little"), (3600, "too_much")]:
         ann.call("cooking/judge", book_id=book, meal_id=meals[day], line_id=1, verdict=verdict)
+    retyped = {"was": recipe, "now": recipe | {"lines": [line(2, "oats")]}}
+    ann.call("recipes/update", book_id=book, id=recipe_id, change=retyped)
     return recipe_id
 
 
