@@ -6,6 +6,7 @@ The brief leaves these open. Each says what the app does until the owner decides
 - **What does "right" do to a range?** It doesn't narrow it. But once both partners have called the same amount right, and nothing rules it out, that amount is suggested in place of the middle.
 - **What's the middle when the overlap has only one end?** There isn't one, and half of "45 minutes is too much" would be raw chicken. The app suggests an amount that someone called right, or else the recipe's own, if that's still in range. Otherwise it goes a modest step past the end.
 - **Do old verdicts expire?** No. Someone whose taste has changed can change or take back their own.
+- **When is a new line the same ingredient as an old one?** When the old one has been removed, and they have the same unit and name. So retyping a line never clears its verdicts, and a garnish that's added later under that name gets them if the first line goes.
 - **May a settled amount go against a verdict?** Yes, since it's the way out when no amount suits both. The app first says whose verdict it goes against.
 - **May relatives see meals and verdicts?** No. The brief gives them the recipes.
 - **Can a partner leave, or be replaced?** No. The ranges belong to those two people.
@@ -27,6 +28,8 @@ What must never go wrong:
 5. Only a book's partners change its recipes, record its meals and give verdicts on them.
 6. A book has at most two partners, and neither is ever replaced.
 7. Nobody gets into a book without an invitation from one of its partners.
+8. No edit parts a line from its verdicts, or changes the unit that they were given in.
+9. A valid meal or verdict is accepted, and saved as it was sent.
 
 ## Other rules that you'd notice
 - An amount is from 0 to 9999, to a thousandth of its unit. "No such amount" means none of those.

@@ -7,25 +7,46 @@ A couple's recipe book. They mark the amounts that they're still adjusting, such
 Create an account with the code that `stet run` prints in place of mailing it. Then start a book, and invite your partner under Family. NOTES.md has the rules, and the questions that the brief left open.
 
 ## What's proved
-`stet prove --thorough` shows these for every input, taking Stet's store and sign-in on trust.
+`stet prove --thorough` shows these for every input, taking Stet's store and sign-in on trust. The proofs end at what a query or a mutation returns, and say nothing of a call that panics.
 
-- Given a recipe's meals, the suggestion is above every amount that was called too little and below every one that was called too much. There's no suggestion exactly when no amount from 0 to 9999, in thousandths, fits.
-- Given each person's verdicts, their range and the overlap hold just the amounts that those leave. An amount is found right for both exactly when there's one that both called right and nothing rules out. Otherwise, if the overlap has two ends, the suggestion is in its middle half.
+**Suggestions**
+- A partner gets an answer for each amount that's being adjusted. It has every verdict that either of them gave on that line, or on one whose place it took, at any saved meal of the recipe. It has no others, and none in another unit.
+- The suggestion is above every amount that those call too little, and below every one that they call too much. There's no suggestion exactly when no amount from 0 to 9999, in thousandths, fits.
+- Each person's range and the overlap hold just the amounts that the verdicts leave. An amount is found right for both exactly when there's one that both called right and nothing rules out. Otherwise, if the overlap has two ends, the suggestion is in its middle half.
+- The order of the verdicts, the names beside the ranges, the kitchen measure, and the choice within an overlap that has an open end are only tested.
+
+**Editing a recipe**
+- An edit that's accepted is saved as it was sent, and a line that stays keeps its verdicts and the unit that they were given in.
+- If a later line has a tasted line's unit and a name that it has gone by, the verdicts still count in the recipe. They pass only from a line that's gone, and only to such a namesake.
+- If an edit leaves the recipe with the names and units that it had at a meal, each verdict from that meal counts toward a line of the same name and unit, whatever edits came between.
+- No mutation can change a tasted line's own unit, record a meal in other units than its recipe's, or erase the record that one line took another's place.
+- Which edits are accepted is only tested. So is which line gets the verdicts after a renaming, or when a meal had two of one name.
+
+**Meals and verdicts**
+- A meal is accepted exactly when a partner records it from the current recipe, with every adjusted amount, and the recipe isn't put away, the day has come, and it isn't a repeat. It's saved with the amounts, day and note that were sent, and its sender as cook.
+- A verdict is accepted exactly when a partner gives it on an amount that was being adjusted at a saved meal. It's saved or taken back as it was sent, and no other verdict changes.
 - No mutation can give, change or remove someone else's verdict, or remove a meal and leave a verdict on it.
 - No mutation can edit a meal, and one that changes a recipe touches no meal or verdict.
-- Only a book's partners can change its recipes, meals and verdicts. A partner is never replaced, and nobody gets in without an invitation, which only a partner can make.
+- Removing a meal works only for its cook. That the cook can do it is only tested.
 
-## What's only tested
+**Who may do and see what**
+- Only a book's partners can change its recipes, meals and verdicts. A partner is never replaced, and nobody gets in without an invitation, which only a partner can make.
+- When a relative or a stranger asks about a book or tries to change it, the reply or the refusal is the same whatever meals and verdicts there are. Editing, settling, reopening or putting away a recipe copies nothing from them into it.
+- That covers the exports that src/privacy.stet lists: today, every query, and every mutation that names a book. It leaves out timing, and calls about a book of the relative's own, which are only tested. A relative can still draw conclusions from what the partners choose to write or settle.
+
+## What's checked as it runs
+The store checks every change against the rules in src/state.stet, and saves none that breaks one. Two of those aren't proved: that nobody sets someone else's name, and that an email address is set once, by its owner.
+
+## What else is only tested
 `stet test --thorough --scripts` covers the rest, with several people at once, lost replies and crashes.
 
-- Fetching the right meals for a suggestion, saving the amounts and verdicts that were sent, and keeping a line's verdicts and unit through edits.
-- Who can see what. The compiler checks that recipes, meals and verdicts can't be opened without passing the test of membership. That relatives learn nothing of meals or verdicts is tested.
-- Reading and writing amounts, the choice of a kitchen measure, settling, dates, accounts and mail.
-- All that the page shows, including the charts.
+- Who can see recipes and email addresses. The compiler checks that nothing but the store's rules can open a recipe, a meal or a verdict without passing the test of membership.
+- Reading and writing amounts, adding a recipe, settling, the diary, reminders, accounts and mail.
+- All that the page shows, including the charts and which way a verdict's arrow points.
 
 ## Finding your way
 - share/ has amounts, ranges and suggestions, which the server and the page both use.
-- src/ is the server. Start with state.stet and rules.stet for what's saved, and access.stet for who may see it.
+- src/ is the server. Start with state.stet and rules.stet for what's saved, and access.stet for who may see it. lineage.stet and tasted_lines.stet keep verdicts with their lines. stored.stet and the files that end in _claims define the words that claims use.
 - site/src/ is the page, with a file for each screen.
 
 The page uses Stet's look, data table, sortable list, dialogs, menus, tabs, toasts, tooltips and icons. The chart is drawn by hand, since there's no part for one. Units are a plain select and not a combobox, since there are only fifteen.

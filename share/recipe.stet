@@ -46,7 +46,7 @@ pub data Recipe {
 }
 
 pub fn Recipe.line(self, id: Int) -> Line? {
-  // The suggestion and its claim both call this, so only this claim would notice a mistake in it.
+  // The mutations and their claims both call this, so only this claim would notice a mistake in it.
   claim if result is some(found) {
     found.id == id and @lines.has(found)
   } else {
