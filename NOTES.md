@@ -44,7 +44,7 @@ What must never go wrong:
 - The same recipe can't be recorded twice for one day with the same amounts.
 - The cook can remove a meal that was a mistake, unless their partner has a verdict on it.
 - Verdicts follow a line through renaming and reordering. While that line is in the recipe, another with its name, or its old name, starts with none.
-- When a line is removed, its verdicts pass for good to each line that has its unit and a name that it has gone by, whether that line was added before or after. They don't pass to a line that was at the same meal under that name, such as a garnish.
+- When a line is removed, its verdicts pass for good to each line that has its unit and a name that it has gone by, whether that line was added before or after. They don't pass to a line that was at the same meal under that name, such as a garnish, nor to any more lines while one that took them has another name.
 - A line that has been adjusted at a meal can't trade names with another in the same unit.
 - Once a line has been adjusted at a meal, or has taken the place of one that was, its unit can't change. A new line in another unit starts with no verdicts.
 - Until the partner joins, suggestions go by the founder's verdicts alone.

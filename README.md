@@ -17,10 +17,10 @@ Create an account with the code that `stet run` prints in place of mailing it. T
 
 **Editing a recipe**
 - An edit that's accepted is saved as it was sent, and a line that stays keeps its verdicts and the unit that they were given in.
-- If a later line has a tasted line's unit and a name that it has gone by, the verdicts still count in the recipe. They pass only from a line that's gone, and only to such a namesake.
-- If an edit leaves the recipe with the names and units that it had at a meal, each verdict from that meal counts toward a line of the same name and unit, whatever edits came between.
+- If a line that wasn't at a meal has a tasted line's unit and a name that it has gone by, that meal's verdicts on it still count toward some line of the edited recipe.
+- If an edit leaves the recipe with the names and units that it had at a meal, each verdict from that meal counts toward a line of the same name and unit, whatever edits came between. That leaves out a name that the meal had twice.
 - No mutation can change a tasted line's own unit, record a meal in other units than its recipe's, or erase the record that one line took another's place.
-- Which edits are accepted is only tested. So is which line gets the verdicts after a renaming, or when a meal had two of one name.
+- Which edits are accepted is only tested. So is which line gets the verdicts in the other cases. `tasted_lines.follow_edit` is proved to pass them on only from a line that's gone, and only by a name on record. That no wrong name gets on record is only tested.
 
 **Meals and verdicts**
 - A meal is accepted exactly when a partner records it from the current recipe, with every adjusted amount, and the recipe isn't put away, the day has come, and it isn't a repeat. It's saved with the amounts, day and note that were sent, and its sender as cook.

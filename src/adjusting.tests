@@ -87,7 +87,8 @@ test "a line's unit can't change once it has been up for a verdict" with scenari
 type Spoons = Int where 0 <= it <= 8
 data Dinner { spoons: Spoons, anns: range.Verdict?, bos: range.Verdict? }
 
-// The proof starts from a list of meals. This covers getting that list out of the store.
+// The proofs take the store on trust, and end at what an export returns. This runs the whole
+// server.
 test "after any run of dinners, the server's answer fits every verdict" (dinners: [Dinner; 5])
     with scenarios {
   set_time_limit(5m)
