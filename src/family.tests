@@ -85,6 +85,20 @@ test "a relative can become the partner, but only knowingly, and only one is ask
   })
 }
 
+test "a relative who is removed can't come back by an invitation to be the partner" with scenarios {
+  play(() => {
+    ann = joined("Ann")
+    book = ann.send(Server.books.start("Our kitchen"))
+    bo = let_in(ann, book, "Bo", :relative)
+    ann.send(Server.family.invite(book, :partner, address("bo")))
+    ann.send(Server.family.invite(book, :relative, address("cy")))
+    ann.send(Server.family.remove(book, ann.send(Server.family.list(book)).relatives[0].id))
+    expect bo.send(Server.invitations.accept(book, Seen.of(Role.partner))) fails e
+      and e.kind is :not_found
+    expect ann.send(Server.family.list(book)).invited.map(it => it.address) == ["cy@example.com"]
+  })
+}
+
 test "a relative can leave, but can't see or change who else is in the book" with scenarios {
   play(() => {
     Couple { ann, book, .. } = couple()
