@@ -40,6 +40,15 @@ fn only_invited(before: State, after: State, user_id: Str) -> Bool {
   as_partner and as_relative
 }
 
+// An invitation that was left open would let a removed relative back in. One who leaves by choice
+// may still have been asked to be the partner.
+fn no_way_back(before: State, after: State, user_id: Str) -> Bool {
+  after.relatives.all_changes(before.relatives, ((book_id, relative_id), _, now) => {
+    has_left = now is none and relative_id == user_id
+    has_left or after.invited_as(book_id, relative_id) is none
+  })
+}
+
 fn State.invited_as(self, book_id: Str, user_id: Str) -> Role? {
   @invitations.get((book_id, try @addresses.get(user_id)))?.role
 }

@@ -166,6 +166,12 @@ pub State is saved_state.Stored {
     kept_invited = tx.keeps_rule("nobody gets in uninvited", only_invited(before, after, user_id))
     proved require kept_invited
 
+    kept_out = tx.keeps_rule(
+      "a relative who is let in or removed has no invitation left",
+      no_way_back(before, after, user_id),
+    )
+    proved require kept_out
+
     kept_hosts = tx.keeps_rule(
       "only a partner invites or removes someone else",
       partners_host(before, after, user_id),

@@ -1,15 +1,16 @@
 // These tests break each rule in `State.rules` on purpose. The mutations never do, so nothing else
 // would notice if a rule were weakened or removed.
 
-// Ann and Bo share the book "ours", which Cy reads. Di has started "solo", and has invited Ed as
-// her partner and Flo as a relative. Of Ann's two meals of chili, Bo has judged Monday's. She made
-// soup on Sunday.
+// Ann and Bo share the book "ours", which Cy reads. Di has started "solo", which Ed reads, and has
+// invited him as her partner and Flo as a relative. Of Ann's two meals of chili, Bo has judged
+// Monday's. She made soup on Sunday.
 fn sample_state() -> State {
   var db = State {}
   db.books.insert("ours", book_of("ann", "bo"))
   db.books.insert("solo", book_of("di", none))
   db.books.insert("blank", book_of("di", none))
   db.relatives.insert(("ours", "cy"), reader)
+  db.relatives.insert(("solo", "ed"), reader)
   for id in ["ed", "flo", "mal"] { db.addresses.insert(id, "{id}@example.com") }
   db.invitations.insert(("solo", "ed@example.com"), Invitation { role: :partner, sender_id: "di" })
   db.invitations.insert(("solo", "flo@example.com"), Invitation {
@@ -108,9 +109,23 @@ test "nobody gets in uninvited" {
   expect is_allowed("ed", db => db.books.put("solo", book_of("di", "ed")))
   expect not is_allowed("di", db => db.books.put("solo", book_of("di", "ed")))
   expect not is_allowed("flo", db => db.books.put("solo", book_of("di", "flo")))
-  expect is_allowed("flo", db => db.relatives.put(("solo", "flo"), reader))
+  expect is_allowed("flo", db => {
+    db.relatives.put(("solo", "flo"), reader)
+    db.invitations.remove(("solo", "flo@example.com"))
+  })
+
   expect not is_allowed("flo", db => db.relatives.put(("ours", "flo"), reader))
   expect not is_allowed(each("mal", "flo"), db => db.relatives.put(("solo", "mal"), reader))
+}
+
+test "a relative who is let in or removed has no invitation left" {
+  expect not is_allowed("flo", db => db.relatives.put(("solo", "flo"), reader))
+  expect not is_allowed("di", db => db.relatives.remove(("solo", "ed")))
+  expect is_allowed("ed", db => db.relatives.remove(("solo", "ed")))
+  expect is_allowed("di", db => {
+    db.relatives.remove(("solo", "ed"))
+    db.invitations.remove(("solo", "ed@example.com"))
+  })
 }
 
 test "only a partner invites or removes someone else" {
