@@ -34,7 +34,7 @@ What must never go wrong:
 ## Other rules that you'd notice
 - An amount is from 0 to 9999, to a thousandth of its unit. "No such amount" means none of those.
 - A middle is rounded to a kitchen measure, such as ¼ tsp or 5 g, and to a finer one as the overlap narrows.
-- An invitation is to an email address. Whoever has confirmed that address finds it on their bookshelf, and accepts or declines. It lasts until then, or until a partner withdraws it.
+- An invitation is to an email address. Whoever has confirmed that address finds it on their bookshelf, and accepts or declines. It lasts until then, or until a partner withdraws it or removes that person as a relative.
 - Each invitation is also mailed. One person can send 20 in a day.
 - Only one person at a time can be invited as a partner. A relative can be, and then stops being a relative.
 - One person can keep or read several books. A book can be thrown away only while it has no recipe, and nobody else is in it or invited.

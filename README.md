@@ -30,7 +30,7 @@ Create an account with the code that `stet run` prints in place of mailing it. T
 - Removing a meal works only for its cook. That the cook can do it is only tested.
 
 **Who may do and see what**
-- Only a book's partners can change its recipes, meals and verdicts. A partner is never replaced, and nobody gets in without an invitation, which only a partner can make.
+- Only a book's partners can change its recipes, meals and verdicts. A partner is never replaced, and nobody gets in without an invitation, which only a partner can make. A relative who is removed has no invitation left.
 - When a relative or a stranger asks about a book or tries to change it, the reply or the refusal is the same whatever meals and verdicts there are. Editing, settling, reopening or putting away a recipe copies nothing from them into it.
 - That covers the exports that src/privacy.stet lists: today, every query, and every mutation that names a book. It leaves out timing, and calls about a book of the relative's own, which are only tested. A relative can still draw conclusions from what the partners choose to write or settle.
 

@@ -82,6 +82,11 @@ pub fn Partner.relatives(self, db: State) -> List<(Text, Text)> {
   db.relatives.all().under(@book_id).keys().map(key => (key.1, address_of(db, key.1)))
 }
 
+// Returns none for someone who isn't one of the book's relatives.
+pub fn Partner.relatives_address(self, db: State, user_id: Str) -> Text? {
+  if db.relatives.has((@book_id, user_id)) { address_of(db, user_id) } else { none }
+}
+
 pub fn Partner.couples_addresses(self, db: State) -> List<Text> {
   @book(db).partner_ids().map(id => address_of(db, id))
 }

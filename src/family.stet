@@ -69,9 +69,12 @@ export mutation withdraw(user: User, edit db: State, book_id: Text, address: Tex
   db.invitations.remove((book_id, address))
 }
 
+// This also withdraws any invitation that they have to be the partner.
 export mutation remove(user: User, edit db: State, book_id: Text, relative_id: Text) {
   partner = access.partner(db, user, book_id)
-  db.relatives.remove((partner.book_id, relative_id))
+  address = partner.relatives_address(db, relative_id) else return
+  db.relatives.remove((book_id, relative_id))
+  db.invitations.remove((book_id, address))
 }
 
 export mutation leave(user: User, edit db: State, book_id: Text) {
