@@ -106,3 +106,17 @@ test "a compromise comes with a warning, and reopening it brings the verdicts ba
     expect tab.texts(css(".lines li"))[1] == "2 tsp Chili No amount fits all your verdicts"
   })
 }
+
+test "the warning names both partners when the amount goes against both" with scenarios, test_tabs {
+  play(() => {
+    home = kitchen()
+    dine(home, "2", none, :too_little)
+    dine(home, "3", :too_little, none)
+    tab = home.open_recipe(home.ann)
+    tab.click("Settle Chili")
+    tab.type("Chili", "1")
+    expect tab.texts(css("dialog .alert")) == [
+      "Ann called 3 tsp too little, and Bo called 2 tsp too little. You can still settle on this.",
+    ]
+  })
+}
