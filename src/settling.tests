@@ -107,6 +107,18 @@ test "a compromise comes with a warning, and reopening it brings the verdicts ba
   })
 }
 
+test "the warning says a verdict that both gave just once" with scenarios, test_tabs {
+  play(() => {
+    home = kitchen()
+    dine(home, "2", :too_much, :too_much)
+    tab = home.open_recipe(home.ann)
+    tab.click("Settle Chili")
+    tab.type("Chili", "2")
+    expect tab.texts(css("dialog .alert"))
+      == ["Ann and Bo called 2 tsp too much. You can still settle on this."]
+  })
+}
+
 test "the warning names both partners when the amount goes against both" with scenarios, test_tabs {
   play(() => {
     home = kitchen()

@@ -28,24 +28,31 @@ pub fn explanation(progress: Progress) -> Text {
 }
 
 fn conflict(progress: Progress) -> Text {
-  "{verdicts_behind(progress, progress.overlap)}. You can look again at your own verdicts, or settle on a compromise."
+  "{verdicts_behind(progress, [progress.overlap])}. You can look again at your own verdicts, or settle on a compromise."
 }
 
-// Names the verdicts that rule out an amount, or is "" if none does.
+// Names a verdict of each partner who has ruled out an amount, or is "" if neither has.
 pub fn objections(progress: Progress, amount: Amount) -> Text {
-  var crossed = Range {}
-  if amount.thousandths < progress.overlap.lowest() { crossed.above = progress.overlap.above }
-  if amount.thousandths > progress.overlap.highest() { crossed.below = progress.overlap.below }
-  verdicts_behind(progress, crossed)
+  verdicts_behind(progress, progress.tasters.map(it => ends_crossed(it.range, amount)))
 }
 
-// Says who set each end of a range.
-fn verdicts_behind(progress: Progress, range: Range) -> Text {
-  ends = [
-    range.above.map(amount => Tasting { amount, verdict: :too_little }),
-    range.below.map(amount => Tasting { amount, verdict: :too_much }),
-  ]
-  ends.filter_map(end => who_said(progress, try end)).join(", and ")
+fn ends_crossed(range: Range, amount: Amount) -> Range {
+  var crossed = Range {}
+  if amount.thousandths < range.lowest() { crossed.above = range.above }
+  if amount.thousandths > range.highest() { crossed.below = range.below }
+  crossed
+}
+
+// Says who set each end of these ranges.
+fn verdicts_behind(progress: Progress, ranges: [Range]) -> Text {
+  lows = ranges.filter_map(it => some(Tasting { amount: try it.above, verdict: :too_little }))
+  highs = ranges.filter_map(it => some(Tasting { amount: try it.below, verdict: :too_much }))
+  var ends = List<Tasting>()
+  for end in lows + highs {
+    if not ends.has(end) { ends.push(end) }
+  }
+
+  ends.map(end => who_said(progress, end)).join(", and ")
 }
 
 fn who_said(progress: Progress, tasting: Tasting) -> Text {
