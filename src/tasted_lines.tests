@@ -126,3 +126,18 @@ test "an old meal shows the suggestion for the line that took the place of its o
     expect tab.texts(css(".next-time"))[0] == "Next time, try 1½ tsp"
   })
 }
+
+test "a meal shows no suggestion beside a verdict that doesn't count toward it"
+    with scenarios, test_tabs {
+  play(() => {
+    home = kitchen()
+    dine(home, "3", none, :too_much)
+    add_line(home, twin)
+    meal = cook_as_written(home)
+    home.bo.send(judging(home, meal, :too_much))
+    remove_line(home, spice)
+    tab = home.bo.open_tab("/books/{home.book}/meals/{meal}")
+    expect tab.count(css(".tried:first-child .next-time")) == 0
+    expect tab.texts(css(".next-time")) == ["Next time, try 40 minutes", "Next time, try 1 tsp"]
+  })
+}
