@@ -14,15 +14,8 @@ import ./state { State }
 
 pub data Taster { key seat: Seat, name: Text, tastings: List<Tasting>, range: Range }
 
-// `line_ids` has the line's own id, and those of the lines whose place it took. `suggestion` is
-// none if no amount fits the verdicts.
-pub data Progress {
-  line: Line,
-  line_ids: List<Int> = [],
-  tasters: List<Taster>,
-  overlap: Range,
-  suggestion: Suggestion?,
-}
+// `suggestion` is none if no amount fits the verdicts.
+pub data Progress { line: Line, tasters: List<Taster>, overlap: Range, suggestion: Suggestion? }
 
 export query progress(user: User, db: State, book_id: Text, recipe_id: Text) -> List<Progress> {
   // A partner gets an answer for each line that's being adjusted, with a taster for each of the
@@ -74,7 +67,6 @@ fn progress_of(line: Line, meals: [PastMeal], known: Lineage, names: [Text]) -> 
   said = Seat.all.map(seat => history.tastings(meals, known, seat, line))
   Progress {
     line,
-    line_ids: known.linked_ids(line.id),
     tasters: List.filled_by(names.size, i => Taster {
       seat: Seat.all[i],
       name: names[i],

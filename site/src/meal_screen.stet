@@ -57,11 +57,12 @@ view MealScreen(book: Text, id: Text) at "/books/{book}/meals/{id}" in BookLayou
   if not @meal.tried.is_empty() {
     <div class="card-pairs">
       for tried in @meal.tried key tried.line.id {
+        line_id = @page.links.first_where(it => it.tried_id == tried.line.id)?.line_id
         <TriedCard
           book={book}
           meal_id={id}
           tried={tried}
-          progress={@searches?.first_where(it => it.line_ids.has(tried.line.id))}
+          progress={@searches?.first_where(it => it.line.id == line_id)}
         />
       }
     </div>
