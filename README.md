@@ -13,6 +13,7 @@ Create an account with the code that `stet run` prints in place of mailing it. T
 - A partner gets an answer for each amount that's being adjusted. It has every verdict that either of them gave on that line, or on one whose place it took, at any saved meal of the recipe. It has no others, and none in another unit.
 - The suggestion is above every amount that those call too little, and below every one that they call too much. There's no suggestion exactly when no amount from 0 to 9999, in thousandths, fits.
 - Each person's range and the overlap hold just the amounts that the verdicts leave. An amount is found right for both exactly when there's one that both called right and nothing rules out. Otherwise, if the overlap has two ends, the suggestion is in its middle half.
+- A meal's page pairs a tasted amount only with a line that its verdicts count toward. That it finds such a line, and shows that line's suggestion, is only tested.
 - The order of the verdicts, the names beside the ranges, the kitchen measure, and the choice within an overlap that has an open end are only tested.
 
 **Editing a recipe**

@@ -38,6 +38,7 @@ test "only the couple can tell what a verdict was" with scenarios {
     for outsider in outsiders {
       read_about_chili(home, outsider)
       _ = outsider.post_call(Server.meals.page(home.book, meal))
+      _ = outsider.post_call(Server.adjusting.links(home.book, meal))
     }
   })
 }
@@ -53,6 +54,7 @@ test "a relative is sent no sign of a meal" with scenarios {
       () => home.ann.post_call(recording(home, "2")),
     )
     _ = cy.post_call(Server.meals.page(home.book, recorded.text_at("")))
+    _ = cy.post_call(Server.adjusting.links(home.book, recorded.text_at("")))
     read_about_chili(home, cy)
 
     // A line that's typed in again looks the same whether or not it has verdicts to take over.
@@ -75,6 +77,7 @@ test "a relative can't reach the couple's meals through a book of their own" wit
     for id in [meal, "no such meal"] {
       gone = "That meal has been removed."
       expect cy.send(Server.meals.page(own, id)) fails e and e.message == gone
+      expect cy.send(Server.adjusting.links(own, id)) fails e and e.message == gone
       expect cy.send(Server.cooking.judge(own, id, spice, :right)) fails e and e.message == gone
       expect cy.send(Server.cooking.remove(own, id)) fails e and e.message == gone
     }

@@ -4,7 +4,7 @@ part adjusting_claims
 import server/backend { User }
 import ../share/amount { most }
 import ../share/range { Range, Tasting }
-import ../share/recipe { Line }
+import ../share/recipe { Line, Recipe }
 import ../share/suggestion { Suggestion }
 import ./access
 import ./account
@@ -76,4 +76,31 @@ fn progress_of(line: Line, meals: [PastMeal], known: Lineage, names: [Text]) -> 
     overlap: range.overlap(said[0], said[1]),
     suggestion: history.suggest(meals, known, line),
   }
+}
+
+// A line of a meal, and the line of today's recipe that the verdicts on it count toward.
+pub data Link { tried_id: Int, line_id: Int }
+
+export query links(user: User, db: State, book_id: Text, meal_id: Text) -> List<Link> {
+  // The page puts a line's suggestion beside these verdicts, so it has to be one that obeys them.
+  claim if succeeds
+      and db.stored_meal(book_id, meal_id) is some(meal)
+      and db.stored_recipe(book_id, meal.recipe_id) is some(saved) {
+    are_true(result, db.stored_lineage(book_id, meal.recipe_id), meal.cooked, saved.recipe)
+  }
+
+  partner = access.partner(db, user, book_id)
+  past = partner.meal(db, meal_id)
+  recipe_id = past.meal.recipe_id
+  links_to(partner.recipe(db, recipe_id).recipe, past.meal.cooked, partner.lineage(db, recipe_id))
+}
+
+// A line that's still in the recipe comes before any other that has its verdicts too.
+fn links_to(recipe: Recipe, cooked: Recipe, known: Lineage) -> List<Link> {
+  cooked.adjusting().filter_map(tried => {
+    counting = recipe.lines.filter(it => known.counts(cooked, tried, it))
+    own = counting.first_where(it => it.id == tried.id)
+    line = try (own else counting.first_where(it => it.is_adjusting))
+    some(Link { tried_id: tried.id, line_id: line.id })
+  })
 }

@@ -1,4 +1,4 @@
-// What the claims on `progress` mean, and the lemma that proves them.
+// What the claims on `progress` and `links` mean, and the lemma that proves them.
 part of adjusting
 
 spec fn Progress.tastings(self, seat: Seat) -> List<Tasting> {
@@ -60,6 +60,17 @@ spec fn suits_both(db: State, book_id: Str, recipe_id: Str, line: Line, n: Int) 
   every id: Text {
     if history.stored(db, book_id, id) is some(past) and past.meal.recipe_id == recipe_id {
       past.allows(known, :first, line, n) and past.allows(known, :second, line, n)
+    }
+  }
+}
+
+// Whether what was said at the meal `cooked` counts along each of these links.
+spec fn are_true(links: [Link], known: Lineage, cooked: Recipe, recipe: Recipe) -> Bool {
+  every link in links {
+    any tried in cooked.lines {
+      any line in recipe.lines {
+        (tried.id, line.id) == (link.tried_id, link.line_id) and known.applies(cooked, tried, line)
+      }
     }
   }
 }

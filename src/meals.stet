@@ -7,7 +7,6 @@ import ../share/recipe { Line, Recipe }
 import ./access { Partner }
 import ./account
 import ./history { PastMeal, Seat }
-import ./lineage { Lineage }
 import ./state { State }
 
 pub data Opinion { key seat: Seat, name: Text, is_mine: Bool, verdict: Verdict? }
@@ -24,50 +23,16 @@ pub data MealSummary {
   tried: List<Tried>,
 }
 
-// A line of a meal, and the line of today's recipe that the verdicts on it count toward.
-pub data Link { tried_id: Int, line_id: Int }
-
-pub data MealPage {
-  summary: MealSummary,
-  recipe_id: Text,
-  cooked: Recipe,
-  links: List<Link>,
-  may_remove: Bool,
-}
+pub data MealPage { summary: MealSummary, recipe_id: Text, cooked: Recipe, may_remove: Bool }
 
 export query page(user: User, db: State, book_id: Text, id: Text) -> MealPage {
-  // The page puts a line's suggestion beside these verdicts, so it has to be one that obeys them.
-  claim if succeeds and db.stored_recipe(book_id, result.recipe_id) is some(saved) {
-    are_true(result.links, db.stored_lineage(book_id, result.recipe_id), result.cooked, saved.recipe)
-  }
-
   partner = access.partner(db, user, book_id)
   past = partner.meal(db, id)
-  recipe_id = past.meal.recipe_id
-  saved = partner.recipe(db, recipe_id)
   MealPage {
     summary: summarize(db, partner, past),
-    recipe_id,
+    recipe_id: past.meal.recipe_id,
     cooked: past.meal.cooked,
-    links: links_to(saved.recipe, past.meal.cooked, partner.lineage(db, recipe_id)),
     may_remove: partner.why_not_remove(db, id) is none,
-  }
-}
-
-fn links_to(recipe: Recipe, cooked: Recipe, known: Lineage) -> List<Link> {
-  cooked.adjusting().filter_map(tried => {
-    line = try recipe.adjusting().first_where(it => known.links(tried, it))
-    some(Link { tried_id: tried.id, line_id: line.id })
-  })
-}
-
-spec fn are_true(links: [Link], known: Lineage, cooked: Recipe, recipe: Recipe) -> Bool {
-  every link in links {
-    any tried in cooked.lines {
-      any line in recipe.lines {
-        (tried.id, line.id) == (link.tried_id, link.line_id) and known.applies(cooked, tried, line)
-      }
-    }
   }
 }
 

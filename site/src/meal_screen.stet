@@ -18,6 +18,7 @@ import ./verdict_icon { VerdictIcon }
 view MealScreen(book: Text, id: Text) at "/books/{book}/meals/{id}" in BookLayout {
   live page = await Server.meals.page(book, id)
   live meal = @page.summary
+  live links = await Server.adjusting.links(book, id)
   live searches = Server.adjusting.progress(book, @page.recipe_id)
 
   action remove() {
@@ -57,7 +58,7 @@ view MealScreen(book: Text, id: Text) at "/books/{book}/meals/{id}" in BookLayou
   if not @meal.tried.is_empty() {
     <div class="card-pairs">
       for tried in @meal.tried key tried.line.id {
-        line_id = @page.links.first_where(it => it.tried_id == tried.line.id)?.line_id
+        line_id = @links.first_where(it => it.tried_id == tried.line.id)?.line_id
         <TriedCard
           book={book}
           meal_id={id}
