@@ -68,6 +68,21 @@ def cook_the_largest_recipe(ann, book):
     assert len(ann.call("meals/page", book_id=book, id=meal)["summary"]["tried"]) == 100
 
 
+def edit(ann, book, recipe_id, recipe, lines):
+    change = {"was": recipe, "now": recipe | {"lines": lines}}
+    return ann.call("recipes/update", book_id=book, id=recipe_id, change=change)
+
+
+def edit_lines_of_one_name(ann, book):
+    recipe = {"title": "Salt", "lines": [line(number, "É" * 80) for number in range(40)]}
+    recipe_id = ann.call("recipes/add", book_id=book, recipe=recipe)
+    for day in range(30):
+        record(ann, book, recipe_id, recipe, day, 1)
+    retyped = [line(100 + number, "É" * 80) for number in range(39)]
+    recipe = edit(ann, book, recipe_id, recipe, retyped)
+    edit(ann, book, recipe_id, recipe, retyped)
+
+
 def cook_for_ten_years(ann, book):
     recipe = {"title": "Porridge", "lines": [line(1, "Oats")]}
     recipe_id = ann.call("recipes/add", book_id=book, recipe=recipe)
@@ -87,6 +102,7 @@ def main():
         ann.call("account/join", name="Ann", code=code, **login)
         book = ann.call("books/start", title="Our kitchen")
         cook_the_largest_recipe(ann, book)
+        edit_lines_of_one_name(ann, ann.call("books/start", title="Mischief"))
         porridge = cook_for_ten_years(ann, book)
 
     with serving() as ann:
