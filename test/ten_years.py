@@ -1,15 +1,20 @@
 #!/usr/bin/env python3
-"""Runs the built server on the largest recipe that it allows, and on ten years of daily meals."""
+"""Runs the built server on the largest recipe, the costliest edits and ten years of daily meals."""
 import contextlib
 import datetime
 import http.client
 import json
 import os
+import random
 import re
 import subprocess
 import time
 
 DAYS = 3650
+
+
+class Refused(Exception):
+    """The app itself turned a call down."""
 
 
 class Client:
@@ -21,6 +26,8 @@ class Client:
         self.connection.request("POST", f"/_calls/{export}", json.dumps(arguments), self.headers)
         reply = self.connection.getresponse()
         body = reply.read()
+        if reply.status == 400:
+            raise Refused(export, body[:300])
         assert reply.status < 300, (export, reply.status, body[:300])
         if cookies := reply.headers.get_all("set-cookie"):
             self.headers["cookie"] = "; ".join(cookie.split(";")[0] for cookie in cookies)
@@ -83,6 +90,39 @@ def edit_lines_of_one_name(ann, book):
     edit(ann, book, recipe_id, recipe, retyped)
 
 
+def scrambled(lines, dice):
+    """Renames or retypes some of the lines, or gives them the names of others."""
+    fresh = dice.randrange(1_000, 1 << 40)
+    change = dice.choice([
+        lambda each: {},
+        lambda each: {"id": fresh + each["id"]},
+        lambda each: {"name": "È" * 67 + str(fresh)},
+        lambda each: {"name": "È" * 66 + str(fresh + each["id"])[:14]},
+        lambda each: {"name": dice.choice(lines)["name"]},
+        lambda each: {"id": fresh + each["id"], "name": dice.choice(lines)["name"]},
+    ])
+    share = dice.choice([0.1, 0.4, 1])
+    return [each | change(each) if dice.random() < share else each for each in lines]
+
+
+def edit_in_every_way(ann, book, name_count):
+    """Every save waits for an edit, so none may take long, whether or not it's accepted."""
+    lines = [line(number, "É" * 78 + str(number % name_count)) for number in range(100)]
+    recipe, dice, slowest, accepted = {"title": "Stew", "lines": lines}, random.Random(1), 0, 0
+    recipe_id = ann.call("recipes/add", book_id=book, recipe=recipe)
+    for day in range(100):
+        record(ann, book, recipe_id, recipe, day, 1)
+    for _ in range(20):
+        started = time.monotonic()
+        with contextlib.suppress(Refused):
+            recipe = edit(ann, book, recipe_id, recipe, scrambled(recipe["lines"], dice))
+            accepted += 1
+        slowest = max(slowest, time.monotonic() - started)
+        assert slowest < 3, f"With {name_count} names, an edit took {slowest:.1f} s."
+    assert accepted >= 3, accepted
+    print(f"With {name_count} names, the slowest edit took {slowest:.2f} s.")
+
+
 def cook_for_ten_years(ann, book):
     recipe = {"title": "Porridge", "lines": [line(1, "Oats")]}
     recipe_id = ann.call("recipes/add", book_id=book, recipe=recipe)
@@ -102,7 +142,10 @@ def main():
         ann.call("account/join", name="Ann", code=code, **login)
         book = ann.call("books/start", title="Our kitchen")
         cook_the_largest_recipe(ann, book)
-        edit_lines_of_one_name(ann, ann.call("books/start", title="Mischief"))
+        mischief = ann.call("books/start", title="Mischief")
+        for name_count in [100, 5, 1]:
+            edit_in_every_way(ann, mischief, name_count)
+        edit_lines_of_one_name(ann, mischief)
         porridge = cook_for_ten_years(ann, book)
 
     with serving() as ann:
