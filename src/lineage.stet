@@ -9,23 +9,33 @@ pub data Lineage {
   later_names: Set<(Int, Text)> = Set(),  // with the key of a name that it or an heir was given
 }
 
-pub fn name_key(line: Line) -> Text {
-  claim result == key_of(line.name)
+// A line with the key of its name, which is too slow to make for each comparison.
+pub type Keyed { pub readonly line: Line, pub readonly key: Text }
+  claim @key == key_of(@line.name)
 
-  unicode.name_key(line.name)
+pub fn Keyed.new(line: Line) -> Keyed { Keyed { line, key: unicode.name_key(line.name) } }
+
+pub fn Keyed.is_like(self, other: Keyed) -> Bool {
+  claim result == are_alike(@line, other.line)
+
+  @line.unit == other.line.unit and @key == other.key
 }
 
-pub fn is_same_thing(a: Line, b: Line) -> Bool {
-  claim result == are_alike(a, b)
+pub type KeyedRecipe { pub readonly recipe: Recipe, pub readonly lines: List<Keyed> }
+  claim @lines.size == @recipe.lines.size
+  claim every i, line in @recipe.lines { @lines[i].line == line }
 
-  a.unit == b.unit and name_key(a) == name_key(b)
+pub fn KeyedRecipe.new(recipe: Recipe) -> KeyedRecipe {
+  claim result.recipe == recipe
+
+  KeyedRecipe { recipe, lines: recipe.lines.map(line => Keyed(line)) }
 }
 
 // Whether the recipe has a line with this id, under the name and unit of `like`.
-pub fn lists_as(recipe: Recipe, line_id: Int, like: Line) -> Bool {
-  claim result == has_as(recipe, line_id, like)
+pub fn KeyedRecipe.lists_as(self, line_id: Int, like: Keyed) -> Bool {
+  claim result == has_as(@recipe, line_id, like.line)
 
-  recipe.lines.any(it => it.id == line_id and is_same_thing(it, like))
+  @lines.any(it => it.line.id == line_id and it.is_like(like))
 }
 
 pub fn Lineage.links(self, tasted: Line, line: Line) -> Bool {
@@ -58,26 +68,35 @@ pub fn Lineage.counts(self, cooked: Recipe, tasted: Line, line: Line) -> Bool {
     tasted.unit == line.unit and (tasted.id == line.id or @heirs.has((tasted.id, line.id)))
   }
 
-  tasted.unit == line.unit
-    and @links(tasted, line)
-    and (tasted.id == line.id or not lists_as(cooked, line.id, tasted))
+  if tasted.unit != line.unit or not @links(tasted, line) { return false }
+  tasted.id == line.id
+    or not cooked.lines.any(it => it.id == line.id and Keyed(it).is_like(Keyed(tasted)))
+}
+
+// The same, for code that asks it of every pair of lines.
+pub fn Lineage.counts_keyed(self, cooked: KeyedRecipe, tasted: Keyed, line: Line) -> Bool {
+  claim result == @applies(cooked.recipe, tasted.line, line)
+
+  tasted.line.unit == line.unit
+    and @links(tasted.line, line)
+    and (tasted.line.id == line.id or not cooked.lists_as(line.id, tasted))
 }
 
 // The keys of the names that a tasted line has gone by.
-pub fn Lineage.names_of(self, tasted: Line) -> List<Text> {
+pub fn Lineage.names_of(self, tasted: Keyed) -> List<Text> {
   claim every name: Text {
-    result.has(name) == (name == key_of(tasted.name) or @later_names.has((tasted.id, name)))
+    result.has(name) == (name == tasted.key or @later_names.has((tasted.line.id, name)))
   }
 
-  var names: List<Text> = [name_key(tasted)]
+  var names: List<Text> = [tasted.key]
   for (id, name) in @later_names {
     invariant every it: Text {
       names.has(it)
-        == (it == key_of(tasted.name)
-          or (@later_names.has((tasted.id, it)) and not _rest.has((tasted.id, it))))
+        == (it == tasted.key
+          or (@later_names.has((tasted.line.id, it)) and not _rest.has((tasted.line.id, it))))
     }
 
-    if id == tasted.id { names.push(name) }
+    if id == tasted.line.id { names.push(name) }
   }
 
   names

@@ -5,7 +5,7 @@ part tasted_lines_claims
 import calls
 import ../share/recipe { Line, Recipe }
 import ./history { PastMeal }
-import ./lineage { Lineage, are_alike, has_as, is_same_thing, lists_as, name_key }
+import ./lineage { Keyed, KeyedRecipe, Lineage, are_alike, has_as }
 
 // Returns the recipe's lineage after an edit, or refuses the edit.
 pub fn follow_edit(
@@ -26,103 +26,123 @@ pub fn follow_edit(
 
   claim if succeeds { adds_only_namesakes(meals, old known, result, edited) }
 
-  named = note_names(known, meals, before)
+  (was, now) = (KeyedRecipe(before), KeyedRecipe(edited))
+  cooked = meals.map(past => KeyedRecipe(past.meal.cooked))
+  named = note_names(known, cooked, was)
   spec noted = named
-  followed = hand_down(named, meals, edited)
-  for at, past in reverse meals {
-    invariant every done in meals[at..] {
-      spares_meal(done.meal.cooked, old known, before, followed, edited)
+  followed = hand_down(named, cooked, now)
+  for at, meal in reverse cooked {
+    invariant every done in cooked[at..] {
+      spares_meal(done.recipe, old known, before, followed, edited)
     }
 
-    check_units(followed, past.meal.cooked, edited)
-    check_names(followed, past.meal.cooked, before, edited)
-    proof steps_spare_meal(past.meal.cooked, old known, noted, followed, before, edited)
+    check_units(followed, meal.recipe, edited)
+    check_names(followed, meal, was, now)
+    proof steps_spare_meal(meal.recipe, old known, noted, followed, before, edited)
   }
 
   followed
 }
 
 // Notes what each tasted line is now called, so that it's still known by that name once it's gone.
-fn note_names(take known: Lineage, meals: [PastMeal], recipe: Recipe) -> Lineage {
+fn note_names(take known: Lineage, meals: [KeyedRecipe], recipe: KeyedRecipe) -> Lineage {
   claim identical(result.heirs, (old known).heirs)
   claim every name in (old known).later_names { result.later_names.has(name) }
-  claim every past in meals { has_noted(past.meal.cooked, old known, result, recipe) }
+  claim every cooked in meals { has_noted(cooked.recipe, old known, result, recipe.recipe) }
 
-  found = meals.flat_map(past => new_names(known, past.meal.cooked, recipe))
-  for name in found { known.later_names.add(name) }
-  known
+  var later_names = copy known.later_names
+  for at, cooked in meals {
+    invariant every name in known.later_names { later_names.has(name) }
+    invariant every done in meals[..at] {
+      has_names(later_names, known, done.recipe, recipe.recipe)
+    }
+
+    add_all(edit later_names, new_names(known, cooked, recipe))
+  }
+
+  Lineage { ..known, later_names }
 }
 
-fn new_names(known: Lineage, cooked: Recipe, recipe: Recipe) -> List<(Int, Text)> {
-  claim every tasted in cooked.lines {
-    every line in recipe.lines {
-      if tasted.is_adjusting and known.applies(cooked, tasted, line) {
+fn new_names(known: Lineage, cooked: KeyedRecipe, recipe: KeyedRecipe) -> List<(Int, Text)> {
+  claim every tasted in cooked.recipe.lines {
+    every line in recipe.recipe.lines {
+      if tasted.is_adjusting and known.applies(cooked.recipe, tasted, line) {
         line.name == tasted.name or result.has((tasted.id, lineage.key_of(line.name)))
       }
     }
   }
 
-  cooked.adjusting().flat_map(tasted => {
-    renamed = recipe.lines.filter(it => known.counts(cooked, tasted, it) and it.name != tasted.name)
-    renamed.map(line => (tasted.id, name_key(line)))
+  cooked.lines.filter(it => it.line.is_adjusting).flat_map(tasted => {
+    renamed = recipe.lines.filter(
+      it => known.counts_keyed(cooked, tasted, it.line) and it.line.name != tasted.line.name
+    )
+    renamed.map(it => (tasted.line.id, it.key))
   })
 }
 
 // Gives the verdicts that have lost their line to each line that takes its place. It doesn't matter
 // whether that one was added in this edit or an earlier one.
-fn hand_down(take known: Lineage, meals: [PastMeal], edited: Recipe) -> Lineage {
+fn hand_down(take known: Lineage, meals: [KeyedRecipe], edited: KeyedRecipe) -> Lineage {
   claim identical(result.later_names, (old known).later_names)
   claim every pair in (old known).heirs { result.heirs.has(pair) }
-  claim adds_only_namesakes(meals, old known, result, edited)
-  claim every past in meals { has_handed_down(past.meal.cooked, old known, result, edited) }
-
-  keys = edited.lines.map(line => name_key(line))
-  var found = List<(Int, Int)>()
-  for at, past in meals {
-    invariant every pair: (Int, Int) {
-      found.has(pair) == any it in meals[..at] {
-        is_new_heir(known, it.meal.cooked, it.meal.cooked.lines, edited, pair)
-      }
+  claim every pair in result.heirs {
+    (old known).heirs.has(pair) or any cooked in meals {
+      is_new_heir(old known, cooked.recipe, cooked.recipe.lines, edited.recipe, pair)
     }
-
-    found.append(new_heirs(known, past.meal.cooked, edited, keys))
   }
 
-  for pair in found { known.heirs.add(pair) }
-  prove every past in meals {
-    every tasted in past.meal.cooked.lines {
-      every line in edited.lines {
-        if is_new_heir(
-          old known,
-          past.meal.cooked,
-          past.meal.cooked.lines,
-          edited,
-          (tasted.id, line.id),
-        ) {
-          known.heirs.has((tasted.id, line.id))
+  claim every cooked in meals {
+    has_handed_down(cooked.recipe, old known, result, edited.recipe)
+  }
+
+  var heirs = copy known.heirs
+  for at, cooked in meals {
+    invariant every pair: (Int, Int) {
+      heirs.has(pair)
+        == (known.heirs.has(pair) or any it in meals[..at] {
+          is_new_heir(known, it.recipe, it.recipe.lines, edited.recipe, pair)
+        })
+    }
+
+    add_all(edit heirs, new_heirs(known, cooked, edited))
+  }
+
+  prove every cooked in meals {
+    every tasted in cooked.recipe.lines {
+      every line in edited.recipe.lines {
+        pair = (tasted.id, line.id)
+        if is_new_heir(known, cooked.recipe, cooked.recipe.lines, edited.recipe, pair) {
+          heirs.has(pair)
         }
       }
     }
   }
 
-  known
+  Lineage { ..known, heirs }
 }
 
-// `keys` has the key of each edited line's name, since those are slow to make.
-fn new_heirs(known: Lineage, cooked: Recipe, edited: Recipe, keys: [Text]) -> List<(Int, Int)> {
-  proved require are_keys_of(keys, edited)
+fn add_all<T: Key + Copy>(edit set: Set<T>, items: [T]) {
+  from items
+
+  claim every it: T { set.has(it) == ((old set).has(it) or items.has(it)) }
+
+  for item in items { set.add(item) }
+}
+
+fn new_heirs(known: Lineage, cooked: KeyedRecipe, edited: KeyedRecipe) -> List<(Int, Int)> {
+  spec tasted_lines = cooked.recipe.lines
   claim every pair: (Int, Int) {
-    result.has(pair) == is_new_heir(known, cooked, cooked.lines, edited, pair)
+    result.has(pair) == is_new_heir(known, cooked.recipe, tasted_lines, edited.recipe, pair)
   }
 
   var found = List<(Int, Int)>()
   for at, tasted in cooked.lines {
     invariant every pair: (Int, Int) {
-      found.has(pair) == is_new_heir(known, cooked, cooked.lines[..at], edited, pair)
+      found.has(pair) == is_new_heir(known, cooked.recipe, tasted_lines[..at], edited.recipe, pair)
     }
 
-    if tasted.is_adjusting and edited.line(tasted.id) is none {
-      found.append(heirs_of(known, cooked, tasted, edited, keys))
+    if tasted.line.is_adjusting and edited.recipe.line(tasted.line.id) is none {
+      found.append(heirs_of(known, cooked, tasted, edited))
     }
   }
 
@@ -131,43 +151,39 @@ fn new_heirs(known: Lineage, cooked: Recipe, edited: Recipe, keys: [Text]) -> Li
 
 fn heirs_of(
   known: Lineage,
-  cooked: Recipe,
-  tasted: Line,
-  edited: Recipe,
-  keys: [Text],
+  cooked: KeyedRecipe,
+  tasted: Keyed,
+  edited: KeyedRecipe,
 ) -> List<(Int, Int)> {
-  proved require are_keys_of(keys, edited)
   claim every pair: (Int, Int) {
-    result.has(pair) == any line in edited.lines {
-      pair == (tasted.id, line.id) and is_due(known, cooked, tasted, edited, line)
+    result.has(pair) == any line in edited.recipe.lines {
+      pair == (tasted.line.id, line.id)
+        and is_due(known, cooked.recipe, tasted.line, edited.recipe, line)
     }
   }
 
   names = known.names_of(tasted)
+  holders = edited.lines.filter(it => known.counts_keyed(cooked, tasted, it.line))
   var found = List<(Int, Int)>()
-  for i, line in edited.lines {
+  for i, it in edited.lines {
     invariant every pair: (Int, Int) {
-      found.has(pair) == any it in edited.lines[..i] {
-        pair == (tasted.id, it.id) and is_due(known, cooked, tasted, edited, it)
+      found.has(pair) == any line in edited.recipe.lines[..i] {
+        pair == (tasted.line.id, line.id)
+          and is_due(known, cooked.recipe, tasted.line, edited.recipe, line)
       }
     }
 
-    is_namesake = line.unit == tasted.unit and names.has(keys[i])
-    prove is_namesake == known.goes_by(tasted, line)
-    if is_namesake and takes_place(known, cooked, tasted, edited, line) {
-      found.push((tasted.id, line.id))
-    }
+    // A namesake is another thing if it was at the meal too, or if an heir has since been renamed.
+    is_namesake = it.line.unit == tasted.line.unit and names.has(it.key)
+    prove is_namesake == known.goes_by(tasted.line, it.line)
+    takes_place = is_namesake
+      and not cooked.lists_as(it.line.id, it)
+      and holders.all(holder => holder.is_like(it))
+    prove takes_place == is_due(known, cooked.recipe, tasted.line, edited.recipe, it.line)
+    if takes_place { found.push((tasted.line.id, it.line.id)) }
   }
 
   found
-}
-
-// A namesake is another thing if it was at the meal too, or if an heir has since been renamed.
-fn takes_place(known: Lineage, cooked: Recipe, tasted: Line, edited: Recipe, line: Line) -> Bool {
-  claim if known.goes_by(tasted, line) { result == is_due(known, cooked, tasted, edited, line) }
-
-  not lists_as(cooked, line.id, line)
-    and edited.lines.all(it => not known.counts(cooked, tasted, it) or is_same_thing(it, line))
 }
 
 fn check_units(known: Lineage, cooked: Recipe, edited: Recipe) {
@@ -186,43 +202,46 @@ fn check_units(known: Lineage, cooked: Recipe, edited: Recipe) {
 
 // Verdicts follow a line that's renamed. So if Chili and Cumin traded names, the recipe could read
 // just as it did while each had the other's verdicts.
-fn check_names(known: Lineage, cooked: Recipe, before: Recipe, edited: Recipe) {
-  claim if succeeds { has_no_trades(known, cooked, edited) }
+fn check_names(known: Lineage, cooked: KeyedRecipe, before: KeyedRecipe, edited: KeyedRecipe) {
+  claim if succeeds { has_no_trades(known, cooked.recipe, edited.recipe) }
 
   for tasted in cooked.lines {
-    if not tasted.is_adjusting { continue }
-    i = edited.lines.find_where(it => has_traded(known, cooked, tasted, before, edited, it))
-      else continue
+    if not tasted.line.is_adjusting { continue }
+    i = find_trade(known, cooked, tasted, before, edited) else continue
     fail calls.invalid(
-      "You've tasted this as “{tasted.name}”, so it can't trade names with another line. To move a line, drag it.",
+      "You've tasted this as “{tasted.line.name}”, so it can't trade names with another line. To move a line, drag it.",
       field: "lines[{i}].name",
     )
   }
 }
 
-fn has_traded(
+// The position of a line that has the tasted line's verdicts under another's name.
+fn find_trade(
   known: Lineage,
-  cooked: Recipe,
-  tasted: Line,
-  before: Recipe,
-  edited: Recipe,
-  line: Line,
-) -> Bool {
-  claim if edited.lines.has(line) and is_trade(known, cooked, tasted, edited, line) { result }
+  cooked: KeyedRecipe,
+  tasted: Keyed,
+  before: KeyedRecipe,
+  edited: KeyedRecipe,
+) -> Int? {
+  claim if result is none {
+    every line in edited.recipe.lines {
+      not is_trade(known, cooked.recipe, tasted.line, edited.recipe, line)
+    }
+  }
 
-  known.counts(cooked, tasted, line)
-    and line.name != tasted.name
-    and has_anothers_name(line, cooked, before)
-    and has_lost_name(known, cooked, tasted, edited)
+  if not has_lost_name(known, cooked, tasted, edited) { return none }
+  edited.lines.find_where(
+    it => known.counts_keyed(cooked, tasted, it.line) and has_anothers_name(it, cooked, before)
+  )
 }
 
-fn has_anothers_name(line: Line, cooked: Recipe, before: Recipe) -> Bool {
-  cooked.lines.any(it => is_same_thing(it, line))
-    or (before.lines.any(it => is_same_thing(it, line)) and not lists_as(before, line.id, line))
+fn has_anothers_name(keyed: Keyed, cooked: KeyedRecipe, before: KeyedRecipe) -> Bool {
+  cooked.lines.any(it => it.is_like(keyed))
+    or (before.lines.any(it => it.is_like(keyed)) and not before.lists_as(keyed.line.id, keyed))
 }
 
 // Whether the tasted line's name has gone to another line, and its verdicts haven't.
-fn has_lost_name(known: Lineage, cooked: Recipe, tasted: Line, edited: Recipe) -> Bool {
-  edited.lines.any(it => is_same_thing(it, tasted) and not lists_as(cooked, it.id, tasted))
-    and not edited.lines.any(it => is_same_thing(it, tasted) and known.counts(cooked, tasted, it))
+fn has_lost_name(known: Lineage, cooked: KeyedRecipe, tasted: Keyed, edited: KeyedRecipe) -> Bool {
+  not edited.lines.any(it => it.is_like(tasted) and known.counts_keyed(cooked, tasted, it.line))
+    and edited.lines.any(it => it.is_like(tasted) and not cooked.lists_as(it.line.id, tasted))
 }

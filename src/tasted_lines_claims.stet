@@ -99,6 +99,16 @@ spec fn has_noted(cooked: Recipe, was: Lineage, now: Lineage, before: Recipe) ->
   }
 }
 
+spec fn has_names(names: Set<(Int, Text)>, was: Lineage, cooked: Recipe, before: Recipe) -> Bool {
+  every tasted in cooked.lines {
+    every line in before.lines {
+      if tasted.is_adjusting and was.applies(cooked, tasted, line) {
+        line.name == tasted.name or names.has((tasted.id, lineage.key_of(line.name)))
+      }
+    }
+  }
+}
+
 spec fn has_handed_down(cooked: Recipe, was: Lineage, now: Lineage, edited: Recipe) -> Bool {
   opaque
   every tasted in cooked.lines {
@@ -110,11 +120,6 @@ spec fn has_handed_down(cooked: Recipe, was: Lineage, now: Lineage, edited: Reci
       }
     }
   }
-}
-
-spec fn are_keys_of(keys: [Text], recipe: Recipe) -> Bool {
-  keys.size == recipe.lines.size
-    and every i, line in recipe.lines { keys[i] == lineage.key_of(line.name) }
 }
 
 spec fn is_new_heir(
