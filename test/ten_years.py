@@ -90,6 +90,23 @@ def edit_lines_of_one_name(ann, book):
     edit(ann, book, recipe_id, recipe, retyped)
 
 
+def bytes_saved():
+    files = [os.path.join(folder, name) for folder, _, names in os.walk("data") for name in names]
+    return sum(os.path.getsize(file) for file in files)
+
+
+def retype_lines_of_one_name(ann, book):
+    recipe = {"title": "Salt", "lines": [line(number, "Salt") for number in range(100)]}
+    recipe_id = ann.call("recipes/add", book_id=book, recipe=recipe)
+    record(ann, book, recipe_id, recipe, 0, 1)
+    before = bytes_saved()
+    for turn in range(1, 41):
+        retyped = [line(turn * 100 + number, "Salt") for number in range(100 - turn)]
+        with contextlib.suppress(Refused):
+            recipe = edit(ann, book, recipe_id, recipe, retyped)
+    assert bytes_saved() - before < 10_000_000, bytes_saved() - before
+
+
 def scrambled(lines, dice):
     """Renames or retypes some of the lines, or gives them the names of others."""
     fresh = dice.randrange(1_000, 1 << 40)
@@ -143,6 +160,7 @@ def main():
         book = ann.call("books/start", title="Our kitchen")
         cook_the_largest_recipe(ann, book)
         mischief = ann.call("books/start", title="Mischief")
+        retype_lines_of_one_name(ann, mischief)
         for name_count in [100, 5, 1]:
             edit_in_every_way(ann, mischief, name_count)
         edit_lines_of_one_name(ann, mischief)
