@@ -9,6 +9,12 @@ pub data Lineage {
   later_names: Set<(Int, Text)> = Set(),  // with the key of a name that it or an heir was given
 }
 
+// One edit can add a pair for every two lines, and all of them are saved again at each later edit.
+// This is enough to rename each of a hundred tasted lines twenty times.
+const max_pairs = 2_000
+
+pub fn Lineage.is_too_large(self) -> Bool { @heirs.size > max_pairs - @later_names.size }
+
 // A line with the key of its name, which is too slow to make for each comparison.
 pub type Keyed { pub readonly line: Line, pub readonly key: Text }
   claim @key == key_of(@line.name)

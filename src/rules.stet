@@ -133,6 +133,10 @@ fn heirs_stay(before: State, after: State, user_id: Str) -> Bool {
   })
 }
 
+fn lineages_stay_small(before: State, after: State) -> Bool {
+  after.lineages.all_changes(before.lineages, (_, _, now) => opened(now)?.is_too_large() != true)
+}
+
 // The claim in main.stet keeps this from any code but the rules.
 fn opened<T: Copy + Owned>(row: Private<T>?) -> T? {
   found = try row

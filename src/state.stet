@@ -191,6 +191,9 @@ pub State is saved_state.Stored {
     )
     proved require kept_heirs
 
+    kept_size = tx.keeps_rule("a lineage stays small", lineages_stay_small(before, after))
+    proved require kept_size
+
     kept_meals = tx.keeps_rule(
       "only a partner records or removes a meal, and nobody edits one",
       meals_are_fixed(before, after, user_id),

@@ -186,6 +186,15 @@ test "a line keeps the verdicts that were handed down to it" {
   expect not is_allowed("ann", db => db.lineages.remove(key))
 }
 
+test "a lineage stays small" {
+  key: (Text, Text) = ("ours", "soup")
+  expect is_allowed("ann", db => db.lineages.put(key, salt_after(List.filled_by(2_000, id => id))))
+  expect not is_allowed(
+    "ann",
+    db => db.lineages.put(key, salt_after(List.filled_by(2_001, id => id))),
+  )
+}
+
 test "only a partner records or removes a meal, and nobody edits one" {
   expect is_allowed("bo", db => db.meals.put(("ours", "new"), meal_in("ours", "")))
   expect not is_allowed("cy", db => db.meals.put(("ours", "new"), meal_in("ours", "")))
