@@ -47,6 +47,7 @@ What must never go wrong:
 - When a line is removed, its verdicts pass for good to each line that has its unit and a name that it has gone by, whether that line was added before or after. They don't pass to a line that was at the same meal under that name, such as a garnish, nor to any more lines while one that took them has another name.
 - A line that has been adjusted at a meal can't trade names with another in the same unit.
 - Once a line has been adjusted at a meal, or has taken the place of one that was, its unit can't change. A new line in another unit starts with no verdicts.
+- A recipe remembers up to 2,000 new names and handovers of its tasted lines. Past that it can still be cooked, judged and settled, but not edited.
 - Until the partner joins, suggestions go by the founder's verdicts alone.
 - A partner is reminded of missing verdicts on the book's last three meals. They can still judge older ones.
 - A settled amount shows who settled it, until someone edits it. Either partner can start adjusting it again, and its earlier verdicts still count.

@@ -25,12 +25,19 @@ pub fn follow_edit(
   }
 
   claim if succeeds { adds_only_namesakes(meals, old known, result, edited) }
+  claim if succeeds { not result.is_too_large() }
 
   (was, now) = (KeyedRecipe(before), KeyedRecipe(edited))
   cooked = meals.map(past => KeyedRecipe(past.meal.cooked))
   named = note_names(known, cooked, was)
   spec noted = named
   followed = hand_down(named, cooked, now)
+  if followed.is_too_large() {
+    fail calls.invalid(
+      "Too many lines have been renamed or share a name, so their verdicts can't be followed. Start a new recipe for this."
+    )
+  }
+
   for at, meal in reverse cooked {
     invariant every done in cooked[at..] {
       spares_meal(done.recipe, old known, before, followed, edited)

@@ -114,6 +114,25 @@ test "nor can the trade be made over several saves" with scenarios {
   })
 }
 
+test "each of a hundred tasted lines can be renamed twenty times, and then it's refused"
+    with scenarios {
+  set_time_limit(2m)
+  play(() => {
+    home = kitchen()
+    home.edit_recipe(it => it.lines = List.filled_by(100, id => Line { ..twin, id, name: "{id}" }))
+    _ = cook_as_written(home)
+
+    // A name goes on record at the edit after the one that gave it.
+    for turn in 0..=20 {
+      home.edit_recipe(it => for edit line in it.lines { line.name = "{line.id}, {turn}" })
+    }
+
+    expect home.edit_recipe(it => it.note = "Enough") fails e
+      and e.message.starts_with("Too many lines have been renamed")
+    _ = cook_as_written(home)
+  })
+}
+
 test "an old meal shows the suggestion for the line that took the place of its own"
     with scenarios, test_tabs {
   play(() => {
