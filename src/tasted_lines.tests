@@ -81,6 +81,45 @@ test "a garnish never gets what was said of the chili that it was cooked beside"
   })
 }
 
+test "a line that's typed in again keeps its verdicts from one that has its old name"
+    with scenarios {
+  play(() => {
+    home = kitchen()
+    dine(home, "1", none, :too_much)
+    home.edit_recipe(it => it.lines[1].name = "Chili flakes")
+    add_line(home, twin)
+    retyped = Line { ..twin, id: 10, name: "Chili flakes" }
+    if each(false, true) {
+      home.edit_recipe(it => it.lines[1] = retyped)
+      expect suggestions(home) == ["½ tsp", "40 minutes", "1 tsp"]
+    } else {
+      remove_line(home, spice)
+      add_line(home, retyped)
+      expect suggestions(home)[2] == "½ tsp"
+    }
+  })
+}
+
+test "two lines of one name keep their own verdicts when they're typed in again" with scenarios {
+  play(() => {
+    home = kitchen()
+    add_line(home, Line { ..twin, amount: of("0.25") })
+    meal = cook_as_written(home)
+    home.bo.send(judging(home, meal, :too_little))
+    home.bo.send(judging(home, meal, :too_much, line: twin.id))
+    if each(false, true) {
+      home.edit_recipe(it => for edit line in it.lines { line.id += 20 })
+    } else {
+      home.edit_recipe(it => it.lines[1].id = 20)
+      remove_line(home, twin.id)
+      expect suggestions(home) == ["1½ tsp", "40 minutes"]
+      add_line(home, Line { ..twin, id: 21, amount: of("0.25") })
+    }
+
+    expect suggestions(home) == ["1½ tsp", "40 minutes", "⅛ tsp"]
+  })
+}
+
 test "a tasted line can't trade names with another" with scenarios {
   play(() => {
     home = kitchen()
