@@ -6,7 +6,9 @@ The brief leaves these open. Each says what the app does until the owner decides
 - **What does "right" do to a range?** It doesn't narrow it. But once both partners have called the same amount right, and nothing rules it out, that amount is suggested in place of the middle.
 - **What's the middle when the overlap has only one end?** There isn't one, and half of "45 minutes is too much" would be raw chicken. The app suggests an amount that someone called right, or else the recipe's own, if that's still in range. Otherwise it goes a modest step past the end.
 - **Do old verdicts expire?** No. Someone whose taste has changed can change or take back their own.
-- **When is a new line the same ingredient as an old one?** When the old one has been removed, and they have the same unit and name. So retyping a line never clears its verdicts, and a garnish that's added later under that name gets them if the first line goes.
+- **When is a new line the same ingredient as an old one?** When the old one has been removed, and they have the same unit and name. The app guesses, and the alternative is for the editor to ask. A wrong guess can't be undone, and goes one of two ways:
+  - A line gets verdicts that weren't about it, so the app may say that no amount fits. That happens to a garnish when the line whose name it has, or once had, is removed. It also happens when two lines of one name are replaced and can't be told apart.
+  - A line goes without its verdicts, so the app may suggest an amount that was called too much. That happens when Chili is typed over with Cumin and a new Chili is added, since it looks like a renaming. It can happen to a line that's retyped in a later save, if another has read just like it and a third has its old name.
 - **May a settled amount go against a verdict?** Yes, since it's the way out when no amount suits both. The app first says whose verdict it goes against.
 - **May relatives see meals and verdicts?** No. The brief gives them the recipes.
 - **Can a partner leave, or be replaced?** No. The ranges belong to those two people.
@@ -41,11 +43,12 @@ What must never go wrong:
 - A recipe is never deleted. A partner can put it away, which hides it from relatives, and bring it back.
 - A recipe has up to 100 lines. One that's being adjusted needs an amount to start from.
 - Whoever records a meal is its cook. It can be for any day up to today, going by the earliest time zone.
-- The same recipe can't be recorded twice for one day with the same amounts.
+- The same recipe can't be recorded twice for one day with the same amounts, unless it has changed in between.
 - The cook can remove a meal that was a mistake, unless their partner has a verdict on it.
 - Verdicts follow a line through renaming and reordering. While that line is in the recipe, another with its name, or its old name, starts with none.
-- When a line is removed, its verdicts pass for good to each line that has its unit and a name that it has gone by, whether that line was added before or after. They don't pass to a line that was at the same meal under that name, such as a garnish, nor to any more lines while one that took them has another name.
-- A line that has been adjusted at a meal can't trade names with another in the same unit.
+- A line that's typed in again, with the same name and unit, is the same line. That holds in the save that removes it, and later for the last 100 removed lines, unless it could as well be another. Lines of one name are told apart by their amounts, and then by their order.
+- Otherwise, when a line is removed, its verdicts pass for good to each line that has its unit and a name that it has gone by, whether that line was added before or after. They don't pass to a line that was at the same meal under that name, such as a garnish, nor to any more lines while one that took them has another name.
+- A line that has been adjusted at a meal can't trade names with another in the same unit, in one save. If both were at that meal, it can't over several saves either.
 - Once a line has been adjusted at a meal, or has taken the place of one that was, its unit can't change. A new line in another unit starts with no verdicts.
 - A recipe remembers up to 2,000 new names and handovers of its tasted lines. Past that it can still be cooked, judged and settled, but not edited.
 - Until the partner joins, suggestions go by the founder's verdicts alone.

@@ -17,11 +17,11 @@ Create an account with the code that `stet run` prints in place of mailing it. T
 - The order of the verdicts, the names beside the ranges, the kitchen measure, and the choice within an overlap that has an open end are only tested.
 
 **Editing a recipe**
-- An edit that's accepted is saved as it was sent, and a line that stays keeps its verdicts and the unit that they were given in.
+- An edit that's accepted is saved as it was sent, except that a new line may get the id of an earlier one with its name and unit. A line that stays keeps its verdicts and the unit that they were given in.
 - If a line that wasn't at a meal has a tasted line's unit and a name that it has gone by, that meal's verdicts on it still count toward some line of the edited recipe.
 - If an edit leaves the recipe with the names and units that it had at a meal, each verdict from that meal counts toward a line of the same name and unit, whatever edits came between. That leaves out a name that the meal had twice.
 - No mutation can change a tasted line's own unit, record a meal in other units than its recipe's, or erase the record that one line took another's place.
-- Which edits are accepted is only tested. So is which line gets the verdicts in the other cases. `tasted_lines.follow_edit` is proved to pass them on only from a line that's gone, and only by a name on record. That no wrong name gets on record is only tested.
+- Which edits are accepted is only tested. So is that a line that's typed in again gets its own verdicts back, and which line gets them in the other cases. `tasted_lines.follow_edit` is proved to pass them on only from a line that's gone, and only by a name on record. That no wrong name gets on record is only tested.
 
 **Meals and verdicts**
 - A meal is accepted exactly when a partner records it from the current recipe, with every adjusted amount, and the recipe isn't put away, the day has come, and it isn't a repeat. It's saved with the amounts, day and note that were sent, and its sender as cook.
@@ -47,7 +47,7 @@ The store checks every change against the rules in src/state.stet, and saves non
 
 ## Finding your way
 - share/ has amounts, ranges and suggestions, which the server and the page both use.
-- src/ is the server. Start with state.stet and rules.stet for what's saved, and access.stet for who may see it. lineage.stet and tasted_lines.stet keep verdicts with their lines. stored.stet and the files that end in _claims define the words that claims use.
+- src/ is the server. Start with state.stet and rules.stet for what's saved, and access.stet for who may see it. retyping.stet, lineage.stet and tasted_lines.stet keep verdicts with their lines. stored.stet and the files that end in _claims define the words that claims use.
 - site/src/ is the page, with a file for each screen.
 
 The page uses Stet's look, data table, sortable list, dialogs, menus, tabs, toasts, tooltips and icons. The chart is drawn by hand, since there's no part for one. Units are a plain select and not a combobox, since there are only fifteen.

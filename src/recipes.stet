@@ -5,6 +5,7 @@ import server/backend { Tx, User }
 import ../share/recipe { Course, Recipe }
 import ./access
 import ./account
+import ./retyping
 import ./state { SavedRecipe, State }
 import ./tasted_lines
 
@@ -70,10 +71,10 @@ export mutation update(
 ) -> Recipe {
   spec was = (old db).stored_recipe(book_id, id)
 
-  // What's saved is what was sent, so it can't show a relative anything of the meals.
+  // What's saved is what was sent, except that a line that's typed in again has its old id.
   claim if succeeds {
     was is some(it)
-      and change.over(it.recipe) == result
+      and retyping.differs_by_old_ids(change.over(it.recipe), result, it.removed + it.recipe.lines)
       and db.stored_recipe(book_id, id)?.recipe == result
   }
 
@@ -94,8 +95,10 @@ export mutation update(
   partner = access.partner(db, user, book_id)
   var saved = partner.recipe(db, id)
   before = copy saved.recipe
-  saved.recipe = change.over(before)
-  check_lines(saved.recipe)
+  sent = change.over(before)
+  check_lines(sent)
+  saved.recipe = retyping.with_old_ids(sent, before, saved.removed)
+  saved.removed = retyping.still_removed(saved.removed, before, saved.recipe)
   meals = partner.meals_of(db, id)
   known = tasted_lines.follow_edit(partner.lineage(db, id), meals, before, saved.recipe)
   partner.save_lineage(edit db, id, known)

@@ -136,7 +136,7 @@ fn notebook_after(steps: [Step]) -> Notebook {
       }
     }
 
-    notebook.save(lines) catch calls.CallError(e) { expect e.message.contains("trade names") }
+    _ = notebook.save_unless_trade(lines)
   }
 
   notebook
@@ -155,6 +155,15 @@ fn Notebook.save(edit self, lines: [Line]) {
   _ = update(cook(), edit @db, @book, @id, Edit.of(was, Recipe { ..was, lines }))
   @removed += was.lines.filter(line => lines.all(it => it.id != line.id))
   expect Set.of(@lines().map(it => it.id)).size == lines.size
+}
+
+fn Notebook.save_unless_trade(edit self, lines: [Line]) -> Bool {
+  @save(lines) catch calls.CallError(e) {
+    expect e.message.contains("trade names")
+    return false
+  }
+
+  true
 }
 
 fn Notebook.dine(edit self, edit tx: Tx) {
@@ -192,7 +201,7 @@ test "typing lines in again in one save changes no line's verdicts" (
   expect notebook.tastings() == left_alone.tastings()
 }
 
-// If it reads just like a line that was removed before, nobody can say which of them is meant.
+// If it reads just like another line, past or present, nobody can say which of them is meant.
 test "a line that's removed, and typed in again later, has the verdicts that it had" (
   steps: Steps,
   place: Place,
@@ -203,8 +212,10 @@ test "a line that's removed, and typed in again later, has the verdicts that it 
   at = place % lines.size
   had = copy notebook.tastings()[at]
   line = lines.remove(at)
-  if notebook.removed.any(it => it.name == line.name and it.amount == line.amount) { return }
-  notebook.save(lines)
+  if (lines + notebook.removed).any(it => it.name == line.name and it.amount == line.amount) { return }
+
+  // Without this line, two others may be left with each other's names.
+  if not notebook.save_unless_trade(lines) { return }
   lines.insert(at, Line { ..line, id: notebook.new_number() })
   notebook.save(lines)
   expect had.all(tasting => notebook.tastings()[at].has(tasting))

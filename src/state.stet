@@ -59,6 +59,7 @@ pub data SavedRecipe {
   recipe: Recipe,
   settlements: Map<Int, Settlement> = Map(),  // by line id
   is_put_away: Bool = false,
+  removed: List<Line> = [],  // the latest lines to be taken out, in case they're typed in again
 }
 
 // `cooked` is a whole copy of the recipe, with the amounts that were used in place of its own. So

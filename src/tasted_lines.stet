@@ -243,8 +243,9 @@ fn find_trade(
 }
 
 fn has_anothers_name(keyed: Keyed, cooked: KeyedRecipe, before: KeyedRecipe) -> Bool {
+  is_renamed = before.lines.any(it => it.line.id == keyed.line.id and not it.is_like(keyed))
   cooked.lines.any(it => it.is_like(keyed))
-    or (before.lines.any(it => it.is_like(keyed)) and not before.lists_as(keyed.line.id, keyed))
+    or (is_renamed and before.lines.any(it => it.is_like(keyed)))
 }
 
 // Whether the tasted line's name has gone to another line, and its verdicts haven't.

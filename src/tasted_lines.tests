@@ -120,6 +120,47 @@ test "two lines of one name keep their own verdicts when they're typed in again"
   })
 }
 
+test "a line that was removed over a hundred lines ago still hands on its verdicts" with scenarios {
+  play(() => {
+    home = kitchen()
+    dine(home, "1", none, :too_much)
+    home.edit_recipe(it => it.lines = List.filled_by(100, i => Line { id: 100 + i, name: "Salt" }))
+    home.edit_recipe(it => it.lines = [])
+    add_line(home, twin)
+    expect home.recipe().lines == [twin] and suggestions(home) == ["½ tsp"]
+  })
+}
+
+test "Bo clears the list and pastes it in again, and no suggestion changes"
+    with scenarios, test_tabs {
+  play(() => {
+    home = kitchen()
+    add_line(home, Line { ..twin, amount: of("3") })
+    home.bo.send(judging(home, cook_as_written(home), :too_much))
+    tab = home.open_recipe(home.bo)
+    tab.click("Edit")
+    for _ in 0..5 { tab.click("Remove line 1") }
+    tab.click("Paste a list")
+    tab.type("One ingredient on each line", "3 tsp chili\n1 tsp chili")
+    tab.click("Add these")
+    for number in [1, 2] { tab.click("Still adjusting {number}") }
+    tab.click("Save the recipe")
+    expect tab.texts(css(".next-time")) == ["Next time, try 3 tsp", "Next time, try ½ tsp"]
+  })
+}
+
+test "a line that replaces another isn't mistaken for a garnish that was removed" with scenarios {
+  play(() => {
+    home = kitchen()
+    add_line(home, Line { ..twin, amount: of(each("1", "0.25")) })
+    home.bo.send(judging(home, cook_as_written(home), :too_much))
+    remove_line(home, twin.id)
+    add_line(home, Line { ..twin, id: 10 })
+    remove_line(home, spice)
+    expect suggestions(home) == ["40 minutes", "½ tsp"]
+  })
+}
+
 test "a tasted line can't trade names with another" with scenarios {
   play(() => {
     home = kitchen()
@@ -136,7 +177,22 @@ test "a tasted line can't trade names with another" with scenarios {
   })
 }
 
-test "nor can the trade be made over several saves" with scenarios {
+test "typing a line in again isn't a trade, even if another line has each of its names"
+    with scenarios {
+  play(() => {
+    home = kitchen()
+    dine(home, "1", none, :too_much)
+    flakes = Line { ..twin, id: 10, name: "Chili flakes" }
+    home.edit_recipe(it => it.lines[1].name = flakes.name)
+    home.edit_recipe(it => it.lines += [Line { ..flakes, amount: of("2") }])
+    remove_line(home, spice)
+    add_line(home, twin)
+    add_line(home, Line { ..flakes, id: 11 })
+    expect suggestions(home)[3] == "½ tsp"
+  })
+}
+
+test "a trade with a line of the same meal can't be made over several saves" with scenarios {
   play(() => {
     home = kitchen()
     add_line(home, Line { ..twin, name: "Cumin" })
@@ -177,7 +233,12 @@ test "an old meal shows the suggestion for the line that took the place of its o
   play(() => {
     home = kitchen()
     meal = dine(home, "1", none, :too_much)
-    home.edit_recipe(it => it.lines[1] = twin)
+    if each(false, true) { add_line(home, twin) }
+    home.edit_recipe(it => {
+      it.lines[1] = twin
+      it.lines.truncate(4)
+    })
+
     tab = home.bo.open_tab("/books/{home.book}/meals/{meal}")
     expect tab.texts(css(".next-time")) == ["Next time, try ½ tsp", "Next time, try 40 minutes"]
     tab.click("Chili was too little")
