@@ -25,6 +25,11 @@ test "what can't be made out stays in the name" {
   ]
 }
 
+test "a unit that starts with a capital isn't cut in two" {
+  expect parts("1Kg potatoes\nKg of flour")
+    == ["1 | kilogram | potatoes", "? | piece | Kg of flour"]
+}
+
 test "every line that's read has a name" (text: Text) {
   expect read(text).all(line => not line.name.is_empty())
 }
