@@ -30,6 +30,18 @@ test "a unit that starts with a capital isn't cut in two" {
     == ["1 | kilogram | potatoes", "? | piece | Kg of flour"]
 }
 
+test "any amount and unit are read, however they're spaced or capitalized" (
+  amount: Amount,
+  unit: Unit,
+) {
+  if unit is :piece { return }
+  word = unit.plural
+  capitalized = if word[0] is 'a'..='z' { word[..1].upper_ascii() + word[1..] } else { Text(word) }
+  typed = each(Text(word), word.upper_ascii(), capitalized)
+  expect read("{amount}{each("", " ")}{typed} of it")
+    == [PastedLine { amount, unit, name: "of it" }]
+}
+
 test "every line that's read has a name" (text: Text) {
   expect read(text).all(line => not line.name.is_empty())
 }
