@@ -18,10 +18,11 @@ fn words_of(line: Str) -> List<Text> {
     line.replace("\t", " ").split(' ').list().filter(it => not it.is_empty()).map(it => Text(it))
   if words.first() is some("-" | "*" | "•") { _ = words.remove(0) }
   first = copy (words.first() else return words)
-  letters_at = first.bytes.find_where(c => c is 'a'..='z') else 0
-  if letters_at > 0 and unit_named(first[letters_at..]) is not none {
-    words[0] = first[letters_at..]
-    words.insert(0, first[..letters_at])
+  unit_at =
+    first.find_bytes("°") else first.bytes.find_where(c => c is 'a'..='z' | 'A'..='Z') else 0
+  if unit_at > 0 and unit_named(first[unit_at..]) is not none {
+    words[0] = first[unit_at..]
+    words.insert(0, first[..unit_at])
   }
 
   words
