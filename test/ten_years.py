@@ -90,6 +90,18 @@ def edit_lines_of_one_name(ann, book):
     edit(ann, book, recipe_id, recipe, retyped)
 
 
+def read_lines_that_took_anothers_name(ann, book):
+    lines = [line(number, ("É" if number < 44 else "È") * 80) for number in range(88)]
+    recipe = {"title": "Salt", "lines": lines}
+    recipe_id = ann.call("recipes/add", book_id=book, recipe=recipe)
+    for day in range(100):
+        record(ann, book, recipe_id, recipe, day, 1)
+    edit(ann, book, recipe_id, recipe, [each | {"name": "É" * 80} for each in lines[44:]])
+    started = time.monotonic()
+    ann.call("adjusting/progress", book_id=book, recipe_id=recipe_id)
+    assert time.monotonic() - started < 3, time.monotonic() - started
+
+
 def bytes_saved():
     files = [os.path.join(folder, name) for folder, _, names in os.walk("data") for name in names]
     return sum(os.path.getsize(file) for file in files)
@@ -164,6 +176,7 @@ def main():
         for name_count in [100, 5, 1]:
             edit_in_every_way(ann, mischief, name_count)
         edit_lines_of_one_name(ann, mischief)
+        read_lines_that_took_anothers_name(ann, mischief)
         porridge = cook_for_ten_years(ann, book)
 
     with serving() as ann:
