@@ -8,8 +8,8 @@ import ../share/recipe { Line, Recipe }
 import ../share/suggestion { Suggestion }
 import ./access
 import ./account
-import ./history { PastMeal, Seat }
-import ./lineage { Lineage }
+import ./history { History, PastMeal, Seat }
+import ./lineage { KeyedRecipe, Lineage }
 import ./state { State }
 
 pub data Taster { key seat: Seat, name: Text, tastings: List<Tasting>, range: Range }
@@ -40,31 +40,29 @@ export query progress(user: User, db: State, book_id: Text, recipe_id: Text) -> 
 
   partner = access.partner_unless_relative(db, user, book_id) else return []
   names = account.couples_names(db, partner.book(db))
-  meals = partner.meals_of(db, recipe_id)
+  eaten = History(partner.meals_of(db, recipe_id))
   saved = partner.recipe(db, recipe_id)
   known = partner.lineage(db, recipe_id)
-  answers = saved.recipe.adjusting().map(line => progress_of(line, meals, known, names))
+  answers = saved.recipe.adjusting().map(line => progress_of(line, eaten, known, names))
   prove every it in answers {
     it.has_saved_tastings(db, book_id, recipe_id) and it.is_sound(db, book_id, recipe_id)
   } by {
-    from_list_to_store(it, db, book_id, recipe_id, meals, known)
+    from_list_to_store(it, db, book_id, recipe_id, eaten.meals, known)
   }
 
   answers
 }
 
-fn progress_of(line: Line, meals: [PastMeal], known: Lineage, names: [Text]) -> Progress {
+fn progress_of(line: Line, eaten: History, known: Lineage, names: [Text]) -> Progress {
   proved require names.size == 2
-    or (names.size == 1 and every past in meals { past.second.is_empty() })
+    or (names.size == 1 and every past in eaten.meals { past.second.is_empty() })
   claim result.line == line and result.tasters.size == names.size
-  claim every seat: Seat {
-    result.tastings(seat) == history.tastings(meals, known, seat, line)
-  }
+  claim every seat: Seat { result.tastings(seat) == eaten.tastings(known, seat, line) }
 
   claim result.follows_from_tastings()
-  claim result.agrees_with(meals, known)
+  claim result.agrees_with(eaten.meals, known)
 
-  said = Seat.all.map(seat => history.tastings(meals, known, seat, line))
+  said = Seat.all.map(seat => eaten.tastings(known, seat, line))
   Progress {
     line,
     tasters: List.filled_by(names.size, i => Taster {
@@ -74,7 +72,7 @@ fn progress_of(line: Line, meals: [PastMeal], known: Lineage, names: [Text]) -> 
       range: range.left_by(said[i]),
     }),
     overlap: range.overlap(said[0], said[1]),
-    suggestion: history.suggest(meals, known, line),
+    suggestion: eaten.suggest(known, line),
   }
 }
 
@@ -92,15 +90,18 @@ export query links(user: User, db: State, book_id: Text, meal_id: Text) -> List<
   partner = access.partner(db, user, book_id)
   past = partner.meal(db, meal_id)
   recipe_id = past.meal.recipe_id
-  links_to(partner.recipe(db, recipe_id).recipe, past.meal.cooked, partner.lineage(db, recipe_id))
+  cooked = KeyedRecipe(past.meal.cooked)
+  links_to(partner.recipe(db, recipe_id).recipe, cooked, partner.lineage(db, recipe_id))
 }
 
 // A line that's still in the recipe comes before any other that has its verdicts too.
-fn links_to(recipe: Recipe, cooked: Recipe, known: Lineage) -> List<Link> {
-  cooked.adjusting().filter_map(tried => {
+fn links_to(recipe: Recipe, cooked: KeyedRecipe, known: Lineage) -> List<Link> {
+  claim are_true(result, known, cooked.recipe, recipe)
+
+  cooked.lines.filter(it => it.line.is_adjusting).filter_map(tried => {
     counting = recipe.lines.filter(it => known.counts(cooked, tried, it))
-    own = counting.first_where(it => it.id == tried.id)
+    own = counting.first_where(it => it.id == tried.line.id)
     line = try (own else counting.first_where(it => it.is_adjusting))
-    some(Link { tried_id: tried.id, line_id: line.id })
+    some(Link { tried_id: tried.line.id, line_id: line.id })
   })
 }

@@ -3,13 +3,25 @@ import ../share/amount { Amount, most }
 import ../share/range { Tasting }
 import ../share/recipe { Line }
 import ../share/suggestion { Suggestion }
-import ./lineage { Lineage }
+import ./lineage { KeyedRecipe, Lineage }
 import ./state { Meal, State, Verdicts }
 
 // The founder has the first seat. The second is empty until their partner joins.
 pub type Seat = first | second
 
 pub data PastMeal { id: Text, meal: Meal, first: Verdicts, second: Verdicts }
+
+// A recipe's meals, with the keys of what was cooked at each.
+pub type History { pub readonly meals: List<PastMeal>, pub readonly cooked: List<KeyedRecipe> }
+  claim @cooked.size == @meals.size
+  claim every i, past in @meals { @cooked[i].recipe == past.meal.cooked }
+
+pub fn History.new(take meals: List<PastMeal>) -> History {
+  claim identical(result.meals, old meals)
+
+  cooked = meals.map(past => KeyedRecipe(past.meal.cooked))
+  History { meals, cooked }
+}
 
 // A meal and the couple's verdicts on it, as the store has them.
 pub spec fn stored(db: State, book_id: Str, id: Str) -> PastMeal? {
@@ -40,7 +52,15 @@ pub fn PastMeal.verdict(self, seat: Seat, line_id: Int) -> range.Verdict? {
 }
 
 // `ids` saves a search of the lineage for each line that was cooked.
-fn PastMeal.tastings(self, known: Lineage, seat: Seat, line: Line, ids: [Int]) -> List<Tasting> {
+fn PastMeal.tastings(
+  self,
+  cooked: KeyedRecipe,
+  known: Lineage,
+  seat: Seat,
+  line: Line,
+  ids: [Int],
+) -> List<Tasting> {
+  proved require cooked.recipe == @meal.cooked
   proved require every id: Int {
     ids.has(id) == (id == line.id or known.heirs.has((id, line.id)))
   }
@@ -48,22 +68,24 @@ fn PastMeal.tastings(self, known: Lineage, seat: Seat, line: Line, ids: [Int]) -
   claim every it: Tasting { result.has(it) == @says(known, seat, line, it) }
   claim every n: Int { range.respects(n, result) == @allows(known, seat, line, n) }
 
-  @meal.cooked.lines.filter_map(tasted => {
-    if not (ids.has(tasted.id) and known.counts(@meal.cooked, tasted, line)) { return none }
-    some(Tasting { amount: try tasted.amount, verdict: try @verdict(seat, tasted.id) })
+  cooked.lines.filter_map(tasted => {
+    if not (ids.has(tasted.line.id) and known.counts(cooked, tasted, line)) { return none }
+    some(Tasting { amount: try tasted.line.amount, verdict: try @verdict(seat, tasted.line.id) })
   })
 }
 
 // All that one partner has said of one line, and of those whose place it took.
-pub fn tastings(meals: [PastMeal], known: Lineage, seat: Seat, line: Line) -> List<Tasting> {
+pub fn History.tastings(self, known: Lineage, seat: Seat, line: Line) -> List<Tasting> {
   claim every n: Int {
-    range.respects(n, result) == allows(meals, known, seat, line, n)
+    range.respects(n, result) == allows(@meals, known, seat, line, n)
   }
 
-  claim every it: Tasting { result.has(it) == says(meals, known, seat, line, it) }
+  claim every it: Tasting { result.has(it) == says(@meals, known, seat, line, it) }
 
   ids = known.linked_ids(line.id)
-  meals.flat_map(past => past.tastings(known, seat, line, ids))
+  List
+    .filled_by(@meals.size, i => @meals[i].tastings(@cooked[i], known, seat, line, ids))
+    .flat_map(it => it)
 }
 
 // Whether this partner said that of `line` at any of these meals.
@@ -113,13 +135,13 @@ pub spec fn is_sound(offered: Suggestion?, meals: [PastMeal], known: Lineage, li
   }
 }
 
-pub fn suggest(meals: [PastMeal], known: Lineage, line: Line) -> Suggestion? {
-  claim is_sound(result, meals, known, line)
+pub fn History.suggest(self, known: Lineage, line: Line) -> Suggestion? {
+  claim is_sound(result, @meals, known, line)
 
   written = line.amount else panic("a line that's being adjusted has an amount")
   suggestion.suggest(
-    tastings(meals, known, :first, line),
-    tastings(meals, known, :second, line),
+    @tastings(known, :first, line),
+    @tastings(known, :second, line),
     line.unit,
     written,
   )

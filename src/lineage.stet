@@ -67,21 +67,13 @@ pub fn Lineage.linked_ids(self, line_id: Int) -> List<Int> {
 
 // Whether what was said of `tasted`, a line of the meal `cooked`, counts toward `line`. Two lines
 // that were cooked side by side under one name are different things, such as a spice and a garnish.
-pub fn Lineage.counts(self, cooked: Recipe, tasted: Line, line: Line) -> Bool {
-  claim result == @applies(cooked, tasted, line)
-  claim if tasted.id == line.id and tasted.unit == line.unit { result }
-  claim if result {
-    tasted.unit == line.unit and (tasted.id == line.id or @heirs.has((tasted.id, line.id)))
-  }
-
-  if tasted.unit != line.unit or not @links(tasted, line) { return false }
-  tasted.id == line.id
-    or not cooked.lines.any(it => it.id == line.id and Keyed(it).is_like(Keyed(tasted)))
-}
-
-// The same, for code that asks it of every pair of lines.
-pub fn Lineage.counts_keyed(self, cooked: KeyedRecipe, tasted: Keyed, line: Line) -> Bool {
+pub fn Lineage.counts(self, cooked: KeyedRecipe, tasted: Keyed, line: Line) -> Bool {
   claim result == @applies(cooked.recipe, tasted.line, line)
+  claim if tasted.line.id == line.id and tasted.line.unit == line.unit { result }
+  claim if result {
+    tasted.line.unit == line.unit
+      and (tasted.line.id == line.id or @heirs.has((tasted.line.id, line.id)))
+  }
 
   tasted.line.unit == line.unit
     and @links(tasted.line, line)

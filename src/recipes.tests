@@ -212,7 +212,9 @@ test "a line that's removed, and typed in again later, has the verdicts that it 
   at = place % lines.size
   had = copy notebook.tastings()[at]
   line = lines.remove(at)
-  if (lines + notebook.removed).any(it => it.name == line.name and it.amount == line.amount) { return }
+  if (lines + notebook.removed).any(it => it.name == line.name and it.amount == line.amount) {
+    return
+  }
 
   // Without this line, two others may be left with each other's names.
   if not notebook.save_unless_trade(lines) { return }

@@ -65,7 +65,8 @@ fn old_id(line: Line, added: [Keyed], missing: [Keyed], likeness: Likeness) -> I
 }
 
 fn ids_like(like: Keyed, lines: [Keyed], likeness: Likeness) -> List<Int> {
-  lines.filter(it => it.is_like(like))
+  lines
+    .filter(it => it.is_like(like))
     .filter(it => likeness is :any_amount or it.line.amount == like.line.amount)
     .map(it => it.line.id)
 }

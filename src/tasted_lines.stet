@@ -81,7 +81,7 @@ fn new_names(known: Lineage, cooked: KeyedRecipe, recipe: KeyedRecipe) -> List<(
 
   cooked.lines.filter(it => it.line.is_adjusting).flat_map(tasted => {
     renamed = recipe.lines.filter(
-      it => known.counts_keyed(cooked, tasted, it.line) and it.line.name != tasted.line.name
+      it => known.counts(cooked, tasted, it.line) and it.line.name != tasted.line.name
     )
     renamed.map(it => (tasted.line.id, it.key))
   })
@@ -170,7 +170,7 @@ fn heirs_of(
   }
 
   names = known.names_of(tasted)
-  holders = edited.lines.filter(it => known.counts_keyed(cooked, tasted, it.line))
+  holders = edited.lines.filter(it => known.counts(cooked, tasted, it.line))
   var found = List<(Int, Int)>()
   for i, it in edited.lines {
     invariant every pair: (Int, Int) {
@@ -238,7 +238,7 @@ fn find_trade(
 
   if not has_lost_name(known, cooked, tasted, edited) { return none }
   edited.lines.find_where(
-    it => known.counts_keyed(cooked, tasted, it.line) and has_anothers_name(it, cooked, before)
+    it => known.counts(cooked, tasted, it.line) and has_anothers_name(it, cooked, before)
   )
 }
 
@@ -250,6 +250,6 @@ fn has_anothers_name(keyed: Keyed, cooked: KeyedRecipe, before: KeyedRecipe) -> 
 
 // Whether the tasted line's name has gone to another line, and its verdicts haven't.
 fn has_lost_name(known: Lineage, cooked: KeyedRecipe, tasted: Keyed, edited: KeyedRecipe) -> Bool {
-  not edited.lines.any(it => it.is_like(tasted) and known.counts_keyed(cooked, tasted, it.line))
+  not edited.lines.any(it => it.is_like(tasted) and known.counts(cooked, tasted, it.line))
     and edited.lines.any(it => it.is_like(tasted) and not cooked.lists_as(it.line.id, tasted))
 }
