@@ -1,15 +1,16 @@
 import calls { Seen }
 import server/access_test { Customer }
-import server/scenarios { TestClient, anonymous }
+import server/scenarios { TestClient, anonymous, checkpoint }
 import server/two_worlds
 import ../share/recipe { Recipe }
-import ./account { joined }
+import ./account { joined, mailed_code }
 import ./books
 import ./cooking { dine, judging, recording }
 import ./family { Role, address, let_in }
 import ./invitations
 import ./main { play }
 import ./recipes { Kitchen, chili, kitchen, spice }
+import ./reset
 import ./settling { reopening, settling_at }
 import ./meals
 import ./adjusting
@@ -26,7 +27,7 @@ test "each route keeps families apart" with scenarios {
 test "only the couple can tell what a verdict was" with scenarios {
   set_time_limit(20m)
   two_worlds.run(play, worlds => {
-    home = kitchen()
+    (home, code) = (kitchen(), reset_code("di"))
     (meal, outsiders) =
       (dine(home, "1", :right, none), [home.relative(), joined("Mal"), anonymous()])
     _ = worlds.secretly_either(
@@ -40,13 +41,15 @@ test "only the couple can tell what a verdict was" with scenarios {
       _ = outsider.post_call(Server.meals.page(home.book, meal))
       _ = outsider.post_call(Server.adjusting.links(home.book, meal))
     }
+
+    _ = outsiders[0].post_call(Server.reset.set_password(code, "another-password"))
   })
 }
 
 test "a relative is sent no sign of a meal" with scenarios {
   set_time_limit(20m)
   two_worlds.run(play, worlds => {
-    home = kitchen()
+    (home, code) = (kitchen(), reset_code("di"))
     cy = home.relative()
     recorded = worlds.secretly(
       owner: home.ann,
@@ -61,6 +64,7 @@ test "a relative is sent no sign of a meal" with scenarios {
     home.edit_recipe(it => it.lines[1].id = 9)
     read_about_chili(home, cy)
     for call in [settling_at(home, "2"), reopening(home)] { _ = cy.post_call(call) }
+    _ = cy.post_call(Server.reset.set_password(code, "another-password"))
   })
 }
 
@@ -89,6 +93,15 @@ fn read_about_chili(home: Kitchen, client: TestClient) {
   _ = client.post_call(Server.recipes.page(home.book, home.chili))
   _ = client.post_call(Server.adjusting.progress(home.book, home.chili))
   _ = client.post_call(Server.meals.of_recipe(home.book, home.chili))
+}
+
+// This needs a mailed code, which `two_worlds` can't make up. It's for a new account, since it
+// signs that one out.
+fn reset_code(name: Str) -> Text {
+  _ = joined(name)
+  since = checkpoint()
+  anonymous().send(Server.reset.send_link("{name}@example.com"))
+  mailed_code(name, since)
 }
 
 // What a relative may use comes after `except`, so that a route that's added later is refused too.
