@@ -27,11 +27,11 @@ pub fn follow_edit(
   claim if succeeds { adds_only_namesakes(meals, old known, result, edited) }
   claim if succeeds { not result.is_too_large() }
 
-  (was, now) = (KeyedRecipe(before), KeyedRecipe(edited))
+  (keyed_before, keyed_edited) = (KeyedRecipe(before), KeyedRecipe(edited))
   cooked = meals.map(past => KeyedRecipe(past.meal.cooked))
-  named = note_names(known, cooked, was)
+  named = note_names(known, cooked, keyed_before)
   spec noted = named
-  followed = hand_down(named, cooked, now)
+  followed = hand_down(named, cooked, keyed_edited)
   if followed.is_too_large() {
     fail calls.invalid(
       "Too many lines have been renamed or share a name, so their verdicts can't be followed. Start a new recipe for this."
@@ -44,7 +44,7 @@ pub fn follow_edit(
     }
 
     check_units(followed, meal.recipe, edited)
-    check_names(followed, meal, was, now)
+    check_names(followed, meal, keyed_before, keyed_edited)
     proof steps_spare_meal(meal.recipe, old known, noted, followed, before, edited)
   }
 
@@ -71,13 +71,7 @@ fn note_names(take known: Lineage, meals: [KeyedRecipe], recipe: KeyedRecipe) ->
 }
 
 fn new_names(known: Lineage, cooked: KeyedRecipe, recipe: KeyedRecipe) -> List<(Int, Text)> {
-  claim every tasted in cooked.recipe.lines {
-    every line in recipe.recipe.lines {
-      if tasted.is_adjusting and known.applies(cooked.recipe, tasted, line) {
-        line.name == tasted.name or result.has((tasted.id, lineage.key_of(line.name)))
-      }
-    }
-  }
+  claim has_names(Set.of(result), known, cooked.recipe, recipe.recipe)
 
   cooked.lines.filter(it => it.line.is_adjusting).flat_map(tasted => {
     renamed = recipe.lines.filter(
@@ -137,15 +131,14 @@ fn add_all<T: Key + Copy>(edit set: Set<T>, items: [T]) {
 }
 
 fn new_heirs(known: Lineage, cooked: KeyedRecipe, edited: KeyedRecipe) -> List<(Int, Int)> {
-  spec tasted_lines = cooked.recipe.lines
   claim every pair: (Int, Int) {
-    result.has(pair) == is_new_heir(known, cooked.recipe, tasted_lines, edited.recipe, pair)
+    result.has(pair) == is_new_heir(known, cooked.recipe, cooked.recipe.lines, edited.recipe, pair)
   }
 
   var found = List<(Int, Int)>()
   for at, tasted in cooked.lines {
     invariant every pair: (Int, Int) {
-      found.has(pair) == is_new_heir(known, cooked.recipe, tasted_lines[..at], edited.recipe, pair)
+      found.has(pair) == is_new_heir(known, cooked.recipe, cooked.recipe.lines[..at], edited.recipe, pair)
     }
 
     if tasted.line.is_adjusting and edited.recipe.line(tasted.line.id) is none {
