@@ -12,6 +12,9 @@ The brief leaves these open. Each says what the app does until the owner decides
 - **May a settled amount go against a verdict?** Yes, since it's the way out when no amount suits both. The app first says whose verdict it goes against.
 - **May relatives see meals and verdicts?** No. The brief gives them the recipes.
 - **Can a partner leave, or be replaced?** No. The ranges belong to those two people.
+- **Should verdicts follow a recipe that's doubled?** They don't. Amounts are compared as they are, so twice the beans gets the same suggestion for the chili.
+- **Should there be a limit on books, recipes and meals?** There's none, and anyone can create an account. So a stranger can fill the server's memory. Every save also waits while a recipe is edited, which at worst takes about half a second for each hundred meals of it.
+- **Can someone whose address has an accent be invited?** No. They can create an account, but an invitation needs an address in plain ASCII.
 
 ## Rules that always hold
 Who may do what:

@@ -20,7 +20,7 @@ Create an account with the code that `stet run` prints in place of mailing it. T
 - An edit that's accepted is saved as it was sent, except that a new line may get the id of an earlier one with its name and unit. A line that stays keeps its verdicts and the unit that they were given in.
 - If a line that wasn't at a meal has a tasted line's unit and a name that it has gone by, that meal's verdicts on it still count toward some line of the edited recipe.
 - If an edit leaves the recipe with the names and units that it had at a meal, each verdict from that meal counts toward a line of the same name and unit, whatever edits came between. That leaves out a name that the meal had twice.
-- No mutation can change a tasted line's own unit, record a meal in other units than its recipe's, or erase the record that one line took another's place.
+- No mutation can change a tasted line's own unit, record a meal in other units than its recipe's, erase the record that one line took another's place, or let that record grow past 2,000 entries.
 - Which edits are accepted is only tested. So is that a line that's typed in again gets its own verdicts back, and which line gets them in the other cases. `tasted_lines.follow_edit` is proved to pass them on only from a line that's gone, and only by a name on record. That no wrong name gets on record is only tested.
 
 **Meals and verdicts**
@@ -43,6 +43,7 @@ The store checks every change against the rules in src/state.stet, and saves non
 
 - Who can see recipes and email addresses. The compiler checks that nothing but the store's rules can open a recipe, a meal or a verdict without passing the test of membership.
 - Reading and writing amounts, adding a recipe, settling, the diary, reminders, accounts and mail.
+- That edits and suggestions stay quick on the largest recipe.
 - All that the page shows, including the charts and which way a verdict's arrow points.
 
 ## Finding your way
