@@ -33,7 +33,7 @@ What must never go wrong:
 5. Only a book's partners change its recipes, record its meals and give verdicts on them.
 6. A book has at most two partners, and neither is ever replaced.
 7. Nobody gets into a book without an invitation from one of its partners.
-8. No edit parts a line from its verdicts, or changes the unit that they were given in.
+8. No edit parts a line from its verdicts, or changes the unit that they were given in. For a line that is replaced, see the open question above.
 9. A valid meal or verdict is accepted, and saved as it was sent.
 
 ## Other rules that you'd notice

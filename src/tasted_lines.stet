@@ -138,7 +138,8 @@ fn new_heirs(known: Lineage, cooked: KeyedRecipe, edited: KeyedRecipe) -> List<(
   var found = List<(Int, Int)>()
   for at, tasted in cooked.lines {
     invariant every pair: (Int, Int) {
-      found.has(pair) == is_new_heir(known, cooked.recipe, cooked.recipe.lines[..at], edited.recipe, pair)
+      found.has(pair)
+        == is_new_heir(known, cooked.recipe, cooked.recipe.lines[..at], edited.recipe, pair)
     }
 
     if tasted.line.is_adjusting and edited.recipe.line(tasted.line.id) is none {
