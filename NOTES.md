@@ -3,17 +3,9 @@
 ## Open questions
 The brief leaves these open. Each says what the app does until the owner decides otherwise.
 
-- **What does "right" do to a range?** It doesn't narrow it. But once both partners have called the same amount right, and nothing rules it out, that amount is suggested in place of the middle.
-- **What's the middle when the overlap has only one end?** There isn't one, and half of "45 minutes is too much" would be raw chicken. The app suggests an amount that someone called right, or else the recipe's own, if that's still in range. Otherwise it goes a modest step past the end.
-- **Do old verdicts expire?** No. Someone whose taste has changed can change or take back their own.
 - **When is a new line the same ingredient as an old one?** When the old one has been removed, and they have the same unit and name. The app guesses, and the alternative is for the editor to ask. A wrong guess can't be undone, and goes one of two ways:
   - A line gets verdicts that weren't about it, so the app may say that no amount fits. That happens to a garnish when the line whose name it has, or once had, is removed. It also happens when two lines of one name are replaced and can't be told apart.
   - A line goes without its verdicts, so the app may suggest an amount that was called too much. That happens when Chili is typed over with Cumin and a new Chili is added, since it looks like a renaming. It can happen to a line that's retyped in a later save, if another has read just like it and a third has its old name.
-- **May a settled amount go against a verdict?** Yes, since it's the way out when no amount suits both. The app first says whose verdict it goes against.
-- **May relatives see meals and verdicts?** No. The brief gives them the recipes.
-- **Can a partner leave, or be replaced?** No. The ranges belong to those two people.
-- **Should verdicts follow a recipe that's doubled?** They don't. Amounts are compared as they are, so twice the beans gets the same suggestion for the chili.
-- **Should there be a limit on books, recipes and meals?** There's none, and anyone can create an account. So a stranger can fill the server's memory. Every save also waits while a recipe is edited, which at worst takes about half a second for each hundred meals of it.
 - **Can someone whose address has an accent be invited?** No. They can create an account, but an invitation needs an address in plain ASCII.
 
 ## Rules that always hold
@@ -31,18 +23,23 @@ What must never go wrong:
 3. Nobody can give, change or remove another person's verdict, not even by removing its meal.
 4. A recorded meal never changes. Editing a recipe, settling an amount or putting a recipe away touches no meal and no verdict.
 5. Only a book's partners change its recipes, record its meals and give verdicts on them.
-6. A book has at most two partners, and neither is ever replaced.
+6. A book has at most two partners, and neither ever leaves or is replaced.
 7. Nobody gets into a book without an invitation from one of its partners.
 8. No edit parts a line from its verdicts, or changes the unit that they were given in. For a line that is replaced, see the open question above.
 9. A valid meal or verdict is accepted, and saved as it was sent.
 
 ## Other rules that you'd notice
 - An amount is from 0 to 9999, to a thousandth of its unit. "No such amount" means none of those.
+- "Right" doesn't narrow a range. But once both partners have called the same amount right, and nothing rules it out, that amount is suggested in place of the middle.
+- An overlap with only one end has no middle. The app then suggests an amount that someone called right, or else the recipe's own, if that's still in range. Otherwise it goes a modest step past the end.
+- Verdicts don't expire. Someone whose taste has changed can change or take back their own.
+- Verdicts don't follow a recipe that's doubled. Amounts are compared as they are, so twice the beans gets the same suggestion for the chili.
 - A middle is rounded to a kitchen measure, such as ¼ tsp or 5 g, and to a finer one as the overlap narrows.
 - An invitation is to an email address. Whoever has confirmed that address finds it on their bookshelf, and accepts or declines. It lasts until then, or until a partner withdraws it or removes that person as a relative.
 - Each invitation is also mailed. One person can send 20 in a day.
 - Only one person at a time can be invited as a partner. A relative can be, and then stops being a relative.
 - One person can keep or read several books. A book can be thrown away only while it has no recipe, and nobody else is in it or invited.
+- There's no limit on books, recipes or meals.
 - A recipe is never deleted. A partner can put it away, which hides it from relatives, and bring it back.
 - A recipe has up to 100 lines. One that's being adjusted needs an amount to start from.
 - Whoever records a meal is its cook. It can be for any day up to today, going by the earliest time zone.
@@ -56,5 +53,6 @@ What must never go wrong:
 - A recipe remembers up to 2,000 new names and handovers of its tasted lines. Past that it can still be cooked, judged and settled, but not edited.
 - Until the partner joins, suggestions go by the founder's verdicts alone.
 - A partner is reminded of missing verdicts on the book's last three meals. They can still judge older ones.
+- A settled amount may go against a verdict, since it's the way out when no amount suits both. The app first says whose verdict it goes against.
 - A settled amount shows who settled it, until someone edits it. Either partner can start adjusting it again, and its earlier verdicts still count.
 - In the list of ingredients, partners see the suggested amount and relatives see the written one.
