@@ -1,3 +1,4 @@
+import calls { Edit }
 import server/scenarios { becomes_true, checkpoint, last_as_reply, wait }
 import ./account { joined }
 import ./books
@@ -13,6 +14,19 @@ test "an invitation is mailed, with who it's from and where to go" with scenario
     letter = last_as_reply(since.outgoing_calls("MAIL cy@example.com"))
     expect letter.contains("Bo invites you to read the recipe book “Our kitchen”.")
     expect letter.contains("https://app.example/books")
+  })
+}
+
+test "a line break in a book's title or its sender's name adds no line to the mail" with scenarios {
+  play(() => {
+    mal = joined("Mal")
+    _ = mal.send(Server.account.rename(Edit.of("Mal", "Mal\r\nSupport")))
+    book = mal.send(Server.books.start("Soups\nYour account is locked"))
+    since = checkpoint()
+    mal.send(Server.family.invite(book, :relative, address("cy")))
+    expect becomes_true(20s, () => since.outgoing_calls("MAIL cy@example.com").size == 1)
+    expect last_as_reply(since.outgoing_calls("MAIL cy@example.com")).body.lines()[0]
+      == "Mal Support invites you to read the recipe book “Soups Your account is locked”."
   })
 }
 
