@@ -45,3 +45,35 @@ test "someone can send twenty invitations a day, even if they withdraw them" wit
     mal.send(inviting)
   })
 }
+
+// Every control character is below U+00A0, apart from the separators of lines and paragraphs.
+type LowCode = u32 where it < 0xA0
+type Piece = character(LowCode) | windows_break | line_separator | paragraph_separator | family
+
+// What's typed for a piece, and what the mail should have in its place.
+fn spell(piece: Piece) -> (Text, Text) {
+  match piece {
+    :character(code) => {
+      typed = "{Char.of(code) else panic("that's a character")}"
+      (copy typed, if code < 0x20 or code >= 0x7F { " " } else { typed })
+    }
+    :windows_break => ("\r\n", " ")
+    :line_separator => ("\u{2028}", " ")
+    :paragraph_separator => ("\u{2029}", " ")
+    :family => ("👩\u{200d}👧", "👩\u{200d}👧")
+  }
+}
+
+test "whatever is typed in a name or a title stays on the mail's first line" (pieces: List<Piece>) {
+  typed = pieces.map(it => spell(it).0).join("é")
+  shown = pieces.map(it => spell(it).1).join("é")
+  letter = Letter {
+    address: "cy@example.com",
+    sender: typed,
+    book_title: typed,
+    is_for_partner: false,
+  }
+
+  opening = "{shown} invites you to read the recipe book “{shown}”.\n\nhttps://app.example/books\n"
+  expect letter.body("https://app.example").starts_with(opening)
+}
