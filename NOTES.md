@@ -36,7 +36,7 @@ What must never go wrong:
 - Verdicts don't follow a recipe that's doubled. Amounts are compared as they are, so twice the beans gets the same suggestion for the chili.
 - A middle is rounded to a kitchen measure, such as ¼ tsp or 5 g, and to a finer one as the overlap narrows.
 - An invitation is to an email address. Whoever has confirmed that address finds it on their bookshelf, and accepts or declines. It lasts until then, or until a partner withdraws it or removes that person as a relative.
-- Each invitation is also mailed. One person can send 20 in a day.
+- Each invitation is also mailed. One person can send 20 in a day. In the mail, each line break or other control character in the book's title or the sender's name is a space, and so is a mark that changes the direction of text.
 - Only one person at a time can be invited as a partner. A relative can be, and then stops being a relative.
 - One person can keep or read several books. A book can be thrown away only while it has no recipe, and nobody else is in it or invited.
 - There's no limit on books, recipes or meals.

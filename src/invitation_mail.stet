@@ -67,11 +67,21 @@ fn Letter.body(self, site_url: Href) -> Text {
   link: Href = "{site_url}/books"
   verb = if @is_for_partner { "help keep" } else { "read" }
   """
-    {@sender} invites you to {verb} the recipe book “{@book_title}”.
+    {on_one_line(@sender)} invites you to {verb} the recipe book “{on_one_line(@book_title)}”.
 
     {link}
 
     Open that link, and sign in or create an account as {@address}.
     If you didn't expect this email, ignore it.
     """
+}
+
+// A stranger writes these, and mustn't be able to add what looks like a paragraph of the app's.
+fn on_one_line(typed: Str) -> Text {
+  var line = ""
+  for c in typed.replace("\r\n", "\n").chars {
+    line.push_char(if c.is_unsafe_to_print() { ' ' } else { c })
+  }
+
+  line
 }
