@@ -1,10 +1,11 @@
 import calls { Seen }
 import test_tabs { css, open_tab }
-import server/scenarios { TestClient, becomes_true }
-import ./account { join_by_form, joined }
+import server/scenarios { TestClient, becomes_true, checkpoint }
+import ./account { join_by_form, joined, sign_in_by_form }
 import ./books
 import ./invitations
 import ./main { play }
+import ./recipes { kitchen }
 
 // Ann and Bo, and the book that they keep.
 pub data Couple { ann: TestClient, bo: TestClient, book: Text }
@@ -133,6 +134,25 @@ test "Ann invites Bo as her partner, and sees him arrive" with scenarios, test_t
     his.click("Accept Our kitchen")
     expect his.is_visible("Family")
     expect becomes_true(5s, () => hers.texts(css(".couple li > div")) == ["Ann", "Bo"])
+  })
+}
+
+test "José, whose address has an accent, is invited, signs in and reads the recipes"
+    with scenarios, test_tabs {
+  play(() => {
+    home = kitchen()
+    _ = joined("José")
+    (hers, since) = (home.ann.open_tab("/books/{home.book}/family"), checkpoint())
+    hers.type("A relative's email", "josé@example.com")
+    hers.click("Invite a relative")
+    expect hers.texts(css(".relatives li > div")) == ["josé@example.com Invited"]
+    expect becomes_true(20s, () => since.outgoing_calls("MAIL josé@example.com").size == 1)
+
+    his = open_tab("/", browser: "phone")
+    sign_in_by_form(his, "josé", "a-password")
+    his.click("Accept Our kitchen")
+    his.click("Bean chili")
+    expect his.texts(css(".lines li"))[0] == "400 g Beans"
   })
 }
 
