@@ -14,6 +14,18 @@ pub fn joined(name: Str) -> TestClient {
   as_user(name).with_login(post_join(name, mailed_code(name, since)))
 }
 
+// Returns none if that address can't create an account.
+pub fn joined_at(address: Str) -> TestClient? {
+  since = checkpoint()
+  asking = Server.account.join("Guest", address, "a-password", none)
+  if anonymous().post_call(asking).status() == 400 { return none }
+  expect becomes_true(20s, () => since.outgoing_calls("MAIL").any(it => it.contains("Your code")))
+  mails = since.outgoing_calls("MAIL").filter(it => it.contains("Your code"))
+  code = Text(last_as_reply(mails).body.lines()[0])
+  joining = Server.account.join("Guest", address, "a-password", code)
+  as_user("guest").with_login(anonymous().post_call(joining))
+}
+
 fn post_join(name: Str, code: Text?) -> Reply {
   anonymous().post_call(Server.account.join(name, "{name}@example.com", "a-password", code))
 }

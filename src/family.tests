@@ -1,7 +1,7 @@
 import calls { Seen }
 import test_tabs { css, open_tab }
 import server/scenarios { TestClient, becomes_true, checkpoint }
-import ./account { join_by_form, joined, sign_in_by_form }
+import ./account { join_by_form, joined, joined_at, sign_in_by_form }
 import ./books
 import ./invitations
 import ./main { play }
@@ -116,6 +116,49 @@ test "a relative can leave, but can't see or change who else is in the book" wit
     expect ann.send(Server.family.leave(book)) fails e and e.kind is :forbidden
     cy.send(Server.family.leave(book))
     expect cy.send(Server.books.shelf()).is_empty()
+  })
+}
+
+table Letters   | lower: Str | upper: Str {
+  plain         | "jo"       | "JO"
+  accent        | "é"        | "É"
+  loose_accent  | "e\u{301}" | "E\u{301}"
+  sigma         | "ος"       | "ΟΣ"
+  chinese       | "用"       | "用"
+  long_s        | "ſ"        | "ſ"
+  dot           | "."        | "."
+  plus          | "+"        | "+"
+  slash         | "/"        | "/"
+  question_mark | "?"        | "?"
+  percent       | "%"        | "%"
+}
+
+table Host | lower: Str         | upper: Str {
+  plain    | "example.com"      | "EXAMPLE.COM"
+  accent   | "müller.de"        | "MÜLLER.DE"
+  encoded  | "xn--mller-kva.de" | "XN--MLLER-KVA.DE"
+  dotless  | "localhost"        | "LOCALHOST"
+}
+
+test "just the addresses that can create an account can be invited, in either case" (
+  parts: [Letters; 2],
+  host: Host,
+  joins_in_capitals: Bool,
+) with scenarios {
+  set_time_limit(5m)
+  play(() => {
+    lower = "{parts[0].lower}{parts[1].lower}@{host.lower}"
+    upper = "{parts[0].upper}{parts[1].upper}@{host.upper}"
+    (own, to) = if joins_in_capitals { (upper, lower) } else { (lower, upper) }
+    ann = joined("Ann")
+    (book, guest) = (ann.send(Server.books.start("Our kitchen")), joined_at(own))
+    inviting = "\{\"book_id\": \"{book}\", \"role\": \"relative\", \"to\": \"{to}\"}"
+    is_invited = ann.post("/_calls/family/invite", inviting).status() == 200
+    expect is_invited == (guest is not none)
+    invited = guest else return
+    expect invited.send(Server.invitations.mine()).map(it => it.title) == ["Our kitchen"]
+    invited.send(Server.invitations.accept(book, Seen.of(Role.relative)))
+    expect ann.post("/_calls/family/invite", inviting).contains("They can already read this book.")
   })
 }
 
