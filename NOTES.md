@@ -6,7 +6,6 @@ The brief leaves these open. Each says what the app does until the owner decides
 - **When is a new line the same ingredient as an old one?** When the old one has been removed, and they have the same unit and name. The app guesses, and the alternative is for the editor to ask. A wrong guess can't be undone, and goes one of two ways:
   - A line gets verdicts that weren't about it, so the app may say that no amount fits. That happens to a garnish when the line whose name it has, or once had, is removed. It also happens when two lines of one name are replaced and can't be told apart.
   - A line goes without its verdicts, so the app may suggest an amount that was called too much. That happens when Chili is typed over with Cumin and a new Chili is added, since it looks like a renaming. It can happen to a line that's retyped in a later save, if another has read just like it and a third has its old name.
-- **Can someone whose address has an accent be invited?** No. They can create an account, but an invitation needs an address in plain ASCII.
 
 ## Rules that always hold
 Who may do what:
@@ -35,7 +34,7 @@ What must never go wrong:
 - Verdicts don't expire. Someone whose taste has changed can change or take back their own.
 - Verdicts don't follow a recipe that's doubled. Amounts are compared as they are, so twice the beans gets the same suggestion for the chili.
 - A middle is rounded to a kitchen measure, such as ¼ tsp or 5 g, and to a finer one as the overlap narrows.
-- An invitation is to an email address. Whoever has confirmed that address finds it on their bookshelf, and accepts or declines. It lasts until then, or until a partner withdraws it or removes that person as a relative.
+- An invitation is to any email address that could create an account, in any script. Whoever has confirmed that address, in capitals or not, finds it on their bookshelf, and accepts or declines. It lasts until then, or until a partner withdraws it or removes that person as a relative.
 - Each invitation is also mailed. One person can send 20 in a day. In the mail, each line break or other control character in the book's title or the sender's name is a space, and so is a mark that changes the direction of text.
 - Only one person at a time can be invited as a partner. A relative can be, and then stops being a relative.
 - One person can keep or read several books. A book can be thrown away only while it has no recipe, and nobody else is in it or invited.

@@ -3,6 +3,7 @@
 import calls
 import server/backend { User }
 import server/private_rows { Private, Reader }
+import ./addresses
 import ./history { PastMeal, Seat }
 import ./lineage { Lineage }
 import ./state { Book, Invitation, Meal, SavedRecipe, State, Verdicts }
@@ -112,7 +113,7 @@ pub fn invitations(db: State, user: User) -> List<Received> {
 }
 
 fn address_of(db: State, user_id: Str) -> Text {
-  db.addresses.get(user_id) else panic("joining saves an address")
+  addresses.key_of(db.addresses.get(user_id) else panic("joining saves an address"))
 }
 
 // ## Recipes

@@ -85,6 +85,20 @@ test "nobody joins without the code that was mailed to their address" with scena
   })
 }
 
+test "an address with an accent can join by the form, and ask for a new password"
+    with scenarios, test_tabs {
+  play(() => {
+    tab = open_tab("/")
+    join_by_form(tab, "josé")
+    expect tab.is_visible("Menu for josé")
+
+    (other, since) = (open_tab("/forgot-password", browser: "phone"), checkpoint())
+    other.type("Email", "josé@example.com")
+    other.click("Send a link")
+    expect not mailed_code("josé", since).is_empty()
+  })
+}
+
 test "someone changes the name that they go by" with scenarios, test_tabs {
   play(() => {
     tab = joined("Ann").open_tab("/account")

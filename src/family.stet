@@ -1,9 +1,9 @@
 // The people whom the partners let into their book.
 import calls
-import email { Email }
 import server/backend { Tx, User }
 import ./access { Partner }
 import ./account
+import ./addresses
 import ./invitation_mail { Letter }
 import ./state { Invitation, State }
 
@@ -29,17 +29,21 @@ export mutation invite(
   edit tx: Tx,
   book_id: Text,
   role: Role,
-  to: Email,
+  to: Text,
 ) {
-  address = "{to}".lower_ascii()
   partner = access.partner(db, user, book_id)
+  if not addresses.can_join(to) {
+    fail calls.invalid("That isn't a valid email address.", field: "to")
+  }
+
+  address = addresses.key_of(to)
   if why_not_invite(db, partner, role, address) is some(reason) {
     fail calls.invalid(reason, field: "to")
   }
 
   db.invitations.put((book_id, address), Invitation { role, sender_id: user.id })
   invitation_mail.post(edit db, edit tx, Letter {
-    address,
+    address: to.lower_ascii(),
     sender: account.name_of(db, user.id),
     book_title: partner.book(db).title,
     is_for_partner: role is :partner,

@@ -24,9 +24,7 @@ pub fn let_in(host: TestClient, book: Str, name: Str, role: Role) -> TestClient 
   guest
 }
 
-pub fn address(name: Str) -> Email {
-  Email.read("{name}@example.com") else panic("that's an address")
-}
+pub fn address(name: Str) -> Text { "{name}@example.com" }
 
 test "a partner and a relative each get the book on their shelf" with scenarios {
   play(() => {
@@ -152,13 +150,13 @@ test "just the addresses that can create an account can be invited, in either ca
     (own, to) = if joins_in_capitals { (upper, lower) } else { (lower, upper) }
     ann = joined("Ann")
     (book, guest) = (ann.send(Server.books.start("Our kitchen")), joined_at(own))
-    inviting = "\{\"book_id\": \"{book}\", \"role\": \"relative\", \"to\": \"{to}\"}"
-    is_invited = ann.post("/_calls/family/invite", inviting).status() == 200
+    inviting = Server.family.invite(book, :relative, to)
+    is_invited = ann.post_call(inviting).status() == 200
     expect is_invited == (guest is not none)
     invited = guest else return
     expect invited.send(Server.invitations.mine()).map(it => it.title) == ["Our kitchen"]
     invited.send(Server.invitations.accept(book, Seen.of(Role.relative)))
-    expect ann.post("/_calls/family/invite", inviting).contains("They can already read this book.")
+    expect ann.post_call(inviting).contains("They can already read this book.")
   })
 }
 

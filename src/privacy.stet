@@ -2,7 +2,6 @@
 // told about it. Nothing calls this code. `fails nothing` makes sure that refusals are compared
 // too.
 import calls { Edit, Seen }
-import email { Email }
 import server/backend { Now, Tx, User }
 import ../share/amount { Amount }
 import ../share/range { Verdict }
@@ -144,7 +143,7 @@ pub type Mutation =
   | remove_meal
   | rename_book(Edit<BookTitle>)
   | discard_book
-  | invite(Role, Email)
+  | invite(Role, Text)
   | withdraw
   | remove_relative
   | leave

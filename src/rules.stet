@@ -50,14 +50,15 @@ fn no_way_back(before: State, after: State, user_id: Str) -> Bool {
 }
 
 fn State.invited_as(self, book_id: Str, user_id: Str) -> Role? {
-  @invitations.get((book_id, try @addresses.get(user_id)))?.role
+  @invitations.get((book_id, try @address_key(user_id)))?.role
 }
+
+fn State.address_key(self, user_id: Str) -> Text? { key_of(try @addresses.get(user_id)) }
 
 // Anyone may answer their own invitation, and a relative may leave.
 fn partners_host(before: State, after: State, user_id: Str) -> Bool {
   inviting = after.invitations.all_changes(before.invitations, ((book_id, address), _, now) => {
-    before.is_partner(book_id, user_id)
-      or (now is none and before.addresses.get(user_id) == address)
+    before.is_partner(book_id, user_id) or (now is none and before.address_key(user_id) == address)
   })
 
   removing = after.relatives.all_changes(before.relatives, ((book_id, relative_id), _, _) => {

@@ -10,6 +10,7 @@ import server/saved_state
 import server/store
 import ../share/range { Verdict }
 import ../share/recipe { Line, Note, Recipe }
+import ./addresses { key_of }
 import ./lineage { Lineage }
 
 // A form shows the message that follows each `where`.
@@ -80,14 +81,14 @@ pub type Verdicts = Map<Int, Verdict>
 
 pub type State {
   pub names: store.Table<Text, UserName> = store.Table(),  // by user
-  pub addresses: store.Table<Text, Text> = store.Table(),  // by user, in lower case
+  pub addresses: store.Table<Text, Text> = store.Table(),  // by user
   pub books: store.Table<Text, Book, store.InMemory, BookIndexes> = store.Table(),
 
   // By book and user.
   pub relatives: store.Table<(Text, Text), Relative, store.InMemory, RelativeIndexes> =
     store.Table(),
 
-  // By book and email address.
+  // By book and the key of an email address.
   pub invitations: store.Table<(Text, Text), Invitation, store.InMemory, InvitationIndexes> =
     store.Table(),
 

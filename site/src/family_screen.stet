@@ -96,8 +96,10 @@ view InvitedRow(book: Text, invited: Invited) {
 }
 
 view InviteForm(book: Text, role: Role, label: Str, button: Str) {
+  // A browser's own test of an address refuses an accent, so that's left to the server.
   <form
     class="one-line"
+    novalidate
     on.submit={
       await Server.family.invite(book, role, form)
       form.reset()

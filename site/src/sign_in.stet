@@ -13,7 +13,8 @@ pub view SignInForm() {
     if @is_joining {
       <JoinForm/>
     } else {
-      <form on.submit={await Server.account.sign_in(form)}>
+      // A browser's own test of an address refuses an accent, so that's left to the server.
+      <form novalidate on.submit={await Server.account.sign_in(form)}>
         <Field label="Email" name="email" type="email" required autocomplete="username"/>
         <Field
           label="Password"
@@ -51,7 +52,8 @@ view JoinForm() {
     if code is none { @needs_code = true }
   }
 
-  <form on.submit={join(form)}>
+  // The server tests the address here too. Once it has, that field is locked.
+  <form novalidate={not @needs_code} on.submit={join(form)}>
     <Field
       label="Email"
       name="email"
