@@ -15,6 +15,87 @@ fn remove_line(home: Kitchen, id: Int) {
   home.edit_recipe(it => it.lines.retain(line => line.id != id))
 }
 
+fn teaspoons(id: Int, name: Str, amount: Str = "1") -> Line {
+  Line { ..twin, id, name, amount: of(amount) }
+}
+
+// The recipe has only its chili, and Bo has called 1 tsp of that too much.
+fn too_hot() -> Kitchen {
+  home = kitchen()
+  home.edit_recipe(it => it.lines.retain(line => line.id == spice))
+  home.bo.send(judging(home, cook_as_written(home), :too_much))
+  home
+}
+
+// Each line that's being adjusted, with its suggestion and then its verdicts.
+fn standing(home: Kitchen) -> List<Text> {
+  home.bo.send(Server.adjusting.progress(home.book, home.chili)).map(it => {
+    var words =
+      "{it.line.name}: {it.suggestion.map(next => it.line.unit.show(next.amount)) else "none"}"
+    for taster in it.tasters {
+      for said in taster.tastings {
+        words.add("; {taster.name} {said.amount} {said.verdict.words}")
+      }
+    }
+
+    words
+  })
+}
+
+test "a new line can't take the name of a tasted line that was typed over" with scenarios {
+  play(() => {
+    home = too_hot()
+    before = home.recipe()
+    expect home.edit_recipe(it => {
+      it.lines[0].name = "Cumin"
+      it.lines.push(twin)
+    }) fails e
+      and e.field == "lines[1].name"
+      and e.message.contains("now called “Cumin”")
+    expect home.recipe() == before
+
+    home.edit_recipe(it => it.lines[0].name = "Cumin")
+    expect add_line(home, twin) fails e
+      and e.field == "lines[1].name"
+      and e.message.contains("now called “Cumin”")
+      and e.message.contains("“Chili, to garnish”")
+    expect standing(home) == ["Cumin: ½ tsp; Bo 1 too much"]
+  })
+}
+
+test "a garnish never gets the verdicts of flakes that are removed and typed in again"
+    with scenarios {
+  play(() => {
+    home = too_hot()
+    home.edit_recipe(it => it.lines[0].name = "Chili flakes")
+    expect add_line(home, teaspoons(10, "chili", "2")) fails e
+      and e.message.contains("now called “Chili flakes”")
+    add_line(home, teaspoons(10, "Chili, to garnish", "2"))
+    garnish = "Chili, to garnish: 2 tsp"
+    expect standing(home) == ["Chili flakes: ½ tsp; Bo 1 too much", garnish]
+    remove_line(home, spice)
+    expect standing(home) == [garnish]
+
+    for first in [100, 150, 200] {
+      home.edit_recipe(
+        it => it.lines += List.filled_by(50, i => teaspoons(first + i, "{first + i}"))
+      )
+      home.edit_recipe(it => it.lines.truncate(1))
+    }
+
+    kill()
+    start([])
+    both = [teaspoons(11, "Chili"), teaspoons(12, "Chili flakes")]
+    expect home.edit_recipe(it => it.lines += both) fails e and e.field == "lines[2].name"
+    line = both[each(0, 1)]
+    add_line(home, line)
+    expect standing(home) == [garnish, "{line.name}: ½ tsp; Bo 1 too much"]
+    home.edit_recipe(it => it.lines[1].amount = of("0.5"))
+    home.ann.send(judging(home, cook_as_written(home), :too_much, line: home.recipe().lines[1].id))
+    expect standing(home) == [garnish, "{line.name}: ¼ tsp; Ann ½ too much; Bo 1 too much"]
+  })
+}
+
 test "a line gets the verdicts of the one that it replaces, whichever is saved first"
     with scenarios {
   play(() => {
