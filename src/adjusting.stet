@@ -38,6 +38,10 @@ export query progress(user: User, db: State, book_id: Text, recipe_id: Text) -> 
     }
   }
 
+  // These two hold whatever was edited, and whatever the recipe's lineage says.
+  claim if succeeds { every it in result { it.obeys_its_name(db, book_id, recipe_id) } }
+  claim if succeeds { share_no_verdict(result, db, book_id, recipe_id) }
+
   partner = access.partner_unless_relative(db, user, book_id) else return []
   names = account.couples_names(db, partner.book(db))
   eaten = History(partner.meals_of(db, recipe_id))

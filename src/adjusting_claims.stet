@@ -64,6 +64,37 @@ spec fn suits_both(db: State, book_id: Str, recipe_id: Str, line: Line, n: Int) 
   }
 }
 
+// Whether the suggestion fits every verdict that was given under its line's name and unit.
+spec fn Progress.obeys_its_name(self, db: State, book_id: Str, recipe_id: Str) -> Bool {
+  next = @suggestion else return true
+  every id: Text {
+    if history.stored(db, book_id, id) is some(past) and past.meal.recipe_id == recipe_id {
+      every tasted in past.meal.cooked.lines {
+        if lineage.are_alike(tasted, @line) and tasted.amount is some(used) {
+          said = [past.first.get(tasted.id), past.second.get(tasted.id)]
+          (next.amount.thousandths > used.thousandths or not said.has(:too_little))
+            and (next.amount.thousandths < used.thousandths or not said.has(:too_much))
+        }
+      }
+    }
+  }
+}
+
+// Whether no line of any meal counts toward two of these. By `has_saved_tastings`, each of them has
+// only the verdicts that count toward it.
+spec fn share_no_verdict(answers: [Progress], db: State, book_id: Str, recipe_id: Str) -> Bool {
+  known = db.stored_lineage(book_id, recipe_id)
+  every cooked: Recipe {
+    every tasted in cooked.lines {
+      every i, one in answers {
+        every j, other in answers {
+          i == j or not (known.applies(cooked, tasted, one.line) and known.applies(cooked, tasted, other.line))
+        }
+      }
+    }
+  }
+}
+
 // Whether what was said at the meal `cooked` counts along each of these links.
 spec fn are_true(links: [Link], known: Lineage, cooked: Recipe, recipe: Recipe) -> Bool {
   every link in links {

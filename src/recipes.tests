@@ -98,131 +98,6 @@ test "lines that can't be told apart or adjusted are refused, and so are too man
   })
 }
 
-// ## After any history
-
-// With so few names and amounts, lines often share one.
-type Spice = chili | flakes | cumin
-type Spoons = Int where 1 <= it <= 3
-type Place = Int where 0 <= it <= 3
-type Step = add(Spice, Spoons) | remove(Place) | rename(Place, Spice) | dine
-type Steps = List<Step> where it.size <= 16
-
-// One recipe, whose exports are called with no server. Each line of each meal is cooked with an
-// amount of its own, so a line's tastings show just where its verdicts came from.
-type Notebook { db: State, book: Text, id: Text, last_number: Int = 0, removed: List<Line> = [] }
-
-fn cook() -> User { backend.fake_user("ann") }
-
-fn notebook_after(steps: [Step]) -> Notebook {
-  var db = State {}, tx = saved_state.fake_tx("ann", Moment.epoch())
-  db.names.insert("ann", "Ann")
-  db.books.insert("ours", Book { title: "Ours", founder_id: "ann" })
-  id = add(cook(), edit db, edit tx, "ours", Recipe { title: "Stew" })
-  var notebook = Notebook { db, book: "ours", id }
-  for step in [Step.add(:chili, 1), Step.dine] + steps {
-    var lines = notebook.lines()
-    match step {
-      :add(name, spoons) => lines.push(Line {
-        id: notebook.new_number(),
-        name: name.name,
-        amount: of("{spoons}"),
-        is_adjusting: true,
-      })
-      :remove(at) => if not lines.is_empty() { _ = lines.remove(at % lines.size) }
-      :rename(at, name) => if not lines.is_empty() { lines[at % lines.size].name = name.name }
-      :dine => {
-        notebook.dine(edit tx)
-        continue
-      }
-    }
-
-    _ = notebook.save_unless_trade(lines)
-  }
-
-  notebook
-}
-
-fn Notebook.new_number(edit self) -> Int {
-  @last_number += 1
-  @last_number
-}
-
-fn Notebook.recipe(self) -> Recipe { page(cook(), @db, @book, @id).recipe }
-fn Notebook.lines(self) -> List<Line> { @recipe().lines }
-
-fn Notebook.save(edit self, lines: [Line]) {
-  was = @recipe()
-  _ = update(cook(), edit @db, @book, @id, Edit.of(was, Recipe { ..was, lines }))
-  @removed += was.lines.filter(line => lines.all(it => it.id != line.id))
-  expect Set.of(@lines().map(it => it.id)).size == lines.size
-}
-
-fn Notebook.save_unless_trade(edit self, lines: [Line]) -> Bool {
-  @save(lines) catch calls.CallError(e) {
-    expect e.message.contains("trade names")
-    return false
-  }
-
-  true
-}
-
-fn Notebook.dine(edit self, edit tx: Tx) {
-  recipe = @recipe()
-  var used = List<Used>()
-  for line in recipe.lines {
-    used.push(Used { line_id: line.id, amount: of("{@new_number()}") })
-  }
-
-  day = time.date(Moment.epoch()).plus_days(-@new_number()) else panic("that's a date")
-  meal =
-    cooking.record(cook(), edit @db, edit tx, @book, @id, Seen.of(recipe), NewMeal { day, used })
-  for line in recipe.lines {
-    cooking.judge(cook(), edit @db, @book, meal, line.id, :right)
-  }
-}
-
-fn Notebook.tastings(self) -> List<List<Tasting>> {
-  adjusting.progress(cook(), @db, @book, @id).map(it => copy it.tasters[0].tastings)
-}
-
-test "typing lines in again in one save changes no line's verdicts" (
-  steps: Steps,
-  spared: List<Place>,
-) {
-  var notebook = notebook_after(steps)
-  var lines = notebook.lines()
-  var left_alone = copy notebook
-  left_alone.save(lines)
-  for at in 0..lines.size {
-    if not spared.has(at % 4) { lines[at].id = notebook.new_number() }
-  }
-
-  notebook.save(lines)
-  expect notebook.tastings() == left_alone.tastings()
-}
-
-// If it reads just like another line, past or present, nobody can say which of them is meant.
-test "a line that's removed, and typed in again later, has the verdicts that it had" (
-  steps: Steps,
-  place: Place,
-) {
-  var notebook = notebook_after(steps)
-  var lines = notebook.lines()
-  if lines.is_empty() { return }
-  at = place % lines.size
-  had = copy notebook.tastings()[at]
-  line = lines.remove(at)
-  if (lines + notebook.removed).any(it => it.name == line.name and it.amount == line.amount) {
-    return
-  }
-
-  // Without this line, two others may be left with each other's names.
-  if not notebook.save_unless_trade(lines) { return }
-  lines.insert(at, Line { ..line, id: notebook.new_number() })
-  notebook.save(lines)
-  expect had.all(tasting => notebook.tastings()[at].has(tasting))
-}
-
 // ## Through the page
 
 test "a relative reads the ingredients, times and steps, with nothing to change"
