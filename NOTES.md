@@ -1,11 +1,7 @@
 # Notes
 
 ## Open questions
-The brief leaves these open. Each says what the app does until the owner decides otherwise.
-
-- **When is a new line the same ingredient as an old one?** When the old one has been removed, and they have the same unit and name. The app guesses, and the alternative is for the editor to ask. A wrong guess can't be undone, and goes one of two ways:
-  - A line gets verdicts that weren't about it, so the app may say that no amount fits. That happens to a garnish when the line whose name it has, or once had, is removed. It also happens when two lines of one name are replaced and can't be told apart.
-  - A line goes without its verdicts, so the app may suggest an amount that was called too much. That happens when Chili is typed over with Cumin and a new Chili is added, since it looks like a renaming. It can happen to a line that's retyped in a later save, if another has read just like it and a third has its old name.
+None.
 
 ## Rules that always hold
 Who may do what:
@@ -24,8 +20,11 @@ What must never go wrong:
 5. Only a book's partners change its recipes, record its meals and give verdicts on them.
 6. A book has at most two partners, and neither ever leaves or is replaced.
 7. Nobody gets into a book without an invitation from one of its partners.
-8. No edit parts a line from its verdicts, or changes the unit that they were given in. For a line that is replaced, see the open question above.
-9. A valid meal or verdict is accepted, and saved as it was sent.
+8. No edit parts a line from its verdicts, or changes the unit that they were given in.
+9. A valid meal or verdict is accepted, and saved as it was sent. So is an edit that's accepted.
+10. A line's suggestion obeys every verdict given under its name and unit in that recipe, whatever was edited since.
+11. No verdict counts toward two lines.
+12. A relative learns nothing about meals or verdicts.
 
 ## Other rules that you'd notice
 - An amount is from 0 to 9999, to a thousandth of its unit. "No such amount" means none of those.
@@ -44,12 +43,13 @@ What must never go wrong:
 - Whoever records a meal is its cook. It can be for any day up to today, going by the earliest time zone.
 - The same recipe can't be recorded twice for one day with the same amounts, unless it has changed in between.
 - The cook can remove a meal that was a mistake, unless their partner has a verdict on it.
-- Verdicts follow a line through renaming and reordering. While that line is in the recipe, another with its name, or its old name, starts with none.
-- A line that's typed in again, with the same name and unit, is the same line. That holds in the save that removes it, and later for the last 100 removed lines, unless it could as well be another. Lines of one name are told apart by their amounts, and then by their order.
-- Otherwise, when a line is removed, its verdicts pass for good to each line that has its unit and a name that it has gone by, whether that line was added before or after. They don't pass to a line that was at the same meal under that name, such as a garnish, nor to any more lines while one that took them has another name.
-- A line that has been adjusted at a meal can't trade names with another in the same unit, in one save. If both were at that meal, it can't over several saves either.
-- Once a line has been adjusted at a meal, or has taken the place of one that was, its unit can't change. A new line in another unit starts with no verdicts.
-- A recipe remembers up to 2,000 new names and handovers of its tasted lines. Past that it can still be cooked, judged and settled, but not edited.
+- A line is **tasted** once it has been adjusted at a saved meal. Within its recipe and its unit, it **owns** each name that it was tasted under, and the name that it has now or had when it was removed. Names are compared without regard to case or the spaces around them.
+- So a name is free again once its line is renamed without having been tasted under it, even in the same save, or once those meals are removed.
+- A line keeps its verdicts when it's renamed or moved.
+- An untasted line that takes an owned name while the owner is out of the recipe becomes that line, with all of its verdicts, however long ago it was removed. Two lines can't both become it.
+- Any other save that would put a line under a name that another owns is refused. The message stands beside that line, says what the owner is called now, and suggests a name such as “Chili, to garnish”.
+- A line that's being adjusted can't share its name and unit with another. Lines that are neither adjusted nor tasted may.
+- A tasted line's unit can't change. A new line in another unit starts with no verdicts.
 - Until the partner joins, suggestions go by the founder's verdicts alone.
 - A partner is reminded of missing verdicts on the book's last three meals. They can still judge older ones.
 - A settled amount may go against a verdict, since it's the way out when no amount suits both. The app first says whose verdict it goes against.

@@ -3,6 +3,7 @@
 import calls
 import server/backend { User }
 import server/private_rows { Private, Reader }
+import server/store
 import ./addresses
 import ./history { PastMeal, Seat }
 import ./lineage { Lineage }
@@ -203,16 +204,47 @@ pub fn Partner.verdicts(self, db: State, meal_id: Str, giver_id: Str) -> Verdict
 }
 
 pub fn Partner.lineage(self, db: State, recipe_id: Str) -> Lineage {
-  claim identical(result, db.stored_lineage(@book_id, recipe_id))
+  claim db.has_lineage(@book_id, recipe_id, result)
 
-  row = db.lineages.get((@book_id, recipe_id)) else return Lineage {}
-  @member.open(row)
+  Lineage {
+    origins: @read_rows(db.origins, recipe_id),
+    last_names: @read_rows(db.last_names, recipe_id),
+  }
 }
 
 pub fn Partner.save_lineage(self, edit db: State, recipe_id: Str, known: Lineage) {
-  claim identical(db.stored_lineage(@book_id, recipe_id), known)
+  claim db.has_lineage(@book_id, recipe_id, known)
 
-  db.lineages.put((@book_id, recipe_id), Private(@book_id, known))
+  @write_rows(edit db.origins, recipe_id, known.origins)
+  @write_rows(edit db.last_names, recipe_id, known.last_names)
+}
+
+// A table that holds a Map for each recipe.
+type Rows<T: Copy + Owned> = store.Table<(Text, Text, Int), Private<T>>
+
+fn Partner.read_rows<T: Copy + Owned>(self, rows: Rows<T>, recipe_id: Str) -> Map<Int, T> {
+  Map.of(
+    rows.all().under((@book_id, recipe_id)).to_list(),
+    ((key, row)) => (key.2, @member.open(row)),
+  )
+}
+
+fn Partner.write_rows<T: Copy + Owned + Equal>(
+  self,
+  edit rows: Rows<T>,
+  recipe_id: Str,
+  map: Map<Int, T>,
+) {
+  saved = @read_rows(rows, recipe_id)
+  for key, _ in saved {
+    if not map.has(key) { rows.remove((@book_id, recipe_id, key)) }
+  }
+
+  for key, value in map {
+    if saved.get(key) != value {
+      rows.put((@book_id, recipe_id, key), Private(@book_id, value))
+    }
+  }
 }
 
 // The page asks this too, so that it offers only what would be allowed.

@@ -8,8 +8,8 @@ import ../share/recipe { Line, Recipe }
 import ../share/suggestion { Suggestion }
 import ./access
 import ./account
-import ./history { History, PastMeal, Seat }
-import ./lineage { KeyedRecipe, Lineage }
+import ./history { Counted, Seat }
+import ./lineage { KeyedRecipe, Lineage, are_alike }
 import ./state { State }
 
 pub data Taster { key seat: Seat, name: Text, tastings: List<Tasting>, range: Range }
@@ -18,55 +18,54 @@ pub data Taster { key seat: Seat, name: Text, tastings: List<Tasting>, range: Ra
 pub data Progress { line: Line, tasters: List<Taster>, overlap: Range, suggestion: Suggestion? }
 
 export query progress(user: User, db: State, book_id: Text, recipe_id: Text) -> List<Progress> {
+  spec stored = db.stored_recipe(book_id, recipe_id)
+
   // A partner gets an answer for each line that's being adjusted, with a taster for each of the
   // couple.
-  claim if db.is_partner(book_id, user.id)
-      and db.stored_recipe(book_id, recipe_id) is some(stored) {
-    succeeds and result.map(it => it.line) == stored.recipe.lines.filter(it => it.is_adjusting)
+  claim if db.is_partner(book_id, user.id) and stored is some(saved) {
+    succeeds
+      and result.map(it => it.line)
+        == saved.recipe.lines.filter(it => is_answered(it, saved.recipe))
   }
 
   spec couple_size = if db.books.row(book_id)?.partner_id is none { 1 } else { 2 }
   claim if succeeds {
-    every it in result { it.tasters.size == couple_size }
-  }
-
-  claim if succeeds {
     every it in result {
-      it.has_saved_tastings(db, book_id, recipe_id)
-        and it.follows_from_tastings()
-        and it.is_sound(db, book_id, recipe_id)
+      it.tasters.size == couple_size and it.follows_from_tastings()
     }
   }
 
-  // These two hold whatever was edited, and whatever the recipe's lineage says.
-  claim if succeeds { every it in result { it.obeys_its_name(db, book_id, recipe_id) } }
-  claim if succeeds { share_no_verdict(result, db, book_id, recipe_id) }
+  // This holds whatever was edited, since it doesn't go by the recipe's lineage.
+  claim if succeeds {
+    every it in result { it.obeys_its_name(db, book_id, recipe_id) }
+  }
+
+  claim if succeeds and stored is some(saved) and db.is_partner(book_id, user.id) {
+    any known: Lineage {
+      db.has_lineage(book_id, recipe_id, known)
+        and share_no_verdict(result, known, saved.recipe)
+        and every it in result {
+          it.has_saved_tastings(db, book_id, recipe_id, known, saved.recipe)
+            and it.is_sound(db, book_id, recipe_id, known, saved.recipe)
+        }
+    }
+  }
 
   partner = access.partner_unless_relative(db, user, book_id) else return []
   names = account.couples_names(db, partner.book(db))
-  eaten = History(partner.meals_of(db, recipe_id))
-  saved = partner.recipe(db, recipe_id)
-  known = partner.lineage(db, recipe_id)
-  answers = saved.recipe.adjusting().map(line => progress_of(line, eaten, known, names))
-  prove every it in answers {
-    it.has_saved_tastings(db, book_id, recipe_id) and it.is_sound(db, book_id, recipe_id)
-  } by {
-    from_list_to_store(it, db, book_id, recipe_id, eaten.meals, known)
-  }
+  recipe = KeyedRecipe(partner.recipe(db, recipe_id).recipe)
+  (meals, known) = (partner.meals_of(db, recipe_id), partner.lineage(db, recipe_id))
+  counted = history.count(meals, known, recipe)
 
-  answers
+  // An earlier version let two lines be adjusted under one name. Only the first has its verdicts,
+  // so a suggestion for the other could go against them.
+  lines = recipe.recipe.lines.filter(it => it.is_adjusting and known.holder(recipe, it) == it)
+  lines.map(line => progress_of(line, counted, names))
 }
 
-fn progress_of(line: Line, eaten: History, known: Lineage, names: [Text]) -> Progress {
-  proved require names.size == 2
-    or (names.size == 1 and every past in eaten.meals { past.second.is_empty() })
-  claim result.line == line and result.tasters.size == names.size
-  claim every seat: Seat { result.tastings(seat) == eaten.tastings(known, seat, line) }
-
-  claim result.follows_from_tastings()
-  claim result.agrees_with(eaten.meals, known)
-
-  said = Seat.all.map(seat => eaten.tastings(known, seat, line))
+fn progress_of(line: Line, counted: [Counted], names: [Text]) -> Progress {
+  said = Seat.all.map(seat => history.tastings(counted, seat, line))
+  written = line.amount else panic("a line that's being adjusted has an amount")
   Progress {
     line,
     tasters: List.filled_by(names.size, i => Taster {
@@ -76,7 +75,7 @@ fn progress_of(line: Line, eaten: History, known: Lineage, names: [Text]) -> Pro
       range: range.left_by(said[i]),
     }),
     overlap: range.overlap(said[0], said[1]),
-    suggestion: eaten.suggest(known, line),
+    suggestion: suggestion.suggest(said[0], said[1], line.unit, written),
   }
 }
 
@@ -88,24 +87,23 @@ export query links(user: User, db: State, book_id: Text, meal_id: Text) -> List<
   claim if succeeds
       and db.stored_meal(book_id, meal_id) is some(meal)
       and db.stored_recipe(book_id, meal.recipe_id) is some(saved) {
-    are_true(result, db.stored_lineage(book_id, meal.recipe_id), meal.cooked, saved.recipe)
+    any known: Lineage {
+      db.has_lineage(book_id, meal.recipe_id, known)
+        and are_true(result, known, meal.cooked, saved.recipe)
+    }
   }
 
   partner = access.partner(db, user, book_id)
-  past = partner.meal(db, meal_id)
-  recipe_id = past.meal.recipe_id
-  cooked = KeyedRecipe(past.meal.cooked)
-  links_to(partner.recipe(db, recipe_id).recipe, cooked, partner.lineage(db, recipe_id))
+  meal = partner.meal(db, meal_id).meal
+  recipe = KeyedRecipe(partner.recipe(db, meal.recipe_id).recipe)
+  links_to(recipe, meal.cooked, partner.lineage(db, meal.recipe_id))
 }
 
-// A line that's still in the recipe comes before any other that has its verdicts too.
-fn links_to(recipe: Recipe, cooked: KeyedRecipe, known: Lineage) -> List<Link> {
-  claim are_true(result, known, cooked.recipe, recipe)
+fn links_to(recipe: KeyedRecipe, cooked: Recipe, known: Lineage) -> List<Link> {
+  claim are_true(result, known, cooked, recipe.recipe)
 
-  cooked.lines.filter(it => it.line.is_adjusting).filter_map(tried => {
-    counting = recipe.lines.filter(it => known.counts(cooked, tried, it))
-    own = counting.first_where(it => it.id == tried.line.id)
-    line = try (own else counting.first_where(it => it.is_adjusting))
-    some(Link { tried_id: tried.line.id, line_id: line.id })
-  })
+  cooked.adjusting().filter_map(tried => some(Link {
+    tried_id: tried.id,
+    line_id: (try known.holder(recipe, tried)).id,
+  }))
 }

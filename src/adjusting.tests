@@ -66,9 +66,8 @@ test "verdicts follow a line that's renamed, moved, or removed and typed in agai
     home.edit_recipe(it => it.lines += [Line { ..retyped, id: 8, unit: :pinch }, retyped])
     expect suggestions(home) == ["40 minutes", "1 pinch", "1½ tsp"]
 
-    // A second line of the same name is another thing, such as a garnish.
     home.edit_recipe(it => it.lines[4].name = "Chili flakes")
-    home.edit_recipe(it => it.lines.push(Line { ..retyped, id: 10 }))
+    home.edit_recipe(it => it.lines.push(Line { ..retyped, id: 10, name: "Chili, to garnish" }))
     expect suggestions(home) == ["40 minutes", "1 pinch", "1½ tsp", "1 tsp"]
   })
 }

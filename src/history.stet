@@ -1,8 +1,6 @@
 // What past meals say about an amount.
-import ../share/amount { Amount, most }
 import ../share/range { Tasting }
-import ../share/recipe { Line }
-import ../share/suggestion { Suggestion }
+import ../share/recipe { Line, Recipe }
 import ./lineage { KeyedRecipe, Lineage }
 import ./state { Meal, State, Verdicts }
 
@@ -10,18 +8,6 @@ import ./state { Meal, State, Verdicts }
 pub type Seat = first | second
 
 pub data PastMeal { id: Text, meal: Meal, first: Verdicts, second: Verdicts }
-
-// A recipe's meals, with the keys of what was cooked at each.
-pub type History { pub readonly meals: List<PastMeal>, pub readonly cooked: List<KeyedRecipe> }
-  claim @cooked.size == @meals.size
-  claim every i, past in @meals { @cooked[i].recipe == past.meal.cooked }
-
-pub fn History.new(take meals: List<PastMeal>) -> History {
-  claim identical(result.meals, old meals)
-
-  cooked = meals.map(past => KeyedRecipe(past.meal.cooked))
-  History { meals, cooked }
-}
 
 // A meal and the couple's verdicts on it, as the store has them.
 pub spec fn stored(db: State, book_id: Str, id: Str) -> PastMeal? {
@@ -51,98 +37,82 @@ pub fn PastMeal.verdict(self, seat: Seat, line_id: Int) -> range.Verdict? {
   if seat is :first { @first.get(line_id) } else { @second.get(line_id) }
 }
 
-// `ids` saves a search of the lineage for each line that was cooked.
-fn PastMeal.tastings(
-  self,
-  cooked: KeyedRecipe,
-  known: Lineage,
-  seat: Seat,
-  line: Line,
-  ids: [Int],
-) -> List<Tasting> {
-  proved require cooked.recipe == @meal.cooked
-  proved require every id: Int {
-    ids.has(id) == (id == line.id or known.heirs.has((id, line.id)))
+// One verdict, and the line of today's recipe that it counts toward.
+pub data Counted { line: Line, seat: Seat, tasting: Tasting }
+
+// Every verdict from these meals that counts toward a line, in the order of the meals.
+pub fn count(meals: [PastMeal], known: Lineage, recipe: KeyedRecipe) -> List<Counted> {
+  claim every it: Counted {
+    result.has(it) == says(meals, known, recipe.recipe, it.seat, it.line, it.tasting)
   }
 
-  claim every it: Tasting { result.has(it) == @says(known, seat, line, it) }
-  claim every n: Int { range.respects(n, result) == @allows(known, seat, line, n) }
+  meals.flat_map(past => past.count(known, recipe))
+}
 
-  cooked.lines.filter_map(tasted => {
-    if not (ids.has(tasted.line.id) and known.counts(cooked, tasted, line)) { return none }
-    some(Tasting { amount: try tasted.line.amount, verdict: try @verdict(seat, tasted.line.id) })
+fn PastMeal.count(self, known: Lineage, recipe: KeyedRecipe) -> List<Counted> {
+  claim every it: Counted {
+    result.has(it) == @says(known, recipe.recipe, it.seat, it.line, it.tasting)
+  }
+
+  @meal.cooked.lines.flat_map(tasted => @count_one(known, recipe, tasted))
+}
+
+fn PastMeal.count_one(self, known: Lineage, recipe: KeyedRecipe, tasted: Line) -> List<Counted> {
+  if not (@first.has(tasted.id) or @second.has(tasted.id)) { return [] }
+  (some(line), some(amount)) = (known.holder(recipe, tasted), tasted.amount) else return []
+  Seat.all.filter_map(seat => {
+    some(Counted {
+      line,
+      seat,
+      tasting: Tasting { amount, verdict: try @verdict(seat, tasted.id) },
+    })
   })
 }
 
-// All that one partner has said of one line, and of those whose place it took.
-pub fn History.tastings(self, known: Lineage, seat: Seat, line: Line) -> List<Tasting> {
-  claim every n: Int {
-    range.respects(n, result) == allows(@meals, known, seat, line, n)
+// All that one partner has said of one line.
+pub fn tastings(counted: [Counted], seat: Seat, line: Line) -> List<Tasting> {
+  claim every tasting: Tasting {
+    result.has(tasting) == counted.has(Counted { line, seat, tasting })
   }
 
-  claim every it: Tasting { result.has(it) == says(@meals, known, seat, line, it) }
-
-  ids = known.linked_ids(line.id)
-  List
-    .filled_by(@meals.size, i => @meals[i].tastings(@cooked[i], known, seat, line, ids))
-    .flat_map(it => it)
+  counted.filter(it => it.seat == seat and it.line == line).map(it => it.tasting)
 }
 
 // Whether this partner said that of `line` at any of these meals.
-pub spec fn says(meals: [PastMeal], known: Lineage, seat: Seat, line: Line, said: Tasting) -> Bool {
+pub spec fn says(
+  meals: [PastMeal],
+  known: Lineage,
+  recipe: Recipe,
+  seat: Seat,
+  line: Line,
+  said: Tasting,
+) -> Bool {
   opaque
-  any past in meals { past.says(known, seat, line, said) }
+  any past in meals { past.says(known, recipe, seat, line, said) }
 }
 
-pub spec fn PastMeal.says(self, known: Lineage, seat: Seat, line: Line, said: Tasting) -> Bool {
+pub spec fn PastMeal.says(
+  self,
+  known: Lineage,
+  recipe: Recipe,
+  seat: Seat,
+  line: Line,
+  said: Tasting,
+) -> Bool {
   opaque
   verdicts = if seat is :first { @first } else { @second }
   any tasted in @meal.cooked.lines {
-    known.applies(@meal.cooked, tasted, line)
+    known.holder_in(recipe, tasted) == line
       and tasted.amount == said.amount
       and verdicts.get(tasted.id) == said.verdict
   }
 }
 
-// Whether `n` is above what this partner called too little at each of these meals, and below what
-// they called too much.
-pub spec fn allows(meals: [PastMeal], known: Lineage, seat: Seat, line: Line, n: Int) -> Bool {
-  opaque
-  every past in meals { past.allows(known, seat, line, n) }
-}
-
-pub spec fn PastMeal.allows(self, known: Lineage, seat: Seat, line: Line, n: Int) -> Bool {
-  opaque
-  verdicts = if seat is :first { @first } else { @second }
-  every tasted in @meal.cooked.lines {
-    if known.applies(@meal.cooked, tasted, line) and tasted.amount is some(used) {
-      (n > used.thousandths or verdicts.get(tasted.id) != :too_little)
-        and (n < used.thousandths or verdicts.get(tasted.id) != :too_much)
-    }
-  }
-}
-
-// The brief's rule: the suggestion fits every verdict, and there's none only if no amount would.
-pub spec fn is_sound(offered: Suggestion?, meals: [PastMeal], known: Lineage, line: Line) -> Bool {
-  opaque
-  if offered is some(it) {
-    allows(meals, known, :first, line, it.amount.thousandths)
-      and allows(meals, known, :second, line, it.amount.thousandths)
-  } else {
-    every n in 0..=most {
-      not (allows(meals, known, :first, line, n) and allows(meals, known, :second, line, n))
-    }
-  }
-}
-
-pub fn History.suggest(self, known: Lineage, line: Line) -> Suggestion? {
-  claim is_sound(result, @meals, known, line)
-
-  written = line.amount else panic("a line that's being adjusted has an amount")
-  suggestion.suggest(
-    @tastings(known, :first, line),
-    @tastings(known, :second, line),
-    line.unit,
-    written,
-  )
+// Whether `n` is above this amount if either partner called it too little, and below it if either
+// called it too much.
+pub spec fn PastMeal.allows(self, tasted: Line, n: Int) -> Bool {
+  used = tasted.amount else return true
+  (first, second) = (@first.get(tasted.id), @second.get(tasted.id))
+  (n > used.thousandths or (first != :too_little and second != :too_little))
+    and (n < used.thousandths or (first != :too_much and second != :too_much))
 }

@@ -1,19 +1,16 @@
-// Which lines of a recipe stand for the lines that were tasted at its meals.
+// Which line of a recipe each line of its meals counts toward.
 import unicode
 import ../share/recipe { Line, LineName, Recipe }
 
-// This is saved beside the recipe and not in it, since it would tell a relative what was tasted.
-// Each pair begins with the id of a line that has been up for a verdict.
+// A line that becomes an earlier one keeps the id that it was sent with, since relatives see ids
+// and mustn't learn what was tasted. It gets that line's *origin* instead, which is kept here. Two
+// ids with one origin are the same line.
 pub data Lineage {
-  heirs: Set<(Int, Int)> = Set(),         // with the id of a line that has taken its place
-  later_names: Set<(Int, Text)> = Set(),  // with the key of a name that it or an heir was given
+  origins: Map<Int, Int> = Map(),          // by line id, where that isn't its own origin
+  last_names: Map<Int, LineName> = Map(),  // by origin: what a tasted line was last removed as
 }
 
-// One edit can add a pair for every two lines, and all of them are saved again at each later edit.
-// This is enough to rename each of a hundred tasted lines twenty times.
-const max_pairs = 2_000
-
-pub fn Lineage.is_too_large(self) -> Bool { @heirs.size > max_pairs - @later_names.size }
+pub fn Lineage.origin(self, line_id: Int) -> Int { @origins.get(line_id) else line_id }
 
 // A line with the key of its name, which is too slow to make for each comparison.
 pub type Keyed { pub readonly line: Line, pub readonly key: Text }
@@ -37,67 +34,15 @@ pub fn KeyedRecipe.new(recipe: Recipe) -> KeyedRecipe {
   KeyedRecipe { recipe, lines: recipe.lines.map(line => Keyed(line)) }
 }
 
-// Whether the recipe has a line with this id, under the name and unit of `like`.
-pub fn KeyedRecipe.lists_as(self, line_id: Int, like: Keyed) -> Bool {
-  claim result == has_as(@recipe, line_id, like.line)
+// The one line that has the verdicts on `tasted`, if any does. Edits see to it that its name and
+// its origin lead to the same line, but they may not in a book that an earlier version saved.
+pub fn Lineage.holder(self, recipe: KeyedRecipe, tasted: Line) -> Line? {
+  claim result == @holder_in(recipe.recipe, tasted)
 
-  @lines.any(it => it.line.id == line_id and it.is_like(like))
-}
-
-pub fn Lineage.links(self, tasted: Line, line: Line) -> Bool {
-  tasted.id == line.id or @heirs.has((tasted.id, line.id))
-}
-
-pub fn Lineage.linked_ids(self, line_id: Int) -> List<Int> {
-  claim every id: Int {
-    result.has(id) == (id == line_id or @heirs.has((id, line_id)))
-  }
-
-  var ids: List<Int> = [line_id]
-  for (tasted_id, heir_id) in @heirs {
-    invariant every id: Int {
-      ids.has(id) == (id == line_id or (@heirs.has((id, line_id)) and not _rest.has((id, line_id))))
-    }
-
-    if heir_id == line_id { ids.push(tasted_id) }
-  }
-
-  ids
-}
-
-// Whether what was said of `tasted`, a line of the meal `cooked`, counts toward `line`. Two lines
-// that were cooked side by side under one name are different things, such as a spice and a garnish.
-pub fn Lineage.counts(self, cooked: KeyedRecipe, tasted: Keyed, line: Line) -> Bool {
-  claim result == @applies(cooked.recipe, tasted.line, line)
-  claim if tasted.line.id == line.id and tasted.line.unit == line.unit { result }
-  claim if result {
-    tasted.line.unit == line.unit
-      and (tasted.line.id == line.id or @heirs.has((tasted.line.id, line.id)))
-  }
-
-  tasted.line.unit == line.unit
-    and @links(tasted.line, line)
-    and (tasted.line.id == line.id or not cooked.lists_as(line.id, tasted))
-}
-
-// The keys of the names that a tasted line has gone by.
-pub fn Lineage.names_of(self, tasted: Keyed) -> List<Text> {
-  claim every name: Text {
-    result.has(name) == (name == tasted.key or @later_names.has((tasted.line.id, name)))
-  }
-
-  var names: List<Text> = [tasted.key]
-  for (id, name) in @later_names {
-    invariant every it: Text {
-      names.has(it)
-        == (it == tasted.key
-          or (@later_names.has((tasted.line.id, it)) and not _rest.has((tasted.line.id, it))))
-    }
-
-    if id == tasted.line.id { names.push(name) }
-  }
-
-  names
+  (keyed, origin) = (Keyed(tasted), @origin(tasted.id))
+  by_name = recipe.lines.find_where(it => it.line.is_adjusting and it.is_like(keyed))
+  if by_name is some(i) { return recipe.recipe.lines[i] }
+  recipe.recipe.lines.first_where(it => it.unit == tasted.unit and @origin(it.id) == origin)
 }
 
 // ## The same words, for claims
@@ -113,17 +58,11 @@ pub spec fn are_alike(a: Line, b: Line) -> Bool {
   (a.unit, key_of(a.name)) == (b.unit, key_of(b.name))
 }
 
-pub spec fn has_as(recipe: Recipe, line_id: Int, like: Line) -> Bool {
-  any line in recipe.lines { line.id == line_id and are_alike(line, like) }
+pub spec fn Lineage.are_one(self, a: Line, b: Line) -> Bool {
+  (@origins.get(a.id) else a.id) == (@origins.get(b.id) else b.id)
 }
 
-pub spec fn Lineage.applies(self, cooked: Recipe, tasted: Line, line: Line) -> Bool {
-  took_its_place = @heirs.has((tasted.id, line.id)) and not has_as(cooked, line.id, tasted)
-  line.unit == tasted.unit and (line.id == tasted.id or took_its_place)
-}
-
-// Whether `line` has the unit of `tasted`, and a name that it has gone by.
-pub spec fn Lineage.goes_by(self, tasted: Line, line: Line) -> Bool {
-  is_later_name = @later_names.has((tasted.id, key_of(line.name)))
-  are_alike(tasted, line) or (line.unit == tasted.unit and is_later_name)
+pub spec fn Lineage.holder_in(self, recipe: Recipe, tasted: Line) -> Line? {
+  recipe.lines.first_where(it => it.is_adjusting and are_alike(it, tasted))
+    else recipe.lines.first_where(it => it.unit == tasted.unit and @are_one(it, tasted))
 }

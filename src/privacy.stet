@@ -22,6 +22,8 @@ fn with_secrets_of(db: State, other: State) -> State {
   var swapped = copy db
   swapped.meals = copy other.meals
   swapped.verdicts = copy other.verdicts
+  swapped.origins = copy other.origins
+  swapped.last_names = copy other.last_names
   swapped.lineages = copy other.lineages
   swapped
 }

@@ -5,7 +5,6 @@ import server/backend { Tx, User }
 import ../share/recipe { Course, Recipe }
 import ./access
 import ./account
-import ./retyping
 import ./state { SavedRecipe, State }
 import ./tasted_lines
 
@@ -71,34 +70,17 @@ export mutation update(
 ) -> Recipe {
   spec was = (old db).stored_recipe(book_id, id)
 
-  // What's saved is what was sent, except that a line that's typed in again has its old id.
   claim if succeeds {
     was is some(it)
-      and retyping.differs_by_old_ids(change.over(it.recipe), result, it.removed + it.recipe.lines)
+      and result == change.over(it.recipe)
       and db.stored_recipe(book_id, id)?.recipe == result
-  }
-
-  claim if succeeds and was is some(earlier) and db.stored_recipe(book_id, id) is some(now) {
-    every meal_id: Text {
-      if (old db).stored_meal(book_id, meal_id) is some(meal) and meal.recipe_id == id {
-        tasted_lines.spares_meal(
-          meal.cooked,
-          (old db).stored_lineage(book_id, id),
-          earlier.recipe,
-          db.stored_lineage(book_id, id),
-          now.recipe,
-        )
-      }
-    }
   }
 
   partner = access.partner(db, user, book_id)
   var saved = partner.recipe(db, id)
   before = copy saved.recipe
-  sent = change.over(before)
-  check_lines(sent)
-  saved.recipe = retyping.with_old_ids(sent, before, saved.removed)
-  saved.removed = retyping.still_removed(saved.removed, before, saved.recipe)
+  saved.recipe = change.over(before)
+  check_lines(saved.recipe)
   meals = partner.meals_of(db, id)
   known = tasted_lines.follow_edit(partner.lineage(db, id), meals, before, saved.recipe)
   partner.save_lineage(edit db, id, known)

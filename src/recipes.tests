@@ -1,17 +1,11 @@
 import calls { Seen }
 import test_tabs { BrowserTab, css }
-import time
-import server/saved_state
 import server/scenarios { TestClient, anonymous }
 import ../share/amount { of }
-import ../share/range { Tasting }
 import ../share/recipe { Line }
 import ./account { joined }
-import ./adjusting
-import ./cooking { NewMeal, Used }
 import ./family { Couple, couple, let_in }
 import ./main { play }
-import ./state { Book }
 
 // The ids of the two lines that are being adjusted in `chili`.
 pub const spice = 2

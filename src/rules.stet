@@ -124,18 +124,20 @@ fn Meal.agrees_on_units(self, lines: [Line]) -> Bool {
   )
 }
 
-fn heirs_stay(before: State, after: State, user_id: Str) -> Bool {
-  after.lineages.all_changes(before.lineages, ((book_id, _), was, now) => {
-    known = opened(now) else return false
-    earlier = opened(was) else Lineage {}
-    before.is_partner(book_id, user_id)
-      and now?.owner == book_id
-      and earlier.heirs.all(pair => known.heirs.has(pair))
+fn partners_trace(before: State, after: State, user_id: Str) -> Bool {
+  origins = after.origins.all_changes(before.origins, ((book_id, _, _), _, now) => {
+    before.is_partner(book_id, user_id) and (now is none or now?.owner == book_id)
   })
-}
 
-fn lineages_stay_small(before: State, after: State) -> Bool {
-  after.lineages.all_changes(before.lineages, (_, _, now) => opened(now)?.is_too_large() != true)
+  names = after.last_names.all_changes(before.last_names, ((book_id, _, _), _, now) => {
+    before.is_partner(book_id, user_id) and now?.owner == book_id
+  })
+
+  old_ones = after.lineages.all_changes(before.lineages, ((book_id, _), _, now) => {
+    before.is_partner(book_id, user_id) and now is none
+  })
+
+  origins and names and old_ones
 }
 
 // The claim in main.stet keeps this from any code but the rules.

@@ -9,9 +9,10 @@ import server/private_rows { Private }
 import server/saved_state
 import server/store
 import ../share/range { Verdict }
-import ../share/recipe { Line, Note, Recipe }
+import ../share/recipe { Line, LineName, Note, Recipe }
 import ./addresses { key_of }
 import ./lineage { Lineage }
+import ./old_lineage { OldLineage }
 
 // A form shows the message that follows each `where`.
 pub type UserName = Text
@@ -60,7 +61,7 @@ pub data SavedRecipe {
   recipe: Recipe,
   settlements: Map<Int, Settlement> = Map(),  // by line id
   is_put_away: Bool = false,
-  removed: List<Line> = [],  // the latest lines to be taken out, in case they're typed in again
+  removed: List<Line> = [],  // Only an earlier version wrote this.
 }
 
 // `cooked` is a whole copy of the recipe, with the amounts that were used in place of its own. So
@@ -98,8 +99,13 @@ pub type State {
   pub recipes: store.Table<(Text, Text), Private<SavedRecipe>> = store.Table(),
   pub meals: store.Table<(Text, Text), Private<Meal>, store.InMemory, MealIndexes> = store.Table(),
 
-  // By book and recipe.
-  pub lineages: store.Table<(Text, Text), Private<Lineage>> = store.Table(),
+  // A recipe's lineage, by book, recipe and the key that it has there. It grows with the meals, so
+  // each entry has a row, and an edit writes only those that it changes.
+  pub origins: store.Table<(Text, Text, Int), Private<Int>> = store.Table(),
+  pub last_names: store.Table<(Text, Text, Int), Private<LineName>> = store.Table(),
+
+  // By book and recipe. Only an earlier version wrote these.
+  pub lineages: store.Table<(Text, Text), Private<OldLineage>> = store.Table(),
 
   // By book, meal and the person who gave them.
   pub verdicts: store.Table<(Text, Text, Text), Private<Verdicts>> = store.Table(),
@@ -149,6 +155,8 @@ pub State is saved_state.Stored {
       letters_sent: _,
       recipes: _,
       meals: _,
+      origins: _,
+      last_names: _,
       lineages: _,
       verdicts: _,
     } = after
@@ -187,14 +195,9 @@ pub State is saved_state.Stored {
     kept_units = tx.keeps_rule("a tasted line keeps its unit", units_stay(before, after))
     proved require kept_units
 
-    kept_heirs = tx.keeps_rule(
-      "a line keeps the verdicts that were handed down to it",
-      heirs_stay(before, after, user_id),
-    )
-    proved require kept_heirs
-
-    kept_size = tx.keeps_rule("a lineage stays small", lineages_stay_small(before, after))
-    proved require kept_size
+    kept_lineages =
+      tx.keeps_rule("only a partner changes a lineage", partners_trace(before, after, user_id))
+    proved require kept_lineages
 
     kept_meals = tx.keeps_rule(
       "only a partner records or removes a meal, and nobody edits one",

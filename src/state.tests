@@ -21,7 +21,8 @@ fn sample_state() -> State {
   db.recipes.insert(("ours", "chili"), recipe_in("ours", "Chili"))
   for id in ["monday", "friday"] { db.meals.insert(("ours", id), meal_in("ours", "")) }
   db.recipes.insert(("ours", "soup"), Private("ours", soup()))
-  db.lineages.insert(("ours", "soup"), salt_after([7]))
+  db.origins.insert(("ours", "soup", 1), Private("ours", 7))
+  db.lineages.insert(("ours", "soup"), Private("ours", OldLineage {}))
   db.meals.insert(("ours", "sunday"), soup_meal(soup().recipe))
   db.verdicts.insert(bos_verdict, saying(:right))
   db
@@ -51,11 +52,6 @@ fn meal_in(book_id: Str, note: Str) -> Private<Meal> {
 fn soup() -> SavedRecipe {
   salt = Line { id: 1, name: "Salt", unit: :teaspoon, is_adjusting: true }
   SavedRecipe { recipe: Recipe { title: "Soup", lines: [salt, Line { id: 2, name: "Leeks" }] } }
-}
-
-// The soup's salt has taken the place of each of these lines.
-fn salt_after(tasted_ids: [Int], book_id: Str = "ours") -> Private<Lineage> {
-  Private(book_id, Lineage { heirs: Set.of(tasted_ids.map(id => (id, 1))) })
 }
 
 fn soup_meal(cooked: Recipe, recipe_id: Str = "soup") -> Private<Meal> {
@@ -177,21 +173,17 @@ test "a tasted line keeps its unit" {
   expect not is_allowed("ann", db => db.meals.put(("ours", "new"), soup_meal(cooked)))
 }
 
-test "a line keeps the verdicts that were handed down to it" {
-  key: (Text, Text) = ("ours", "soup")
-  expect is_allowed("ann", db => db.lineages.put(key, salt_after([7, 8])))
-  expect not is_allowed("cy", db => db.lineages.put(key, salt_after([7, 8])))
-  expect not is_allowed("ann", db => db.lineages.put(key, salt_after([7], book_id: "solo")))
-  expect not is_allowed("ann", db => db.lineages.put(key, salt_after([8])))
-  expect not is_allowed("ann", db => db.lineages.remove(key))
-}
-
-test "a lineage stays small" {
-  key: (Text, Text) = ("ours", "soup")
-  expect is_allowed("ann", db => db.lineages.put(key, salt_after(List.filled_by(2_000, id => id))))
+test "only a partner changes a lineage" {
+  key: (Text, Text, Int) = ("ours", "soup", 1)
+  (user_id, owner) = each(("ann", "ours"), ("cy", "ours"), ("ann", "solo"))
+  is_right = (user_id, owner) == ("ann", "ours")
+  expect is_allowed(user_id, db => db.origins.put(key, Private(owner, 8))) == is_right
+  expect is_allowed(user_id, db => db.last_names.put(key, Private(owner, "Salt"))) == is_right
+  expect is_allowed(user_id, db => db.origins.remove(key)) == (user_id == "ann")
+  expect is_allowed(user_id, db => db.lineages.remove(("ours", "soup"))) == (user_id == "ann")
   expect not is_allowed(
-    "ann",
-    db => db.lineages.put(key, salt_after(List.filled_by(2_001, id => id))),
+    user_id,
+    db => db.lineages.put(("ours", "chili"), Private(owner, OldLineage {})),
   )
 }
 

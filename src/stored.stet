@@ -11,8 +11,12 @@ pub spec fn State.stored_recipe(self, book_id: Str, id: Str) -> SavedRecipe? {
   inside(@recipes.row((book_id, id)))
 }
 
-pub spec fn State.stored_lineage(self, book_id: Str, recipe_id: Str) -> Lineage {
-  inside(@lineages.row((book_id, recipe_id))) else Lineage {}
+// Whether `known` is the recipe's lineage.
+pub spec fn State.has_lineage(self, book_id: Str, recipe_id: Str, known: Lineage) -> Bool {
+  every key: Int {
+    known.origins.get(key) == inside(@origins.row((book_id, recipe_id, key)))
+      and known.last_names.get(key) == inside(@last_names.row((book_id, recipe_id, key)))
+  }
 }
 
 pub spec fn State.stored_meal(self, book_id: Str, id: Str) -> Meal? {

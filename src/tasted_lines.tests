@@ -1,8 +1,9 @@
+import tasks
 import test_tabs { css }
 import server/scenarios { kill, start }
 import ../share/amount { of }
 import ./adjusting { suggestions }
-import ./cooking { cook_as_written, dine, judging }
+import ./cooking { cook_as_written, dine, judging, recording }
 import ./main { play }
 import ./recipes { Kitchen, kitchen, spice }
 
@@ -96,19 +97,21 @@ test "a garnish never gets the verdicts of flakes that are removed and typed in 
   })
 }
 
-test "a line gets the verdicts of the one that it replaces, whichever is saved first"
+test "a line gets the verdicts of the one that it replaces, in that save or a later one"
     with scenarios {
   play(() => {
     home = kitchen()
     dine(home, "1", none, :too_much)
     name = each("Chili", "Chili flakes")
     home.edit_recipe(it => it.lines[1].name = name)
-    is_added_first = each(true, false)
-    if is_added_first { add_line(home, Line { ..twin, name }) }
-    remove_line(home, spice)
+    if each(true, false) { remove_line(home, spice) }
+    home.edit_recipe(it => {
+      it.lines.retain(line => line.id != spice)
+      it.lines.push(Line { ..twin, name })
+    })
+
     kill()
     start([])
-    if not is_added_first { add_line(home, Line { ..twin, name }) }
     expect suggestions(home) == ["40 minutes", "½ tsp"]
 
     home.edit_recipe(it => it.lines[3].name = "Cayenne")
@@ -129,183 +132,84 @@ test "a line gets those verdicts when its name or its unit is put right later" w
   })
 }
 
-test "a line that has verdicts of its own gets the earlier line's too" with scenarios {
+test "Ann clears the list and pastes the chili in again" with scenarios, test_tabs {
   play(() => {
-    home = kitchen()
-    dine(home, "1", none, :too_much)
-    add_line(home, Line { ..twin, amount: of("0.5") })
-    home.ann.send(judging(home, cook_as_written(home), :too_little, line: twin.id))
-    remove_line(home, spice)
-    expect suggestions(home) == ["40 minutes", "¾ tsp"]
-  })
-}
-
-test "a second line of the same name has no verdicts while the first is there" with scenarios {
-  play(() => {
-    home = kitchen()
-    dine(home, "1", none, :too_much)
-    add_line(home, twin)
-    expect suggestions(home) == ["½ tsp", "40 minutes", "1 tsp"]
-  })
-}
-
-test "a garnish never gets what was said of the chili that it was cooked beside" with scenarios {
-  play(() => {
-    home = kitchen()
-    if each(false, true) { dine(home, "3", none, :too_much) }
-    add_line(home, twin)
-    home.bo.send(judging(home, cook_as_written(home), :too_much))
-    remove_line(home, spice)
-    expect suggestions(home) == ["40 minutes", "1 tsp"]
-    add_line(home, Line { ..twin, id: 10 })
-    expect suggestions(home) == ["40 minutes", "1 tsp", "½ tsp"]
-  })
-}
-
-test "a line that's typed in again keeps its verdicts from one that has its old name"
-    with scenarios {
-  play(() => {
-    home = kitchen()
-    dine(home, "1", none, :too_much)
-    home.edit_recipe(it => it.lines[1].name = "Chili flakes")
-    add_line(home, twin)
-    retyped = Line { ..twin, id: 10, name: "Chili flakes" }
-    if each(false, true) {
-      home.edit_recipe(it => it.lines[1] = retyped)
-      expect suggestions(home) == ["½ tsp", "40 minutes", "1 tsp"]
-    } else {
-      remove_line(home, spice)
-      add_line(home, retyped)
-      expect suggestions(home)[2] == "½ tsp"
-    }
-  })
-}
-
-test "two lines of one name keep their own verdicts when they're typed in again" with scenarios {
-  play(() => {
-    home = kitchen()
-    add_line(home, Line { ..twin, amount: of("0.25") })
-    meal = cook_as_written(home)
-    home.bo.send(judging(home, meal, :too_little))
-    home.bo.send(judging(home, meal, :too_much, line: twin.id))
-    if each(false, true) {
-      home.edit_recipe(it => for edit line in it.lines { line.id += 20 })
-    } else {
-      home.edit_recipe(it => it.lines[1].id = 20)
-      remove_line(home, twin.id)
-      expect suggestions(home) == ["1½ tsp", "40 minutes"]
-      add_line(home, Line { ..twin, id: 21, amount: of("0.25") })
-    }
-
-    expect suggestions(home) == ["1½ tsp", "40 minutes", "⅛ tsp"]
-  })
-}
-
-test "a line that was removed over a hundred lines ago still hands on its verdicts" with scenarios {
-  play(() => {
-    home = kitchen()
-    dine(home, "1", none, :too_much)
-    home.edit_recipe(it => it.lines = List.filled_by(100, i => Line { id: 100 + i, name: "Salt" }))
-    home.edit_recipe(it => it.lines = [])
-    add_line(home, twin)
-    expect home.recipe().lines == [twin] and suggestions(home) == ["½ tsp"]
-  })
-}
-
-test "Bo clears the list and pastes it in again, and no suggestion changes"
-    with scenarios, test_tabs {
-  play(() => {
-    home = kitchen()
-    add_line(home, Line { ..twin, amount: of("3") })
-    home.bo.send(judging(home, cook_as_written(home), :too_much))
-    tab = home.open_recipe(home.bo)
+    home = too_hot()
+    (pasted, expected) =
+      each(("1 tsp chili", "chili: ½ tsp; Bo 1 too much"), ("1 g chili", "chili: 1 g"))
+    tab = home.open_recipe(home.ann)
     tab.click("Edit")
-    for _ in 0..5 { tab.click("Remove line 1") }
+    tab.click("Remove line 1")
     tab.click("Paste a list")
-    tab.type("One ingredient on each line", "3 tsp chili\n1 tsp chili")
+    tab.type("One ingredient on each line", pasted)
     tab.click("Add these")
-    for number in [1, 2] { tab.click("Still adjusting {number}") }
+    tab.click("Still adjusting 1")
     tab.click("Save the recipe")
-    expect tab.texts(css(".next-time")) == ["Next time, try 3 tsp", "Next time, try ½ tsp"]
+    expect standing(home) == [expected]
   })
 }
 
-test "a line that replaces another isn't mistaken for a garnish that was removed" with scenarios {
+test "a tasted line can't take the name of another, even one that's been removed" with scenarios {
   play(() => {
-    home = kitchen()
-    add_line(home, Line { ..twin, amount: of(each("1", "0.25")) })
-    home.bo.send(judging(home, cook_as_written(home), :too_much))
-    remove_line(home, twin.id)
-    add_line(home, Line { ..twin, id: 10 })
-    remove_line(home, spice)
-    expect suggestions(home) == ["40 minutes", "½ tsp"]
-  })
-}
-
-test "a tasted line can't trade names with another" with scenarios {
-  play(() => {
-    home = kitchen()
-    was_cumin_cooked = each(true, false)
-    if was_cumin_cooked { add_line(home, Line { ..twin, name: "Cumin" }) }
-    home.bo.send(judging(home, cook_as_written(home), :too_much))
-    if not was_cumin_cooked { add_line(home, Line { ..twin, name: "Cumin" }) }
-    expect home.edit_recipe(it => {
-      it.lines[1].name = "Cumin"
-      it.lines[4].name = "Chili"
-    }) fails e
-      and e.message.contains("tasted this as “Chili”")
-      and e.field == "lines[1].name"
-  })
-}
-
-test "typing a line in again isn't a trade, even if another line has each of its names"
-    with scenarios {
-  play(() => {
-    home = kitchen()
-    dine(home, "1", none, :too_much)
-    flakes = Line { ..twin, id: 10, name: "Chili flakes" }
-    home.edit_recipe(it => it.lines[1].name = flakes.name)
-    home.edit_recipe(it => it.lines += [Line { ..flakes, amount: of("2") }])
-    remove_line(home, spice)
-    add_line(home, twin)
-    add_line(home, Line { ..flakes, id: 11 })
-    expect suggestions(home)[3] == "½ tsp"
-  })
-}
-
-test "a trade with a line of the same meal can't be made over several saves" with scenarios {
-  play(() => {
-    home = kitchen()
+    home = too_hot()
     add_line(home, Line { ..twin, name: "Cumin" })
-    home.bo.send(judging(home, cook_as_written(home), :too_much))
-    remove_line(home, twin.id)
-    home.edit_recipe(it => it.lines[1].name = "Cumin")
-    expect add_line(home, Line { ..twin, id: 10 }) fails e and e.message.contains("trade names")
+    _ = cook_as_written(home)
+    expect home.edit_recipe(it => {
+      it.lines[0].name = "Cumin"
+      it.lines[1].name = "Chili"
+    }) fails e and e.field == "lines[0].name"
 
-    // Typing both in afresh is a way out.
+    home.edit_recipe(it => it.lines[0].name = "Flakes")
     remove_line(home, spice)
-    add_line(home, Line { ..twin, id: 10 })
-    add_line(home, Line { ..twin, id: 11, name: "Cumin" })
-    expect suggestions(home) == ["40 minutes", "½ tsp", "1 tsp"]
+    expect home.edit_recipe(it => it.lines[0].name = each("Chili", "Flakes")) fails e
+      and e.field == "lines[0].name"
+      and e.message.contains("last called “Flakes”")
   })
 }
 
-test "each of a hundred tasted lines can be renamed twenty times, and then it's refused"
+test "a name is free again if it wasn't tasted under, or its meal is removed" with scenarios {
+  play(() => {
+    home = too_hot()
+    for name in ["Flakes", "Cayenne"] { home.edit_recipe(it => it.lines[0].name = name) }
+    meal = cook_as_written(home)
+    home.edit_recipe(it => it.lines[0].name = "Paprika")
+    add_line(home, teaspoons(10, "Flakes"))
+    expect add_line(home, teaspoons(11, "Cayenne")) fails _
+    home.ann.send(Server.cooking.remove(home.book, meal))
+    add_line(home, teaspoons(11, "Cayenne"))
+    expect standing(home) == ["Paprika: ½ tsp; Bo 1 too much", "Flakes: 1 tsp", "Cayenne: 1 tsp"]
+  })
+}
+
+test "a removed line that an old screen sends back keeps its verdicts, unless another has them"
     with scenarios {
-  set_time_limit(2m)
+  play(() => {
+    home = too_hot()
+    sent_back = teaspoons(spice, "Flakes")
+    remove_line(home, spice)
+    expect add_line(home, Line { ..sent_back, unit: :cup }) fails e and e.message.contains("unit")
+    add_line(home, sent_back)
+    expect standing(home) == ["Flakes: ½ tsp; Bo 1 too much"]
+    home.edit_recipe(it => it.lines = [twin])
+    expect add_line(home, sent_back) fails e and e.field == "lines[1].name"
+  })
+}
+
+test "if a meal races an edit that passes its line's name on, exactly one of them happens"
+    with scenarios {
   play(() => {
     home = kitchen()
-    home.edit_recipe(it => it.lines = List.filled_by(100, id => Line { ..twin, id, name: "{id}" }))
-    _ = cook_as_written(home)
-
-    // A name goes on record at the edit after the one that gave it.
-    for turn in 0..=20 {
-      home.edit_recipe(it => for edit line in it.lines { line.name = "{line.id}, {turn}" })
-    }
-
-    expect home.edit_recipe(it => it.note = "Enough") fails e
-      and e.message.starts_with("Too many lines have been renamed")
-    _ = cook_as_written(home)
+    var edited = home.recipe()
+    edited.lines[1].name = "Cumin"
+    edited.lines.push(twin)
+    racing = [
+      home.ann.new_call(recording(home, "1")),
+      home.bo.new_call(
+        Server.recipes.update(home.book, home.chili, calls.Edit.of(home.recipe(), edited))
+      ),
+    ]
+    worked = simulate(only: [], () => tasks.map_index(2, i => racing[i].send().status() == 200))
+    expect worked[0] != worked[1]
   })
 }
 
@@ -314,12 +218,7 @@ test "an old meal shows the suggestion for the line that took the place of its o
   play(() => {
     home = kitchen()
     meal = dine(home, "1", none, :too_much)
-    if each(false, true) { add_line(home, twin) }
-    home.edit_recipe(it => {
-      it.lines[1] = twin
-      it.lines.truncate(4)
-    })
-
+    home.edit_recipe(it => it.lines[1] = twin)
     tab = home.bo.open_tab("/books/{home.book}/meals/{meal}")
     expect tab.texts(css(".next-time")) == ["Next time, try ½ tsp", "Next time, try 40 minutes"]
     tab.click("Chili was too little")
@@ -332,7 +231,7 @@ test "a meal shows no suggestion beside a verdict that doesn't count toward it"
   play(() => {
     home = kitchen()
     dine(home, "3", none, :too_much)
-    add_line(home, twin)
+    add_line(home, Line { ..twin, name: "Chili, to garnish" })
     meal = cook_as_written(home)
     home.bo.send(judging(home, meal, :too_much))
     remove_line(home, spice)

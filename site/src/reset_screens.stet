@@ -8,6 +8,7 @@ view ForgotPassword() at "/forgot-password" in NarrowLayout {
 
   <title>"Forgot your password?"</title>
   <h1>"Forgot your password?"</h1>
+
   // A browser's own test of an address refuses an accent, so that's left to the server.
   <form
     class="card"
