@@ -48,7 +48,7 @@ What must never go wrong:
 - A line keeps its verdicts when it's renamed or moved.
 - An untasted line that takes an owned name while the owner is out of the recipe becomes that line, with all of its verdicts, however long ago it was removed. Two lines can't both become it.
 - Any other save that would put a line under a name that another owns is refused. The message stands beside that line, says what the owner is called now, and suggests a name such as “Chili, to garnish”.
-- A line that's being adjusted can't share its name and unit with another. Lines that are neither adjusted nor tasted may.
+- A line that's being adjusted can't share its name and unit with another, so a settled line can't be adjusted again while it does. Lines that are neither adjusted nor tasted may.
 - A tasted line's unit can't change. A new line in another unit starts with no verdicts.
 - Until the partner joins, suggestions go by the founder's verdicts alone.
 - A partner is reminded of missing verdicts on the book's last three meals. They can still judge older ones.

@@ -56,6 +56,7 @@ export mutation add(
 ) -> Text {
   partner = access.partner(db, user, book_id)
   check_lines(recipe)
+  tasted_lines.check_new(recipe)
   id = tx.new_id()
   partner.add_recipe(edit db, id, SavedRecipe { recipe })
   id

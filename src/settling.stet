@@ -5,6 +5,7 @@ import ../share/amount { Amount }
 import ../share/recipe { Line, Recipe }
 import ./access
 import ./state { Settlement, State }
+import ./tasted_lines
 
 // The amount needn't fit the verdicts, since a compromise is the way out when none does.
 export mutation settle(
@@ -40,14 +41,16 @@ export mutation reopen(
 ) {
   partner = access.partner(db, user, book_id)
   var saved = partner.recipe(db, recipe_id)
-  edit line = saved.recipe.lines[position(saved.recipe, seen.value.id)]
+  at = position(saved.recipe, seen.value.id)
+  line = saved.recipe.lines[at]
   if saved.settlements.swap_remove(line.id) is none {
     fail calls.invalid("“{line.name}” isn't settled.")
   }
 
   seen.check_unchanged(line)
 
-  line.is_adjusting = true
+  tasted_lines.check_may_adjust(line, saved.recipe)
+  saved.recipe.lines[at].is_adjusting = true
   partner.save_recipe(edit db, recipe_id, saved)
 }
 

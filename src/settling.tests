@@ -68,6 +68,17 @@ test "a partner's name stays on a settled amount only until the amount is edited
   })
 }
 
+test "a settled line isn't adjusted again while another has its name" with scenarios {
+  play(() => {
+    home = kitchen()
+    home.bo.send(settling_at(home, "2"))
+    home.edit_recipe(it => it.lines.push(Line { id: 9, name: "chili", unit: :teaspoon }))
+    expect home.bo.send(reopening(home)) fails e and e.message.contains("“Chili, to garnish”")
+    home.edit_recipe(it => it.lines[4].name = "Chili, to garnish")
+    home.bo.send(reopening(home))
+  })
+}
+
 // ## Through the page
 
 test "Bo writes in the amount that both liked, and a relative sees it" with scenarios, test_tabs {

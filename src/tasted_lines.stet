@@ -24,6 +24,19 @@ pub fn follow_edit(known: Lineage, meals: [PastMeal], before: Recipe, edited: Re
   followed
 }
 
+// For a recipe that has had no meals.
+pub fn check_new(recipe: Recipe) { check_shared_names(KeyedRecipe(recipe), [], []) }
+
+// A settled line that was never tasted may have come to share its name.
+pub fn check_may_adjust(line: Line, recipe: Recipe) {
+  keyed = Keyed(line)
+  if recipe.lines.any(it => it.id != line.id and Keyed(it).is_like(keyed)) {
+    fail calls.invalid(
+      "Another line is called “{line.name}”, so rename one of them first. {advice(line)}"
+    )
+  }
+}
+
 // Each line that was up for a verdict, as it was at its meal.
 fn tasted_at(meals: [PastMeal]) -> List<Line> {
   meals.flat_map(past => past.meal.cooked.adjusting())
@@ -141,9 +154,10 @@ fn check_shared_names(recipe: KeyedRecipe, before: [Line], tasted_ids: [Int]) {
 }
 
 fn refusal(reason: Str, line: Line, position: Int) -> calls.CallError {
+  calls.invalid("{reason} {advice(line)}", field: "lines[{position}].name")
+}
+
+fn advice(line: Line) -> Text {
   ending = if line.unit.is_time_or_heat() { "at the end" } else { "to garnish" }
-  calls.invalid(
-    "{reason} Try a name such as “{line.name.trim()}, {ending}”.",
-    field: "lines[{position}].name",
-  )
+  "Try a name such as “{line.name.trim()}, {ending}”."
 }

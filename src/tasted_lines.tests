@@ -4,6 +4,7 @@ import server/scenarios { kill, start }
 import ../share/amount { of }
 import ./adjusting { suggestions }
 import ./cooking { cook_as_written, dine, judging, recording }
+import ./family { couple }
 import ./main { play }
 import ./recipes { Kitchen, kitchen, spice }
 
@@ -210,6 +211,47 @@ test "if a meal races an edit that passes its line's name on, exactly one of the
     ]
     worked = simulate(only: [], () => tasks.map_index(2, i => racing[i].send().status() == 200))
     expect worked[0] != worked[1]
+  })
+}
+
+test "two lines may share a name until one is adjusted" with scenarios, test_tabs {
+  play(() => {
+    tab = couple().ann.open_tab("/")
+    tab.click("Add a recipe")
+    tab.type("Name of the dish", "Crumble")
+    tab.click("Paste a list")
+    tab.type("One ingredient on each line", "100 g Butter\n20 g Butter")
+    tab.click("Add these")
+    if each(true, false) {
+      tab.click("Save the recipe")
+      expect tab.texts(css(".lines li")) == ["100 g Butter", "20 g Butter"]
+      tab.click("Edit")
+    }
+
+    tab.click("Still adjusting 2")
+    tab.click("Save the recipe")
+    expect tab.texts(css(`.line:has([aria-label="Name 2"]) .field-error`)) == [
+      "Another line is called “Butter”, and one that's adjusted or tasted can't share its name. Try a name such as “Butter, to garnish”.",
+    ]
+    tab.type("Name 2", "Butter, for the top")
+    tab.click("Save the recipe")
+    expect tab.texts(css(".progress h3")) == ["Butter, for the top"]
+  })
+}
+
+test "a shared name is refused beside the line that has just changed" with scenarios {
+  play(() => {
+    home = kitchen()
+    expect home.edit_recipe(it => it.lines.insert(0, twin)) fails e and e.field == "lines[0].name"
+    expect add_line(home, Line { ..twin, is_adjusting: false }) fails e
+      and e.field == "lines[4].name"
+    add_line(home, Line { ..twin, name: "Salt", unit: :piece, is_adjusting: false })
+    expect home.edit_recipe(it => it.lines[2] = Line {
+      ..twin,
+      id: 3,
+      name: "Salt",
+      unit: :piece,
+    }) fails e and e.field == "lines[2].name"
   })
 }
 
