@@ -53,5 +53,5 @@ What must never go wrong:
 - Until the partner joins, suggestions go by the founder's verdicts alone.
 - A partner is reminded of missing verdicts on the book's last three meals. They can still judge older ones.
 - A settled amount may go against a verdict, since it's the way out when no amount suits both. The app first says whose verdict it goes against.
-- A settled amount shows who settled it, until someone edits it. Either partner can start adjusting it again, and its earlier verdicts still count.
+- A settled amount shows who settled it, until someone edits it. Removing it and typing it in again in one save isn't an edit. Either partner can start adjusting it again, and its earlier verdicts still count.
 - In the list of ingredients, partners see the suggested amount and relatives see the written one.

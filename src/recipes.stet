@@ -2,10 +2,11 @@
 // may come from a meal or a verdict.
 import calls { Edit }
 import server/backend { Tx, User }
-import ../share/recipe { Course, Recipe }
+import ../share/recipe { Course, Line, Recipe }
 import ./access
 import ./account
-import ./state { SavedRecipe, State }
+import ./lineage { Keyed }
+import ./state { SavedRecipe, Settlement, State }
 import ./tasted_lines
 
 const max_lines = 100
@@ -85,15 +86,26 @@ export mutation update(
   meals = partner.meals_of(db, id)
   known = tasted_lines.follow_edit(partner.lineage(db, id), meals, before, saved.recipe)
   partner.save_lineage(edit db, id, known)
-  saved.settlements.retain((line_id, _) => stays_settled(line_id, before, saved.recipe))
+  saved.settlements = still_settled(saved.settlements, before, saved.recipe)
   partner.save_recipe(edit db, id, saved)
   saved.recipe
 }
 
-// An amount that has been edited is no longer the one that a partner put their name to.
-fn stays_settled(line_id: Int, before: Recipe, after: Recipe) -> Bool {
-  (some(was), some(now)) = (before.line(line_id), after.line(line_id)) else return false
-  now.amount == was.amount and now.unit == was.unit and not now.is_adjusting
+// An amount that has been edited is no longer the one that a partner put their name to. One that's
+// only typed in again still is. Relatives see this, so it doesn't go by the recipe's lineage.
+fn still_settled(settled: Map<Int, Settlement>, before: Recipe, after: Recipe) -> Map<Int, Settlement> {
+  added = after.lines.filter(it => before.line(it.id) is none).map(it => Keyed(it))
+  var kept = Map<Int, Settlement>()
+  for line_id, settlement in settled {
+    was = Keyed(before.line(line_id) else continue)
+    retyped = added.first_where(it => it.is_like(was) and it.line.amount == was.line.amount and not kept.has(it.line.id))
+    now = after.line(line_id) else retyped?.line else continue
+    if now.amount == was.line.amount and now.unit == was.line.unit and not now.is_adjusting {
+      kept[now.id] = settlement
+    }
+  }
+
+  kept
 }
 
 // A recipe is put away and never deleted, so that neither partner can lose the other's work.

@@ -57,7 +57,9 @@ test "a partner's name stays on a settled amount only until the amount is edited
     home.bo.send(settling_at(home, "2"))
     home.edit_recipe(it => it.lines[1].name = "Chili flakes")
     expect home.ann.send(reading).settled.map(it => it.name) == ["Bo"]
+    if each(false, true) { home.edit_recipe(it => it.lines[1].id = 9) }
     settled = copy home.recipe().lines[1]
+    expect home.ann.send(reading).settled.map(it => it.line_id) == [settled.id]
     edited = each(
       Line { ..settled, amount: of("1") },
       Line { ..settled, unit: :cup },
