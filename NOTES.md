@@ -45,7 +45,7 @@ What must never go wrong:
 - The cook can remove a meal that was a mistake, unless their partner has a verdict on it.
 - A line is **tasted** once it has been adjusted at a saved meal. Within its recipe and its unit, it **owns** each name that it was tasted under, and the name that it has now or had when it was removed. Names are compared without regard to case or the spaces around them.
 - So a name is free again once its line is renamed without having been tasted under it, even in the same save, or once those meals are removed.
-- A line keeps its verdicts when it's renamed or moved.
+- A line keeps its verdicts when it's renamed or moved. While a tasted line's name is being changed, the editor says so, and that another ingredient needs a new line.
 - An untasted line that takes an owned name while the owner is out of the recipe becomes that line, with all of its verdicts, however long ago it was removed. Two lines can't both become it.
 - Any other save that would put a line under a name that another owns is refused. The message stands beside that line, says what the owner is called now, and suggests a name such as “Chili, to garnish”.
 - A line that's being adjusted can't share its name and unit with another, so a settled line can't be adjusted again while it does. Lines that are neither adjusted nor tasted may.

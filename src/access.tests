@@ -78,6 +78,7 @@ test "a relative can't reach the couple's meals through a book of their own" wit
     expect cy.send(Server.meals.awaiting_me(own)).is_empty()
     expect cy.send(Server.meals.of_recipe(own, home.chili)).is_empty()
     expect cy.send(Server.adjusting.progress(own, home.chili)) fails e and e.kind is :not_found
+    expect cy.send(Server.adjusting.tasted(own, home.chili)) fails e and e.kind is :not_found
     for id in [meal, "no such meal"] {
       gone = "That meal has been removed."
       expect cy.send(Server.meals.page(own, id)) fails e and e.message == gone
@@ -92,6 +93,7 @@ test "a relative can't reach the couple's meals through a book of their own" wit
 fn read_about_chili(home: Kitchen, client: TestClient) {
   _ = client.post_call(Server.recipes.page(home.book, home.chili))
   _ = client.post_call(Server.adjusting.progress(home.book, home.chili))
+  _ = client.post_call(Server.adjusting.tasted(home.book, home.chili))
   _ = client.post_call(Server.meals.of_recipe(home.book, home.chili))
 }
 
@@ -109,7 +111,7 @@ const only_for_partners = """
   /_calls/* except /_calls/account/* /_calls/reset/* /_calls/session /_calls/sign_out
   /_calls/books/shelf /_calls/books/cover /_calls/books/start /_calls/invitations/*
   /_calls/family/leave /_calls/recipes/contents /_calls/recipes/page /_calls/adjusting/progress
-  /_calls/meals/of_recipe /_calls/meals/awaiting_me
+  /_calls/adjusting/tasted /_calls/meals/of_recipe /_calls/meals/awaiting_me
   """
 
 // A removed relative isn't listed in `leavers`, since they rightly keep any book of their own.

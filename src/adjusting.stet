@@ -11,6 +11,7 @@ import ./account
 import ./history { Counted, Seat }
 import ./lineage { KeyedRecipe, Lineage, are_alike }
 import ./state { State }
+import ./tasted_lines
 
 pub data Taster { key seat: Seat, name: Text, tastings: List<Tasting>, range: Range }
 
@@ -77,6 +78,15 @@ fn progress_of(line: Line, counted: [Counted], names: [Text]) -> Progress {
     overlap: range.overlap(said[0], said[1]),
     suggestion: suggestion.suggest(said[0], said[1], line.unit, written),
   }
+}
+
+// The recipe's tasted lines, which keep their verdicts whatever is typed over them.
+export query tasted(user: User, db: State, book_id: Text, recipe_id: Text) -> List<Line> {
+  partner = access.partner_unless_relative(db, user, book_id) else return []
+  recipe = partner.recipe(db, recipe_id).recipe
+  eaten = tasted_lines.tasted_at(partner.meals_of(db, recipe_id))
+  ids = tasted_lines.ids_in(recipe, partner.lineage(db, recipe_id), eaten)
+  recipe.lines.filter(it => ids.has(it.id))
 }
 
 // A line of a meal, and the line of today's recipe that the verdicts on it count toward.

@@ -57,6 +57,7 @@ pub type Query =
   | contents
   | recipe
   | progress
+  | tasted
   | links
   | meal
   | diary
@@ -83,6 +84,7 @@ pub fn no_query_tells(
     :contents => is_blind(db, other, it => recipes.contents(user, it, book_id))
     :recipe => is_blind(db, other, it => recipes.page(user, it, book_id, id))
     :progress => is_blind(db, other, it => adjusting.progress(user, it, book_id, id))
+    :tasted => is_blind(db, other, it => adjusting.tasted(user, it, book_id, id))
     :links => is_blind(db, other, it => adjusting.links(user, it, book_id, id))
     :meal => is_blind(db, other, it => meals.page(user, it, book_id, id))
     :diary => is_blind(db, other, it => meals.diary(user, it, book_id))

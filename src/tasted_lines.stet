@@ -38,12 +38,12 @@ pub fn check_may_adjust(line: Line, recipe: Recipe) {
 }
 
 // Each line that was up for a verdict, as it was at its meal.
-fn tasted_at(meals: [PastMeal]) -> List<Line> {
+pub fn tasted_at(meals: [PastMeal]) -> List<Line> {
   meals.flat_map(past => past.meal.cooked.adjusting())
 }
 
 // The ids of the recipe's tasted lines.
-fn ids_in(recipe: Recipe, known: Lineage, tasted: [Line]) -> List<Int> {
+pub fn ids_in(recipe: Recipe, known: Lineage, tasted: [Line]) -> List<Int> {
   origins = Set.of(tasted.map(it => known.origin(it.id)))
   recipe.lines.map(it => it.id).filter(id => origins.has(known.origin(id)))
 }

@@ -133,6 +133,31 @@ test "a line gets those verdicts when its name or its unit is put right later" w
   })
 }
 
+test "the editor says that verdicts stay with a tasted line while its name is being changed"
+    with scenarios, test_tabs {
+  play(() => {
+    home = too_hot()
+    if each(false, true) { home.edit_recipe(it => it.lines = [twin]) }
+    add_line(home, teaspoons(10, "Cumin"))
+    (tab, notice) = (home.open_recipe(home.ann), css(".renaming"))
+    tab.click("Edit")
+    tab.type("Name 2", "Chili")
+    expect tab.count(notice) == 0
+    tab.type("Name 1", "Chili flakes")
+    expect tab.texts(notice) == [
+      "You've tasted “Chili”, and its verdicts stay with this line. Another ingredient needs a new line.",
+    ]
+
+    tab.click("Save the recipe")
+    expect tab.texts(css(`.line:has([aria-label="Name 2"]) .field-error`)) == [
+      "That name belongs to the line that's now called “Chili flakes”. Try a name such as “Chili, to garnish”.",
+    ]
+    tab.type("Name 2", "Chili, to garnish")
+    tab.click("Save the recipe")
+    expect tab.texts(css(".next-time")) == ["Next time, try ½ tsp", "Next time, try 1 tsp"]
+  })
+}
+
 test "Ann clears the list and pastes the chili in again" with scenarios, test_tabs {
   play(() => {
     home = too_hot()

@@ -10,7 +10,8 @@ import ./pasted_lines { PastedLine }
 // What the sortable list knows of a line, whose own fields may be half typed.
 data Row { key id: Int, index: Int, name: Text }
 
-pub view LineEditor(edit recipe: Draft<Recipe>) {
+// `tasted` has the tasted lines, as they're saved.
+pub view LineEditor(edit recipe: Draft<Recipe>, tasted: [Line]) {
   live rows = List.filled_by(@recipe.lines.size, index => Row {
     id: @recipe.lines[index].id.value() else panic("a line gets an id when it's added"),
     index,
@@ -53,6 +54,7 @@ pub view LineEditor(edit recipe: Draft<Recipe>) {
             number={row.index + 1}
             id={row.id}
             line={edit @recipe.lines[row.index]}
+            tasted_name={tasted.first_where(it => it.id == row.id)?.name}
             on.remove={@recipe.lines.retain(it => it.id.value() != row.id)}
           />
         }
@@ -111,7 +113,7 @@ view PasteDialog(on.add: Text, on.close) {
 // It's random so that the partners can't pick the same one, or one that a removed line once had.
 fn new_line_id() -> Int { Random.below(1 << 50) }
 
-view LineFields(number: Int, id: Int, edit line: Draft<Line>, on.remove) {
+view LineFields(number: Int, id: Int, edit line: Draft<Line>, tasted_name: Text?, on.remove) {
   live example = if @line.unit.value()?.is_time_or_heat() == true {
     "In the oven"
   } else {
@@ -156,5 +158,10 @@ view LineFields(number: Int, id: Int, edit line: Draft<Line>, on.remove) {
     >
       <Icon name={icons.x}/>
     </button>
+    if tasted_name is some(saved) and @line.name.text() != saved {
+      <small class="renaming muted" role="status">
+        "You've tasted “{saved}”, and its verdicts stay with this line. Another ingredient needs a new line."
+      </small>
+    }
   </div>
 }

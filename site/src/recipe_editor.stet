@@ -2,7 +2,8 @@
 import drafts
 import editing { Draft }
 import router
-import ../../share/recipe { Course, Recipe }
+import ../../share/recipe { Course, Line, Recipe }
+import ../../src/adjusting
 import ../../src/books
 import ../../src/recipes
 import ./layout { BookLayout, Field }
@@ -28,7 +29,7 @@ view NewRecipeScreen(book: Text) at "/books/{book}/new-recipe" in BookLayout {
   >
     <h1>"Add a recipe"</h1>
     <drafts.Autosave name="new recipe"/>
-    <RecipeFields recipe={edit @draft}/>
+    <RecipeFields recipe={edit @draft} tasted={[]}/>
     <footer>
       <button class="primary">"Save the recipe"</button>
       <button
@@ -48,6 +49,7 @@ view NewRecipeScreen(book: Text) at "/books/{book}/new-recipe" in BookLayout {
 view EditRecipeScreen(book: Text, id: Text) at "/books/{book}/recipes/{id}/edit" in BookLayout {
   live cover = await Server.books.cover(book)
   live page = await Server.recipes.page(book, id)
+  live tasted = await Server.adjusting.tasted(book, id)
   var draft = Draft.of(@page.recipe)
 
   <title>"Edit {@page.recipe.title}"</title>
@@ -66,7 +68,7 @@ view EditRecipeScreen(book: Text, id: Text) at "/books/{book}/recipes/{id}/edit"
   >
     <hgroup><h1>"Edit the recipe"</h1><p>"Past meals stay just as you cooked them."</p></hgroup>
     <drafts.Autosave name="recipe"/>
-    <RecipeFields recipe={edit @draft}/>
+    <RecipeFields recipe={edit @draft} tasted={@tasted}/>
     <footer>
       <button class="primary">"Save the recipe"</button>
       <button
@@ -89,7 +91,7 @@ view OnlyForPartners() {
   <p class="empty">"Only the two who keep this book can write in it."</p>
 }
 
-view RecipeFields(edit recipe: Draft<Recipe>) {
+view RecipeFields(edit recipe: Draft<Recipe>, tasted: [Line]) {
   <div class="naming">
     <Field label="Name of the dish" value={edit @recipe.title} required/>
     <label>
@@ -107,7 +109,7 @@ view RecipeFields(edit recipe: Draft<Recipe>) {
       value={edit @recipe.note}
     ></textarea>
   </label>
-  <LineEditor recipe={edit @recipe}/>
+  <LineEditor recipe={edit @recipe} tasted={tasted}/>
   <label>
     "Method"
     <textarea
