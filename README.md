@@ -6,6 +6,16 @@ A couple's recipe book. They mark the amounts that they're still adjusting, such
 
 Create an account with the code that `stet run` prints in place of mailing it. Then start a book, and invite your partner under Family. NOTES.md has the rules.
 
+**Typing another ingredient over a tasted line counts as renaming it,** so its verdicts stay with it. The app can't tell the two apart, and the editor says so as you type.
+
+## Books from the version before
+These open with every meal and verdict, and a line keeps the verdicts that were handed down to it. That version let lines share names, so:
+- **Verdicts that counted toward several lines** now count toward one: the line that they were given on if it's there, or else the first that took them.
+- **A line that's being adjusted under a name that another was tasted under** has that name's verdicts instead of the other, for as long as it keeps the name. So if two lines were tasted as Chili, rename both, and each has its own verdicts again.
+- **Of two lines that are adjusted under one name,** only the first gets a suggestion, and the second asks for a name of its own. The recipe can still be cooked, but an edit has to leave no adjusted or tasted line sharing a name.
+
+Back up first, since the earlier version won't open data that this one has added to.
+
 ## What's proved
 `stet prove --thorough` shows these for every input, taking Stet's store and sign-in on trust. The proofs end at what a query or a mutation returns, and say nothing of a call that panics.
 

@@ -204,7 +204,12 @@ pub fn Partner.verdicts(self, db: State, meal_id: Str, giver_id: Str) -> Verdict
 }
 
 pub fn Partner.lineage(self, db: State, recipe_id: Str) -> Lineage {
-  claim db.has_lineage(@book_id, recipe_id, result)
+  claim if succeeds { db.has_lineage(@book_id, recipe_id, result) }
+
+  if db.lineages.get((@book_id, recipe_id)) is some(row) {
+    saved = @recipe(db, recipe_id)
+    return @member.open(row).converted(saved.recipe, saved.removed)
+  }
 
   Lineage {
     origins: @read_rows(db.origins, recipe_id),
@@ -215,6 +220,7 @@ pub fn Partner.lineage(self, db: State, recipe_id: Str) -> Lineage {
 pub fn Partner.save_lineage(self, edit db: State, recipe_id: Str, known: Lineage) {
   claim db.has_lineage(@book_id, recipe_id, known)
 
+  db.lineages.remove((@book_id, recipe_id))
   @write_rows(edit db.origins, recipe_id, known.origins)
   @write_rows(edit db.last_names, recipe_id, known.last_names)
 }

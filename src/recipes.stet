@@ -86,6 +86,7 @@ export mutation update(
   meals = partner.meals_of(db, id)
   known = tasted_lines.follow_edit(partner.lineage(db, id), meals, before, saved.recipe)
   partner.save_lineage(edit db, id, known)
+  saved.removed = []
   saved.settlements = still_settled(saved.settlements, before, saved.recipe)
   partner.save_recipe(edit db, id, saved)
   saved.recipe

@@ -61,7 +61,7 @@ pub data SavedRecipe {
   recipe: Recipe,
   settlements: Map<Int, Settlement> = Map(),  // by line id
   is_put_away: Bool = false,
-  removed: List<Line> = [],  // Only an earlier version wrote this.
+  removed: List<Line> = [],  // An earlier version wrote this, for its OldLineage.
 }
 
 // `cooked` is a whole copy of the recipe, with the amounts that were used in place of its own. So

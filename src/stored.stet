@@ -13,6 +13,11 @@ pub spec fn State.stored_recipe(self, book_id: Str, id: Str) -> SavedRecipe? {
 
 // Whether `known` is the recipe's lineage.
 pub spec fn State.has_lineage(self, book_id: Str, recipe_id: Str, known: Lineage) -> Bool {
+  if inside(@lineages.row((book_id, recipe_id))) is some(earlier) {
+    saved = @stored_recipe(book_id, recipe_id) else return false
+    return identical(known, earlier.converted(saved.recipe, saved.removed))
+  }
+
   every key: Int {
     known.origins.get(key) == inside(@origins.row((book_id, recipe_id, key)))
       and known.last_names.get(key) == inside(@last_names.row((book_id, recipe_id, key)))

@@ -15,10 +15,10 @@ import ./layout { Field }
 fn today() -> time.Date { locale.local_date(Clock.now()) else time.date(Clock.now()) }
 
 // The cook has most likely followed the suggestions.
-fn likely_amounts(searches: [Progress]) -> List<Used> {
-  searches.filter_map(it => some(Used {
-    line_id: it.line.id,
-    amount: try (it.suggestion?.amount else it.line.amount),
+fn likely_amounts(recipe: Recipe, searches: [Progress]) -> List<Used> {
+  recipe.adjusting().filter_map(line => some(Used {
+    line_id: line.id,
+    amount: try (searches.first_where(it => it.line.id == line.id)?.suggestion?.amount else line.amount),
   }))
 }
 
@@ -26,7 +26,7 @@ pub view MealForm(book: Text, recipe_id: Text, recipe: Recipe, searches: [Progre
   // The form keeps what it opened with, so that nothing changes under the cook's eyes. If the
   // recipe is edited meanwhile, the server refuses the meal.
   var opened_with = copy recipe
-  var likely = NewMeal { day: today(), used: likely_amounts(searches) }
+  var likely = NewMeal { day: today(), used: likely_amounts(recipe, searches) }
   var draft = Draft<NewMeal>.blank().preset((edit new) => new.set(@likely))
 
   <dialog.Dialog aria-label="Record a meal" on.close={on.close()}>

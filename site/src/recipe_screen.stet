@@ -57,7 +57,7 @@ view RecipeScreen(book: Text, id: Text) at "/books/{book}/recipes/{id}" in BookL
   <div class="spread">
     <Ingredients recipe={with_suggestions(@recipe, @searches)}>
       view remark(line) {
-        <Remark line={line} progress={@searches.first_where(it => it.line.id == line.id)}/>
+        <Remark line={line} progress={@searches.first_where(it => it.line.id == line.id)} is_partner={@cover.is_partner}/>
         if @page.settled.first_where(it => it.line_id == line.id) is some(settled) {
           <Settlement
             book={book}
@@ -89,12 +89,15 @@ fn with_suggestions(take recipe: Recipe, searches: [Progress]) -> Recipe {
   recipe
 }
 
-// `progress` is none for a relative, who only learns that the amount may change.
-view Remark(line: Line, progress: Progress?) {
+// `progress` is none for a relative, who only learns that the amount may change. It's also none
+// for the second of two lines that an earlier version let be adjusted under one name.
+view Remark(line: Line, progress: Progress?, is_partner: Bool) {
   if progress is some(search) and search.suggestion is none {
     <small class="warning">"No amount fits all your verdicts"</small>
   } else if progress is some(search) and search.line.amount != line.amount {
     <small class="muted">"Suggested in place of {search.line.quantity()}"</small>
+  } else if line.is_adjusting and is_partner and progress is none {
+    <small class="warning">"Give this a name of its own to get a suggestion"</small>
   } else if line.is_adjusting {
     <small class="muted">"Still being adjusted"</small>
   }
