@@ -66,7 +66,7 @@ The page uses Stet's look, data table, sortable list, dialogs, menus, tabs, toas
 ## Putting it online
 Stet's pages are experimental, and `stet doc KNOWN.pages` lists their known bugs.
 
-**Nothing limits books, recipes or meals,** and anyone can create an account. So a stranger can fill the server's memory. Every save also waits while a recipe is edited, which at worst takes about half a second for each hundred meals of it.
+**Nothing limits books, recipes or meals,** and anyone can create an account. So a stranger can fill the server's memory. Every save also waits while a recipe is edited, which at worst takes about a quarter of a second for each hundred meals of it.
 
 For a hosting service, run `stet release --verify --target x86_64-linux-gnu` and then `stet deploy docker`, which adds a Dockerfile and out/backup. Ship everything in out/, and give it these settings. `stet doc DEPLOY BACKUPS` has the rest.
 - HOST=0.0.0.0 serves other machines, and PORT is 8080 by default. HOSTS lists the names that people call it by, separated by commas, such as notes.example.com or a router's nas.lan or nas.fritz.box. The server refuses any other, apart from an address or a local name such as localhost.

@@ -67,7 +67,7 @@ def record(ann, book, recipe_id, recipe, day, amount):
 
 
 def cook_the_largest_recipe(ann, book):
-    lines = [line(number, "🌶" * 80) for number in range(100)]
+    lines = [line(number, "🌶" * 78 + f"{number:02}") for number in range(100)]
     recipe = {"title": "🍲" * 80, "note": "🧂" * 500, "lines": lines, "method": "🥄" * 10_000}
     recipe_id = ann.call("recipes/add", book_id=book, recipe=recipe)
     ann.call("recipes/update", book_id=book, id=recipe_id, change={"was": recipe, "now": recipe})
@@ -80,43 +80,53 @@ def edit(ann, book, recipe_id, recipe, lines):
     return ann.call("recipes/update", book_id=book, id=recipe_id, change=change)
 
 
-def edit_lines_of_one_name(ann, book):
-    recipe = {"title": "Salt", "lines": [line(number, "É" * 80) for number in range(40)]}
-    recipe_id = ann.call("recipes/add", book_id=book, recipe=recipe)
-    for day in range(30):
-        record(ann, book, recipe_id, recipe, day, 1)
-    retyped = [line(100 + number, "É" * 80) for number in range(39)]
-    recipe = edit(ann, book, recipe_id, recipe, retyped)
-    edit(ann, book, recipe_id, recipe, retyped)
-
-
-def read_lines_that_took_anothers_name(ann, book):
-    lines = [line(number, ("É" if number < 44 else "È") * 80) for number in range(88)]
-    recipe = {"title": "Salt", "lines": lines}
-    recipe_id = ann.call("recipes/add", book_id=book, recipe=recipe)
-    for day in range(100):
-        record(ann, book, recipe_id, recipe, day, 1)
-    edit(ann, book, recipe_id, recipe, [each | {"name": "É" * 80} for each in lines[44:]])
-    started = time.monotonic()
-    ann.call("adjusting/progress", book_id=book, recipe_id=recipe_id)
-    assert time.monotonic() - started < 3, time.monotonic() - started
-
-
 def bytes_saved():
     files = [os.path.join(folder, name) for folder, _, names in os.walk("data") for name in names]
     return sum(os.path.getsize(file) for file in files)
 
 
-def retype_lines_of_one_name(ann, book):
-    recipe = {"title": "Salt", "lines": [line(number, "Salt") for number in range(100)]}
+def retype_every_line(ann, book):
+    lines = [line(number, f"Salt {number}") for number in range(100)]
+    recipe = {"title": "Salt", "lines": lines}
     recipe_id = ann.call("recipes/add", book_id=book, recipe=recipe)
     record(ann, book, recipe_id, recipe, 0, 1)
     before = bytes_saved()
     for turn in range(1, 41):
-        retyped = [line(turn * 100 + number, "Salt") for number in range(100 - turn)]
-        with contextlib.suppress(Refused):
-            recipe = edit(ann, book, recipe_id, recipe, retyped)
+        retyped = [each | {"id": turn * 100 + each["id"]} for each in lines[turn:]]
+        recipe = edit(ann, book, recipe_id, recipe, retyped)
     assert bytes_saved() - before < 10_000_000, bytes_saved() - before
+
+
+def edit_with_many_owned_names(ann, book):
+    """Each of 50 meals has 100 lines of its own, which are then renamed and removed."""
+    def named(number, letter):
+        return line(number, letter * 75 + f"{number:05}")
+
+    recipe = {"title": "Pantry", "lines": []}
+    recipe_id = ann.call("recipes/add", book_id=book, recipe=recipe)
+    for day in range(50):
+        numbers = range(day * 100, day * 100 + 100)
+        recipe = edit(ann, book, recipe_id, recipe, [named(each, "É") for each in numbers])
+        meal = record(ann, book, recipe_id, recipe, day, 1)
+        ann.call("cooking/judge", book_id=book, meal_id=meal, line_id=day * 100, verdict="too_much")
+        recipe = edit(ann, book, recipe_id, recipe, [named(each, "È") for each in numbers])
+
+    started = time.monotonic()
+    retyped = [named(day * 100, "È") | {"id": 20_000 + day} for day in range(50)]
+    recipe = edit(ann, book, recipe_id, recipe, retyped)
+    editing = time.monotonic() - started
+    answers = ann.call("adjusting/progress", book_id=book, recipe_id=recipe_id)
+    assert [len(each["tasters"][0]["tastings"]) for each in answers] == [1] * 50
+    assert len(ann.call("adjusting/tasted", book_id=book, recipe_id=recipe_id)) == 50
+    assert time.monotonic() - started < 3, time.monotonic() - started
+
+    # A small edit writes little, however many names are owned.
+    recipe = edit(ann, book, recipe_id, recipe, [])
+    before = bytes_saved()
+    for turn in range(10):
+        recipe = edit(ann, book, recipe_id, recipe, [named(turn, "É") | {"id": 30_000 + turn}])
+    assert bytes_saved() - before < 200_000, bytes_saved() - before
+    print(f"With 10,000 owned names, an edit took {editing:.2f} s.")
 
 
 def scrambled(lines, dice):
@@ -134,9 +144,9 @@ def scrambled(lines, dice):
     return [each | change(each) if dice.random() < share else each for each in lines]
 
 
-def edit_in_every_way(ann, book, name_count):
+def edit_in_every_way(ann, book):
     """Every save waits for an edit, so none may take long, whether or not it's accepted."""
-    lines = [line(number, "É" * 78 + str(number % name_count)) for number in range(100)]
+    lines = [line(number, "É" * 78 + str(number)) for number in range(100)]
     recipe, dice, slowest, accepted = {"title": "Stew", "lines": lines}, random.Random(1), 0, 0
     recipe_id = ann.call("recipes/add", book_id=book, recipe=recipe)
     for day in range(100):
@@ -147,9 +157,9 @@ def edit_in_every_way(ann, book, name_count):
             recipe = edit(ann, book, recipe_id, recipe, scrambled(recipe["lines"], dice))
             accepted += 1
         slowest = max(slowest, time.monotonic() - started)
-        assert slowest < 3, f"With {name_count} names, an edit took {slowest:.1f} s."
+        assert slowest < 3, f"An edit took {slowest:.1f} s."
     assert accepted >= 3, accepted
-    print(f"With {name_count} names, the slowest edit took {slowest:.2f} s.")
+    print(f"The slowest drawn edit took {slowest:.2f} s.")
 
 
 def cook_for_ten_years(ann, book):
@@ -172,11 +182,9 @@ def main():
         book = ann.call("books/start", title="Our kitchen")
         cook_the_largest_recipe(ann, book)
         mischief = ann.call("books/start", title="Mischief")
-        retype_lines_of_one_name(ann, mischief)
-        for name_count in [100, 5, 1]:
-            edit_in_every_way(ann, mischief, name_count)
-        edit_lines_of_one_name(ann, mischief)
-        read_lines_that_took_anothers_name(ann, mischief)
+        retype_every_line(ann, mischief)
+        edit_in_every_way(ann, mischief)
+        edit_with_many_owned_names(ann, mischief)
         porridge = cook_for_ten_years(ann, book)
 
     with serving() as ann:
