@@ -56,6 +56,12 @@ pub fn Recipe.line(self, id: Int) -> Line? {
   @lines.first_where(it => it.id == id)
 }
 
+pub spec fn Recipe.has_distinct_ids(self) -> Bool {
+  every i, line in @lines {
+    every j in 0..i { @lines[j].id != line.id }
+  }
+}
+
 pub fn Recipe.adjusting(self) -> List<Line> { @lines.filter(it => it.is_adjusting) }
 
 pub fn Recipe.steps(self) -> List<Text> {

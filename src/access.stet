@@ -4,6 +4,7 @@ import calls
 import server/backend { User }
 import server/private_rows { Private, Reader }
 import server/store
+import ../share/recipe { Line }
 import ./addresses
 import ./history { PastMeal, Seat }
 import ./lineage { Lineage }
@@ -14,6 +15,7 @@ pub check Member { pub readonly book_id: Text, pub readonly is_partner: Bool, re
 
 // One of the couple, who may see and change all of a book. Only this module can make one.
 pub check Partner { pub readonly book_id: Text, user_id: Text, member: Member }
+  where member.book_id == book_id and member.is_partner
 
 // A stranger gets this whether or not the book exists.
 const no_such_book = "That book isn't on your shelf."
@@ -193,6 +195,13 @@ pub fn Partner.meals_of(self, db: State, recipe_id: Str) -> List<PastMeal> {
   meals.sorted_by(past => past.meal.day)
 }
 
+// Each line that was adjusted at one of a recipe's meals, as it was then.
+pub fn Partner.tasted(self, db: State, recipe_id: Str) -> List<Line> {
+  claim succeeds and db.has_tasted(@book_id, recipe_id, result)
+
+  @meals_of(db, recipe_id).flat_map(past => past.meal.cooked.adjusting())
+}
+
 // The ids of the book's meals, newest first.
 pub fn Partner.meal_ids(self, db: State) -> List<Text> {
   db.meals.all_by(it => it.day).under(@book_id).reversed().keys().map(key => key.1)
@@ -204,7 +213,11 @@ pub fn Partner.verdicts(self, db: State, meal_id: Str, giver_id: Str) -> Verdict
 }
 
 pub fn Partner.lineage(self, db: State, recipe_id: Str) -> Lineage {
-  claim if succeeds { db.has_lineage(@book_id, recipe_id, result) }
+  claim if succeeds {
+    db.has_lineage(@book_id, recipe_id, result)
+  } else {
+    db.stored_recipe(@book_id, recipe_id) is none
+  }
 
   if db.lineages.get((@book_id, recipe_id)) is some(row) {
     saved = @recipe(db, recipe_id)
@@ -229,10 +242,25 @@ pub fn Partner.save_lineage(self, edit db: State, recipe_id: Str, known: Lineage
 type Rows<T: Copy + Owned> = store.Table<(Text, Text, Int), Private<T>>
 
 fn Partner.read_rows<T: Copy + Owned>(self, rows: Rows<T>, recipe_id: Str) -> Map<Int, T> {
-  Map.of(
-    rows.all().under((@book_id, recipe_id)).to_list(),
-    ((key, row)) => (key.2, @member.open(row)),
-  )
+  claim every key: Int {
+    identical(result.get(key), state.inside(rows.row((@book_id, recipe_id, key))))
+  }
+
+  keys = rows.all().under((@book_id, recipe_id)).keys()
+  var map = Map<Int, T>()
+  for at, key in keys {
+    invariant every it: Int {
+      if keys[..at].has((@book_id, recipe_id, it)) {
+        identical(map.get(it), state.inside(rows.row((@book_id, recipe_id, it))))
+      } else {
+        not map.has(it)
+      }
+    }
+
+    map[key.2] = @member.open(rows.get(key) else panic("that key was just listed"))
+  }
+
+  map
 }
 
 fn Partner.write_rows<T: Copy + Owned + Equal>(
@@ -241,16 +269,46 @@ fn Partner.write_rows<T: Copy + Owned + Equal>(
   recipe_id: Str,
   map: Map<Int, T>,
 ) {
+  claim every key: Int {
+    map.get(key) == state.inside(rows.row((@book_id, recipe_id, key)))
+  }
+
+  claim every key: (Text, Text, Int) { @may_have_written(old rows, rows, key) }
+
   saved = @read_rows(rows, recipe_id)
   for key, _ in saved {
+    invariant every it: (Text, Text, Int) { @may_have_written(old rows, rows, it) }
+    invariant every it: Int {
+      is_gone = not map.has(it) and not _rest.has(it)
+      state.inside(rows.row((@book_id, recipe_id, it)))
+        == if is_gone { none } else { saved.get(it) }
+    }
+
     if not map.has(key) { rows.remove((@book_id, recipe_id, key)) }
   }
 
   for key, value in map {
+    invariant every it: (Text, Text, Int) { @may_have_written(old rows, rows, it) }
+    invariant every it: Int {
+      state.inside(rows.row((@book_id, recipe_id, it)))
+        == if _rest.has(it) { saved.get(it) } else { map.get(it) }
+    }
+
     if saved.get(key) != value {
       rows.put((@book_id, recipe_id, key), Private(@book_id, value))
     }
   }
+}
+
+// Whether a row that has changed is in this book, and is the book's own.
+spec fn Partner.may_have_written<T: Copy + Owned>(
+  self,
+  before: Rows<T>,
+  after: Rows<T>,
+  key: (Text, Text, Int),
+) -> Bool {
+  row = after.row(key)
+  identical(row, before.row(key)) or (key.0 == @book_id and (row is none or row?.owner == @book_id))
 }
 
 // The page asks this too, so that it offers only what would be allowed.

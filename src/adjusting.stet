@@ -8,7 +8,7 @@ import ../share/recipe { Line, Recipe }
 import ../share/suggestion { Suggestion }
 import ./access
 import ./account
-import ./history { Counted, Seat }
+import ./history { Counted, PastMeal, Seat }
 import ./lineage { KeyedRecipe, Lineage, are_alike }
 import ./state { State }
 import ./tasted_lines
@@ -57,14 +57,32 @@ export query progress(user: User, db: State, book_id: Text, recipe_id: Text) -> 
   recipe = KeyedRecipe(partner.recipe(db, recipe_id).recipe)
   (meals, known) = (partner.meals_of(db, recipe_id), partner.lineage(db, recipe_id))
   counted = history.count(meals, known, recipe)
+  answers = answered(recipe, known).map(line => progress_of(line, counted, names))
+  prove every it in answers {
+    it.has_saved_tastings(db, book_id, recipe_id, known, recipe.recipe)
+      and it.is_sound(db, book_id, recipe_id, known, recipe.recipe)
+      and it.obeys_its_name(db, book_id, recipe_id)
+  } by {
+    from_list_to_store(it, db, book_id, recipe_id, meals, known, recipe.recipe, counted)
+    from_tastings_to_suggestion(it, db, book_id, recipe_id, known, recipe.recipe)
+  }
 
-  // An earlier version let two lines be adjusted under one name. Only the first has its verdicts,
-  // so a suggestion for the other could go against them.
-  lines = recipe.recipe.lines.filter(it => it.is_adjusting and known.holder(recipe, it) == it)
-  lines.map(line => progress_of(line, counted, names))
+  answers
+}
+
+// An earlier version let two lines be adjusted under one name. Only the first has its verdicts, so
+// a suggestion for the other could go against them.
+fn answered(recipe: KeyedRecipe, known: Lineage) -> List<Line> {
+  claim result == recipe.recipe.lines.filter(it => is_answered(it, recipe.recipe))
+
+  recipe.recipe.lines.filter(it => it.is_adjusting and known.holder(recipe, it) == it)
 }
 
 fn progress_of(line: Line, counted: [Counted], names: [Text]) -> Progress {
+  proved require names.size == 2 or (names.size == 1 and every it in counted { it.seat is :first })
+  claim result.line == line and result.tasters.size == names.size
+  claim result.follows_from_tastings() and result.has_just(counted) and result.fits_tastings()
+
   said = Seat.all.map(seat => history.tastings(counted, seat, line))
   written = line.amount else panic("a line that's being adjusted has an amount")
   Progress {
@@ -84,8 +102,7 @@ fn progress_of(line: Line, counted: [Counted], names: [Text]) -> Progress {
 export query tasted(user: User, db: State, book_id: Text, recipe_id: Text) -> List<Line> {
   partner = access.partner_unless_relative(db, user, book_id) else return []
   recipe = partner.recipe(db, recipe_id).recipe
-  eaten = tasted_lines.tasted_at(partner.meals_of(db, recipe_id))
-  ids = tasted_lines.ids_in(recipe, partner.lineage(db, recipe_id), eaten)
+  ids = tasted_lines.ids_in(recipe, partner.lineage(db, recipe_id), partner.tasted(db, recipe_id))
   recipe.lines.filter(it => ids.has(it.id))
 }
 

@@ -3,6 +3,7 @@ part of adjusting
 
 // Whether this is the first line to be adjusted under its name. Edits allow no second one.
 spec fn is_answered(line: Line, recipe: Recipe) -> Bool {
+  opaque
   recipe.lines.first_where(it => it.is_adjusting and are_alike(it, line)) == line
 }
 
@@ -112,5 +113,83 @@ spec fn are_true(links: [Link], known: Lineage, cooked: Recipe, recipe: Recipe) 
     any tried in cooked.lines {
       tried.id == link.tried_id and known.holder_in(recipe, tried)?.id == link.line_id
     }
+  }
+}
+
+// ## The proof
+
+spec fn Progress.has_just(self, counted: [Counted]) -> Bool {
+  opaque
+  every seat: Seat {
+    every tasting: Tasting {
+      @tastings(seat).has(tasting) == counted.has(Counted { line: @line, seat, tasting })
+    }
+  }
+}
+
+spec fn Progress.fits_tastings(self) -> Bool {
+  opaque
+  if @suggestion is some(next) {
+    @allows(next.amount.thousandths)
+  } else {
+    every n in 0..=most { not @allows(n) }
+  }
+}
+
+spec fn Progress.allows(self, n: Int) -> Bool {
+  range.respects(n, @tastings(:first)) and range.respects(n, @tastings(:second))
+}
+
+// An answer that has what was counted from all of a recipe's meals has what's in the store.
+proof fn from_list_to_store(
+  answer: Progress,
+  db: State,
+  book_id: Str,
+  recipe_id: Str,
+  meals: [PastMeal],
+  known: Lineage,
+  recipe: Recipe,
+  counted: [Counted],
+) {
+  require history.are_all_meals(meals, db, book_id, recipe_id) and answer.has_just(counted)
+  require history.are_counted(counted, meals, known, recipe)
+  claim answer.has_saved_tastings(db, book_id, recipe_id, known, recipe)
+}
+
+proof fn from_tastings_to_suggestion(
+  answer: Progress,
+  db: State,
+  book_id: Str,
+  recipe_id: Str,
+  known: Lineage,
+  recipe: Recipe,
+) {
+  require answer.has_saved_tastings(db, book_id, recipe_id, known, recipe)
+    and answer.fits_tastings()
+  require is_answered(answer.line, recipe)
+  claim answer.is_sound(db, book_id, recipe_id, known, recipe)
+  claim answer.obeys_its_name(db, book_id, recipe_id)
+
+  prove every id: Text {
+    if history.stored(db, book_id, id) is some(past) and past.meal.recipe_id == recipe_id {
+      every tasted in past.meal.cooked.lines {
+        every seat: Seat {
+          if known.holder_in(recipe, tasted) == answer.line
+              and tasted.amount is some(amount)
+              and past.verdict(seat, tasted.id) is some(verdict) {
+            past.says(known, recipe, seat, answer.line, Tasting { amount, verdict })
+              and answer.tastings(seat).has(Tasting { amount, verdict })
+          }
+        }
+      }
+    }
+  }
+
+  prove every n: Int {
+    answer.allows(n) == suits_both(db, book_id, recipe_id, known, recipe, answer.line, n)
+  }
+
+  prove every tasted: Line {
+    not are_alike(tasted, answer.line) or known.holder_in(recipe, tasted) == answer.line
   }
 }

@@ -42,9 +42,9 @@ pub data Counted { line: Line, seat: Seat, tasting: Tasting }
 
 // Every verdict from these meals that counts toward a line, in the order of the meals.
 pub fn count(meals: [PastMeal], known: Lineage, recipe: KeyedRecipe) -> List<Counted> {
-  claim every it: Counted {
-    result.has(it) == says(meals, known, recipe.recipe, it.seat, it.line, it.tasting)
-  }
+  claim are_counted(result, meals, known, recipe.recipe)
+  claim (every it in result { it.seat is :first })
+    or any past in meals { not past.second.is_empty() }
 
   meals.flat_map(past => past.count(known, recipe))
 }
@@ -58,6 +58,13 @@ fn PastMeal.count(self, known: Lineage, recipe: KeyedRecipe) -> List<Counted> {
 }
 
 fn PastMeal.count_one(self, known: Lineage, recipe: KeyedRecipe, tasted: Line) -> List<Counted> {
+  claim every it: Counted {
+    result.has(it)
+      == (known.holder_in(recipe.recipe, tasted) == it.line
+        and tasted.amount == it.tasting.amount
+        and @verdict(it.seat, tasted.id) == it.tasting.verdict)
+  }
+
   if not (@first.has(tasted.id) or @second.has(tasted.id)) { return [] }
   (some(line), some(amount)) = (known.holder(recipe, tasted), tasted.amount) else return []
   Seat.all.filter_map(seat => {
@@ -78,19 +85,20 @@ pub fn tastings(counted: [Counted], seat: Seat, line: Line) -> List<Tasting> {
   counted.filter(it => it.seat == seat and it.line == line).map(it => it.tasting)
 }
 
-// Whether this partner said that of `line` at any of these meals.
-pub spec fn says(
+// Whether these are all of the verdicts from those meals that count toward a line, and no others.
+pub spec fn are_counted(
+  counted: [Counted],
   meals: [PastMeal],
   known: Lineage,
   recipe: Recipe,
-  seat: Seat,
-  line: Line,
-  said: Tasting,
 ) -> Bool {
   opaque
-  any past in meals { past.says(known, recipe, seat, line, said) }
+  every it: Counted {
+    counted.has(it) == any past in meals { past.says(known, recipe, it.seat, it.line, it.tasting) }
+  }
 }
 
+// Whether this partner said that of `line` at this meal.
 pub spec fn PastMeal.says(
   self,
   known: Lineage,

@@ -58,11 +58,11 @@ pub spec fn are_alike(a: Line, b: Line) -> Bool {
   (a.unit, key_of(a.name)) == (b.unit, key_of(b.name))
 }
 
-pub spec fn Lineage.are_one(self, a: Line, b: Line) -> Bool {
-  (@origins.get(a.id) else a.id) == (@origins.get(b.id) else b.id)
-}
+pub spec fn Lineage.origin_of(self, line: Line) -> Int { @origins.get(line.id) else line.id }
 
 pub spec fn Lineage.holder_in(self, recipe: Recipe, tasted: Line) -> Line? {
   recipe.lines.first_where(it => it.is_adjusting and are_alike(it, tasted))
-    else recipe.lines.first_where(it => it.unit == tasted.unit and @are_one(it, tasted))
+    else recipe.lines.first_where(
+      it => it.unit == tasted.unit and @origin_of(it) == @origin_of(tasted)
+    )
 }

@@ -5,7 +5,7 @@ import server/backend { Tx, User }
 import ../share/recipe { Course, Line, Recipe }
 import ./access
 import ./account
-import ./lineage { Keyed }
+import ./lineage { Keyed, Lineage }
 import ./state { SavedRecipe, Settlement, State }
 import ./tasted_lines
 
@@ -78,13 +78,34 @@ export mutation update(
       and db.stored_recipe(book_id, id)?.recipe == result
   }
 
+  claim if succeeds and was is some(it) {
+    any tasted: List<Line> {
+      any earlier: Lineage {
+        any now: Lineage {
+          (old db).has_tasted(book_id, id, tasted)
+            and (old db).has_lineage(book_id, id, earlier)
+            and db.has_lineage(book_id, id, now)
+            and tasted_lines.spares_verdicts(tasted, earlier, it.recipe, now, result)
+        }
+      }
+    }
+  }
+
+  claim if succeeds {
+    every meal_id: Text {
+      if (old db).stored_meal(book_id, meal_id) is some(meal) and meal.recipe_id == id {
+        meal.agrees_on_units(result.lines)
+      }
+    }
+  }
+
   partner = access.partner(db, user, book_id)
   var saved = partner.recipe(db, id)
   before = copy saved.recipe
   saved.recipe = change.over(before)
   check_lines(saved.recipe)
-  meals = partner.meals_of(db, id)
-  known = tasted_lines.follow_edit(partner.lineage(db, id), meals, before, saved.recipe)
+  tasted = partner.tasted(db, id)
+  known = tasted_lines.follow_edit(partner.lineage(db, id), tasted, before, saved.recipe)
   partner.save_lineage(edit db, id, known)
   saved.removed = []
   saved.settlements = still_settled(saved.settlements, before, saved.recipe)
@@ -94,12 +115,18 @@ export mutation update(
 
 // An amount that has been edited is no longer the one that a partner put their name to. One that's
 // only typed in again still is. Relatives see this, so it doesn't go by the recipe's lineage.
-fn still_settled(settled: Map<Int, Settlement>, before: Recipe, after: Recipe) -> Map<Int, Settlement> {
+fn still_settled(
+  settled: Map<Int, Settlement>,
+  before: Recipe,
+  after: Recipe,
+) -> Map<Int, Settlement> {
   added = after.lines.filter(it => before.line(it.id) is none).map(it => Keyed(it))
   var kept = Map<Int, Settlement>()
   for line_id, settlement in settled {
     was = Keyed(before.line(line_id) else continue)
-    retyped = added.first_where(it => it.is_like(was) and it.line.amount == was.line.amount and not kept.has(it.line.id))
+    retyped = added.first_where(
+      it => it.is_like(was) and it.line.amount == was.line.amount and not kept.has(it.line.id)
+    )
     now = after.line(line_id) else retyped?.line else continue
     if now.amount == was.line.amount and now.unit == was.line.unit and not now.is_adjusting {
       kept[now.id] = settlement
@@ -123,6 +150,8 @@ export mutation set_put_away(
 }
 
 fn check_lines(recipe: Recipe) {
+  claim if succeeds { recipe.has_distinct_ids() }
+
   if recipe.lines.size > max_lines {
     fail calls.invalid("A recipe can have up to {max_lines} lines.")
   }

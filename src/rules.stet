@@ -117,7 +117,7 @@ fn State.agrees_on_units(self, recipe_key: (Text, Text), lines: [Line]) -> Bool 
   keys.all(key => opened(@meals.get(key))?.agrees_on_units(lines) != false)
 }
 
-fn Meal.agrees_on_units(self, lines: [Line]) -> Bool {
+pub fn Meal.agrees_on_units(self, lines: [Line]) -> Bool {
   @cooked.lines.all(
     tasted => not tasted.is_adjusting
       or lines.all(it => it.id != tasted.id or it.unit == tasted.unit)
@@ -130,7 +130,7 @@ fn partners_trace(before: State, after: State, user_id: Str) -> Bool {
   })
 
   names = after.last_names.all_changes(before.last_names, ((book_id, _, _), _, now) => {
-    before.is_partner(book_id, user_id) and now?.owner == book_id
+    before.is_partner(book_id, user_id) and (now is none or now?.owner == book_id)
   })
 
   old_ones = after.lineages.all_changes(before.lineages, ((book_id, _), _, now) => {

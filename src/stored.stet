@@ -2,7 +2,7 @@
 // the exports that they judge.
 part of state
 
-spec fn inside<T: Copy + Owned>(row: Private<T>?) -> T? {
+pub spec fn inside<T: Copy + Owned>(row: Private<T>?) -> T? {
   found = try row
   found.read(private_rows.read_as(found.owner))
 }
@@ -15,7 +15,8 @@ pub spec fn State.stored_recipe(self, book_id: Str, id: Str) -> SavedRecipe? {
 pub spec fn State.has_lineage(self, book_id: Str, recipe_id: Str, known: Lineage) -> Bool {
   if inside(@lineages.row((book_id, recipe_id))) is some(earlier) {
     saved = @stored_recipe(book_id, recipe_id) else return false
-    return identical(known, earlier.converted(saved.recipe, saved.removed))
+    if earlier.converted(saved.recipe, saved.removed) returns it { return identical(known, it) }
+    return false
   }
 
   every key: Int {
@@ -26,6 +27,18 @@ pub spec fn State.has_lineage(self, book_id: Str, recipe_id: Str, known: Lineage
 
 pub spec fn State.stored_meal(self, book_id: Str, id: Str) -> Meal? {
   inside(@meals.row((book_id, id)))
+}
+
+// Whether these are all of the lines that were adjusted at the recipe's meals, and no others.
+pub spec fn State.has_tasted(self, book_id: Str, recipe_id: Str, lines: [Line]) -> Bool {
+  every line: Line {
+    lines.has(line) == any id: Text {
+      @stored_meal(book_id, id) is some(meal)
+        and meal.recipe_id == recipe_id
+        and meal.cooked.lines.has(line)
+        and line.is_adjusting
+    }
+  }
 }
 
 pub spec fn State.stored_verdicts(self, book_id: Str, meal_id: Str, giver_id: Str) -> Verdicts {

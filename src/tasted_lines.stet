@@ -1,26 +1,21 @@
 // A line is *tasted* once it has been adjusted at a saved meal. It then owns each name that it was
 // tasted under, and the one that it has now or was removed as. These functions hold edits to that.
+part tasted_lines_claims
+
 import calls
 import ../share/recipe { Line, Recipe }
-import ./history { PastMeal }
-import ./lineage { Keyed, KeyedRecipe, Lineage }
+import ./lineage { Keyed, KeyedRecipe, Lineage, are_alike }
 
-// Returns the recipe's lineage after an edit, or refuses the edit.
-pub fn follow_edit(known: Lineage, meals: [PastMeal], before: Recipe, edited: Recipe) -> Lineage {
-  tasted = tasted_at(meals)
+// Returns the recipe's lineage after an edit, or refuses the edit. `tasted` has each line that was
+// adjusted at a meal, as it was then.
+pub fn follow_edit(known: Lineage, tasted: [Line], before: Recipe, edited: Recipe) -> Lineage {
+  proved require edited.has_distinct_ids()
+  claim if succeeds { spares_verdicts(tasted, known, before, result, edited) }
+
   check_units(known, tasted, edited)
-  var followed = with_removals(known, tasted, before, edited)
-  owned = owned_names(followed, tasted, edited)
-  (was, now) = (KeyedRecipe(before), KeyedRecipe(edited))
-  for i, it in now.lines {
-    if was.lines.any(earlier => earlier.line.id == it.line.id and earlier.is_like(it)) { continue }
-    if line_to_become(followed, owned, edited, i, it) is some(origin) {
-      followed.origins[it.line.id] = origin
-    }
-  }
-
+  followed = with_returns(with_removals(known, tasted, before, edited), tasted, before, edited)
   check_origins(followed, before, edited)
-  check_shared_names(now, before.lines, ids_in(edited, followed, tasted))
+  check_shared_names(KeyedRecipe(edited), before.lines, ids_in(edited, followed, tasted))
   followed
 }
 
@@ -37,11 +32,6 @@ pub fn check_may_adjust(line: Line, recipe: Recipe) {
   }
 }
 
-// Each line that was up for a verdict, as it was at its meal.
-pub fn tasted_at(meals: [PastMeal]) -> List<Line> {
-  meals.flat_map(past => past.meal.cooked.adjusting())
-}
-
 // The ids of the recipe's tasted lines.
 pub fn ids_in(recipe: Recipe, known: Lineage, tasted: [Line]) -> List<Int> {
   origins = Set.of(tasted.map(it => known.origin(it.id)))
@@ -49,6 +39,12 @@ pub fn ids_in(recipe: Recipe, known: Lineage, tasted: [Line]) -> List<Int> {
 }
 
 fn check_units(known: Lineage, tasted: [Line], edited: Recipe) {
+  claim succeeds == every it in tasted {
+    every line in edited.lines {
+      known.origin_of(line) != known.origin_of(it) or line.unit == it.unit
+    }
+  }
+
   origins = edited.lines.map(it => known.origin(it.id))
   for earlier in reverse tasted {
     origin = known.origin(earlier.id)
@@ -65,6 +61,9 @@ fn check_units(known: Lineage, tasted: [Line], edited: Recipe) {
 // Notes the name of each tasted line that the edit removes. A removed id that no meal has is
 // forgotten, so that typing lines in again and again takes no room.
 fn with_removals(take known: Lineage, tasted: [Line], before: Recipe, edited: Recipe) -> Lineage {
+  claim every line in tasted { result.origin_of(line) == (old known).origin_of(line) }
+  claim every line in edited.lines { result.origin_of(line) == (old known).origin_of(line) }
+
   tasted_ids = ids_in(before, known, tasted)
   for line in before.lines {
     if edited.line(line.id) is not none { continue }
@@ -75,10 +74,69 @@ fn with_removals(take known: Lineage, tasted: [Line], before: Recipe, edited: Re
   known
 }
 
+// Has each line that takes a removed line's name become that line.
+fn with_returns(known: Lineage, tasted: [Line], before: Recipe, edited: Recipe) -> Lineage {
+  proved require edited.has_distinct_ids()
+  claim if succeeds {
+    every it in tasted {
+      result.origin_of(it) == known.origin_of(it) and every line in edited.lines {
+        known.origin_of(line) != known.origin_of(it)
+          or result.origin_of(line) == known.origin_of(it)
+      }
+    }
+  }
+
+  claim if succeeds {
+    every line in edited.lines {
+      becomes_only_an_owner(line, tasted, known, result, edited)
+        and (had_its_name(line, before) or respects_owners(line, tasted, known, result, edited))
+    }
+  }
+
+  owned = owned_names(known, tasted, edited)
+  earlier = KeyedRecipe(before)
+  var followed = copy known
+  for i, line in edited.lines {
+    invariant identical(followed.last_names, known.last_names)
+    invariant every it in tasted {
+      every other: Line {
+        known.origin_of(other) != known.origin_of(it)
+          or followed.origin_of(other) == known.origin_of(it)
+      }
+    }
+
+    invariant every other in edited.lines {
+      becomes_only_an_owner(other, tasted, known, followed, edited)
+    }
+
+    invariant every done in edited.lines[..i] {
+      had_its_name(done, before) or respects_owners(done, tasted, known, followed, edited)
+    }
+
+    keyed = Keyed(line)
+    if earlier.lines.any(it => it.line.id == line.id and it.is_like(keyed)) { continue }
+    if line_to_become(followed, owned, edited, i, keyed) is some(origin) {
+      followed.origins[line.id] = origin
+    }
+  }
+
+  followed
+}
+
 data OwnedName { origin: Int, name: Keyed }
 
 // This leaves out the names that tasted lines have in `edited`, which `check_shared_names` guards.
 fn owned_names(known: Lineage, tasted: [Line], edited: Recipe) -> List<OwnedName> {
+  claim every it in tasted {
+    any name in result { name.origin == known.origin_of(it) and name.name.line == it }
+  }
+
+  claim every name in result {
+    any it in tasted {
+      name.origin == known.origin_of(it) and goes_by(it, known, name.name.line)
+    }
+  }
+
   present = edited.lines.map(it => known.origin(it.id))
   removed = tasted.filter_map(line => {
     origin = known.origin(line.id)
@@ -97,6 +155,20 @@ fn line_to_become(
   position: Int,
   keyed: Keyed,
 ) -> Int? {
+  spec mine = known.origin_of(keyed.line)
+  claim if succeeds {
+    every it in owned {
+      if it.origin != mine and are_alike(it.name.line, keyed.line) {
+        result is not none and every line in edited.lines { known.origin_of(line) != it.origin }
+      }
+    }
+  }
+
+  claim if succeeds and result is some(origin) {
+    (every it in owned { it.origin != mine })
+      and any it in owned { it.origin == origin and are_alike(it.name.line, keyed.line) }
+  }
+
   own = known.origin(keyed.line.id)
 
   // These have one origin, unless an earlier version let two lines be tasted under one name.

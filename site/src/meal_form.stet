@@ -18,7 +18,8 @@ fn today() -> time.Date { locale.local_date(Clock.now()) else time.date(Clock.no
 fn likely_amounts(recipe: Recipe, searches: [Progress]) -> List<Used> {
   recipe.adjusting().filter_map(line => some(Used {
     line_id: line.id,
-    amount: try (searches.first_where(it => it.line.id == line.id)?.suggestion?.amount else line.amount),
+    amount: try (searches.first_where(it => it.line.id == line.id)?.suggestion?.amount
+      else line.amount),
   }))
 }
 

@@ -57,7 +57,11 @@ view RecipeScreen(book: Text, id: Text) at "/books/{book}/recipes/{id}" in BookL
   <div class="spread">
     <Ingredients recipe={with_suggestions(@recipe, @searches)}>
       view remark(line) {
-        <Remark line={line} progress={@searches.first_where(it => it.line.id == line.id)} is_partner={@cover.is_partner}/>
+        <Remark
+          line={line}
+          progress={@searches.first_where(it => it.line.id == line.id)}
+          is_partner={@cover.is_partner}
+        />
         if @page.settled.first_where(it => it.line_id == line.id) is some(settled) {
           <Settlement
             book={book}
