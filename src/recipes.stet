@@ -55,6 +55,8 @@ export mutation add(
   book_id: Text,
   recipe: Recipe,
 ) -> Text {
+  claim if succeeds { tasted_lines.has_own_names(recipe) }
+
   partner = access.partner(db, user, book_id)
   check_lines(recipe)
   tasted_lines.check_new(recipe)
@@ -78,6 +80,7 @@ export mutation update(
       and db.stored_recipe(book_id, id)?.recipe == result
   }
 
+  claim if succeeds { tasted_lines.has_own_names(result) }
   claim if succeeds and was is some(it) {
     any tasted: List<Line> {
       any earlier: Lineage {

@@ -39,6 +39,12 @@ export mutation reopen(
   recipe_id: Text,
   seen: Seen<Line>,
 ) {
+  claim if succeeds {
+    db.stored_recipe(book_id, recipe_id) is some(it)
+      and it.recipe.line(seen.value.id) is some(line)
+      and tasted_lines.has_own_name(line, it.recipe)
+  }
+
   partner = access.partner(db, user, book_id)
   var saved = partner.recipe(db, recipe_id)
   at = position(saved.recipe, seen.value.id)

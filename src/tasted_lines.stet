@@ -11,6 +11,7 @@ import ./lineage { Keyed, KeyedRecipe, Lineage, are_alike }
 pub fn follow_edit(known: Lineage, tasted: [Line], before: Recipe, edited: Recipe) -> Lineage {
   proved require edited.has_distinct_ids()
   claim if succeeds { spares_verdicts(tasted, known, before, result, edited) }
+  claim if succeeds { has_own_names(edited) }
 
   check_units(known, tasted, edited)
   followed = with_returns(with_removals(known, tasted, before, edited), tasted, before, edited)
@@ -24,6 +25,8 @@ pub fn check_new(recipe: Recipe) { check_shared_names(KeyedRecipe(recipe), [], [
 
 // A settled line that was never tasted may have come to share its name.
 pub fn check_may_adjust(line: Line, recipe: Recipe) {
+  claim succeeds == has_own_name(line, recipe)
+
   keyed = Keyed(line)
   if recipe.lines.any(it => it.id != line.id and Keyed(it).is_like(keyed)) {
     fail calls.invalid(
@@ -199,9 +202,14 @@ fn line_to_become(
 
 // An editor that was left open can send a removed line back, after another has become it.
 fn check_origins(known: Lineage, before: Recipe, edited: Recipe) {
-  origins = edited.lines.map(it => known.origin(it.id))
+  claim succeeds == every line in edited.lines {
+    before.line(line.id) is not none or is_alone(line, known, edited)
+  }
+
   for i, line in edited.lines {
-    if before.line(line.id) is none and origins.count(it => it == origins[i]) > 1 {
+    origin = known.origin(line.id)
+    if before.line(line.id) is none
+        and edited.lines.any(it => it.id != line.id and known.origin(it.id) == origin) {
       fail calls.invalid("Remove this line, and add it again.", field: "lines[{i}].name")
     }
   }
@@ -209,10 +217,12 @@ fn check_origins(known: Lineage, before: Recipe, edited: Recipe) {
 
 // Refuses a line that shares its name with another, if either is being adjusted or is tasted.
 fn check_shared_names(recipe: KeyedRecipe, before: [Line], tasted_ids: [Int]) {
+  claim if succeeds { has_own_names(recipe.recipe) }
+
   particular = recipe.lines.filter(it => it.line.is_adjusting or tasted_ids.has(it.line.id))
   sharing = recipe.lines.filter(
     it => particular.any(other => other.is_like(it))
-      and recipe.lines.count(other => other.is_like(it)) > 1
+      and recipe.lines.any(other => other.line.id != it.line.id and other.is_like(it))
   )
 
   // The message goes beside the line that the cook has just been working on.

@@ -12,6 +12,7 @@ pub spec fn spares_verdicts(
   keeps_lines(tasted, was, now, edited) and every line in edited.lines {
     becomes_only_an_owner(line, tasted, was, now, edited)
       and (had_its_name(line, before) or respects_owners(line, tasted, was, now, edited))
+      and (before.line(line.id) is not none or is_alone(line, now, edited))
   }
 }
 
@@ -34,11 +35,14 @@ spec fn becomes_only_an_owner(
   now: Lineage,
   edited: Recipe,
 ) -> Bool {
-  is_alone = every other in edited.lines {
+  now.origin_of(line) == was.origin_of(line)
+    or (is_alone(line, now, edited) and is_an_owner(line, tasted, now))
+}
+
+spec fn is_alone(line: Line, now: Lineage, edited: Recipe) -> Bool {
+  every other in edited.lines {
     other.id == line.id or now.origin_of(other) != now.origin_of(line)
   }
-
-  now.origin_of(line) == was.origin_of(line) or (is_alone and is_an_owner(line, tasted, now))
 }
 
 // A line that takes a name that was tasted under is an owner of that name. If an earlier version
@@ -72,4 +76,13 @@ spec fn goes_by(tasted: Line, known: Lineage, line: Line) -> Bool {
 
 spec fn had_its_name(line: Line, before: Recipe) -> Bool {
   any it in before.lines { it.id == line.id and are_alike(it, line) }
+}
+
+// Whether each line that's being adjusted has its name and unit to itself.
+pub spec fn has_own_names(recipe: Recipe) -> Bool {
+  every line in recipe.lines { not line.is_adjusting or has_own_name(line, recipe) }
+}
+
+pub spec fn has_own_name(line: Line, recipe: Recipe) -> Bool {
+  every other in recipe.lines { other.id == line.id or not are_alike(other, line) }
 }
