@@ -226,12 +226,14 @@ fn check_shared_names(recipe: KeyedRecipe, before: [Line], tasted_ids: [Int]) {
   )
 
   // The message goes beside the line that the cook has just been working on.
-  line = sharing.reversed().min_by(it => (before.has(it.line), not it.line.is_adjusting))?.line
-    else return
+  blamed =
+    sharing.reversed().min_by(it => (before.has(it.line), not it.line.is_adjusting)) else return
+  other = sharing.first_where(it => it.line.id != blamed.line.id and it.is_like(blamed))?.line
+    else panic("it shares its name")
   fail refusal(
-    "Another line is called “{line.name}”, and one that's adjusted or tasted can't share its name.",
-    line,
-    recipe.recipe.lines.find(line) else panic("that's one of its lines"),
+    "Another line is called “{other.name}”, and one that's adjusted or tasted can't share its name.",
+    other,
+    recipe.recipe.lines.find(blamed.line) else panic("that's one of its lines"),
   )
 }
 

@@ -264,6 +264,21 @@ test "two lines may share a name until one is adjusted" with scenarios, test_tab
   })
 }
 
+test "no other line can share the name that a tasted line has now" with scenarios {
+  play(() => {
+    home = too_hot()
+    home.edit_recipe(it => it.lines[0] = Line {
+      ..it.lines[0],
+      name: "Flakes",
+      is_adjusting: false,
+    })
+
+    expect add_line(home, Line { ..twin, name: "FLAKES", is_adjusting: false }) fails e
+      and e.field == "lines[1].name"
+      and e.message.starts_with("Another line is called “Flakes”")
+  })
+}
+
 test "a shared name is refused beside the line that has just changed" with scenarios {
   play(() => {
     home = kitchen()
