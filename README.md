@@ -9,7 +9,7 @@ Create an account with the code that `stet run` prints in place of mailing it. T
 **Typing another ingredient over a tasted line counts as renaming it,** so its verdicts stay with it. The app can't tell the two apart, and the editor says so as you type.
 
 ## Books from the version before
-These open with every meal and verdict, and a line keeps the verdicts that were handed down to it. That version let lines share names, so:
+These open with every meal and verdict, and a line that took another's place has all of that one's verdicts. That version let lines share names, so:
 - **Verdicts that counted toward several lines** now count toward one: the line that they were given on if it's there, or else the first that took them.
 - **A line that's being adjusted under a name that another was tasted under** has that name's verdicts instead of the other, for as long as it keeps the name. So if two lines were tasted as Chili, rename both, and each has its own verdicts again.
 - **Of two lines that are adjusted under one name,** only the first gets a suggestion, and the second asks for a name of its own. The recipe can still be cooked, but an edit has to leave no adjusted or tasted line sharing a name.
@@ -20,18 +20,21 @@ Back up first, since the earlier version won't open data that this one has added
 `stet prove --thorough` shows these for every input, taking Stet's store and sign-in on trust. The proofs end at what a query or a mutation returns, and say nothing of a call that panics.
 
 **Suggestions**
-- A partner gets an answer for each amount that's being adjusted. It has every verdict that either of them gave on that line, or on one whose place it took, at any saved meal of the recipe. It has no others, and none in another unit.
+- A line's suggestion obeys every verdict given under its name and unit at any saved meal of the recipe, and no verdict counts toward two lines. Both are proved of the reply that the page is sent, whatever was edited and whichever version saved the book.
+- A partner gets an answer for each line that's being adjusted, unless it's the second of one name in an old book. It has every verdict that either of them gave under its name, or on that line under a name that no adjusted line has now. It has no others, and none in another unit.
 - The suggestion is above every amount that those call too little, and below every one that they call too much. There's no suggestion exactly when no amount from 0 to 9999, in thousandths, fits.
 - Each person's range and the overlap hold just the amounts that the verdicts leave. An amount is found right for both exactly when there's one that both called right and nothing rules out. Otherwise, if the overlap has two ends, the suggestion is in its middle half.
 - A meal's page pairs a tasted amount only with a line that its verdicts count toward. That it finds such a line, and shows that line's suggestion, is only tested.
 - The order of the verdicts, the names beside the ranges, the kitchen measure, and the choice within an overlap that has an open end are only tested.
 
 **Editing a recipe**
-- An edit that's accepted is saved as it was sent, except that a new line may get the id of an earlier one with its name and unit. A line that stays keeps its verdicts and the unit that they were given in.
-- If a line that wasn't at a meal has a tasted line's unit and a name that it has gone by, that meal's verdicts on it still count toward some line of the edited recipe.
-- If an edit leaves the recipe with the names and units that it had at a meal, each verdict from that meal counts toward a line of the same name and unit, whatever edits came between. That leaves out a name that the meal had twice.
-- No mutation can change a tasted line's own unit, record a meal in other units than its recipe's, erase the record that one line took another's place, or let that record grow past 2,000 entries.
-- Which edits are accepted is only tested. So is that a line that's typed in again gets its own verdicts back, and which line gets them in the other cases. `tasted_lines.follow_edit` is proved to pass them on only from a line that's gone, and only by a name on record. That no wrong name gets on record is only tested.
+- An edit that's accepted is saved exactly as it was sent.
+- A tasted line that stays is still the same line, whatever it's called, and keeps its unit.
+- A line becomes another only if it's untasted, and has a name that the other was tasted under or is on record as removed with. No other line in the recipe is then that line too.
+- A line that takes a name that was tasted under is, or becomes, an owner of that name. No other line that was tasted under it is in the recipe.
+- Adding or editing a recipe leaves no adjusted line sharing its name and unit, and a settled line isn't adjusted again while it does.
+- No mutation can change a tasted line's own unit, or record a meal in other units than its recipe's.
+- The rest of the rule on names is only tested, against a model of it: that valid edits are accepted, that a removed line's last name is recorded and brings its verdicts back, and that a tasted line that isn't being adjusted keeps its present name to itself. The messages, and converting what the version before saved, are only tested too.
 
 **Meals and verdicts**
 - A meal is accepted exactly when a partner records it from the current recipe, with every adjusted amount, and the recipe isn't put away, the day has come, and it isn't a repeat. It's saved with the amounts, day and note that were sent, and its sender as cook.
@@ -52,13 +55,13 @@ The store checks every change against the rules in src/state.stet, and saves non
 `stet test --thorough --scripts` covers the rest, with several people at once, lost replies and crashes.
 
 - Who can see recipes and email addresses. The compiler checks that nothing but the store's rules can open a recipe, a meal or a verdict without passing the test of membership.
-- Reading and writing amounts, adding a recipe, settling, the diary, reminders, accounts and mail.
-- That edits and suggestions stay quick on the largest recipe.
+- Reading and writing amounts, adding a recipe, settling, the diary, reminders, accounts, which addresses can be invited, and mail.
+- That edits and suggestions stay quick on the largest recipe, and that an edit writes little to the disk.
 - All that the page shows, including the charts and which way a verdict's arrow points.
 
 ## Finding your way
 - share/ has amounts, ranges and suggestions, which the server and the page both use.
-- src/ is the server. Start with state.stet and rules.stet for what's saved, and access.stet for who may see it. retyping.stet, lineage.stet and tasted_lines.stet keep verdicts with their lines. stored.stet and the files that end in _claims define the words that claims use.
+- src/ is the server. Start with state.stet and rules.stet for what's saved, and access.stet for who may see it. lineage.stet says which line a verdict counts toward, tasted_lines.stet holds edits to the rule on names, and old_lineage.stet reads what the version before saved. stored.stet and the files that end in _claims define the words that claims use.
 - site/src/ is the page, with a file for each screen.
 
 The page uses Stet's look, data table, sortable list, dialogs, menus, tabs, toasts, tooltips and icons. The chart is drawn by hand, since there's no part for one. Units are a plain select and not a combobox, since there are only fifteen.
