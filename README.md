@@ -31,7 +31,7 @@ Back up first, since the earlier version won't open data that this one has added
 - An edit that's accepted is saved exactly as it was sent.
 - A tasted line that stays is still the same line, whatever it's called, and keeps its unit.
 - A line becomes another only if it's untasted, and has a name that the other was tasted under or is on record as removed with. No other line in the recipe is then that line too.
-- A line that takes a name that was tasted under is, or becomes, an owner of that name. No other line that was tasted under it is in the recipe.
+- A line that takes a name that was tasted under is, or becomes, an owner of that name. No other line that was tasted under it has stayed in the recipe.
 - Adding or editing a recipe leaves no adjusted line sharing its name and unit, and a settled line isn't adjusted again while it does.
 - No mutation can change a tasted line's own unit, or record a meal in other units than its recipe's.
 - The rest of the rule on names is only tested, against a model of it: that valid edits are accepted, that a removed line's last name is recorded and brings its verdicts back, and that a tasted line that isn't being adjusted keeps its present name to itself. The messages, and converting what the version before saved, are only tested too.
