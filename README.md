@@ -6,7 +6,7 @@ A couple's recipe book. They mark the amounts that they're still adjusting, such
 
 Create an account with the code that `stet run` prints in place of mailing it. Then start a book, and invite your partner under Family. NOTES.md has the rules.
 
-**Typing another ingredient over a tasted line counts as renaming it,** so its verdicts stay with it. The app can't tell the two apart, and the editor says so as you type.
+**Typing another ingredient over a tasted line counts as renaming it,** so its verdicts stay with it. The app can't tell the two apart, so the editor reminds you that another ingredient needs a new line.
 
 ## Books from the version before
 These open with every meal and verdict, and a line that took another's place has all of that one's verdicts. That version let lines share names, so:
