@@ -1,5 +1,6 @@
 // A recipe, as its editor and its readers have it.
 import ./amount { Amount }
+import ./batch { People }
 import ./units { Unit }
 
 // A form shows the message that follows each `where`.
@@ -41,6 +42,7 @@ pub data Recipe {
   title: Title,
   course: Course = :main,
   note: Note = "",
+  serves: People = 2,  // only a label for the pot that the written amounts make
   lines: List<Line> = [],
   method: Method = "",
 }

@@ -170,6 +170,26 @@ test "a partner writes a recipe, and is told of each mistake" with scenarios, te
   })
 }
 
+test "a new recipe serves 2, and its editor takes a whole number from 1 to 24"
+    with scenarios, test_tabs {
+  play(() => {
+    home = kitchen()
+    tab = home.bo.open_tab("/")
+    tab.click("Add a recipe")
+    expect tab.value("Serves") == "2"
+    tab.visit("/books/{home.book}/recipes/{home.chili}/edit")
+    for typed in ["0", "25", "2½", ""] {
+      tab.type("Serves", typed)
+      tab.click("Save the recipe")
+      expect tab.count(css(".serves .field-error")) == 1 and home.recipe() == chili()
+    }
+
+    tab.type("Serves", "24")
+    tab.click("Save the recipe")
+    expect home.recipe() == Recipe { ..chili(), serves: 24 }
+  })
+}
+
 test "lines are moved and removed, and keep their ids" with scenarios, test_tabs {
   play(() => {
     home = kitchen()

@@ -4,3 +4,4 @@
 .naming > label { flex: 1 1 10rem }
 textarea { min-height: 3.5rem }
 .method { min-height: 9rem }
+.serves input { max-width: 5rem }

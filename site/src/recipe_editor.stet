@@ -101,13 +101,16 @@ view RecipeFields(edit recipe: Draft<Recipe>, tasted: [Line]) {
       </select>
     </label>
   </div>
+  <div class="serves">
+    <label>
+      "Serves"
+      <input aria-label="Serves" inputmode="numeric" value={edit @recipe.serves} required/>
+      <small>"How many the amounts below are for. Changing this doesn't change them."</small>
+    </label>
+  </div>
   <label>
     "A note about it"
-    <textarea
-      rows="2"
-      placeholder="Serves two, with a little left over"
-      value={edit @recipe.note}
-    ></textarea>
+    <textarea rows="2" placeholder="Even better the next day" value={edit @recipe.note}></textarea>
   </label>
   <LineEditor recipe={edit @recipe} tasted={tasted}/>
   <label>
