@@ -67,6 +67,6 @@ Sizes:
 - A meal's page lists its ingredients, ranges and suggestions at its own batch, even if Serves has changed since.
 - An amount that was called right, or the recipe's own, is rounded only as far as still fits. It isn't suggested at a size where it's past 9999, or where only 0 fits.
 - A third is 0.333, so ⅓ tsp for 2 is a little less than 1 tsp for 6. The end of a range is shown to the thousandth, and isn't rounded to a measure.
-- A verdict can come to more than 9999 at a larger size. If that takes a middle or a step past 9999, the suggestion is 9999.
+- A verdict can come to more than 9999 at a larger size. If that takes a middle past 9999, the suggestion is 9999.
 - A mark or a warning about another batch tells what was really used, and for how many.
 - Settling is always for the number that the recipe serves.

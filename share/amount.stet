@@ -1,4 +1,5 @@
 // An amount as a cook writes it, such as 2, 0.75 or 1½.
+import json { Json }
 
 // Amounts are whole numbers of thousandths, so comparing two of them never rounds.
 pub const one = 1_000
@@ -6,6 +7,14 @@ pub const most = 9_999 * one
 
 pub type Thousandths = Int where 0 <= it <= most
 pub data Amount { thousandths: Thousandths }
+
+// A place on a chart, or the end of a range. What was tasted in a small pot can come to more than
+// any Amount in a large one.
+pub data Point { thousandths: Int } where 0 <= thousandths <= most * 24 * 24
+
+pub Point is Json
+
+pub fn Amount.point(self) -> Point { Point { thousandths: @thousandths } }
 
 // A third is kept to the nearest thousandth.
 table Fraction   | sign: Str | thousandths: Int {
@@ -21,6 +30,10 @@ table Fraction   | sign: Str | thousandths: Int {
 }
 
 pub Amount is Shown {
+  fn text(self) -> Text { "{@point()}" }
+}
+
+pub Point is Shown {
   fn text(self) -> Text {
     (whole, part) = (@thousandths / one, @thousandths % one)
     if part == 0 { return "{whole}" }

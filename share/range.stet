@@ -1,5 +1,8 @@
 // The amounts that are still possible after some verdicts.
-import ./amount { Amount, most }
+import ./amount { Amount, Point, most }
+import ./batch { Batch }
+import ./scaling { Exact, Proportion, excess }
+import ./units { Unit }
 
 pub table Verdict | words: Str {
   too_little      | "too little"
@@ -7,22 +10,27 @@ pub table Verdict | words: Str {
   too_much        | "too much"
 }
 
-// What one person said of one amount.
-pub data Tasting { amount: Amount, verdict: Verdict }
+// What one person said of the amount that really went into a pot.
+pub data Tasting { amount: Amount, batch: Batch, verdict: Verdict }
+
+pub fn Tasting.proportion(self, unit: Unit) -> Proportion {
+  scaling.proportion(@amount, unit, @batch)
+}
 
 // The brief's rule, in its own words. The claims go by this, and the code doesn't.
-pub spec fn respects(thousandths: Int, tastings: [Tasting]) -> Bool {
+pub spec fn respects(thousandths: Int, tastings: [Tasting], unit: Unit, shown: Batch) -> Bool {
   every tasting in tastings {
     match tasting.verdict {
-      :too_little => thousandths > tasting.amount.thousandths
+      :too_little => excess(thousandths, shown, tasting.amount, tasting.batch, unit) > 0
       :right => true
-      :too_much => thousandths < tasting.amount.thousandths
+      :too_much => excess(thousandths, shown, tasting.amount, tasting.batch, unit) < 0
     }
   }
 }
 
-// The ends aren't part of the range, and one is none until a verdict sets it.
-pub data Range { above: Amount? = none, below: Amount? = none }
+// What's left at one size. The ends aren't part of the range, and one is none until a verdict sets
+// it.
+pub data Range { above: Point? = none, below: Point? = none }
 
 pub fn Range.has(self, amount: Amount) -> Bool { @lowest() <= amount.thousandths <= @highest() }
 
@@ -33,40 +41,55 @@ pub fn Range.lowest(self) -> Int {
 }
 
 pub fn Range.highest(self) -> Int {
-  if @below is some(end) { end.thousandths - 1 } else { most }
+  if @below is some(end) { min(end.thousandths - 1, most) } else { most }
 }
 
-// What's left of this range after some tastings.
-pub fn Range.narrowed(self, tastings: [Tasting]) -> Range {
-  claim every n: Int {
-    (result.lowest() <= n <= result.highest())
-      == (@lowest() <= n <= @highest() and respects(n, tastings))
-  }
+// The same in exact proportion, which is alike at every size.
+pub data Limits { above: Proportion? = none, below: Proportion? = none }
 
-  var range = copy self
+pub fn Limits.has(self, proportion: Proportion) -> Bool {
+  (@above else -1) < proportion and (@below is not some(end) or proportion < end)
+}
+
+// What's left within these limits after some tastings.
+pub fn Limits.narrowed(self, tastings: [Tasting], unit: Unit) -> Limits {
+  var limits = copy self
   for tasting in tastings {
-    tasted = tasting.amount.thousandths
-    if tasting.verdict is :too_little and tasted >= range.lowest() { range.above = tasting.amount }
-    if tasting.verdict is :too_much and tasted <= range.highest() { range.below = tasting.amount }
+    tasted = tasting.proportion(unit)
+    if tasting.verdict is :too_little { limits.above = max(limits.above else tasted, tasted) }
+    if tasting.verdict is :too_much { limits.below = min(limits.below else tasted, tasted) }
   }
 
-  range
+  limits
+}
+
+// An end that falls between two thousandths goes outward, to the one that it rules out.
+pub fn Limits.at(self, unit: Unit, shown: Batch) -> Range {
+  Range {
+    above: @above.map(end => Point { thousandths: Exact(end, unit, shown).floor() }),
+    below: @below.map(end => Point { thousandths: Exact(end, unit, shown).ceil() }),
+  }
+}
+
+pub fn limits_of(first: [Tasting], second: [Tasting], unit: Unit) -> Limits {
+  Limits {}.narrowed(first, unit).narrowed(second, unit)
 }
 
 // One person's remaining range.
-pub fn left_by(tastings: [Tasting]) -> Range {
+pub fn left_by(tastings: [Tasting], unit: Unit, shown: Batch) -> Range {
   claim every n in 0..=most {
-    (result.lowest() <= n <= result.highest()) == respects(n, tastings)
+    (result.lowest() <= n <= result.highest()) == respects(n, tastings, unit, shown)
   }
 
-  Range {}.narrowed(tastings)
+  Limits {}.narrowed(tastings, unit).at(unit, shown)
 }
 
 // Where two people's ranges overlap.
-pub fn overlap(first: [Tasting], second: [Tasting]) -> Range {
+pub fn overlap(first: [Tasting], second: [Tasting], unit: Unit, shown: Batch) -> Range {
   claim every n in 0..=most {
-    (result.lowest() <= n <= result.highest()) == (respects(n, first) and respects(n, second))
+    (result.lowest() <= n <= result.highest())
+      == (respects(n, first, unit, shown) and respects(n, second, unit, shown))
   }
 
-  left_by(first).narrowed(second)
+  limits_of(first, second, unit).at(unit, shown)
 }

@@ -3,6 +3,31 @@ import ./amount { Amount, Thousandths, most, one }
 import ./batch { Batch }
 import ./units { Unit }
 
+// The claims go by this, and the code doesn't. It's above 0 if `n`
+// thousandths in the pot `shown` are more than `amount` was in the pot `from`, and below 0 if less.
+pub spec fn excess(n: Int, shown: Batch, amount: Amount, from: Batch, unit: Unit) -> Int {
+  opaque
+  if unit is :minute | :hour | :celsius | :fahrenheit { return n - amount.thousandths }
+  n * shown.serves * from.people - amount.thousandths * from.serves * shown.people
+}
+
+// Whether `rounded` may stand for `amount` in the pot `shown`. It's within 2% or a thousandth, and
+// it's the very same for a time or heat, or in a pot of the same size.
+pub spec fn is_rounding(
+  rounded: Amount,
+  shown: Batch,
+  amount: Amount,
+  from: Batch,
+  unit: Unit,
+) -> Bool {
+  if unit is :minute | :hour | :celsius | :fahrenheit { return rounded == amount }
+  (top, bottom) = (amount.thousandths * from.serves * shown.people, shown.serves * from.people)
+  error = (rounded.thousandths * bottom - top).abs()
+  (50 * error <= top or error < bottom)
+    and (rounded.thousandths > 0 or top == 0)
+    and (rounded == amount or shown.people * from.serves != from.people * shown.serves)
+}
+
 // Every number of people divides this.
 const parts = 5_354_228_880
 

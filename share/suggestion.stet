@@ -1,6 +1,8 @@
 // What to try next time, given both partners' verdicts on one amount.
-import ./amount { Amount, Thousandths, most }
-import ./range { Range, Tasting, respects }
+import ./amount { Amount, most }
+import ./batch { Batch }
+import ./range { Limits, Range, Tasting, respects }
+import ./scaling { Exact, Proportion, excess, is_rounding }
 import ./units { Unit }
 
 pub type Reason =
@@ -13,103 +15,182 @@ pub type Reason =
 
 pub data Suggestion { amount: Amount, reason: Reason }
 
-// Returns none if no amount fits the verdicts. `written` is the amount that the recipe has.
-pub fn suggest(first: [Tasting], second: [Tasting], unit: Unit, written: Amount) -> Suggestion? {
-  claim if result is some(it) {
-    respects(it.amount.thousandths, first) and respects(it.amount.thousandths, second)
-  } else {
-    every n in 0..=most { not (respects(n, first) and respects(n, second)) }
-  }
-
-  // Nobody is served an amount that they've already complained of.
-  claim if result is some(it) {
-    every tasting in first + second { tasting.amount != it.amount or tasting.verdict is :right }
-  }
-
-  // Nobody is told that they liked something that they didn't.
-  claim if result is some(it) and it.reason is :agreed {
-    (any one in first { one.amount == it.amount and one.verdict is :right })
-      and (any other in second { other.amount == it.amount and other.verdict is :right })
-  }
-
-  // The search doesn't pass over an amount that they both liked.
-  claim every liked in first {
-    if liked.verdict is :right
-        and second.has(liked)
-        and respects(liked.amount.thousandths, first)
-        and respects(liked.amount.thousandths, second) {
-      result?.reason == :agreed
-    }
-  }
-
-  // Rounding never takes a suggestion out of the middle half of the overlap.
-  spec ends = range.overlap(first, second)
-  claim if ends.above is some(a)
-      and ends.below is some(b)
-      and result is some(it)
-      and it.reason is not :agreed {
-    3 * a.thousandths + b.thousandths
-      <= 4 * it.amount.thousandths
-      <= a.thousandths + 3 * b.thousandths
-  }
-
-  overlap = range.overlap(first, second)
-  if overlap.is_empty() { return none }
-  chosen = choose(overlap, first, second, unit, written)
-  prove respects(chosen.amount.thousandths, first) and respects(chosen.amount.thousandths, second)
-  chosen
-}
-
-fn choose(
-  overlap: Range,
+// Returns none if no amount fits the verdicts in the batch that's shown. `written` is the amount
+// that the recipe has.
+pub fn suggest(
   first: [Tasting],
   second: [Tasting],
   unit: Unit,
   written: Amount,
-) -> Suggestion {
-  require not overlap.is_empty()
-  claim overlap.has(result.amount)
-
-  if first.last_where(it => is_liked(it, overlap) and second.has(it)) is some(shared) {
-    return Suggestion { amount: shared.amount, reason: :agreed }
+  shown: Batch,
+) -> Suggestion? {
+  claim if result is some(it) {
+    suits(it.amount.thousandths, first, second, unit, shown)
+  } else {
+    every n in 0..=most { not suits(n, first, second, unit, shown) }
   }
 
-  if overlap.above is some(low) and overlap.below is some(high) {
-    return Suggestion { amount: middle(low.thousandths, high.thousandths, unit), reason: :middle }
+  // Nobody is served an amount that they've already complained of.
+  claim if result is some(it) {
+    every tasting in first + second {
+      excess(it.amount.thousandths, shown, tasting.amount, tasting.batch, unit) != 0
+        or tasting.verdict is :right
+    }
   }
 
-  liked = first.last_where(it => is_liked(it, overlap))
-    else second.last_where(it => is_liked(it, overlap))
-  if liked is some(tasting) { return Suggestion { amount: tasting.amount, reason: :liked } }
-  if overlap.has(written) { return Suggestion { amount: written, reason: :as_written } }
-  step_into(overlap, unit)
+  // Nobody is told that they liked something that they didn't.
+  claim if result is some(it) and it.reason is :agreed {
+    any one in first {
+      both_liked(one, second, unit) and is_rounding(it.amount, shown, one.amount, one.batch, unit)
+    }
+  }
+
+  // The search doesn't pass over a proportion that they both liked.
+  claim every liked in first {
+    if both_liked(liked, second, unit) and can_suggest(liked, first, second, unit, shown) {
+      result is none or result?.reason == :agreed
+    }
+  }
+
+  // Rounding never takes a suggestion out of the middle half of the overlap, unless that's past
+  // 9999.
+  spec ends = range.overlap(first, second, unit, shown)
+  claim if ends.above is some(a)
+      and ends.below is some(b)
+      and result is some(it)
+      and it.reason is not :agreed {
+    min(3 * a.thousandths + b.thousandths, 4 * most)
+      <= 4 * it.amount.thousandths
+      <= a.thousandths + 3 * b.thousandths
+  }
+
+  limits = range.limits_of(first, second, unit)
+  search = Search { first, second, unit, written, shown, limits, overlap: limits.at(unit, shown) }
+  if search.overlap.is_empty() { none } else { search.choose() }
 }
 
-fn is_liked(tasting: Tasting, overlap: Range) -> Bool {
-  tasting.verdict is :right and overlap.has(tasting.amount)
+spec fn suits(n: Int, first: [Tasting], second: [Tasting], unit: Unit, shown: Batch) -> Bool {
+  respects(n, first, unit, shown) and respects(n, second, unit, shown)
 }
 
-// The middle of two amounts, on the coarsest measure that doesn't take it far from there.
-fn middle(low: Thousandths, high: Thousandths, unit: Unit) -> Amount {
-  require high - low >= 2
+spec fn both_liked(one: Tasting, second: [Tasting], unit: Unit) -> Bool {
+  one.verdict is :right and any other in second {
+    other.verdict is :right
+      and excess(one.amount.thousandths, one.batch, other.amount, other.batch, unit) == 0
+  }
+}
+
+// Whether its exact proportion fits the verdicts, isn't past 9999, and needn't be rounded to 0.
+spec fn can_suggest(
+  liked: Tasting,
+  first: [Tasting],
+  second: [Tasting],
+  unit: Unit,
+  shown: Batch,
+) -> Bool {
+  suits(liked.amount.thousandths, first, second, unit, liked.batch)
+    and excess(most, shown, liked.amount, liked.batch, unit) >= 0
+    and (liked.amount.thousandths == 0
+      or any n in 1..=most { suits(n, first, second, unit, shown) })
+}
+
+// `overlap` is what `limits` leave in the batch that's shown.
+type Search {
+  first: [Tasting],
+  second: [Tasting],
+  unit: Unit,
+  written: Amount,
+  shown: Batch,
+  limits: Limits,
+  overlap: Range,
+}
+
+fn Search.choose(self) -> Suggestion {
+  require not @overlap.is_empty()
+  claim @overlap.has(result.amount)
+
+  (firsts, seconds) = (@liked_by(@first), @liked_by(@second))
+  also_liked = Set.of(seconds)
+  if firsts.last_where(it => also_liked.has(it)) is some(shared) {
+    return Suggestion { amount: @amount_of(shared), reason: :agreed }
+  }
+
+  if @overlap.above is some(low) and @overlap.below is some(high) {
+    return Suggestion { amount: middle(low.thousandths, high.thousandths, @unit), reason: :middle }
+  }
+
+  if (firsts.last() else seconds.last()) is some(liked) {
+    return Suggestion { amount: @amount_of(liked), reason: :liked }
+  }
+
+  if @fits(@own()) {
+    return Suggestion { amount: @amount_of(@own()), reason: :as_written }
+  }
+
+  step_into(@overlap, @unit)
+}
+
+// The recipe's own proportion.
+fn Search.own(self) -> Proportion {
+  scaling.proportion(@written, @unit, Batch.single(@shown.serves))
+}
+
+// The proportions that one partner called right, and that can still be suggested.
+fn Search.liked_by(self, tastings: [Tasting]) -> List<Proportion> {
+  tastings
+    .filter(it => it.verdict is :right)
+    .map(it => it.proportion(@unit))
+    .filter(it => @fits(it))
+}
+
+fn Search.fits(self, proportion: Proportion) -> Bool {
+  @limits.has(proportion)
+    and Exact(proportion, @unit, @shown).ceil() <= most
+    and (proportion == 0 or @overlap.highest() > 0)
+}
+
+// Nothing is rounded in a batch that it was written or tasted in, whoever tasted it there.
+fn Search.amount_of(self, proportion: Proportion) -> Amount {
+  require @fits(proportion) and not @overlap.is_empty()
+
+  exact = Exact(proportion, @unit, @shown)
+  is_known = @unit.is_time_or_heat()
+    or (proportion == @own() and @shown.people == @shown.serves)
+    or @was_tasted_here(@first, proportion)
+    or @was_tasted_here(@second, proportion)
+  if is_known { return Amount { thousandths: exact.floor() } }
+  exact.rounded(@unit, @overlap.lowest(), @overlap.highest())
+}
+
+fn Search.was_tasted_here(self, tastings: [Tasting], proportion: Proportion) -> Bool {
+  tastings.any(it => it.batch.is_same_size(@shown) and it.proportion(@unit) == proportion)
+}
+
+// The middle of two amounts, on the coarsest measure that doesn't take it far from there. If
+// that's past 9999, it's as near as an amount can be.
+fn middle(low: Int, high: Int, unit: Unit) -> Amount {
+  require 0 <= low < most and high - low >= 2
   claim low < result.thousandths < high
-  claim 3 * low + high <= 4 * result.thousandths <= low + 3 * high
+  claim min(3 * low + high, 4 * most) <= 4 * result.thousandths <= low + 3 * high
 
   exact = (low + high) / 2
   for measure in [unit.scale.coarse, unit.scale.fine, unit.scale.finest] {
     rounded = (exact + measure / 2) / measure * measure
-    if 3 * low + high <= 4 * rounded <= low + 3 * high { return Amount { thousandths: rounded } }
+    if 3 * low + high <= 4 * rounded <= low + 3 * high {
+      return Amount { thousandths: min(rounded, most) }
+    }
   }
 
-  Amount { thousandths: exact }
+  Amount { thousandths: min(exact, most) }
 }
 
-// A range with one end has no middle, so this supposes that the other end is a modest way off.
+// A range with one end has no middle, so this supposes that the other end is a modest way off. One
+// with no ends is only here if the recipe's own amount is past 9999, and steps down from there.
 fn step_into(overlap: Range, unit: Unit) -> Suggestion {
-  require not overlap.is_empty() and (overlap.above is none) != (overlap.below is none)
+  require not overlap.is_empty() and (overlap.above is none or overlap.below is none)
   claim overlap.has(result.amount)
 
-  if overlap.below is none {
+  if overlap.above is not none {
     low = overlap.lowest() - 1
     high = min(low + reach(low, unit), most)
     amount = if high - low >= 2 { middle(low, high, unit) } else { Amount { thousandths: low + 1 } }
@@ -127,6 +208,6 @@ fn step_into(overlap: Range, unit: Unit) -> Suggestion {
   }
 }
 
-fn reach(end: Thousandths, unit: Unit) -> Int {
+fn reach(end: Int, unit: Unit) -> Int {
   max(end * unit.scale.reach_percent / 100, 2 * unit.scale.fine)
 }

@@ -1,19 +1,32 @@
 import ./amount { of }
+import ./batch { People }
 
-// Reads verdicts such as "1- 2+ 1.5=", in which - is too little, + too much and = right.
+// Reads verdicts such as "1- 2+ 1.5=", in which - is too little, + too much and = right. The recipe
+// serves 2, and so did the meal, unless it has a number as in "3-6".
 fn said(verdicts: Str) -> List<Tasting> {
-  verdicts.split(' ').list().filter(word => not word.is_empty()).map(word => Tasting {
-    amount: of(word.first_bytes(word.size - 1)),
-    verdict: match word[word.size - 1] {
-      '-' => :too_little
-      '+' => :too_much
-      else => :right
-    },
+  verdicts.split(' ').list().filter(word => not word.is_empty()).map(word => {
+    at = word.bytes.find_where(it => it is '-' | '+' | '=') else panic("that has no verdict")
+    Tasting {
+      amount: of(word.first_bytes(at)),
+      batch: Batch { people: People(word[at + 1..].to_int() else 2), serves: 2 },
+      verdict: match word[at] {
+        '-' => :too_little
+        '+' => :too_much
+        else => :right
+      },
+    }
   })
 }
 
-fn advice(first: Str, second: Str, unit: Unit = :teaspoon, written: Str = "1") -> Text {
-  found = suggest(said(first), said(second), unit, of(written)) else return "none"
+fn advice(
+  first: Str,
+  second: Str,
+  unit: Unit = :teaspoon,
+  written: Str = "1",
+  people: People = 2,
+) -> Text {
+  shown = Batch { people, serves: 2 }
+  found = suggest(said(first), said(second), unit, of(written), shown) else return "none"
   "{found.amount} {found.reason.name}"
 }
 
@@ -66,8 +79,9 @@ test "the very ends of the scale can still be suggested" {
 type Quarters = Int where 1 <= it <= 40
 
 fn taste(amount: Amount, least: Int, greatest: Int) -> Tasting {
-  if amount.thousandths < least { return Tasting { amount, verdict: :too_little } }
-  Tasting { amount, verdict: if amount.thousandths > greatest { :too_much } else { :right } }
+  batch = Batch.single(2)
+  if amount.thousandths < least { return Tasting { amount, batch, verdict: :too_little } }
+  Tasting { amount, batch, verdict: if amount.thousandths > greatest { :too_much } else { :right } }
 }
 
 test "a couple whose tastes share a quarter spoon find it within 16 meals" (
@@ -77,7 +91,7 @@ test "a couple whose tastes share a quarter spoon find it within 16 meals" (
   (low, high) = (shared * 250, shared * 250 + 250)
   var mild = List<Tasting>(), bold = List<Tasting>()
   loop {
-    next = suggest(mild, bold, :teaspoon, Amount { thousandths: start * 250 })
+    next = suggest(mild, bold, :teaspoon, Amount { thousandths: start * 250 }, Batch.single(2))
       else panic("their tastes overlap")
     if next.reason is :agreed {
       expect low <= next.amount.thousandths <= high
@@ -87,5 +101,96 @@ test "a couple whose tastes share a quarter spoon find it within 16 meals" (
     expect mild.size < 16
     mild.push(taste(next.amount, low / 2, high))
     bold.push(taste(next.amount, low, high * 2))
+  }
+}
+
+// ## At other sizes
+
+test "a verdict on an ingredient counts in proportion, and one on a time as it is" {
+  expect [1, 2, 6].map(people => advice("3-6", "2+", people: People(people)))
+    == ["¾ middle", "1½ middle", "4½ middle"]
+  expect advice("40-6", "50+", unit: :minute, people: each(1, 2, 6)) == "45 middle"
+  expect advice("40.01=6", "40.01=1", unit: :minute, people: 3) == "40.01 agreed"
+}
+
+test "a middle is rounded at the size shown, and isn't the usual one multiplied" {
+  expect advice("1-", "1¼+") == "1⅛ middle" and advice("1-", "1¼+", people: 6) == "3½ middle"
+}
+
+test "the recipe's own amount isn't rounded into a range that its proportion is outside" {
+  expect advice("⅓-", "", written: "⅓", people: 6) == "1½ step_up"
+  expect advice("⅓- ⅓=", "⅓=", written: "⅓", people: 6) == "1½ step_up"
+}
+
+test "an amount may fit at one size and not at another" {
+  expect advice("1-6", "0.334+") == "none" and advice("1-6", "0.334+", people: 6) == "1.001 middle"
+  expect advice("3-6", "1+", people: People(each(1..=24))) == "none"
+}
+
+test "both can call one proportion right at different sizes, but it has to be exact" {
+  expect advice("1½=", "3=4", people: 6) == "4½ agreed"
+  expect advice("⅓=", "1=6", people: 6) == "1 liked"
+}
+
+test "a liked or written amount is rounded only as far as still fits" {
+  expect advice("", "", written: "⅓", people: 6) == "1 as_written"
+  expect advice("1+6", "", written: "⅓", people: 6) == "0.999 as_written"
+  expect advice("1.02= 2-4", "1.02=", people: 4) == "2.04 agreed"
+  expect advice("1=6 ⅓-", "", people: 2) == "0.334 liked"
+}
+
+test "nothing is rounded at a batch that it was written or tasted at, by either of them" {
+  expect advice("1.01=", "2.02=4", people: 2) == "1.01 agreed"
+  expect advice("1.01=", "2.02=4", people: 4) == "2.02 agreed"
+  expect advice("1.01=", "2.02=4", people: 6) == "3 agreed"
+  expect advice("2.02=4 1.01=", "", people: 4) == "2.02 liked"
+  expect advice("2.02=4", "", written: "1.01") == "1.01 liked"
+}
+
+test "a verdict still counts where it comes to more than 9999, or less than a thousandth" {
+  expect advice("5000-", "", people: 4) == "none"
+  expect advice("1000-", "6000+", unit: :gram, people: 4) == "7000 middle"
+  expect advice("4500-", "9000+", unit: :gram, people: 4) == "9999 middle"
+  expect advice("6000=", "6000=", unit: :gram, written: "400", people: 4) == "800 as_written"
+  expect advice("", "", unit: :gram, written: "6000", people: 4) == "7500 step_down"
+  expect advice("0.001=24", "0.001=24", people: 1) == "0.001 agreed"
+  expect advice("0.001=24 0.002+24", "0.001=24", people: 1) == "0 step_down"
+}
+
+// With so few amounts and sizes, verdicts often tie, or leave less than a thousandth between them.
+type Tiny = Int where 0 <= it <= 6
+data Bite { thousandths: Tiny, batch: Batch, verdict: range.Verdict }
+type Bites = List<Bite> where it.size <= 3
+
+fn Bite.allows(self, n: Int, unit: Unit, shown: Batch) -> Bool {
+  (here, there) = if unit is :minute | :hour | :celsius | :fahrenheit {
+    (n, Int(@thousandths))
+  } else {
+    (n * shown.serves * @batch.people, Int(@thousandths) * @batch.serves * shown.people)
+  }
+
+  (@verdict is not :too_little or here > there) and (@verdict is not :too_much or here < there)
+}
+
+fn tasted(bites: [Bite]) -> List<Tasting> {
+  bites.map(it => Tasting {
+    amount: Amount { thousandths: it.thousandths },
+    batch: it.batch,
+    verdict: it.verdict,
+  })
+}
+
+test "at any size, there's a suggestion just when a search finds an amount, and it's one of those" (
+  anns: Bites,
+  bos: Bites,
+  unit: Unit,
+  written: Amount,
+  shown: Batch,
+) {
+  bites = anns + bos
+  if suggest(tasted(anns), tasted(bos), unit, written, shown) is some(next) {
+    expect bites.all(it => it.allows(next.amount.thousandths, unit, shown))
+  } else {
+    for n in 0..=6 * 24 * 24 + 1 { expect not bites.all(it => it.allows(n, unit, shown)) }
   }
 }

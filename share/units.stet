@@ -1,5 +1,5 @@
 // What an amount is measured in, and how finely a kitchen can measure that.
-import ./amount { Amount }
+import ./amount { Amount, Point }
 
 // A step that a suggestion can be rounded to, in thousandths of its unit.
 pub type Measure = Int where 1 <= it <= 5_000
@@ -37,7 +37,9 @@ pub table Unit | singular: Str | plural: Str | scale: Scale {
 pub fn Unit.is_time_or_heat(self) -> Bool { @scale is :minutes | :hours | :degrees }
 
 // Writes an amount with its unit, as in "1½ cups".
-pub fn Unit.show(self, amount: Amount) -> Text {
-  word = if 0 < amount.thousandths <= 1_000 { @singular } else { @plural }
-  if word.is_empty() { "{amount}" } else { "{amount} {word}" }
+pub fn Unit.show(self, amount: Amount) -> Text { @show_point(amount.point()) }
+
+pub fn Unit.show_point(self, point: Point) -> Text {
+  word = if 0 < point.thousandths <= 1_000 { @singular } else { @plural }
+  if word.is_empty() { "{point}" } else { "{point} {word}" }
 }

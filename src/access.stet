@@ -4,9 +4,10 @@ import calls
 import server/backend { User }
 import server/private_rows { Private, Reader }
 import server/store
+import ../share/progress { Seat }
 import ../share/recipe { Line }
 import ./addresses
-import ./history { PastMeal, Seat }
+import ./history { PastMeal }
 import ./lineage { Lineage }
 import ./state { Book, Invitation, Meal, SavedRecipe, State, Verdicts }
 

@@ -3,20 +3,16 @@ part adjusting_claims
 
 import server/backend { User }
 import ../share/amount { most }
-import ../share/range { Range, Tasting }
+import ../share/batch { Batch }
+import ../share/progress { Progress, Seat }
+import ../share/range { Tasting }
 import ../share/recipe { Line, Recipe }
-import ../share/suggestion { Suggestion }
 import ./access
 import ./account
-import ./history { Counted, PastMeal, Seat }
+import ./history { Counted, PastMeal }
 import ./lineage { KeyedRecipe, Lineage, are_alike }
 import ./state { State }
 import ./tasted_lines
-
-pub data Taster { key seat: Seat, name: Text, tastings: List<Tasting>, range: Range }
-
-// `suggestion` is none if no amount fits the verdicts.
-pub data Progress { line: Line, tasters: List<Taster>, overlap: Range, suggestion: Suggestion? }
 
 export query progress(user: User, db: State, book_id: Text, recipe_id: Text) -> List<Progress> {
   spec stored = db.stored_recipe(book_id, recipe_id)
@@ -38,7 +34,7 @@ export query progress(user: User, db: State, book_id: Text, recipe_id: Text) -> 
 
   // This holds whatever was edited, since it doesn't go by the recipe's lineage.
   claim if succeeds {
-    every it in result { it.obeys_its_name(db, book_id, recipe_id) }
+    every it in result { obeys_its_name(it, db, book_id, recipe_id) }
   }
 
   claim if succeeds and stored is some(saved) and db.is_partner(book_id, user.id) {
@@ -46,8 +42,8 @@ export query progress(user: User, db: State, book_id: Text, recipe_id: Text) -> 
       db.has_lineage(book_id, recipe_id, known)
         and share_no_verdict(result, known, saved.recipe)
         and every it in result {
-          it.has_saved_tastings(db, book_id, recipe_id, known, saved.recipe)
-            and it.is_sound(db, book_id, recipe_id, known, saved.recipe)
+          has_saved_tastings(it, db, book_id, recipe_id, known, saved.recipe)
+            and is_sound(it, db, book_id, recipe_id, known, saved.recipe)
         }
     }
   }
@@ -57,11 +53,12 @@ export query progress(user: User, db: State, book_id: Text, recipe_id: Text) -> 
   recipe = KeyedRecipe(partner.recipe(db, recipe_id).recipe)
   (meals, known) = (partner.meals_of(db, recipe_id), partner.lineage(db, recipe_id))
   counted = history.count(meals, known, recipe)
-  answers = answered(recipe, known).map(line => progress_of(line, counted, names))
+  batch = Batch.single(recipe.recipe.serves)
+  answers = answered(recipe, known).map(line => progress_of(line, batch, counted, names))
   prove every it in answers {
-    it.has_saved_tastings(db, book_id, recipe_id, known, recipe.recipe)
-      and it.is_sound(db, book_id, recipe_id, known, recipe.recipe)
-      and it.obeys_its_name(db, book_id, recipe_id)
+    has_saved_tastings(it, db, book_id, recipe_id, known, recipe.recipe)
+      and is_sound(it, db, book_id, recipe_id, known, recipe.recipe)
+      and obeys_its_name(it, db, book_id, recipe_id)
   } by {
     from_list_to_store(it, db, book_id, recipe_id, meals, known, recipe.recipe, counted)
     from_tastings_to_suggestion(it, db, book_id, recipe_id, known, recipe.recipe)
@@ -78,24 +75,18 @@ fn answered(recipe: KeyedRecipe, known: Lineage) -> List<Line> {
   recipe.recipe.lines.filter(it => it.is_adjusting and known.holder(recipe, it) == it)
 }
 
-fn progress_of(line: Line, counted: [Counted], names: [Text]) -> Progress {
+fn progress_of(line: Line, batch: Batch, counted: [Counted], names: [Text]) -> Progress {
   proved require names.size == 2 or (names.size == 1 and every it in counted { it.seat is :first })
-  claim result.line == line and result.tasters.size == names.size
-  claim result.follows_from_tastings() and result.has_just(counted) and result.fits_tastings()
+  claim result.line == line and result.batch == batch and result.tasters.size == names.size
+  claim result.follows_from_tastings() and has_just(result, counted) and result.fits_tastings()
 
-  said = Seat.all.map(seat => history.tastings(counted, seat, line))
-  written = line.amount else panic("a line that's being adjusted has an amount")
-  Progress {
+  Progress(
     line,
-    tasters: List.filled_by(names.size, i => Taster {
-      seat: Seat.all[i],
-      name: names[i],
-      tastings: said[i],
-      range: range.left_by(said[i]),
-    }),
-    overlap: range.overlap(said[0], said[1]),
-    suggestion: suggestion.suggest(said[0], said[1], line.unit, written),
-  }
+    batch,
+    names,
+    history.tastings(counted, :first, line),
+    history.tastings(counted, :second, line),
+  )
 }
 
 // The recipe's tasted lines, which keep their verdicts whatever is typed over them.

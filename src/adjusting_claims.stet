@@ -7,13 +7,9 @@ spec fn is_answered(line: Line, recipe: Recipe) -> Bool {
   recipe.lines.first_where(it => it.is_adjusting and are_alike(it, line)) == line
 }
 
-spec fn Progress.tastings(self, seat: Seat) -> List<Tasting> {
-  @tasters.get(Int(seat))?.tastings else []
-}
-
 // Whether the tastings are all of the saved verdicts on this line, and no others.
-spec fn Progress.has_saved_tastings(
-  self,
+spec fn has_saved_tastings(
+  answer: Progress,
   db: State,
   book_id: Str,
   recipe_id: Str,
@@ -23,30 +19,18 @@ spec fn Progress.has_saved_tastings(
   opaque
   every seat: Seat {
     every tasting: Tasting {
-      @tastings(seat).has(tasting) == any id: Text {
+      answer.tastings(seat).has(tasting) == any id: Text {
         history.stored(db, book_id, id) is some(past)
           and past.meal.recipe_id == recipe_id
-          and past.says(known, recipe, seat, @line, tasting)
+          and past.says(known, recipe, seat, answer.line, tasting)
       }
     }
   }
 }
 
-// Whether the ranges and the suggestion are the ones that share/ has proved.
-spec fn Progress.follows_from_tastings(self) -> Bool {
-  opaque
-  (first, second) = (@tastings(:first), @tastings(:second))
-  written = @line.amount else return false
-  @suggestion == suggestion.suggest(first, second, @line.unit, written)
-    and @overlap == range.overlap(first, second)
-    and every i, taster in @tasters {
-      Int(taster.seat) == i and taster.range == range.left_by(taster.tastings)
-    }
-}
-
 // The brief's rule, from the saved rows to the reply.
-spec fn Progress.is_sound(
-  self,
+spec fn is_sound(
+  answer: Progress,
   db: State,
   book_id: Str,
   recipe_id: Str,
@@ -54,11 +38,13 @@ spec fn Progress.is_sound(
   recipe: Recipe,
 ) -> Bool {
   opaque
-  if @suggestion is some(next) {
-    suits_both(db, book_id, recipe_id, known, recipe, @line, next.amount.thousandths)
+  if answer.suggestion is some(next) {
+    suits_both(
+      db, book_id, recipe_id, known, recipe, answer.line, next.amount.thousandths, answer.batch,
+    )
   } else {
     every n in 0..=most {
-      not suits_both(db, book_id, recipe_id, known, recipe, @line, n)
+      not suits_both(db, book_id, recipe_id, known, recipe, answer.line, n, answer.batch)
     }
   }
 }
@@ -72,23 +58,26 @@ spec fn suits_both(
   recipe: Recipe,
   line: Line,
   n: Int,
+  shown: Batch,
 ) -> Bool {
   every id: Text {
     if history.stored(db, book_id, id) is some(past) and past.meal.recipe_id == recipe_id {
       every tasted in past.meal.cooked.lines {
-        if known.holder_in(recipe, tasted) == line { past.allows(tasted, n) }
+        if known.holder_in(recipe, tasted) == line { past.allows(tasted, n, shown) }
       }
     }
   }
 }
 
 // Whether the suggestion fits every verdict that was given under its line's name and unit.
-spec fn Progress.obeys_its_name(self, db: State, book_id: Str, recipe_id: Str) -> Bool {
-  next = @suggestion else return true
+spec fn obeys_its_name(answer: Progress, db: State, book_id: Str, recipe_id: Str) -> Bool {
+  next = answer.suggestion else return true
   every id: Text {
     if history.stored(db, book_id, id) is some(past) and past.meal.recipe_id == recipe_id {
       every tasted in past.meal.cooked.lines {
-        if are_alike(tasted, @line) { past.allows(tasted, next.amount.thousandths) }
+        if are_alike(tasted, answer.line) {
+          past.allows(tasted, next.amount.thousandths, answer.batch)
+        }
       }
     }
   }
@@ -118,26 +107,14 @@ spec fn are_true(links: [Link], known: Lineage, cooked: Recipe, recipe: Recipe) 
 
 // ## The proof
 
-spec fn Progress.has_just(self, counted: [Counted]) -> Bool {
+spec fn has_just(answer: Progress, counted: [Counted]) -> Bool {
   opaque
   every seat: Seat {
     every tasting: Tasting {
-      @tastings(seat).has(tasting) == counted.has(Counted { line: @line, seat, tasting })
+      answer.tastings(seat).has(tasting)
+        == counted.has(Counted { line: answer.line, seat, tasting })
     }
   }
-}
-
-spec fn Progress.fits_tastings(self) -> Bool {
-  opaque
-  if @suggestion is some(next) {
-    @allows(next.amount.thousandths)
-  } else {
-    every n in 0..=most { not @allows(n) }
-  }
-}
-
-spec fn Progress.allows(self, n: Int) -> Bool {
-  range.respects(n, @tastings(:first)) and range.respects(n, @tastings(:second))
 }
 
 // An answer that has what was counted from all of a recipe's meals has what's in the store.
@@ -151,9 +128,9 @@ proof fn from_list_to_store(
   recipe: Recipe,
   counted: [Counted],
 ) {
-  require history.are_all_meals(meals, db, book_id, recipe_id) and answer.has_just(counted)
+  require history.are_all_meals(meals, db, book_id, recipe_id) and has_just(answer, counted)
   require history.are_counted(counted, meals, known, recipe)
-  claim answer.has_saved_tastings(db, book_id, recipe_id, known, recipe)
+  claim has_saved_tastings(answer, db, book_id, recipe_id, known, recipe)
 }
 
 proof fn from_tastings_to_suggestion(
@@ -164,11 +141,11 @@ proof fn from_tastings_to_suggestion(
   known: Lineage,
   recipe: Recipe,
 ) {
-  require answer.has_saved_tastings(db, book_id, recipe_id, known, recipe)
+  require has_saved_tastings(answer, db, book_id, recipe_id, known, recipe)
     and answer.fits_tastings()
   require is_answered(answer.line, recipe)
-  claim answer.is_sound(db, book_id, recipe_id, known, recipe)
-  claim answer.obeys_its_name(db, book_id, recipe_id)
+  claim is_sound(answer, db, book_id, recipe_id, known, recipe)
+  claim obeys_its_name(answer, db, book_id, recipe_id)
 
   prove every id: Text {
     if history.stored(db, book_id, id) is some(past) and past.meal.recipe_id == recipe_id {
@@ -177,8 +154,11 @@ proof fn from_tastings_to_suggestion(
           if known.holder_in(recipe, tasted) == answer.line
               and tasted.amount is some(amount)
               and past.verdict(seat, tasted.id) is some(verdict) {
-            past.says(known, recipe, seat, answer.line, Tasting { amount, verdict })
-              and answer.tastings(seat).has(Tasting { amount, verdict })
+            past.says(known, recipe, seat, answer.line, Tasting {
+              amount,
+              batch: past.meal.batch(),
+              verdict,
+            }) and answer.tastings(seat).has(Tasting { amount, batch: past.meal.batch(), verdict })
           }
         }
       }
@@ -186,7 +166,8 @@ proof fn from_tastings_to_suggestion(
   }
 
   prove every n: Int {
-    answer.allows(n) == suits_both(db, book_id, recipe_id, known, recipe, answer.line, n)
+    answer.allows(n)
+      == suits_both(db, book_id, recipe_id, known, recipe, answer.line, n, answer.batch)
   }
 
   prove every tasted: Line {

@@ -1,11 +1,11 @@
 // What past meals say about an amount.
+import ../share/batch { Batch }
+import ../share/progress { Seat }
 import ../share/range { Tasting }
 import ../share/recipe { Line, Recipe }
+import ../share/scaling { excess }
 import ./lineage { KeyedRecipe, Lineage }
 import ./state { Meal, State, Verdicts }
-
-// The founder has the first seat. The second is empty until their partner joins.
-pub type Seat = first | second
 
 pub data PastMeal { id: Text, meal: Meal, first: Verdicts, second: Verdicts }
 
@@ -62,6 +62,7 @@ fn PastMeal.count_one(self, known: Lineage, recipe: KeyedRecipe, tasted: Line) -
     result.has(it)
       == (known.holder_in(recipe.recipe, tasted) == it.line
         and tasted.amount == it.tasting.amount
+        and @meal.batch() == it.tasting.batch
         and @verdict(it.seat, tasted.id) == it.tasting.verdict)
   }
 
@@ -71,7 +72,7 @@ fn PastMeal.count_one(self, known: Lineage, recipe: KeyedRecipe, tasted: Line) -
     some(Counted {
       line,
       seat,
-      tasting: Tasting { amount, verdict: try @verdict(seat, tasted.id) },
+      tasting: Tasting { amount, batch: @meal.batch(), verdict: try @verdict(seat, tasted.id) },
     })
   })
 }
@@ -112,15 +113,17 @@ pub spec fn PastMeal.says(
   any tasted in @meal.cooked.lines {
     known.holder_in(recipe, tasted) == line
       and tasted.amount == said.amount
+      and @meal.batch() == said.batch
       and verdicts.get(tasted.id) == said.verdict
   }
 }
 
-// Whether `n` is above this amount if either partner called it too little, and below it if either
-// called it too much.
-pub spec fn PastMeal.allows(self, tasted: Line, n: Int) -> Bool {
+// Whether `n`, in the batch that's shown, is above this amount if either partner called it too
+// little, and below it if either called it too much.
+pub spec fn PastMeal.allows(self, tasted: Line, n: Int, shown: Batch) -> Bool {
   used = tasted.amount else return true
+  over = excess(n, shown, used, @meal.batch(), tasted.unit)
   (first, second) = (@first.get(tasted.id), @second.get(tasted.id))
-  (n > used.thousandths or (first != :too_little and second != :too_little))
-    and (n < used.thousandths or (first != :too_much and second != :too_much))
+  (over > 0 or (first != :too_little and second != :too_little))
+    and (over < 0 or (first != :too_much and second != :too_much))
 }

@@ -2,11 +2,12 @@
 // recipe.
 import time
 import server/backend { User }
+import ../share/progress { Seat }
 import ../share/range { Verdict }
 import ../share/recipe { Line, Recipe }
 import ./access { Partner }
 import ./account
-import ./history { PastMeal, Seat }
+import ./history { PastMeal }
 import ./state { State }
 
 pub data Opinion { key seat: Seat, name: Text, is_mine: Bool, verdict: Verdict? }

@@ -8,6 +8,7 @@ import server/members
 import server/private_rows { Private }
 import server/saved_state
 import server/store
+import ../share/batch { Batch }
 import ../share/range { Verdict }
 import ../share/recipe { Line, LineName, Note, Recipe }
 import ./addresses { key_of }
@@ -67,6 +68,8 @@ pub data SavedRecipe {
 // `cooked` is a whole copy of the recipe, with the amounts that were used in place of its own. So
 // nothing that's later done to the recipe can show in a meal.
 pub data Meal { recipe_id: Text, cooked: Recipe, day: time.Date, cook_id: Text, note: Note }
+
+pub fn Meal.batch(self) -> Batch { Batch.single(@cooked.serves) }
 
 pub data MealIndexes { recipe: store.Index<(Text, Text)>, day: store.Index<(Text, time.Date)> }
 

@@ -1,7 +1,7 @@
-fn whole(n: u8) -> Amount { Amount { thousandths: Int(n) * one } }
+fn whole(n: u8) -> Point { Point { thousandths: Int(n) * one } }
 
 test "every amount is drawn inside the chart, and a larger one is further right" (
-  amounts: List<Amount>,
+  amounts: List<Point>,
 ) {
   axis = Axis.around(amounts)
   for a in amounts {

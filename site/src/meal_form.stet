@@ -6,9 +6,9 @@ import router
 import time
 import widgets/dialog
 import ../../share/amount { Amount }
+import ../../share/progress { Progress }
 import ../../share/recipe { Recipe }
 import ../../share/units { Unit }
-import ../../src/adjusting { Progress }
 import ../../src/cooking { NewMeal, Used }
 import ./layout { Field }
 

@@ -3,9 +3,10 @@ import icons { Icon }
 import locale
 import router
 import widgets/dialog
+import ../../share/progress { Progress }
 import ../../share/range { Verdict }
 import ../../share/recipe { Line }
-import ../../src/adjusting { Progress }
+import ../../src/adjusting
 import ../../src/cooking
 import ../../src/meals { Opinion, Tried }
 import ./course_mark { CourseMark }

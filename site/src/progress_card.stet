@@ -2,7 +2,7 @@
 import calls
 import icons { Icon }
 import widgets/toasts
-import ../../src/adjusting { Progress }
+import ../../share/progress { Progress }
 import ../../src/settling
 import ./range_chart { RangeChart }
 import ./settle_form { SettleForm }

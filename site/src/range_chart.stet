@@ -1,17 +1,17 @@
 // Draws each partner's remaining range, with their overlap and the suggestion under them.
-import ../../share/amount { Amount }
+import ../../share/amount { Point }
+import ../../share/progress { Progress }
 import ../../share/range { Range, Verdict }
 import ../../share/units { Unit }
-import ../../src/adjusting { Progress }
 import ./axis { Axis }
 import ./verdict_icon { VerdictIcon }
 import ./wording
 
 // The amounts on the chart, starting with those that most need a label.
-fn landmarks(progress: Progress) -> List<Amount> {
-  deciding = [progress.suggestion?.amount, progress.overlap.above, progress.overlap.below]
+fn landmarks(progress: Progress) -> List<Point> {
+  deciding = [progress.suggestion?.amount.point(), progress.overlap.above, progress.overlap.below]
   deciding.filter_map(it => it)
-    + progress.tasters.flat_map(taster => taster.tastings.map(it => it.amount))
+    + progress.tasters.flat_map(taster => taster.tastings.map(it => progress.point(it)))
 }
 
 pub view RangeChart(progress: Progress) {
@@ -29,13 +29,13 @@ pub view RangeChart(progress: Progress) {
         axis={@axis}
       >
         for i, tasting in taster.tastings key i {
-          words = "{@unit.show(tasting.amount)} was {tasting.verdict.words}"
+          words = "{wording.tasted(progress, tasting)} was {tasting.verdict.words}"
           <span
             class="mark verdict-{tasting.verdict.name}"
             role="img"
             aria-label={words}
             data-tip={words}
-            style.left="{@axis.place(tasting.amount)}%"
+            style.left="{@axis.place(progress.point(tasting))}%"
           >
             <VerdictIcon verdict={tasting.verdict}/>
           </span>
@@ -44,13 +44,13 @@ pub view RangeChart(progress: Progress) {
     }
     <Lane class="both" name="Together" range={progress.overlap} unit={@unit} axis={@axis}>
       if progress.suggestion is some(next) {
-        <span class="pin" style.left="{@axis.place(next.amount)}%"></span>
+        <span class="pin" style.left="{@axis.place(next.amount.point())}%"></span>
       }
     </Lane>
     <div class="scale" aria-hidden="true">
       for amount in @axis.labels(@amounts) key amount.thousandths {
         <span
-          class.suggested={amount == progress.suggestion?.amount}
+          class.suggested={amount == progress.suggestion?.amount.point()}
           style.left="{@axis.place(amount)}%"
         >
           "{amount}"

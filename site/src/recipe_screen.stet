@@ -3,8 +3,9 @@ import calls
 import icons { Icon }
 import locale
 import widgets/menus
+import ../../share/progress { Progress }
 import ../../share/recipe { Line, Recipe }
-import ../../src/adjusting { Progress }
+import ../../src/adjusting
 import ../../src/books
 import ../../src/meals
 import ../../src/recipes { RecipePage, Settled }

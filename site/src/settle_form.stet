@@ -2,7 +2,7 @@
 import editing { Draft }
 import widgets/dialog
 import ../../share/amount { Amount }
-import ../../src/adjusting { Progress }
+import ../../share/progress { Progress }
 import ./meal_form { AmountField }
 import ./wording
 

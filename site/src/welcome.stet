@@ -1,10 +1,10 @@
 // What a visitor sees: the idea of the app, beside the form for signing in.
 import icons { Icon }
 import ../../share/amount { Amount, one }
+import ../../share/batch { Batch }
+import ../../share/progress { Progress }
 import ../../share/range { Tasting, Verdict }
 import ../../share/recipe { Line }
-import ../../share/suggestion
-import ../../src/adjusting { Progress, Taster }
 import ./progress_card { NextTime }
 import ./range_chart { Legend, RangeChart }
 import ./sign_in { SignInForm }
@@ -29,18 +29,14 @@ pub view Welcome() {
 }
 
 fn spoons(count: u8) -> Amount { Amount { thousandths: Int(count) * one } }
-fn said(count: u8, verdict: Verdict) -> Tasting { Tasting { amount: spoons(count), verdict } }
+
+fn said(count: u8, verdict: Verdict) -> Tasting {
+  Tasting { amount: spoons(count), batch: Batch.single(2), verdict }
+}
 
 fn example() -> Progress {
   hers = [said(1, :too_little), said(2, :right), said(4, :too_much), said(5, :too_much)]
   his = [said(1, :too_little), said(2, :too_little), said(4, :right), said(5, :too_much)]
-  Progress {
-    line: Line { id: 1, name: "Chili", unit: :teaspoon },
-    tasters: [
-      Taster { seat: :first, name: "June", tastings: hers, range: range.left_by(hers) },
-      Taster { seat: :second, name: "Arthur", tastings: his, range: range.left_by(his) },
-    ],
-    overlap: range.overlap(hers, his),
-    suggestion: suggestion.suggest(hers, his, :teaspoon, spoons(1)),
-  }
+  chili = Line { id: 1, name: "Chili", amount: spoons(1), unit: :teaspoon }
+  Progress(chili, Batch.single(2), ["June", "Arthur"], hers, his)
 }

@@ -1,16 +1,16 @@
 // Puts ranges and suggestions into words.
 import locale
-import ../../share/amount { Amount }
-import ../../share/range { Range, Tasting }
+import ../../share/amount { Amount, Point }
+import ../../share/progress { Progress, Seat }
+import ../../share/range { Range, Tasting, Verdict }
 import ../../share/units { Unit }
-import ../../src/adjusting { Progress }
 
 pub fn range_words(range: Range, unit: Unit) -> Text {
   if range.is_empty() { return "no amount is left" }
   match (range.above, range.below) {
-    (some(low), some(high)) => "between {low} and {unit.show(high)}"
-    (some(low), none) => "more than {unit.show(low)}"
-    (none, some(high)) => "less than {unit.show(high)}"
+    (some(low), some(high)) => "between {low} and {unit.show_point(high)}"
+    (some(low), none) => "more than {unit.show_point(low)}"
+    (none, some(high)) => "less than {unit.show_point(high)}"
     (none, none) => "nothing ruled out yet"
   }
 }
@@ -45,17 +45,35 @@ fn ends_crossed(range: Range, amount: Amount) -> Range {
 
 // Says who set each end of these ranges.
 fn verdicts_behind(progress: Progress, ranges: [Range]) -> Text {
-  lows = ranges.filter_map(it => some(Tasting { amount: try it.above, verdict: :too_little }))
-  highs = ranges.filter_map(it => some(Tasting { amount: try it.below, verdict: :too_much }))
-  var ends = List<Tasting>()
-  for end in lows + highs {
-    if not ends.has(end) { ends.push(end) }
-  }
-
-  ends.map(end => who_said(progress, end)).join(", and ")
+  lows = ranges.filter_map(it => it.above).flat_map(end => said_at(progress, end, :too_little))
+  highs = ranges.filter_map(it => it.below).flat_map(end => said_at(progress, end, :too_much))
+  var seats_by_words = Map<Text, Set<Seat>>()
+  for (seat, words) in lows + highs { seats_by_words.get_or_insert(words, Set()).add(seat) }
+  seats_by_words
+    .map((words, seats) => {
+      names = progress.tasters.filter(it => seats.has(it.seat)).map(it => it.name)
+      "{locale.list(names)} called {words}"
+    })
+    .join(", and ")
 }
 
-fn who_said(progress: Progress, tasting: Tasting) -> Text {
-  names = progress.tasters.filter(it => it.tastings.has(tasting)).map(it => it.name)
-  "{locale.list(names)} called {progress.line.unit.show(tasting.amount)} {tasting.verdict.words}"
+// Each partner's latest verdict at one end of a range, such as "2 tsp too much".
+fn said_at(progress: Progress, end: Point, verdict: Verdict) -> List<(Seat, Text)> {
+  progress.tasters.filter_map(taster => {
+    tasting =
+      try taster.tastings.last_where(it => it.verdict == verdict and progress.point(it) == end)
+    some((taster.seat, "{tasted(progress, tasting)} {verdict.words}"))
+  })
+}
+
+// What was really used, as in "3 tsp for 6 (1 tsp at this size)" if that was in another batch.
+pub fn tasted(progress: Progress, tasting: Tasting) -> Text {
+  unit = progress.line.unit
+  var words = unit.show(tasting.amount)
+  if not tasting.batch.is_same_size(progress.batch) { words += " for {tasting.batch.people}" }
+  if not progress.is_as_tasted(tasting) {
+    words += " ({unit.show_point(progress.point(tasting))} at this size)"
+  }
+
+  words
 }

@@ -1,26 +1,30 @@
 import messages { Intl }
 import ../../share/amount { one }
-import ../../share/range { Verdict }
+import ../../share/batch { Batch }
 import ../../share/recipe { Line }
-import ../../src/adjusting { Taster }
 
 with Intl = messages.English {}
 
 // With so few amounts, verdicts often tie or cross.
 type Spoons = Int where 0 <= it <= 4
-data Said { spoons: Spoons, verdict: Verdict }
+type Few = Int where 1 <= it <= 4
+data Said { spoons: Spoons, people: Few, verdict: Verdict }
 
 fn spoons(count: Spoons) -> Amount { Amount { thousandths: count * one } }
 
 fn tastings(said: [Said]) -> List<Tasting> {
-  said.map(it => Tasting { amount: spoons(it.spoons), verdict: it.verdict })
+  said.map(it => Tasting {
+    amount: spoons(it.spoons),
+    batch: Batch { people: it.people, serves: 2 },
+    verdict: it.verdict,
+  })
 }
 
 fn is_against(said: Said, settled: Spoons) -> Bool {
   match said.verdict {
-    :too_little => settled <= said.spoons
+    :too_little => settled * said.people <= said.spoons * 2
     :right => false
-    :too_much => settled >= said.spoons
+    :too_much => settled * said.people >= said.spoons * 2
   }
 }
 
@@ -29,17 +33,8 @@ test "the warning names just those whose verdicts an amount goes against" (
   bos: List<Said>,
   settled: Spoons,
 ) {
-  (hers, his) = (tastings(anns), tastings(bos))
-  progress = Progress {
-    line: Line { id: 1, name: "Chili", unit: :teaspoon },
-    tasters: [
-      Taster { seat: :first, name: "Ann", tastings: hers, range: range.left_by(hers) },
-      Taster { seat: :second, name: "Bo", tastings: his, range: range.left_by(his) },
-    ],
-    overlap: range.overlap(hers, his),
-    suggestion: none,
-  }
-
+  chili = Line { id: 1, name: "Chili", amount: spoons(1), unit: :teaspoon }
+  progress = Progress(chili, Batch.single(2), ["Ann", "Bo"], tastings(anns), tastings(bos))
   warning = objections(progress, spoons(settled))
   expect warning.contains("Ann") == anns.any(it => is_against(it, settled))
   expect warning.contains("Bo") == bos.any(it => is_against(it, settled))
