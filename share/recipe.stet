@@ -1,6 +1,7 @@
 // A recipe, as its editor and its readers have it.
-import ./amount { Amount }
-import ./batch { People }
+import ./amount { Amount, most }
+import ./batch { Batch, People }
+import ./scaling
 import ./units { Unit }
 
 // A form shows the message that follows each `where`.
@@ -38,6 +39,12 @@ pub fn Line.quantity(self) -> Text {
   if @amount is some(given) { @unit.show(given) } else { "" }
 }
 
+// The batch mustn't take its amount past 9999.
+pub fn Line.scaled(self, batch: Batch) -> Line {
+  written = @amount else return self
+  Line { ..self, amount: scaling.scaled(written, @unit, batch) else panic("that size is refused") }
+}
+
 pub data Recipe {
   title: Title,
   course: Course = :main,
@@ -62,6 +69,34 @@ pub spec fn Recipe.has_distinct_ids(self) -> Bool {
   every i, line in @lines {
     every j in 0..i { @lines[j].id != line.id }
   }
+}
+
+pub fn Recipe.batch_for(self, people: People) -> Batch { Batch { people, serves: @serves } }
+
+// Says why the recipe can't be cooked for so many, or is none if it can.
+pub fn Recipe.why_not_for(self, people: People) -> Text? {
+  claim (result is none) == @can_be_for(people)
+
+  line = try @lines.first_where(
+    it => it.amount is some(written)
+      and scaling.scaled(written, it.unit, @batch_for(people)) is none
+  )
+  "For {people}, “{line.name}” would come to more than {line.unit.show(Amount { thousandths: most })}."
+}
+
+pub spec fn Recipe.can_be_for(self, people: People) -> Bool {
+  every line in @lines {
+    line.amount is not some(written)
+      or line.unit is :minute | :hour | :celsius | :fahrenheit
+      or written.thousandths * people <= 9_999_000 * @serves
+  }
+}
+
+// The recipe with its amounts at another size. It still says what the written ones serve.
+pub fn Recipe.scaled_for(self, people: People) -> Recipe {
+  require @why_not_for(people) is none
+
+  Recipe { ..self, lines: @lines.map(line => line.scaled(@batch_for(people))) }
 }
 
 pub fn Recipe.adjusting(self) -> List<Line> { @lines.filter(it => it.is_adjusting) }

@@ -2,6 +2,7 @@ import tasks
 import test_tabs { BrowserTab, css }
 import server/scenarios { becomes_true, kill, start }
 import ../share/amount { of }
+import ../share/batch { People }
 import ./account { joined }
 import ./books
 import ./cooking { dine, judging, recording }
@@ -84,26 +85,53 @@ test "a line's unit can't change once it has been up for a verdict" with scenari
 }
 
 type Spoons = Int where 0 <= it <= 8
-data Dinner { spoons: Spoons, anns: range.Verdict?, bos: range.Verdict? }
+
+data Dinner {
+  spoons: Spoons,
+  people: People,
+  serves: People,
+  anns: range.Verdict?,
+  bos: range.Verdict?,
+}
+
+fn check_fit(answer: Progress, dinners: [Dinner]) {
+  var lowest = 0, highest = 9_999_000
+  for dinner in dinners {
+    verdicts = [dinner.anns, dinner.bos]
+    top = dinner.spoons * 1_000 * dinner.serves * answer.batch.people
+    bottom = Int(dinner.people) * answer.batch.serves
+    if verdicts.has(:too_little) { lowest = max(lowest, top / bottom + 1) }
+    if verdicts.has(:too_much) { highest = min(highest, (top - 1).floor_div(bottom)) }
+  }
+
+  expect (answer.suggestion is none) == (lowest > highest)
+  if answer.suggestion is some(next) { expect lowest <= next.amount.thousandths <= highest }
+}
 
 // The proofs take the store on trust, and end at what an export returns. This runs the whole
 // server.
-test "after any run of dinners, the server's answer fits every verdict" (dinners: [Dinner; 5])
-    with scenarios {
+test "after any run of dinners, the server's answer fits every verdict at every size" (
+  dinners: [Dinner; 5],
+) with scenarios {
   set_time_limit(5m)
   play(() => {
     home = kitchen()
-    var too_little = -1, too_much = 9_999
     for i, dinner in dinners {
-      dine(home, "{dinner.spoons}", dinner.anns, dinner.bos, day: "2027-02-1{9 - i}")
-      verdicts = [dinner.anns, dinner.bos]
-      if verdicts.has(:too_little) { too_little = max(too_little, dinner.spoons) }
-      if verdicts.has(:too_much) { too_much = min(too_much, dinner.spoons) }
+      home.edit_recipe(it => it.serves = dinner.serves)
+      dine(
+        home,
+        "{dinner.spoons}",
+        dinner.anns,
+        dinner.bos,
+        day: "2027-02-1{9 - i}",
+        people: dinner.people,
+      )
 
-      answer = home.ann.send(Server.adjusting.progress(home.book, home.chili))[0].suggestion
-      expect (answer is none) == (too_much <= max(too_little, 0))
-      if answer is some(next) {
-        expect too_little * 1_000 < next.amount.thousandths < too_much * 1_000
+      sent = home.ann.send(Server.adjusting.progress(home.book, home.chili))[0]
+      expect sent.batch == Batch.single(dinner.serves)
+      check_fit(sent, dinners[..i + 1])
+      for people in 1..=24 {
+        check_fit(sent.at(Batch { people, serves: dinner.serves }), dinners[..i + 1])
       }
     }
   })

@@ -6,16 +6,18 @@ import time
 import server/backend { Tx, User }
 import server/private_rows { Private }
 import ../share/amount { Amount }
+import ../share/batch { Batch, People }
 import ../share/range { Verdict }
 import ../share/recipe { Line, Note, Recipe }
+import ../share/scaling
 import ./access { Partner }
 import ./account
 import ./state { Meal, State }
 
 pub data Used { key line_id: Int, amount: Amount }
 
-// `used` has an amount for each line that's being adjusted.
-pub data NewMeal { day: time.Date, used: List<Used>, note: Note = "" }
+// `used` has an amount for each line that's being adjusted, as it went into the pot for `people`.
+pub data NewMeal { day: time.Date, people: People, used: List<Used>, note: Note = "" }
 
 // The server doesn't know the cook's time zone, and none is further ahead of UTC than this.
 const earliest_zone = 14h
@@ -34,7 +36,8 @@ export mutation record(
   claim if succeeds {
     db.stored_meal(book_id, result) is some(it)
       and (it.recipe_id, it.day, it.cook_id, it.note) == (recipe_id, new.day, user.id, new.note)
-      and is_cooked_with(it.cooked, seen.value, new.used)
+      and it.batch() == Batch { people: new.people, serves: seen.value.serves }
+      and is_cooked_with(it.cooked, seen.value, new.people, new.used)
   }
 
   claim if succeeds {
@@ -57,9 +60,14 @@ export mutation record(
     fail calls.invalid("That day hasn't come yet.", field: "day")
   }
 
+  if saved.recipe.why_not_for(new.people) is some(reason) {
+    fail calls.invalid(reason, field: "people")
+  }
+
   meal = Meal {
     recipe_id,
-    cooked: as_cooked(saved.recipe, new.used),
+    cooked: as_cooked(saved.recipe, new.people, new.used),
+    people: new.people,
     day: new.day,
     cook_id: user.id,
     note: new.note,
@@ -71,18 +79,20 @@ export mutation record(
   id
 }
 
-fn as_cooked(take recipe: Recipe, used: [Used]) -> Recipe {
-  claim succeeds == has_every_amount(old recipe, used)
-  claim if succeeds { is_cooked_with(result, old recipe, used) }
+fn as_cooked(recipe: Recipe, people: People, used: [Used]) -> Recipe {
+  proved require recipe.can_be_for(people)
+  claim succeeds == has_every_amount(recipe, used)
+  claim if succeeds { is_cooked_with(result, recipe, people, used) }
 
-  for edit line in recipe.lines {
+  var cooked = recipe.scaled_for(people)
+  for edit line in cooked.lines {
     if not line.is_adjusting { continue }
     given = used.first_where(it => it.line_id == line.id)
       else fail calls.invalid("Say how much you used for “{line.name}”.")
     line.amount = given.amount
   }
 
-  recipe
+  cooked
 }
 
 // Both partners may reach for their phones after the same dinner.
@@ -91,11 +101,14 @@ fn check_is_new(db: State, partner: Partner, meal: Meal) {
     db.stored_meal(partner.book_id, id) is some(it)
       and it.recipe_id == meal.recipe_id
       and it.day == meal.day
+      and it.people == meal.people
       and it.cooked == meal.cooked
   }
 
   for earlier in partner.meals_of(db, meal.recipe_id) {
-    if earlier.meal.day == meal.day and earlier.meal.cooked == meal.cooked {
+    if earlier.meal.day == meal.day
+        and earlier.meal.people == meal.people
+        and earlier.meal.cooked == meal.cooked {
       fail calls.invalid(
         "{account.name_of(db, earlier.meal.cook_id)} has already recorded this meal."
       )

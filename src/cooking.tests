@@ -5,6 +5,7 @@ import ../share/amount { of }
 import ./account { joined }
 import ./main { play }
 import ./recipes { Kitchen, kitchen, simmer, spice }
+import ./meals
 
 // A scene starts on this day, at 09:00 UTC.
 const today = "2027-03-01"
@@ -14,9 +15,11 @@ pub fn recording(
   chili: Str,
   minutes: Str = "40",
   day: Str = today,
+  people: People = 2,
 ) -> ExportCall<Text> {
   Server.cooking.record(home.book, home.chili, Seen.of(home.recipe()), NewMeal {
     day: time.Date.parse(day) else panic("that's a date"),
+    people,
     used: [
       Used { line_id: simmer, amount: of(minutes) },
       Used { line_id: spice, amount: of(chili) },
@@ -28,7 +31,7 @@ pub fn recording(
 pub fn cook_as_written(home: Kitchen) -> Text {
   recipe = home.recipe()
   used = recipe.adjusting().filter_map(it => some(Used { line_id: it.id, amount: try it.amount }))
-  new = NewMeal { day: time.Date.parse(today) else panic("that's a date"), used }
+  new = NewMeal { day: time.Date.parse(today) else panic("that's a date"), people: 2, used }
   home.ann.send(Server.cooking.record(home.book, home.chili, Seen.of(recipe), new))
 }
 
@@ -43,8 +46,9 @@ pub fn dine(
   anns: Verdict?,
   bos: Verdict?,
   day: Str = today,
+  people: People = 2,
 ) -> ignorable Text {
-  meal = home.ann.send(recording(home, chili, day: day))
+  meal = home.ann.send(recording(home, chili, day: day, people: people))
   home.ann.send(judging(home, meal, anns))
   home.bo.send(judging(home, meal, bos))
   meal
@@ -75,13 +79,47 @@ test "a meal isn't recorded from a recipe that has changed or been put away" wit
 test "a meal needs each adjusted amount, and only those take verdicts" with scenarios {
   play(() => {
     home = kitchen()
-    blank = NewMeal { day: time.date(Moment.epoch()), used: [] }
+    blank = NewMeal { day: time.date(Moment.epoch()), people: 2, used: [] }
     expect home.ann.send(
       Server.cooking.record(home.book, home.chili, Seen.of(home.recipe()), blank)
     ) fails e and e.message == "Say how much you used for “Chili”."
     meal = dine(home, "1", none, none)
     expect home.ann.send(judging(home, meal, :right, line: each(1, 99))) fails e
       and e.kind is :invalid
+  })
+}
+
+test "a meal keeps its size and its amounts when the recipe's Serves changes" with scenarios {
+  play(() => {
+    home = kitchen()
+    reading = Server.meals.page(home.book, dine(home, "3.01", :too_little, none, people: 6))
+    before = home.bo.send(reading)
+    expect before.cooked.lines.map(it => it.quantity()) == ["1200 g", "3.01 tsp", "", "40 minutes"]
+    home.edit_recipe(it => it.serves = 4)
+    expect home.bo.send(reading) == before
+  })
+}
+
+test "a meal for another number isn't a repeat, even if nothing else tells them apart"
+    with scenarios {
+  play(() => {
+    home = kitchen()
+    home.edit_recipe(it => _ = it.lines.remove(0))
+    _ = home.ann.send(recording(home, "2", people: 4))
+    expect home.bo.send(recording(home, "2", people: 4)) fails e
+      and e.message == "Ann has already recorded this meal."
+    _ = home.bo.send(recording(home, "2", people: 2))
+  })
+}
+
+test "a meal is refused at a size that takes a written amount past 9999" with scenarios {
+  play(() => {
+    home = kitchen()
+    (at, name, unit) = each((0, "Beans", "g"), (1, "Chili", "tsp"))
+    home.edit_recipe(it => it.lines[at].amount = of("5000"))
+    expect home.bo.send(recording(home, "2", people: 4)) fails e
+      and e.message == "For 4, “{name}” would come to more than 9999 {unit}."
+    _ = home.bo.send(recording(home, "2", people: 3))
   })
 }
 

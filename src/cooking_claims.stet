@@ -15,13 +15,15 @@ spec fn may_record(
     db.stored_meal(book_id, id) is some(meal)
       and meal.recipe_id == recipe_id
       and meal.day == new.day
-      and is_cooked_with(meal.cooked, seen, new.used)
+      and meal.people == new.people
+      and is_cooked_with(meal.cooked, seen, new.people, new.used)
   }
 
   db.is_partner(book_id, user_id)
     and saved.recipe == seen
     and not saved.is_put_away
     and new.day <= time.date(now + 14h)
+    and seen.can_be_for(new.people)
     and has_every_amount(seen, new.used)
     and not is_repeat
 }
@@ -32,14 +34,20 @@ spec fn has_every_amount(recipe: Recipe, used: [Used]) -> Bool {
   }
 }
 
-// Whether `cooked` is the recipe, with the amount that was used on each line that's being adjusted.
-spec fn is_cooked_with(cooked: Recipe, recipe: Recipe, used: [Used]) -> Bool {
+// Whether `cooked` is the recipe at that size, with the amount that was used on each line that's
+// being adjusted.
+spec fn is_cooked_with(cooked: Recipe, recipe: Recipe, people: People, used: [Used]) -> Bool {
   cooked == Recipe { ..recipe, lines: cooked.lines }
-    and cooked.lines == recipe.lines.map(line => as_used(line, used))
+    and cooked.lines
+      == recipe.lines.map(line => as_used(line, Batch { people, serves: recipe.serves }, used))
 }
 
-spec fn as_used(line: Line, used: [Used]) -> Line {
-  if not line.is_adjusting { return line }
+spec fn as_used(line: Line, batch: Batch, used: [Used]) -> Line {
+  if not line.is_adjusting {
+    written = line.amount else return line
+    return Line { ..line, amount: scaling.scaled(written, line.unit, batch) }
+  }
+
   Line { ..line, amount: used.first_where(it => it.line_id == line.id)?.amount }
 }
 

@@ -159,8 +159,12 @@ fn Notebook.dine(edit self, edit tx: backend.Tx) {
   }
 
   day = time.date(Moment.epoch()).plus_days(-@new_number()) else panic("that's a date")
-  meal =
-    cooking.record(cook(), edit @db, edit tx, book, @id, Seen.of(recipe), NewMeal { day, used })
+  meal = cooking.record(cook(), edit @db, edit tx, book, @id, Seen.of(recipe), NewMeal {
+    day,
+    people: 2,
+    used,
+  })
+
   for bite in bites {
     cooking.judge(cook(), edit @db, book, meal, bite.id, :too_much)
     match @model.find_where(it => it.line.id == bite.id) {

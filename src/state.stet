@@ -8,7 +8,7 @@ import server/members
 import server/private_rows { Private }
 import server/saved_state
 import server/store
-import ../share/batch { Batch }
+import ../share/batch { Batch, People }
 import ../share/range { Verdict }
 import ../share/recipe { Line, LineName, Note, Recipe }
 import ./addresses { key_of }
@@ -65,11 +65,24 @@ pub data SavedRecipe {
   removed: List<Line> = [],  // An earlier version wrote this, for its OldLineage.
 }
 
-// `cooked` is a whole copy of the recipe, with the amounts that were used in place of its own. So
-// nothing that's later done to the recipe can show in a meal.
-pub data Meal { recipe_id: Text, cooked: Recipe, day: time.Date, cook_id: Text, note: Note }
+// `cooked` is a whole copy of the recipe, with the amounts that went into the pot in place of its
+// own. So nothing that's later done to the recipe, or to what it serves, can show in a meal.
+pub data Meal {
+  recipe_id: Text,
+  cooked: Recipe,
+  people: People = 2,
+  day: time.Date,
+  cook_id: Text,
+  note: Note,
+}
 
-pub fn Meal.batch(self) -> Batch { Batch.single(@cooked.serves) }
+pub fn Meal.batch(self) -> Batch {
+  // The suggestions and their claims both call this, so only this claim would notice a mistake in
+  // it.
+  claim result == Batch { people: @people, serves: @cooked.serves }
+
+  @cooked.batch_for(@people)
+}
 
 pub data MealIndexes { recipe: store.Index<(Text, Text)>, day: store.Index<(Text, time.Date)> }
 

@@ -195,6 +195,21 @@ test "only a partner records or removes a meal, and nobody edits one" {
   expect not is_allowed("cy", db => db.meals.remove(("ours", "friday")))
 }
 
+test "nothing changes a meal's number or its batch" {
+  meal = Meal {
+    recipe_id: "soup",
+    cooked: soup().recipe,
+    day: time.date(Moment.epoch()),
+    cook_id: "ann",
+    note: "",
+  }
+
+  resized =
+    each(Meal { ..meal, people: 6 }, Meal { ..meal, cooked: Recipe { ..meal.cooked, serves: 4 } })
+  expect is_allowed("ann", db => db.meals.put(("ours", "new"), Private("ours", resized)))
+  expect not is_allowed("ann", db => db.meals.put(("ours", "sunday"), Private("ours", resized)))
+}
+
 test "a change to a recipe touches no meal or verdict" {
   touches_meal = each(true, false)
   expect not is_allowed("bo", db => {

@@ -60,9 +60,9 @@ def line(number, name):
     return {"id": number, "name": name, "amount": "1", "unit": "gram", "is_adjusting": True}
 
 
-def record(ann, book, recipe_id, recipe, day, amount):
+def record(ann, book, recipe_id, recipe, day, amount, people=2):
     used = [{"line_id": each["id"], "amount": str(amount)} for each in recipe["lines"]]
-    new = {"day": str(datetime.date(2010, 1, 1) + datetime.timedelta(day)), "used": used}
+    new = {"day": str(datetime.date(2010, 1, 1) + datetime.timedelta(day)), "people": people, "used": used}
     return ann.call("cooking/record", book_id=book, recipe_id=recipe_id, seen=recipe, new=new)
 
 

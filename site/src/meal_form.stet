@@ -27,7 +27,12 @@ pub view MealForm(book: Text, recipe_id: Text, recipe: Recipe, searches: [Progre
   // The form keeps what it opened with, so that nothing changes under the cook's eyes. If the
   // recipe is edited meanwhile, the server refuses the meal.
   var opened_with = copy recipe
-  var likely = NewMeal { day: today(), used: likely_amounts(recipe, searches) }
+  var likely = NewMeal {
+    day: today(),
+    people: recipe.serves,
+    used: likely_amounts(recipe, searches),
+  }
+
   var draft = Draft<NewMeal>.blank().preset((edit new) => new.set(@likely))
 
   <dialog.Dialog aria-label="Record a meal" on.close={on.close()}>
