@@ -154,7 +154,8 @@ test "the chart draws each range, the overlap and the suggestion to scale"
     tab = home.open_recipe(each(home.ann, home.bo))
     expect tab.texts(part(".lane p"))
       == ["Ann between 1 and 5 tsp", "Bo more than 2 tsp", "Together between 2 and 5 tsp"]
-    expect tab.texts(css(".next-time")) == ["Next time, try 3½ tsp", "Next time, try 40 minutes"]
+    expect tab.texts(css(".next-time"))
+      == ["Next time, try 3½ tsp for 2", "Next time, try 40 minutes for 2"]
     expect tab.texts(css(".lines li"))[1] == "3½ tsp Chili Suggested in place of 1 tsp"
 
     // The axis runs from ½ to 5½, so each teaspoon is 20% of it.
@@ -177,12 +178,12 @@ test "when no amount fits, the page names the verdicts that clash, until one cha
     dine(home, "2", :too_much, :right)
     clash = dine(home, "3", :too_much, :too_little)
     tab = home.open_recipe(home.ann)
-    expect tab.texts(part(".next-time")) == ["No amount fits all your verdicts"]
+    expect tab.texts(part(".next-time")) == ["No amount fits all your verdicts for 2"]
     expect tab.has_text(part(".why"), "Bo called 3 tsp too little, and Ann called 2 tsp too much.")
     expect tab.count(part(".both .track > *")) == 0
 
     home.bo.send(judging(home, clash, :right))
-    expect becomes_true(5s, () => tab.texts(part(".next-time")) == ["Next time, try 1½ tsp"])
+    expect becomes_true(5s, () => tab.texts(part(".next-time")) == ["Next time, try 1½ tsp for 2"])
   })
 }
 

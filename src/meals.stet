@@ -2,6 +2,7 @@
 // recipe.
 import time
 import server/backend { User }
+import ../share/batch { People }
 import ../share/progress { Seat }
 import ../share/range { Verdict }
 import ../share/recipe { Line, Recipe }
@@ -19,6 +20,7 @@ pub data MealSummary {
   key id: Text,
   title: Text,
   day: time.Date,
+  people: People,
   cook: Text,
   note: Text,
   tried: List<Tried>,
@@ -68,6 +70,7 @@ fn summarize(db: State, partner: Partner, past: PastMeal) -> MealSummary {
     id: past.id,
     title: past.meal.cooked.title,
     day: past.meal.day,
+    people: past.meal.people,
     cook: account.name_of(db, past.meal.cook_id),
     note: past.meal.note,
     tried: past.meal.cooked.adjusting()

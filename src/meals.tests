@@ -6,7 +6,7 @@ import ./cooking { dine, judging, recording }
 import ./main { play }
 import ./recipes { Kitchen, chili, kitchen, simmer }
 
-fn open_meal(home: Kitchen, client: TestClient, meal: Str) -> BrowserTab {
+pub fn open_meal(home: Kitchen, client: TestClient, meal: Str) -> BrowserTab {
   client.open_tab("/books/{home.book}/meals/{meal}")
 }
 
@@ -39,7 +39,8 @@ test "Bo records a meal, and each sees the other's verdict move the suggestion"
       5s,
       () => his.texts(css(".theirs")) == ["Ann says too much", "Ann says just right"],
     )
-    expect his.texts(css(".next-time")) == ["Next time, try 2 tsp", "Just right for two 40 minutes"]
+    expect his.texts(css(".next-time"))
+      == ["Next time, try 2 tsp for 2", "Just right for two 40 minutes"]
     expect his.texts(pressed) == ["just right"]
   })
 }

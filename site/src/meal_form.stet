@@ -6,6 +6,7 @@ import router
 import time
 import widgets/dialog
 import ../../share/amount { Amount }
+import ../../share/batch { People }
 import ../../share/progress { Progress }
 import ../../share/recipe { Recipe }
 import ../../share/units { Unit }
@@ -15,25 +16,37 @@ import ./layout { Field }
 fn today() -> time.Date { locale.local_date(Clock.now()) else time.date(Clock.now()) }
 
 // The cook has most likely followed the suggestions.
-fn likely_amounts(recipe: Recipe, searches: [Progress]) -> List<Used> {
-  recipe.adjusting().filter_map(line => some(Used {
-    line_id: line.id,
-    amount: try (searches.first_where(it => it.line.id == line.id)?.suggestion?.amount
-      else line.amount),
-  }))
+fn likely_amounts(recipe: Recipe, searches: [Progress], people: People) -> List<Used> {
+  recipe.scaled_for(people).adjusting().filter_map(line => {
+    search = searches.first_where(it => it.line.id == line.id)?.at(recipe.batch_for(people))
+    some(Used { line_id: line.id, amount: try (search?.suggestion?.amount else line.amount) })
+  })
 }
 
-pub view MealForm(book: Text, recipe_id: Text, recipe: Recipe, searches: [Progress], on.close) {
+// `people` is the number that the form starts from, which mustn't be one that's refused.
+pub view MealForm(
+  book: Text,
+  recipe_id: Text,
+  recipe: Recipe,
+  searches: [Progress],
+  people: People,
+  on.close,
+) {
   // The form keeps what it opened with, so that nothing changes under the cook's eyes. If the
   // recipe is edited meanwhile, the server refuses the meal.
   var opened_with = copy recipe
-  var likely = NewMeal {
-    day: today(),
-    people: recipe.serves,
-    used: likely_amounts(recipe, searches),
-  }
-
+  var known: List<Progress> = searches
+  var likely = NewMeal { day: today(), people, used: likely_amounts(recipe, searches, people) }
   var draft = Draft<NewMeal>.blank().preset((edit new) => new.set(@likely))
+  var typed_ids = Set<Int>()
+
+  fn refill() {
+    number = @draft.people.value() else return
+    if @opened_with.why_not_for(number) is not none { return }
+    for i, used in likely_amounts(@opened_with, @known, number) {
+      if not @typed_ids.has(used.line_id) { @draft.used[i].amount.set(used.amount) }
+    }
+  }
 
   <dialog.Dialog aria-label="Record a meal" on.close={on.close()}>
     <form
@@ -48,12 +61,25 @@ pub view MealForm(book: Text, recipe_id: Text, recipe: Recipe, searches: [Progre
       <hgroup>
         <h2>"Record a meal"</h2>
         if not searches.is_empty() {
-          <p>"Put in what you really used, even if it wasn't the suggestion."</p>
+          <p>"Put in what really went into the pot, even if it wasn't the suggestion."</p>
         }
       </hgroup>
+      <Field
+        label="How many was it for?"
+        inputmode="numeric"
+        autocomplete="off"
+        value={edit @draft.people}
+        on.input={refill()}
+        required
+      />
       for i, used in @likely.used {
         line = @opened_with.line(used.line_id) else continue
-        <AmountField label={line.name} unit={line.unit} amount={edit @draft.used[i].amount}/>
+        <AmountField
+          label={line.name}
+          unit={line.unit}
+          amount={edit @draft.used[i].amount}
+          on.input={_ = @typed_ids.add(used.line_id)}
+        />
       }
       <Field label="Day" type="date" value={edit @draft.day} required/>
       <Field
@@ -69,12 +95,12 @@ pub view MealForm(book: Text, recipe_id: Text, recipe: Recipe, searches: [Progre
   </dialog.Dialog>
 }
 
-pub view AmountField(label: Str, unit: Unit, edit amount: Draft<Amount>) {
+pub view AmountField(label: Str, unit: Unit, edit amount: Draft<Amount>, ...input) {
   <div>
     <label>
       {label}
       <span class="input">
-        <input aria-label={label} autocomplete="off" value={edit @amount} required/>
+        <input aria-label={label} autocomplete="off" value={edit @amount} required .../>
         <span class="unit">{unit.plural}</span>
       </span>
     </label>

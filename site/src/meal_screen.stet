@@ -20,7 +20,8 @@ view MealScreen(book: Text, id: Text) at "/books/{book}/meals/{id}" in BookLayou
   live page = await Server.meals.page(book, id)
   live meal = @page.summary
   live links = await Server.adjusting.links(book, id)
-  live searches = Server.adjusting.progress(book, @page.recipe_id)
+  live sent = Server.adjusting.progress(book, @page.recipe_id)
+  live searches = @sent?.map(it => it.at(@page.cooked.batch_for(@meal.people)))
 
   action remove() {
     skip if running
@@ -69,7 +70,12 @@ view MealScreen(book: Text, id: Text) at "/books/{book}/meals/{id}" in BookLayou
       }
     </div>
   }
-  <p class="muted">"This is the recipe as it was cooked that day."</p>
+  <p class="muted">
+    "This is the recipe as it was cooked that day, for {@meal.people}."
+    if @sent?.first()?.batch.serves is some(serves) and serves != @page.cooked.serves {
+      " It said then that it served {@page.cooked.serves}, and now says {serves}. All the amounts here are for this meal's pot."
+    }
+  </p>
   <div class="spread">
     <Ingredients recipe={@page.cooked}/>
     <Method recipe={@page.cooked}/>

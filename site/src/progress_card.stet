@@ -40,12 +40,20 @@ pub view ProgressCard(book: Text, recipe_id: Text, progress: Progress) {
 }
 
 pub view NextTime(progress: Progress) {
+  live size = " for {progress.batch.people}"
+
   <p class="next-time" class.agreed={progress.suggestion?.reason == :agreed}>
     if progress.suggestion is some(next) {
-      if next.reason is :agreed { "Just right for two " } else { "Next time, try " }
-      <strong>{progress.line.unit.show(next.amount)}</strong>
+      amount = progress.line.unit.show(next.amount)
+      if next.reason is not :agreed {
+        "Next time, try "<strong>{amount}</strong>{@size}
+      } else if progress.batch.people == 2 {
+        "Just right for two "<strong>{amount}</strong>
+      } else {
+        "Just right for you both: "<strong>{amount}</strong>{@size}
+      }
     } else {
-      <strong class="impossible">"No amount fits all your verdicts"</strong>
+      <strong class="impossible">"No amount fits all your verdicts"</strong>{@size}
     }
   </p>
 }

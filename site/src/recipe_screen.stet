@@ -141,6 +141,7 @@ view PartnerButtons(book: Text, page: RecipePage, searches: [Progress]) {
       recipe_id={page.id}
       recipe={page.recipe}
       searches={searches}
+      people={page.recipe.serves}
       on.close={@is_recording = false}
     />
   }
