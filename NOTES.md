@@ -62,7 +62,7 @@ Sizes:
 - Anyone who reads a recipe can set **Cook for**, from 1 to 24. The **batch** is that divided by Serves. It saves nothing, and printing follows it. It follows Serves until it's set.
 - Ingredients are multiplied by the batch. Times, heat, lines with no amount and the method's text aren't. Above a batch of 1, the page says that a bigger pot may take longer.
 - A scaled amount is rounded to a kitchen measure or a third, if one is within 2%. An everyday one, such as ⅛ tsp or 1 g, comes before a finer one. Otherwise it goes to the nearest thousandth, but never to 0. Nothing is rounded at the batch that it was written or tasted at.
-- A size that takes a written amount past 9999 is refused, on the page and for a meal, and the message names the line. The page stays at the last size that it accepted.
+- A size that takes a written amount past 9999 is refused, on the page and for a meal, and the message names the line. The page goes back to the last size that was entered and accepted, or else to Serves, and says which.
 - A meal is recorded for a number of people, starting from Cook for, with what really went into that pot. Changing the number in the form refills the amounts that the cook hasn't typed. Meals from before sizes were for 2, at a batch of 1.
 - A meal's page lists its ingredients, ranges and suggestions at its own batch, even if Serves has changed since.
 - An amount that was called right, or the recipe's own, is rounded only as far as still fits. It isn't suggested at a size where it's past 9999, or where only 0 fits.

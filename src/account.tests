@@ -112,7 +112,7 @@ test "a visitor is shown an example, wherever they arrive, and so is someone who
     with scenarios, test_tabs {
   play(() => {
     expect open_tab(each("/", "/books/1/recipes/2")).texts(css(".next-time"))
-      == ["Next time, try 3 tsp"]
+      == ["Next time, try 3 tsp for 2"]
     tab = joined("Ann").open_tab("/")
     tab.click("Menu for Ann")
     tab.click("Sign out")

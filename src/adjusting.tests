@@ -140,7 +140,7 @@ test "after any run of dinners, the server's answer fits every verdict at every 
 // ## Through the page
 
 // Finds a part of the chili's card.
-fn part(selector: Str) -> Text { css(".progress:first-child {selector}") }
+pub fn part(selector: Str) -> Text { css(".progress:first-child {selector}") }
 
 fn style(tab: BrowserTab, selector: Str) -> Text { tab.attribute(part(selector), "style") else "" }
 

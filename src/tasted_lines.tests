@@ -154,7 +154,8 @@ test "the editor says that verdicts stay with a tasted line while its name is be
     ]
     tab.type("Name 2", "Chili, to garnish")
     tab.click("Save the recipe")
-    expect tab.texts(css(".next-time")) == ["Next time, try ½ tsp", "Next time, try 1 tsp"]
+    expect tab.texts(css(".next-time"))
+      == ["Next time, try ½ tsp for 2", "Next time, try 1 tsp for 2"]
   })
 }
 
@@ -302,9 +303,10 @@ test "an old meal shows the suggestion for the line that took the place of its o
     meal = dine(home, "1", none, :too_much)
     home.edit_recipe(it => it.lines[1] = twin)
     tab = home.bo.open_tab("/books/{home.book}/meals/{meal}")
-    expect tab.texts(css(".next-time")) == ["Next time, try ½ tsp", "Next time, try 40 minutes"]
+    expect tab.texts(css(".next-time"))
+      == ["Next time, try ½ tsp for 2", "Next time, try 40 minutes for 2"]
     tab.click("Chili was too little")
-    expect tab.texts(css(".next-time"))[0] == "Next time, try 1½ tsp"
+    expect tab.texts(css(".next-time"))[0] == "Next time, try 1½ tsp for 2"
   })
 }
 
@@ -319,6 +321,7 @@ test "a meal shows no suggestion beside a verdict that doesn't count toward it"
     remove_line(home, spice)
     tab = home.bo.open_tab("/books/{home.book}/meals/{meal}")
     expect tab.count(css(".tried:first-child .next-time")) == 0
-    expect tab.texts(css(".next-time")) == ["Next time, try 40 minutes", "Next time, try 1 tsp"]
+    expect tab.texts(css(".next-time"))
+      == ["Next time, try 40 minutes for 2", "Next time, try 1 tsp for 2"]
   })
 }

@@ -2,6 +2,7 @@
 import calls
 import icons { Icon }
 import widgets/toasts
+import ../../share/batch { Batch }
 import ../../share/progress { Progress }
 import ../../src/settling
 import ./range_chart { RangeChart }
@@ -26,10 +27,12 @@ pub view ProgressCard(book: Text, recipe_id: Text, progress: Progress) {
       </button>
     </div>
     if @is_settling {
+      serves = progress.batch.serves
       <SettleForm
-        progress={progress}
+        progress={progress.at(Batch.single(serves))}
         on.settle={
-          news = "{@line.name}: settled at {@line.unit.show(value)}."
+          size = if progress.batch.people == serves { "" } else { " for {serves}" }
+          news = "{@line.name}: settled at {@line.unit.show(value)}{size}."
           await Server.settling.settle(book, recipe_id, @decision.seen, value)
           toasts.show(news, kind: :success)
         }

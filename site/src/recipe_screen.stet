@@ -3,6 +3,7 @@ import calls
 import icons { Icon }
 import locale
 import widgets/menus
+import ../../share/batch { People }
 import ../../share/progress { Progress }
 import ../../share/recipe { Line, Recipe }
 import ../../src/adjusting
@@ -10,6 +11,7 @@ import ../../src/books
 import ../../src/meals
 import ../../src/recipes { RecipePage, Settled }
 import ../../src/settling
+import ./cook_for { CookFor, Request }
 import ./course_mark { CourseMark }
 import ./layout { BookLayout }
 import ./meal_form { MealForm }
@@ -21,9 +23,13 @@ import ./recipe_parts { Ingredients, Method }
 view RecipeScreen(book: Text, id: Text) at "/books/{book}/recipes/{id}" in BookLayout {
   live cover = await Server.books.cover(book)
   live page = await Server.recipes.page(book, id)
-  live searches = await Server.adjusting.progress(book, id)
+  live sent = await Server.adjusting.progress(book, id)
   live eaten = await Server.meals.of_recipe(book, id)
   live recipe = @page.recipe
+  var request = Request {}
+  live people = @request.people(@recipe)
+  live scaled = @recipe.scaled_for(@people)
+  live searches = @sent.map(it => it.at(@recipe.batch_for(@people)))
 
   <title>{@recipe.title}</title>
   <header>
@@ -36,7 +42,7 @@ view RecipeScreen(book: Text, id: Text) at "/books/{book}/recipes/{id}" in BookL
     </div>
     <div class="row screen-only">
       if @cover.is_partner {
-        <PartnerButtons book={book} page={@page} searches={@searches}/>
+        <PartnerButtons book={book} page={@page} searches={@searches} people={@people}/>
       } else {
         <button on.click={Window.print()}><Icon name={icons.printer}/>"Print"</button>
       }
@@ -45,6 +51,7 @@ view RecipeScreen(book: Text, id: Text) at "/books/{book}/recipes/{id}" in BookL
   if @page.is_put_away {
     <p class="alert warning">"This recipe has been put away, so relatives can't see it."</p>
   }
+  <CookFor recipe={@recipe} request={edit @request}/>
   if not @searches.is_empty() {
     <div class="stack screen-only">
       <div class="row apart"><h2>"Still adjusting"</h2><Legend/></div>
@@ -56,10 +63,10 @@ view RecipeScreen(book: Text, id: Text) at "/books/{book}/recipes/{id}" in BookL
     </div>
   }
   <div class="spread">
-    <Ingredients recipe={with_suggestions(@recipe, @searches)}>
+    <Ingredients recipe={with_suggestions(@scaled, @searches)}>
       view remark(line) {
         <Remark
-          line={line}
+          line={@scaled.line(line.id) else line}
           progress={@searches.first_where(it => it.line.id == line.id)}
           is_partner={@cover.is_partner}
         />
@@ -67,7 +74,7 @@ view RecipeScreen(book: Text, id: Text) at "/books/{book}/recipes/{id}" in BookL
           <Settlement
             book={book}
             recipe_id={id}
-            line={line}
+            line={@recipe.line(line.id) else line}
             settled={settled}
             may_reopen={@cover.is_partner}
           />
@@ -94,13 +101,14 @@ fn with_suggestions(take recipe: Recipe, searches: [Progress]) -> Recipe {
   recipe
 }
 
+// `line` has the written amount, at the size that's shown.
 // `progress` is none for a relative, who only learns that the amount may change. It's also none
 // for the second of two lines that an earlier version let be adjusted under one name.
 view Remark(line: Line, progress: Progress?, is_partner: Bool) {
   if progress is some(search) and search.suggestion is none {
     <small class="warning">"No amount fits all your verdicts"</small>
-  } else if progress is some(search) and search.line.amount != line.amount {
-    <small class="muted">"Suggested in place of {search.line.quantity()}"</small>
+  } else if progress is some(search) and search.suggestion?.amount != line.amount {
+    <small class="muted">"Suggested in place of {line.quantity()}"</small>
   } else if line.is_adjusting and is_partner and progress is none {
     <small class="warning">"Give this a name of its own to get a suggestion"</small>
   } else if line.is_adjusting {
@@ -123,7 +131,7 @@ view Settlement(book: Text, recipe_id: Text, line: Line, settled: Settled, may_r
   }
 }
 
-view PartnerButtons(book: Text, page: RecipePage, searches: [Progress]) {
+view PartnerButtons(book: Text, page: RecipePage, searches: [Progress], people: People) {
   var is_recording = false
 
   if page.is_put_away {
@@ -141,7 +149,7 @@ view PartnerButtons(book: Text, page: RecipePage, searches: [Progress]) {
       recipe_id={page.id}
       recipe={page.recipe}
       searches={searches}
-      people={page.recipe.serves}
+      people={people}
       on.close={@is_recording = false}
     />
   }

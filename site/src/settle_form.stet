@@ -6,6 +6,7 @@ import ../../share/progress { Progress }
 import ./meal_form { AmountField }
 import ./wording
 
+// `progress` is for the number that the recipe serves.
 pub view SettleForm(progress: Progress, on.settle: Amount, on.close) {
   var offered = progress.suggestion?.amount
   var draft =
@@ -20,6 +21,9 @@ pub view SettleForm(progress: Progress, on.settle: Amount, on.close) {
     <form edits={edit @draft} key={progress.line.id} on.submit={await on.settle(form)}>
       <hgroup>
         <h2>"Settle an amount"</h2>
+        <p>
+          "This is the amount for {progress.batch.people}, which is how many the recipe serves."
+        </p>
         <p>"It goes into the recipe, and the suggestions stop. You can take it up again later."</p>
       </hgroup>
       <AmountField label={progress.line.name} unit={progress.line.unit} amount={edit @draft}/>
