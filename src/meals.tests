@@ -152,9 +152,9 @@ test "the diary has every meal by the day it was eaten, and a recipe has only it
     home = kitchen()
     stew = home.bo.send(Server.recipes.add(home.book, Recipe { ..chili(), title: "Stew" }))
     dine(home, "2", :right, :too_little, day: "2027-02-20")
-    dine(home, "3", :too_much, none, day: "2026-12-31")
+    dine(home, "3", :too_much, none, day: "2026-12-31", people: 6)
     _ = home.bo.send(
-      recording(Kitchen { ..home, chili: stew }, "1", minutes: "90", day: "2027-01-05")
+      recording(Kitchen { ..home, chili: stew }, "1", minutes: "90", day: "2027-01-05", people: 1)
     )
 
     tab = home.bo.open_tab("/books/{home.book}/meals")
@@ -162,19 +162,22 @@ test "the diary has every meal by the day it was eaten, and a recipe has only it
     expect tab.texts(css("tbody td:not(:last-child), .verdicts p")) == [
       "Feb 20, 2027",
       "Bean chili",
+      "2 people",
       "Ann",
       "Chili: 2 tsp Ann: just right Bo: too little",
-      "Simmering: 40 minutes",
+      "Simmering: 40 minutes Ann hasn't said yet Bo hasn't said yet",
       "Jan 5, 2027",
       "Stew",
+      "1 person",
       "Bo",
-      "Chili: 1 tsp",
-      "Simmering: 90 minutes",
+      "Chili: 1 tsp Ann hasn't said yet Bo hasn't said yet",
+      "Simmering: 90 minutes Ann hasn't said yet Bo hasn't said yet",
       "Dec 31, 2026",
       "Bean chili",
+      "6 people",
       "Ann",
-      "Chili: 3 tsp Ann: too much",
-      "Simmering: 40 minutes",
+      "Chili: 3 tsp Ann: too much Bo hasn't said yet",
+      "Simmering: 40 minutes Ann hasn't said yet Bo hasn't said yet",
     ]
     tab.type("Search", "stew")
     wait(1s)
@@ -182,6 +185,23 @@ test "the diary has every meal by the day it was eaten, and a recipe has only it
     tab.click("Jan 5, 2027")
     expect tab.is_visible("Cooked by Bo on January 5, 2027")
     expect home.open_recipe(home.bo).texts(css(".row-link")) == ["Feb 20, 2027", "Dec 31, 2026"]
+  })
+}
+
+test "a recipe's past meals have their numbers and notes in place of its name"
+    with scenarios, test_tabs {
+  play(() => {
+    home = kitchen()
+    dine(home, "3", :too_little, none, day: "2027-02-01", people: 6)
+    tab = home.open_recipe(home.bo)
+    tab.click("I cooked this")
+    tab.type("Anything to remember?", "A new jar")
+    tab.click("Save the meal")
+    home.edit_recipe(it => it.serves = 4)
+    tab.click("Go to the recipe")
+    expect tab.texts(css("tbody td:not(:last-child)"))
+      == ["Mar 1, 2027", "2 people A new jar", "Bo", "Feb 1, 2027", "6 people", "Ann"]
+    expect tab.texts(css(".verdicts p"))[2] == "Chili: 3 tsp Ann: too little Bo hasn't said yet"
   })
 }
 

@@ -11,6 +11,6 @@ view DiaryScreen(book: Text) at "/books/{book}/meals" in BookLayout {
   if @eaten.is_empty() {
     <p class="empty">"After your next meal, open its recipe and press “I cooked this”."</p>
   } else {
-    <div class="card stack"><MealTable book={book} meals={@eaten} has_search={true}/></div>
+    <div class="card stack"><MealTable book={book} meals={@eaten} is_diary={true}/></div>
   }
 }

@@ -2,6 +2,7 @@
 .verdicts { display: grid; gap: 0.4rem; padding-block: 0.4rem }
 .verdicts p { display: flex; flex-wrap: wrap; align-items: center; gap: 0.3rem; margin: 0 }
 .verdict-chip { font-size: 0.9rem }
+.missing { padding-inline: 0.65rem; font-size: 0.9rem }
 .used { flex-basis: 100% }
 
 /* Where there's room, each partner's verdicts line up in a column. */

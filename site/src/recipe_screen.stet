@@ -86,7 +86,7 @@ view RecipeScreen(book: Text, id: Text) at "/books/{book}/recipes/{id}" in BookL
   if not @eaten.is_empty() {
     <div class="card stack screen-only">
       <h2>"Past meals"</h2>
-      <MealTable book={book} meals={@eaten} has_search={false}/>
+      <MealTable book={book} meals={@eaten} is_diary={false}/>
     </div>
   }
 }
