@@ -41,10 +41,11 @@ test "a meal's page has its own batch, whatever the recipe serves now" with scen
     expect tab.texts(amounts) == ["1200 g", "3 tsp", "", "1 cup", "40 minutes"]
     expect tab.texts(next_time)
       == ["Next time, try 4½ tsp for 6", "Next time, try 45 minutes for 6"]
-    expect tab.screen().contains("as it was cooked that day, for 6.")
+    expect tab.is_visible("For 6 people")
     expect tab.screen().contains("It said then that it served 2, and now says 4.") == is_relabeled
 
     other = open_meal(home, home.bo, small)
+    expect other.is_visible("For 2 people")
     expect other.texts(amounts) == ["400 g", "2 tsp", "", "⅓ cup", "50 minutes"]
     expect other.texts(next_time)[0] == "Next time, try 1½ tsp for 2"
   })
@@ -305,5 +306,29 @@ test "the meal form starts from Cook for, and a meal for another number isn't a 
     his.click("Save the meal")
     expect his.texts(css(".tried h2")) == ["Chili: 2 tsp", "Simmering: 40 minutes"]
     expect stored_rows("meals").size == 2
+  })
+}
+
+test "on a phone, Cook for and the ingredients come before the charts" with scenarios, test_tabs {
+  play(() => {
+    home = with_stock()
+    tab = home.open_recipe(home.ann)
+    width = each(390, 1_200)
+    tab.resize(width, 800)
+    tops = [".cook-for", ".spread", ".charts"].map(it => tab.bounding_box(css(it)).y)
+    expect tops[0] < tops[1] and tops[0] < tops[2]
+    expect (tops[1] < tops[2]) == (width == 390)
+  })
+}
+
+test "printing follows Cook for, and says the size" with scenarios, test_tabs {
+  play(() => {
+    home = with_stock()
+    tab = open_for(home, if each(true, false) { home.ann } else { home.relative() }, "6")
+    tab.set_printing(true)
+    expect tab.is_visible("1200 g") and not tab.is_visible("Cook for")
+    expect tab.is_visible(
+      "These amounts are for 6. The recipe serves 2. A bigger pot may take longer."
+    )
   })
 }

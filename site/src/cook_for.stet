@@ -24,7 +24,7 @@ pub view CookFor(recipe: Recipe, edit request: Request) {
   live refusal = @request.refusal(recipe)
 
   <div class="cook-for">
-    <label class="screen-only">
+    <label>
       "Cook for"
       <input
         inputmode="numeric"

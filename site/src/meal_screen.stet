@@ -45,6 +45,7 @@ view MealScreen(book: Text, id: Text) at "/books/{book}/meals/{id}" in BookLayou
       <hgroup>
         <h1>{@meal.title}</h1>
         <p>"Cooked by {@meal.cook} on {locale.date(@meal.day, :long)}"</p>
+        <p>"For {@meal.people.with_noun("person", "people")}"</p>
         if not @meal.note.is_blank() { <p><q>{@meal.note}</q></p> }
       </hgroup>
     </div>
@@ -71,7 +72,7 @@ view MealScreen(book: Text, id: Text) at "/books/{book}/meals/{id}" in BookLayou
     </div>
   }
   <p class="muted">
-    "This is the recipe as it was cooked that day, for {@meal.people}."
+    "This is the recipe as it was cooked that day."
     if @sent?.first()?.batch.serves is some(serves) and serves != @page.cooked.serves {
       " It said then that it served {@page.cooked.serves}, and now says {serves}. All the amounts here are for this meal's pot."
     }

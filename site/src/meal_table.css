@@ -1,4 +1,9 @@
 .dish small { display: block; font-size: 0.92em }
+
+/* The number of people has words and a note with it, so it isn't lined up as a figure. */
+.meal-table :global(:is(th, td)) { text-align: start }
+.meal-table :global(th button) { flex-direction: row }
+
 .verdicts { display: grid; gap: 0.4rem; padding-block: 0.4rem }
 .verdicts p { display: flex; flex-wrap: wrap; align-items: center; gap: 0.3rem; margin: 0 }
 .verdict-chip { font-size: 0.9rem }

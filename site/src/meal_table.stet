@@ -47,7 +47,7 @@ pub view MealTable(book: Text, meals: [MealSummary], is_diary: Bool) {
       match field {
         "day" => <a class="row-link" href="/books/{book}/meals/{row.id}">{locale.date(row.day)}</a>
         "title" => <div class="dish">"{row.title} "<small class="muted">{row.note}</small></div>
-        "people" => <div class="dish people">
+        "people" => <div class="dish">
           "{row.people.with_noun("person", "people")} "
           if not is_diary { <small class="muted">{row.note}</small> }
         </div>

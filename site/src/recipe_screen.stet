@@ -52,36 +52,38 @@ view RecipeScreen(book: Text, id: Text) at "/books/{book}/recipes/{id}" in BookL
     <p class="alert warning">"This recipe has been put away, so relatives can't see it."</p>
   }
   <CookFor recipe={@recipe} request={edit @request}/>
-  if not @searches.is_empty() {
-    <div class="stack screen-only">
-      <div class="row apart"><h2>"Still adjusting"</h2><Legend/></div>
-      <div class="card-pairs">
-        for progress in @searches key progress.line.id {
-          <ProgressCard book={book} recipe_id={id} progress={progress}/>
-        }
-      </div>
-    </div>
-  }
-  <div class="spread">
-    <Ingredients recipe={with_suggestions(@scaled, @searches)}>
-      view remark(line) {
-        <Remark
-          line={@scaled.line(line.id) else line}
-          progress={@searches.first_where(it => it.line.id == line.id)}
-          is_partner={@cover.is_partner}
-        />
-        if @page.settled.first_where(it => it.line_id == line.id) is some(settled) {
-          <Settlement
-            book={book}
-            recipe_id={id}
-            line={@recipe.line(line.id) else line}
-            settled={settled}
-            may_reopen={@cover.is_partner}
+  <div class="stack cooking">
+    <div class="spread">
+      <Ingredients recipe={with_suggestions(@scaled, @searches)}>
+        view remark(line) {
+          <Remark
+            line={@scaled.line(line.id) else line}
+            progress={@searches.first_where(it => it.line.id == line.id)}
+            is_partner={@cover.is_partner}
           />
+          if @page.settled.first_where(it => it.line_id == line.id) is some(settled) {
+            <Settlement
+              book={book}
+              recipe_id={id}
+              line={@recipe.line(line.id) else line}
+              settled={settled}
+              may_reopen={@cover.is_partner}
+            />
+          }
         }
-      }
-    </Ingredients>
-    <Method recipe={@recipe}/>
+      </Ingredients>
+      <Method recipe={@recipe}/>
+    </div>
+    if not @searches.is_empty() {
+      <div class="stack charts screen-only">
+        <div class="row apart"><h2>"Still adjusting"</h2><Legend/></div>
+        <div class="card-pairs">
+          for progress in @searches key progress.line.id {
+            <ProgressCard book={book} recipe_id={id} progress={progress}/>
+          }
+        </div>
+      </div>
+    }
   </div>
   if not @eaten.is_empty() {
     <div class="card stack screen-only">

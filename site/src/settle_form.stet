@@ -21,11 +21,13 @@ pub view SettleForm(progress: Progress, on.settle: Amount, on.close) {
     <form edits={edit @draft} key={progress.line.id} on.submit={await on.settle(form)}>
       <hgroup>
         <h2>"Settle an amount"</h2>
-        <p>
-          "This is the amount for {progress.batch.people}, which is how many the recipe serves."
-        </p>
         <p>"It goes into the recipe, and the suggestions stop. You can take it up again later."</p>
       </hgroup>
+      <p>
+        <b>
+          "This is the amount for {progress.batch.people}, which is how many the recipe serves."
+        </b>
+      </p>
       <AmountField label={progress.line.name} unit={progress.line.unit} amount={edit @draft}/>
       if not @objections.is_empty() {
         <p class="alert warning" role="status">"{@objections}. You can still settle on this."</p>
