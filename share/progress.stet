@@ -75,8 +75,7 @@ pub fn Progress.point(self, tasting: Tasting) -> Point {
   match tasting.verdict {
     :too_little => Point { thousandths: exact.floor() }
     :too_much => Point { thousandths: exact.ceil() }
-    :right if lowest <= exact.nearest() <= highest =>
-      exact.rounded(@line.unit, lowest, highest).point()
+    :right if lowest <= exact.nearest() <= highest => exact.rounded(lowest, highest).point()
     :right => Point { thousandths: exact.nearest() }
   }
 }

@@ -1,7 +1,7 @@
 // The amounts that are still possible after some verdicts.
 import ./amount { Amount, Point, most }
 import ./batch { Batch }
-import ./scaling { Exact, Proportion, excess }
+import ./scaling { Exact, Proportion, excess, worth }
 import ./units { Unit }
 
 pub table Verdict | words: Str {
@@ -48,13 +48,33 @@ pub fn Range.highest(self) -> Int {
 pub data Limits { above: Proportion? = none, below: Proportion? = none }
 
 pub fn Limits.has(self, proportion: Proportion) -> Bool {
-  (@above else -1) < proportion and (@below is not some(end) or proportion < end)
+  claim result == @hold(proportion)
+
+  (@above is not some(low) or low < proportion) and (@below is not some(high) or proportion < high)
+}
+
+pub spec fn Limits.hold(self, proportion: Int) -> Bool {
+  (@above is not some(low) or low < proportion) and (@below is not some(high) or proportion < high)
 }
 
 // What's left within these limits after some tastings.
 pub fn Limits.narrowed(self, tastings: [Tasting], unit: Unit) -> Limits {
+  claim every batch: Batch {
+    every n in 0..=most {
+      result.hold(worth(n, unit, batch))
+        == (@hold(worth(n, unit, batch)) and respects(n, tastings, unit, batch))
+    }
+  }
+
   var limits = copy self
-  for tasting in tastings {
+  for i, tasting in tastings {
+    invariant every batch: Batch {
+      every n in 0..=most {
+        limits.hold(worth(n, unit, batch))
+          == (@hold(worth(n, unit, batch)) and respects(n, tastings[..i], unit, batch))
+      }
+    }
+
     tasted = tasting.proportion(unit)
     if tasting.verdict is :too_little { limits.above = max(limits.above else tasted, tasted) }
     if tasting.verdict is :too_much { limits.below = min(limits.below else tasted, tasted) }
@@ -65,6 +85,10 @@ pub fn Limits.narrowed(self, tastings: [Tasting], unit: Unit) -> Limits {
 
 // An end that falls between two thousandths goes outward, to the one that it rules out.
 pub fn Limits.at(self, unit: Unit, shown: Batch) -> Range {
+  claim every n in 0..=most {
+    (result.lowest() <= n <= result.highest()) == @hold(worth(n, unit, shown))
+  }
+
   Range {
     above: @above.map(end => Point { thousandths: Exact(end, unit, shown).floor() }),
     below: @below.map(end => Point { thousandths: Exact(end, unit, shown).ceil() }),
@@ -72,6 +96,13 @@ pub fn Limits.at(self, unit: Unit, shown: Batch) -> Range {
 }
 
 pub fn limits_of(first: [Tasting], second: [Tasting], unit: Unit) -> Limits {
+  claim every batch: Batch {
+    every n in 0..=most {
+      result.hold(worth(n, unit, batch))
+        == (respects(n, first, unit, batch) and respects(n, second, unit, batch))
+    }
+  }
+
   Limits {}.narrowed(first, unit).narrowed(second, unit)
 }
 

@@ -2,7 +2,7 @@
 import ./amount { Amount, most }
 import ./batch { Batch }
 import ./range { Limits, Range, Tasting, respects }
-import ./scaling { Exact, Proportion, excess, is_rounding }
+import ./scaling { Exact, Proportion, excess, is_near, is_rounding, worth }
 import ./units { Unit }
 
 pub type Reason =
@@ -94,7 +94,6 @@ spec fn can_suggest(
       or any n in 1..=most { suits(n, first, second, unit, shown) })
 }
 
-// `overlap` is what `limits` leave in the batch that's shown.
 type Search {
   first: [Tasting],
   second: [Tasting],
@@ -104,15 +103,35 @@ type Search {
   limits: Limits,
   overlap: Range,
 }
+  claim @overlap == @limits.at(@unit, @shown)
 
 fn Search.choose(self) -> Suggestion {
   require not @overlap.is_empty()
   claim @overlap.has(result.amount)
+  claim if result.reason is :agreed {
+    any one in @first {
+      both_liked(one, @second, @unit)
+        and is_rounding(result.amount, @shown, one.amount, one.batch, @unit)
+    }
+  }
+
+  claim every one in @first {
+    if both_liked(one, @second, @unit) and @fits(one.proportion(@unit)) { result.reason is :agreed }
+  }
 
   (firsts, seconds) = (@liked_by(@first), @liked_by(@second))
   also_liked = Set.of(seconds)
   if firsts.last_where(it => also_liked.has(it)) is some(shared) {
-    return Suggestion { amount: @amount_of(shared), reason: :agreed }
+    amount = @amount_of(shared)
+    prove every one in @first {
+      if one.proportion(@unit) == shared {
+        is_rounding(amount, @shown, one.amount, one.batch, @unit)
+      }
+    } by {
+      scaling.rounds(amount, @shown, one.amount, one.batch, @unit)
+    }
+
+    return Suggestion { amount, reason: :agreed }
   }
 
   if @overlap.above is some(low) and @overlap.below is some(high) {
@@ -131,12 +150,16 @@ fn Search.choose(self) -> Suggestion {
 }
 
 // The recipe's own proportion.
-fn Search.own(self) -> Proportion {
-  scaling.proportion(@written, @unit, Batch.single(@shown.serves))
-}
+fn Search.own(self) -> Proportion { scaling.proportion(@written, @unit, Batch.single(1)) }
 
 // The proportions that one partner called right, and that can still be suggested.
 fn Search.liked_by(self, tastings: [Tasting]) -> List<Proportion> {
+  claim every proportion: Proportion {
+    result.has(proportion)
+      == (@fits(proportion)
+        and any it in tastings { it.verdict is :right and it.proportion(@unit) == proportion })
+  }
+
   tastings
     .filter(it => it.verdict is :right)
     .map(it => it.proportion(@unit))
@@ -152,19 +175,26 @@ fn Search.fits(self, proportion: Proportion) -> Bool {
 // Nothing is rounded in a batch that it was written or tasted in, whoever tasted it there.
 fn Search.amount_of(self, proportion: Proportion) -> Amount {
   require @fits(proportion) and not @overlap.is_empty()
+  claim @overlap.has(result) and is_near(result, proportion, @unit, @shown)
+  claim every it in @first {
+    if it.proportion(@unit) == proportion and @here(it.amount) == proportion {
+      @here(result) == proportion
+    }
+  }
 
-  exact = Exact(proportion, @unit, @shown)
-  is_known = @unit.is_time_or_heat()
-    or (proportion == @own() and @shown.people == @shown.serves)
-    or @was_tasted_here(@first, proportion)
-    or @was_tasted_here(@second, proportion)
-  if is_known { return Amount { thousandths: exact.floor() } }
-  exact.rounded(@unit, @overlap.lowest(), @overlap.highest())
+  if @own() == proportion and @here(@written) == proportion { return @written }
+  tasted = @tasted_here(@first, proportion) else @tasted_here(@second, proportion)
+  tasted else Exact(proportion, @unit, @shown).rounded(@overlap.lowest(), @overlap.highest())
 }
 
-fn Search.was_tasted_here(self, tastings: [Tasting], proportion: Proportion) -> Bool {
-  tastings.any(it => it.batch.is_same_size(@shown) and it.proportion(@unit) == proportion)
+fn Search.tasted_here(self, tastings: [Tasting], proportion: Proportion) -> Amount? {
+  tastings.first_where(
+    it => it.proportion(@unit) == proportion and @here(it.amount) == proportion
+  )?.amount
 }
+
+// The proportion that an amount has in the batch that's shown.
+fn Search.here(self, amount: Amount) -> Proportion { scaling.proportion(amount, @unit, @shown) }
 
 // The middle of two amounts, on the coarsest measure that doesn't take it far from there. If
 // that's past 9999, it's as near as an amount can be.

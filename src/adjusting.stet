@@ -32,9 +32,19 @@ export query progress(user: User, db: State, book_id: Text, recipe_id: Text) -> 
     }
   }
 
-  // This holds whatever was edited, since it doesn't go by the recipe's lineage.
+  claim if succeeds and stored is some(saved) {
+    every it in result {
+      it.batch == Batch { people: saved.recipe.serves, serves: saved.recipe.serves }
+    }
+  }
+
+  // This holds whatever was edited, since it doesn't go by the recipe's lineage. It and the next
+  // claim are also about all that `Progress.at` can make of an answer, which is every size.
   claim if succeeds {
-    every it in result { obeys_its_name(it, db, book_id, recipe_id) }
+    every it in result {
+      obeys_its_name(it, db, book_id, recipe_id)
+        and always_obeys_its_name(it, db, book_id, recipe_id)
+    }
   }
 
   claim if succeeds and stored is some(saved) and db.is_partner(book_id, user.id) {
@@ -44,6 +54,7 @@ export query progress(user: User, db: State, book_id: Text, recipe_id: Text) -> 
         and every it in result {
           has_saved_tastings(it, db, book_id, recipe_id, known, saved.recipe)
             and is_sound(it, db, book_id, recipe_id, known, saved.recipe)
+            and is_always_sound(it, db, book_id, recipe_id, known, saved.recipe)
         }
     }
   }
@@ -59,9 +70,12 @@ export query progress(user: User, db: State, book_id: Text, recipe_id: Text) -> 
     has_saved_tastings(it, db, book_id, recipe_id, known, recipe.recipe)
       and is_sound(it, db, book_id, recipe_id, known, recipe.recipe)
       and obeys_its_name(it, db, book_id, recipe_id)
+      and is_always_sound(it, db, book_id, recipe_id, known, recipe.recipe)
+      and always_obeys_its_name(it, db, book_id, recipe_id)
   } by {
     from_list_to_store(it, db, book_id, recipe_id, meals, known, recipe.recipe, counted)
     from_tastings_to_suggestion(it, db, book_id, recipe_id, known, recipe.recipe)
+    at_every_size(it, db, book_id, recipe_id, known, recipe.recipe)
   }
 
   answers

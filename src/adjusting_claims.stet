@@ -83,6 +83,27 @@ spec fn obeys_its_name(answer: Progress, db: State, book_id: Str, recipe_id: Str
   }
 }
 
+spec fn is_always_sound(
+  sent: Progress,
+  db: State,
+  book_id: Str,
+  recipe_id: Str,
+  known: Lineage,
+  recipe: Recipe,
+) -> Bool {
+  opaque
+  every shown: Progress {
+    not shown.is_resized(sent) or is_sound(shown, db, book_id, recipe_id, known, recipe)
+  }
+}
+
+spec fn always_obeys_its_name(sent: Progress, db: State, book_id: Str, recipe_id: Str) -> Bool {
+  opaque
+  every shown: Progress {
+    not shown.is_resized(sent) or obeys_its_name(shown, db, book_id, recipe_id)
+  }
+}
+
 // Whether no line of any meal counts toward two of these. By `has_saved_tastings`, each of them has
 // only the verdicts that count toward it.
 spec fn share_no_verdict(answers: [Progress], known: Lineage, recipe: Recipe) -> Bool {
@@ -172,5 +193,28 @@ proof fn from_tastings_to_suggestion(
 
   prove every tasted: Line {
     not are_alike(tasted, answer.line) or known.holder_in(recipe, tasted) == answer.line
+  }
+}
+
+proof fn at_every_size(
+  sent: Progress,
+  db: State,
+  book_id: Str,
+  recipe_id: Str,
+  known: Lineage,
+  recipe: Recipe,
+) {
+  require has_saved_tastings(sent, db, book_id, recipe_id, known, recipe)
+    and is_answered(sent.line, recipe)
+  claim is_always_sound(sent, db, book_id, recipe_id, known, recipe)
+  claim always_obeys_its_name(sent, db, book_id, recipe_id)
+
+  prove every shown: Progress {
+    if shown.is_resized(sent) {
+      is_sound(shown, db, book_id, recipe_id, known, recipe)
+        and obeys_its_name(shown, db, book_id, recipe_id)
+    }
+  } by {
+    from_tastings_to_suggestion(shown, db, book_id, recipe_id, known, recipe)
   }
 }
