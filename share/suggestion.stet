@@ -45,6 +45,22 @@ pub fn suggest(
     }
   }
 
+  // Rounding never lets in a liked amount, or the recipe's own, whose exact proportion is ruled
+  // out.
+  claim if result is some(it) and it.reason is :agreed | :liked {
+    any one in first + second {
+      one.verdict is :right
+        and suits(one.amount.thousandths, first, second, unit, one.batch)
+        and is_near(it.amount, worth(one.amount.thousandths, unit, one.batch), unit, shown)
+    }
+  }
+
+  spec single = Batch { people: 1, serves: 1 }
+  claim if result is some(it) and it.reason is :as_written {
+    suits(written.thousandths, first, second, unit, single)
+      and is_near(it.amount, worth(written.thousandths, unit, single), unit, shown)
+  }
+
   // The search doesn't pass over a proportion that they both liked.
   claim every liked in first {
     if both_liked(liked, second, unit) and can_suggest(liked, first, second, unit, shown) {
