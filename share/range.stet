@@ -67,14 +67,7 @@ pub fn Limits.narrowed(self, tastings: [Tasting], unit: Unit) -> Limits {
   }
 
   var limits = copy self
-  for i, tasting in tastings {
-    invariant every batch: Batch {
-      every n in 0..=most {
-        limits.hold(worth(n, unit, batch))
-          == (@hold(worth(n, unit, batch)) and respects(n, tastings[..i], unit, batch))
-      }
-    }
-
+  for tasting in tastings {
     tasted = tasting.proportion(unit)
     if tasting.verdict is :too_little { limits.above = max(limits.above else tasted, tasted) }
     if tasting.verdict is :too_much { limits.below = min(limits.below else tasted, tasted) }

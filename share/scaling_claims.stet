@@ -46,11 +46,6 @@ pub proof fn compares(n: Int, shown: Batch, amount: Amount, from: Batch, unit: U
   if unit.is_time_or_heat() { return }
   multiplies_out(n, shown, from, unit)
   multiplies_out(amount.thousandths, from, shown, unit)
-  scales_order(
-    worth(n, unit, shown),
-    worth(amount.thousandths, unit, from),
-    shown.people * from.people,
-  )
 }
 
 proof fn multiplies_out(n: Int, batch: Batch, other: Batch, unit: Unit) {
@@ -90,12 +85,12 @@ pub proof fn rounds(rounded: Amount, shown: Batch, amount: Amount, from: Batch, 
   spec error = (worth(rounded.thousandths, unit, shown) - exact).abs()
   spec top = amount.thousandths * from.serves * shown.people
   spec bottom = shown.serves * from.people
+
+  // Times `factor`, each term of `is_near` is `parts` times its term in `is_rounding`.
   multiplies_out(rounded.thousandths, shown, from, unit)
   multiplies_out(1, shown, from, unit)
   multiplies_out(amount.thousandths, from, shown, unit)
   prove error * factor == parts * (rounded.thousandths * bottom - top).abs()
-  scales_order(50 * error, exact, factor)
   scales_order(error, worth(1, unit, shown), factor)
   compares(amount.thousandths, shown, amount, from, unit)
-  scales_order(rounded.thousandths, amount.thousandths, weight(unit, shown))
 }

@@ -194,3 +194,11 @@ test "at any size, there's a suggestion just when a search finds an amount, and 
     for n in 0..=6 * 24 * 24 + 1 { expect not bites.all(it => it.allows(n, unit, shown)) }
   }
 }
+
+test "the most that can be tasted counts exactly, from the smallest batch to the largest" {
+  (smallest, largest) = (Batch { people: 1, serves: 24 }, Batch { people: 24, serves: 1 })
+  verdict = each(range.Verdict.too_little, :right, :too_much)
+  tastings: List<Tasting> = [Tasting { amount: of("9999"), batch: smallest, verdict }]
+  expect suggest(tastings, tastings, :gram, of("1"), largest)?.amount
+    == if verdict is :too_little { none } else { some(of("24")) }
+}

@@ -75,6 +75,23 @@ def cook_the_largest_recipe(ann, book):
     assert len(ann.call("meals/page", book_id=book, id=meal)["summary"]["tried"]) == 100
 
 
+def cook_the_furthest_sizes(ann, book):
+    """The most of everything, at the smallest batch and the largest."""
+    lines = [line(number, f"Beans {number}") for number in range(100)]
+    recipe = {"title": "Feast", "serves": 24, "lines": lines}
+    recipe_id = ann.call("recipes/add", book_id=book, recipe=recipe)
+    smallest = record(ann, book, recipe_id, recipe, 0, 9999, people=1)
+    change = {"was": recipe, "now": recipe | {"serves": 1}}
+    recipe = ann.call("recipes/update", book_id=book, id=recipe_id, change=change)
+    largest = record(ann, book, recipe_id, recipe, 0, 9999, people=24)
+    for number in range(100):
+        for meal, verdict in [(smallest, "too_much"), (largest, "too_little")]:
+            ann.call("cooking/judge", book_id=book, meal_id=meal, line_id=number, verdict=verdict)
+    answers = ann.call("adjusting/progress", book_id=book, recipe_id=recipe_id)
+    ends = {"above": {"thousandths": 416_625}, "below": {"thousandths": 239_976_000}}
+    assert [(it["overlap"], it["suggestion"]["amount"]) for it in answers] == [(ends, "9999")] * 100
+
+
 def edit(ann, book, recipe_id, recipe, lines):
     change = {"was": recipe, "now": recipe | {"lines": lines}}
     return ann.call("recipes/update", book_id=book, id=recipe_id, change=change)
@@ -182,6 +199,7 @@ def main():
         book = ann.call("books/start", title="Our kitchen")
         cook_the_largest_recipe(ann, book)
         mischief = ann.call("books/start", title="Mischief")
+        cook_the_furthest_sizes(ann, mischief)
         retype_every_line(ann, mischief)
         edit_in_every_way(ann, mischief)
         edit_with_many_owned_names(ann, mischief)
