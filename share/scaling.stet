@@ -58,7 +58,9 @@ fn Exact.measures(self) -> [Int; 3] {
   step = if scale is :counted { scale.finest } else { scale.fine }
   (everyday, finest) = (@nearest(step), @nearest(scale.finest))
   third = @floor() / one * one + if @floor() % one < one / 2 { 333 } else { 667 }
-  if step < one and @distance(third) < @distance(everyday) {
+  if scale is :weighed {
+    [everyday, finest, third]
+  } else if @distance(third) < @distance(everyday) {
     [third, everyday, finest]
   } else {
     [everyday, third, finest]

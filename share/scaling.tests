@@ -19,6 +19,7 @@ test "a scaled amount goes to a kitchen measure or a third, if one is within 2%"
   expect cooked("1", :piece, 1, serves: 3) == "⅓" and cooked("12½", :piece, 1) == "6¼"
   expect cooked("400", :gram, 1, serves: 3) == "133" and cooked("10", :gram, 1, serves: 7) == "1.4"
   expect cooked("1", :teaspoon, 5, serves: 7) == "0.71"
+  expect cooked("10", :gram, 23, serves: 22) == "10½"
   expect cooked("5", :piece, 10, serves: 7) == "7¼"
 }
 

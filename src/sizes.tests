@@ -275,6 +275,22 @@ test "whether an amount fits is decided at the size shown" with scenarios, test_
   })
 }
 
+test "the page is exact with the largest amounts, and draws a mark that's past 9999"
+    with scenarios, test_tabs {
+  play(() => {
+    home = with_stock()
+    home.edit_recipe(it => it.serves = 23)
+    dine(home, "9998.997", :too_little, none, people: 1)
+    dine(home, "9998.999", none, :too_much, people: 1)
+    tab = open_for(home, home.ann, "1")
+    expect tab.texts(next_time)[0] == "Next time, try 9998.998 tsp for 1"
+    tab.type("Cook for", "24")
+    expect tab.texts(next_time)[0] == "No amount fits all your verdicts for 24"
+    expect tab.name_of(part(".verdict-too_much"))
+      == "9998.999 tsp for 1 (239975.976 tsp at this size) was too much"
+  })
+}
+
 test "they agree once both have called one proportion right" with scenarios, test_tabs {
   play(() => {
     home = with_stock()
