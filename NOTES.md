@@ -40,7 +40,7 @@ What must never go wrong:
 - A recipe is never deleted. A partner can put it away, which hides it from relatives, and bring it back.
 - A recipe has up to 100 lines. One that's being adjusted needs an amount to start from.
 - Whoever records a meal is its cook. It can be for any day up to today, going by the earliest time zone.
-- The same recipe can't be recorded twice for one day with the same number of people and the same amounts, unless it has changed in between.
+- The same recipe can't be recorded twice for one day with the same number of people and the same amounts, unless it has changed in between. A change that rounding hides at that size doesn't count.
 - The cook can remove a meal that was a mistake, unless their partner has a verdict on it.
 - A line is **tasted** once it has been adjusted at a saved meal. Within its recipe and its unit, it **owns** each name that it was tasted under, and the name that it has now or had when it was removed. Names are compared without regard to case or the spaces around them.
 - So a name is free again once its line is renamed without having been tasted under it, even in the same save, or once those meals are removed.

@@ -1,6 +1,6 @@
 # Just Right for Two
 
-A couple's recipe book. They mark the amounts that they're still adjusting, such as the chili or the minutes in the oven. After a meal the cook records what was used, and each says too little, just right or too much. The app draws each one's remaining range and suggests what to try next, until one of them writes in a settled amount. Relatives can read the recipes.
+A couple's recipe book. They mark the amounts that they're still adjusting, such as the chili or the minutes in the oven. After a meal the cook records what was used, and each says too little, just right or too much. The app draws each one's remaining range and suggests what to try next, until one of them writes in a settled amount. Relatives can read the recipes. Anyone can cook one for 1 to 24 people, and a verdict on an ingredient counts in proportion at every size.
 
     stet run --watch    # serves it at http://127.0.0.1:8081, and needs Node 22.15 or later
 
@@ -8,24 +8,36 @@ Create an account with the code that `stet run` prints in place of mailing it. T
 
 **Typing another ingredient over a tasted line counts as renaming it,** so its verdicts stay with it. The app can't tell the two apart, so the editor reminds you that another ingredient needs a new line.
 
-## Books from the version before
-These open with every meal and verdict, and a line that took another's place has all of that one's verdicts. That version let lines share names, so:
+Sizes have two limits:
+- **Retyping a recipe's amounts for a bigger pot doesn't rescale its verdicts,** even if you change Serves too, which only corrects the label. Use Cook for instead.
+- **Times never scale,** and nor does heat. A verdict on one counts as it is at every size, though a bigger pot may take longer.
+
+## Books from earlier versions
+Books from before sizes open with the same suggestions. Their recipes serve 2, and their meals were for 2, at a batch of 1.
+
+Books from before the rule on names open with every meal and verdict, and a line that took another's place has all of that one's verdicts. That version let lines share names, so:
 - **Verdicts that counted toward several lines** now count toward one: the line that they were given on if it's there, or else the first that took them.
 - **A line that's being adjusted under a name that another was tasted under** has that name's verdicts instead of the other, for as long as it keeps the name. So if two lines were tasted as Chili, rename both, and each has its own verdicts again.
 - **Of two lines that are adjusted under one name,** only the first gets a suggestion, and the second asks for a name of its own. The recipe can still be cooked, but an edit has to leave no adjusted or tasted line sharing a name.
 
-Back up first, since the earlier version won't open data that this one has added to.
+Back up first, since an earlier version won't open data that this one has added to.
 
 ## What's proved
-`stet prove --thorough` shows these for every input, taking Stet's store and sign-in on trust. The proofs end at what a query or a mutation returns, and say nothing of a call that panics.
+`stet prove --thorough` shows these for every input, taking Stet's store and sign-in on trust. The proofs end at what a query or a mutation returns, and at the functions in share/ that take it to another size. They say nothing of a call that panics. That each screen asks those for the right size is only tested.
 
 **Suggestions**
-- A line's suggestion obeys every verdict given under its name and unit at any saved meal of the recipe, and no verdict counts toward two lines. Both are proved of the reply that the page is sent, whatever was edited and whichever version saved the book.
+- A line's suggestion obeys every verdict given under its name and unit at any saved meal of the recipe, and no verdict counts toward two lines. Both are proved of the reply that the page is sent, and the first of every size that the page can work out from it, whatever was edited and whichever version saved the book.
 - A partner gets an answer for each line that's being adjusted, unless it's the second of one name in an old book. It has every verdict that either of them gave under its name, or on that line under a name that no adjusted line has now. It has no others, and none in another unit.
-- The suggestion is above every amount that those call too little, and below every one that they call too much. There's no suggestion exactly when no amount from 0 to 9999, in thousandths, fits.
-- Each person's range and the overlap hold just the amounts that the verdicts leave. An amount is found right for both exactly when there's one that both called right and nothing rules out. Otherwise, if the overlap has two ends, the suggestion is in its middle half.
+- At every size, the suggestion is above every amount that those call too little, and below every one that they call too much. Ingredients count in exact proportion, and times and heat as they are. There's no suggestion exactly when no amount from 0 to 9999, in thousandths, fits at that size.
+- Each person's range and the overlap hold just the amounts that the verdicts leave at that size.
+- An amount is found right for both only if both called one proportion right. If nothing rules that proportion out, it is found, at any size where it isn't past 9999 and some amount above 0 fits. Otherwise, if the overlap has two ends, the suggestion is in its middle half, or is 9999 if that half lies beyond.
+- An amount that was called right, or the recipe's own, is suggested as such only if its exact proportion fits. Rounding moves it by at most 2%, or by less than a thousandth, and never to 0. That it isn't rounded at a batch that it was written or tasted at is only tested.
 - A meal's page pairs a tasted amount only with a line that its verdicts count toward. That it finds such a line, and shows that line's suggestion, is only tested.
 - The order of the verdicts, the names beside the ranges, the kitchen measure, and the choice within an overlap that has an open end are only tested.
+
+**Scaling**
+- A written ingredient is scaled to within 2% or a thousandth of its exact proportion, and never to 0. It's unchanged at a batch of 1, and a time or heat always is. Which measure it's rounded to is only tested.
+- A size is refused exactly when it takes a written ingredient past 9999. That the message names the line is only tested.
 
 **Editing a recipe**
 - An edit that's accepted is saved exactly as it was sent.
@@ -37,15 +49,15 @@ Back up first, since the earlier version won't open data that this one has added
 - The rest of the rule on names is only tested, against a model of it: that valid edits are accepted, that a removed line's last name is recorded and brings its verdicts back, and that a tasted line that isn't being adjusted keeps its present name to itself. The messages, and converting what the version before saved, are only tested too.
 
 **Meals and verdicts**
-- A meal is accepted exactly when a partner records it from the current recipe, with every adjusted amount, and the recipe isn't put away, the day has come, and it isn't a repeat. It's saved with the amounts, day and note that were sent, and its sender as cook.
+- A meal is accepted exactly when a partner records it from the current recipe, with every adjusted amount, and the recipe isn't put away, the day has come, its size isn't refused, and it isn't a repeat for that number. It's saved with the number, amounts, day and note that were sent, its batch, the other lines scaled to that batch, and its sender as cook.
 - A verdict is accepted exactly when a partner gives it on an amount that was being adjusted at a saved meal. It's saved or taken back as it was sent, and no other verdict changes.
 - No mutation can give, change or remove someone else's verdict, or remove a meal and leave a verdict on it.
-- No mutation can edit a meal, and one that changes a recipe touches no meal or verdict.
+- No mutation can edit a meal, its number or its batch, and one that changes a recipe touches no meal or verdict.
 - Removing a meal works only for its cook. That the cook can do it is only tested.
 
 **Who may do and see what**
 - Only a book's partners can change its recipes, meals and verdicts. A partner is never replaced, and nobody gets in without an invitation, which only a partner can make. A relative who is removed has no invitation left.
-- When a relative or a stranger asks about a book or tries to change it, the reply or the refusal is the same whatever meals and verdicts there are. Editing, settling, reopening or putting away a recipe copies nothing from them into it.
+- When a relative or a stranger asks about a book or tries to change it, the reply or the refusal is the same whatever meals and verdicts there are. That holds at every size, since the page scales what it's sent and no query takes a size. Editing, settling, reopening or putting away a recipe copies nothing from them into it.
 - That covers the exports that src/privacy.stet lists: today, every query, and every mutation that names a book. It leaves out timing, and calls about a book of the relative's own, which are only tested. A relative can still draw conclusions from what the partners choose to write or settle.
 
 ## What's checked as it runs
@@ -60,7 +72,7 @@ The store checks every change against the rules in src/state.stet, and saves non
 - All that the page shows, including the charts and which way a verdict's arrow points.
 
 ## Finding your way
-- share/ has amounts, ranges and suggestions, which the server and the page both use.
+- share/ has amounts, ranges and suggestions, which the server and the page both use. scaling.stet takes an amount from one batch to another, and progress.stet works a line's search out for a size.
 - src/ is the server. Start with state.stet and rules.stet for what's saved, and access.stet for who may see it. lineage.stet says which line a verdict counts toward, tasted_lines.stet holds edits to the rule on names, and old_lineage.stet reads what the version before saved. stored.stet and the files that end in _claims define the words that claims use.
 - site/src/ is the page, with a file for each screen.
 
