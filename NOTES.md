@@ -13,10 +13,10 @@ Who may do what:
 
 What must never go wrong:
 
-1. At every size, a suggestion is above every amount that either partner called too little, and below every amount that either called too much. Ingredients are compared in exact proportion, and times and heat as they are.
+1. At every size, a suggestion is above every amount that either partner called too little, and below every amount that either called too much. Ingredients are compared in exact proportion, however the recipe has been rewritten since, and times and heat as they are.
 2. The app says that no such amount exists when there is none at the size shown, and only then.
 3. Nobody can give, change or remove another person's verdict, not even by removing its meal.
-4. A recorded meal never changes, and nor does its number or its batch. Editing a recipe, settling an amount or putting a recipe away touches no meal and no verdict.
+4. A recorded meal never changes, and nor does its number or its batch. Editing or rewriting a recipe, settling an amount or putting a recipe away touches no meal and no verdict.
 5. Only a book's partners change its recipes, record its meals and give verdicts on them.
 6. A book has at most two partners, and neither ever leaves or is replaced.
 7. Nobody gets into a book without an invitation from one of its partners.
@@ -25,6 +25,8 @@ What must never go wrong:
 10. A line's suggestion obeys every verdict given under its name and unit in that recipe, whatever was edited since.
 11. No verdict counts toward two lines.
 12. At every size, a relative learns nothing about meals or verdicts.
+13. A rewrite saves exactly the amounts that its confirmation listed, or nothing.
+14. One confirmation never scales a recipe twice.
 
 ## Other rules that you'd notice
 - An amount is from 0 to 9999, to a thousandth of its unit. "No such amount" means none of those.
@@ -40,7 +42,7 @@ What must never go wrong:
 - A recipe is never deleted. A partner can put it away, which hides it from relatives, and bring it back.
 - A recipe has up to 100 lines. One that's being adjusted needs an amount to start from.
 - Whoever records a meal is its cook. It can be for any day up to today, going by the earliest time zone.
-- The same recipe can't be recorded twice for one day with the same number of people and the same amounts, unless it has changed in between. A change that rounding hides at that size doesn't count.
+- The same recipe can't be recorded twice for one day with the same number of people and the same amounts, unless it has changed in between. A rewrite is a change, but an edit that rounding hides at that size isn't.
 - The cook can remove a meal that was a mistake, unless their partner has a verdict on it.
 - A line is **tasted** once it has been adjusted at a saved meal. Within its recipe and its unit, it **owns** each name that it was tasted under, and the name that it has now or had when it was removed. Names are compared without regard to case or the spaces around them.
 - So a name is free again once its line is renamed without having been tasted under it, even in the same save, or once those meals are removed.
@@ -53,20 +55,30 @@ What must never go wrong:
 - Wherever a meal's verdicts are listed, a missing one says whose it is.
 - A partner is reminded of missing verdicts on the book's last three meals. They can still judge older ones.
 - A settled amount may go against a verdict, since it's the way out when no amount suits both. The app first says whose verdict it goes against, in proportion.
-- A settled amount shows who settled it, until someone edits it. Removing it and typing it in again in one save isn't an edit. Either partner can start adjusting it again, and its earlier verdicts still count.
+- A settled amount shows who settled it, until someone edits it. A rewrite isn't an edit, and nor is removing it and typing it in again in one save. Either partner can start adjusting it again, and its earlier verdicts still count.
 - In the list of ingredients, partners see the suggested amount and relatives see the written one.
 
 Sizes:
 
 - A recipe **serves** from 1 to 24, and starts at 2. Changing that only corrects the label: the written amounts are the same pot, with the same ranges and suggestions.
 - Anyone who reads a recipe can set **Cook for**, from 1 to 24. The **batch** is that divided by Serves. It saves nothing, and printing follows it. It follows Serves until it's set.
-- Ingredients are multiplied by the batch. Times, heat, lines with no amount and the method's text aren't. Above a batch of 1, the page says that a bigger pot may take longer.
+- Ingredients are multiplied by the batch. Times, heat, lines with no amount and the method's text aren't. Above a batch of 1, the page says that a bigger pot may take longer. At any batch but 1, a recipe that has a method says above it, in print too, that its amounts aren't scaled.
 - A scaled amount is rounded to a kitchen measure or a third, if one is within 2%. An everyday one, such as ⅛ tsp or 1 g, comes before a finer one. Otherwise it goes to the nearest thousandth, but never to 0. Nothing is rounded at the batch that it was written or tasted at.
 - A size that takes a written amount past 9999 is refused, on the page and for a meal, and the message names the line. The page goes back to the last size that was entered and accepted, or else to Serves, and says which.
 - A meal is recorded for a number of people, starting from Cook for, with what really went into that pot. Changing the number in the form refills the amounts that the cook hasn't typed. Meals from before sizes were for 2, at a batch of 1.
-- A meal's page lists its ingredients, ranges and suggestions at its own batch, even if Serves has changed since.
+- A meal's page lists its ingredients, ranges and suggestions at its own batch, even if Serves has changed since, or the recipe has been rewritten.
 - An amount that was called right, or the recipe's own, is rounded only as far as still fits. It isn't suggested at a size where it's past 9999, or where only 0 fits.
 - A third is 0.333, so ⅓ tsp for 2 is a little less than 1 tsp for 6. The end of a range is shown to the thousandth, and isn't rounded to a measure.
 - A verdict can come to more than 9999 at a larger size. If that takes a middle past 9999, the suggestion is 9999.
 - A mark or a warning about another batch tells what was really used, and for how many.
 - Settling is always for the number that the recipe serves.
+
+Rewriting:
+
+- While the size shown differs from Serves, a partner can **rewrite** the recipe for it, even one that's put away. The button isn't printed. A size that's refused can't be written.
+- Its confirmation lists each ingredient that has an amount, as written now and afterward, and not the suggestions. It reminds them to look over the method. It stays as it opened, and is refused if the recipe is no longer that one, or has been rewritten since, even there and back.
+- Serves becomes that number, and each written amount is scaled and rounded as Cook for does it. Nothing else in the recipe changes.
+- The rounded amount is the recipe's own from then on, so rewriting back may not restore the old one. If rounding takes it just inside a range, it can be suggested.
+- Verdicts are never rounded by a rewrite. Each still counts for the pot that it was given on, through any number of rewrites and corrections of Serves.
+- A change to the lines or to Serves that was begun before a rewrite is refused after it, even from a draft that's opened later. The editor says why, and offers to drop just those changes. It begins with the first such change, so other edits, and an editor that was only open, carry on.
+- A settled amount or a meal whose form was opened before a rewrite is refused too.
