@@ -348,3 +348,22 @@ test "printing follows Cook for, and says the size" with scenarios, test_tabs {
     )
   })
 }
+
+pub const not_scaled = "Any amounts in the method aren't scaled."
+
+test "at another size, a line above the method says that it isn't scaled, in print too"
+    with scenarios, test_tabs {
+  play(() => {
+    home = with_stock()
+    tab = home.open_recipe(if each(true, false) { home.ann } else { home.relative() })
+    for people in ["2", "6", "1", "2"] {
+      tab.type("Cook for", people)
+      expect tab.is_visible(not_scaled) == (people != "2")
+    }
+
+    tab.type("Cook for", "6")
+    tab.set_printing(true)
+    expect tab.texts(css(".spread .alert, .method li"))[..2] == [not_scaled, "Fry the chili."]
+    expect tab.is_visible(not_scaled)
+  })
+}

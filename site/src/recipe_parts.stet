@@ -33,10 +33,12 @@ view Lines(heading: Str, lines: [Line], remark: view(Line)) {
   </ul>
 }
 
-pub view Method(recipe: Recipe) {
+// `is_resized` says that the ingredients beside it are for another number than it was written for.
+pub view Method(recipe: Recipe, is_resized: Bool = false) {
   if recipe.method.is_blank() { return }
   <div class="card stack">
     <h2>"Method"</h2>
+    if is_resized { <p class="alert warning">"Any amounts in the method aren't scaled."</p> }
     <ol class="method">
       for i, step in recipe.steps() key i { <li>{step}</li> }
     </ol>

@@ -72,7 +72,7 @@ view RecipeScreen(book: Text, id: Text) at "/books/{book}/recipes/{id}" in BookL
           }
         }
       </Ingredients>
-      <Method recipe={@recipe}/>
+      <Method recipe={@recipe} is_resized={@people != @recipe.serves}/>
     </div>
     if not @searches.is_empty() {
       <div class="stack charts screen-only">
