@@ -4,7 +4,7 @@ import ./amount { Amount, Point, most }
 import ./batch { Batch }
 import ./range { Range, Tasting }
 import ./recipe { Line }
-import ./scaling { Exact }
+import ./scaling { Exact, Portion }
 import ./suggestion { Suggestion }
 
 // The founder has the first seat. The second is empty until their partner joins.
@@ -35,7 +35,8 @@ pub fn Progress.new(
   claim result.tastings(:first) == first and result.tastings(:second) == second
   claim result.follows_from_tastings() and result.fits_tastings()
 
-  written = line.amount else panic("a line that's being adjusted has an amount")
+  amount = line.amount else panic("a line that's being adjusted has an amount")
+  written = Portion { amount, batch: Batch.single(1) }
   Progress {
     line,
     batch,
@@ -70,7 +71,7 @@ pub fn Progress.is_as_tasted(self, tasting: Tasting) -> Bool {
 // that it leaves, and one that's right is rounded as its suggestion would be.
 pub fn Progress.point(self, tasting: Tasting) -> Point {
   if @is_as_tasted(tasting) { return tasting.amount.point() }
-  exact = Exact(tasting.proportion(@line.unit), @line.unit, @batch)
+  exact = Exact(tasting.portion(), @line.unit, @batch)
   (lowest, highest) = (@overlap.lowest(), @overlap.highest())
   match tasting.verdict {
     :too_little => Point { thousandths: exact.floor() }
@@ -91,7 +92,8 @@ pub spec fn Progress.tastings(self, seat: Seat) -> List<Tasting> {
 pub spec fn Progress.follows_from_tastings(self) -> Bool {
   opaque
   (first, second) = (@tastings(:first), @tastings(:second))
-  written = @line.amount else return false
+  amount = @line.amount else return false
+  written = Portion { amount, batch: Batch.single(1) }
   @suggestion == suggestion.suggest(first, second, @line.unit, written, @batch)
     and @overlap == range.overlap(first, second, @line.unit, @batch)
     and every i, taster in @tasters {

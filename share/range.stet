@@ -1,7 +1,7 @@
 // The amounts that are still possible after some verdicts.
 import ./amount { Amount, Point, most }
 import ./batch { Batch }
-import ./scaling { Exact, Proportion, excess, worth }
+import ./scaling { Exact, Portion, excess }
 import ./units { Unit }
 
 pub table Verdict | words: Str {
@@ -13,9 +13,7 @@ pub table Verdict | words: Str {
 // What one person said of the amount that really went into a pot.
 pub data Tasting { amount: Amount, batch: Batch, verdict: Verdict }
 
-pub fn Tasting.proportion(self, unit: Unit) -> Proportion {
-  scaling.proportion(@amount, unit, @batch)
-}
+pub fn Tasting.portion(self) -> Portion { Portion { amount: @amount, batch: @batch } }
 
 // The brief's rule, in its own words. The claims go by this, and the code doesn't.
 pub spec fn respects(thousandths: Int, tastings: [Tasting], unit: Unit, shown: Batch) -> Bool {
@@ -45,32 +43,38 @@ pub fn Range.highest(self) -> Int {
 }
 
 // The same in exact proportion, which is alike at every size.
-pub data Limits { above: Proportion? = none, below: Proportion? = none }
+pub data Limits { above: Portion? = none, below: Portion? = none }
 
-pub fn Limits.has(self, proportion: Proportion) -> Bool {
-  claim result == @hold(proportion)
+pub fn Limits.has(self, portion: Portion, unit: Unit) -> Bool {
+  claim result == @hold(portion.amount.thousandths, unit, portion.batch)
 
-  (@above is not some(low) or low < proportion) and (@below is not some(high) or proportion < high)
+  (@above is not some(low) or portion.compare(low, unit) > 0)
+    and (@below is not some(high) or portion.compare(high, unit) < 0)
 }
 
-pub spec fn Limits.hold(self, proportion: Int) -> Bool {
-  (@above is not some(low) or low < proportion) and (@below is not some(high) or proportion < high)
+pub spec fn Limits.hold(self, n: Int, unit: Unit, shown: Batch) -> Bool {
+  (@above is not some(low) or excess(n, shown, low.amount, low.batch, unit) > 0)
+    and (@below is not some(high) or excess(n, shown, high.amount, high.batch, unit) < 0)
 }
 
 // What's left within these limits after some tastings.
 pub fn Limits.narrowed(self, tastings: [Tasting], unit: Unit) -> Limits {
   claim every batch: Batch {
     every n in 0..=most {
-      result.hold(worth(n, unit, batch))
-        == (@hold(worth(n, unit, batch)) and respects(n, tastings, unit, batch))
+      result.hold(n, unit, batch) == (@hold(n, unit, batch) and respects(n, tastings, unit, batch))
     }
   }
 
   var limits = copy self
   for tasting in tastings {
-    tasted = tasting.proportion(unit)
-    if tasting.verdict is :too_little { limits.above = max(limits.above else tasted, tasted) }
-    if tasting.verdict is :too_much { limits.below = min(limits.below else tasted, tasted) }
+    tasted = tasting.portion()
+    if tasting.verdict is :too_little
+        and (limits.above is not some(low) or tasted.compare(low, unit) > 0) {
+      limits.above = tasted
+    } else if tasting.verdict is :too_much
+        and (limits.below is not some(high) or tasted.compare(high, unit) < 0) {
+      limits.below = tasted
+    }
   }
 
   limits
@@ -79,7 +83,7 @@ pub fn Limits.narrowed(self, tastings: [Tasting], unit: Unit) -> Limits {
 // An end that falls between two thousandths goes outward, to the one that it rules out.
 pub fn Limits.at(self, unit: Unit, shown: Batch) -> Range {
   claim every n in 0..=most {
-    (result.lowest() <= n <= result.highest()) == @hold(worth(n, unit, shown))
+    (result.lowest() <= n <= result.highest()) == @hold(n, unit, shown)
   }
 
   Range {
@@ -91,7 +95,7 @@ pub fn Limits.at(self, unit: Unit, shown: Batch) -> Range {
 pub fn limits_of(first: [Tasting], second: [Tasting], unit: Unit) -> Limits {
   claim every batch: Batch {
     every n in 0..=most {
-      result.hold(worth(n, unit, batch))
+      result.hold(n, unit, batch)
         == (respects(n, first, unit, batch) and respects(n, second, unit, batch))
     }
   }

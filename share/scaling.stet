@@ -5,51 +5,46 @@ import ./amount { Amount, Thousandths, most, one }
 import ./batch { Batch }
 import ./units { Unit }
 
-// Every number of people divides this.
-const parts = 5_354_228_880
+// An amount in the pot that it was written for, or that it went into.
+pub data Portion { amount: Amount, batch: Batch }
 
-// What an amount comes to at a batch of 1, in `parts` of a thousandth. That's always a whole
-// number, so comparing two of them never rounds.
-pub type Proportion = Int where 0 <= it <= most * 24 * parts
+// This is above 0 if this portion is more than the other in exact proportion, and below 0 if less.
+pub fn Portion.compare(self, other: Portion, unit: Unit) -> Int {
+  spec over = excess(@amount.thousandths, @batch, other.amount, other.batch, unit)
+  claim (result > 0) == (over > 0) and (result < 0) == (over < 0)
 
-pub fn proportion(amount: Amount, unit: Unit, batch: Batch) -> Proportion {
-  claim result == worth(amount.thousandths, unit, batch)
-
-  amount.thousandths * weight(unit, batch)
+  @amount.thousandths * per_thousandth - Exact(other, unit, @batch).parts
 }
 
-type Weight = Int where parts / 24 <= it <= 24 * parts
+// Comparing and rounding only ask which side of a whole, a half, or 2% off a whole thousandth an
+// amount is on. Each of those is a multiple of one notch.
+const notches = 2 * 49 * 51  // in a thousandth
+const per_thousandth = 2 * notches
 
-// The proportion that one thousandth has in this batch.
-fn weight(unit: Unit, batch: Batch) -> Weight {
-  if unit.is_time_or_heat() { parts } else { parts / batch.people * batch.serves }
+// What a portion comes to in some batch. `parts` is even on a notch, and odd anywhere between two,
+// so it compares with every notch just as the exact fraction does.
+pub type Exact { parts: Int, unit: Unit } where 0 <= parts <= most * 24 * 24 * 2 * notches
+
+pub fn Exact.new(portion: Portion, unit: Unit, shown: Batch) -> Exact {
+  Portion { amount, batch } = portion
+  if unit.is_time_or_heat() {
+    return Exact { parts: amount.thousandths * per_thousandth, unit }
+  }
+
+  top = amount.thousandths * notches * batch.serves * shown.people
+  bottom = Int(batch.people) * shown.serves
+  Exact { parts: top / bottom * 2 + min(top % bottom, 1), unit }
 }
 
-// A proportion in some batch, where it's `top / bottom()` thousandths.
-pub type Exact { pub readonly top: Proportion, pub readonly unit: Unit, pub readonly batch: Batch }
-
-pub fn Exact.new(top: Proportion, unit: Unit, batch: Batch) -> Exact { Exact { top, unit, batch } }
-
-fn Exact.bottom(self) -> Weight { weight(@unit, @batch) }
-
-pub fn Exact.floor(self) -> Int {
-  claim every n: Int { (n > result) == (worth(n, @unit, @batch) > @top) }
-
-  @top / @bottom()
-}
-
-pub fn Exact.ceil(self) -> Int {
-  claim every n: Int { (n < result) == (worth(n, @unit, @batch) < @top) }
-
-  (@top + @bottom() - 1) / @bottom()
-}
+pub fn Exact.floor(self) -> Int { @parts / per_thousandth }
+pub fn Exact.ceil(self) -> Int { (@parts + per_thousandth - 1) / per_thousandth }
 
 // The nearest multiple of `step` thousandths.
 pub fn Exact.nearest(self, step: Int = 1) -> Int {
-  (2 * @top / @bottom() + step) / (2 * step) * step
+  (2 * @parts / per_thousandth + step) / (2 * step) * step
 }
 
-fn Exact.distance(self, thousandths: Int) -> Int { (thousandths * @bottom() - @top).abs() }
+fn Exact.distance(self, thousandths: Int) -> Int { (thousandths * per_thousandth - @parts).abs() }
 
 // The kitchen measures that are next to this, best first.
 fn Exact.measures(self) -> [Int; 3] {
@@ -72,35 +67,27 @@ fn Exact.measures(self) -> [Int; 3] {
 pub fn Exact.rounded(self, lowest: Thousandths, highest: Thousandths) -> Amount {
   require lowest <= @ceil() and @floor() <= highest and lowest <= highest
   claim lowest <= result.thousandths <= highest
-  claim is_near(result, @top, @unit, @batch) or (highest == 0 and @top > 0)
+  claim @is_close_to(result) or (highest == 0 and @ceil() > 0)
 
   for measure in @measures() {
-    if lowest <= measure <= highest and @distance(measure) <= @top / 50 {
+    if lowest <= measure <= highest and @distance(measure) <= @parts / 50 {
       return Amount { thousandths: measure }
     }
   }
 
   // Where the nearest thousandth is 0 or is ruled out, this takes the one on the other side.
   nearest = if @nearest() == 0 { @ceil() } else { @nearest() }
-  prove @floor() <= nearest <= @ceil()
-  prove every n in @floor()..=@ceil() {
-    (worth(n, @unit, @batch) - @top).abs() < worth(1, @unit, @batch)
-  }
-
   Amount { thousandths: nearest.clamp(lowest, highest) }
 }
 
 // A written amount for a batch, or none if that takes it past 9999. It's unchanged at a batch of 1,
 // and if it's a time or heat.
 pub fn scaled(written: Amount, unit: Unit, batch: Batch) -> Amount? {
-  spec single = Batch { people: 1, serves: 1 }
+  spec single = Batch { ..batch, people: 1, serves: 1 }
   claim (result is none) == (excess(most, batch, written, single, unit) < 0)
   claim result is not some(it) or is_rounding(it, batch, written, single, unit)
 
-  exact = Exact(proportion(written, unit, Batch.single(1)), unit, batch)
-  if exact.ceil() > most { return none }
-  is_unchanged = proportion(written, unit, batch) == exact.top
-  amount = if is_unchanged { written } else { exact.rounded(0, most) }
-  proof rounds(amount, batch, written, single, unit)
-  amount
+  if unit.is_time_or_heat() or batch.people == batch.serves { return written }
+  exact = Exact(Portion { amount: written, batch: Batch.single(1) }, unit, batch)
+  if exact.ceil() > most { none } else { exact.rounded(0, most) }
 }

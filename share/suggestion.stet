@@ -2,7 +2,7 @@
 import ./amount { Amount, most }
 import ./batch { Batch }
 import ./range { Limits, Range, Tasting, respects }
-import ./scaling { Exact, Proportion, excess, is_near, is_rounding, worth }
+import ./scaling { Exact, Portion, excess, is_near, is_rounding }
 import ./units { Unit }
 
 pub type Reason =
@@ -21,7 +21,7 @@ pub fn suggest(
   first: [Tasting],
   second: [Tasting],
   unit: Unit,
-  written: Amount,
+  written: Portion,
   shown: Batch,
 ) -> Suggestion? {
   claim if result is some(it) {
@@ -51,14 +51,13 @@ pub fn suggest(
     any one in first + second {
       one.verdict is :right
         and suits(one.amount.thousandths, first, second, unit, one.batch)
-        and is_near(it.amount, worth(one.amount.thousandths, unit, one.batch), unit, shown)
+        and is_near(it.amount, shown, one.amount, one.batch, unit)
     }
   }
 
-  spec single = Batch { people: 1, serves: 1 }
   claim if result is some(it) and it.reason is :as_written {
-    suits(written.thousandths, first, second, unit, single)
-      and is_near(it.amount, worth(written.thousandths, unit, single), unit, shown)
+    suits(written.amount.thousandths, first, second, unit, written.batch)
+      and is_near(it.amount, shown, written.amount, written.batch, unit)
   }
 
   // The search doesn't pass over a proportion that they both liked.
@@ -114,7 +113,7 @@ type Search {
   first: [Tasting],
   second: [Tasting],
   unit: Unit,
-  written: Amount,
+  written: Portion,
   shown: Batch,
   limits: Limits,
   overlap: Range,
@@ -132,22 +131,12 @@ fn Search.choose(self) -> Suggestion {
   }
 
   claim every one in @first {
-    if both_liked(one, @second, @unit) and @fits(one.proportion(@unit)) { result.reason is :agreed }
+    if both_liked(one, @second, @unit) and @fits(one.portion()) { result.reason is :agreed }
   }
 
   (firsts, seconds) = (@liked_by(@first), @liked_by(@second))
-  also_liked = Set.of(seconds)
-  if firsts.last_where(it => also_liked.has(it)) is some(shared) {
-    amount = @amount_of(shared)
-    prove every one in @first {
-      if one.proportion(@unit) == shared {
-        is_rounding(amount, @shown, one.amount, one.batch, @unit)
-      }
-    } by {
-      scaling.rounds(amount, @shown, one.amount, one.batch, @unit)
-    }
-
-    return Suggestion { amount, reason: :agreed }
+  if @last_shared(firsts, seconds) is some(shared) {
+    return Suggestion { amount: @amount_of(shared), reason: :agreed }
   }
 
   if @overlap.above is some(low) and @overlap.below is some(high) {
@@ -158,59 +147,63 @@ fn Search.choose(self) -> Suggestion {
     return Suggestion { amount: @amount_of(liked), reason: :liked }
   }
 
-  if @fits(@own()) {
-    return Suggestion { amount: @amount_of(@own()), reason: :as_written }
+  if @fits(@written) {
+    return Suggestion { amount: @amount_of(@written), reason: :as_written }
   }
 
   step_into(@overlap, @unit)
 }
 
-// The recipe's own proportion.
-fn Search.own(self) -> Proportion { scaling.proportion(@written, @unit, Batch.single(1)) }
-
-// The proportions that one partner called right, and that can still be suggested.
-fn Search.liked_by(self, tastings: [Tasting]) -> List<Proportion> {
-  claim every proportion: Proportion {
-    result.has(proportion)
-      == (@fits(proportion)
-        and any it in tastings { it.verdict is :right and it.proportion(@unit) == proportion })
+// The portions that one partner called right, and that can still be suggested.
+fn Search.liked_by(self, tastings: [Tasting]) -> List<Portion> {
+  claim every portion: Portion {
+    result.has(portion)
+      == (@fits(portion)
+        and any it in tastings { it.verdict is :right and it.portion() == portion })
   }
 
-  tastings
-    .filter(it => it.verdict is :right)
-    .map(it => it.proportion(@unit))
-    .filter(it => @fits(it))
+  tastings.filter(it => it.verdict is :right).map(it => it.portion()).filter(it => @fits(it))
 }
 
-fn Search.fits(self, proportion: Proportion) -> Bool {
-  @limits.has(proportion)
-    and Exact(proportion, @unit, @shown).ceil() <= most
-    and (proportion == 0 or @overlap.highest() > 0)
+// The last of `firsts` that's in exact proportion to one of `seconds`.
+fn Search.last_shared(self, firsts: [Portion], seconds: [Portion]) -> Portion? {
+  // This saves comparing every pair.
+  places = Set.of(seconds.map(it => @here(it)))
+  firsts.last_where(
+    one => places.has(@here(one)) and seconds.any(other => one.compare(other, @unit) == 0)
+  )
+}
+
+fn Search.fits(self, portion: Portion) -> Bool {
+  @limits.has(portion, @unit)
+    and @here(portion).ceil() <= most
+    and (portion.amount.thousandths == 0 or @overlap.highest() > 0)
 }
 
 // Nothing is rounded in a batch that it was written or tasted in, whoever tasted it there.
-fn Search.amount_of(self, proportion: Proportion) -> Amount {
-  require @fits(proportion) and not @overlap.is_empty()
-  claim @overlap.has(result) and is_near(result, proportion, @unit, @shown)
+fn Search.amount_of(self, portion: Portion) -> Amount {
+  require @fits(portion) and not @overlap.is_empty()
+  claim @overlap.has(result) and is_near(result, @shown, portion.amount, portion.batch, @unit)
   claim every it in @first {
-    if it.proportion(@unit) == proportion and @here(it.amount) == proportion {
-      @here(result) == proportion
-    }
+    if it.portion() == portion { is_rounding(result, @shown, it.amount, it.batch, @unit) }
   }
 
-  if @own() == proportion and @here(@written) == proportion { return @written }
-  tasted = @tasted_here(@first, proportion) else @tasted_here(@second, proportion)
-  tasted else Exact(proportion, @unit, @shown).rounded(@overlap.lowest(), @overlap.highest())
+  exact = @here(portion)
+  whole = Amount { thousandths: exact.floor() }
+  is_known = @is_unchanged(@written, whole)
+    or @first.any(it => @is_unchanged(it.portion(), whole))
+    or @second.any(it => @is_unchanged(it.portion(), whole))
+  if is_known and exact.floor() == exact.ceil() { return whole }
+  exact.rounded(@overlap.lowest(), @overlap.highest())
 }
 
-fn Search.tasted_here(self, tastings: [Tasting], proportion: Proportion) -> Amount? {
-  tastings.first_where(
-    it => it.proportion(@unit) == proportion and @here(it.amount) == proportion
-  )?.amount
+// Whether a portion is this amount, both in its own batch and in the one that's shown.
+fn Search.is_unchanged(self, portion: Portion, amount: Amount) -> Bool {
+  portion.amount == amount and Portion { amount, batch: @shown }.compare(portion, @unit) == 0
 }
 
-// The proportion that an amount has in the batch that's shown.
-fn Search.here(self, amount: Amount) -> Proportion { scaling.proportion(amount, @unit, @shown) }
+// What a portion comes to in the batch that's shown.
+fn Search.here(self, portion: Portion) -> Exact { Exact(portion, @unit, @shown) }
 
 // The middle of two amounts, on the coarsest measure that doesn't take it far from there. If
 // that's past 9999, it's as near as an amount can be.

@@ -18,6 +18,8 @@ fn said(verdicts: Str) -> List<Tasting> {
   })
 }
 
+fn own(amount: Amount) -> Portion { Portion { amount, batch: Batch.single(2) } }
+
 fn advice(
   first: Str,
   second: Str,
@@ -26,7 +28,7 @@ fn advice(
   people: People = 2,
 ) -> Text {
   shown = Batch { people, serves: 2 }
-  found = suggest(said(first), said(second), unit, of(written), shown) else return "none"
+  found = suggest(said(first), said(second), unit, own(of(written)), shown) else return "none"
   "{found.amount} {found.reason.name}"
 }
 
@@ -91,7 +93,7 @@ test "a couple whose tastes share a quarter spoon find it within 16 meals" (
   (low, high) = (shared * 250, shared * 250 + 250)
   var mild = List<Tasting>(), bold = List<Tasting>()
   loop {
-    next = suggest(mild, bold, :teaspoon, Amount { thousandths: start * 250 }, Batch.single(2))
+    next = suggest(mild, bold, :teaspoon, own(Amount { thousandths: start * 250 }), Batch.single(2))
       else panic("their tastes overlap")
     if next.reason is :agreed {
       expect low <= next.amount.thousandths <= high
@@ -188,7 +190,7 @@ test "at any size, there's a suggestion just when a search finds an amount, and 
   shown: Batch,
 ) {
   bites = anns + bos
-  if suggest(tasted(anns), tasted(bos), unit, written, shown) is some(next) {
+  if suggest(tasted(anns), tasted(bos), unit, own(written), shown) is some(next) {
     expect bites.all(it => it.allows(next.amount.thousandths, unit, shown))
   } else {
     for n in 0..=6 * 24 * 24 + 1 { expect not bites.all(it => it.allows(n, unit, shown)) }
@@ -199,6 +201,6 @@ test "the most that can be tasted counts exactly, from the smallest batch to the
   (smallest, largest) = (Batch { people: 1, serves: 24 }, Batch { people: 24, serves: 1 })
   verdict = each(range.Verdict.too_little, :right, :too_much)
   tastings: List<Tasting> = [Tasting { amount: of("9999"), batch: smallest, verdict }]
-  expect suggest(tastings, tastings, :gram, of("1"), largest)?.amount
+  expect suggest(tastings, tastings, :gram, own(of("1")), largest)?.amount
     == if verdict is :too_little { none } else { some(of("24")) }
 }

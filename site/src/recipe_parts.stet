@@ -38,7 +38,9 @@ pub view Method(recipe: Recipe, is_resized: Bool = false) {
   if recipe.method.is_blank() { return }
   <div class="card stack">
     <h2>"Method"</h2>
-    if is_resized { <p class="alert warning">"Any amounts in the method aren't scaled."</p> }
+    if is_resized {
+      <p class="alert warning">"Any amounts in the method aren't scaled."</p>
+    }
     <ol class="method">
       for i, step in recipe.steps() key i { <li>{step}</li> }
     </ol>
