@@ -8,9 +8,12 @@ pub const most = 9_999 * one
 pub type Thousandths = Int where 0 <= it <= most
 pub data Amount { thousandths: Thousandths }
 
+// Only rewrites can take what was tasted this far, and a Point that's here stands for all beyond.
+pub const off_the_scale = most * 24 * 24 + 1
+
 // A place on a chart, or the end of a range. What was tasted in a small pot can come to more than
 // any Amount in a large one.
-pub data Point { thousandths: Int } where 0 <= thousandths <= most * 24 * 24
+pub data Point { thousandths: Int } where 0 <= thousandths <= off_the_scale
 
 pub Point is Json
 
@@ -36,6 +39,7 @@ pub Amount is Shown {
 pub Point is Shown {
   fn text(self) -> Text {
     (whole, part) = (@thousandths / one, @thousandths % one)
+    if @thousandths == off_the_scale { return "{whole}+" }
     if part == 0 { return "{whole}" }
     if Fraction.all.first_where(it => it.thousandths == part) is some(fraction) {
       return if whole == 0 { "{fraction.sign}" } else { "{whole}{fraction.sign}" }

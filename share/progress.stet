@@ -12,10 +12,11 @@ pub type Seat = first | second
 
 pub data Taster { key seat: Seat, name: Text, tastings: List<Tasting>, range: Range }
 
-// `line` is as it's written, and the ranges and the suggestion are for `batch`. `suggestion` is
-// none if no amount fits the verdicts.
+// `line` is as it's written, for `written_for`, and the ranges and the suggestion are for `batch`.
+// `suggestion` is none if no amount fits the verdicts.
 pub data Progress {
   line: Line,
+  written_for: Batch,
   batch: Batch,
   tasters: List<Taster>,
   overlap: Range,
@@ -25,6 +26,7 @@ pub data Progress {
 // `names` has the founder's, and then their partner's if they've joined.
 pub fn Progress.new(
   line: Line,
+  written_for: Batch,
   batch: Batch,
   names: [Text],
   first: [Tasting],
@@ -32,13 +34,15 @@ pub fn Progress.new(
 ) -> Progress {
   require names.size == 2 or (names.size == 1 and second.is_empty())
   claim (result.line, result.batch, result.tasters.size) == (line, batch, names.size)
+  claim result.written_for == written_for
   claim result.tastings(:first) == first and result.tastings(:second) == second
   claim result.follows_from_tastings() and result.fits_tastings()
 
   amount = line.amount else panic("a line that's being adjusted has an amount")
-  written = Portion { amount, batch: Batch.single(1) }
+  written = Portion { amount, batch: written_for }
   Progress {
     line,
+    written_for,
     batch,
     tasters: List.filled_by(names.size, i => {
       tastings = if i == 0 { first } else { second }
@@ -59,7 +63,7 @@ pub fn Progress.at(self, batch: Batch) -> Progress {
   claim result.batch == batch and result.is_resized(self)
 
   second = @tasters.get(1)?.tastings else []
-  Progress(@line, batch, @tasters.map(it => it.name), @tasters[0].tastings, second)
+  Progress(@line, @written_for, batch, @tasters.map(it => it.name), @tasters[0].tastings, second)
 }
 
 // Whether a tasting's amount is as it would be in this batch.
@@ -93,7 +97,7 @@ pub spec fn Progress.follows_from_tastings(self) -> Bool {
   opaque
   (first, second) = (@tastings(:first), @tastings(:second))
   amount = @line.amount else return false
-  written = Portion { amount, batch: Batch.single(1) }
+  written = Portion { amount, batch: @written_for }
   @suggestion == suggestion.suggest(first, second, @line.unit, written, @batch)
     and @overlap == range.overlap(first, second, @line.unit, @batch)
     and every i, taster in @tasters {
@@ -118,6 +122,7 @@ pub spec fn Progress.allows(self, n: Int) -> Bool {
 // Whether this is worked out from the same line and verdicts as `sent`, for whatever batch it has.
 pub spec fn Progress.is_resized(self, sent: Progress) -> Bool {
   @line == sent.line
+    and @written_for == sent.written_for
     and @tastings(:first) == sent.tastings(:first)
     and @tastings(:second) == sent.tastings(:second)
     and @follows_from_tastings()

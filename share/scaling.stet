@@ -1,8 +1,9 @@
 // Taking an amount from one batch to another: exactly, to compare it, and rounded, to cook with it.
 part scaling_claims
 
-import ./amount { Amount, Thousandths, most, one }
-import ./batch { Batch }
+import big { Nat }
+import ./amount { Amount, Thousandths, most, off_the_scale, one }
+import ./batch { Batch, grown_by }
 import ./units { Unit }
 
 // An amount in the pot that it was written for, or that it went into.
@@ -23,17 +24,35 @@ const per_thousandth = 2 * notches
 
 // What a portion comes to in some batch. `parts` is even on a notch, and odd anywhere between two,
 // so it compares with every notch just as the exact fraction does.
-pub type Exact { parts: Int, unit: Unit } where 0 <= parts <= most * 24 * 24 * 2 * notches
+pub type Exact { parts: Int, unit: Unit } where 0 <= parts <= off_the_scale * per_thousandth
 
 pub fn Exact.new(portion: Portion, unit: Unit, shown: Batch) -> Exact {
   Portion { amount, batch } = portion
   if unit.is_time_or_heat() {
-    return Exact { parts: amount.thousandths * per_thousandth, unit }
+    Exact { parts: amount.thousandths * per_thousandth, unit }
+  } else if batch.growth == shown.growth {
+    Exact { parts: parts_within(amount, batch, shown), unit }
+  } else {
+    Exact { parts: parts_across(amount, batch, shown), unit }
+  }
+}
+
+// For two batches with no rewrite between them.
+fn parts_within(amount: Amount, from: Batch, shown: Batch) -> Int {
+  top = amount.thousandths * notches * from.serves * shown.people
+  bottom = Int(from.people) * shown.serves
+  top / bottom * 2 + min(top % bottom, 1)
+}
+
+// For any two batches. All that's off the scale is alike, since it's far more than any Amount.
+fn parts_across(amount: Amount, from: Batch, shown: Batch) -> Int {
+  top = Nat.from_u64(u64(amount.thousandths * notches)).mul(shown.top().mul(from.bottom()))
+  found = top.div_rem(from.top().mul(shown.bottom())) else panic("no pot is empty")
+  if found.quotient.to_u64() is some(whole) and whole < off_the_scale * notches {
+    return Int(whole) * 2 + if found.remainder.is_zero() { 0 } else { 1 }
   }
 
-  top = amount.thousandths * notches * batch.serves * shown.people
-  bottom = Int(batch.people) * shown.serves
-  Exact { parts: top / bottom * 2 + min(top % bottom, 1), unit }
+  off_the_scale * per_thousandth
 }
 
 pub fn Exact.floor(self) -> Int { @parts / per_thousandth }
@@ -83,11 +102,11 @@ pub fn Exact.rounded(self, lowest: Thousandths, highest: Thousandths) -> Amount 
 // A written amount for a batch, or none if that takes it past 9999. It's unchanged at a batch of 1,
 // and if it's a time or heat.
 pub fn scaled(written: Amount, unit: Unit, batch: Batch) -> Amount? {
-  spec single = Batch { ..batch, people: 1, serves: 1 }
+  spec single = Batch { people: 1, serves: 1, growth: batch.growth }
   claim (result is none) == (excess(most, batch, written, single, unit) < 0)
   claim result is not some(it) or is_rounding(it, batch, written, single, unit)
 
   if unit.is_time_or_heat() or batch.people == batch.serves { return written }
-  exact = Exact(Portion { amount: written, batch: Batch.single(1) }, unit, batch)
+  exact = Exact { parts: parts_within(written, Batch.single(1), batch), unit }
   if exact.ceil() > most { none } else { exact.rounded(0, most) }
 }

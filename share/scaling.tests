@@ -1,5 +1,5 @@
 import ./amount { of }
-import ./batch { People }
+import ./batch { Growth, People }
 
 fn cooked(written: Str, unit: Unit, people: People, serves: People = 2) -> Text {
   amount = scaled(of(written), unit, Batch { people, serves }) else return "refused"
@@ -66,4 +66,58 @@ test "rounding agrees with a search of every amount within 2%" (
   } else {
     near.has(found)
   }
+}
+
+// ## Across rewrites
+
+// The growth of a recipe that's rewritten by each of these fractions, `times` over.
+pub fn grown(steps: [(People, People)], times: Int = 1) -> Growth? {
+  var growth: Growth? = none
+  for _ in 0..times {
+    for (people, serves) in steps { growth = Batch { people, serves, growth }.as_growth() }
+  }
+
+  growth
+}
+
+type Steps = List<(People, People)> where it.size <= 3
+
+test "a portion is placed and compared as its fraction is, whatever was rewritten in between" (
+  amount: Amount,
+  earlier: Steps,
+  later: Steps,
+  tasted: (People, People),
+  cooked: (People, People),
+) {
+  from = Batch { people: tasted.0, serves: tasted.1, growth: grown(earlier) }
+  shown = Batch { people: cooked.0, serves: cooked.1, growth: grown(earlier + later) }
+  var top = Int(cooked.0) * tasted.1, bottom = Int(cooked.1) * tasted.0
+  for (people, serves) in later { (top, bottom) = (top * people, bottom * serves) }
+  expect from.is_same_size(shown) == (top == bottom)
+
+  (portion, whole) = (Portion { amount, batch: from }, amount.thousandths * top)
+  exact = Exact(portion, :gram, shown)
+  expect exact.floor() == min(whole / bottom, off_the_scale)
+  expect exact.ceil() == min(whole.ceil_div(bottom), off_the_scale)
+  for n in [exact.floor(), exact.ceil()].filter(it => it <= most) {
+    other = Portion { amount: Amount { thousandths: n }, batch: shown }
+    expect other.compare(portion, :gram).clamp(-1, 1) == (n * bottom - whole).clamp(-1, 1)
+    expect portion.compare(other, :gram).clamp(-1, 1) == (whole - n * bottom).clamp(-1, 1)
+  }
+
+  expect Exact(portion, :minute, shown).floor() == amount.thousandths
+}
+
+test "a pot can grow past any Int and shrink again, and nothing is lost" {
+  spoon = Portion { amount: of("1"), batch: Batch.single(2) }
+  huge = Batch.single(2, growth: grown([(23, 1)], times: 40))
+  expect "{amount.Point { thousandths: Exact(spoon, :cup, huge).floor() }}" == "5759424+"
+
+  var back = copy huge
+  for _ in 0..40 {
+    back.growth = Batch { ..back, people: 1, serves: 23 }.as_growth()
+  }
+
+  expect Portion { ..spoon, batch: back }.compare(spoon, :cup) == 0
+  expect Portion { amount: of("9999"), batch: huge }.compare(spoon, :cup) < 0
 }

@@ -10,7 +10,8 @@ pub spec fn excess(n: Int, shown: Batch, amount: Amount, from: Batch, unit: Unit
 
 // An amount that's taken from the pot `from` to the pot `shown` is multiplied by this fraction.
 spec fn top_of(shown: Batch, from: Batch, unit: Unit) -> Int {
-  if unit is :minute | :hour | :celsius | :fahrenheit { 1 } else { shown.people * from.serves }
+  if unit is :minute | :hour | :celsius | :fahrenheit { return 1 }
+  (shown.people * grown_by(shown.growth?.top)) * (from.serves * grown_by(from.growth?.bottom))
 }
 
 spec fn bottom_of(shown: Batch, from: Batch, unit: Unit) -> Int { top_of(from, shown, unit) }

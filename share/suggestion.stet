@@ -143,8 +143,9 @@ fn Search.choose(self) -> Suggestion {
     return Suggestion { amount: middle(low.thousandths, high.thousandths, @unit), reason: :middle }
   }
 
-  if (firsts.last() else seconds.last()) is some(liked) {
-    return Suggestion { amount: @amount_of(liked), reason: :liked }
+  liked = if firsts.is_empty() { seconds } else { firsts }
+  if liked.last() is some(latest) {
+    return Suggestion { amount: @amount_of(latest), reason: :liked }
   }
 
   if @fits(@written) {

@@ -1,5 +1,6 @@
 import ./amount { of }
 import ./batch { People }
+import ./scaling { grown }
 
 // Reads verdicts such as "1- 2+ 1.5=", in which - is too little, + too much and = right. The recipe
 // serves 2, and so did the meal, unless it has a number as in "3-6".
@@ -161,14 +162,26 @@ test "a verdict still counts where it comes to more than 9999, or less than a th
 
 // With so few amounts and sizes, verdicts often tie, or leave less than a thousandth between them.
 type Tiny = Int where 0 <= it <= 6
-data Bite { thousandths: Tiny, batch: Batch, verdict: range.Verdict }
+data Bite { thousandths: Tiny, pot: Pot, verdict: range.Verdict }
 type Bites = List<Bite> where it.size <= 3
 
-fn Bite.allows(self, n: Int, unit: Unit, shown: Batch) -> Bool {
+// A batch of a recipe that may have been rewritten, for one of these numbers in place of the other.
+type Few = Int where 1 <= it <= 3
+data Pot { people: People, serves: People, rewrite: (Few, Few)? }
+
+fn Pot.top(self) -> Int { Int(@people) * (@rewrite?.0 else 1) }
+fn Pot.bottom(self) -> Int { Int(@serves) * (@rewrite?.1 else 1) }
+
+fn Pot.batch(self) -> Batch {
+  growth = if @rewrite is some((to, from)) { grown([(to, from)]) } else { none }
+  Batch { people: @people, serves: @serves, growth }
+}
+
+fn Bite.allows(self, n: Int, unit: Unit, shown: Pot) -> Bool {
   (here, there) = if unit is :minute | :hour | :celsius | :fahrenheit {
     (n, Int(@thousandths))
   } else {
-    (n * shown.serves * @batch.people, Int(@thousandths) * @batch.serves * shown.people)
+    (n * shown.bottom() * @pot.top(), Int(@thousandths) * @pot.bottom() * shown.top())
   }
 
   (@verdict is not :too_little or here > there) and (@verdict is not :too_much or here < there)
@@ -177,7 +190,7 @@ fn Bite.allows(self, n: Int, unit: Unit, shown: Batch) -> Bool {
 fn tasted(bites: [Bite]) -> List<Tasting> {
   bites.map(it => Tasting {
     amount: Amount { thousandths: it.thousandths },
-    batch: it.batch,
+    batch: it.pot.batch(),
     verdict: it.verdict,
   })
 }
@@ -187,13 +200,13 @@ test "at any size, there's a suggestion just when a search finds an amount, and 
   bos: Bites,
   unit: Unit,
   written: Amount,
-  shown: Batch,
+  shown: Pot,
 ) {
   bites = anns + bos
-  if suggest(tasted(anns), tasted(bos), unit, own(written), shown) is some(next) {
+  if suggest(tasted(anns), tasted(bos), unit, own(written), shown.batch()) is some(next) {
     expect bites.all(it => it.allows(next.amount.thousandths, unit, shown))
   } else {
-    for n in 0..=6 * 24 * 24 + 1 { expect not bites.all(it => it.allows(n, unit, shown)) }
+    for n in 0..=6 * 72 * 72 + 1 { expect not bites.all(it => it.allows(n, unit, shown)) }
   }
 }
 
@@ -203,4 +216,25 @@ test "the most that can be tasted counts exactly, from the smallest batch to the
   tastings: List<Tasting> = [Tasting { amount: of("9999"), batch: smallest, verdict }]
   expect suggest(tastings, tastings, :gram, own(of("1")), largest)?.amount
     == if verdict is :too_little { none } else { some(of("24")) }
+}
+
+// ## After a rewrite
+
+test "verdicts from before a rewrite count for their own pot, and can agree with later ones" {
+  for_six = Batch.single(6, growth: grown([(6, 2)]))
+  written = Portion { amount: of("3"), batch: for_six }
+  expect suggest(said("1-"), said("2+"), :teaspoon, written, for_six)?.amount == of("4½")
+  expect suggest(said("40-"), said("50+"), :minute, written, for_six)?.amount == of("45")
+  expect suggest([], [], :teaspoon, written, Batch.single(2))?.amount == of("1")
+
+  later = [Tasting { amount: of("3.03"), batch: for_six, verdict: :right }]
+  for (shown, amount) in [(for_six, "3.03"), (Batch { ..for_six, people: 2 }, "1.01")] {
+    expect suggest(said("1.01="), later, :teaspoon, written, shown)
+      == Suggestion { amount: of(amount), reason: :agreed }
+  }
+}
+
+test "two proportions don't agree just because they're too small to tell apart at this size" {
+  tiny = Batch.single(2, growth: grown([(1, 24)], times: 9))
+  expect suggest(said("1="), said("2="), :teaspoon, own(of("1")), tiny)?.reason == :liked
 }

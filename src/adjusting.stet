@@ -92,10 +92,12 @@ fn answered(recipe: KeyedRecipe, known: Lineage) -> List<Line> {
 fn progress_of(line: Line, batch: Batch, counted: [Counted], names: [Text]) -> Progress {
   proved require names.size == 2 or (names.size == 1 and every it in counted { it.seat is :first })
   claim result.line == line and result.batch == batch and result.tasters.size == names.size
+  claim result.written_for == batch
   claim result.follows_from_tastings() and has_just(result, counted) and result.fits_tastings()
 
   Progress(
     line,
+    batch,
     batch,
     names,
     history.tastings(counted, :first, line),

@@ -2,7 +2,6 @@
 import calls
 import icons { Icon }
 import widgets/toasts
-import ../../share/batch { Batch }
 import ../../share/progress { Progress }
 import ../../src/settling
 import ./range_chart { RangeChart }
@@ -29,7 +28,7 @@ pub view ProgressCard(book: Text, recipe_id: Text, progress: Progress) {
     if @is_settling {
       serves = progress.batch.serves
       <SettleForm
-        progress={progress.at(Batch.single(serves))}
+        progress={progress.at(progress.written_for)}
         on.settle={
           size = if progress.batch.people == serves { "" } else { " for {serves}" }
           news = "{@line.name}: settled at {@line.unit.show(value)}{size}."

@@ -38,5 +38,5 @@ fn example() -> Progress {
   hers = [said(1, :too_little), said(2, :right), said(4, :too_much), said(5, :too_much)]
   his = [said(1, :too_little), said(2, :too_little), said(4, :right), said(5, :too_much)]
   chili = Line { id: 1, name: "Chili", amount: spoons(1), unit: :teaspoon }
-  Progress(chili, Batch.single(2), ["June", "Arthur"], hers, his)
+  Progress(chili, Batch.single(2), Batch.single(2), ["June", "Arthur"], hers, his)
 }

@@ -34,7 +34,8 @@ test "the warning names just those whose verdicts an amount goes against" (
   settled: Spoons,
 ) {
   chili = Line { id: 1, name: "Chili", amount: spoons(1), unit: :teaspoon }
-  progress = Progress(chili, Batch.single(2), ["Ann", "Bo"], tastings(anns), tastings(bos))
+  progress =
+    Progress(chili, Batch.single(2), Batch.single(2), ["Ann", "Bo"], tastings(anns), tastings(bos))
   warning = objections(progress, spoons(settled))
   expect warning.contains("Ann") == anns.any(it => is_against(it, settled))
   expect warning.contains("Bo") == bos.any(it => is_against(it, settled))
