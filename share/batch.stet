@@ -30,18 +30,15 @@ pub fn Batch.as_growth(self) -> Growth {
 pub fn Batch.top(self) -> Nat {
   claim result.value() == @people * grown_by(@growth?.top)
 
-  times(@growth?.top, @people)
+  people = Nat.from_u64(u64(@people))
+  if @growth is some(it) { people.mul(it.top.number) } else { people }
 }
 
 pub fn Batch.bottom(self) -> Nat {
   claim result.value() == @serves * grown_by(@growth?.bottom)
 
-  times(@growth?.bottom, @serves)
-}
-
-fn times(factor: Factor?, people: People) -> Nat {
-  small = Nat.from_u64(u64(people))
-  if factor is some(it) { it.number.mul(small) } else { small }
+  serves = Nat.from_u64(u64(@serves))
+  if @growth is some(it) { serves.mul(it.bottom.number) } else { serves }
 }
 
 pub spec fn grown_by(factor: Factor?) -> Int {

@@ -1,6 +1,6 @@
 // A recipe, as its editor and its readers have it.
 import ./amount { Amount, most }
-import ./batch { Batch, People }
+import ./batch { Batch, Growth, People }
 import ./scaling
 import ./units { Unit }
 
@@ -52,6 +52,7 @@ pub data Recipe {
   serves: People = 2,  // only a label for the pot that the written amounts make
   lines: List<Line> = [],
   method: Method = "",
+  growth: Growth? = none,  // Only a rewrite changes this.
 }
 
 pub fn Recipe.line(self, id: Int) -> Line? {
@@ -71,7 +72,11 @@ pub spec fn Recipe.has_distinct_ids(self) -> Bool {
   }
 }
 
-pub fn Recipe.batch_for(self, people: People) -> Batch { Batch { people, serves: @serves } }
+pub fn Recipe.batch_for(self, people: People) -> Batch {
+  Batch { people, serves: @serves, growth: @growth }
+}
+
+pub fn Recipe.rewrites(self) -> Int { @growth?.rewrites else 0 }
 
 // Says why the recipe can't be cooked for so many, or is none if it can.
 pub fn Recipe.why_not_for(self, people: People) -> Text? {
@@ -97,6 +102,13 @@ pub fn Recipe.scaled_for(self, people: People) -> Recipe {
   require @why_not_for(people) is none
 
   Recipe { ..self, lines: @lines.map(line => line.scaled(@batch_for(people))) }
+}
+
+// The same dish, written out for that number.
+pub fn Recipe.rewritten_for(self, people: People) -> Recipe {
+  require @why_not_for(people) is none
+
+  Recipe { ..@scaled_for(people), serves: people, growth: @batch_for(people).as_growth() }
 }
 
 pub fn Recipe.adjusting(self) -> List<Line> { @lines.filter(it => it.is_adjusting) }

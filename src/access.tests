@@ -11,6 +11,7 @@ import ./invitations
 import ./main { play }
 import ./recipes { Kitchen, chili, kitchen, spice }
 import ./reset
+import ./rewriting { rewriting_for }
 import ./settling { reopening, settling_at }
 import ./meals
 import ./adjusting
@@ -63,7 +64,10 @@ test "a relative is sent no sign of a meal" with scenarios {
     // A line that's typed in again looks the same whether or not it has verdicts to take over.
     home.edit_recipe(it => it.lines[1].id = 9)
     read_about_chili(home, cy)
-    for call in [settling_at(home, "2"), reopening(home)] { _ = cy.post_call(call) }
+    for call in [settling_at(home, "2"), reopening(home), rewriting_for(home, 6)] {
+      _ = cy.post_call(call)
+    }
+
     _ = cy.post_call(Server.reset.set_password(code, "another-password"))
   })
 }
@@ -138,6 +142,8 @@ fn set_up_family(name: Str) -> Customer {
   }
 
   home.ann.send(Server.invitations.accept(others[0], Seen.of(Role.relative)))
+  home.ann.send(rewriting_for(home, 4))
+  home.edit_recipe(it => it.method = "Stir it well, {name}.")
   Customer {
     people: [home.ann, home.bo, copy relative],
     refused: [

@@ -34,7 +34,12 @@ export query progress(user: User, db: State, book_id: Text, recipe_id: Text) -> 
 
   claim if succeeds and stored is some(saved) {
     every it in result {
-      it.batch == Batch { people: saved.recipe.serves, serves: saved.recipe.serves }
+      it.written_for == it.batch
+        and it.batch == Batch {
+          people: saved.recipe.serves,
+          serves: saved.recipe.serves,
+          growth: saved.recipe.growth,
+        }
     }
   }
 
@@ -64,7 +69,7 @@ export query progress(user: User, db: State, book_id: Text, recipe_id: Text) -> 
   recipe = KeyedRecipe(partner.recipe(db, recipe_id).recipe)
   (meals, known) = (partner.meals_of(db, recipe_id), partner.lineage(db, recipe_id))
   counted = history.count(meals, known, recipe)
-  batch = Batch.single(recipe.recipe.serves)
+  batch = recipe.recipe.batch_for(recipe.recipe.serves)
   answers = answered(recipe, known).map(line => progress_of(line, batch, counted, names))
   prove every it in answers {
     has_saved_tastings(it, db, book_id, recipe_id, known, recipe.recipe)

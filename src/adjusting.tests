@@ -7,6 +7,7 @@ import ./account { joined }
 import ./books
 import ./cooking { dine, judging, recording }
 import ./main { play }
+import ./rewriting { rewriting_for }
 import ./recipes { Kitchen, chili, kitchen, simmer, spice }
 
 pub fn suggestions(home: Kitchen) -> List<Text> {
@@ -90,16 +91,22 @@ data Dinner {
   spoons: Spoons,
   people: People,
   serves: People,
+  rewritten_for: People?,  // afterward
   anns: range.Verdict?,
   bos: range.Verdict?,
 }
 
 fn check_fit(answer: Progress, dinners: [Dinner]) {
   var lowest = 0, highest = 9_999_000
-  for dinner in dinners {
+  for i, dinner in dinners {
     verdicts = [dinner.anns, dinner.bos]
-    top = dinner.spoons * 1_000 * dinner.serves * answer.batch.people
-    bottom = Int(dinner.people) * answer.batch.serves
+    var top = dinner.spoons * 1_000 * dinner.serves * answer.batch.people
+    var bottom = Int(dinner.people) * answer.batch.serves
+    for since in dinners[i..] {
+      people = since.rewritten_for else continue
+      (top, bottom) = (top * people, bottom * since.serves)
+    }
+
     if verdicts.has(:too_little) { lowest = max(lowest, top / bottom + 1) }
     if verdicts.has(:too_much) { highest = min(highest, (top - 1).floor_div(bottom)) }
   }
@@ -110,14 +117,15 @@ fn check_fit(answer: Progress, dinners: [Dinner]) {
 
 // The proofs take the store on trust, and end at what an export returns. This runs the whole
 // server.
-test "after any run of dinners, the server's answer fits every verdict at every size" (
+test "after any run of dinners and rewrites, the server's answer fits every verdict at every size" (
   dinners: [Dinner; 5],
 ) with scenarios {
   set_time_limit(5m)
   play(() => {
     home = kitchen()
     for i, dinner in dinners {
-      home.edit_recipe(it => it.serves = dinner.serves)
+      // The amounts are typed back, so that no size is refused.
+      home.edit_recipe(it => it = Recipe { ..it, serves: dinner.serves, lines: chili().lines })
       dine(
         home,
         "{dinner.spoons}",
@@ -127,11 +135,13 @@ test "after any run of dinners, the server's answer fits every verdict at every 
         people: dinner.people,
       )
 
+      serves = dinner.rewritten_for else dinner.serves
+      if serves != dinner.serves { home.bo.send(rewriting_for(home, serves)) }
       sent = home.ann.send(Server.adjusting.progress(home.book, home.chili))[0]
-      expect sent.batch == Batch.single(dinner.serves)
+      expect sent.batch == Batch.single(serves, growth: home.recipe().growth)
       check_fit(sent, dinners[..i + 1])
       for people in 1..=24 {
-        check_fit(sent.at(Batch { people, serves: dinner.serves }), dinners[..i + 1])
+        check_fit(sent.at(Batch { ..sent.batch, people }), dinners[..i + 1])
       }
     }
   })

@@ -4,6 +4,7 @@
 import calls { Edit, Seen }
 import server/backend { Now, Tx, User }
 import ../share/amount { Amount }
+import ../share/batch { People }
 import ../share/range { Verdict }
 import ../share/recipe { Line, Recipe }
 import ./account
@@ -14,6 +15,7 @@ import ./family
 import ./invitations
 import ./meals
 import ./recipes
+import ./rewriting
 import ./settling
 import ./state { BookTitle, Role, State }
 
@@ -99,6 +101,7 @@ pub type RecipeChange =
   | set_put_away(Bool)
   | settle(Seen<Line>, Amount)
   | reopen(Seen<Line>)
+  | rewrite(Seen<Recipe>, People, List<Line>)
 
 fn change_recipe(
   edit db: State,
@@ -113,6 +116,8 @@ fn change_recipe(
     :set_put_away(is_put_away) => recipes.set_put_away(user, edit db, book_id, id, is_put_away)
     :settle(seen, amount) => settling.settle(user, edit db, now, book_id, id, seen, amount)
     :reopen(seen) => settling.reopen(user, edit db, book_id, id, seen)
+    :rewrite(seen, people, listed) =>
+      rewriting.rewrite(user, edit db, book_id, id, seen, people, listed)
   }
 }
 

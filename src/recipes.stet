@@ -2,6 +2,7 @@
 // may come from a meal or a verdict.
 import calls { Edit }
 import server/backend { Tx, User }
+import ../share/batch { Growth }
 import ../share/recipe { Course, Line, Recipe }
 import ./access
 import ./account
@@ -59,6 +60,7 @@ export mutation add(
 
   partner = access.partner(db, user, book_id)
   check_lines(recipe)
+  check_growth(recipe, none)
   tasted_lines.check_new(recipe)
   id = tx.new_id()
   partner.add_recipe(edit db, id, SavedRecipe { recipe })
@@ -107,6 +109,7 @@ export mutation update(
   before = copy saved.recipe
   saved.recipe = change.over(before)
   check_lines(saved.recipe)
+  check_growth(saved.recipe, before.growth)
   tasted = partner.tasted(db, id)
   known = tasted_lines.follow_edit(partner.lineage(db, id), tasted, before, saved.recipe)
   partner.save_lineage(edit db, id, known)
@@ -150,6 +153,13 @@ export mutation set_put_away(
   partner = access.partner(db, user, book_id)
   saved = partner.recipe(db, id)
   partner.save_recipe(edit db, id, SavedRecipe { ..saved, is_put_away })
+}
+
+// All of a recipe comes from the browser, and another growth would rescale its verdicts.
+fn check_growth(recipe: Recipe, expected: Growth?) {
+  if recipe.growth != expected {
+    fail calls.invalid("Only a rewrite changes a recipe's size.")
+  }
 }
 
 fn check_lines(recipe: Recipe) {

@@ -12,6 +12,7 @@ import ./invitations
 import ./meals
 import ./recipes
 import ./reset
+import ./rewriting
 import ./settling
 import ./state { database }
 
@@ -32,6 +33,7 @@ pub fn add(edit router: backend.Router) {
   meals.add_routes(edit router)
   recipes.add_routes(edit router)
   reset.add_routes(edit router)
+  rewriting.add_routes(edit router)
   settling.add_routes(edit router)
   backend.add_sign_out(edit router, database)
   router.background(() => account_mail.send_codes(database))

@@ -124,6 +124,14 @@ pub fn Meal.agrees_on_units(self, lines: [Line]) -> Bool {
   )
 }
 
+// The count never comes round again, so a confirmation fits its recipe for one rewrite at most.
+fn rewrites_count(before: State, after: State) -> Bool {
+  after.recipes.all_changes(before.recipes, (_, was, now) => {
+    (earlier, later) = (opened(was)?.recipe.growth, opened(now)?.recipe.growth)
+    later == earlier or (was is not none and later?.rewrites == (earlier?.rewrites else 0) + 1)
+  })
+}
+
 fn partners_trace(before: State, after: State, user_id: Str) -> Bool {
   origins = after.origins.all_changes(before.origins, ((book_id, _, _), _, now) => {
     before.is_partner(book_id, user_id) and (now is none or now?.owner == book_id)

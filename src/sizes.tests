@@ -10,7 +10,7 @@ import ./meals { open_meal }
 import ./recipes { Kitchen, kitchen, simmer }
 
 // The usual chili, with ⅓ cup of stock at the end of its lines.
-fn with_stock() -> Kitchen {
+pub fn with_stock() -> Kitchen {
   home = kitchen()
   home.edit_recipe(it => it.lines.push(Line { id: 5, name: "Stock", amount: of("⅓"), unit: :cup }))
   home
@@ -18,7 +18,7 @@ fn with_stock() -> Kitchen {
 
 // Ann calls 3 tsp and 40 minutes too little at a meal for 6, and Bo calls 2 tsp and 50 minutes too
 // much at one for 2. Returns the two meals.
-fn dine_twice(home: Kitchen) -> ignorable (Text, Text) {
+pub fn dine_twice(home: Kitchen) -> ignorable (Text, Text) {
   large = dine(home, "3", :too_little, none, day: "2027-02-01", people: 6)
   home.ann.send(judging(home, large, :too_little, line: simmer))
   small = home.bo.send(cooking.recording(home, "2", minutes: "50", day: "2027-02-02"))

@@ -79,7 +79,7 @@ pub data Meal {
 pub fn Meal.batch(self) -> Batch {
   // The suggestions and their claims both call this, so only this claim would notice a mistake in
   // it.
-  claim result == Batch { people: @people, serves: @cooked.serves }
+  claim result == Batch { people: @people, serves: @cooked.serves, growth: @cooked.growth }
 
   @cooked.batch_for(@people)
 }
@@ -210,6 +210,10 @@ pub State is saved_state.Stored {
 
     kept_units = tx.keeps_rule("a tasted line keeps its unit", units_stay(before, after))
     proved require kept_units
+
+    kept_growth =
+      tx.keeps_rule("a recipe's pot grows one rewrite at a time", rewrites_count(before, after))
+    proved require kept_growth
 
     kept_lineages =
       tx.keeps_rule("only a partner changes a lineage", partners_trace(before, after, user_id))

@@ -173,6 +173,22 @@ test "a tasted line keeps its unit" {
   expect not is_allowed("ann", db => db.meals.put(("ours", "new"), soup_meal(cooked)))
 }
 
+test "a recipe's pot grows one rewrite at a time" {
+  once = soup().recipe.rewritten_for(6)
+  (twice, other) = (once.rewritten_for(2), soup().recipe.rewritten_for(4))
+  expect may_edit_soup(it => it.recipe = once) and not may_edit_soup(it => it.recipe = twice)
+  expect not is_allowed("ann", db => db.recipes.put(("ours", "new"), Private("ours", SavedRecipe {
+    recipe: once,
+  })))
+
+  var before = sample_state()
+  before.recipes.put(("ours", "soup"), Private("ours", SavedRecipe { recipe: once }))
+  recipe = each(once, twice, other, soup().recipe)
+  var after = copy before
+  after.recipes.put(("ours", "soup"), Private("ours", SavedRecipe { recipe }))
+  expect rewrites_count(before, after) == (recipe == once or recipe == twice)
+}
+
 test "only a partner changes a lineage" {
   key: (Text, Text, Int) = ("ours", "soup", 1)
   (user_id, owner) = each(("ann", "ours"), ("cy", "ours"), ("ann", "solo"))
