@@ -27,9 +27,9 @@ pub fn dine_twice(home: Kitchen) -> ignorable (Text, Text) {
   (large, small)
 }
 
-const amounts = css(".lines b")
-const next_time = css(".next-time")
-const how_many = "How many was it for?"
+pub const amounts = css(".lines b")
+pub const next_time = css(".next-time")
+pub const how_many = "How many was it for?"
 
 test "a meal's page has its own batch, whatever the recipe serves now" with scenarios, test_tabs {
   play(() => {
@@ -105,7 +105,7 @@ test "the form refuses a number that isn't one, or that takes a line past 9999"
 
 const size = css(".cook-for p")
 
-fn open_for(home: Kitchen, client: TestClient, people: Str) -> BrowserTab {
+pub fn open_for(home: Kitchen, client: TestClient, people: Str) -> BrowserTab {
   tab = home.open_recipe(client)
   tab.type("Cook for", people)
   tab.press("enter")

@@ -19,7 +19,8 @@ fn Request.refusal(self, recipe: Recipe) -> Text? {
   recipe.why_not_for(@number() else return "Enter a whole number from 1 to 24.")
 }
 
-pub view CookFor(recipe: Recipe, edit request: Request) {
+// `children` go beside the field.
+pub view CookFor(recipe: Recipe, edit request: Request, children: view()) {
   live people = @request.people(recipe)
   live refusal = @request.refusal(recipe)
 
@@ -36,6 +37,7 @@ pub view CookFor(recipe: Recipe, edit request: Request) {
         on.change={@request.earlier = @people}
       />
     </label>
+    children()
     <p role="status">
       if @refusal is some(reason) { <span class="danger screen-only">"{reason} "</span> }
       "These amounts are for {@people}."

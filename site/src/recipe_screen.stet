@@ -19,6 +19,7 @@ import ./meal_table { MealTable }
 import ./progress_card { ProgressCard }
 import ./range_chart { Legend }
 import ./recipe_parts { Ingredients, Method }
+import ./rewrite_form { RewriteButton }
 
 view RecipeScreen(book: Text, id: Text) at "/books/{book}/recipes/{id}" in BookLayout {
   live cover = await Server.books.cover(book)
@@ -51,7 +52,11 @@ view RecipeScreen(book: Text, id: Text) at "/books/{book}/recipes/{id}" in BookL
   if @page.is_put_away {
     <p class="alert warning">"This recipe has been put away, so relatives can't see it."</p>
   }
-  <CookFor recipe={@recipe} request={edit @request}/>
+  <CookFor recipe={@recipe} request={edit @request}>
+    if @cover.is_partner {
+      <RewriteButton book={book} recipe_id={id} recipe={@recipe} people={@people}/>
+    }
+  </CookFor>
   <div class="stack cooking">
     <div class="spread">
       <Ingredients recipe={with_suggestions(@scaled, @searches)}>
