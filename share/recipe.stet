@@ -53,6 +53,10 @@ pub data Recipe {
   lines: List<Line> = [],
   method: Method = "",
   growth: Growth? = none,  // Only a rewrite changes this.
+
+  // Only an editor's draft has this, which is `rewrites()` as it was at the first change to the
+  // lines or Serves. The rest of a draft follows the saved recipe, even through a rewrite.
+  begun_after: Int? = none,
 }
 
 pub fn Recipe.line(self, id: Int) -> Line? {
@@ -109,6 +113,13 @@ pub fn Recipe.rewritten_for(self, people: People) -> Recipe {
   require @why_not_for(people) is none
 
   Recipe { ..@scaled_for(people), serves: people, growth: @batch_for(people).as_growth() }
+}
+
+// Says why an edit to the lines or Serves that began after so many rewrites can't be saved now, or is
+// none if it can.
+pub fn Recipe.why_too_late(self, begun_after: Int?) -> Text? {
+  if (try begun_after) == @rewrites() { return none }
+  "The recipe has been rewritten since you began this change, and now serves {@serves}. Your change was for its old size, so it can't be saved."
 }
 
 pub fn Recipe.adjusting(self) -> List<Line> { @lines.filter(it => it.is_adjusting) }

@@ -63,7 +63,7 @@ export mutation add(
   check_growth(recipe, none)
   tasted_lines.check_new(recipe)
   id = tx.new_id()
-  partner.add_recipe(edit db, id, SavedRecipe { recipe })
+  partner.add_recipe(edit db, id, SavedRecipe { recipe: Recipe { ..recipe, begun_after: none } })
   id
 }
 
@@ -78,8 +78,13 @@ export mutation update(
 
   claim if succeeds {
     was is some(it)
-      and result == change.over(it.recipe)
+      and result == Recipe { ..change.over(it.recipe), begun_after: none }
       and db.stored_recipe(book_id, id)?.recipe == result
+  }
+
+  claim if succeeds and was is some(it) {
+    result.growth == it.recipe.growth
+      and (change.over(it.recipe).begun_after is not some(count) or count == it.recipe.rewrites())
   }
 
   claim if succeeds { tasted_lines.has_own_names(result) }
@@ -108,6 +113,10 @@ export mutation update(
   var saved = partner.recipe(db, id)
   before = copy saved.recipe
   saved.recipe = change.over(before)
+  if before.why_too_late(saved.recipe.begun_after.take()) is some(reason) {
+    fail calls.invalid(reason)
+  }
+
   check_lines(saved.recipe)
   check_growth(saved.recipe, before.growth)
   tasted = partner.tasted(db, id)

@@ -288,3 +288,157 @@ test "the confirmation lists all of the longest recipe" with scenarios, test_tab
     expect listed.size == 300 and listed[297..] == ["Herb 99", "99", "198"]
   })
 }
+
+// ## Edits that were begun before a rewrite
+
+const save = "Save the recipe"
+const drop_changes = "Drop my changes to the lines and Serves"
+const too_late = "The recipe has been rewritten since you began this change, and now serves 6. Your change was for its old size, so it can't be saved."
+
+fn open_editor(home: Kitchen) -> BrowserTab {
+  home.bo.open_tab("/books/{home.book}/recipes/{home.chili}/edit")
+}
+
+fn add_cumin(tab: BrowserTab) {
+  tab.click("Add an ingredient")
+  tab.type("Amount 6", "1")
+  tab.type("Unit 6", "tsp")
+  tab.type("Name 6", "Cumin")
+}
+
+type Change = added | amount | removed | relabeled(Text)
+
+fn make(change: Change, tab: BrowserTab) {
+  match change {
+    :added => add_cumin(tab)
+    :amount => tab.type("Amount 1", "500")
+    :removed => tab.click("Remove line 3")
+    :relabeled(serves) => tab.type("Serves", serves)
+  }
+}
+
+test "a change to the lines or Serves is refused after a rewrite, however often it's saved"
+    with scenarios, test_tabs {
+  play(() => {
+    home = with_stock()
+    tab = open_editor(home)
+    tab.type("Name of the dish", "Winter chili")
+    make(each(Change.added, :amount, :removed, :relabeled("4"), :relabeled("6")), tab)
+    home.ann.send(rewriting_for(home, 6))
+    rewritten = home.recipe()
+    wait(5s)
+    for _ in 0..3 {
+      tab.click(save)
+      expect tab.is_visible(too_late) and home.recipe() == rewritten
+    }
+
+    tab.click(drop_changes)
+    expect not tab.is_visible(too_late) and tab.value("Amount 1") == "1200"
+    add_cumin(tab)
+
+    // The form stops one press to point out the other's changes, as it does after any edit.
+    tab.click(save)
+    tab.click(save)
+    expect written(home) == ["1200 g", "3 tsp", "", "40 minutes", "1 cup", "1 tsp"]
+    expect home.recipe().title == "Winter chili" and home.recipe().serves == 6
+  })
+}
+
+test "a draft that's opened again after a rewrite is refused too" with scenarios, test_tabs {
+  play(() => {
+    home = with_stock()
+    tab = open_editor(home)
+    make(each(Change.added, :amount, :removed, :relabeled("4")), tab)
+    wait(5s)
+    tab.click("Recipes")
+    home.ann.send(rewriting_for(home, 6))
+    rewritten = home.recipe()
+    tab.visit("/books/{home.book}/recipes/{home.chili}/edit")
+    for _ in 0..3 {
+      tab.click(save)
+      expect tab.is_visible(too_late) and home.recipe() == rewritten
+    }
+  })
+}
+
+test "other edits carry on through a rewrite, and so does an editor that was only open"
+    with scenarios, test_tabs {
+  play(() => {
+    home = with_stock()
+    tab = open_editor(home)
+    tab.type("Method", "Stir.")
+    tab.type("Amount 1", "500")
+    tab.type("Amount 1", "400")
+    home.ann.send(rewriting_for(home, 6))
+    wait(5s)
+    is_reloaded = each(false, true)
+    if is_reloaded { tab.reload() }
+    add_cumin(tab)
+    if not is_reloaded { tab.click(save) }  // This press points out what the rewrite changed.
+    tab.click(save)
+    expect written(home) == ["1200 g", "3 tsp", "", "40 minutes", "1 cup", "1 tsp"]
+    expect home.recipe().method == "Stir." and home.recipe().begun_after is none
+  })
+}
+
+test "the server refuses an edit from before a rewrite, merged or not" with scenarios {
+  play(() => {
+    home = kitchen()
+    stale = Edit.of(chili(), Recipe { ..chili(), serves: 4 })
+    home.ann.send(rewriting_for(home, 6))
+    expect home.bo.send(Server.recipes.update(home.book, home.chili, stale)) fails e
+      and e.code == "changed_elsewhere"
+    expect home.edit_recipe(it => it = Recipe { ..it, serves: 4, begun_after: 0 }) fails e
+      and e.message == too_late
+  })
+}
+
+test "a save that a rewrite overtakes is refused, with the reason" with scenarios, test_tabs {
+  play(() => {
+    home = with_stock()
+    tab = open_editor(home)
+    add_cumin(tab)
+    tab.set_network(:late_request(5s))
+    tab.click(save)
+    home.ann.send(rewriting_for(home, 6))
+    wait(20s)
+    expect tab.is_visible(too_late)
+    tab.click(save)
+    wait(20s)
+    expect written(home) == ["1200 g", "3 tsp", "", "40 minutes", "1 cup"]
+  })
+}
+
+test "an edit that was saved or canceled before a rewrite doesn't hold up the next one"
+    with scenarios, test_tabs {
+  play(() => {
+    home = with_stock()
+    tab = open_editor(home)
+    tab.type("Amount 4", "45")
+    wait(5s)
+    tab.click(each(save, "Cancel"))
+    wait(5s)
+    home.ann.send(rewriting_for(home, 6))
+    wait(5s)
+    tab.click("Edit")
+    expect not tab.is_visible("Discard")
+    tab.type("Amount 1", "1250")
+    tab.click(save)
+    expect written(home)[0] == "1250 g"
+  })
+}
+
+test "an untouched editor follows a rewrite, even in the field that has the focus"
+    with scenarios, test_tabs {
+  play(() => {
+    home = with_stock()
+    tab = open_editor(home)
+    tab.click("Amount 1")
+    home.ann.send(rewriting_for(home, 6))
+    wait(5s)
+    expect tab.value("Amount 1") == "1200" and tab.value("Serves") == "6"
+    tab.type("Amount 2", "4")
+    tab.click(save)
+    expect written(home)[..2] == ["1200 g", "4 tsp"]
+  })
+}

@@ -51,6 +51,24 @@ view EditRecipeScreen(book: Text, id: Text) at "/books/{book}/recipes/{id}/edit"
   live page = await Server.recipes.page(book, id)
   live tasted = await Server.adjusting.tasted(book, id)
   var draft = Draft.of(@page.recipe)
+  live refusal = @page.recipe.why_too_late(@draft.begun_after.value())
+
+  // The note is part of the draft, so that it's kept with it through a reload.
+  task note_when_begun {
+    restart on @draft
+
+    if @refusal is not none { return }
+    saved = @page.recipe
+    is_begun = @draft.serves.value() != saved.serves or @draft.lines.value() != saved.lines
+    begun_after = if is_begun { some(saved.rewrites()) } else { none }
+    if @draft.begun_after.value() != begun_after { @draft.begun_after.set(begun_after) }
+  }
+
+  fn drop_changes() {
+    @draft.serves.set(@page.recipe.serves)
+    @draft.lines.set(@page.recipe.lines)
+    @draft.begun_after.set(none)
+  }
 
   <title>"Edit {@page.recipe.title}"</title>
   if not @cover.is_partner {
@@ -62,6 +80,8 @@ view EditRecipeScreen(book: Text, id: Text) at "/books/{book}/recipes/{id}/edit"
     edits={edit @draft}
     key={id}
     on.submit={
+      // The form would otherwise offer to merge the old amounts into the new ones.
+      if @refusal is not none { return Window.focus("too-late") }
       await Server.recipes.update(book, id, form)
       router.push("/books/{book}/recipes/{id}")
     }
@@ -69,6 +89,14 @@ view EditRecipeScreen(book: Text, id: Text) at "/books/{book}/recipes/{id}/edit"
     <hgroup><h1>"Edit the recipe"</h1><p>"Past meals stay just as you cooked them."</p></hgroup>
     <drafts.Autosave name="recipe"/>
     <RecipeFields recipe={edit @draft} tasted={@tasted}/>
+    if @refusal is some(reason) {
+      <div id="too-late" class="alert danger stack" role="alert" tabindex="-1">
+        <p>{reason}</p>
+        <button type="button" on.click={drop_changes()}>
+          "Drop my changes to the lines and Serves"
+        </button>
+      </div>
+    }
     <footer>
       <button class="primary">"Save the recipe"</button>
       <button
