@@ -99,7 +99,7 @@ pub fn no_query_tells(
 pub type RecipeChange =
   | update(Edit<Recipe>)
   | set_put_away(Bool)
-  | settle(Seen<Line>, Amount)
+  | settle(Seen<Line>, Amount, Int)
   | reopen(Seen<Line>)
   | rewrite(Seen<Recipe>, People, List<Line>)
 
@@ -114,7 +114,8 @@ fn change_recipe(
   match change {
     :update(edited) => _ = recipes.update(user, edit db, book_id, id, edited)
     :set_put_away(is_put_away) => recipes.set_put_away(user, edit db, book_id, id, is_put_away)
-    :settle(seen, amount) => settling.settle(user, edit db, now, book_id, id, seen, amount)
+    :settle(seen, amount, begun_after) =>
+      settling.settle(user, edit db, now, book_id, id, seen, amount, begun_after)
     :reopen(seen) => settling.reopen(user, edit db, book_id, id, seen)
     :rewrite(seen, people, listed) =>
       rewriting.rewrite(user, edit db, book_id, id, seen, people, listed)

@@ -442,3 +442,27 @@ test "an untouched editor follows a rewrite, even in the field that has the focu
     expect written(home)[..2] == ["1200 g", "4 tsp"]
   })
 }
+
+test "an amount that was being settled for the old size is refused" with scenarios, test_tabs {
+  play(() => {
+    home = with_stock()
+
+    // A rewrite leaves no mark on a line that starts from 0.
+    home.edit_recipe(it => it.lines[1].amount = of(each("1", "0")))
+    tab = home.open_recipe(home.bo)
+    tab.click("Settle Chili")
+    tab.type("Chili", "1½")
+    home.ann.send(rewriting_for(home, 6))
+    rewritten = home.recipe()
+    wait(5s)
+    for _ in 0..3 { tab.click("Write it in") }
+    expect tab.is_visible(too_late) and home.recipe() == rewritten
+
+    tab.click("Cancel")
+    tab.click("Settle Chili")
+    expect tab.value("Chili") == "{rewritten.lines[1].amount else of("0")}"
+    tab.type("Chili", "4½")
+    tab.click("Write it in")
+    expect tab.is_visible("Chili: settled at 4½ tsp.")
+  })
+}

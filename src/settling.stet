@@ -8,6 +8,7 @@ import ./state { Settlement, State }
 import ./tasted_lines
 
 // The amount needn't fit the verdicts, since a compromise is the way out when none does.
+// `begun_after` is how many rewrites the recipe had had when the form opened.
 export mutation settle(
   user: User,
   edit db: State,
@@ -16,14 +17,17 @@ export mutation settle(
   recipe_id: Text,
   seen: Seen<Line>,
   amount: Amount,
+  begun_after: Int = 0,
 ) {
   partner = access.partner(db, user, book_id)
   var saved = partner.recipe(db, recipe_id)
+  too_late = saved.recipe.why_too_late(begun_after)
   edit line = saved.recipe.lines[position(saved.recipe, seen.value.id)]
   if not line.is_adjusting {
     fail calls.invalid("“{line.name}” is no longer being adjusted.")
   }
 
+  if too_late is some(reason) { fail calls.invalid(reason) }
   seen.check_unchanged(line)
 
   line = Line { ..line, amount, is_adjusting: false }

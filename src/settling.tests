@@ -8,7 +8,9 @@ import ./main { play }
 import ./recipes { Kitchen, kitchen }
 
 pub fn settling_at(home: Kitchen, amount: Str) -> calls.ExportCall<()> {
-  Server.settling.settle(home.book, home.chili, Seen.of(home.recipe().lines[1]), of(amount))
+  recipe = home.recipe()
+  seen = Seen.of(recipe.lines[1])
+  Server.settling.settle(home.book, home.chili, seen, of(amount), recipe.rewrites())
 }
 
 pub fn reopening(home: Kitchen) -> calls.ExportCall<()> {

@@ -12,6 +12,12 @@ pub view ProgressCard(book: Text, recipe_id: Text, progress: Progress) {
   live line = progress.line
   live decision = calls.deciding_on(@line)
   var is_settling = false
+  var begun_after = 0
+
+  fn begin_settling() {
+    @is_settling = true
+    @begun_after = progress.written_for.growth?.rewrites else 0
+  }
 
   <article class="card stack progress" class.agreed={progress.suggestion?.reason == :agreed}>
     <div class="top">
@@ -21,7 +27,7 @@ pub view ProgressCard(book: Text, recipe_id: Text, progress: Progress) {
     <RangeChart progress={progress}/>
     <div class="bottom">
       <p class="why">{wording.explanation(progress)}</p>
-      <button aria-label="Settle {@line.name}" on.click={@is_settling = true}>
+      <button aria-label="Settle {@line.name}" on.click={begin_settling()}>
         <Icon name={icons.pen_line}/>"Settle"
       </button>
     </div>
@@ -32,7 +38,7 @@ pub view ProgressCard(book: Text, recipe_id: Text, progress: Progress) {
         on.settle={
           size = if progress.batch.people == serves { "" } else { " for {serves}" }
           news = "{@line.name}: settled at {@line.unit.show(value)}{size}."
-          await Server.settling.settle(book, recipe_id, @decision.seen, value)
+          await Server.settling.settle(book, recipe_id, @decision.seen, value, @begun_after)
           toasts.show(news, kind: :success)
         }
         on.close={@is_settling = false}
