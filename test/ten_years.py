@@ -1,5 +1,5 @@
 #!/usr/bin/env python3
-"""Runs the built server on the largest recipe, the costliest edits and ten years of daily meals."""
+"""Runs the built server on the largest recipe, the costliest edits and rewrites, and ten years of daily meals."""
 import contextlib
 import datetime
 import http.client
@@ -66,6 +66,14 @@ def record(ann, book, recipe_id, recipe, day, amount, people=2):
     return ann.call("cooking/record", book_id=book, recipe_id=recipe_id, seen=recipe, new=new)
 
 
+def rewrite(ann, book, recipe_id, people, amount):
+    """Every line has to come to `amount`."""
+    recipe = ann.call("recipes/page", book_id=book, id=recipe_id)["recipe"]
+    listed = [each | {"amount": str(amount)} for each in recipe["lines"]]
+    ann.call("rewriting/rewrite", book_id=book, id=recipe_id, seen=recipe, people=people, listed=listed)
+    return ann.call("recipes/page", book_id=book, id=recipe_id)["recipe"]
+
+
 def cook_the_largest_recipe(ann, book):
     lines = [line(number, "🌶" * 78 + f"{number:02}") for number in range(100)]
     recipe = {"title": "🍲" * 80, "note": "🧂" * 500, "lines": lines, "method": "🥄" * 10_000}
@@ -73,6 +81,7 @@ def cook_the_largest_recipe(ann, book):
     ann.call("recipes/update", book_id=book, id=recipe_id, change={"was": recipe, "now": recipe})
     meal = record(ann, book, recipe_id, recipe, 0, 9999)
     assert len(ann.call("meals/page", book_id=book, id=meal)["summary"]["tried"]) == 100
+    assert rewrite(ann, book, recipe_id, 24, amount=12)["serves"] == 24
 
 
 def cook_the_furthest_sizes(ann, book):
@@ -90,6 +99,22 @@ def cook_the_furthest_sizes(ann, book):
     answers = ann.call("adjusting/progress", book_id=book, recipe_id=recipe_id)
     ends = {"above": {"thousandths": 416_625}, "below": {"thousandths": 239_976_000}}
     assert [(it["overlap"], it["suggestion"]["amount"]) for it in answers] == [(ends, "9999")] * 100
+
+
+def rewrite_again_and_again(ann, book):
+    """Relabels and rewrites until the pot's size has over 5,000 digits."""
+    recipe = {"title": "Porridge for giants", "lines": [line(1, "Oats") | {"amount": "0"}]}
+    recipe_id = ann.call("recipes/add", book_id=book, recipe=recipe)
+    for _ in range(3_700):
+        change = {"was": recipe, "now": recipe | {"serves": 1}}
+        ann.call("recipes/update", book_id=book, id=recipe_id, change=change)
+        recipe = rewrite(ann, book, recipe_id, 24, amount=0)
+    for day, verdict in [(1, "too_little"), (2, "too_much")]:
+        meal = record(ann, book, recipe_id, recipe, day, amount=day, people=2)
+        ann.call("cooking/judge", book_id=book, meal_id=meal, line_id=1, verdict=verdict)
+    rewrite(ann, book, recipe_id, 6, amount=0)
+    [oats] = ann.call("adjusting/progress", book_id=book, recipe_id=recipe_id)
+    assert oats["suggestion"]["amount"] == "4½", oats["suggestion"]
 
 
 def edit(ann, book, recipe_id, recipe, lines):
@@ -187,6 +212,7 @@ def cook_for_ten_years(ann, book):
         ann.call("cooking/judge", book_id=book, meal_id=meals[day], line_id=1, verdict=verdict)
     retyped = {"was": recipe, "now": recipe | {"lines": [line(2, "oats")]}}
     ann.call("recipes/update", book_id=book, id=recipe_id, change=retyped)
+    rewrite(ann, book, recipe_id, 6, amount=3)
     return recipe_id
 
 
@@ -200,6 +226,7 @@ def main():
         cook_the_largest_recipe(ann, book)
         mischief = ann.call("books/start", title="Mischief")
         cook_the_furthest_sizes(ann, mischief)
+        rewrite_again_and_again(ann, mischief)
         retype_every_line(ann, mischief)
         edit_in_every_way(ann, mischief)
         edit_with_many_owned_names(ann, mischief)
@@ -209,7 +236,7 @@ def main():
         ann.call("account/sign_in", **login)
         started = time.monotonic()
         [oats] = ann.call("adjusting/progress", book_id=book, recipe_id=porridge)
-        assert oats["suggestion"]["amount"] == "1805", oats["suggestion"]
+        assert oats["suggestion"]["amount"] == "5415", oats["suggestion"]
         assert len(ann.call("meals/diary", book_id=book)) == DAYS + 1
         print(f"The suggestion and the diary took {time.monotonic() - started:.2f} s.")
 
