@@ -12,9 +12,9 @@ pub fn Batch.single(serves: People, growth: Growth? = none) -> Batch {
   Batch { people: serves, serves, growth }
 }
 
-// How often a recipe has been rewritten, which has made its pot `top / bottom` of what it first was.
-// A recipe that never has been has none. Serves can be corrected between rewrites, so their batches
-// needn't cancel out, and no Int is large enough.
+// How often a recipe has been rewritten, which has made its pot `top / bottom` of what it first
+// was. A recipe that never has been has none. Serves can be corrected between rewrites, so their
+// batches needn't cancel out, and no Int is large enough.
 pub data Growth { rewrites: Int, top: Factor, bottom: Factor }
 
 // The growth of a recipe that's rewritten for this batch.
@@ -48,7 +48,10 @@ pub spec fn grown_by(factor: Factor?) -> Int {
 }
 
 pub fn Batch.is_same_size(self, other: Batch) -> Bool {
-  if @growth == other.growth { return Int(@people) * other.serves == Int(other.people) * @serves }
+  if @growth == other.growth {
+    return Int(@people) * other.serves == Int(other.people) * @serves
+  }
+
   @top().mul(other.bottom()) == other.top().mul(@bottom())
 }
 

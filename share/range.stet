@@ -66,8 +66,17 @@ pub fn Limits.narrowed(self, tastings: [Tasting], unit: Unit) -> Limits {
   }
 
   var limits = copy self
-  for tasting in tastings {
+  for at, tasting in tastings {
+    invariant every batch: Batch {
+      every n in 0..=most {
+        limits.hold(n, unit, batch)
+          == (@hold(n, unit, batch) and respects(n, tastings[..at], unit, batch))
+      }
+    }
+
     tasted = tasting.portion()
+    proof scaling.is_ordered(tasted, limits.above else tasted, unit)
+    proof scaling.is_ordered(tasted, limits.below else tasted, unit)
     if tasting.verdict is :too_little
         and (limits.above is not some(low) or tasted.compare(low, unit) > 0) {
       limits.above = tasted

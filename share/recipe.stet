@@ -115,8 +115,8 @@ pub fn Recipe.rewritten_for(self, people: People) -> Recipe {
   Recipe { ..@scaled_for(people), serves: people, growth: @batch_for(people).as_growth() }
 }
 
-// Says why an edit to the lines or Serves that began after so many rewrites can't be saved now, or is
-// none if it can.
+// Says why an edit to the lines or Serves that began after so many rewrites can't be saved now, or
+// is none if it can.
 pub fn Recipe.why_too_late(self, begun_after: Int?) -> Text? {
   if (try begun_after) == @rewrites() { return none }
   "The recipe has been rewritten since you began this change, and now serves {@serves}. Your change was for its old size, so it can't be saved."

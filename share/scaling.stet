@@ -14,7 +14,9 @@ pub fn Portion.compare(self, other: Portion, unit: Unit) -> Int {
   spec over = excess(@amount.thousandths, @batch, other.amount, other.batch, unit)
   claim (result > 0) == (over > 0) and (result < 0) == (over < 0)
 
-  @amount.thousandths * per_thousandth - Exact(other, unit, @batch).parts
+  exact = Exact(other, unit, @batch)
+  proof whole_sides(@amount.thousandths, exact.parts, other.amount, other.batch, @batch, unit)
+  @amount.thousandths * per_thousandth - exact.parts
 }
 
 // Comparing and rounding only ask which side of a whole, a half, or 2% off a whole thousandth an
@@ -27,6 +29,14 @@ const per_thousandth = 2 * notches
 pub type Exact { parts: Int, unit: Unit } where 0 <= parts <= off_the_scale * per_thousandth
 
 pub fn Exact.new(portion: Portion, unit: Unit, shown: Batch) -> Exact {
+  claim result.is_of(portion, unit, shown)
+  claim every n in 0..=most {
+    (n > result.floor()) == (excess(n, shown, portion.amount, portion.batch, unit) > 0)
+      and (n < result.ceil()) == (excess(n, shown, portion.amount, portion.batch, unit) < 0)
+  } by {
+    whole_sides(n, result.parts, portion.amount, portion.batch, shown, unit)
+  }
+
   Portion { amount, batch } = portion
   if unit.is_time_or_heat() {
     Exact { parts: amount.thousandths * per_thousandth, unit }
@@ -39,15 +49,25 @@ pub fn Exact.new(portion: Portion, unit: Unit, shown: Batch) -> Exact {
 
 // For two batches with no rewrite between them.
 fn parts_within(amount: Amount, from: Batch, shown: Batch) -> Int {
+  proved require from.growth == shown.growth
+  claim stands_for(result, amount, from, shown, :gram)
+
   top = amount.thousandths * notches * from.serves * shown.people
   bottom = Int(from.people) * shown.serves
+  proof divides(top, bottom)
+  proof expands(top / bottom * 2 + min(top % bottom, 1), top, bottom, common_factor(shown))
+  proof cancels(shown, from, :gram)
   top / bottom * 2 + min(top % bottom, 1)
 }
 
 // For any two batches. All that's off the scale is alike, since it's far more than any Amount.
 fn parts_across(amount: Amount, from: Batch, shown: Batch) -> Int {
+  claim stands_for(result, amount, from, shown, :gram)
+
   top = Nat.from_u64(u64(amount.thousandths * notches)).mul(shown.top().mul(from.bottom()))
-  found = top.div_rem(from.top().mul(shown.bottom())) else panic("no pot is empty")
+  bottom = from.top().mul(shown.bottom())
+  found = top.div_rem(bottom) else panic("no pot is empty")
+  proof divides(top.value(), bottom.value())
   if found.quotient.to_u64() is some(whole) and whole < off_the_scale * notches {
     return Int(whole) * 2 + if found.remainder.is_zero() { 0 } else { 1 }
   }
@@ -104,9 +124,18 @@ pub fn Exact.rounded(self, lowest: Thousandths, highest: Thousandths) -> Amount 
 pub fn scaled(written: Amount, unit: Unit, batch: Batch) -> Amount? {
   spec single = Batch { people: 1, serves: 1, growth: batch.growth }
   claim (result is none) == (excess(most, batch, written, single, unit) < 0)
+  claim (result is none)
+    == (not unit.is_time_or_heat() and written.thousandths * batch.people > most * batch.serves)
   claim result is not some(it) or is_rounding(it, batch, written, single, unit)
 
-  if unit.is_time_or_heat() or batch.people == batch.serves { return written }
-  exact = Exact { parts: parts_within(written, Batch.single(1), batch), unit }
-  if exact.ceil() > most { none } else { exact.rounded(0, most) }
+  if unit.is_time_or_heat() { return written }
+  proof cancels(batch, single, unit)
+  if batch.people == batch.serves { return written }
+  exact = Exact { parts: parts_within(written, Batch.single(1, growth: batch.growth), batch), unit }
+  proof whole_sides(most, exact.parts, written, single, batch, unit)
+  if exact.ceil() > most { return none }
+  amount = exact.rounded(0, most)
+  proof rounds(amount, exact, Portion { amount: written, batch: single }, unit, batch)
+  proof scales_order(batch.people, batch.serves, common_factor(batch))
+  amount
 }

@@ -95,6 +95,10 @@ spec fn both_liked(one: Tasting, second: [Tasting], unit: Unit) -> Bool {
   }
 }
 
+spec fn are_equal(one: Portion, other: Portion, unit: Unit) -> Bool {
+  excess(one.amount.thousandths, one.batch, other.amount, other.batch, unit) == 0
+}
+
 // Whether its exact proportion fits the verdicts, isn't past 9999, and needn't be rounded to 0.
 spec fn can_suggest(
   liked: Tasting,
@@ -118,7 +122,9 @@ type Search {
   limits: Limits,
   overlap: Range,
 }
-  claim @overlap == @limits.at(@unit, @shown)
+  claim every n in 0..=most {
+    (@overlap.lowest() <= n <= @overlap.highest()) == @limits.hold(n, @unit, @shown)
+  }
 
 fn Search.choose(self) -> Suggestion {
   require not @overlap.is_empty()
@@ -131,10 +137,32 @@ fn Search.choose(self) -> Suggestion {
   }
 
   claim every one in @first {
-    if both_liked(one, @second, @unit) and @fits(one.portion()) { result.reason is :agreed }
+    if both_liked(one, @second, @unit) and @may_offer(one.portion()) { result.reason is :agreed }
+  }
+
+  claim if result.reason is :agreed | :liked {
+    any one in @first + @second {
+      one.verdict is :right
+        and @may_offer(one.portion())
+        and is_near(result.amount, @shown, one.amount, one.batch, @unit)
+    }
+  }
+
+  claim if result.reason is :as_written {
+    @may_offer(@written) and is_near(result.amount, @shown, @written.amount, @written.batch, @unit)
   }
 
   (firsts, seconds) = (@liked_by(@first), @liked_by(@second))
+  prove every one in @first {
+    every other in @second {
+      if are_equal(one.portion(), other.portion(), @unit) and @may_offer(one.portion()) {
+        @may_offer(other.portion())
+      }
+    }
+  } by {
+    @fit_alike(one.portion(), other.portion())
+  }
+
   if @last_shared(firsts, seconds) is some(shared) {
     return Suggestion { amount: @amount_of(shared), reason: :agreed }
   }
@@ -159,7 +187,7 @@ fn Search.choose(self) -> Suggestion {
 fn Search.liked_by(self, tastings: [Tasting]) -> List<Portion> {
   claim every portion: Portion {
     result.has(portion)
-      == (@fits(portion)
+      == (@may_offer(portion)
         and any it in tastings { it.verdict is :right and it.portion() == portion })
   }
 
@@ -168,22 +196,66 @@ fn Search.liked_by(self, tastings: [Tasting]) -> List<Portion> {
 
 // The last of `firsts` that's in exact proportion to one of `seconds`.
 fn Search.last_shared(self, firsts: [Portion], seconds: [Portion]) -> Portion? {
+  claim if result is some(it) {
+    firsts.has(it) and any other in seconds { are_equal(it, other, @unit) }
+  } else {
+    every one in firsts {
+      every other in seconds { not are_equal(one, other, @unit) }
+    }
+  }
+
   // This saves comparing every pair.
-  places = Set.of(seconds.map(it => @here(it)))
+  placed = seconds.map(it => @here(it))
+  places = Set.of(placed)
+  prove every i, other in seconds {
+    placed[i].is_of(other, @unit, @shown) and places.has(placed[i])
+  }
+
+  prove every one in firsts {
+    every i, other in seconds {
+      every here: Exact {
+        if are_equal(one, other, @unit) and here.is_of(one, @unit, @shown) { places.has(here) }
+      }
+    }
+  } by {
+    scaling.land_together(one, here, other, placed[i], @unit, @shown)
+  }
+
   firsts.last_where(
     one => places.has(@here(one)) and seconds.any(other => one.compare(other, @unit) == 0)
   )
 }
 
+spec fn Search.may_offer(self, portion: Portion) -> Bool {
+  @limits.hold(portion.amount.thousandths, @unit, portion.batch)
+    and excess(most, @shown, portion.amount, portion.batch, @unit) >= 0
+    and (portion.amount.thousandths == 0 or @overlap.highest() > 0)
+}
+
 fn Search.fits(self, portion: Portion) -> Bool {
+  claim result == @may_offer(portion)
+
   @limits.has(portion, @unit)
     and @here(portion).ceil() <= most
     and (portion.amount.thousandths == 0 or @overlap.highest() > 0)
 }
 
+proof fn Search.fit_alike(self, one: Portion, other: Portion) {
+  require are_equal(one, other, @unit) and @may_offer(one)
+  claim @may_offer(other)
+
+  scaling.is_ordered(one, other, @unit)
+  scaling.is_ordered(one, @limits.above else one, @unit)
+  scaling.is_ordered(other, @limits.above else one, @unit)
+  scaling.is_ordered(one, @limits.below else one, @unit)
+  scaling.is_ordered(other, @limits.below else one, @unit)
+  scaling.is_kept(one.amount, one, @unit, @shown)
+  scaling.is_kept(other.amount, other, @unit, @shown)
+}
+
 // Nothing is rounded in a batch that it was written or tasted in, whoever tasted it there.
 fn Search.amount_of(self, portion: Portion) -> Amount {
-  require @fits(portion) and not @overlap.is_empty()
+  proved require @may_offer(portion) and not @overlap.is_empty()
   claim @overlap.has(result) and is_near(result, @shown, portion.amount, portion.batch, @unit)
   claim every it in @first {
     if it.portion() == portion { is_rounding(result, @shown, it.amount, it.batch, @unit) }
@@ -191,11 +263,20 @@ fn Search.amount_of(self, portion: Portion) -> Amount {
 
   exact = @here(portion)
   whole = Amount { thousandths: exact.floor() }
+  prove (exact.floor() == exact.ceil())
+    == are_equal(Portion { amount: whole, batch: @shown }, portion, @unit)
+  proof scaling.is_ordered(Portion { amount: whole, batch: @shown }, portion, @unit)
   is_known = @is_unchanged(@written, whole)
     or @first.any(it => @is_unchanged(it.portion(), whole))
     or @second.any(it => @is_unchanged(it.portion(), whole))
+  proof scaling.is_ordered(portion, @limits.above else portion, @unit)
+  proof scaling.is_ordered(portion, @limits.below else portion, @unit)
+  proof scaling.is_kept(whole, portion, @unit, @shown)
   if is_known and exact.floor() == exact.ceil() { return whole }
-  exact.rounded(@overlap.lowest(), @overlap.highest())
+  amount = exact.rounded(@overlap.lowest(), @overlap.highest())
+  proof scaling.rounds(amount, exact, portion, @unit, @shown)
+  proof scaling.is_kept(amount, portion, @unit, @shown)
+  amount
 }
 
 // Whether a portion is this amount, both in its own batch and in the one that's shown.

@@ -36,7 +36,8 @@ export mutation record(
   claim if succeeds {
     db.stored_meal(book_id, result) is some(it)
       and (it.recipe_id, it.day, it.cook_id, it.note) == (recipe_id, new.day, user.id, new.note)
-      and it.batch() == Batch { people: new.people, serves: seen.value.serves, growth: seen.value.growth }
+      and it.batch()
+        == Batch { people: new.people, serves: seen.value.serves, growth: seen.value.growth }
       and is_cooked_with(it.cooked, seen.value, new.people, new.used)
   }
 

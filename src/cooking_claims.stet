@@ -38,8 +38,9 @@ spec fn has_every_amount(recipe: Recipe, used: [Used]) -> Bool {
 // being adjusted.
 spec fn is_cooked_with(cooked: Recipe, recipe: Recipe, people: People, used: [Used]) -> Bool {
   cooked == Recipe { ..recipe, lines: cooked.lines }
-    and cooked.lines
-      == recipe.lines.map(line => as_used(line, Batch { people, serves: recipe.serves, growth: recipe.growth }, used))
+    and cooked.lines == recipe.lines.map(
+      line => as_used(line, Batch { people, serves: recipe.serves, growth: recipe.growth }, used)
+    )
 }
 
 spec fn as_used(line: Line, batch: Batch, used: [Used]) -> Line {

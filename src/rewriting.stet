@@ -1,8 +1,9 @@
 // Writing the same dish out for another number of people.
 import calls { Seen }
 import server/backend { User }
-import ../share/batch { People }
+import ../share/batch { Batch, People }
 import ../share/recipe { Line, Recipe }
+import ../share/scaling
 import ./access
 import ./state { SavedRecipe, State }
 
@@ -17,6 +18,39 @@ export mutation rewrite(
   people: People,
   listed: List<Line>,
 ) {
+  spec was = (old db).stored_recipe(book_id, id)
+
+  // It's accepted just when a partner confirms the recipe as it stands, for another size.
+  claim succeeds
+    == ((old db).is_partner(book_id, user.id)
+      and was?.recipe == seen.value
+      and people != seen.value.serves
+      and seen.value.can_be_for(people)
+      and listed == seen.value.lines.map(line => as_scaled(line, seen.value, people)))
+
+  // It saves what was listed, and nothing else changes, not even who settled what.
+  claim if succeeds {
+    was is some(before)
+      and db.stored_recipe(book_id, id) is some(after)
+      and after.recipe
+        == Recipe { ..before.recipe, serves: people, lines: listed, growth: after.recipe.growth }
+      and identical(after, SavedRecipe { ..before, recipe: after.recipe })
+  }
+
+  claim if fails { identical(db, old db) }
+
+  // The store never lowers this count, so `seen` can't match the recipe again.
+  claim if succeeds {
+    db.stored_recipe(book_id, id)?.recipe.rewrites() == seen.value.rewrites() + 1
+  }
+
+  // Cooking for any number takes the pot that it did before, so every verdict means what it did.
+  claim if succeeds and db.stored_recipe(book_id, id) is some(after) {
+    every n: People {
+      scaling.are_same_pot(after.recipe.batch_for(n), seen.value.batch_for(n))
+    }
+  }
+
   partner = access.partner(db, user, book_id)
   saved = partner.recipe(db, id)
   seen.check_unchanged(
@@ -32,4 +66,10 @@ export mutation rewrite(
   }
 
   partner.save_recipe(edit db, id, SavedRecipe { ..saved, recipe })
+}
+
+spec fn as_scaled(line: Line, recipe: Recipe, people: People) -> Line {
+  written = line.amount else return line
+  batch = Batch { people, serves: recipe.serves, growth: recipe.growth }
+  Line { ..line, amount: scaling.scaled(written, line.unit, batch) }
 }

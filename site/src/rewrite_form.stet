@@ -63,7 +63,8 @@ Change is fields.Fields
 
 // `listed` has each of the recipe's lines as it will be.
 view Changes(recipe: Recipe, people: People, listed: [Line]) {
-  live rows = listed.filter(it => it.amount is not none and not it.unit.is_time_or_heat())
+  live rows = listed
+    .filter(it => it.amount is not none and not it.unit.is_time_or_heat())
     .map(line => Change {
       id: "{line.id}",
       name: line.name,
