@@ -1,7 +1,7 @@
 # Notes
 
 ## Open questions
-None.
+- Should a line that's being adjusted be rewritten to a rounded amount that a verdict only just allows? If ⅓ cup for 2 was too little, Cook for 6 suggests 1½ cups. Rewritten for 6, the recipe's own amount is 1 cup, which is more than 0.999, and so is suggested until someone judges it. That follows the ticket's "the rounded amount is what the recipe says".
 
 ## Rules that always hold
 Who may do what:
@@ -69,7 +69,7 @@ Sizes:
 - A meal's page lists its ingredients, ranges and suggestions at its own batch, even if Serves has changed since, or the recipe has been rewritten.
 - An amount that was called right, or the recipe's own, is rounded only as far as still fits. It isn't suggested at a size where it's past 9999, or where only 0 fits.
 - A third is 0.333, so ⅓ tsp for 2 is a little less than 1 tsp for 6. The end of a range is shown to the thousandth, and isn't rounded to a measure.
-- A verdict can come to more than 9999 at a larger size. If that takes a middle past 9999, the suggestion is 9999.
+- A verdict can come to more than 9999 at a larger size. If that takes a middle past 9999, the suggestion is 9999. Past 576 times that, which only rewrites can bring about, a chart shows it as “5759424+”.
 - A mark or a warning about another batch tells what was really used, and for how many.
 - Settling is always for the number that the recipe serves.
 

@@ -1,6 +1,6 @@
 # Just Right for Two
 
-A couple's recipe book. They mark the amounts that they're still adjusting, such as the chili or the minutes in the oven. After a meal the cook records what was used, and each says too little, just right or too much. The app draws each one's remaining range and suggests what to try next, until one of them writes in a settled amount. Relatives can read the recipes. Anyone can cook one for 1 to 24 people, and a verdict on an ingredient counts in proportion at every size.
+A couple's recipe book. They mark the amounts that they're still adjusting, such as the chili or the minutes in the oven. After a meal the cook records what was used, and each says too little, just right or too much. The app draws each one's remaining range and suggests what to try next, until one of them writes in a settled amount. Relatives can read the recipes. Anyone can cook one for 1 to 24 people, and a verdict on an ingredient counts in proportion at every size. A partner can rewrite a recipe for the size that they usually cook, and its verdicts keep their proportion.
 
     stet run --watch    # serves it at http://127.0.0.1:8081, and needs Node 22.15 or later
 
@@ -9,11 +9,11 @@ Create an account with the code that `stet run` prints in place of mailing it. T
 **Typing another ingredient over a tasted line counts as renaming it,** so its verdicts stay with it. The app can't tell the two apart, so the editor reminds you that another ingredient needs a new line.
 
 Sizes have two limits:
-- **Retyping a recipe's amounts for a bigger pot doesn't rescale its verdicts,** even if you change Serves too, which only corrects the label. Use Cook for instead.
+- **Retyping a recipe's amounts for a bigger pot doesn't rescale its verdicts,** even if you change Serves too, which only corrects the label. Set Cook for and press Rewrite instead.
 - **Times never scale,** and nor does heat. A verdict on one counts as it is at every size, though a bigger pot may take longer.
 
 ## Books from earlier versions
-Books from before sizes open with the same suggestions. Their recipes serve 2, and their meals were for 2, at a batch of 1.
+Books from before sizes open with the same suggestions. Their recipes serve 2, and their meals were for 2, at a batch of 1. Books from before rewriting open as they were.
 
 Books from before the rule on names open with every meal and verdict, and a line that took another's place has all of that one's verdicts. That version let lines share names, so:
 - **Verdicts that counted toward several lines** now count toward one: the line that they were given on if it's there, or else the first that took them.
@@ -23,10 +23,10 @@ Books from before the rule on names open with every meal and verdict, and a line
 Back up first, since an earlier version won't open data that this one has added to.
 
 ## What's proved
-`stet prove --thorough` shows these for every input, taking Stet's store and sign-in on trust. The proofs end at what a query or a mutation returns, and at the functions in share/ that take it to another size. They say nothing of a call that panics. That each screen asks those for the right size is only tested.
+`stet prove --thorough` shows these for every input, taking Stet's store, sign-in and big integers on trust. The proofs end at what a query or a mutation returns, and at the functions in share/ that take it to another size. They say nothing of a call that panics. That each screen asks those for the right size is only tested.
 
 **Suggestions**
-- A line's suggestion obeys every verdict given under its name and unit at any saved meal of the recipe, and no verdict counts toward two lines. Both are proved of the reply that the page is sent, and the first of every size that the page can work out from it, whatever was edited and whichever version saved the book.
+- A line's suggestion obeys every verdict given under its name and unit at any saved meal of the recipe, and no verdict counts toward two lines. Both are proved of the reply that the page is sent, and the first of every size that the page can work out from it, whatever was edited or rewritten and whichever version saved the book.
 - A partner gets an answer for each line that's being adjusted, unless it's the second of one name in an old book. It has every verdict that either of them gave under its name, or on that line under a name that no adjusted line has now. It has no others, and none in another unit.
 - At every size, the suggestion is above every amount that those call too little, and below every one that they call too much. Ingredients count in exact proportion, and times and heat as they are. There's no suggestion exactly when no amount from 0 to 9999, in thousandths, fits at that size.
 - Each person's range and the overlap hold just the amounts that the verdicts leave at that size.
@@ -39,8 +39,14 @@ Back up first, since an earlier version won't open data that this one has added 
 - A written ingredient is scaled to within 2% or a thousandth of its exact proportion, and never to 0. It's unchanged at a batch of 1, and a time or heat always is. Which measure it's rounded to is only tested.
 - A size is refused exactly when it takes a written ingredient past 9999. That the message names the line is only tested.
 
+**Rewriting**
+- A rewrite is accepted exactly when a partner confirms the recipe as it's saved, for another size that isn't refused, and sends the lines that scaling gives. It saves those lines and that Serves, and leaves the rest of the recipe and who settled what as they were. One that's refused saves nothing. That the confirmation shows the lines that it sends is only tested.
+- One confirmation never scales a recipe twice. Each rewrite adds one to a count that's part of what was confirmed, and no mutation can lower that count.
+- Cooking for any number takes the same pot after a rewrite as before, so each verdict rules out the same amounts for that number. An edit can't change how far a recipe's pot has grown.
+- An edit is refused if it was made from the recipe as it was before a rewrite, or says that it was begun then. That the editor says so truly, and that settling is refused too, are only tested.
+
 **Editing a recipe**
-- An edit that's accepted is saved exactly as it was sent.
+- An edit that's accepted is saved exactly as it was sent, apart from its note of when it was begun.
 - A tasted line that stays is still the same line, whatever it's called, and keeps its unit.
 - A line becomes another only if it's untasted, and has a name that the other was tasted under or is on record as removed with. No other line in the recipe is then that line too.
 - A line that takes a name that was tasted under is, or becomes, an owner of that name. No other line that was tasted under it has stayed in the recipe.
@@ -57,7 +63,7 @@ Back up first, since an earlier version won't open data that this one has added 
 
 **Who may do and see what**
 - Only a book's partners can change its recipes, meals and verdicts. A partner is never replaced, and nobody gets in without an invitation, which only a partner can make. A relative who is removed has no invitation left.
-- When a relative or a stranger asks about a book or tries to change it, the reply or the refusal is the same whatever meals and verdicts there are. That holds at every size, since the page scales what it's sent and no query takes a size. Editing, settling, reopening or putting away a recipe copies nothing from them into it.
+- When a relative or a stranger asks about a book or tries to change it, the reply or the refusal is the same whatever meals and verdicts there are. That holds at every size, since the page scales what it's sent and no query takes a size. Editing, rewriting, settling, reopening or putting away a recipe copies nothing from them into it.
 - That covers the exports that src/privacy.stet lists: today, every query, and every mutation that names a book. It leaves out timing, and calls about a book of the relative's own, which are only tested. A relative can still draw conclusions from what the partners choose to write or settle.
 
 ## What's checked as it runs
@@ -68,11 +74,11 @@ The store checks every change against the rules in src/state.stet, and saves non
 
 - Who can see recipes and email addresses. The compiler checks that nothing but the store's rules can open a recipe, a meal or a verdict without passing the test of membership.
 - Reading and writing amounts, adding a recipe, settling, the diary, reminders, accounts, which addresses can be invited, and mail.
-- That edits and suggestions stay quick on the largest recipe, and that an edit writes little to the disk.
+- That edits and suggestions stay quick on the largest recipe, that a recipe still works after thousands of rewrites, and that an edit writes little to the disk.
 - All that the page shows, including the charts and which way a verdict's arrow points.
 
 ## Finding your way
-- share/ has amounts, ranges and suggestions, which the server and the page both use. scaling.stet takes an amount from one batch to another, and progress.stet works a line's search out for a size.
+- share/ has amounts, ranges and suggestions, which the server and the page both use. batch.stet says how large a pot is, even across rewrites, scaling.stet takes an amount from one batch to another, and progress.stet works a line's search out for a size.
 - src/ is the server. Start with state.stet and rules.stet for what's saved, and access.stet for who may see it. lineage.stet says which line a verdict counts toward, tasted_lines.stet holds edits to the rule on names, and old_lineage.stet reads what the version before saved. stored.stet and the files that end in _claims define the words that claims use.
 - site/src/ is the page, with a file for each screen.
 
