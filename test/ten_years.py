@@ -114,7 +114,8 @@ def rewrite_again_and_again(ann, book):
         ann.call("cooking/judge", book_id=book, meal_id=meal, line_id=1, verdict=verdict)
     rewrite(ann, book, recipe_id, 6, amount=0)
     [oats] = ann.call("adjusting/progress", book_id=book, recipe_id=recipe_id)
-    assert oats["suggestion"]["amount"] == "4½", oats["suggestion"]
+    ends = {"above": {"thousandths": 3_000}, "below": {"thousandths": 6_000}}
+    assert (oats["overlap"], oats["suggestion"]["amount"]) == (ends, "5"), oats["overlap"]
 
 
 def edit(ann, book, recipe_id, recipe, lines):
