@@ -143,7 +143,7 @@ fn set_up_family(name: Str) -> Customer {
 
   home.ann.send(Server.invitations.accept(others[0], Seen.of(Role.relative)))
   home.ann.send(rewriting_for(home, 4))
-  home.edit_recipe(it => it.method = "Stir it well, {name}.")
+  home.edit_recipe(it => it = Recipe { ..it, serves: 3, begun_after: 1 })
   Customer {
     people: [home.ann, home.bo, copy relative],
     refused: [
