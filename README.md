@@ -23,48 +23,55 @@ Books from before the rule on names open with every meal and verdict, and a line
 Back up first, since an earlier version won't open data that this one has added to.
 
 ## What's proved
-`stet prove --thorough` shows these for every input, taking Stet's store, sign-in and big integers on trust. The proofs end at what a query or a mutation returns, and at the functions in share/ that take it to another size. They say nothing of a call that panics. That each screen asks those for the right size is only tested.
+`stet prove --thorough` shows these for every input, taking Stet's store, sign-in and big integers on trust. They cover what the server saves and answers, and the sums that take an answer to another size. They say nothing of a call that panics.
+
+Two gaps are shared by all of these rules:
+- **The screens are only tested.** That includes reading what you type or paste, asking for the right size, and showing the answer.
+- **The rules go by a line's amount and unit, and not by what its words mean.** A time or heat is a line whose unit is minutes, hours, °C or °F, and any other amount is scaled. A number in a line's name never is. So check the amount and unit of each line that you paste.
+
+A line is *tasted* once it has been adjusted at a saved meal. Two lines have the same name only if they also have the same unit.
 
 **Suggestions**
-- A line's suggestion obeys every verdict given under its name and unit at any saved meal of the recipe, and no verdict counts toward two lines. Both are proved of the reply that the page is sent, and the first of every size that the page can work out from it, whatever was edited or rewritten and whichever version saved the book.
+- At every size, a line's suggestion obeys every verdict given under its name and unit in that recipe, whatever was edited or rewritten since, and whichever version saved the book. No verdict counts toward two lines.
 - A partner gets an answer for each line that's being adjusted, unless it's the second of one name in an old book. It has every verdict that either of them gave under its name, or on that line under a name that no adjusted line has now. It has no others, and none in another unit.
-- At every size, the suggestion is above every amount that those call too little, and below every one that they call too much. Ingredients count in exact proportion, and times and heat as they are. There's no suggestion exactly when no amount from 0 to 9999, in thousandths, fits at that size.
+- At every size, the suggestion is above every amount that those verdicts call too little, and below every one that they call too much. It may clear one by just a thousandth, as 0.999 tsp does if 1 tsp was too much. Ingredients count in exact proportion, and times and heat as they are. There's no suggestion exactly when no amount from 0 to 9999, in thousandths, fits at that size.
 - Each person's range and the overlap hold just the amounts that the verdicts leave at that size.
-- An amount is found right for both only if both called one proportion right. If nothing rules that proportion out, it is found, at any size where it isn't past 9999 and some amount above 0 fits. Otherwise, if the overlap has two ends, the suggestion is in its middle half, or is 9999 if that half lies beyond.
-- An amount that was called right, or the recipe's own, is suggested as such only if its exact proportion fits. Rounding moves it by at most 2%, or by less than a thousandth, and never to 0. That it isn't rounded at a batch that it was written or tasted at is only tested.
+- The app says that an amount is right for you both only if you both called the same proportion right. If you did and nothing rules it out, the app says so, at any size where it isn't past 9999 and some amount above 0 fits.
+- Otherwise, if the overlap has two ends, the suggestion is in its middle half, or is 9999 if that half lies beyond.
+- An amount that was called right, or the recipe's own, is suggested for that reason only if its exact proportion fits. Rounding moves it by at most 2%, or by less than a thousandth, and never to 0. That it isn't rounded at the size that it was written or tasted at is only tested.
 - A meal's page pairs a tasted amount only with a line that its verdicts count toward. That it finds such a line, and shows that line's suggestion, is only tested.
 - The order of the verdicts, the names beside the ranges, the kitchen measure, and the choice within an overlap that has an open end are only tested.
 
 **Scaling**
-- A written ingredient is scaled to within 2% or a thousandth of its exact proportion, and never to 0. It's unchanged at a batch of 1, and a time or heat always is. Which measure it's rounded to is only tested.
+- A written ingredient is scaled to within 2% or a thousandth of its exact proportion, and never to 0. It's unchanged for the number that the recipe serves, and a time or heat always is. Which measure it's rounded to is only tested.
 - A size is refused exactly when it takes a written ingredient past 9999. That the message names the line is only tested.
 
 **Rewriting**
-- A rewrite is accepted exactly when a partner confirms the recipe as it's saved, for another size that isn't refused, and sends the lines that scaling gives. It saves those lines and that Serves, and leaves the rest of the recipe and who settled what as they were. One that's refused saves nothing. That the confirmation shows the lines that it sends is only tested.
-- One confirmation never scales a recipe twice. Each rewrite adds one to a count that's part of what was confirmed, and no mutation can lower that count.
-- Cooking for any number takes the same pot after a rewrite as before, so each verdict rules out the same amounts for that number. An edit can't change how far a recipe's pot has grown.
-- An edit is refused if it was made from the recipe as it was before a rewrite, or says that it was begun then. That the editor says so truly, and that settling is refused too, are only tested.
+- A rewrite is accepted exactly when a partner confirms the recipe as it's saved, for another size that isn't refused, and sends the lines that scaling gives. It saves those lines and that Serves, and leaves the rest of the recipe and who settled what as they were. One that's refused saves nothing. That the confirmation lists those same lines is only tested.
+- One confirmation never scales a recipe twice, even if the recipe is later put back as it was.
+- For any number of people, each verdict rules out the same amounts after a rewrite as before, and no edit can undo or fake a rewrite. The written amounts are rounded, though, so they and the suggestion can change: 100 g for 3, rewritten for 1, is then 99 g for 3.
+- An edit to the lines or Serves that was begun before a rewrite is refused. What's proved is that the server refuses one that's sent as begun then, or with the recipe as it was then. That the editor notices when an edit began is only tested, and it doesn't count text that's still in Paste a list. Refusing a Settle form from before a rewrite is only tested too.
 
 **Editing a recipe**
 - An edit that's accepted is saved exactly as it was sent, apart from its note of when it was begun.
 - A tasted line that stays is still the same line, whatever it's called, and keeps its unit.
-- A line becomes another only if it's untasted, and has a name that the other was tasted under or is on record as removed with. No other line in the recipe is then that line too.
-- A line that takes a name that was tasted under is, or becomes, an owner of that name. No other line that was tasted under it has stayed in the recipe.
+- A line takes a removed line's place, and its verdicts, only if it's untasted itself and has a name that the removed one was tasted under, or is on record as having last had. Two lines never take the same place.
+- If you give a line a name that was tasted under, it's either the line that was tasted or takes that one's place. It can't have the name while another line that was tasted under it is still in the recipe.
 - Adding or editing a recipe leaves no adjusted line sharing its name and unit, and a settled line isn't adjusted again while it does.
-- No mutation can change a tasted line's own unit, or record a meal in other units than its recipe's.
+- Nobody can change a tasted line's own unit, or record a meal in other units than its recipe's.
 - The rest of the rule on names is only tested, against a model of it: that valid edits are accepted, that a removed line's last name is recorded and brings its verdicts back, and that a tasted line that isn't being adjusted keeps its present name to itself. The messages, and converting what the version before saved, are only tested too.
 
 **Meals and verdicts**
-- A meal is accepted exactly when a partner records it from the current recipe, with every adjusted amount, and the recipe isn't put away, the day has come, its size isn't refused, and it isn't a repeat for that number. It's saved with the number, amounts, day and note that were sent, its batch, the other lines scaled to that batch, and its sender as cook.
+- A meal is accepted exactly when a partner records it from the current recipe, with every adjusted amount, and the recipe isn't put away, the day has come, its size isn't refused, and it isn't a repeat for that number. It's saved with the number, amounts, day and note that were sent, the other lines scaled for that number, and its sender as cook.
 - A verdict is accepted exactly when a partner gives it on an amount that was being adjusted at a saved meal. It's saved or taken back as it was sent, and no other verdict changes.
-- No mutation can give, change or remove someone else's verdict, or remove a meal and leave a verdict on it.
-- No mutation can edit a meal, its number or its batch, and one that changes a recipe touches no meal or verdict.
+- Nobody can give, change or remove someone else's verdict, or remove a meal and leave a verdict on it.
+- A saved meal is never edited, and nor is its size. Changing a recipe touches no meal or verdict. That a meal's page and the diary give it back as it was saved is only tested.
 - Removing a meal works only for its cook. That the cook can do it is only tested.
 
 **Who may do and see what**
-- Only a book's partners can change its recipes, meals and verdicts. A partner is never replaced, and nobody gets in without an invitation, which only a partner can make. A relative who is removed has no invitation left.
+- Only a book's partners can change its recipes, meals and verdicts. A partner is never replaced, and nobody gets in without an invitation, which only a partner can make. A relative who is removed has no invitation left. Matching an invitation to the right person's email address is only tested, and so is keeping strangers from reading the recipes.
 - When a relative or a stranger asks about a book or tries to change it, the reply or the refusal is the same whatever meals and verdicts there are. That holds at every size, since the page scales what it's sent and no query takes a size. Editing, rewriting, settling, reopening or putting away a recipe copies nothing from them into it.
-- That covers the exports that src/privacy.stet lists: today, every query, and every mutation that names a book. It leaves out timing, and calls about a book of the relative's own, which are only tested. A relative can still draw conclusions from what the partners choose to write or settle.
+- That last rule covers the calls that src/privacy.stet lists: today, every query, and every mutation that names a book. It leaves out timing, and calls about a book of the relative's own, which are only tested. A relative can still draw conclusions from what the partners choose to write or settle.
 
 ## What's checked as it runs
 The store checks every change against the rules in src/state.stet, and saves none that breaks one. Two of those aren't proved: that nobody sets someone else's name, and that an email address is set once, by its owner.
