@@ -1,11 +1,18 @@
 // Reads a list of ingredients that was copied from somewhere else. What can't be made out is left
 // in the name, for the cook to correct.
+import unicode
 import ../../share/amount { Amount }
 import ../../share/units { Unit }
 
 pub data PastedLine { amount: Amount? = none, unit: Unit = :piece, name: Text }
 
 pub fn read(text: Str) -> List<PastedLine> {
+  // Scaling would change the amount, and leave the rest of the number as it was.
+  claim every line in result {
+    line.amount is none
+      or every c in line.name.chars { unicode.category(c) is not (:decimal_number | :other_number) }
+  }
+
   text.lines()
     .map(line => words_of(line))
     .filter(words => not words.is_empty())
