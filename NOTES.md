@@ -27,6 +27,7 @@ What must never go wrong:
 12. At every size, a relative learns nothing about meals or verdicts.
 13. A rewrite saves exactly the amounts that its confirmation listed, or nothing.
 14. One confirmation never scales a recipe twice.
+15. Pasting never gives a line an amount while leaving a digit or fraction in its name.
 
 ## Other rules that you'd notice
 - An amount is from 0 to 9999, to a thousandth of its unit. "No such amount" means none of those.
@@ -41,6 +42,9 @@ What must never go wrong:
 - There's no limit on books, recipes or meals.
 - A recipe is never deleted. A partner can put it away, which hides it from relatives, and bring it back.
 - A recipe has up to 100 lines. One that's being adjusted needs an amount to start from.
+- A pasted number and unit with no name are read as that, and the cook fills in the name. Any kind of space is a space, the fraction slash is a slash, and min, mins, hr, hrs and lbs are units.
+- A pasted number also gets no amount before deg, sec, secs, a degree sign that isn't read as a unit, or a time or heat that has more attached to it, as in `25 minutes, covered`.
+- The editor marks any line that has no amount and has a digit or fraction in its name, whether it was pasted, typed or saved earlier. It can still be saved.
 - Whoever records a meal is its cook. It can be for any day up to today, going by the earliest time zone.
 - The same recipe can't be recorded twice for one day with the same number of people and the same amounts, unless it has changed in between. A rewrite is a change, but an edit that rounding hides at that size isn't.
 - The cook can remove a meal that was a mistake, unless their partner has a verdict on it.

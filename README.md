@@ -12,6 +12,8 @@ Sizes have two limits:
 - **Retyping a recipe's amounts for a bigger pot doesn't rescale its verdicts,** even if you change Serves too, which only corrects the label. Set Cook for and press Rewrite instead.
 - **Times never scale,** and nor does heat. A verdict on one counts as it is at every size, though a bigger pot may take longer.
 
+**Paste a list reads one number at the start of a line, and a unit after it.** If a digit or a fraction would be left over, as in `1 lb 2 oz beef`, or the number is followed by C, F, degrees or seconds, the line keeps all its words and gets no amount. The editor says that it won't be scaled until you give it one. It doesn't guess further: `1 h baking` and `1 and a half cups` each get the amount 1 with no unit, which is scaled. So look over what you paste.
+
 ## Books from earlier versions
 Books from before sizes open with the same suggestions. Their recipes serve 2, and their meals were for 2, at a batch of 1. Books from before rewriting open as they were.
 
@@ -26,8 +28,8 @@ Back up first, since an earlier version won't open data that this one has added 
 `stet prove --thorough` shows these for every input, taking Stet's store, sign-in and big integers on trust. They cover what the server saves and answers, and the sums that take an answer to another size. They say nothing of a call that panics.
 
 Two gaps are shared by all of these rules:
-- **The screens are only tested.** That includes reading what you type or paste, asking for the right size, and showing the answer.
-- **The rules go by a line's amount and unit, and not by what its words mean.** A time or heat is a line whose unit is minutes, hours, °C or °F, and any other amount is scaled. A number in a line's name never is. So check the amount and unit of each line that you paste.
+- **The screens are only tested.** That includes reading what you type, asking for the right size, and showing the answer.
+- **The rules go by a line's amount and unit, and not by what its words mean.** A time or heat is a line whose unit is minutes, hours, °C or °F, and any other amount is scaled. A number in a line's name never is.
 
 A line is *tasted* once it has been adjusted at a saved meal. Two lines have the same name only if they also have the same unit.
 
@@ -53,6 +55,7 @@ A line is *tasted* once it has been adjusted at a saved meal. Two lines have the
 - An edit to the lines or Serves that was begun before a rewrite is refused. What's proved is that the server refuses one that's sent as begun then, or with the recipe as it was then. That the editor notices when an edit began is only tested, and it doesn't count text that's still in Paste a list. Refusing a Settle form from before a rewrite is only tested too.
 
 **Editing a recipe**
+- A pasted line is never read as an amount with a digit or a fraction left in its name. Which amount and unit it gets, and that one with none keeps its words, are only tested.
 - An edit that's accepted is saved exactly as it was sent, apart from its note of when it was begun.
 - A tasted line that stays is still the same line, whatever it's called, and keeps its unit.
 - A line takes a removed line's place, and its verdicts, only if it's untasted itself and has a name that the removed one was tasted under, or is on record as having last had. Two lines never take the same place.

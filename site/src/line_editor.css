@@ -4,7 +4,7 @@
 .line div > * { width: 100% }
 .line label { padding: 0.4rem 0.3rem }
 .line button { margin-inline-start: auto }
-.renaming { flex-basis: 100% }
+.unscaled, .renaming { flex-basis: 100% }
 textarea { min-height: 11rem }
 
 /* An amount's field is narrow, so its message runs on under the unit. */

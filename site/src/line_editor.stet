@@ -158,6 +158,9 @@ view LineFields(number: Int, id: Int, edit line: Draft<Line>, tasted_name: Text?
     >
       <Icon name={icons.x}/>
     </button>
+    if @line.amount.text().is_blank() and pasted_lines.has_number(@line.name.text()) {
+      <small class="unscaled warning">"This line has no amount, so it won't be scaled."</small>
+    }
     if tasted_name is some(saved) and @line.name.text() != saved {
       <small class="renaming muted" role="status">
         "You've tasted “{saved}”, and its verdicts stay with this line. Another ingredient needs a new line."

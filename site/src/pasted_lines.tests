@@ -17,11 +17,13 @@ test "the amount and the unit are picked out of each line" {
 }
 
 test "what can't be made out stays in the name" {
-  expect parts("salt, to taste\n2-3 carrots\n2 400g tins\n7\n • ") == [
+  expect parts("salt, to taste\n2-3 carrots\n2 400g tins\n7\n • \n1 1/2\n400g 2 tins") == [
     "? | piece | salt, to taste",
     "? | piece | 2-3 carrots",
-    "2 | piece | 400g tins",
+    "? | piece | 2 400g tins",
     "? | piece | 7",
+    "? | piece | 1 1/2",
+    "? | piece | 400g 2 tins",
   ]
 }
 
@@ -42,8 +44,9 @@ test "any amount and unit are read, however they're spaced or capitalized" (
     == [PastedLine { amount, unit, name: "of it" }]
 }
 
-test "every line that's read has a name" (text: Text) {
-  expect read(text).all(line => not line.name.is_empty())
+test "every line that's read has a name, or else an amount and a unit" (text: Text) {
+  expect read(text)
+    .all(line => not line.name.is_empty() or (line.amount is not none and line.unit is not :piece))
 }
 
 // ## Lines that are drawn from a cook's words
