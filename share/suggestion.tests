@@ -125,6 +125,24 @@ test "the recipe's own amount isn't rounded into a range that its proportion is 
   expect advice("⅓- ⅓=", "⅓=", written: "⅓", people: 6) == "1½ step_up"
 }
 
+test "the recipe's own amount is passed over within 2% or a thousandth of a rejected one" {
+  expect advice("100-", "", unit: :gram, written: "102") == "125 step_up"
+  expect advice("100-", "", unit: :gram, written: "102.001") == "102.001 as_written"
+  expect advice("", "300+6", unit: :gram, written: "98") == "75 step_down"
+  expect advice("", "300+6", unit: :gram, written: "97.999") == "97.999 as_written"
+  expect advice("0.01-", "", written: "0.011") == "⅛ step_up"
+  expect advice("0.01-", "", written: "0.012") == "0.012 as_written"
+  expect advice("97-", "97-", unit: :gram, written: "100") == "100 as_written"
+}
+
+test "a time, a heat, a middle or an amount that was called right may be next to a rejected one" {
+  expect advice("177-", "177-", unit: :celsius, written: "180") == "180 as_written"
+  expect advice("60+", "", unit: :minute, written: "59") == "59 as_written"
+  expect advice("100- 101=", "101=", unit: :gram, written: "101") == "101 agreed"
+  expect advice("100-", "101=", unit: :gram, written: "101") == "101 liked"
+  expect advice("100-", "102+", unit: :gram, written: "101") == "101 middle"
+}
+
 test "an amount may fit at one size and not at another" {
   expect advice("1-6", "0.334+") == "none" and advice("1-6", "0.334+", people: 6) == "1.001 middle"
   expect advice("3-6", "1+", people: People(each(1..=24))) == "none"

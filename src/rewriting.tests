@@ -4,6 +4,8 @@ import test_tabs { BrowserTab, css }
 import server/scenarios { TestClient, stored_rows, wait }
 import ../share/amount { of }
 import ../share/batch { Batch }
+import ../share/range { Verdict }
+import ../share/units { Unit }
 import ./account { joined }
 import ./adjusting { suggestions }
 import ./cooking { dine, recording }
@@ -62,6 +64,26 @@ test "verdicts keep their proportion through a rewrite, and meals don't change" 
     dine(home, "4½", :too_little, none, people: 4)
     home.bo.send(rewriting_for(home, 16))
     expect suggestions(home) == ["21 tsp", "45 minutes"]
+  })
+}
+
+test "a rejected amount doesn't come back as the recipe's own when a rewrite rounds it"
+    with scenarios {
+  play(() => {
+    home = kitchen()
+    (amount, unit, serves, verdict, people, expected) = each(
+      ("1", Unit.teaspoon, 6, Verdict.too_much, 2, ["⅓ tsp", "¼ tsp"]),
+      ("100", Unit.gram, 6, Verdict.too_much, 2, ["33 g", "25 g"]),
+      ("⅓", Unit.cup, 2, Verdict.too_little, 6, ["1 cup", "1½ cups"]),
+    )
+    home.edit_recipe(it => {
+      it.serves = serves
+      it.lines[1] = Line { ..it.lines[1], amount: of(amount), unit }
+    })
+
+    dine(home, amount, verdict, verdict, people: serves)
+    home.ann.send(rewriting_for(home, people))
+    expect [written(home)[1], suggestions(home)[0]] == expected.map(it => Text(it))
   })
 }
 

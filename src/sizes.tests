@@ -258,6 +258,17 @@ test "an amount that was too little isn't rounded up and suggested again"
   })
 }
 
+test "the recipe's own amount isn't suggested when it's all but one that was too much"
+    with scenarios, test_tabs {
+  play(() => {
+    home = with_stock()
+    home.edit_recipe(it => it.lines[1].amount = of("⅓"))
+    dine(home, "1", :too_much, :too_much, people: 6)
+    expect open_for(home, home.ann, "6").texts(next_time)[0] == "Next time, try ½ tsp for 6"
+    expect open_for(home, home.ann, "2").texts(next_time)[0] == "Next time, try ¼ tsp for 2"
+  })
+}
+
 test "whether an amount fits is decided at the size shown" with scenarios, test_tabs {
   play(() => {
     home = with_stock()
