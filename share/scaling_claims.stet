@@ -66,6 +66,15 @@ pub spec fn is_rounding(
     and (rounded == amount or top_of(shown, from, unit) != bottom_of(shown, from, unit))
 }
 
+// Whether a portion is no more than 2%, or a thousandth, from what `other` comes to in its pot.
+pub spec fn is_much_like(this: Portion, other: Portion, unit: Unit) -> Bool {
+  opaque
+  top = other.amount.thousandths * top_of(this.batch, other.batch, unit)
+  bottom = bottom_of(this.batch, other.batch, unit)
+  error = (this.amount.thousandths * bottom - top).abs()
+  50 * error <= top or error <= bottom
+}
+
 // ## The proof
 
 pub spec fn Exact.is_close_to(self, rounded: Amount) -> Bool {

@@ -2,7 +2,7 @@
 import ./amount { Amount, most }
 import ./batch { Batch }
 import ./range { Limits, Range, Tasting, respects }
-import ./scaling { Exact, Portion, excess, is_near, is_rounding }
+import ./scaling { Exact, Portion, excess, is_much_like, is_near, is_rounding }
 import ./units { Unit }
 
 pub type Reason =
@@ -60,9 +60,18 @@ pub fn suggest(
       and is_near(it.amount, shown, written.amount, written.batch, unit)
   }
 
+  // Nobody is told that nothing rules out what they've as good as rejected. That's the only reason
+  // to step past a written amount that fits.
+  spec is_rejected = is_as_good_as_rejected(written, first, second, unit)
+  claim result?.reason != :as_written or not is_rejected
+  claim if result is some(it) and it.reason is :step_up | :step_down {
+    is_rejected or not can_suggest(written, first, second, unit, shown)
+  }
+
   // The search doesn't pass over a proportion that they both liked.
   claim every liked in first {
-    if both_liked(liked, second, unit) and can_suggest(liked, first, second, unit, shown) {
+    if both_liked(liked, second, unit)
+        and can_suggest(liked.portion(), first, second, unit, shown) {
       result is none or result?.reason == :agreed
     }
   }
@@ -101,16 +110,27 @@ spec fn are_equal(one: Portion, other: Portion, unit: Unit) -> Bool {
 
 // Whether its exact proportion fits the verdicts, isn't past 9999, and needn't be rounded to 0.
 spec fn can_suggest(
-  liked: Tasting,
+  portion: Portion,
   first: [Tasting],
   second: [Tasting],
   unit: Unit,
   shown: Batch,
 ) -> Bool {
-  suits(liked.amount.thousandths, first, second, unit, liked.batch)
-    and excess(most, shown, liked.amount, liked.batch, unit) >= 0
-    and (liked.amount.thousandths == 0
+  suits(portion.amount.thousandths, first, second, unit, portion.batch)
+    and excess(most, shown, portion.amount, portion.batch, unit) >= 0
+    and (portion.amount.thousandths == 0
       or any n in 1..=most { suits(n, first, second, unit, shown) })
+}
+
+spec fn is_as_good_as_rejected(
+  written: Portion,
+  first: [Tasting],
+  second: [Tasting],
+  unit: Unit,
+) -> Bool {
+  unit is not (:minute | :hour | :celsius | :fahrenheit) and any it in first + second {
+    it.verdict is not :right and is_much_like(written, it.portion(), unit)
+  }
 }
 
 type Search {
