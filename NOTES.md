@@ -1,7 +1,7 @@
 # Notes
 
 ## Open questions
-- Should a line that's being adjusted be rewritten to a rounded amount that a verdict only just allows? If ⅓ cup for 2 was too little, Cook for 6 suggests 1½ cups. Rewritten for 6, the recipe's own amount is 1 cup, which is more than 0.999, and so is suggested until someone judges it. That follows the ticket's "the rounded amount is what the recipe says".
+- Should the 2% between a written amount and a rejected one also hold after Cook for has rounded it? If ⅓ tsp for 2 was too little, a written 0.34 tsp is just over 2% more, so it's suggested, and Cook for 6 rounds it to 1 tsp. For now the written amount decides, alike at every size.
 
 ## Rules that always hold
 Who may do what:
@@ -33,6 +33,7 @@ What must never go wrong:
 - An amount is from 0 to 9999, to a thousandth of its unit. "No such amount" means none of those.
 - "Right" doesn't narrow a range. But once both partners have called the same proportion right, at any sizes, and nothing rules it out, that amount is suggested in place of the middle.
 - An overlap with only one end has no middle. The app then suggests an amount that someone called right, or else the recipe's own, if its exact proportion is still in range. Otherwise it goes a modest step past the end.
+- An ingredient's written amount isn't suggested as the recipe's own if it's within 2%, or a thousandth, of one that either partner called too little or too much. That's 2% of the rejected amount, taken in proportion to the written pot, and exactly 2% or a thousandth counts. Middles, amounts called right, times and heat may be that close.
 - Verdicts don't expire. Someone whose taste has changed can change or take back their own.
 - A middle is rounded to a kitchen measure, such as ¼ tsp or 5 g, at the size shown, and to a finer one as the overlap narrows.
 - An invitation is to any email address that could create an account, in any script. Whoever has confirmed that address, in capitals or not, finds it on their bookshelf, and accepts or declines. It lasts until then, or until a partner withdraws it or removes that person as a relative.
@@ -82,7 +83,7 @@ Rewriting:
 - While the size shown differs from Serves, a partner can **rewrite** the recipe for it, even one that's put away. The button isn't printed. A size that's refused can't be written.
 - Its confirmation lists each ingredient that has an amount, as written now and afterward, and not the suggestions. It reminds them to look over the method. It stays as it opened, and is refused if the recipe is no longer that one, or has been rewritten since, even there and back.
 - Serves becomes that number, and each written amount is scaled and rounded as Cook for does it. Nothing else in the recipe changes.
-- The rounded amount is the recipe's own from then on, so rewriting back may not restore the old one. If rounding takes it just inside a range, it can be suggested.
+- The rounded amount is the recipe's own from then on, so rewriting back may not restore the old one.
 - Verdicts are never rounded by a rewrite. Each still counts for the pot that it was given on, through any number of rewrites and corrections of Serves.
 - A change to the lines or to Serves that was begun before a rewrite is refused after it, even from a draft that's opened later. The editor says why, and offers to drop just those changes. It begins with the first such change, so other edits, and an editor that was only open, carry on.
 - A settled amount or a meal whose form was opened before a rewrite is refused too.

@@ -36,13 +36,14 @@ A line is *tasted* once it has been adjusted at a saved meal. Two lines have the
 **Suggestions**
 - At every size, a line's suggestion obeys every verdict given under its name and unit in that recipe, whatever was edited or rewritten since, and whichever version saved the book. No verdict counts toward two lines.
 - A partner gets an answer for each line that's being adjusted, unless it's the second of one name in an old book. It has every verdict that either of them gave under its name, or on that line under a name that no adjusted line has now. It has no others, and none in another unit.
-- At every size, the suggestion is above every amount that those verdicts call too little, and below every one that they call too much. It may clear one by just a thousandth, as 0.999 tsp does if 1 tsp was too much. Ingredients count in exact proportion, and times and heat as they are. There's no suggestion exactly when no amount from 0 to 9999, in thousandths, fits at that size.
+- At every size, the suggestion is above every amount that those verdicts call too little, and below every one that they call too much. It may clear one by just a thousandth, as a middle or an amount that was called right can. Ingredients count in exact proportion, and times and heat as they are. There's no suggestion exactly when no amount from 0 to 9999, in thousandths, fits at that size.
 - Each person's range and the overlap hold just the amounts that the verdicts leave at that size.
 - The app says that an amount is right for you both only if you both called the same proportion right. If you did and nothing rules it out, the app says so, at any size where it isn't past 9999 and some amount above 0 fits.
 - Otherwise, if the overlap has two ends, the suggestion is in its middle half, or is 9999 if that half lies beyond.
 - An amount that was called right, or the recipe's own, is suggested for that reason only if its exact proportion fits. Rounding moves it by at most 2%, or by less than a thousandth, and never to 0. That it isn't rounded at the size that it was written or tasted at is only tested.
+- An ingredient's written amount isn't suggested as the recipe's own if it's within 2% or a thousandth of one that was called too little or too much, in proportion. That goes by the amount as it's written, before it's rounded for another size. The app steps past the end only for that reason, or because the written amount doesn't fit.
 - A meal's page pairs a tasted amount only with a line that its verdicts count toward. That it finds such a line, and shows that line's suggestion, is only tested.
-- The order of the verdicts, the names beside the ranges, the kitchen measure, and the choice within an overlap that has an open end are only tested.
+- The order of the verdicts, the names beside the ranges, the kitchen measure, how far a step goes, and that a liked amount comes before the written one are only tested.
 
 **Scaling**
 - A written ingredient is scaled to within 2% or a thousandth of its exact proportion, and never to 0. It's unchanged for the number that the recipe serves, and a time or heat always is. Which measure it's rounded to is only tested.

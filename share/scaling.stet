@@ -19,6 +19,15 @@ pub fn Portion.compare(self, other: Portion, unit: Unit) -> Int {
   @amount.thousandths * per_thousandth - exact.parts
 }
 
+// Whether this is within 2%, or a thousandth, of what the other comes to in this one's pot.
+pub fn Portion.is_next_to(self, other: Portion, unit: Unit) -> Bool {
+  claim result == is_much_like(self, other, unit)
+
+  exact = Exact(other, unit, @batch)
+  proof keeps_distance(self, other, exact, unit)
+  exact.distance(@amount.thousandths) <= max(exact.parts / 50, per_thousandth)
+}
+
 // Comparing and rounding only ask which side of a whole, a half, or 2% off a whole thousandth an
 // amount is on. Each of those is a multiple of one notch.
 const notches = 2 * 49 * 51  // in a thousandth

@@ -172,6 +172,21 @@ proof fn stays_near(rounded: Amount, exact: Exact, top: Int, bottom: Int) {
   sides((n + 1) * notches, exact.parts, notches * top, bottom)
 }
 
+proof fn keeps_distance(this: Portion, other: Portion, exact: Exact, unit: Unit) {
+  require exact.is_of(other, unit, this.batch)
+
+  spec n = this.amount.thousandths
+  spec error = (n * per_thousandth - exact.parts).abs()
+  claim is_much_like(this, other, unit) == (50 * error <= exact.parts or error <= per_thousandth)
+
+  spec top = notches * other.amount.thousandths * top_of(this.batch, other.batch, unit)
+  spec bottom = bottom_of(this.batch, other.batch, unit)
+  sides(n * 50 * 2 * 49, exact.parts, top, bottom)
+  sides(n * 50 * 2 * 51, exact.parts, top, bottom)
+  sides((n - 1) * notches, exact.parts, top, bottom)
+  sides((n + 1) * notches, exact.parts, top, bottom)
+}
+
 pub proof fn rounds(rounded: Amount, exact: Exact, portion: Portion, unit: Unit, shown: Batch) {
   require exact.is_of(portion, unit, shown) and exact.is_close_to(rounded)
   claim is_near(rounded, shown, portion.amount, portion.batch, unit)

@@ -9,7 +9,7 @@ pub type Reason =
   | agreed      // Both partners called it right.
   | middle      // It's the middle of the overlap.
   | liked       // The overlap is open at an end, and one partner called this right.
-  | as_written  // The overlap is open at an end, and the recipe's own amount is in it.
+  | as_written  // The overlap is open at an end, and the recipe's own amount is well in it.
   | step_up     // Nothing has been too much yet.
   | step_down   // Nothing has been too little yet.
 
@@ -172,6 +172,10 @@ fn Search.choose(self) -> Suggestion {
     @may_offer(@written) and is_near(result.amount, @shown, @written.amount, @written.batch, @unit)
   }
 
+  spec is_rejected = is_as_good_as_rejected(@written, @first, @second, @unit)
+  claim result.reason is not :as_written or not is_rejected
+  claim if result.reason is :step_up | :step_down { is_rejected or not @may_offer(@written) }
+
   (firsts, seconds) = (@liked_by(@first), @liked_by(@second))
   prove every one in @first {
     every other in @second {
@@ -196,11 +200,22 @@ fn Search.choose(self) -> Suggestion {
     return Suggestion { amount: @amount_of(latest), reason: :liked }
   }
 
-  if @fits(@written) {
+  if @fits(@written) and not @is_written_next_to_rejected() {
     return Suggestion { amount: @amount_of(@written), reason: :as_written }
   }
 
   step_into(@overlap, @unit)
+}
+
+// Rounding can leave an ingredient just inside a range, as ⅓ tsp for 2 is if 1 tsp for 6 was too
+// much. Nobody could taste that difference, though they might a few degrees.
+fn Search.is_written_next_to_rejected(self) -> Bool {
+  claim result == is_as_good_as_rejected(@written, @first, @second, @unit)
+
+  not @unit.is_time_or_heat()
+    and (@first + @second).any(
+      it => it.verdict is not :right and @written.is_next_to(it.portion(), @unit)
+    )
 }
 
 // The portions that one partner called right, and that can still be suggested.

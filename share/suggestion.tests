@@ -155,7 +155,8 @@ test "both can call one proportion right at different sizes, but it has to be ex
 
 test "a liked or written amount is rounded only as far as still fits" {
   expect advice("", "", written: "⅓", people: 6) == "1 as_written"
-  expect advice("1+6", "", written: "⅓", people: 6) == "0.999 as_written"
+  expect advice("1+6", "", written: "⅓", people: 6) == "½ step_down"
+  expect advice("1+6 ⅓=", "", written: "⅓", people: 6) == "0.999 liked"
   expect advice("1.02= 2-4", "1.02=", people: 4) == "2.04 agreed"
   expect advice("1=6 ⅓-", "", people: 2) == "0.334 liked"
 }
