@@ -92,3 +92,53 @@ test "a meal for another number than the recipe served that day says that its me
     expect tab.is_visible(not_scaled)
   })
 }
+
+// With so few sizes, a later change often undoes an earlier one.
+type Few = Int where 1 <= it <= 4
+type Step = correct(Few) | rewrite(Few) | cook(Few, Verdict)
+type Steps = List<Step> where it.size <= 5
+
+// One person's helping was `top / bottom` of what it first was. Only correcting Serves changes it.
+data Helping { top: Int = 1, bottom: Int = 1 }
+data Eaten { id: Text, people: Few, serves: Int, helping: Helping }
+
+test "a meal's page and the recipe's never suggest different amounts for the same number" (
+  first: Few,
+  steps: Steps,
+) with scenarios, test_tabs {
+  set_time_limit(5m)
+  play(() => {
+    home = kitchen()
+    var helping = Helping {}, eaten = List<Eaten>()
+    for i, step in [Step.cook(first, :too_little)] + steps {
+      serves = home.recipe().serves
+      match step {
+        :correct(people) => {
+          home.edit_recipe(it => it.serves = people)
+          helping = Helping { top: helping.top * serves, bottom: helping.bottom * people }
+        }
+        :rewrite(people) => if people != serves { home.ann.send(rewriting_for(home, people)) }
+        :cook(people, verdict) => {
+          id = dine(home, "{i + 1}", verdict, verdict, people: people)
+          eaten.push(Eaten { id, people, serves, helping })
+        }
+      }
+    }
+
+    for meal in eaten {
+      (tab, recipe) = (open_meal(home, home.bo, meal.id), open_for(home, home.bo, "{meal.people}"))
+      is_same_pot = meal.helping.top * helping.bottom == helping.top * meal.helping.bottom
+      for part in [next_time, ranges, css(".lane p")] {
+        expect tab.texts(part).last() == recipe.texts(part).last()  // the time
+        expect not is_same_pot or tab.texts(part) == recipe.texts(part)
+      }
+
+      for part in [next_time, ranges] {
+        expect tab.texts(part)[0].ends_with(" for this meal's pot") == not is_same_pot
+      }
+
+      expect tab.is_visible(why(meal.people)) == not is_same_pot
+      expect tab.is_visible(not_scaled) == (meal.people != meal.serves)
+    }
+  })
+}
