@@ -28,6 +28,7 @@ What must never go wrong:
 13. A rewrite saves exactly the amounts that its confirmation listed, or nothing.
 14. One confirmation never scales a recipe twice.
 15. Pasting never gives a line an amount while leaving a digit or fraction in its name.
+16. A meal's page and the recipe's never suggest different amounts "for" the same number.
 
 ## Other rules that you'd notice
 - An amount is from 0 to 9999, to a thousandth of its unit. "No such amount" means none of those.
@@ -72,6 +73,8 @@ Sizes:
 - A size that takes a written amount past 9999 is refused, on the page and for a meal, and the message names the line. The page goes back to the last size that was entered and accepted, or else to Serves, and says which.
 - A meal is recorded for a number of people, starting from Cook for, with what really went into that pot. Changing the number in the form refills the amounts that the cook hasn't typed. Meals from before sizes were for 2, at a batch of 1.
 - A meal's page lists its ingredients, ranges and suggestions at its own batch, even if Serves has changed since, or the recipe has been rewritten.
+- If that pot isn't what the recipe now makes for the meal's number, which only correcting Serves can bring about, the page says why. Its ingredients' suggestions and ranges are then "for this meal's pot", while times and heat keep the number.
+- A meal for another number than the recipe served that day says above its method, in print too, that the method's amounts aren't scaled.
 - An amount that was called right, or the recipe's own, is rounded only as far as still fits. It isn't suggested at a size where it's past 9999, or where only 0 fits.
 - A third is 0.333, so ⅓ tsp for 2 is a little less than 1 tsp for 6. The end of a range is shown to the thousandth, and isn't rounded to a measure.
 - A verdict can come to more than 9999 at a larger size. If that takes a middle past 9999, the suggestion is 9999. Past 576 times that, which only rewrites can bring about, a chart shows it as “5759424+”.

@@ -86,6 +86,7 @@ The store checks every change against the rules in src/state.stet, and saves non
 - Who can see recipes and email addresses. The compiler checks that nothing but the store's rules can open a recipe, a meal or a verdict without passing the test of membership.
 - Reading and writing amounts, adding a recipe, settling, the diary, reminders, accounts, which addresses can be invited, and mail.
 - That edits and suggestions stay quick on the largest recipe, that a recipe still works after thousands of rewrites, and that an edit writes little to the disk.
+- That a meal's page and the recipe's suggest the same for the same number, or else that the meal's says it means its own pot.
 - All that the page shows, including the charts and which way a verdict's arrow points.
 
 ## Finding your way

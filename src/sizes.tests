@@ -39,15 +39,16 @@ test "a meal's page has its own batch, whatever the recipe serves now" with scen
     if is_relabeled { home.edit_recipe(it => it.serves = 4) }
     tab = open_meal(home, home.bo, large)
     expect tab.texts(amounts) == ["1200 g", "3 tsp", "", "1 cup", "40 minutes"]
+    (six, two) = if is_relabeled { ("this meal's pot", "this meal's pot") } else { ("6", "2") }
     expect tab.texts(next_time)
-      == ["Next time, try 4½ tsp for 6", "Next time, try 45 minutes for 6"]
+      == ["Next time, try 4½ tsp for {six}", "Next time, try 45 minutes for 6"]
     expect tab.is_visible("For 6 people")
     expect tab.screen().contains("It said then that it served 2, and now says 4.") == is_relabeled
 
     other = open_meal(home, home.bo, small)
     expect other.is_visible("For 2 people")
     expect other.texts(amounts) == ["400 g", "2 tsp", "", "⅓ cup", "50 minutes"]
-    expect other.texts(next_time)[0] == "Next time, try 1½ tsp for 2"
+    expect other.texts(next_time)[0] == "Next time, try 1½ tsp for {two}"
   })
 }
 

@@ -9,6 +9,7 @@ import ../../share/recipe { Line }
 import ../../src/adjusting
 import ../../src/cooking
 import ../../src/meals { Opinion, Tried }
+import ../../src/recipes
 import ./course_mark { CourseMark }
 import ./layout { BookLayout }
 import ./progress_card { NextTime }
@@ -21,7 +22,9 @@ view MealScreen(book: Text, id: Text) at "/books/{book}/meals/{id}" in BookLayou
   live meal = @page.summary
   live links = await Server.adjusting.links(book, id)
   live sent = Server.adjusting.progress(book, @page.recipe_id)
-  live searches = @sent?.map(it => it.at(@page.cooked.batch_for(@meal.people)))
+  live current = Server.recipes.page(book, @page.recipe_id)
+  live batch = @page.cooked.batch_for(@meal.people)
+  live searches = @sent?.map(it => it.at(@batch))
 
   action remove() {
     skip if running
@@ -58,6 +61,11 @@ view MealScreen(book: Text, id: Text) at "/books/{book}/meals/{id}" in BookLayou
       }
     </div>
   </header>
+  if @current is some(it) and not @batch.is_same_size(it.recipe.batch_for(@meal.people)) {
+    <p class="alert warning">
+      "Serves has been corrected since this meal, so its pot isn't what the recipe now makes for {@meal.people}. The ingredients here, and their suggestions and ranges, are for this meal's pot."
+    </p>
+  }
   if not @meal.tried.is_empty() {
     <div class="card-pairs">
       for tried in @meal.tried key tried.line.id {
@@ -73,13 +81,13 @@ view MealScreen(book: Text, id: Text) at "/books/{book}/meals/{id}" in BookLayou
   }
   <p class="muted">
     "This is the recipe as it was cooked that day."
-    if @sent?.first()?.batch.serves is some(serves) and serves != @page.cooked.serves {
-      " It said then that it served {@page.cooked.serves}, and now says {serves}. All the amounts here are for this meal's pot."
+    if @current?.recipe.serves is some(serves) and serves != @page.cooked.serves {
+      " It said then that it served {@page.cooked.serves}, and now says {serves}."
     }
   </p>
   <div class="spread">
     <Ingredients recipe={@page.cooked}/>
-    <Method recipe={@page.cooked}/>
+    <Method recipe={@page.cooked} is_resized={@meal.people != @page.cooked.serves}/>
   </div>
 }
 

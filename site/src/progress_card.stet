@@ -48,14 +48,14 @@ pub view ProgressCard(book: Text, recipe_id: Text, progress: Progress) {
 }
 
 pub view NextTime(progress: Progress) {
-  live size = " for {progress.batch.people}"
+  live size = " {wording.size_words(progress)}"
 
   <p class="next-time" class.agreed={progress.suggestion?.reason == :agreed}>
     if progress.suggestion is some(next) {
       amount = progress.line.unit.show(next.amount)
       if next.reason is not :agreed {
         "Next time, try "<strong>{amount}</strong>{@size}
-      } else if progress.batch.people == 2 {
+      } else if progress.batch.people == 2 and not progress.is_for_another_pot() {
         "Just right for two "<strong>{amount}</strong>
       } else {
         "Just right for you both: "<strong>{amount}</strong>{@size}

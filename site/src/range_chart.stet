@@ -20,7 +20,7 @@ pub view RangeChart(progress: Progress) {
   live unit = progress.line.unit
 
   <div class="chart">
-    <small class="size muted">"Ranges for {progress.batch.people}"</small>
+    <small class="size muted">"Ranges {wording.size_words(progress)}"</small>
     for taster in progress.tasters {
       <Lane
         class="seat-{taster.seat.name}"

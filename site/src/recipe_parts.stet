@@ -34,7 +34,7 @@ view Lines(heading: Str, lines: [Line], remark: view(Line)) {
 }
 
 // `is_resized` says that the ingredients beside it are for another number than it was written for.
-pub view Method(recipe: Recipe, is_resized: Bool = false) {
+pub view Method(recipe: Recipe, is_resized: Bool) {
   if recipe.method.is_blank() { return }
   <div class="card stack">
     <h2>"Method"</h2>

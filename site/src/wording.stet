@@ -15,6 +15,11 @@ pub fn range_words(range: Range, unit: Unit) -> Text {
   }
 }
 
+// What the suggestion and the ranges are for. A number always means the recipe's pot for so many.
+pub fn size_words(progress: Progress) -> Text {
+  if progress.is_for_another_pot() { "for this meal's pot" } else { "for {progress.batch.people}" }
+}
+
 pub fn explanation(progress: Progress) -> Text {
   next = progress.suggestion else return conflict(progress)
   match next.reason {
