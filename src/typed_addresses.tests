@@ -1,8 +1,10 @@
 // Addresses whose domain isn't ASCII, which Chromium changes in an email field.
-import calls { Seen }
+import calls { Edit, Seen }
 import test_tabs { BrowserTab, css, open_tab }
+import unicode
 import server/scenarios { Checkpoint, TestClient, becomes_true, checkpoint, last_as_reply, wait }
 import ./account { joined, joined_at }
+import ./addresses
 import ./books
 import ./family { Role }
 import ./invitations
@@ -16,10 +18,10 @@ fn in_chromium(tab: BrowserTab) -> BrowserTab {
 
 fn member_at(address: Str) -> TestClient { joined_at(address) else panic("that address can join") }
 
-// Whom mail has been sent to since then.
+// Whom mail has been sent to since then, capitals aside.
 fn mailed(since: Checkpoint) -> List<Text> {
   wait(20s)
-  since.outgoing_calls("MAIL").map(it => Text(it.text.words().list()[1]))
+  since.outgoing_calls("MAIL").map(it => it.text.words().list()[1].lower_ascii())
 }
 
 fn sign_in_as(tab: BrowserTab, address: Str, password: Str = "a-password") {
@@ -72,5 +74,112 @@ test "the code to join goes to the domain that was typed" with scenarios, test_t
     tab.type("Code", last_as_reply(since.outgoing_calls("MAIL")).body.lines()[0])
     tab.click("Join")
     expect tab.is_visible("Menu for Uwe")
+  })
+}
+
+// ## Every kind of domain
+
+// `mailed` is the same domain as a relay is given it. `sent` is what Chromium 156 made of it in an
+// email field, and so what an earlier version saved for someone who joined there.
+table Domain | typed: Str          | mailed: Str              | sent: Str {
+  plain      | "Example.com"       | "example.com"            | "Example.com"
+  accent     | "MÜLLER.de"         | "xn--mller-kva.de"       | "xn--mller-kva.de"
+  loose      | "mu\u{308}ller.de"  | "xn--mller-kva.de"       | "xn--mller-kva.de"
+  encoded    | "xn--mller-kva.de"  | "xn--mller-kva.de"       | "xn--mller-kva.de"
+  sharp_s    | "straße.de"         | "xn--strae-oqa.de"       | "strasse.de"
+  capital_s  | "STRAẞE.de"         | "xn--strae-oqa.de"       | "strasse.de"
+  both       | "größe.de"          | "xn--gre-6ka8i.de"       | "xn--grsse-kua.de"
+  sigma      | "οδος.gr"           | "xn--pxavbm.gr"          | "xn--pxavbq.gr"
+  dotted_i   | "İ.tr"              | "xn--i-9bb.tr"           | "xn--i-9bb.tr"
+  non_joiner | "نامه\u{200c}ای.ir" | "xn--mgba3gch31f060k.ir" | "xn--mgba3gch31f.ir"
+  japanese   | "例え.テスト"       | "xn--r8jz45g.xn--zckzah" | "xn--r8jz45g.xn--zckzah"
+}
+
+// Leaves out a domain with an invisible character, which can't create an account.
+fn can_join(domain: Domain) -> Bool { addresses.can_join("jo@{domain.typed}") }
+
+test "each form mails the domain that was typed, whoever has an account at one like it"
+    with scenarios, test_tabs {
+  set_time_limit(5m)
+  play(() => {
+    ann = joined("Ann")
+    book = ann.send(Server.books.start("Our kitchen"))
+    hers = in_chromium(ann.open_tab("/books/{book}/family"))
+    visitor = open_tab("/", browser: "phone")
+    for domain in Domain.all.filter(can_join) {
+      (typed, own) = ("{domain.name}@{domain.typed}", "{domain.name}@{domain.mailed}")
+      earlier = member_at("{domain.name}@{domain.sent}")
+      is_theirs = domain.sent.lower_ascii() == domain.mailed
+      var since = checkpoint()
+      hers.type("A relative's email", " {typed} ")
+      hers.click("Invite a relative")
+      expect mailed(since) == [own]
+      expect earlier.send(Server.invitations.mine()).is_empty() == not is_theirs
+      [listed] = ann.send(Server.family.list(book)).invited else panic("one is invited")
+      expect unicode.lower(listed.address) == unicode.lower(typed)
+      hers.click("Withdraw the invitation to {listed.address}")
+
+      since = checkpoint()
+      visitor.visit("/forgot-password")
+      visitor.type("Email", " {typed} ")
+      visitor.click("Send a link")
+      expect mailed(since) == if is_theirs { [own] } else { [] }
+
+      // An address that has an account can't get a second one in its other form.
+      since = checkpoint()
+      visitor.visit("/")
+      visitor.click("Create an account")
+      visitor.type("Email", " {typed} ")
+      visitor.type("First name", "Jo")
+      visitor.type("Password", "another-password")
+      visitor.click("Join")
+      expect mailed(since) == [own]
+      visitor.type("Code", last_as_reply(since.outgoing_calls("MAIL")).body.lines()[0])
+      visitor.click("Join")
+      expect visitor.is_visible("Menu for Jo") == not is_theirs
+      if not is_theirs {
+        visitor.click("Menu for Jo")
+        visitor.click("Sign out")
+      }
+    }
+  })
+}
+
+test "whoever joined in Chromium before still signs in by typing the same thing"
+    with scenarios, test_tabs {
+  set_time_limit(5m)
+  play(() => {
+    // No mail server is given these in ASCII, though Chromium converted them.
+    odd: List<(Str, Str)> = [
+      ("ｅｘａｍｐｌｅ。com", "example.com"),
+      ("a\u{ad}b.de", "ab.de"),
+      ("i❤\u{fe0f}.ws", "xn--i-7iq.ws"),
+      ("🍕🍕🌶.ws", "xn--zh8h3ba.ws"),
+    ]
+    tab = in_chromium(open_tab("/"))
+    for i, (typed, sent) in Domain.all.map(it => (it.typed, it.sent)) + odd {
+      _ = member_at("jo{i}@{sent}")
+      sign_in_as(tab, " jo{i}@{typed} ", password: "a-wrong-one")
+      expect tab.is_visible("Those details don't match an account.")
+      sign_in_as(tab, " jo{i}@{typed} ")
+      tab.click("Menu for Guest")
+      tab.click("Sign out")
+    }
+  })
+}
+
+test "if an address was saved in both forms, each account opens to its own password"
+    with scenarios, test_tabs {
+  play(() => {
+    (typed, sent) =
+      each(("fox@müller.de", "fox@xn--mller-kva.de"), ("uwe@straße.de", "uwe@strasse.de"))
+    (_, second) = (member_at(typed), member_at(sent))
+    _ = second.send(Server.account.rename(Edit.of("Guest", "Second")))
+    second.send(Server.account.change_password("a-password", "another-password"))
+    for (password, name) in [("a-password", "Guest"), ("another-password", "Second")] {
+      tab = in_chromium(open_tab("/", browser: name))
+      sign_in_as(tab, typed, password: password)
+      expect tab.is_visible("Menu for {name}")
+    }
   })
 }
