@@ -38,6 +38,9 @@ What must never go wrong:
 - Verdicts don't expire. Someone whose taste has changed can change or take back their own.
 - A middle is rounded to a kitchen measure, such as ¼ tsp or 5 g, at the size shown, and to a finer one as the overlap narrows.
 - An invitation is to any email address that could create an account, in any script. Whoever has confirmed that address, in capitals or not, finds it on their bookshelf, and accepts or declines. It lasts until then, or until a partner withdraws it or removes that person as a relative.
+- Inviting, joining, signing in and resetting a password use the address that was typed, without the spaces around it. straße.de isn't strasse.de. Family lists an invitation as it was typed, and a relative as they joined, in lower case.
+- Typing fox@müller.de also finds an account that's saved as fox@xn--mller-kva.de, and can't create a second one. If both forms already have an account, the password says which, and otherwise the typed form comes first.
+- Signing in also tries the address that Chromium used to send for what's typed, such as uwe@strasse.de for uwe@straße.de, with the same password. No mail goes there.
 - Each invitation is also mailed. One person can send 20 in a day. In the mail, each line break or other control character in the book's title or the sender's name is a space, and so is a mark that changes the direction of text.
 - Only one person at a time can be invited as a partner. A relative can be, and then stops being a relative.
 - One person can keep or read several books. A book can be thrown away only while it has no recipe, and nobody else is in it or invited.

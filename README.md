@@ -22,6 +22,8 @@ Books from before the rule on names open with every meal and verdict, and a line
 - **A line that's being adjusted under a name that another was tasted under** has that name's verdicts instead of the other, for as long as it keeps the name. So if two lines were tasted as Chili, rename both, and each has its own verdicts again.
 - **Of two lines that are adjusted under one name,** only the first gets a suggestion, and the second asks for a name of its own. The recipe can still be cooked, but an edit has to leave no adjusted or tasted line sharing a name.
 
+Earlier versions saved an address as the browser sent it, and Chromium rewrote some domains. Those accounts still sign in by typing what they always did. But one that was saved at strasse.de in place of straße.de has to type strasse.de to reset its password, and be invited there. Invitations that were already open are listed as before, so withdraw any that shows the wrong domain.
+
 Back up first, since an earlier version won't open data that this one has added to.
 
 ## What's proved
@@ -84,14 +86,14 @@ The store checks every change against the rules in src/state.stet, and saves non
 `stet test --thorough --scripts` covers the rest, with several people at once, lost replies and crashes.
 
 - Who can see recipes and email addresses. The compiler checks that nothing but the store's rules can open a recipe, a meal or a verdict without passing the test of membership.
-- Reading and writing amounts, adding a recipe, settling, the diary, reminders, accounts, which addresses can be invited, and mail.
+- Reading and writing amounts, adding a recipe, settling, the diary, reminders, accounts, which addresses can be invited, and mail. That each form uses the address as it was typed is tested in Chromium.
 - That edits and suggestions stay quick on the largest recipe, that a recipe still works after thousands of rewrites, and that an edit writes little to the disk.
 - That a meal's page and the recipe's suggest the same for the same number, or else that the meal's says it means its own pot.
 - All that the page shows, including the charts and which way a verdict's arrow points.
 
 ## Finding your way
 - share/ has amounts, ranges and suggestions, which the server and the page both use. batch.stet says how large a pot is, even across rewrites, scaling.stet takes an amount from one batch to another, and progress.stet works a line's search out for a size.
-- src/ is the server. Start with state.stet and rules.stet for what's saved, and access.stet for who may see it. lineage.stet says which line a verdict counts toward, tasted_lines.stet holds edits to the rule on names, and old_lineage.stet reads what the version before saved. stored.stet and the files that end in _claims define the words that claims use.
+- src/ is the server. Start with state.stet and rules.stet for what's saved, and access.stet for who may see it. lineage.stet says which line a verdict counts toward, tasted_lines.stet holds edits to the rule on names, and old_lineage.stet and old_addresses.stet deal with what earlier versions saved. stored.stet and the files that end in _claims define the words that claims use.
 - site/src/ is the page, with a file for each screen.
 
 The page uses Stet's look, data table, sortable list, dialogs, menus, tabs, toasts, tooltips and icons. The chart is drawn by hand, since there's no part for one. Units are a plain select and not a combobox, since there are only fifteen.

@@ -82,9 +82,9 @@ fn existing_book(db: State, id: Str) -> Book {
 
 // ## People
 
-// The ids of the book's relatives, with their email addresses.
+// The ids of the book's relatives, with the email addresses that they joined with.
 pub fn Partner.relatives(self, db: State) -> List<(Text, Text)> {
-  db.relatives.all().under(@book_id).keys().map(key => (key.1, address_of(db, key.1)))
+  db.relatives.all().under(@book_id).keys().map(key => (key.1, joined_with(db, key.1)))
 }
 
 // Returns none for someone who isn't one of the book's relatives.
@@ -96,7 +96,7 @@ pub fn Partner.couples_addresses(self, db: State) -> List<Text> {
   @book(db).partner_ids().map(id => address_of(db, id))
 }
 
-// The book's open invitations, with the addresses that they're to.
+// The book's open invitations, with the keys of the addresses that they're to.
 pub fn Partner.invitations(self, db: State) -> List<(Text, Invitation)> {
   db.invitations.all().under(@book_id).map(row => (row.key().1, row.value()))
 }
@@ -116,8 +116,10 @@ pub fn invitations(db: State, user: User) -> List<Received> {
   keys.map(key => invitation(db, user, key.0))
 }
 
-fn address_of(db: State, user_id: Str) -> Text {
-  addresses.key_of(db.addresses.get(user_id) else panic("joining saves an address"))
+fn address_of(db: State, user_id: Str) -> Text { addresses.key_of(joined_with(db, user_id)) }
+
+fn joined_with(db: State, user_id: Str) -> Text {
+  db.addresses.get(user_id) else panic("joining saves an address")
 }
 
 // ## Recipes

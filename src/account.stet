@@ -1,7 +1,9 @@
 // Joining, signing in, and a user's own account.
 import calls { Edit }
+import error
 import server/backend { Password, Session, User }
 import ./account_mail
+import ./old_addresses
 import ./state { Book, database, State }
 
 pub type UserName = state.UserName
@@ -13,6 +15,24 @@ pub fn name_of(db: State, user_id: Str) -> UserName {
 // The founder's comes first.
 pub fn couples_names(db: State, book: Book) -> List<Text> {
   book.partner_ids().map(id => name_of(db, id))
+}
+
+// The address that was typed, in the form that its account is saved in if it has one.
+pub fn saved_form(email: Str) -> Text {
+  typed = email.trim()
+  with_accounts(old_addresses.same_mailbox(typed)).first() else typed
+}
+
+// The accounts that there are at these addresses, in their order and once each.
+fn with_accounts(forms: [Text]) -> List<Text> {
+  var names = List<Text>()
+  for form in forms {
+    if database.members().by_name(form) is some(member) and not names.has(member.name) {
+      names.push(member.name)
+    }
+  }
+
+  names
 }
 
 export query my_name(user: User, db: State) -> UserName { name_of(db, user.id) }
@@ -36,16 +56,32 @@ export mutation join(
   safe to repeat
 
   account_mail.check_can_send()
-  backend.sign_up_with_code(edit session, email, password, code, database, (draft, user) => {
+  address = saved_form(email)
+  backend.sign_up_with_code(edit session, address, password, code, database, (draft, user) => {
     draft.state.names.insert(user.id, name)
     draft.state.addresses.insert(user.id, user.name.lower_ascii())
   })
 }
 
+// Someone who joined as uwe@straße.de in an earlier version may have an account at strasse.de.
+// Their password shows that it's theirs, so this alone may try another domain.
 export mutation sign_in(edit session: Session, email: Text, password: Password) by anyone {
   safe to repeat
 
-  backend.sign_in(edit session, email, password, database)
+  typed = email.trim()
+  var names =
+    with_accounts(old_addresses.same_mailbox(typed) + [old_addresses.as_chromium_sent(typed)])
+  last = names.pop() else typed
+  for name in names {
+    backend.sign_in(edit session, name, password, database) catch error.Error(refusal) {
+      if refusal.status == 401 { continue }
+      fail refusal
+    }
+
+    return
+  }
+
+  backend.sign_in(edit session, last, password, database)
 }
 
 export mutation change_password(

@@ -16,10 +16,18 @@ pub data Family { relatives: List<Relative>, invited: List<Invited> }
 export query list(user: User, db: State, book_id: Text) -> Family {
   partner = access.partner(db, user, book_id)
   Family {
-    relatives: partner.relatives(db)
-      .map(((id, address)) => Relative { id, name: account.name_of(db, id), address }),
-    invited: partner.invitations(db).map(((address, sent)) => Invited { address, role: sent.role }),
+    relatives: partner.relatives(db).map(((id, address)) => Relative {
+      id,
+      name: account.name_of(db, id),
+      address: addresses.in_lower_case(address),
+    }),
+    invited: partner.invitations(db)
+      .map(((key, sent)) => Invited { address: as_listed(key, sent), role: sent.role }),
   }
+}
+
+fn as_listed(key: Str, sent: Invitation) -> Text {
+  if sent.typed is some(typed) { addresses.in_lower_case(typed) } else { key }
 }
 
 // This answers the same whether or not the address has an account.
@@ -32,18 +40,19 @@ export mutation invite(
   to: Text,
 ) {
   partner = access.partner(db, user, book_id)
-  if not addresses.can_join(to) {
+  typed = to.trim()
+  if not addresses.can_join(typed) {
     fail calls.invalid("That isn't a valid email address.", field: "to")
   }
 
-  address = addresses.key_of(to)
+  address = addresses.key_of(typed)
   if why_not_invite(db, partner, role, address) is some(reason) {
     fail calls.invalid(reason, field: "to")
   }
 
-  db.invitations.put((book_id, address), Invitation { role, sender_id: user.id })
+  db.invitations.put((book_id, address), Invitation { role, sender_id: user.id, typed })
   invitation_mail.post(edit db, edit tx, Letter {
-    address: to.lower_ascii(),
+    address: typed.lower_ascii(),
     sender: account.name_of(db, user.id),
     book_title: partner.book(db).title,
     is_for_partner: role is :partner,
@@ -55,7 +64,7 @@ fn why_not_invite(db: State, partner: Partner, role: Role, address: Str) -> Lite
   if open.any(it => it.0 == address) { return "They've been invited already." }
   if partner.couples_addresses(db).has(address) { return "They already keep this book." }
   match role {
-    :relative if partner.relatives(db).any(it => it.1 == address) =>
+    :relative if partner.relatives(db).any(it => addresses.key_of(it.1) == address) =>
       "They can already read this book."
     :partner if partner.book(db).partner_id is not none => "This book already has its two partners."
     :partner if open.any(it => it.1.role is :partner) =>
@@ -64,13 +73,12 @@ fn why_not_invite(db: State, partner: Partner, role: Role, address: Str) -> Lite
   }
 }
 
+// `address` is as `list` gave it.
 export mutation withdraw(user: User, edit db: State, book_id: Text, address: Text) {
   partner = access.partner(db, user, book_id)
-  if not partner.invitations(db).any(it => it.0 == address) {
-    fail calls.not_found("That invitation has already been answered or withdrawn.")
-  }
-
-  db.invitations.remove((book_id, address))
+  (key, _) = partner.invitations(db).first_where(it => as_listed(it.0, it.1) == address)
+    else fail calls.not_found("That invitation has already been answered or withdrawn.")
+  db.invitations.remove((book_id, key))
 }
 
 // This also withdraws any invitation that they have to be the partner.

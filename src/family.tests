@@ -117,6 +117,17 @@ test "a relative can leave, but can't see or change who else is in the book" wit
   })
 }
 
+test "an invitation from an earlier version is listed by its key, and can be withdrawn" {
+  var db = State {}
+  db.books.insert("ours", state.Book { title: "Ours", founder_id: "ann" })
+  key = "fox@xn--mller-kva.de"
+  db.invitations.insert(("ours", key), Invitation { role: :relative, sender_id: "ann" })
+  ann = backend.fake_user("ann")
+  expect list(ann, db, "ours").invited.map(it => it.address) == [key]
+  withdraw(ann, edit db, "ours", key)
+  expect db.invitations.size() == 0
+}
+
 table Letters   | lower: Str | upper: Str {
   plain         | "jo"       | "JO"
   accent        | "é"        | "É"

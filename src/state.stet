@@ -46,7 +46,9 @@ pub RelativeIndexes is store.Indexes<(Text, Text), Relative> {
 }
 
 pub type Role = partner | relative
-pub data Invitation { role: Role, sender_id: Text }
+
+// `typed` is the address as its sender wrote it. An earlier version kept only its key.
+pub data Invitation { role: Role, sender_id: Text, typed: Text? = none }
 pub data InvitationIndexes { address: store.Index<Text> }
 
 pub InvitationIndexes is store.Indexes<(Text, Text), Invitation> {

@@ -6,7 +6,7 @@ import widgets/dialog
 import widgets/toasts
 import ../../src/books { Cover }
 import ../../src/family { Invited, Relative, Role }
-import ./layout { BookLayout, Field }
+import ./layout { BookLayout, EmailField, Field }
 
 view FamilyScreen(book: Text) at "/books/{book}/family" in BookLayout {
   live cover = await Server.books.cover(book)
@@ -96,17 +96,15 @@ view InvitedRow(book: Text, invited: Invited) {
 }
 
 view InviteForm(book: Text, role: Role, label: Str, button: Str) {
-  // A browser's own test of an address refuses an accent, so that's left to the server.
   <form
     class="one-line"
-    novalidate
     on.submit={
       await Server.family.invite(book, role, form)
       form.reset()
       toasts.show("The invitation is on its way by email.", kind: :success)
     }
   >
-    <Field label={label} name="to" type="email" required autocomplete="off"/>
+    <EmailField label={label} name="to" autocomplete="off" data-never-store=""/>
     <button class="primary">{button}</button>
   </form>
 }

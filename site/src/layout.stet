@@ -98,3 +98,17 @@ view AccountMenu(name: Str) {
 // An input and its label. If what's typed is refused, Stet puts the reason after the label, inside
 // the div.
 pub view Field(label: Str, ...input) {<div><label>{label} <input .../></label></div>}
+
+// Use this for every address. With type="email", Chromium would rewrite straße.de as strasse.de,
+// and refuse an accent before the @.
+pub view EmailField(label: Str, ...input) {
+  <Field
+    label={label}
+    inputmode="email"
+    autocapitalize="none"
+    autocorrect="off"
+    spellcheck="false"
+    required
+    ...
+  />
+}

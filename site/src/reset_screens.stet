@@ -1,25 +1,22 @@
 // A form that asks for a link by email, and the form that a reset link opens.
 import router
 import ../../src/reset
-import ./layout { Field, NarrowLayout }
+import ./layout { EmailField, Field, NarrowLayout }
 
 view ForgotPassword() at "/forgot-password" in NarrowLayout {
   var is_sent = false
 
   <title>"Forgot your password?"</title>
   <h1>"Forgot your password?"</h1>
-
-  // A browser's own test of an address refuses an accent, so that's left to the server.
   <form
     class="card"
-    novalidate
     on.submit={
       @is_sent = false
       await Server.reset.send_link(form)
       @is_sent = true
     }
   >
-    <Field label="Email" name="email" type="email" required autocomplete="email" autofocus/>
+    <EmailField label="Email" name="email" autocomplete="email" autofocus/>
     <button class="primary">"Send a link"</button>
     <p role="status">
       if @is_sent {

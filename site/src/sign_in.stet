@@ -1,7 +1,7 @@
 // Signing in and joining. Either one loads the page afresh, at the same address.
 import calls
 import ../../src/account
-import ./layout { Field }
+import ./layout { EmailField, Field }
 
 pub view SignInForm() {
   var is_joining = false
@@ -13,9 +13,8 @@ pub view SignInForm() {
     if @is_joining {
       <JoinForm/>
     } else {
-      // A browser's own test of an address refuses an accent, so that's left to the server.
-      <form novalidate on.submit={await Server.account.sign_in(form)}>
-        <Field label="Email" name="email" type="email" required autocomplete="username"/>
+      <form on.submit={await Server.account.sign_in(form)}>
+        <EmailField label="Email" name="email" autocomplete="username"/>
         <Field
           label="Password"
           name="password"
@@ -52,13 +51,11 @@ view JoinForm() {
     if code is none { @needs_code = true }
   }
 
-  // The server tests the address here too. Once it has, that field is locked.
-  <form novalidate={not @needs_code} on.submit={join(form)}>
-    <Field
+  // The address is locked once a code has been sent to it.
+  <form on.submit={join(form)}>
+    <EmailField
       label="Email"
       name="email"
-      type="email"
-      required
       readonly={@needs_code}
       autocomplete="username"
       autofocus
