@@ -366,6 +366,28 @@ test "a change to the lines or Serves is refused after a rewrite, however often 
   })
 }
 
+const paste_box = "One ingredient on each line"
+
+test "a list that was typed before a rewrite is refused after it, unless the box was empty"
+    with scenarios, test_tabs {
+  play(() => {
+    home = kitchen()
+    (tab, is_typed_before) = (open_editor(home), each(true, false))
+    tab.click("Paste a list")
+    if is_typed_before { tab.type(paste_box, "1 tsp Cumin") }
+    home.ann.send(rewriting_for(home, 6))
+    wait(5s)
+    if not is_typed_before { tab.type(paste_box, "3 tsp Cumin") }
+    tab.click("Add these")
+    for _ in 0..2 {
+      if tab.is_visible(save) { tab.click(save) }
+      expect tab.is_visible(too_late) == is_typed_before
+    }
+
+    expect written(home)[4..] == if is_typed_before { [] } else { ["3 tsp"] }
+  })
+}
+
 test "a draft that's opened again after a rewrite is refused too" with scenarios, test_tabs {
   play(() => {
     home = with_stock()
