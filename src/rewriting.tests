@@ -388,6 +388,55 @@ test "a list that was typed before a rewrite is refused after it, unless the box
   })
 }
 
+type Move = open_box | type_in_box | empty_box | close_box | add_these | add_by_hand | rewrite
+type Moves = List<Move> where it.size <= 4
+
+test "however lines are entered, they're saved just if no rewrite came after they were typed" (
+  before: Moves,
+  after: Moves,
+) with scenarios, test_tabs {
+  set_time_limit(5m)
+  play(() => {
+    home = kitchen()
+    tab = open_editor(home)
+    var is_in_box = false, added = 0, is_too_late = false
+    for move in before + [Move.rewrite] + after + [Move.add_these] {
+      is_open = tab.is_visible("Add these")
+      match move {
+        :open_box => if not is_open { tab.click("Paste a list") }
+        :type_in_box | :empty_box => {
+          if not is_open { tab.click("Paste a list") }
+          is_in_box = move is :type_in_box
+          tab.type(paste_box, if is_in_box { "1 tsp Cumin" } else { "" })
+        }
+        :close_box | :add_these => if is_open {
+          tab.click(if move is :add_these { "Add these" } else { "Close" })
+          if is_in_box and move is :add_these { added += 1 }
+          is_in_box = false
+        }
+        :add_by_hand => if not is_open {
+          tab.click("Add an ingredient")
+          added += 1
+          tab.type("Name {4 + added}", "Cumin")
+        }
+        :rewrite => {
+          home.ann.send(rewriting_for(home, home.recipe().serves + 1))
+          wait(5s)
+          is_too_late = is_too_late or is_in_box or added > 0
+        }
+      }
+    }
+
+    for _ in 0..3 {
+      if tab.is_visible(save) { tab.click(save) }
+      expect tab.is_visible(drop_changes) == is_too_late
+    }
+
+    expect home.recipe().lines.count(it => it.name == "Cumin")
+      == if is_too_late { 0 } else { added }
+  })
+}
+
 test "a draft that's opened again after a rewrite is refused too" with scenarios, test_tabs {
   play(() => {
     home = with_stock()
