@@ -91,5 +91,5 @@ Rewriting:
 - Serves becomes that number, and each written amount is scaled and rounded as Cook for does it. Nothing else in the recipe changes.
 - The rounded amount is the recipe's own from then on, so rewriting back may not restore the old one.
 - Verdicts are never rounded by a rewrite. Each still counts for the pot that it was given on, through any number of rewrites and corrections of Serves.
-- A change to the lines or to Serves that was begun before a rewrite is refused after it, even from a draft that's opened later. The editor says why, and offers to drop just those changes. It begins with the first such change, so other edits, and an editor that was only open, carry on.
+- A change to the lines or to Serves that was begun before a rewrite is refused after it, even from a draft that's opened later. The editor says why, and offers to drop just those changes. It begins with the first such change, so other edits, and an editor that was only open, carry on. Typing in Paste a list is such a change, and only opening it isn't.
 - A settled amount or a meal whose form was opened before a rewrite is refused too.

@@ -55,7 +55,7 @@ A line is *tasted* once it has been adjusted at a saved meal. Two lines have the
 - A rewrite is accepted exactly when a partner confirms the recipe as it's saved, for another size that isn't refused, and sends the lines that scaling gives. It saves those lines and that Serves, and leaves the rest of the recipe and who settled what as they were. One that's refused saves nothing. That the confirmation lists those same lines is only tested.
 - One confirmation never scales a recipe twice, even if the recipe is later put back as it was.
 - For any number of people, each verdict rules out the same amounts after a rewrite as before, and no edit can undo or fake a rewrite. The written amounts are rounded, though, so they and the suggestion can change: 100 g for 3, rewritten for 1, is then 99 g for 3.
-- An edit to the lines or Serves that was begun before a rewrite is refused. What's proved is that the server refuses one that's sent as begun then, or with the recipe as it was then. That the editor notices when an edit began is only tested, and it doesn't count text that's still in Paste a list. Refusing a Settle form from before a rewrite is only tested too.
+- An edit to the lines or Serves that was begun before a rewrite is refused. What's proved is that the server refuses one that's sent as begun then, or with the recipe as it was then. That the editor notices when an edit began is only tested. Refusing a Settle form from before a rewrite is only tested too.
 
 **Editing a recipe**
 - A pasted line is never read as an amount with a digit or a fraction left in its name. Which amount and unit it gets, and that one with none keeps its words, are only tested.

@@ -10,8 +10,8 @@ import ./pasted_lines { PastedLine }
 // What the sortable list knows of a line, whose own fields may be half typed.
 data Row { key id: Int, index: Int, name: Text }
 
-// `tasted` has the tasted lines, as they're saved.
-pub view LineEditor(edit recipe: Draft<Recipe>, tasted: [Line]) {
+// `tasted` has the tasted lines, as they're saved. `pasted` is what's typed in Paste a list.
+pub view LineEditor(edit recipe: Draft<Recipe>, edit pasted: Text, tasted: [Line]) {
   live rows = List.filled_by(@recipe.lines.size, index => Row {
     id: @recipe.lines[index].id.value() else panic("a line gets an id when it's added"),
     index,
@@ -74,15 +74,17 @@ pub view LineEditor(edit recipe: Draft<Recipe>, tasted: [Line]) {
   </div>
   if @is_pasting {
     <PasteDialog
-      on.add={for line in pasted_lines.read(value) { add_line(line) }}
-      on.close={@is_pasting = false}
+      text={edit @pasted}
+      on.add={for line in pasted_lines.read(@pasted) { add_line(line) }}
+      on.close={
+        @is_pasting = false
+        @pasted = ""
+      }
     />
   }
 }
 
-view PasteDialog(on.add: Text, on.close) {
-  var text = ""
-
+view PasteDialog(edit text: Text, on.add, on.close) {
   <dialog.Dialog aria-label="Paste a list" on.close={on.close()}>
     <div class="stack">
       <h2>"Paste a list"</h2>
@@ -99,7 +101,7 @@ view PasteDialog(on.add: Text, on.close) {
           type="button"
           class="primary"
           on.click={
-            on.add(@text)
+            on.add()
             on.close()
           }
         >

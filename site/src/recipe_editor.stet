@@ -12,6 +12,7 @@ import ./line_editor { LineEditor }
 view NewRecipeScreen(book: Text) at "/books/{book}/new-recipe" in BookLayout {
   live cover = await Server.books.cover(book)
   var draft = Draft<Recipe>.blank()
+  var pasted = ""
 
   <title>"Add a recipe"</title>
   if not @cover.is_partner {
@@ -29,7 +30,7 @@ view NewRecipeScreen(book: Text) at "/books/{book}/new-recipe" in BookLayout {
   >
     <h1>"Add a recipe"</h1>
     <drafts.Autosave name="new recipe"/>
-    <RecipeFields recipe={edit @draft} tasted={[]}/>
+    <RecipeFields recipe={edit @draft} pasted={edit @pasted} tasted={[]}/>
     <footer>
       <button class="primary">"Save the recipe"</button>
       <button
@@ -51,15 +52,16 @@ view EditRecipeScreen(book: Text, id: Text) at "/books/{book}/recipes/{id}/edit"
   live page = await Server.recipes.page(book, id)
   live tasted = await Server.adjusting.tasted(book, id)
   var draft = Draft.of(@page.recipe)
+  var pasted = ""
   live refusal = @page.recipe.why_too_late(@draft.begun_after.value())
 
   // The note is part of the draft, so that it's kept with it through a reload.
   task note_when_begun {
-    restart on @draft
+    restart on @draft, @pasted
 
     if @refusal is not none { return }
     saved = @page.recipe
-    is_begun = @draft.serves.value() != saved.serves or @draft.lines.value() != saved.lines
+    is_begun = @draft.serves.value() != saved.serves or @draft.lines.value() != saved.lines or not @pasted.is_blank()
     begun_after = if is_begun { some(saved.rewrites()) } else { none }
     if @draft.begun_after.value() != begun_after { @draft.begun_after.set(begun_after) }
   }
@@ -88,7 +90,7 @@ view EditRecipeScreen(book: Text, id: Text) at "/books/{book}/recipes/{id}/edit"
   >
     <hgroup><h1>"Edit the recipe"</h1><p>"Past meals stay just as you cooked them."</p></hgroup>
     <drafts.Autosave name="recipe"/>
-    <RecipeFields recipe={edit @draft} tasted={@tasted}/>
+    <RecipeFields recipe={edit @draft} pasted={edit @pasted} tasted={@tasted}/>
     if @refusal is some(reason) {
       <div id="too-late" class="alert danger stack" role="alert" tabindex="-1">
         <p>{reason}</p>
@@ -119,7 +121,7 @@ view OnlyForPartners() {
   <p class="empty">"Only the two who keep this book can write in it."</p>
 }
 
-view RecipeFields(edit recipe: Draft<Recipe>, tasted: [Line]) {
+view RecipeFields(edit recipe: Draft<Recipe>, edit pasted: Text, tasted: [Line]) {
   <div class="naming">
     <Field label="Name of the dish" value={edit @recipe.title} required/>
     <label>
@@ -140,7 +142,7 @@ view RecipeFields(edit recipe: Draft<Recipe>, tasted: [Line]) {
     "A note about it"
     <textarea rows="2" placeholder="Even better the next day" value={edit @recipe.note}></textarea>
   </label>
-  <LineEditor recipe={edit @recipe} tasted={tasted}/>
+  <LineEditor recipe={edit @recipe} pasted={edit @pasted} tasted={tasted}/>
   <label>
     "Method"
     <textarea
