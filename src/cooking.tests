@@ -65,6 +65,16 @@ test "a meal can be for a day that has passed, but not for one to come" with sce
   })
 }
 
+test "a meal can't be for a day before 1900" with scenarios {
+  play(() => {
+    home = kitchen()
+    expect home.ann.send(recording(home, "1", day: each("0027-01-01", "1899-12-31"))) fails e
+      and e.field == "day"
+    expect stored_rows("meals").is_empty()
+    _ = home.ann.send(recording(home, "1", day: "1900-01-01"))
+  })
+}
+
 test "a meal isn't recorded from a recipe that has changed or been put away" with scenarios {
   play(() => {
     home = kitchen()

@@ -1,10 +1,14 @@
 import test_tabs { BrowserTab, css }
-import server/scenarios { TestClient, becomes_true, stored_rows, wait }
+import server/private_rows { Private }
+import server/rules
+import server/saved_state
+import server/scenarios { TestClient, becomes_true, kill, start, stored_rows, wait }
 import ../share/amount { of }
 import ./account { sign_in_by_form }
 import ./cooking { dine, judging, recording }
-import ./main { play }
+import ./main { play, settings_for_mail }
 import ./recipes { Kitchen, chili, kitchen, simmer }
+import ./state { Meal, database }
 
 pub fn open_meal(home: Kitchen, client: TestClient, meal: Str) -> BrowserTab {
   client.open_tab("/books/{home.book}/meals/{meal}")
@@ -42,6 +46,63 @@ test "Bo records a meal, and each sees the other's verdict move the suggestion"
     expect his.texts(css(".next-time"))
       == ["Next time, try 2 tsp for 2", "Just right for two 40 minutes"]
     expect his.texts(pressed) == ["just right"]
+  })
+}
+
+test "a day before 1900 is refused beside Day, and nothing is saved" with scenarios, test_tabs {
+  play(() => {
+    home = kitchen()
+    tab = home.open_recipe(home.bo)
+    tab.click("I cooked this")
+
+    // The form itself stops a year that has too few digits.
+    for (day, message) in [
+      ("0027-01-01", "Enter the year in full."),
+      ("1899-12-31", "Enter a day in 1900 or later."),
+    ] {
+      tab.type("Day", day)
+      tab.click("Save the meal")
+      expect stored_rows("meals").is_empty()
+      expect tab.texts(css("div:has(> label > [type=date]) > .field-error"))
+        == [Text(message)]
+    }
+
+    tab.type("Day", "1900-01-01")
+    tab.click("Save the meal")
+    expect tab.is_visible("Cooked by Bo on January 1, 1900")
+  })
+}
+
+// No export would save this, so it's written before the server starts.
+fn add_an_ancient_meal() {
+  day = time.Date.parse("0027-01-01") else panic("that's a date")
+  with saved_state.Store = database.open(state.store_options) {
+    for (book_id, recipe_id) in database.state().recipes.all().keys() {
+      book = database.state().books.get(book_id) else panic("a recipe has a book")
+      meal = Meal { recipe_id, cooked: chili(), day, cook_id: book.founder_id, note: "" }
+      database.change(rules.no_caller(), (db, tx) => {
+        saved_state.act_as(edit tx, book.founder_id)
+        db.meals.put((book_id, "ancient"), Private(book_id, meal))
+      })
+    }
+  }
+}
+
+fn main_with_an_ancient_meal() -> u8 {
+  add_an_ancient_meal() catch _ { return 1 }
+  main.main()
+}
+
+test "a meal that an earlier version saved for the year 27 stays, and can be judged"
+    with scenarios, test_tabs {
+  scenarios.run(main_with_an_ancient_meal, settings: settings_for_mail(), () => {
+    home = kitchen()
+    kill()
+    start([])
+    tab = home.bo.open_tab("/books/{home.book}/meals")
+    tab.click(css(".row-link"))
+    tab.click("Chili was too much")
+    expect tab.texts(css(".next-time"))[0] == "Next time, try ½ tsp for 2"
   })
 }
 
