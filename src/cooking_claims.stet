@@ -22,6 +22,7 @@ spec fn may_record(
   db.is_partner(book_id, user_id)
     and saved.recipe == seen
     and not saved.is_put_away
+    and new.day.year >= 1900
     and new.day <= time.date(now + 14h)
     and seen.can_be_for(new.people)
     and has_every_amount(seen, new.used)
