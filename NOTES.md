@@ -50,7 +50,7 @@ What must never go wrong:
 - A pasted number and unit with no name are read as that, and the cook fills in the name. Any kind of space is a space, the fraction slash is a slash, and min, mins, hr, hrs and lbs are units.
 - A pasted number also gets no amount before deg, sec, secs, a degree sign that isn't read as a unit, or a time or heat that has more attached to it, as in `25 minutes, covered`.
 - The editor marks any line that has no amount and has a digit or fraction in its name, whether it was pasted, typed or saved earlier. It can still be saved.
-- Whoever records a meal is its cook. It can be for any day up to today, going by the earliest time zone.
+- Whoever records a meal is its cook. It can be for any day from 1900 up to today, going by the earliest time zone. One that was saved with an earlier day stays, and can be judged.
 - The same recipe can't be recorded twice for one day with the same number of people and the same amounts, unless it has changed in between. A rewrite is a change, but an edit that rounding hides at that size isn't.
 - The cook can remove a meal that was a mistake, unless their partner has a verdict on it.
 - A line is **tasted** once it has been adjusted at a saved meal. Within its recipe and its unit, it **owns** each name that it was tasted under, and the name that it has now or had when it was removed. Names are compared without regard to case or the spaces around them.

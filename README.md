@@ -68,7 +68,7 @@ A line is *tasted* once it has been adjusted at a saved meal. Two lines have the
 - The rest of the rule on names is only tested, against a model of it: that valid edits are accepted, that a removed line's last name is recorded and brings its verdicts back, and that a tasted line that isn't being adjusted keeps its present name to itself. The messages, and converting what the version before saved, are only tested too.
 
 **Meals and verdicts**
-- A meal is accepted exactly when a partner records it from the current recipe, with every adjusted amount, and the recipe isn't put away, the day has come, its size isn't refused, and it isn't a repeat for that number. It's saved with the number, amounts, day and note that were sent, the other lines scaled for that number, and its sender as cook.
+- A meal is accepted exactly when a partner records it from the current recipe, with every adjusted amount, and the recipe isn't put away, the day has come and isn't before 1900, its size isn't refused, and it isn't a repeat for that number. It's saved with the number, amounts, day and note that were sent, the other lines scaled for that number, and its sender as cook.
 - A verdict is accepted exactly when a partner gives it on an amount that was being adjusted at a saved meal. It's saved or taken back as it was sent, and no other verdict changes.
 - Nobody can give, change or remove someone else's verdict, or remove a meal and leave a verdict on it.
 - A saved meal is never edited, and nor is its size. Changing a recipe touches no meal or verdict. That a meal's page and the diary give it back as it was saved is only tested.

@@ -22,6 +22,9 @@ pub data NewMeal { day: time.Date, people: People, used: List<Used>, note: Note 
 // The server doesn't know the cook's time zone, and none is further ahead of UTC than this.
 const earliest_zone = 14h
 
+// An earlier one is a slip of the finger. Meals that were saved with one stay.
+const earliest_year = 1900
+
 // The meal keeps a copy of the recipe, which therefore has to be the one that the cook saw.
 export mutation record(
   user: User,
@@ -59,6 +62,10 @@ export mutation record(
   )
   if new.day > time.date(tx.now + earliest_zone) {
     fail calls.invalid("That day hasn't come yet.", field: "day")
+  }
+
+  if new.day.year < earliest_year {
+    fail calls.invalid("Enter a day in {earliest_year} or later.", field: "day")
   }
 
   if saved.recipe.why_not_for(new.people) is some(reason) {

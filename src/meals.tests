@@ -63,8 +63,7 @@ test "a day before 1900 is refused beside Day, and nothing is saved" with scenar
       tab.type("Day", day)
       tab.click("Save the meal")
       expect stored_rows("meals").is_empty()
-      expect tab.texts(css("div:has(> label > [type=date]) > .field-error"))
-        == [Text(message)]
+      expect tab.texts(css("div:has(> label > [type=date]) > .field-error")) == [Text(message)]
     }
 
     tab.type("Day", "1900-01-01")

@@ -61,7 +61,9 @@ view EditRecipeScreen(book: Text, id: Text) at "/books/{book}/recipes/{id}/edit"
 
     if @refusal is not none { return }
     saved = @page.recipe
-    is_begun = @draft.serves.value() != saved.serves or @draft.lines.value() != saved.lines or not @pasted.is_blank()
+    is_begun = @draft.serves.value() != saved.serves
+      or @draft.lines.value() != saved.lines
+      or not @pasted.is_blank()
     begun_after = if is_begun { some(saved.rewrites()) } else { none }
     if @draft.begun_after.value() != begun_after { @draft.begun_after.set(begun_after) }
   }
