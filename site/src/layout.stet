@@ -102,13 +102,17 @@ pub view Field(label: Str, ...input) {<div><label>{label} <input .../></label></
 // Use this for every address. With type="email", Chromium would rewrite straße.de as strasse.de,
 // and refuse an accent before the @.
 pub view EmailField(label: Str, ...input) {
-  <Field
-    label={label}
-    inputmode="email"
-    autocapitalize="none"
-    autocorrect="off"
-    spellcheck="false"
-    required
-    ...
-  />
+  <div>
+    <label>
+      {label}
+      <input
+        inputmode="email"
+        autocapitalize="none"
+        autocorrect="off"
+        spellcheck="false"
+        required
+        ...
+      />
+    </label>
+  </div>
 }
