@@ -43,9 +43,9 @@ A line is *tasted* once it has been adjusted at a saved meal. Two lines have the
 - The app says that an amount is right for you both only if you both called the same proportion right. If you did and nothing rules it out, the app says so, at any size where it isn't past 9999 and some amount above 0 fits.
 - Otherwise, if the overlap has two ends, the suggestion is in its middle half, or is 9999 if that half lies beyond.
 - An amount that was called right, or the recipe's own, is suggested for that reason only if its exact proportion fits. Rounding moves it by at most 2%, or by less than a thousandth, and never to 0. That it isn't rounded at the size that it was written or tasted at is only tested.
-- An ingredient's written amount isn't suggested as the recipe's own if it's within 2% or a thousandth of one that was called too little or too much, in proportion. That goes by the amount as it's written, before it's rounded for another size. The app steps past the end only for that reason, or because the written amount doesn't fit.
+- An ingredient's written amount isn't suggested as the recipe's own if it's within 2% or a thousandth of one that was called too little or too much, in proportion. That goes by the amount as it's written, before it's rounded for another size. The app steps past the end only for that reason, or because the written amount doesn't fit at that size.
 - A meal's page pairs a tasted amount only with a line that its verdicts count toward. That it finds such a line, and shows that line's suggestion, is only tested.
-- The order of the verdicts, the names beside the ranges, the kitchen measure, how far a step goes, and that a liked amount comes before the written one are only tested.
+- The order of the verdicts, the names beside the ranges, the kitchen measure, how far a step goes, and which of the liked and written amounts comes first are only tested.
 
 **Scaling**
 - A written ingredient is scaled to within 2% or a thousandth of its exact proportion, and never to 0. It's unchanged for the number that the recipe serves, and a time or heat always is. Which measure it's rounded to is only tested.

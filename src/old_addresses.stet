@@ -3,20 +3,23 @@
 import unicode
 import ./addresses
 
+// In bytes. An address has at most 254, and a visitor mustn't have the server convert a megabyte.
+const longest_typed = 2_048
+
 // The forms that an account at this very mailbox may be saved in, starting with the typed one.
 pub fn same_mailbox(typed: Str) -> List<Text> {
   forms = [Text(typed), addresses.key_of(typed)]
 
   // Chromium drops or replaces these, which makes another domain, as strasse.de is to straße.de.
-  is_misread = unicode.nfkc(typed.cut('@').1 else "").chars
-    .any(c => c is 'ß' | 'ẞ' | 'ς' | '\u{200c}' | '\u{200d}')
+  domain = typed.cut('@').1 else ""
+  is_misread = domain.chars.any(c => c is 'ß' | 'ẞ' | 'ς' | '\u{200c}' | '\u{200d}')
   if is_misread { forms } else { forms + [as_chromium_sent(typed)] }
 }
 
 // This may be a stranger's address, so never send mail to it.
 pub fn as_chromium_sent(typed: Str) -> Text {
   (local_part, some(domain)) = typed.cut('@') else return typed
-  if not is_ascii(local_part) { return typed }
+  if not is_ascii(local_part) or typed.size > longest_typed { return typed }
   var visible = ""
   for c in unicode.fold_full(unicode.nfkc(domain)).chars {
     if not unicode.is_default_ignorable(c) {
@@ -25,7 +28,7 @@ pub fn as_chromium_sent(typed: Str) -> Text {
   }
 
   labels = unicode.nfc(visible).split('.').list().map(label => {
-    if is_ascii(label) or label.char_count() > 63 { Text(label) } else { "xn--{punycode(label)}" }
+    if is_ascii(label) { Text(label) } else { "xn--{punycode(label)}" }
   })
 
   "{local_part}@{labels.join(".")}"

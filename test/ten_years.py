@@ -217,12 +217,25 @@ def cook_for_ten_years(ann, book):
     return recipe_id
 
 
+def send_the_longest_address():
+    """A visitor can send this, and each of its characters expands to 18 as a domain is converted."""
+    email, started = "a@" + "\ufdfa" * 160_000, time.monotonic()
+    for _ in range(20):
+        Client().call("reset/send_link", email=email)
+    for export, more in [("account/sign_in", {}), ("account/join", {"name": "Mal", "code": None})]:
+        with contextlib.suppress(Refused):
+            Client().call(export, email=email, password="a-password", **more)
+            raise AssertionError(f"{export} took it")
+    assert time.monotonic() - started < 4, time.monotonic() - started
+
+
 def main():
     login = {"email": "ann@example.com", "password": "a-password"}
     with serving() as ann:
         ann.call("account/join", name="Ann", code=None, **login)
         code = logged(r"mail: +(\w{4}-\w{4}-\w{4})")[1]
         ann.call("account/join", name="Ann", code=code, **login)
+        send_the_longest_address()
         book = ann.call("books/start", title="Our kitchen")
         cook_the_largest_recipe(ann, book)
         mischief = ann.call("books/start", title="Mischief")
