@@ -23,16 +23,15 @@ pub fn saved_form(email: Str) -> Text {
   with_accounts(old_addresses.same_mailbox(typed)).first() else typed
 }
 
-// The accounts that there are at these addresses, in their order and once each.
+// Those of these addresses that have an account, leaving out a second one for the same account.
 fn with_accounts(forms: [Text]) -> List<Text> {
-  var names = List<Text>()
+  var found = List<Text>(), ids = Set<Text>()
   for form in forms {
-    if database.members().by_name(form) is some(member) and not names.has(member.name) {
-      names.push(member.name)
-    }
+    member = database.members().by_name(form) else continue
+    if ids.add(member.id) { found.push(form) }
   }
 
-  names
+  found
 }
 
 export query my_name(user: User, db: State) -> UserName { name_of(db, user.id) }

@@ -2,7 +2,9 @@
 import calls { Edit, Seen }
 import test_tabs { BrowserTab, css, open_tab }
 import unicode
-import server/scenarios { Checkpoint, TestClient, becomes_true, checkpoint, last_as_reply, wait }
+import server/scenarios {
+  Checkpoint, TestClient, anonymous, becomes_true, checkpoint, last_as_reply, wait,
+}
 import ./account { joined, joined_at }
 import ./addresses
 import ./books
@@ -74,6 +76,16 @@ test "the code to join goes to the domain that was typed" with scenarios, test_t
     tab.type("Code", last_as_reply(since.outgoing_calls("MAIL")).body.lines()[0])
     tab.click("Join")
     expect tab.is_visible("Menu for Uwe")
+  })
+}
+
+test "the code to join doesn't go to an account whose address only counts as the same name"
+    with scenarios {
+  play(() => {
+    _ = member_at("josé@οδοσ.gr")
+    since = checkpoint()
+    anonymous().send(Server.account.join("José", "josé@οδος.gr", "a-password", none))
+    expect mailed(since) == ["josé@οδος.gr"]
   })
 }
 
