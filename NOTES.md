@@ -1,8 +1,5 @@
 # Notes
 
-## Open questions
-- Should the 2% between a written amount and a rejected one also hold after Cook for has rounded it? If ⅓ tsp for 2 was too little, a written 0.34 tsp is just over 2% more, so it's suggested, and Cook for 6 rounds it to 1 tsp. For now the written amount decides, alike at every size.
-
 ## Rules that always hold
 Who may do what:
 
@@ -35,6 +32,7 @@ What must never go wrong:
 - "Right" doesn't narrow a range. But once both partners have called the same proportion right, at any sizes, and nothing rules it out, that amount is suggested in place of the middle.
 - An overlap with only one end has no middle. The app then suggests an amount that someone called right, or else the recipe's own, if its exact proportion is still in range. Otherwise it goes a modest step past the end.
 - An ingredient's written amount isn't suggested as the recipe's own if it's within 2%, or a thousandth, of one that either partner called too little or too much. That's 2% of the rejected amount, taken in proportion to the written pot, and exactly 2% or a thousandth counts. Middles, amounts called right, times and heat may be that close.
+- The amount as it's written decides that, alike at every size, and not what Cook for rounds it to. If ⅓ tsp for 2 was too little, a written 0.34 tsp is suggested, though it shows as 1 tsp for 6.
 - Verdicts don't expire. Someone whose taste has changed can change or take back their own.
 - A middle is rounded to a kitchen measure, such as ¼ tsp or 5 g, at the size shown, and to a finer one as the overlap narrows.
 - An invitation is to any email address that could create an account, in any script. Whoever has confirmed that address, in capitals or not, finds it on their bookshelf, and accepts or declines. It lasts until then, or until a partner withdraws it or removes that person as a relative.
