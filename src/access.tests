@@ -3,18 +3,19 @@ import server/access_test { Customer }
 import server/scenarios { TestClient, anonymous, checkpoint }
 import server/two_worlds
 import ../share/recipe { Recipe }
-import ./account { joined, mailed_code }
+import ./adjusting
 import ./books
-import ./cooking { dine, judging, recording }
-import ./family { Role, address, let_in }
+import ./cooking
+import ./family { Role }
 import ./invitations
 import ./main { play }
-import ./recipes { Kitchen, chili, kitchen, spice }
-import ./reset
-import ./rewriting { rewriting_for }
-import ./settling { reopening, settling_at }
 import ./meals
-import ./adjusting
+import ./recipes
+import ./reset
+import ./testing/kitchen {
+  Kitchen, chili, dine, judging, kitchen, recording, reopening, rewriting_for, settling_at, spice,
+}
+import ./testing/people { address, joined, let_in, mailed_code }
 
 // This finds each export by itself, and fails if one family can see or change what's another's.
 test "each route keeps families apart" with scenarios {

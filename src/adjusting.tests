@@ -3,18 +3,14 @@ import test_tabs { BrowserTab, css }
 import server/scenarios { becomes_true, kill, start }
 import ../share/amount { of }
 import ../share/batch { People }
-import ./account { joined }
 import ./books
-import ./cooking { dine, judging, recording }
 import ./main { play }
-import ./rewriting { rewriting_for }
-import ./recipes { Kitchen, chili, kitchen, simmer, spice }
-
-pub fn suggestions(home: Kitchen) -> List<Text> {
-  home.bo.send(Server.adjusting.progress(home.book, home.chili)).map(it => {
-    if it.suggestion is some(next) { it.line.unit.show(next.amount) } else { "none" }
-  })
+import ./recipes
+import ./testing/kitchen {
+  Kitchen, chili, dine, judging, kitchen, recording, rewriting_for, simmer, suggestions,
 }
+import ./testing/people { joined }
+import ./testing/tabs { part }
 
 test "each amount is narrowed by its own verdicts, which last through a restart" with scenarios {
   play(() => {
@@ -148,9 +144,6 @@ test "after any run of dinners and rewrites, the server's answer fits every verd
 }
 
 // ## Through the page
-
-// Finds a part of the chili's card.
-pub fn part(selector: Str) -> Text { css(".progress:first-child {selector}") }
 
 fn style(tab: BrowserTab, selector: Str) -> Text { tab.attribute(part(selector), "style") else "" }
 

@@ -1,9 +1,10 @@
 import test_tabs { css, open_tab }
 import server/scenarios
-import ./account { join_by_form, joined }
-import ./family { Couple, address, couple, let_in }
+import ./family
 import ./main { play }
-import ./recipes { chili }
+import ./recipes
+import ./testing/kitchen { chili }
+import ./testing/people { Couple, address, couple, join_by_form, joined, let_in }
 
 test "a newcomer starts a book, which is on nobody else's shelf" with scenarios, test_tabs {
   play(() => {

@@ -1,58 +1,11 @@
-import calls { ExportCall }
 import tasks
-import server/scenarios { TestClient, stored_rows }
+import server/scenarios { stored_rows }
 import ../share/amount { of }
-import ./account { joined }
 import ./main { play }
-import ./recipes { Kitchen, kitchen, simmer, spice }
 import ./meals
-
-// A scene starts on this day, at 09:00 UTC.
-const today = "2027-03-01"
-
-pub fn recording(
-  home: Kitchen,
-  chili: Str,
-  minutes: Str = "40",
-  day: Str = today,
-  people: People = 2,
-) -> ExportCall<Text> {
-  Server.cooking.record(home.book, home.chili, Seen.of(home.recipe()), NewMeal {
-    day: time.Date.parse(day) else panic("that's a date"),
-    people,
-    used: [
-      Used { line_id: simmer, amount: of(minutes) },
-      Used { line_id: spice, amount: of(chili) },
-    ],
-  })
-}
-
-// Ann cooks with the amounts that the recipe has. Returns the meal's id.
-pub fn cook_as_written(home: Kitchen) -> Text {
-  recipe = home.recipe()
-  used = recipe.adjusting().filter_map(it => some(Used { line_id: it.id, amount: try it.amount }))
-  new = NewMeal { day: time.Date.parse(today) else panic("that's a date"), people: 2, used }
-  home.ann.send(Server.cooking.record(home.book, home.chili, Seen.of(recipe), new))
-}
-
-pub fn judging(home: Kitchen, meal: Str, verdict: Verdict?, line: Int = spice) -> ExportCall<()> {
-  Server.cooking.judge(home.book, meal, line, verdict)
-}
-
-// Ann cooks with this much chili, and each says what they think of it. Returns the meal's id.
-pub fn dine(
-  home: Kitchen,
-  chili: Str,
-  anns: Verdict?,
-  bos: Verdict?,
-  day: Str = today,
-  people: People = 2,
-) -> ignorable Text {
-  meal = home.ann.send(recording(home, chili, day: day, people: people))
-  home.ann.send(judging(home, meal, anns))
-  home.bo.send(judging(home, meal, bos))
-  meal
-}
+import ./recipes
+import ./testing/kitchen { dine, judging, kitchen, recording }
+import ./testing/people { joined }
 
 test "a meal can be for a day that has passed, but not for one to come" with scenarios {
   play(() => {

@@ -1,30 +1,13 @@
 import calls { Seen }
 import test_tabs { css, open_tab }
-import server/scenarios { TestClient, becomes_true, checkpoint }
-import ./account { join_by_form, joined, joined_at, sign_in_by_form }
+import server/scenarios { becomes_true, checkpoint }
 import ./books
 import ./invitations
 import ./main { play }
-import ./recipes { kitchen }
-
-// Ann and Bo, and the book that they keep.
-pub data Couple { ann: TestClient, bo: TestClient, book: Text }
-
-pub fn couple() -> Couple {
-  ann = joined("Ann")
-  book = ann.send(Server.books.start("Our kitchen"))
-  Couple { bo: let_in(ann, book, "Bo", :partner), ann, book }
+import ./testing/kitchen { kitchen }
+import ./testing/people {
+  Couple, address, couple, join_by_form, joined, joined_at, let_in, sign_in_by_form,
 }
-
-// Invites someone, who then creates an account and accepts.
-pub fn let_in(host: TestClient, book: Str, name: Str, role: Role) -> TestClient {
-  host.send(Server.family.invite(book, role, address(name)))
-  guest = joined(name)
-  guest.send(Server.invitations.accept(book, Seen.of(role)))
-  guest
-}
-
-pub fn address(name: Str) -> Text { "{name}@example.com" }
 
 test "a partner and a relative each get the book on their shelf" with scenarios {
   play(() => {

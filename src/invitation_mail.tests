@@ -1,9 +1,10 @@
 import calls { Edit }
 import server/scenarios { becomes_true, checkpoint, last_as_reply, wait }
-import ./account { joined }
+import ./account
 import ./books
-import ./family { Couple, address, couple }
+import ./family
 import ./main { play }
+import ./testing/people { Couple, address, couple, joined }
 
 test "an invitation is mailed, with who it's from and where to go" with scenarios {
   play(() => {

@@ -3,12 +3,9 @@ import test_tabs { css }
 import server/scenarios
 import ../share/batch { People }
 import ../share/range { Verdict }
-import ./cooking { dine }
 import ./main { play }
-import ./meals { open_meal }
-import ./recipes { Kitchen, kitchen }
-import ./rewriting { rewriting_for }
-import ./sizes { amounts, next_time, not_scaled, open_for }
+import ./testing/kitchen { Kitchen, dine, kitchen, rewriting_for }
+import ./testing/tabs { amounts, next_time, not_scaled, open_for, open_meal }
 
 const ranges = css(".chart .size")
 

@@ -1,18 +1,16 @@
-import test_tabs { BrowserTab, css }
+import test_tabs { css }
 import server/private_rows { Private }
 import server/rules
 import server/saved_state
-import server/scenarios { TestClient, becomes_true, kill, start, stored_rows, wait }
+import server/scenarios { becomes_true, kill, start, stored_rows, wait }
 import ../share/amount { of }
-import ./account { sign_in_by_form }
-import ./cooking { dine, judging, recording }
+import ./cooking
 import ./main { play, settings_for_mail }
-import ./recipes { Kitchen, chili, kitchen, simmer }
+import ./recipes
 import ./state { Meal, database }
-
-pub fn open_meal(home: Kitchen, client: TestClient, meal: Str) -> BrowserTab {
-  client.open_tab("/books/{home.book}/meals/{meal}")
-}
+import ./testing/kitchen { Kitchen, chili, dine, judging, kitchen, recording, simmer }
+import ./testing/people { sign_in_by_form }
+import ./testing/tabs { open_meal }
 
 const pressed = css("[aria-pressed=true]")
 

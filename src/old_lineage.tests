@@ -8,13 +8,12 @@ import server/rules
 import server/saved_state
 import server/scenarios { kill, start }
 import ../share/amount { of }
-import ./adjusting
-import ./cooking { dine }
-import ./main { settings_for_mail }
-import ./recipes { chili, kitchen }
-import ./state { Book, Meal, SavedRecipe, State, database }
-import ./tasted_lines { twin }
 import ../share/range
+import ./adjusting
+import ./main { settings_for_mail }
+import ./recipes
+import ./state { Book, Meal, SavedRecipe, State, database }
+import ./testing/kitchen { chili, dine, kitchen, twin }
 
 fn ann() -> User { backend.fake_user("ann") }
 

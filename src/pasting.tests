@@ -1,8 +1,8 @@
 // Pasting a list of ingredients, through the page.
 import test_tabs { BrowserTab, css }
 import server/scenarios
-import ./family { couple }
 import ./main { play }
+import ./testing/people { couple }
 
 fn paste_into_new_recipe(lines: [Str]) -> BrowserTab {
   tab = couple().ann.open_tab("/")

@@ -1,51 +1,10 @@
-import calls { Seen }
-import test_tabs { BrowserTab, css }
-import server/scenarios { TestClient, anonymous }
+import test_tabs { css }
+import server/scenarios { anonymous }
 import ../share/amount { of }
-import ../share/recipe { Line }
-import ./account { joined }
-import ./family { Couple, couple, let_in }
+import ./family
 import ./main { play }
-
-// The ids of the two lines that are being adjusted in `chili`.
-pub const spice = 2
-pub const simmer = 4
-
-pub fn chili() -> Recipe {
-  Recipe {
-    title: "Bean chili",
-    note: "Better the next day.",
-    lines: [
-      Line { id: 1, name: "Beans", amount: of("400"), unit: :gram },
-      Line { id: spice, name: "Chili", amount: of("1"), unit: :teaspoon, is_adjusting: true },
-      Line { id: 3, name: "Salt" },
-      Line { id: simmer, name: "Simmering", amount: of("40"), unit: :minute, is_adjusting: true },
-    ],
-    method: "Fry the chili.\n\n Add the beans, and simmer.\n",
-  }
-}
-
-// Ann and Bo's book, with `chili` in it.
-pub data Kitchen { ann: TestClient, bo: TestClient, book: Text, chili: Text }
-
-pub fn kitchen() -> Kitchen {
-  Couple { ann, bo, book } = couple()
-  Kitchen { chili: ann.send(Server.recipes.add(book, chili())), ann, bo, book }
-}
-
-pub fn Kitchen.relative(self) -> TestClient { let_in(@ann, @book, "Cy", :relative) }
-pub fn Kitchen.recipe(self) -> Recipe { @ann.send(Server.recipes.page(@book, @chili)).recipe }
-
-pub fn Kitchen.open_recipe(self, client: TestClient) -> BrowserTab {
-  client.open_tab("/books/{@book}/recipes/{@chili}")
-}
-
-// Has Ann edit the chili.
-pub fn Kitchen.edit_recipe(self, change: fn(edit Recipe)) {
-  var edited = @recipe()
-  change(edit edited)
-  _ = @ann.send(Server.recipes.update(@book, @chili, Edit.of(@recipe(), edited)))
-}
+import ./testing/kitchen { chili, kitchen, spice }
+import ./testing/people { couple, joined }
 
 test "a relative reads a recipe but can't change it, and a stranger can do neither" with scenarios {
   play(() => {

@@ -1,28 +1,20 @@
-import calls { Edit, ExportCall }
+import calls { Edit }
 import tasks
 import test_tabs { BrowserTab, css }
 import server/scenarios { TestClient, stored_rows, wait }
 import ../share/amount { of }
-import ../share/batch { Batch }
 import ../share/range { Verdict }
 import ../share/units { Unit }
-import ./account { joined }
-import ./adjusting { suggestions }
-import ./cooking { dine, recording }
 import ./main { play }
-import ./recipes { Kitchen, chili, kitchen }
-import ./meals { open_meal }
-import ./settling { settling_at }
-import ./sizes { amounts, dine_twice, how_many, next_time, not_scaled, open_for, with_stock }
-
-// The call that a confirmation would make, if it opened now.
-pub fn rewriting_for(home: Kitchen, people: People) -> ExportCall<()> {
-  recipe = home.recipe()
-  listed = recipe.scaled_for(people).lines
-  Server.rewriting.rewrite(home.book, home.chili, Seen.of(recipe), people, listed)
+import ./recipes
+import ./testing/kitchen {
+  Kitchen, chili, dine, dine_twice, kitchen, recording, rewriting_for, settling_at, suggestions,
+  with_stock, written,
 }
-
-pub fn written(home: Kitchen) -> List<Text> { home.recipe().lines.map(it => it.quantity()) }
+import ./testing/people { joined }
+import ./testing/tabs {
+  amounts, how_many, next_time, not_scaled, open_editor, open_for, open_meal, part,
+}
 
 test "a rewrite scales the ingredients and Serves, and nothing else" with scenarios {
   play(() => {
@@ -240,7 +232,7 @@ test "an earlier meal's page, its marks and its warnings keep their own pot"
       == ["Next time, try 1½ tsp for 2", "Next time, try 45 minutes for 2"]
 
     tab = home.open_recipe(home.ann)
-    expect tab.name_of(adjusting.part(".verdict-too_little")) == "3 tsp was too little"
+    expect tab.name_of(part(".verdict-too_little")) == "3 tsp was too little"
     tab.click("Settle Chili")
     expect tab.value("Chili") == "4½"
     tab.type("Chili", "6")
@@ -316,10 +308,6 @@ test "the confirmation lists all of the longest recipe" with scenarios, test_tab
 const save = "Save the recipe"
 const drop_changes = "Drop my changes to the lines and Serves"
 const too_late = "The recipe has been rewritten since you began this change, and now serves 6. Your change was for its old size, so it can't be saved."
-
-fn open_editor(home: Kitchen) -> BrowserTab {
-  home.bo.open_tab("/books/{home.book}/recipes/{home.chili}/edit")
-}
 
 fn add_cumin(tab: BrowserTab) {
   tab.click("Add an ingredient")

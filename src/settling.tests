@@ -2,20 +2,10 @@ import tasks
 import test_tabs { css }
 import server/scenarios
 import ../share/amount { of }
-import ./account { joined }
-import ./cooking { dine }
 import ./main { play }
-import ./recipes { Kitchen, kitchen }
-
-pub fn settling_at(home: Kitchen, amount: Str) -> calls.ExportCall<()> {
-  recipe = home.recipe()
-  seen = Seen.of(recipe.lines[1])
-  Server.settling.settle(home.book, home.chili, seen, of(amount), recipe.rewrites())
-}
-
-pub fn reopening(home: Kitchen) -> calls.ExportCall<()> {
-  Server.settling.reopen(home.book, home.chili, Seen.of(home.recipe().lines[1]))
-}
+import ./recipes
+import ./testing/kitchen { dine, kitchen, reopening, settling_at }
+import ./testing/people { joined }
 
 test "if both settle an amount at once, one wins and the other is told" with scenarios {
   play(() => {

@@ -1,35 +1,11 @@
 // Cooking for more people, or fewer, through the page.
-import test_tabs { BrowserTab, css }
-import server/scenarios { TestClient, stored_rows }
+import test_tabs { css }
+import server/scenarios { stored_rows }
 import ../share/amount { of }
 import ../share/recipe { Line }
-import ./adjusting { part }
-import ./cooking { dine, judging }
 import ./main { play }
-import ./meals { open_meal }
-import ./recipes { Kitchen, kitchen, simmer }
-
-// The usual chili, with ⅓ cup of stock at the end of its lines.
-pub fn with_stock() -> Kitchen {
-  home = kitchen()
-  home.edit_recipe(it => it.lines.push(Line { id: 5, name: "Stock", amount: of("⅓"), unit: :cup }))
-  home
-}
-
-// Ann calls 3 tsp and 40 minutes too little at a meal for 6, and Bo calls 2 tsp and 50 minutes too
-// much at one for 2. Returns the two meals.
-pub fn dine_twice(home: Kitchen) -> ignorable (Text, Text) {
-  large = dine(home, "3", :too_little, none, day: "2027-02-01", people: 6)
-  home.ann.send(judging(home, large, :too_little, line: simmer))
-  small = home.bo.send(cooking.recording(home, "2", minutes: "50", day: "2027-02-02"))
-  home.bo.send(judging(home, small, :too_much))
-  home.bo.send(judging(home, small, :too_much, line: simmer))
-  (large, small)
-}
-
-pub const amounts = css(".lines b")
-pub const next_time = css(".next-time")
-pub const how_many = "How many was it for?"
+import ./testing/kitchen { dine, dine_twice, judging, with_stock }
+import ./testing/tabs { amounts, how_many, next_time, not_scaled, open_for, open_meal, part }
 
 test "a meal's page has its own batch, whatever the recipe serves now" with scenarios, test_tabs {
   play(() => {
@@ -105,13 +81,6 @@ test "the form refuses a number that isn't one, or that takes a line past 9999"
 // ## Cook for
 
 const size = css(".cook-for p")
-
-pub fn open_for(home: Kitchen, client: TestClient, people: Str) -> BrowserTab {
-  tab = home.open_recipe(client)
-  tab.type("Cook for", people)
-  tab.press("enter")
-  tab
-}
 
 test "Cook for scales the ingredients on one page, and saves nothing" with scenarios, test_tabs {
   play(() => {
@@ -360,8 +329,6 @@ test "printing follows Cook for, and says the size" with scenarios, test_tabs {
     )
   })
 }
-
-pub const not_scaled = "Any amounts in the method aren't scaled."
 
 test "at another size, a line above the method says that it isn't scaled, in print too"
     with scenarios, test_tabs {

@@ -2,14 +2,14 @@ import tasks
 import test_tabs { css }
 import server/scenarios { kill, start }
 import ../share/amount { of }
-import ./adjusting { suggestions }
-import ./cooking { cook_as_written, dine, judging, recording }
-import ./family { couple }
+import ./adjusting
+import ./cooking
 import ./main { play }
-import ./recipes { Kitchen, kitchen, spice }
-
-// This reads just as the recipe's own line of chili does.
-pub const twin = Line { id: 9, name: "Chili", amount: of("1"), unit: :teaspoon, is_adjusting: true }
+import ./recipes
+import ./testing/kitchen {
+  Kitchen, cook_as_written, dine, judging, kitchen, recording, spice, suggestions, twin,
+}
+import ./testing/people { couple }
 
 fn add_line(home: Kitchen, line: Line) { home.edit_recipe(it => it.lines.push(line)) }
 

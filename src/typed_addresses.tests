@@ -5,12 +5,13 @@ import unicode
 import server/scenarios {
   Checkpoint, TestClient, anonymous, becomes_true, checkpoint, last_as_reply, wait,
 }
-import ./account { joined, joined_at }
+import ./account
 import ./addresses
 import ./books
 import ./family { Role }
 import ./invitations
 import ./main { play }
+import ./testing/people { joined, joined_at }
 
 // The simulated browser has no layout, so asking for that moves a test to Chromium.
 fn in_chromium(tab: BrowserTab) -> BrowserTab {
