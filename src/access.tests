@@ -108,7 +108,7 @@ fn reset_code(name: Str) -> Text {
   _ = joined(name)
   since = checkpoint()
   anonymous().send(Server.reset.send_link("{name}@example.com"))
-  mailed_code(name, since)
+  mailed_code(since, to: address(name))
 }
 
 // What a relative may use comes after `except`, so that a route that's added later is refused too.

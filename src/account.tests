@@ -1,14 +1,14 @@
 import test_tabs { css, open_tab }
 import server/scenarios { anonymous, checkpoint }
 import ./main { play }
-import ./testing/people { join_by_form, joined, mailed_code, post_join, sign_in_by_form }
+import ./testing/people { address, join_by_form, joined, mailed_code, post_join, sign_in_by_form }
 
 test "signing in takes the right password, which its owner can change" with scenarios, test_tabs {
   play(() => {
     (_, tab) = (joined("ann"), open_tab("/"))
-    sign_in_by_form(tab, "ann", "a-wrong-one")
+    sign_in_by_form(tab, address("ann"), password: "a-wrong-one")
     expect tab.is_visible("Those details don't match an account.")
-    sign_in_by_form(tab, "ann", "a-password")
+    sign_in_by_form(tab, address("ann"))
     tab.visit("/account")
     tab.type("Current password", "a-password")
     tab.type("New password", "another-password")
@@ -20,9 +20,9 @@ test "signing in takes the right password, which its owner can change" with scen
 test "nobody joins without the code that was mailed to their address" with scenarios {
   play(() => {
     since = checkpoint()
-    _ = post_join("ann", none)
-    code = mailed_code("ann", since)
-    expect post_join("bo", code).contains("That code is wrong")
+    _ = post_join("ann", address("ann"), none)
+    code = mailed_code(since, to: address("ann"))
+    expect post_join("bo", address("bo"), code).contains("That code is wrong")
     expect anonymous().send(Server.account.sign_in("bo@example.com", "a-password")) fails _
   })
 }
@@ -37,7 +37,7 @@ test "an address with an accent can join by the form, and ask for a new password
     (other, since) = (open_tab("/forgot-password", browser: "phone"), checkpoint())
     other.type("Email", "josé@example.com")
     other.click("Send a link")
-    expect not mailed_code("josé", since).is_empty()
+    expect not mailed_code(since, to: address("josé")).is_empty()
   })
 }
 

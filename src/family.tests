@@ -6,7 +6,7 @@ import ./invitations
 import ./main { play }
 import ./testing/kitchen { kitchen }
 import ./testing/people {
-  Couple, address, couple, join_by_form, joined, joined_at, let_in, sign_in_by_form,
+  Couple, address, couple, join_by_form, joined, let_in, sign_in_by_form, try_joining,
 }
 
 test "a partner and a relative each get the book on their shelf" with scenarios {
@@ -143,7 +143,7 @@ test "just the addresses that can create an account can be invited, in either ca
     upper = "{parts[0].upper}{parts[1].upper}@{host.upper}"
     (own, to) = if joins_in_capitals { (upper, lower) } else { (lower, upper) }
     ann = joined("Ann")
-    (book, guest) = (ann.send(Server.books.start("Our kitchen")), joined_at(own))
+    (book, guest) = (ann.send(Server.books.start("Our kitchen")), try_joining("Guest", own))
     inviting = Server.family.invite(book, :relative, to)
     is_invited = ann.post_call(inviting).status() == 200
     expect is_invited == (guest is not none)
@@ -184,7 +184,7 @@ test "José, whose address has an accent, is invited, signs in and reads the rec
     expect becomes_true(20s, () => since.outgoing_calls("MAIL josé@example.com").size == 1)
 
     his = open_tab("/", browser: "phone")
-    sign_in_by_form(his, "josé", "a-password")
+    sign_in_by_form(his, address("josé"))
     his.click("Accept Our kitchen")
     his.click("Bean chili")
     expect his.texts(css(".lines li"))[0] == "400 g Beans"

@@ -5,7 +5,7 @@ import ../share/batch { People }
 import ../share/range { Verdict }
 import ./main { play }
 import ./testing/kitchen { Kitchen, dine, kitchen, rewriting_for }
-import ./testing/tabs { amounts, next_time, not_scaled, open_for, open_meal }
+import ./testing/tabs { amounts, method_warning, next_time, open_for, open_meal }
 
 const ranges = css(".chart .size")
 
@@ -77,16 +77,16 @@ test "a meal for another number than the recipe served that day says that its me
     home = kitchen()
     (large, usual) = (dine(home, "3", none, none, people: 6), dine(home, "1", none, none))
     tab = open_meal(home, home.bo, large)
-    expect tab.texts(css(".spread .alert, .method li"))[..2] == [not_scaled, "Fry the chili."]
+    expect tab.texts(css(".spread .alert, .method li"))[..2] == [method_warning, "Fry the chili."]
 
     home.ann.send(rewriting_for(home, 6))
     for meal in [usual, dine(home, "3", none, none, people: 6)] {
-      expect not open_meal(home, home.bo, meal).is_visible(not_scaled)
+      expect not open_meal(home, home.bo, meal).is_visible(method_warning)
     }
 
     tab.reload()
     tab.set_printing(true)
-    expect tab.is_visible(not_scaled)
+    expect tab.is_visible(method_warning)
   })
 }
 
@@ -135,7 +135,7 @@ test "a meal's page and the recipe's never suggest different amounts for the sam
       }
 
       expect tab.is_visible(why(meal.people)) == not is_same_pot
-      expect tab.is_visible(not_scaled) == (meal.people != meal.serves)
+      expect tab.is_visible(method_warning) == (meal.people != meal.serves)
     }
   })
 }

@@ -1,15 +1,16 @@
 import test_tabs { css }
 import server/private_rows { Private }
-import server/rules
-import server/saved_state
 import server/scenarios { becomes_true, kill, start, stored_rows, wait }
 import ../share/amount { of }
 import ./cooking
 import ./main { play, settings_for_mail }
 import ./recipes
-import ./state { Meal, database }
-import ./testing/kitchen { Kitchen, chili, dine, judging, kitchen, recording, simmer }
-import ./testing/people { sign_in_by_form }
+import ./state { Meal }
+import ./testing/kitchen {
+  Kitchen, chili, dine, judging, kitchen, recording, rewriting_for, simmer,
+}
+import ./testing/old_books { main_after }
+import ./testing/people { address, sign_in_by_form }
 import ./testing/tabs { open_meal }
 
 const pressed = css("[aria-pressed=true]")
@@ -70,24 +71,12 @@ test "a day before 1900 is refused beside Day, and nothing is saved" with scenar
   })
 }
 
-// No export would save this, so it's written before the server starts.
-fn add_an_ancient_meal() {
-  day = time.Date.parse("0027-01-01") else panic("that's a date")
-  with saved_state.Store = database.open(state.store_options) {
-    for (book_id, recipe_id) in database.state().recipes.all().keys() {
-      book = database.state().books.get(book_id) else panic("a recipe has a book")
-      meal = Meal { recipe_id, cooked: chili(), day, cook_id: book.founder_id, note: "" }
-      database.change(rules.no_caller(), (db, tx) => {
-        saved_state.act_as(edit tx, book.founder_id)
-        db.meals.put((book_id, "ancient"), Private(book_id, meal))
-      })
-    }
-  }
-}
-
 fn main_with_an_ancient_meal() -> u8 {
-  add_an_ancient_meal() catch _ { return 1 }
-  main.main()
+  day = time.Date.parse("0027-01-01") else panic("that's a date")
+  main_after((db, (book_id, recipe_id), cook_id) => {
+    meal = Meal { recipe_id, cooked: chili(), day, cook_id, note: "" }
+    db.meals.put((book_id, "ancient"), Private(book_id, meal))
+  })
 }
 
 test "a meal that an earlier version saved for the year 27 stays, and can be judged"
@@ -144,7 +133,8 @@ test "changing a verdict or taking it back leaves the other's alone" with scenar
   })
 }
 
-test "a meal looks the same after its recipe is rewritten and put away" with scenarios, test_tabs {
+test "a meal looks the same after its recipe is edited, rewritten and put away"
+    with scenarios, test_tabs {
   play(() => {
     home = kitchen()
     meal = dine(home, "2", :right, :too_much)
@@ -154,6 +144,7 @@ test "a meal looks the same after its recipe is rewritten and put away" with sce
       lines: [Line { id: 1, name: "Beef", amount: of("9") }],
     })
 
+    home.ann.send(rewriting_for(home, 6))
     home.ann.send(Server.recipes.set_put_away(home.book, home.chili, true))
     expect home.bo.send(Server.meals.page(home.book, meal)) == before
     expect open_meal(home, home.bo, meal).texts(css("h1, .lines li"))
@@ -311,7 +302,7 @@ test "a meal's day starts as the cook's own, and not the server's" with scenario
     tab = test_tabs.open_blank_tab()
     tab.set_time_zone("Pacific/Honolulu")
     tab.visit("/books/{home.book}/recipes/{home.chili}")
-    sign_in_by_form(tab, "Ann", "a-password")
+    sign_in_by_form(tab, address("Ann"))
     tab.click("I cooked this")
     expect tab.value("Day") == "2027-02-28"
   })

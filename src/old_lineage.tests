@@ -4,16 +4,15 @@ import test_tabs { css }
 import time
 import server/backend { User }
 import server/private_rows { Private }
-import server/rules
-import server/saved_state
 import server/scenarios { kill, start }
 import ../share/amount { of }
 import ../share/range
 import ./adjusting
 import ./main { settings_for_mail }
 import ./recipes
-import ./state { Book, Meal, SavedRecipe, State, database }
+import ./state { Book, Meal, SavedRecipe, State }
 import ./testing/kitchen { chili, dine, kitchen, twin }
+import ./testing/old_books { main_after }
 
 fn ann() -> User { backend.fake_user("ann") }
 
@@ -119,23 +118,9 @@ test "two lines that were tasted under one name have their own verdicts once bot
   expect counted(db) == ["Chili: 3 2"]
 }
 
-// No export would save this, so it's written before the server starts.
-fn add_a_second_chili() {
-  with saved_state.Store = database.open(state.store_options) {
-    for key in database.state().recipes.all().keys() {
-      book = database.state().books.get(key.0) else panic("a recipe has a book")
-      saved = SavedRecipe { recipe: Recipe { ..chili(), lines: chili().lines + [twin] } }
-      database.change(rules.no_caller(), (db, tx) => {
-        saved_state.act_as(edit tx, book.founder_id)
-        db.recipes.put(key, Private(key.0, saved))
-      })
-    }
-  }
-}
-
 fn main_with_two_chilis() -> u8 {
-  add_a_second_chili() catch _ { return 1 }
-  main.main()
+  saved = SavedRecipe { recipe: Recipe { ..chili(), lines: chili().lines + [twin] } }
+  main_after((db, key, _) => db.recipes.put(key, Private(key.0, saved)))
 }
 
 test "a second line of one name asks for a name of its own, and can still be cooked"

@@ -2,25 +2,15 @@
 import test_tabs { BrowserTab, css }
 import server/scenarios
 import ./main { play }
-import ./testing/people { couple }
+import ./testing/tabs { open_new_recipe, paste }
 
-fn paste_into_new_recipe(lines: [Str]) -> BrowserTab {
-  tab = couple().ann.open_tab("/")
-  tab.click("Add a recipe")
-  tab.type("Name of the dish", "Stew")
-  tab.click("Paste a list")
-  tab.type("One ingredient on each line", lines.join("\n"))
-  tab.click("Add these")
-  tab
-}
-
-const not_scaled = "This line has no amount, so it won't be scaled."
+const no_amount_warning = "This line has no amount, so it won't be scaled."
 
 // The numbers of the lines that the editor says that of.
 fn marked(tab: BrowserTab) -> List<Int> {
   var numbers = List<Int>()
   for i, line in tab.texts(css(".line")) {
-    if line.contains(not_scaled) { numbers.push(i + 1) }
+    if line.contains(no_amount_warning) { numbers.push(i + 1) }
   }
 
   numbers
@@ -29,10 +19,12 @@ fn marked(tab: BrowserTab) -> List<Int> {
 test "pasted times and heat stay as they are at another size, and ingredients are scaled"
     with scenarios, test_tabs {
   play(() => {
-    tab = paste_into_new_recipe([
+    lines: List<Str> = [
       "180°C", "40 minutes", "25 min baking", "2 lbs beef", "1 1\u{2044}2 cups flour",
       "2\u{a0}cups rice", "2 large eggs",
-    ])
+    ]
+    tab = open_new_recipe("Stew")
+    paste(tab, lines.join("\n"))
     expect [tab.value("Name 1"), tab.value("Name 2")] == ["", ""] and marked(tab).is_empty()
     tab.click("Save the recipe")
     expect tab.count(css(".name .field-error")) == 2
@@ -61,7 +53,8 @@ test "a pasted line that can't be read keeps its words, and is marked until it h
       "1 lb 2 oz beef", "2 to 3 tsp cumin", "1 and 1/2 cups milk", "2 400g tins", "350 F oven",
       "30 seconds whisking", "salt, to taste",
     ]
-    tab = paste_into_new_recipe(lines)
+    tab = open_new_recipe("Stew")
+    paste(tab, lines.join("\n"))
     for i, line in lines {
       expect tab.value("Amount {i + 1}") == "" and tab.value("Name {i + 1}") == line
     }

@@ -5,6 +5,7 @@ import ./family
 import ./main { play }
 import ./testing/kitchen { chili, kitchen, spice }
 import ./testing/people { couple, joined }
+import ./testing/tabs { open_new_recipe, paste }
 
 test "a relative reads a recipe but can't change it, and a stranger can do neither" with scenarios {
   play(() => {
@@ -180,12 +181,8 @@ test "when both partners edit a recipe at once, neither's change is lost"
 
 test "a pasted list becomes lines of the recipe" with scenarios, test_tabs {
   play(() => {
-    tab = couple().ann.open_tab("/")
-    tab.click("Add a recipe")
-    tab.type("Name of the dish", "Pancakes")
-    tab.click("Paste a list")
-    tab.type("One ingredient on each line", "1 1/2 cups milk\n2 eggs\nbutter")
-    tab.click("Add these")
+    tab = open_new_recipe("Pancakes")
+    paste(tab, "1 1/2 cups milk\n2 eggs\nbutter")
     tab.click("Save the recipe")
     expect tab.texts(css(".lines li")) == ["1½ cups milk", "2 eggs", "butter"]
     expect not tab.screen().contains("1 1/2")
@@ -210,9 +207,7 @@ test "a relative is turned away from the editor, and loses an open recipe when r
 
 test "a half-written recipe comes back after a reload" with scenarios, test_tabs {
   play(() => {
-    tab = couple().ann.open_tab("/")
-    tab.click("Add a recipe")
-    tab.type("Name of the dish", "Toast")
+    tab = open_new_recipe("Toast")
     tab.click("Add a time or heat")
     tab.type("Amount 1", "2.5")
     tab.type("Name 1", "Under the grill")

@@ -13,7 +13,7 @@ import ./testing/kitchen {
 }
 import ./testing/people { joined }
 import ./testing/tabs {
-  amounts, how_many, next_time, not_scaled, open_editor, open_for, open_meal, part,
+  amounts, how_many, method_warning, next_time, open_editor, open_for, open_meal, part, paste_box,
 }
 
 test "a rewrite scales the ingredients and Serves, and nothing else" with scenarios {
@@ -168,7 +168,7 @@ test "a partner is offered a rewrite at another size, and canceling saves nothin
     expect tab.count(cells) == 0 and stored_rows("recipes") == saved
 
     theirs = open_for(home, home.relative(), "6")
-    expect theirs.is_visible(not_scaled) and theirs.count(css(".cook-for button")) == 0
+    expect theirs.is_visible(method_warning) and theirs.count(css(".cook-for button")) == 0
     tab.set_printing(true)
     expect not tab.is_visible("Rewrite for 6")
   })
@@ -182,7 +182,7 @@ test "a rewritten recipe opens at its new size for everyone, even if the reply w
     hers.set_network(each(:ok, :lost_reply(1)))
     hers.click(confirm)
     wait(10s)
-    expect hers.count(css("dialog, .cook-for button")) == 0 and not hers.is_visible(not_scaled)
+    expect hers.count(css("dialog, .cook-for button")) == 0 and not hers.is_visible(method_warning)
     for tab in [hers, home.open_recipe(home.bo), home.open_recipe(home.relative())] {
       expect tab.value("Cook for") == "6"
       expect tab.texts(css(".lines li")) == [
@@ -353,8 +353,6 @@ test "a change to the lines or Serves is refused after a rewrite, however often 
     expect home.recipe().title == "Winter chili" and home.recipe().serves == 6
   })
 }
-
-const paste_box = "One ingredient on each line"
 
 test "a list that was typed before a rewrite is refused after it, unless the box was empty"
     with scenarios, test_tabs {

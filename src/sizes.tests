@@ -5,7 +5,7 @@ import ../share/amount { of }
 import ../share/recipe { Line }
 import ./main { play }
 import ./testing/kitchen { dine, dine_twice, judging, with_stock }
-import ./testing/tabs { amounts, how_many, next_time, not_scaled, open_for, open_meal, part }
+import ./testing/tabs { amounts, how_many, method_warning, next_time, open_for, open_meal, part }
 
 test "a meal's page has its own batch, whatever the recipe serves now" with scenarios, test_tabs {
   play(() => {
@@ -337,12 +337,12 @@ test "at another size, a line above the method says that it isn't scaled, in pri
     tab = home.open_recipe(if each(true, false) { home.ann } else { home.relative() })
     for people in ["2", "6", "1", "2"] {
       tab.type("Cook for", people)
-      expect tab.is_visible(not_scaled) == (people != "2")
+      expect tab.is_visible(method_warning) == (people != "2")
     }
 
     tab.type("Cook for", "6")
     tab.set_printing(true)
-    expect tab.texts(css(".spread .alert, .method li"))[..2] == [not_scaled, "Fry the chili."]
-    expect tab.is_visible(not_scaled)
+    expect tab.texts(css(".spread .alert, .method li"))[..2] == [method_warning, "Fry the chili."]
+    expect tab.is_visible(method_warning)
   })
 }

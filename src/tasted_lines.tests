@@ -9,7 +9,7 @@ import ./recipes
 import ./testing/kitchen {
   Kitchen, cook_as_written, dine, judging, kitchen, recording, spice, suggestions, twin,
 }
-import ./testing/people { couple }
+import ./testing/tabs { open_new_recipe, paste }
 
 fn add_line(home: Kitchen, line: Line) { home.edit_recipe(it => it.lines.push(line)) }
 
@@ -167,9 +167,7 @@ test "Ann clears the list and pastes the chili in again" with scenarios, test_ta
     tab = home.open_recipe(home.ann)
     tab.click("Edit")
     tab.click("Remove line 1")
-    tab.click("Paste a list")
-    tab.type("One ingredient on each line", pasted)
-    tab.click("Add these")
+    paste(tab, pasted)
     tab.click("Still adjusting 1")
     tab.click("Save the recipe")
     expect standing(home) == [expected]
@@ -242,12 +240,8 @@ test "if a meal races an edit that passes its line's name on, exactly one of the
 
 test "two lines may share a name until one is adjusted" with scenarios, test_tabs {
   play(() => {
-    tab = couple().ann.open_tab("/")
-    tab.click("Add a recipe")
-    tab.type("Name of the dish", "Crumble")
-    tab.click("Paste a list")
-    tab.type("One ingredient on each line", "100 g Butter\n20 g Butter")
-    tab.click("Add these")
+    tab = open_new_recipe("Crumble")
+    paste(tab, "100 g Butter\n20 g Butter")
     if each(true, false) {
       tab.click("Save the recipe")
       expect tab.texts(css(".lines li")) == ["100 g Butter", "20 g Butter"]

@@ -2,16 +2,14 @@
 import calls { Edit, Seen }
 import test_tabs { BrowserTab, css, open_tab }
 import unicode
-import server/scenarios {
-  Checkpoint, TestClient, anonymous, becomes_true, checkpoint, last_as_reply, wait,
-}
+import server/scenarios { Checkpoint, anonymous, becomes_true, checkpoint, wait }
 import ./account
 import ./addresses
 import ./books
 import ./family { Role }
 import ./invitations
 import ./main { play }
-import ./testing/people { joined, joined_at }
+import ./testing/people { ask_to_join, joined, mailed_code, sign_in_by_form }
 
 // The simulated browser has no layout, so asking for that moves a test to Chromium.
 fn in_chromium(tab: BrowserTab) -> BrowserTab {
@@ -19,24 +17,20 @@ fn in_chromium(tab: BrowserTab) -> BrowserTab {
   tab
 }
 
-fn member_at(address: Str) -> TestClient { joined_at(address) else panic("that address can join") }
-
 // Whom mail has been sent to since then, capitals aside.
 fn mailed(since: Checkpoint) -> List<Text> {
   wait(20s)
   since.outgoing_calls("MAIL").map(it => it.text.words().list()[1].lower_ascii())
 }
 
-fn sign_in_as(tab: BrowserTab, address: Str, password: Str = "a-password") {
-  tab.type("Email", address)
-  tab.type("Password", password)
-  tab.click("Sign in")
-}
-
 test "an invitation goes to the domain that was typed, and is listed that way"
     with scenarios, test_tabs {
   play(() => {
-    (ann, uwe, stranger) = (joined("Ann"), member_at("uwe@straße.de"), member_at("uwe@strasse.de"))
+    (ann, uwe, stranger) = (
+      joined("Ann"),
+      joined("Guest", email: "uwe@straße.de"),
+      joined("Guest", email: "uwe@strasse.de"),
+    )
     book = ann.send(Server.books.start("Our kitchen"))
     (tab, since) = (in_chromium(ann.open_tab("/books/{book}/family")), checkpoint())
     tab.type("A relative's email", "uwe@straße.de")
@@ -53,9 +47,9 @@ test "an invitation goes to the domain that was typed, and is listed that way"
 test "fox@müller.de signs in and gets a reset link, in whichever form their address was saved"
     with scenarios, test_tabs {
   play(() => {
-    _ = member_at(each("fox@müller.de", "fox@xn--mller-kva.de"))
+    _ = joined("Guest", email: each("fox@müller.de", "fox@xn--mller-kva.de"))
     tab = in_chromium(open_tab("/"))
-    sign_in_as(tab, "fox@müller.de")
+    sign_in_by_form(tab, "fox@müller.de")
     expect tab.is_visible("Your bookshelf")
 
     (other, since) = (open_tab("/forgot-password", browser: "phone"), checkpoint())
@@ -68,13 +62,9 @@ test "fox@müller.de signs in and gets a reset link, in whichever form their add
 test "the code to join goes to the domain that was typed" with scenarios, test_tabs {
   play(() => {
     (tab, since) = (in_chromium(open_tab("/")), checkpoint())
-    tab.click("Create an account")
-    tab.type("Email", "uwe@straße.de")
-    tab.type("First name", "Uwe")
-    tab.type("Password", "a-password")
-    tab.click("Join")
+    ask_to_join(tab, "Uwe", "uwe@straße.de")
     expect mailed(since) == ["uwe@xn--strae-oqa.de"]
-    tab.type("Code", last_as_reply(since.outgoing_calls("MAIL")).body.lines()[0])
+    tab.type("Code", mailed_code(since))
     tab.click("Join")
     expect tab.is_visible("Menu for Uwe")
   })
@@ -83,7 +73,7 @@ test "the code to join goes to the domain that was typed" with scenarios, test_t
 test "the code to join doesn't go to an account whose address only counts as the same name"
     with scenarios {
   play(() => {
-    _ = member_at("josé@οδοσ.gr")
+    _ = joined("Guest", email: "josé@οδοσ.gr")
     since = checkpoint()
     anonymous().send(Server.account.join("José", "josé@οδος.gr", "a-password", none))
     expect mailed(since) == ["josé@οδος.gr"]
@@ -121,7 +111,7 @@ test "each form mails the domain that was typed, whoever has an account at one l
     visitor = open_tab("/", browser: "phone")
     for domain in Domain.all.filter(can_join) {
       (typed, own) = ("{domain.name}@{domain.typed}", "{domain.name}@{domain.mailed}")
-      earlier = member_at("{domain.name}@{domain.sent}")
+      earlier = joined("Guest", email: "{domain.name}@{domain.sent}")
       is_theirs = domain.sent.lower_ascii() == domain.mailed
       var since = checkpoint()
       hers.type("A relative's email", " {typed} ")
@@ -141,13 +131,9 @@ test "each form mails the domain that was typed, whoever has an account at one l
       // An address that has an account can't get a second one in its other form.
       since = checkpoint()
       visitor.visit("/")
-      visitor.click("Create an account")
-      visitor.type("Email", " {typed} ")
-      visitor.type("First name", "Jo")
-      visitor.type("Password", "another-password")
-      visitor.click("Join")
+      ask_to_join(visitor, "Jo", " {typed} ", password: "another-password")
       expect mailed(since) == [own]
-      visitor.type("Code", last_as_reply(since.outgoing_calls("MAIL")).body.lines()[0])
+      visitor.type("Code", mailed_code(since))
       visitor.click("Join")
       expect visitor.is_visible("Menu for Jo") == not is_theirs
       if not is_theirs {
@@ -171,10 +157,10 @@ test "whoever joined in Chromium before still signs in by typing the same thing"
     ]
     tab = in_chromium(open_tab("/"))
     for i, (typed, sent) in Domain.all.map(it => (it.typed, it.sent)) + odd {
-      _ = member_at("jo{i}@{sent}")
-      sign_in_as(tab, " jo{i}@{typed} ", password: "a-wrong-one")
+      _ = joined("Guest", email: "jo{i}@{sent}")
+      sign_in_by_form(tab, " jo{i}@{typed} ", password: "a-wrong-one")
       expect tab.is_visible("Those details don't match an account.")
-      sign_in_as(tab, " jo{i}@{typed} ")
+      sign_in_by_form(tab, " jo{i}@{typed} ")
       tab.click("Menu for Guest")
       tab.click("Sign out")
     }
@@ -186,12 +172,12 @@ test "if an address was saved in both forms, each account opens to its own passw
   play(() => {
     (typed, sent) =
       each(("fox@müller.de", "fox@xn--mller-kva.de"), ("uwe@straße.de", "uwe@strasse.de"))
-    (_, second) = (member_at(typed), member_at(sent))
+    (_, second) = (joined("Guest", email: typed), joined("Guest", email: sent))
     _ = second.send(Server.account.rename(Edit.of("Guest", "Second")))
     second.send(Server.account.change_password("a-password", "another-password"))
     for (password, name) in [("a-password", "Guest"), ("another-password", "Second")] {
       tab = in_chromium(open_tab("/", browser: name))
-      sign_in_as(tab, typed, password: password)
+      sign_in_by_form(tab, typed, password: password)
       expect tab.is_visible("Menu for {name}")
     }
   })

@@ -10,57 +10,57 @@ import ../books
 import ../family { Role }
 import ../invitations
 
-// `Server.FILE.NAME(…)` makes the call that the page would. A client's `send` sends it and returns
-// the result, or fails as it would on the page. `post_call` returns the whole reply.
-pub fn joined(name: Str) -> TestClient {
-  since = checkpoint()
-  _ = post_join(name, none)
-  as_user(name).with_login(post_join(name, mailed_code(name, since)))
+pub fn address(name: Str) -> Text { "{name}@example.com" }
+
+// Creates an account, at `address(name)` unless it's given another.
+pub fn joined(name: Str, email: Str? = none) -> TestClient {
+  try_joining(name, email else address(name)) else panic("that address can join")
 }
 
 // Returns none if that address can't create an account.
-pub fn joined_at(address: Str) -> TestClient? {
+pub fn try_joining(name: Str, email: Str) -> TestClient? {
   since = checkpoint()
-  asking = Server.account.join("Guest", address, "a-password", none)
-  if anonymous().post_call(asking).status() == 400 { return none }
-  expect becomes_true(20s, () => since.outgoing_calls("MAIL").any(it => it.contains("Your code")))
-  mails = since.outgoing_calls("MAIL").filter(it => it.contains("Your code"))
-  code = Text(last_as_reply(mails).body.lines()[0])
-  joining = Server.account.join("Guest", address, "a-password", code)
-  as_user("guest").with_login(anonymous().post_call(joining))
+  if post_join(name, email, none).status() == 400 { return none }
+  as_user(name).with_login(post_join(name, email, mailed_code(since)))
 }
 
-pub fn post_join(name: Str, code: Text?) -> Reply {
-  anonymous().post_call(Server.account.join(name, "{name}@example.com", "a-password", code))
+// `Server.FILE.NAME(…)` makes the call that the page would. A client's `send` sends it and returns
+// the result, or fails as it would on the page. `post_call` returns the whole reply.
+pub fn post_join(name: Str, email: Str, code: Text?) -> Reply {
+  anonymous().post_call(Server.account.join(name, email, "a-password", code))
 }
 
-// Returns the code in the newest mail to them, which starts with that or with a link that ends in
-// it.
-pub fn mailed_code(name: Str, since: Checkpoint) -> Text {
-  expect becomes_true(20s, () => not mails_with_codes(name, since).is_empty())
-  line = copy last_as_reply(mails_with_codes(name, since)).body.lines()[0]
+// Returns the code in the newest mail, which starts with that or with a link that ends in it.
+pub fn mailed_code(since: Checkpoint, to: Str? = none) -> Text {
+  expect becomes_true(20s, () => not mails_with_codes(since, to).is_empty())
+  line = copy last_as_reply(mails_with_codes(since, to)).body.lines()[0]
   Text(line.cut('#').1 else line)
 }
 
 // An invitation has no code, and may arrive at about the same time.
-fn mails_with_codes(name: Str, since: Checkpoint) -> List<OutgoingCall> {
-  since.outgoing_calls("MAIL {name.lower_ascii()}@example.com")
+fn mails_with_codes(since: Checkpoint, to: Str?) -> List<OutgoingCall> {
+  since.outgoing_calls(if to is some(email) { "MAIL {email.lower_ascii()}" } else { "MAIL" })
     .filter(it => not it.contains("invites you"))
 }
 
 pub fn join_by_form(tab: BrowserTab, name: Str) {
-  tab.click("Create an account")
-  tab.type("Email", "{name}@example.com")
-  tab.type("First name", name)
-  tab.type("Password", "a-password")
   since = checkpoint()
-  tab.click("Join")
-  tab.type("Code", mailed_code(name, since))
+  ask_to_join(tab, name, address(name))
+  tab.type("Code", mailed_code(since, to: address(name)))
   tab.click("Join")
 }
 
-pub fn sign_in_by_form(tab: BrowserTab, name: Str, password: Str) {
-  tab.type("Email", "{name}@example.com")
+// This goes as far as asking for the code.
+pub fn ask_to_join(tab: BrowserTab, name: Str, email: Str, password: Str = "a-password") {
+  tab.click("Create an account")
+  tab.type("Email", email)
+  tab.type("First name", name)
+  tab.type("Password", password)
+  tab.click("Join")
+}
+
+pub fn sign_in_by_form(tab: BrowserTab, email: Str, password: Str = "a-password") {
+  tab.type("Email", email)
   tab.type("Password", password)
   tab.click("Sign in")
 }
@@ -81,5 +81,3 @@ pub fn let_in(host: TestClient, book: Str, name: Str, role: Role) -> TestClient 
   guest.send(Server.invitations.accept(book, Seen.of(role)))
   guest
 }
-
-pub fn address(name: Str) -> Text { "{name}@example.com" }
