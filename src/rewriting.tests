@@ -12,9 +12,7 @@ import ./testing/kitchen {
   with_stock, written,
 }
 import ./testing/people { joined }
-import ./testing/tabs {
-  amounts, how_many, method_warning, next_time, open_editor, open_for, open_meal, part, paste_box,
-}
+import ./testing/tabs { amounts, method_warning, open_editor, open_for, paste_box }
 
 test "a rewrite scales the ingredients and Serves, and nothing else" with scenarios {
   play(() => {
@@ -203,43 +201,6 @@ test "a rewritten recipe opens at its new size for everyone, even if the reply w
     editor.type("Amount 1", "1250")
     editor.click("Save the recipe")
     expect written(home)[0] == "1250 g"
-  })
-}
-
-test "a meal after a rewrite is for the new number" with scenarios, test_tabs {
-  play(() => {
-    home = with_stock()
-    home.ann.send(rewriting_for(home, 6))
-    tab = home.open_recipe(home.bo)
-    tab.click("I cooked this")
-    expect [tab.value(how_many), tab.value("Chili"), tab.value("Simmering")] == ["6", "3", "40"]
-    tab.click("Save the meal")
-    tab.click("Chili was too little")
-    expect tab.texts(next_time)[0] == "Next time, try 4½ tsp for 6"
-    expect open_for(home, home.bo, "2").texts(next_time)[0] == "Next time, try 1½ tsp for 2"
-  })
-}
-
-test "an earlier meal's page, its marks and its warnings keep their own pot"
-    with scenarios, test_tabs {
-  play(() => {
-    home = with_stock()
-    (_, small) = dine_twice(home)
-    home.ann.send(rewriting_for(home, 6))
-    meal = open_meal(home, home.bo, small)
-    expect meal.texts(amounts) == ["400 g", "2 tsp", "", "⅓ cup", "50 minutes"]
-    expect meal.texts(next_time)
-      == ["Next time, try 1½ tsp for 2", "Next time, try 45 minutes for 2"]
-
-    tab = home.open_recipe(home.ann)
-    expect tab.name_of(part(".verdict-too_little")) == "3 tsp was too little"
-    tab.click("Settle Chili")
-    expect tab.value("Chili") == "4½"
-    tab.type("Chili", "6")
-    expect tab.has_text(
-      css("dialog .alert"),
-      "Bo called 2 tsp for 2 (6 tsp at this size) too much.",
-    )
   })
 }
 

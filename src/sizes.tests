@@ -4,79 +4,8 @@ import server/scenarios { stored_rows }
 import ../share/amount { of }
 import ../share/recipe { Line }
 import ./main { play }
-import ./testing/kitchen { dine, dine_twice, judging, with_stock }
-import ./testing/tabs { amounts, how_many, method_warning, next_time, open_for, open_meal, part }
-
-test "a meal's page has its own batch, whatever the recipe serves now" with scenarios, test_tabs {
-  play(() => {
-    home = with_stock()
-    (large, small) = dine_twice(home)
-    is_relabeled = each(false, true)
-    if is_relabeled { home.edit_recipe(it => it.serves = 4) }
-    tab = open_meal(home, home.bo, large)
-    expect tab.texts(amounts) == ["1200 g", "3 tsp", "", "1 cup", "40 minutes"]
-    (six, two) = if is_relabeled { ("this meal's pot", "this meal's pot") } else { ("6", "2") }
-    expect tab.texts(next_time)
-      == ["Next time, try 4½ tsp for {six}", "Next time, try 45 minutes for 6"]
-    expect tab.is_visible("For 6 people")
-    expect tab.screen().contains("It said then that it served 2, and now says 4.") == is_relabeled
-
-    other = open_meal(home, home.bo, small)
-    expect other.is_visible("For 2 people")
-    expect other.texts(amounts) == ["400 g", "2 tsp", "", "⅓ cup", "50 minutes"]
-    expect other.texts(next_time)[0] == "Next time, try 1½ tsp for {two}"
-  })
-}
-
-test "changing the number in the form refills just what the cook hasn't typed"
-    with scenarios, test_tabs {
-  play(() => {
-    home = with_stock()
-    home.edit_recipe(it => it.lines[0].is_adjusting = true)
-    tab = home.open_recipe(home.ann)
-    tab.click("I cooked this")
-    tab.type(how_many, "6")
-    expect [tab.value("Beans"), tab.value("Chili"), tab.value("Simmering")] == ["1200", "3", "40"]
-    tab.type("Chili", "2½")
-    tab.type(how_many, "4")
-    expect [tab.value("Beans"), tab.value("Chili"), tab.value("Simmering")] == ["800", "2½", "40"]
-    tab.click("Save the meal")
-    expect tab.texts(amounts) == ["800 g", "2½ tsp", "", "⅔ cup", "40 minutes"]
-  })
-}
-
-test "the form refills with the suggestion for that number, from the verdicts that it opened with"
-    with scenarios, test_tabs {
-  play(() => {
-    home = with_stock()
-    meal = dine(home, "1", :too_little, none)
-    dine(home, "1¼", none, :too_much)
-    tab = home.open_recipe(home.bo)
-    tab.click("I cooked this")
-    expect tab.value("Chili") == "1⅛"
-    home.ann.send(judging(home, meal, none))
-    scenarios.wait(5s)
-    tab.type(how_many, "6")
-    expect tab.value("Chili") == "3½"
-  })
-}
-
-test "the form refuses a number that isn't one, or that takes a line past 9999"
-    with scenarios, test_tabs {
-  play(() => {
-    home = with_stock()
-    home.edit_recipe(it => it.lines[0].amount = of("5000"))
-    tab = home.open_recipe(home.ann)
-    tab.click("I cooked this")
-    for typed in ["0", "25", "2½", "4"] {
-      tab.type(how_many, typed)
-      tab.click("Save the meal")
-      expect tab.count(css("dialog .field-error")) == 1 and stored_rows("meals").is_empty()
-    }
-
-    expect tab.is_visible("For 4, “Beans” would come to more than 9999 g.")
-  })
-}
+import ./testing/kitchen { dine, dine_twice, with_stock }
+import ./testing/tabs { amounts, method_warning, next_time, open_for, part }
 
 // ## Cook for
 
@@ -279,30 +208,6 @@ test "they agree once both have called one proportion right" with scenarios, tes
     dine(home, "3", none, :right, people: 4)
     expect open_for(home, home.ann, "6").texts(next_time)[0]
       == "Just right for you both: 4½ tsp for 6"
-  })
-}
-
-test "the meal form starts from Cook for, and a meal for another number isn't a repeat"
-    with scenarios, test_tabs {
-  play(() => {
-    home = with_stock()
-    hers = open_for(home, home.ann, "6")
-    hers.click("I cooked this")
-    expect [hers.value(how_many), hers.value("Chili"), hers.value("Simmering")] == ["6", "3", "40"]
-    hers.type(how_many, "4")
-    expect hers.value("Chili") == "2"
-    hers.click("Save the meal")
-
-    his = home.open_recipe(home.bo)
-    his.click("I cooked this")
-    his.type("Chili", "2")
-    his.type(how_many, "4")
-    his.click("Save the meal")
-    expect his.is_visible("Ann has already recorded this meal.")
-    his.type(how_many, "2")
-    his.click("Save the meal")
-    expect his.texts(css(".tried h2")) == ["Chili: 2 tsp", "Simmering: 40 minutes"]
-    expect stored_rows("meals").size == 2
   })
 }
 

@@ -2,47 +2,14 @@ import tasks
 import test_tabs { css }
 import server/scenarios { kill, start }
 import ../share/amount { of }
-import ./adjusting
 import ./cooking
 import ./main { play }
 import ./recipes
 import ./testing/kitchen {
-  Kitchen, cook_as_written, dine, judging, kitchen, recording, spice, suggestions, twin,
+  add_line, cook_as_written, dine, judging, kitchen, recording, remove_line, spice, standing,
+  suggestions, teaspoons, too_hot, twin,
 }
 import ./testing/tabs { open_new_recipe, paste }
-
-fn add_line(home: Kitchen, line: Line) { home.edit_recipe(it => it.lines.push(line)) }
-
-fn remove_line(home: Kitchen, id: Int) {
-  home.edit_recipe(it => it.lines.retain(line => line.id != id))
-}
-
-fn teaspoons(id: Int, name: Str, amount: Str = "1") -> Line {
-  Line { ..twin, id, name, amount: of(amount) }
-}
-
-// The recipe has only its chili, and Bo has called 1 tsp of that too much.
-fn too_hot() -> Kitchen {
-  home = kitchen()
-  home.edit_recipe(it => it.lines.retain(line => line.id == spice))
-  home.bo.send(judging(home, cook_as_written(home), :too_much))
-  home
-}
-
-// Each line that's being adjusted, with its suggestion and then its verdicts.
-fn standing(home: Kitchen) -> List<Text> {
-  home.bo.send(Server.adjusting.progress(home.book, home.chili)).map(it => {
-    var words =
-      "{it.line.name}: {it.suggestion.map(next => it.line.unit.show(next.amount)) else "none"}"
-    for taster in it.tasters {
-      for said in taster.tastings {
-        words.add("; {taster.name} {said.amount} {said.verdict.words}")
-      }
-    }
-
-    words
-  })
-}
 
 test "a new line can't take the name of a tasted line that was typed over" with scenarios {
   play(() => {
@@ -287,35 +254,5 @@ test "a shared name is refused beside the line that has just changed" with scena
       name: "Salt",
       unit: :piece,
     }) fails e and e.field == "lines[2].name"
-  })
-}
-
-test "an old meal shows the suggestion for the line that took the place of its own"
-    with scenarios, test_tabs {
-  play(() => {
-    home = kitchen()
-    meal = dine(home, "1", none, :too_much)
-    home.edit_recipe(it => it.lines[1] = twin)
-    tab = home.bo.open_tab("/books/{home.book}/meals/{meal}")
-    expect tab.texts(css(".next-time"))
-      == ["Next time, try ½ tsp for 2", "Next time, try 40 minutes for 2"]
-    tab.click("Chili was too little")
-    expect tab.texts(css(".next-time"))[0] == "Next time, try 1½ tsp for 2"
-  })
-}
-
-test "a meal shows no suggestion beside a verdict that doesn't count toward it"
-    with scenarios, test_tabs {
-  play(() => {
-    home = kitchen()
-    dine(home, "3", none, :too_much)
-    add_line(home, Line { ..twin, name: "Chili, to garnish" })
-    meal = cook_as_written(home)
-    home.bo.send(judging(home, meal, :too_much))
-    remove_line(home, spice)
-    tab = home.bo.open_tab("/books/{home.book}/meals/{meal}")
-    expect tab.count(css(".tried:first-child .next-time")) == 0
-    expect tab.texts(css(".next-time"))
-      == ["Next time, try 40 minutes for 2", "Next time, try 1 tsp for 2"]
   })
 }

@@ -35,6 +35,10 @@ pub fn chili() -> Recipe {
 // This reads just as the recipe's own line of chili does.
 pub const twin = Line { id: 9, name: "Chili", amount: of("1"), unit: :teaspoon, is_adjusting: true }
 
+pub fn teaspoons(id: Int, name: Str, amount: Str = "1") -> Line {
+  Line { ..twin, id, name, amount: of(amount) }
+}
+
 // Ann and Bo's book, with `chili` in it.
 pub data Kitchen { ann: TestClient, bo: TestClient, book: Text, chili: Text }
 
@@ -64,11 +68,32 @@ pub fn Kitchen.edit_recipe(self, change: fn(edit Recipe)) {
   _ = @ann.send(Server.recipes.update(@book, @chili, Edit.of(@recipe(), edited)))
 }
 
+pub fn add_line(home: Kitchen, line: Line) { home.edit_recipe(it => it.lines.push(line)) }
+
+pub fn remove_line(home: Kitchen, id: Int) {
+  home.edit_recipe(it => it.lines.retain(line => line.id != id))
+}
+
 pub fn written(home: Kitchen) -> List<Text> { home.recipe().lines.map(it => it.quantity()) }
 
 pub fn suggestions(home: Kitchen) -> List<Text> {
   home.bo.send(Server.adjusting.progress(home.book, home.chili)).map(it => {
     if it.suggestion is some(next) { it.line.unit.show(next.amount) } else { "none" }
+  })
+}
+
+// Each line that's being adjusted, with its suggestion and then its verdicts.
+pub fn standing(home: Kitchen) -> List<Text> {
+  home.bo.send(Server.adjusting.progress(home.book, home.chili)).map(it => {
+    var words =
+      "{it.line.name}: {it.suggestion.map(next => it.line.unit.show(next.amount)) else "none"}"
+    for taster in it.tasters {
+      for said in taster.tastings {
+        words.add("; {taster.name} {said.amount} {said.verdict.words}")
+      }
+    }
+
+    words
   })
 }
 
@@ -130,6 +155,14 @@ pub fn dine_twice(home: Kitchen) -> ignorable (Text, Text) {
   home.bo.send(judging(home, small, :too_much))
   home.bo.send(judging(home, small, :too_much, line: simmer))
   (large, small)
+}
+
+// The recipe has only its chili, and Bo has called 1 tsp of that too much.
+pub fn too_hot() -> Kitchen {
+  home = kitchen()
+  home.edit_recipe(it => it.lines.retain(line => line.id == spice))
+  home.bo.send(judging(home, cook_as_written(home), :too_much))
+  home
 }
 
 // ## Settling and rewriting
