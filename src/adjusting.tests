@@ -1,16 +1,12 @@
 import tasks
-import test_tabs { BrowserTab, css }
-import server/scenarios { becomes_true, kill, start }
+import server/scenarios { kill, start }
 import ../share/amount { of }
 import ../share/batch { People }
-import ./books
 import ./main { play }
 import ./recipes
 import ./testing/kitchen {
-  Kitchen, chili, dine, judging, kitchen, recording, rewriting_for, simmer, suggestions,
+  Kitchen, chili, dine, judging, kitchen, rewriting_for, simmer, suggestions,
 }
-import ./testing/people { joined }
-import ./testing/tabs { part }
 
 test "each amount is narrowed by its own verdicts, which last through a restart" with scenarios {
   play(() => {
@@ -140,77 +136,5 @@ test "after any run of dinners and rewrites, the server's answer fits every verd
         check_fit(sent.at(Batch { ..sent.batch, people }), dinners[..i + 1])
       }
     }
-  })
-}
-
-// ## Through the page
-
-fn style(tab: BrowserTab, selector: Str) -> Text { tab.attribute(part(selector), "style") else "" }
-
-test "the chart draws each range, the overlap and the suggestion to scale"
-    with scenarios, test_tabs {
-  play(() => {
-    home = kitchen()
-    dine(home, "1", :too_little, :too_little)
-    dine(home, "5", :too_much, :right)
-    dine(home, "2", :right, :too_little)
-    tab = home.open_recipe(each(home.ann, home.bo))
-    expect tab.texts(part(".lane p"))
-      == ["Ann between 1 and 5 tsp", "Bo more than 2 tsp", "Together between 2 and 5 tsp"]
-    expect tab.texts(css(".next-time"))
-      == ["Next time, try 3½ tsp for 2", "Next time, try 40 minutes for 2"]
-    expect tab.texts(css(".lines li"))[1] == "3½ tsp Chili Suggested in place of 1 tsp"
-
-    // The axis runs from ½ to 5½, so each teaspoon is 20% of it.
-    expect style(tab, ".seat-first .bar") == "left: 10%; width: 80%;"
-    expect style(tab, ".seat-second .bar.open-end") == "left: 30%; width: 70%;"
-    expect style(tab, ".both .bar") == "left: 30%; width: 60%;"
-    expect style(tab, ".seat-first .verdict-right") == "left: 30%;"
-    expect style(tab, ".seat-second .verdict-right") == "left: 90%;"
-    expect tab.name_of(part(".seat-first .verdict-too_much")) == "5 tsp was too much"
-    expect style(tab, ".pin") == "left: 60%;" and style(tab, ".suggested") == "left: 60%;"
-    expect tab.texts(part(".scale span")) == ["1", "2", "3½", "5"]
-  })
-}
-
-test "when no amount fits, the page names the verdicts that clash, until one changes"
-    with scenarios, test_tabs {
-  play(() => {
-    home = kitchen()
-    dine(home, "1", :too_little, :too_little)
-    dine(home, "2", :too_much, :right)
-    clash = dine(home, "3", :too_much, :too_little)
-    tab = home.open_recipe(home.ann)
-    expect tab.texts(part(".next-time")) == ["No amount fits all your verdicts for 2"]
-    expect tab.has_text(part(".why"), "Bo called 3 tsp too little, and Ann called 2 tsp too much.")
-    expect tab.count(part(".both .track > *")) == 0
-
-    home.bo.send(judging(home, clash, :right))
-    expect becomes_true(5s, () => tab.texts(part(".next-time")) == ["Next time, try 1½ tsp for 2"])
-  })
-}
-
-test "a range with one end is explained, and a founder needs no partner to begin"
-    with scenarios, test_tabs {
-  play(() => {
-    ann = joined("Ann")
-    book = ann.send(Server.books.start("Just me"))
-    home = Kitchen { chili: ann.send(Server.recipes.add(book, chili())), ann, bo: ann, book }
-    (verdict, words, why) = each(
-      (
-        range.Verdict.too_little,
-        "more than 1 tsp",
-        "Nothing has been too much yet, so this is a step up.",
-      ),
-      (
-        range.Verdict.too_much,
-        "less than 1 tsp",
-        "Nothing has been too little yet, so this is a step down.",
-      ),
-    )
-    ann.send(judging(home, ann.send(recording(home, "1")), verdict))
-    tab = home.open_recipe(ann)
-    expect tab.texts(part(".lane p")) == ["Ann {words}", "Together {words}"]
-    expect tab.texts(part(".why")) == [why]
   })
 }

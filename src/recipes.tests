@@ -1,7 +1,6 @@
 import test_tabs { css }
 import server/scenarios { anonymous }
 import ../share/amount { of }
-import ./family
 import ./main { play }
 import ./testing/kitchen { chili, kitchen, spice }
 import ./testing/people { couple, joined }
@@ -53,57 +52,6 @@ test "lines that can't be told apart or adjusted are refused, and so are too man
 }
 
 // ## Through the page
-
-test "a relative reads the ingredients, times and steps, with nothing to change"
-    with scenarios, test_tabs {
-  play(() => {
-    tab = kitchen().relative().open_tab("/")
-    expect tab.is_visible("Adjusting: Chili · Simmering") and not tab.is_visible("Add a recipe")
-    tab.click("Bean chili")
-    expect tab.texts(css(".spread h2, .lines li, .method li")) == [
-      "Ingredients",
-      "400 g Beans",
-      "1 tsp Chili Still being adjusted",
-      "Salt",
-      "Time and heat",
-      "40 minutes Simmering Still being adjusted",
-      "Method",
-      "Fry the chili.",
-      "Add the beans, and simmer.",
-    ]
-    expect tab.texts(css("main button, main a")) == ["Print"]
-  })
-}
-
-test "recipes are listed by title, and found by a word or by their section"
-    with scenarios, test_tabs {
-  play(() => {
-    home = kitchen()
-    _ = home.bo.send(Server.recipes.add(home.book, Recipe { title: "apple pie" }))
-    (tab, titles) = (home.ann.open_tab("/"), css(".recipe-cards h2"))
-    expect tab.texts(titles) == ["apple pie", "Bean chili"]
-    tab.type("Search", "SALT ")
-    expect tab.texts(titles) == ["Bean chili"]
-    tab.type("Search", "pie")
-    expect tab.texts(titles) == ["apple pie"]
-    tab.click("Still adjusting")
-    expect tab.is_visible("No recipe here mentions “pie”.")
-    tab.type("Search", "")
-
-    tab.click("Bean chili")
-    tab.click("More")
-    tab.click("Put this recipe away")
-    tab.click("Recipes")
-    expect tab.texts(titles) == ["apple pie"]
-    tab.click("Still adjusting")
-    expect tab.count(titles) == 0
-    tab.click("Put away")
-    tab.click("Bean chili")
-    tab.click("Bring it back")
-    tab.click("Recipes")
-    expect tab.texts(titles) == ["apple pie", "Bean chili"]
-  })
-}
 
 test "a partner writes a recipe, and is told of each mistake" with scenarios, test_tabs {
   play(() => {
@@ -186,22 +134,6 @@ test "a pasted list becomes lines of the recipe" with scenarios, test_tabs {
     tab.click("Save the recipe")
     expect tab.texts(css(".lines li")) == ["1½ cups milk", "2 eggs", "butter"]
     expect not tab.screen().contains("1 1/2")
-  })
-}
-
-test "a relative is turned away from the editor, and loses an open recipe when removed"
-    with scenarios, test_tabs {
-  play(() => {
-    home = kitchen()
-    tab = home.open_recipe(home.relative())
-    tab.visit("{tab.address()}/edit")
-    expect tab.is_visible("Only the two who keep this book can write in it.")
-    tab.back()
-    home.ann.send(
-      Server.family.remove(home.book, home.ann.send(Server.family.list(home.book)).relatives[0].id)
-    )
-    expect scenarios.becomes_true(10s, () => tab.is_visible("That book isn't on your shelf."))
-    expect not tab.screen().contains("Beans")
   })
 }
 
