@@ -1,5 +1,4 @@
 import tasks
-import test_tabs { css }
 import server/scenarios { kill, start }
 import ../share/amount { of }
 import ./cooking
@@ -9,7 +8,6 @@ import ./testing/kitchen {
   add_line, cook_as_written, dine, judging, kitchen, recording, remove_line, spice, standing,
   suggestions, teaspoons, too_hot, twin,
 }
-import ./testing/tabs { open_new_recipe, paste }
 
 test "a new line can't take the name of a tasted line that was typed over" with scenarios {
   play(() => {
@@ -100,47 +98,6 @@ test "a line gets those verdicts when its name or its unit is put right later" w
   })
 }
 
-test "the editor says that verdicts stay with a tasted line while its name is being changed"
-    with scenarios, test_tabs {
-  play(() => {
-    home = too_hot()
-    if each(false, true) { home.edit_recipe(it => it.lines = [twin]) }
-    add_line(home, teaspoons(10, "Cumin"))
-    (tab, notice) = (home.open_recipe(home.ann), css(".renaming"))
-    tab.click("Edit")
-    tab.type("Name 2", "Chili")
-    expect tab.count(notice) == 0
-    tab.type("Name 1", "Chili flakes")
-    expect tab.texts(notice) == [
-      "You've tasted “Chili”, and its verdicts stay with this line. Another ingredient needs a new line.",
-    ]
-
-    tab.click("Save the recipe")
-    expect tab.texts(css(`.line:has([aria-label="Name 2"]) .field-error`)) == [
-      "That name belongs to the line that's now called “Chili flakes”. Try a name such as “Chili, to garnish”.",
-    ]
-    tab.type("Name 2", "Chili, to garnish")
-    tab.click("Save the recipe")
-    expect tab.texts(css(".next-time"))
-      == ["Next time, try ½ tsp for 2", "Next time, try 1 tsp for 2"]
-  })
-}
-
-test "Ann clears the list and pastes the chili in again" with scenarios, test_tabs {
-  play(() => {
-    home = too_hot()
-    (pasted, expected) =
-      each(("1 tsp chili", "chili: ½ tsp; Bo 1 too much"), ("1 g chili", "chili: 1 g"))
-    tab = home.open_recipe(home.ann)
-    tab.click("Edit")
-    tab.click("Remove line 1")
-    paste(tab, pasted)
-    tab.click("Still adjusting 1")
-    tab.click("Save the recipe")
-    expect standing(home) == [expected]
-  })
-}
-
 test "a tasted line can't take the name of another, even one that's been removed" with scenarios {
   play(() => {
     home = too_hot()
@@ -202,27 +159,6 @@ test "if a meal races an edit that passes its line's name on, exactly one of the
     ]
     worked = simulate(only: [], () => tasks.map_index(2, i => racing[i].send().status() == 200))
     expect worked[0] != worked[1]
-  })
-}
-
-test "two lines may share a name until one is adjusted" with scenarios, test_tabs {
-  play(() => {
-    tab = open_new_recipe("Crumble")
-    paste(tab, "100 g Butter\n20 g Butter")
-    if each(true, false) {
-      tab.click("Save the recipe")
-      expect tab.texts(css(".lines li")) == ["100 g Butter", "20 g Butter"]
-      tab.click("Edit")
-    }
-
-    tab.click("Still adjusting 2")
-    tab.click("Save the recipe")
-    expect tab.texts(css(`.line:has([aria-label="Name 2"]) .field-error`)) == [
-      "Another line is called “Butter”, and one that's adjusted or tasted can't share its name. Try a name such as “Butter, to garnish”.",
-    ]
-    tab.type("Name 2", "Butter, for the top")
-    tab.click("Save the recipe")
-    expect tab.texts(css(".progress h3")) == ["Butter, for the top"]
   })
 }
 

@@ -183,3 +183,6 @@ pub fn rewriting_for(home: Kitchen, people: People) -> ExportCall<()> {
   listed = recipe.scaled_for(people).lines
   Server.rewriting.rewrite(home.book, home.chili, Seen.of(recipe), people, listed)
 }
+
+// What a change that was begun before a rewrite for 6 is refused with.
+pub const too_late_for_six = "The recipe has been rewritten since you began this change, and now serves 6. Your change was for its old size, so it can't be saved."
