@@ -1,10 +1,12 @@
+// Someone's shelf of books.
 import test_tabs { css, open_tab }
 import server/scenarios
-import ./family
-import ./main { play }
-import ./recipes
-import ./testing/kitchen { chili }
-import ./testing/people { Couple, address, couple, join_by_form, joined, let_in }
+import ../books
+import ../family
+import ../main { play }
+import ../recipes
+import ../testing/kitchen { chili }
+import ../testing/people { Couple, address, couple, join_by_form, joined, let_in }
 
 test "a newcomer starts a book, which is on nobody else's shelf" with scenarios, test_tabs {
   play(() => {

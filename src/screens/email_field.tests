@@ -1,15 +1,15 @@
-// Addresses whose domain isn't ASCII, which Chromium changes in an email field.
+// Addresses whose domain isn't ASCII, which Chromium would change in a field of type email.
 import calls { Edit, Seen }
 import test_tabs { BrowserTab, css, open_tab }
 import unicode
 import server/scenarios { Checkpoint, anonymous, becomes_true, checkpoint, wait }
-import ./account
-import ./addresses
-import ./books
-import ./family { Role }
-import ./invitations
-import ./main { play }
-import ./testing/people { ask_to_join, joined, mailed_code, sign_in_by_form }
+import ../account
+import ../addresses
+import ../books
+import ../family { Role }
+import ../invitations
+import ../main { play }
+import ../testing/people { ask_to_join, joined, mailed_code, sign_in_by_form }
 
 // The simulated browser has no layout, so asking for that moves a test to Chromium.
 fn in_chromium(tab: BrowserTab) -> BrowserTab {

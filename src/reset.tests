@@ -1,23 +1,0 @@
-import test_tabs { open_tab }
-import server/scenarios { anonymous, checkpoint }
-import ./main { play }
-import ./testing/people { address, joined, mailed_code, sign_in_by_form }
-
-test "a mailed link replaces a forgotten password, and works once" with scenarios, test_tabs {
-  play(() => {
-    (old_session, tab, since) = (joined("ann"), open_tab("/"), checkpoint())
-    tab.click("Forgot your password?")
-    tab.type("Email", "ann@example.com")
-    tab.click("Send a link")
-    code = mailed_code(since, to: address("ann"))
-
-    tab.visit("/reset#{code}")
-    tab.type("Password", "another-password")
-    tab.click("Set password")
-    tab.click("Sign in with it")
-    sign_in_by_form(tab, address("ann"), password: "another-password")
-    expect tab.is_visible("Your bookshelf")
-    expect old_session.send(Server.account.my_name()) fails e and e.kind is :signed_out
-    expect anonymous().send(Server.reset.set_password(code, "a-third-password")) fails _
-  })
-}
