@@ -1,18 +1,14 @@
 // Books as an earlier version could leave them.
 import calls { Edit }
-import test_tabs { css }
 import time
 import server/backend { User }
 import server/private_rows { Private }
-import server/scenarios { kill, start }
 import ../share/amount { of }
 import ../share/range
 import ./adjusting
-import ./main { settings_for_mail }
 import ./recipes
 import ./state { Book, Meal, SavedRecipe, State }
-import ./testing/kitchen { chili, dine, kitchen, twin }
-import ./testing/old_books { main_after }
+import ./testing/kitchen { twin }
 
 fn ann() -> User { backend.fake_user("ann") }
 
@@ -116,28 +112,4 @@ test "two lines that were tasted under one name have their own verdicts once bot
   // The name can be used again once neither is there.
   change(edit db, it => it = [line(3, "Chili")])
   expect counted(db) == ["Chili: 3 2"]
-}
-
-fn main_with_two_chilis() -> u8 {
-  saved = SavedRecipe { recipe: Recipe { ..chili(), lines: chili().lines + [twin] } }
-  main_after((db, key, _) => db.recipes.put(key, Private(key.0, saved)))
-}
-
-test "a second line of one name asks for a name of its own, and can still be cooked"
-    with scenarios, test_tabs {
-  scenarios.run(main_with_two_chilis, settings: settings_for_mail(), () => {
-    home = kitchen()
-    dine(home, "1", none, :too_much)
-    kill()
-    start([])
-    tab = home.open_recipe(home.ann)
-    lines = tab.texts(css(".lines li"))
-    expect lines[1] == "½ tsp Chili Suggested in place of 1 tsp"
-    expect lines[3] == "1 tsp Chili Give this a name of its own to get a suggestion"
-    expect home.open_recipe(home.relative()).texts(css(".lines li"))[3]
-      == "1 tsp Chili Still being adjusted"
-    tab.click("I cooked this")
-    tab.click("Save the meal")
-    expect tab.texts(css(".tried h2")) == ["Chili: ½ tsp", "Simmering: 40 minutes", "Chili: 1 tsp"]
-  })
 }

@@ -1,10 +1,14 @@
 // A recipe's page, and its Cook for.
 import test_tabs { css }
-import server/scenarios { stored_rows }
+import server/private_rows { Private }
+import server/scenarios { kill, start, stored_rows }
 import ../../share/amount { of }
+import ../../share/recipe { Recipe }
 import ../family
-import ../main { play }
-import ../testing/kitchen { kitchen, with_stock }
+import ../main { play, settings_for_mail }
+import ../state { SavedRecipe }
+import ../testing/kitchen { chili, dine, kitchen, twin, with_stock }
+import ../testing/old_books { main_after }
 import ../testing/tabs { amounts, method_warning, open_for }
 
 test "a relative reads the ingredients, times and steps, with nothing to change"
@@ -145,5 +149,31 @@ test "at another size, a line above the method says that it isn't scaled, in pri
     tab.set_printing(true)
     expect tab.texts(css(".spread .alert, .method li"))[..2] == [method_warning, "Fry the chili."]
     expect tab.is_visible(method_warning)
+  })
+}
+
+// ## In a book from an earlier version
+
+fn main_with_two_chilis() -> u8 {
+  saved = SavedRecipe { recipe: Recipe { ..chili(), lines: chili().lines + [twin] } }
+  main_after((db, key, _) => db.recipes.put(key, Private(key.0, saved)))
+}
+
+test "a second line of one name asks for a name of its own, and can still be cooked"
+    with scenarios, test_tabs {
+  scenarios.run(main_with_two_chilis, settings: settings_for_mail(), () => {
+    home = kitchen()
+    dine(home, "1", none, :too_much)
+    kill()
+    start([])
+    tab = home.open_recipe(home.ann)
+    lines = tab.texts(css(".lines li"))
+    expect lines[1] == "½ tsp Chili Suggested in place of 1 tsp"
+    expect lines[3] == "1 tsp Chili Give this a name of its own to get a suggestion"
+    expect home.open_recipe(home.relative()).texts(css(".lines li"))[3]
+      == "1 tsp Chili Still being adjusted"
+    tab.click("I cooked this")
+    tab.click("Save the meal")
+    expect tab.texts(css(".tried h2")) == ["Chili: ½ tsp", "Simmering: 40 minutes", "Chili: 1 tsp"]
   })
 }
