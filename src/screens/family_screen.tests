@@ -60,3 +60,21 @@ test "a partner renames the book, withdraws an invitation and removes a relative
     expect tab.count(css(".relatives li")) == 0
   })
 }
+
+test "two spellings of one address are one invitation, which is listed as it was typed"
+    with scenarios, test_tabs {
+  play(() => {
+    Couple { ann, book, .. } = couple()
+    (tab, listed) = (ann.open_tab("/books/{book}/family"), css(".relatives li > div"))
+    for typed in ["Fox@MÜLLER.de", "fox@xn--mller-kva.de"] {
+      tab.type("A relative's email", typed)
+      tab.click("Invite a relative")
+      expect tab.texts(listed) == ["fox@müller.de Invited"]
+    }
+
+    expect tab.is_visible("They've been invited already.")
+    tab.click("Withdraw the invitation to fox@müller.de")
+    tab.click("Invite a relative")
+    expect tab.texts(listed) == ["fox@xn--mller-kva.de Invited"]
+  })
+}

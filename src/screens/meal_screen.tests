@@ -255,6 +255,22 @@ test "a meal whose pot isn't the recipe's for that number says so, and why"
   })
 }
 
+test "once Serves is corrected back, a meal's page says no more about it"
+    with scenarios, test_tabs {
+  play(() => {
+    home = kitchen()
+    meal = narrow_the_chili(home)
+    for (serves, size) in [(4, "this meal's pot"), (2, "2")] {
+      home.edit_recipe(it => it.serves = serves)
+      tab = open_meal(home, home.bo, meal)
+      expect tab.texts(next_time)[0] == "Next time, try 1½ tsp for {size}"
+      for remark in ["Serves has been corrected", "It said then"] {
+        expect tab.screen().contains(remark) == (serves == 4)
+      }
+    }
+  })
+}
+
 test "after a rewrite alone, a meal's pot is still the recipe's for that number"
     with scenarios, test_tabs {
   play(() => {

@@ -2,13 +2,13 @@
 import test_tabs { BrowserTab, css }
 import server/scenarios { becomes_true }
 import ../../share/amount { of }
-import ../../share/range
+import ../../share/range { Verdict }
 import ../../share/recipe { Line }
 import ../books
 import ../main { play }
 import ../recipes
 import ../testing/kitchen {
-  Kitchen, chili, dine, dine_twice, judging, kitchen, recording, with_stock,
+  Kitchen, chili, dine, dine_twice, judging, kitchen, recording, simmer, with_stock,
 }
 import ../testing/people { joined }
 import ../testing/tabs { amounts, next_time, open_for, part }
@@ -152,6 +152,39 @@ test "the recipe's own amount isn't suggested when it's all but one that was too
     dine(home, "1", :too_much, :too_much, people: 6)
     expect open_for(home, home.ann, "6").texts(next_time)[0] == "Next time, try ½ tsp for 6"
     expect open_for(home, home.ann, "2").texts(next_time)[0] == "Next time, try ¼ tsp for 2"
+  })
+}
+
+test "the amount as it's written decides whether it's all but rejected, at every size"
+    with scenarios, test_tabs {
+  play(() => {
+    home = kitchen()
+    dine(home, "⅓", :too_little, :too_little)
+    for (amount, for_two, for_six) in [("0.34", "0.34", "1"), ("0.339", "½", "1½")] {
+      home.edit_recipe(it => it.lines[1].amount = of(amount))
+      for (people, spoons) in [("2", for_two), ("6", for_six)] {
+        expect open_for(home, home.ann, people).texts(next_time)[0]
+          == "Next time, try {spoons} tsp for {people}"
+      }
+    }
+  })
+}
+
+test "verdicts on a time at different sizes can leave no amount at any size"
+    with scenarios, test_tabs {
+  play(() => {
+    home = kitchen()
+    for (minutes, people, verdict) in [("45", 2, Verdict.too_much), ("50", 12, :too_little)] {
+      meal = home.ann.send(recording(home, "1", minutes: minutes, people: people))
+      for taster in [home.ann, home.bo] { taster.send(judging(home, meal, verdict, line: simmer)) }
+    }
+
+    for (people, spoons) in [("2", "1"), ("12", "6")] {
+      expect open_for(home, home.ann, people).texts(next_time) == [
+        "Next time, try {spoons} tsp for {people}",
+        "No amount fits all your verdicts for {people}",
+      ]
+    }
   })
 }
 

@@ -237,6 +237,19 @@ test "a pasted line that can't be read keeps its words, and is marked until it h
   })
 }
 
+test "a pasted number with no unit is scaled if it begins its line, whatever it means"
+    with scenarios, test_tabs {
+  play(() => {
+    tab = open_new_recipe("Stew")
+    paste(tab, "4 gas mark\nGas mark 4\n1 h baking")
+    expect marked(tab) == [2]
+    tab.click("Save the recipe")
+    tab.type("Cook for", "6")
+    expect tab.texts(css(".spread h2, .lines li"))
+      == ["Ingredients", "12 gas mark", "Gas mark 4", "3 h baking"]
+  })
+}
+
 test "Ann clears the list and pastes the chili in again" with scenarios, test_tabs {
   play(() => {
     home = too_hot()

@@ -9,7 +9,7 @@ import ../main { play, settings_for_mail }
 import ../state { SavedRecipe }
 import ../testing/kitchen { chili, dine, kitchen, twin, with_stock }
 import ../testing/old_books { main_after }
-import ../testing/tabs { amounts, method_warning, open_for }
+import ../testing/tabs { amounts, method_warning, open_editor, open_for }
 
 test "a relative reads the ingredients, times and steps, with nothing to change"
     with scenarios, test_tabs {
@@ -45,6 +45,25 @@ test "a relative is turned away from the editor, and loses an open recipe when r
     )
     expect scenarios.becomes_true(10s, () => tab.is_visible("That book isn't on your shelf."))
     expect not tab.screen().contains("Beans")
+  })
+}
+
+test "unticking Still adjusting leaves the written amount for everyone, until it's ticked again"
+    with scenarios, test_tabs {
+  play(() => {
+    home = kitchen()
+    dine(home, "1", :too_much, :too_much)
+    cy = home.relative()
+    for (partners, relatives) in [
+      ("1 tsp Chili", "1 tsp Chili"),
+      ("½ tsp Chili Suggested in place of 1 tsp", "1 tsp Chili Still being adjusted"),
+    ] {
+      editor = open_editor(home)
+      editor.click("Still adjusting 2")
+      editor.click("Save the recipe")
+      expect [home.ann, home.bo, cy].map(it => home.open_recipe(it).texts(css(".lines li"))[1])
+        == [Text(partners), Text(partners), Text(relatives)]
+    }
   })
 }
 

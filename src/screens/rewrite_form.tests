@@ -4,6 +4,7 @@ import server/scenarios { TestClient, stored_rows, wait }
 import ../../share/amount { of }
 import ../../share/recipe { Line }
 import ../main { play }
+import ../recipes
 import ../testing/kitchen { Kitchen, dine_twice, kitchen, settling_at, with_stock, written }
 import ../testing/tabs { amounts, method_warning, open_for }
 
@@ -67,6 +68,23 @@ test "a rewritten recipe opens at its new size for everyone, even if the reply w
     editor.type("Amount 1", "1250")
     editor.click("Save the recipe")
     expect written(home)[0] == "1250 g"
+  })
+}
+
+test "a recipe that's put away can be rewritten, and stays put away" with scenarios, test_tabs {
+  play(() => {
+    home = kitchen()
+    cy = home.relative()
+    home.ann.send(Server.recipes.set_put_away(home.book, home.chili, true))
+    hers = confirmation(home, home.ann, "6")
+    hers.click(confirm)
+    expect home.recipe().serves == 6
+    expect cy.open_tab("/").is_visible("There are no recipes in this book yet.")
+
+    hers.click("Bring it back")
+    theirs = home.open_recipe(cy)
+    expect theirs.value("Cook for") == "6"
+    expect theirs.texts(amounts) == ["1200 g", "3 tsp", "", "40 minutes"]
   })
 }
 

@@ -140,6 +140,27 @@ test "a draft that's opened again after a rewrite is refused too" with scenarios
   })
 }
 
+// What a browser had stored once Bo had added 1 tsp of cumin in an earlier release, with BOOK and
+// RECIPE for the ids. It names fields of Recipe, and the file that Line is in. If one of those is
+// renamed or moved, people's drafts stop opening, so don't bring this file up to date.
+const earlier_draft: Str = embed "earlier_draft.json"
+
+test "a draft that an earlier release stored is saved, unless the recipe has been rewritten"
+    with scenarios, test_tabs {
+  play(() => {
+    home = kitchen()
+    draft = earlier_draft.replace("BOOK", home.book).replace("RECIPE", home.chili)
+    home.bo.open_tab("/").store(:unsent, "stet-draft/4c535d17-5863-44e4-9918-623d5df0ba09", draft)
+    is_rewritten = each(true, false)
+    if is_rewritten { home.ann.send(rewriting_for(home, 6)) }
+    tab = open_editor(home)
+    expect tab.value("Name 5") == "Cumin"
+    tab.click(save)
+    expect tab.is_visible(too_late_for_six) == is_rewritten
+    expect written(home)[4..] == if is_rewritten { [] } else { ["1 tsp"] }
+  })
+}
+
 test "other edits carry on through a rewrite, and so does an editor that was only open"
     with scenarios, test_tabs {
   play(() => {
