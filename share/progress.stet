@@ -2,7 +2,7 @@
 // recipe serves, and the page for any other, so the size that someone cooks for is never sent.
 import ./amount { Amount, Point, most }
 import ./batch { Batch }
-import ./range { Range, Tasting }
+import ./range { AmountRange, Tasting }
 import ./recipe { Line }
 import ./scaling { Exact, Portion }
 import ./suggestion { Suggestion }
@@ -10,7 +10,7 @@ import ./suggestion { Suggestion }
 // The founder has the first seat. The second is empty until their partner joins.
 pub type Seat = first | second
 
-pub data Taster { key seat: Seat, name: Text, tastings: List<Tasting>, range: Range }
+pub data Taster { key seat: Seat, name: Text, tastings: List<Tasting>, range: AmountRange }
 
 // `line` is as it's written, for `written_for`, and the ranges and the suggestion are for `batch`.
 // `suggestion` is none if no amount fits the verdicts.
@@ -19,7 +19,7 @@ pub data Progress {
   written_for: Batch,
   batch: Batch,
   tasters: List<Taster>,
-  overlap: Range,
+  overlap: AmountRange,
   suggestion: Suggestion?,
 }
 

@@ -1,7 +1,7 @@
 // What to try next time, given both partners' verdicts on one amount.
 import ./amount { Amount, most }
 import ./batch { Batch }
-import ./range { Limits, Range, Tasting, respects }
+import ./range { PortionRange, AmountRange, Tasting, respects }
 import ./scaling { Exact, Portion, excess, is_much_like, is_near, is_rounding }
 import ./units { Unit }
 
@@ -88,9 +88,18 @@ pub fn suggest(
       <= a.thousandths + 3 * b.thousandths
   }
 
-  limits = range.limits_of(first, second, unit)
-  search = Search { first, second, unit, written, shown, limits, overlap: limits.at(unit, shown) }
-  if search.overlap.is_empty() { none } else { search.choose() }
+  exact_overlap = range.exact_overlap(first, second, unit)
+  chooser = Chooser {
+    first,
+    second,
+    unit,
+    written,
+    shown,
+    exact_overlap,
+    overlap: exact_overlap.at(unit, shown),
+  }
+
+  if chooser.overlap.is_empty() { none } else { chooser.choose() }
 }
 
 spec fn suits(n: Int, first: [Tasting], second: [Tasting], unit: Unit, shown: Batch) -> Bool {
@@ -133,20 +142,21 @@ spec fn is_as_good_as_rejected(
   }
 }
 
-type Search {
+type Chooser {
   first: [Tasting],
   second: [Tasting],
   unit: Unit,
   written: Portion,
   shown: Batch,
-  limits: Limits,
-  overlap: Range,
+  exact_overlap: PortionRange,
+  overlap: AmountRange,
 }
   claim every n in 0..=most {
-    (@overlap.lowest() <= n <= @overlap.highest()) == @limits.hold(n, @unit, @shown)
+    (@overlap.lowest() <= n <= @overlap.highest())
+      == @exact_overlap.has_by_definition(n, @unit, @shown)
   }
 
-fn Search.choose(self) -> Suggestion {
+fn Chooser.choose(self) -> Suggestion {
   require not @overlap.is_empty()
   claim @overlap.has(result.amount)
   claim if result.reason is :agreed {
@@ -209,7 +219,7 @@ fn Search.choose(self) -> Suggestion {
 
 // Rounding can leave an ingredient just inside a range, as ⅓ tsp for 2 is if 1 tsp for 6 was too
 // much. Nobody could taste that difference, though they might a few degrees.
-fn Search.is_written_next_to_rejected(self) -> Bool {
+fn Chooser.is_written_next_to_rejected(self) -> Bool {
   claim result == is_as_good_as_rejected(@written, @first, @second, @unit)
 
   not @unit.is_time_or_heat()
@@ -219,7 +229,7 @@ fn Search.is_written_next_to_rejected(self) -> Bool {
 }
 
 // The portions that one partner called right, and that can still be suggested.
-fn Search.liked_by(self, tastings: [Tasting]) -> List<Portion> {
+fn Chooser.liked_by(self, tastings: [Tasting]) -> List<Portion> {
   claim every portion: Portion {
     result.has(portion)
       == (@may_offer(portion)
@@ -230,7 +240,7 @@ fn Search.liked_by(self, tastings: [Tasting]) -> List<Portion> {
 }
 
 // The last of `firsts` that's in exact proportion to one of `seconds`.
-fn Search.last_shared(self, firsts: [Portion], seconds: [Portion]) -> Portion? {
+fn Chooser.last_shared(self, firsts: [Portion], seconds: [Portion]) -> Portion? {
   claim if result is some(it) {
     firsts.has(it) and any other in seconds { are_equal(it, other, @unit) }
   } else {
@@ -261,35 +271,35 @@ fn Search.last_shared(self, firsts: [Portion], seconds: [Portion]) -> Portion? {
   )
 }
 
-spec fn Search.may_offer(self, portion: Portion) -> Bool {
-  @limits.hold(portion.amount.thousandths, @unit, portion.batch)
+spec fn Chooser.may_offer(self, portion: Portion) -> Bool {
+  @exact_overlap.has_by_definition(portion.amount.thousandths, @unit, portion.batch)
     and excess(most, @shown, portion.amount, portion.batch, @unit) >= 0
     and (portion.amount.thousandths == 0 or @overlap.highest() > 0)
 }
 
-fn Search.fits(self, portion: Portion) -> Bool {
+fn Chooser.fits(self, portion: Portion) -> Bool {
   claim result == @may_offer(portion)
 
-  @limits.has(portion, @unit)
+  @exact_overlap.has(portion, @unit)
     and @here(portion).ceil() <= most
     and (portion.amount.thousandths == 0 or @overlap.highest() > 0)
 }
 
-proof fn Search.fit_alike(self, one: Portion, other: Portion) {
+proof fn Chooser.fit_alike(self, one: Portion, other: Portion) {
   require are_equal(one, other, @unit) and @may_offer(one)
   claim @may_offer(other)
 
   scaling.is_ordered(one, other, @unit)
-  scaling.is_ordered(one, @limits.above else one, @unit)
-  scaling.is_ordered(other, @limits.above else one, @unit)
-  scaling.is_ordered(one, @limits.below else one, @unit)
-  scaling.is_ordered(other, @limits.below else one, @unit)
+  scaling.is_ordered(one, @exact_overlap.above else one, @unit)
+  scaling.is_ordered(other, @exact_overlap.above else one, @unit)
+  scaling.is_ordered(one, @exact_overlap.below else one, @unit)
+  scaling.is_ordered(other, @exact_overlap.below else one, @unit)
   scaling.is_kept(one.amount, one, @unit, @shown)
   scaling.is_kept(other.amount, other, @unit, @shown)
 }
 
 // Nothing is rounded in a batch that it was written or tasted in, whoever tasted it there.
-fn Search.amount_of(self, portion: Portion) -> Amount {
+fn Chooser.amount_of(self, portion: Portion) -> Amount {
   proved require @may_offer(portion) and not @overlap.is_empty()
   claim @overlap.has(result) and is_near(result, @shown, portion.amount, portion.batch, @unit)
   claim every it in @first {
@@ -304,8 +314,8 @@ fn Search.amount_of(self, portion: Portion) -> Amount {
   is_known = @is_unchanged(@written, whole)
     or @first.any(it => @is_unchanged(it.portion(), whole))
     or @second.any(it => @is_unchanged(it.portion(), whole))
-  proof scaling.is_ordered(portion, @limits.above else portion, @unit)
-  proof scaling.is_ordered(portion, @limits.below else portion, @unit)
+  proof scaling.is_ordered(portion, @exact_overlap.above else portion, @unit)
+  proof scaling.is_ordered(portion, @exact_overlap.below else portion, @unit)
   proof scaling.is_kept(whole, portion, @unit, @shown)
   if is_known and exact.floor() == exact.ceil() { return whole }
   amount = exact.rounded(@overlap.lowest(), @overlap.highest())
@@ -315,12 +325,12 @@ fn Search.amount_of(self, portion: Portion) -> Amount {
 }
 
 // Whether a portion is this amount, both in its own batch and in the one that's shown.
-fn Search.is_unchanged(self, portion: Portion, amount: Amount) -> Bool {
+fn Chooser.is_unchanged(self, portion: Portion, amount: Amount) -> Bool {
   portion.amount == amount and Portion { amount, batch: @shown }.compare(portion, @unit) == 0
 }
 
 // What a portion comes to in the batch that's shown.
-fn Search.here(self, portion: Portion) -> Exact { Exact(portion, @unit, @shown) }
+fn Chooser.here(self, portion: Portion) -> Exact { Exact(portion, @unit, @shown) }
 
 // The middle of two amounts, on the coarsest measure that doesn't take it far from there. If
 // that's past 9999, it's as near as an amount can be.
@@ -342,7 +352,7 @@ fn middle(low: Int, high: Int, unit: Unit) -> Amount {
 
 // A range with one end has no middle, so this supposes that the other end is a modest way off. One
 // with no ends is only here if the recipe's own amount is past 9999, and steps down from there.
-fn step_into(overlap: Range, unit: Unit) -> Suggestion {
+fn step_into(overlap: AmountRange, unit: Unit) -> Suggestion {
   require not overlap.is_empty() and (overlap.above is none or overlap.below is none)
   claim overlap.has(result.amount)
 

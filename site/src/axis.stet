@@ -1,6 +1,6 @@
 // Where amounts go along a chart, in percent of its width.
 import ../../share/amount { Point, one }
-import ../../share/range { Range }
+import ../../share/range { AmountRange }
 
 // Labels that are closer than this would run together on a phone.
 const label_gap = 12.0
@@ -23,7 +23,7 @@ pub fn Axis.place(self, amount: Point) -> F64 {
 pub data Span { left: F64, width: F64 }
 
 // Returns none for a range that has nothing in it.
-pub fn Axis.span(self, range: Range) -> Span? {
+pub fn Axis.span(self, range: AmountRange) -> Span? {
   if range.is_empty() { return none }
   left = range.above.map(end => @place(end)) else 0.0
   right = range.below.map(end => @place(end)) else 100.0

@@ -16,10 +16,10 @@ import ./layout { Field }
 fn today() -> time.Date { locale.local_date(Clock.now()) else time.date(Clock.now()) }
 
 // The cook has most likely followed the suggestions.
-fn likely_amounts(recipe: Recipe, searches: [Progress], people: People) -> List<Used> {
+fn likely_amounts(recipe: Recipe, progresses: [Progress], people: People) -> List<Used> {
   recipe.scaled_for(people).adjusting().filter_map(line => {
-    search = searches.first_where(it => it.line.id == line.id)?.at(recipe.batch_for(people))
-    some(Used { line_id: line.id, amount: try (search?.suggestion?.amount else line.amount) })
+    progress = progresses.first_where(it => it.line.id == line.id)?.at(recipe.batch_for(people))
+    some(Used { line_id: line.id, amount: try (progress?.suggestion?.amount else line.amount) })
   })
 }
 
@@ -28,22 +28,22 @@ pub view MealForm(
   book: Text,
   recipe_id: Text,
   recipe: Recipe,
-  searches: [Progress],
+  progresses: [Progress],
   people: People,
   on.close,
 ) {
   // The form keeps what it opened with, so that nothing changes under the cook's eyes. If the
   // recipe is edited meanwhile, the server refuses the meal.
   var opened_with = copy recipe
-  var known: List<Progress> = searches
-  var likely = NewMeal { day: today(), people, used: likely_amounts(recipe, searches, people) }
+  var opened_progresses: List<Progress> = progresses
+  var likely = NewMeal { day: today(), people, used: likely_amounts(recipe, progresses, people) }
   var draft = Draft<NewMeal>.blank().preset((edit new) => new.set(@likely))
   var typed_ids = Set<Int>()
 
   fn refill() {
     number = @draft.people.value() else return
     if @opened_with.why_not_for(number) is not none { return }
-    for i, used in likely_amounts(@opened_with, @known, number) {
+    for i, used in likely_amounts(@opened_with, @opened_progresses, number) {
       if not @typed_ids.has(used.line_id) { @draft.used[i].amount.set(used.amount) }
     }
   }
@@ -60,7 +60,7 @@ pub view MealForm(
     >
       <hgroup>
         <h2>"Record a meal"</h2>
-        if not searches.is_empty() {
+        if not progresses.is_empty() {
           <p>"Put in what really went into the pot, even if it wasn't the suggestion."</p>
         }
       </hgroup>

@@ -24,7 +24,7 @@ view MealScreen(book: Text, id: Text) at "/books/{book}/meals/{id}" in BookLayou
   live sent = Server.adjusting.progress(book, @page.recipe_id)
   live current = Server.recipes.page(book, @page.recipe_id)
   live batch = @page.cooked.batch_for(@meal.people)
-  live searches = @sent?.map(it => it.at(@batch))
+  live progresses = @sent?.map(it => it.at(@batch))
 
   action remove() {
     skip if running
@@ -74,7 +74,7 @@ view MealScreen(book: Text, id: Text) at "/books/{book}/meals/{id}" in BookLayou
           book={book}
           meal_id={id}
           tried={tried}
-          progress={@searches?.first_where(it => it.line.id == line_id)}
+          progress={@progresses?.first_where(it => it.line.id == line_id)}
         />
       }
     </div>
@@ -106,8 +106,8 @@ view TriedCard(book: Text, meal_id: Text, tried: Tried, progress: Progress?) {
         <PartnersVerdict opinion={opinion}/>
       }
     }
-    if progress is some(search) {
-      <div class="outcome"><NextTime progress={search}/><RangeChart progress={search}/></div>
+    if progress is some(it) {
+      <div class="outcome"><NextTime progress={it}/><RangeChart progress={it}/></div>
     }
   </article>
 }

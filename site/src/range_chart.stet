@@ -1,7 +1,7 @@
 // Draws each partner's remaining range, with their overlap and the suggestion under them.
 import ../../share/amount { Point }
 import ../../share/progress { Progress }
-import ../../share/range { Range, Verdict }
+import ../../share/range { AmountRange, Verdict }
 import ../../share/units { Unit }
 import ./axis { Axis }
 import ./verdict_icon { VerdictIcon }
@@ -61,7 +61,7 @@ pub view RangeChart(progress: Progress) {
   </div>
 }
 
-view Lane(name: Str, range: Range, unit: Unit, axis: Axis, children: view(), ...div) {
+view Lane(name: Str, range: AmountRange, unit: Unit, axis: Axis, children: view(), ...div) {
   <div class="lane" ...>
     <p><b>"{name} "</b><span>{wording.range_words(range, unit)}</span></p>
     <div class="track">

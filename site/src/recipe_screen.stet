@@ -30,7 +30,7 @@ view RecipeScreen(book: Text, id: Text) at "/books/{book}/recipes/{id}" in BookL
   var request = Request {}
   live people = @request.people(@recipe)
   live scaled = @recipe.scaled_for(@people)
-  live searches = @sent.map(it => it.at(@recipe.batch_for(@people)))
+  live progresses = @sent.map(it => it.at(@recipe.batch_for(@people)))
 
   <title>{@recipe.title}</title>
   <header>
@@ -43,7 +43,7 @@ view RecipeScreen(book: Text, id: Text) at "/books/{book}/recipes/{id}" in BookL
     </div>
     <div class="row screen-only">
       if @cover.is_partner {
-        <PartnerButtons book={book} page={@page} searches={@searches} people={@people}/>
+        <PartnerButtons book={book} page={@page} progresses={@progresses} people={@people}/>
       } else {
         <button on.click={Window.print()}><Icon name={icons.printer}/>"Print"</button>
       }
@@ -59,11 +59,11 @@ view RecipeScreen(book: Text, id: Text) at "/books/{book}/recipes/{id}" in BookL
   </CookFor>
   <div class="stack cooking">
     <div class="spread">
-      <Ingredients recipe={with_suggestions(@scaled, @searches)}>
+      <Ingredients recipe={with_suggestions(@scaled, @progresses)}>
         view remark(line) {
           <Remark
             line={@scaled.line(line.id) else line}
-            progress={@searches.first_where(it => it.line.id == line.id)}
+            progress={@progresses.first_where(it => it.line.id == line.id)}
             is_partner={@cover.is_partner}
           />
           if @page.settled.first_where(it => it.line_id == line.id) is some(settled) {
@@ -79,11 +79,11 @@ view RecipeScreen(book: Text, id: Text) at "/books/{book}/recipes/{id}" in BookL
       </Ingredients>
       <Method recipe={@recipe} is_resized={@people != @recipe.serves}/>
     </div>
-    if not @searches.is_empty() {
+    if not @progresses.is_empty() {
       <div class="stack charts screen-only">
         <div class="row apart"><h2>"Still adjusting"</h2><Legend/></div>
         <div class="card-pairs">
-          for progress in @searches key progress.line.id {
+          for progress in @progresses key progress.line.id {
             <ProgressCard book={book} recipe_id={id} progress={progress}/>
           }
         </div>
@@ -99,9 +99,9 @@ view RecipeScreen(book: Text, id: Text) at "/books/{book}/recipes/{id}" in BookL
 }
 
 // A partner who cooks from the list shouldn't be handed an amount that's been ruled out.
-fn with_suggestions(take recipe: Recipe, searches: [Progress]) -> Recipe {
+fn with_suggestions(take recipe: Recipe, progresses: [Progress]) -> Recipe {
   for edit line in recipe.lines {
-    next = searches.first_where(it => it.line.id == line.id)?.suggestion else continue
+    next = progresses.first_where(it => it.line.id == line.id)?.suggestion else continue
     line.amount = next.amount
   }
 
@@ -112,9 +112,9 @@ fn with_suggestions(take recipe: Recipe, searches: [Progress]) -> Recipe {
 // `progress` is none for a relative, who only learns that the amount may change. It's also none
 // for the second of two lines that an earlier version let be adjusted under one name.
 view Remark(line: Line, progress: Progress?, is_partner: Bool) {
-  if progress is some(search) and search.suggestion is none {
+  if progress is some(it) and it.suggestion is none {
     <small class="warning">"No amount fits all your verdicts"</small>
-  } else if progress is some(search) and search.suggestion?.amount != line.amount {
+  } else if progress is some(it) and it.suggestion?.amount != line.amount {
     <small class="muted">"Suggested in place of {line.quantity()}"</small>
   } else if line.is_adjusting and is_partner and progress is none {
     <small class="warning">"Give this a name of its own to get a suggestion"</small>
@@ -138,7 +138,7 @@ view Settlement(book: Text, recipe_id: Text, line: Line, settled: Settled, may_r
   }
 }
 
-view PartnerButtons(book: Text, page: RecipePage, searches: [Progress], people: People) {
+view PartnerButtons(book: Text, page: RecipePage, progresses: [Progress], people: People) {
   var is_recording = false
 
   if page.is_put_away {
@@ -155,7 +155,7 @@ view PartnerButtons(book: Text, page: RecipePage, searches: [Progress], people: 
       book={book}
       recipe_id={page.id}
       recipe={page.recipe}
-      searches={searches}
+      progresses={progresses}
       people={people}
       on.close={@is_recording = false}
     />

@@ -2,10 +2,10 @@
 import locale
 import ../../share/amount { Amount, Point }
 import ../../share/progress { Progress, Seat }
-import ../../share/range { Range, Tasting, Verdict }
+import ../../share/range { AmountRange, Tasting, Verdict }
 import ../../share/units { Unit }
 
-pub fn range_words(range: Range, unit: Unit) -> Text {
+pub fn range_words(range: AmountRange, unit: Unit) -> Text {
   if range.is_empty() { return "no amount is left" }
   match (range.above, range.below) {
     (some(low), some(high)) => "between {low} and {unit.show_point(high)}"
@@ -41,15 +41,15 @@ pub fn objections(progress: Progress, amount: Amount) -> Text {
   verdicts_behind(progress, progress.tasters.map(it => ends_crossed(it.range, amount)))
 }
 
-fn ends_crossed(range: Range, amount: Amount) -> Range {
-  var crossed = Range {}
+fn ends_crossed(range: AmountRange, amount: Amount) -> AmountRange {
+  var crossed = AmountRange {}
   if amount.thousandths < range.lowest() { crossed.above = range.above }
   if amount.thousandths > range.highest() { crossed.below = range.below }
   crossed
 }
 
 // Says who set each end of these ranges.
-fn verdicts_behind(progress: Progress, ranges: [Range]) -> Text {
+fn verdicts_behind(progress: Progress, ranges: [AmountRange]) -> Text {
   lows = ranges.filter_map(it => it.above).flat_map(end => said_at(progress, end, :too_little))
   highs = ranges.filter_map(it => it.below).flat_map(end => said_at(progress, end, :too_much))
   var seats_by_words = Map<Text, Set<Seat>>()
