@@ -233,12 +233,12 @@ pub fn Partner.lineage(self, db: State, recipe_id: Str) -> Lineage {
   }
 }
 
-pub fn Partner.save_lineage(self, edit db: State, recipe_id: Str, known: Lineage) {
-  claim db.has_lineage(@book_id, recipe_id, known)
+pub fn Partner.save_lineage(self, edit db: State, recipe_id: Str, lineage: Lineage) {
+  claim db.has_lineage(@book_id, recipe_id, lineage)
 
   db.lineages.remove((@book_id, recipe_id))
-  @write_rows(edit db.origins, recipe_id, known.origins)
-  @write_rows(edit db.last_names, recipe_id, known.last_names)
+  @write_rows(edit db.origins, recipe_id, lineage.origins)
+  @write_rows(edit db.last_names, recipe_id, lineage.last_names)
 }
 
 // A table that holds a Map for each recipe.

@@ -53,13 +53,13 @@ export query progress(user: User, db: State, book_id: Text, recipe_id: Text) -> 
   }
 
   claim if succeeds and stored is some(saved) and db.is_partner(book_id, user.id) {
-    any known: Lineage {
-      db.has_lineage(book_id, recipe_id, known)
-        and share_no_verdict(result, known, saved.recipe)
+    any lineage: Lineage {
+      db.has_lineage(book_id, recipe_id, lineage)
+        and share_no_verdict(result, lineage, saved.recipe)
         and every it in result {
-          has_saved_tastings(it, db, book_id, recipe_id, known, saved.recipe)
-            and is_sound(it, db, book_id, recipe_id, known, saved.recipe)
-            and is_always_sound(it, db, book_id, recipe_id, known, saved.recipe)
+          has_saved_tastings(it, db, book_id, recipe_id, lineage, saved.recipe)
+            and is_sound(it, db, book_id, recipe_id, lineage, saved.recipe)
+            and is_always_sound(it, db, book_id, recipe_id, lineage, saved.recipe)
         }
     }
   }
@@ -67,20 +67,20 @@ export query progress(user: User, db: State, book_id: Text, recipe_id: Text) -> 
   partner = access.partner_unless_relative(db, user, book_id) else return []
   names = account.couples_names(db, partner.book(db))
   recipe = KeyedRecipe(partner.recipe(db, recipe_id).recipe)
-  (meals, known) = (partner.meals_of(db, recipe_id), partner.lineage(db, recipe_id))
-  counted = history.count(meals, known, recipe)
+  (meals, lineage) = (partner.meals_of(db, recipe_id), partner.lineage(db, recipe_id))
+  counted = history.count(meals, lineage, recipe)
   batch = recipe.recipe.batch_for(recipe.recipe.serves)
-  answers = answered(recipe, known).map(line => progress_of(line, batch, counted, names))
+  answers = answered(recipe, lineage).map(line => progress_of(line, batch, counted, names))
   prove every it in answers {
-    has_saved_tastings(it, db, book_id, recipe_id, known, recipe.recipe)
-      and is_sound(it, db, book_id, recipe_id, known, recipe.recipe)
+    has_saved_tastings(it, db, book_id, recipe_id, lineage, recipe.recipe)
+      and is_sound(it, db, book_id, recipe_id, lineage, recipe.recipe)
       and obeys_its_name(it, db, book_id, recipe_id)
-      and is_always_sound(it, db, book_id, recipe_id, known, recipe.recipe)
+      and is_always_sound(it, db, book_id, recipe_id, lineage, recipe.recipe)
       and always_obeys_its_name(it, db, book_id, recipe_id)
   } by {
-    from_list_to_store(it, db, book_id, recipe_id, meals, known, recipe.recipe, counted)
-    from_tastings_to_suggestion(it, db, book_id, recipe_id, known, recipe.recipe)
-    at_every_size(it, db, book_id, recipe_id, known, recipe.recipe)
+    from_list_to_store(it, db, book_id, recipe_id, meals, lineage, recipe.recipe, counted)
+    from_tastings_to_suggestion(it, db, book_id, recipe_id, lineage, recipe.recipe)
+    at_every_size(it, db, book_id, recipe_id, lineage, recipe.recipe)
   }
 
   answers
@@ -88,10 +88,10 @@ export query progress(user: User, db: State, book_id: Text, recipe_id: Text) -> 
 
 // An earlier version let two lines be adjusted under one name. Only the first has its verdicts, so
 // a suggestion for the other could go against them.
-fn answered(recipe: KeyedRecipe, known: Lineage) -> List<Line> {
+fn answered(recipe: KeyedRecipe, lineage: Lineage) -> List<Line> {
   claim result == recipe.recipe.lines.filter(it => is_answered(it, recipe.recipe))
 
-  recipe.recipe.lines.filter(it => it.is_adjusting and known.holder(recipe, it) == it)
+  recipe.recipe.lines.filter(it => it.is_adjusting and lineage.holder(recipe, it) == it)
 }
 
 fn progress_of(line: Line, batch: Batch, counted: [Counted], names: [Text]) -> Progress {
@@ -126,9 +126,9 @@ export query links(user: User, db: State, book_id: Text, meal_id: Text) -> List<
   claim if succeeds
       and db.stored_meal(book_id, meal_id) is some(meal)
       and db.stored_recipe(book_id, meal.recipe_id) is some(saved) {
-    any known: Lineage {
-      db.has_lineage(book_id, meal.recipe_id, known)
-        and are_true(result, known, meal.cooked, saved.recipe)
+    any lineage: Lineage {
+      db.has_lineage(book_id, meal.recipe_id, lineage)
+        and are_true(result, lineage, meal.cooked, saved.recipe)
     }
   }
 
@@ -138,11 +138,11 @@ export query links(user: User, db: State, book_id: Text, meal_id: Text) -> List<
   links_to(recipe, meal.cooked, partner.lineage(db, meal.recipe_id))
 }
 
-fn links_to(recipe: KeyedRecipe, cooked: Recipe, known: Lineage) -> List<Link> {
-  claim are_true(result, known, cooked, recipe.recipe)
+fn links_to(recipe: KeyedRecipe, cooked: Recipe, lineage: Lineage) -> List<Link> {
+  claim are_true(result, lineage, cooked, recipe.recipe)
 
   cooked.adjusting().filter_map(tried => some(Link {
     tried_id: tried.id,
-    line_id: (try known.holder(recipe, tried)).id,
+    line_id: (try lineage.holder(recipe, tried)).id,
   }))
 }

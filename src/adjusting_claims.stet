@@ -13,7 +13,7 @@ spec fn has_saved_tastings(
   db: State,
   book_id: Str,
   recipe_id: Str,
-  known: Lineage,
+  lineage: Lineage,
   recipe: Recipe,
 ) -> Bool {
   opaque
@@ -22,7 +22,7 @@ spec fn has_saved_tastings(
       answer.tastings(seat).has(tasting) == any id: Text {
         history.stored(db, book_id, id) is some(past)
           and past.meal.recipe_id == recipe_id
-          and past.says(known, recipe, seat, answer.line, tasting)
+          and past.says(lineage, recipe, seat, answer.line, tasting)
       }
     }
   }
@@ -34,17 +34,17 @@ spec fn is_sound(
   db: State,
   book_id: Str,
   recipe_id: Str,
-  known: Lineage,
+  lineage: Lineage,
   recipe: Recipe,
 ) -> Bool {
   opaque
   if answer.suggestion is some(next) {
     suits_both(
-      db, book_id, recipe_id, known, recipe, answer.line, next.amount.thousandths, answer.batch,
+      db, book_id, recipe_id, lineage, recipe, answer.line, next.amount.thousandths, answer.batch,
     )
   } else {
     every n in 0..=most {
-      not suits_both(db, book_id, recipe_id, known, recipe, answer.line, n, answer.batch)
+      not suits_both(db, book_id, recipe_id, lineage, recipe, answer.line, n, answer.batch)
     }
   }
 }
@@ -54,7 +54,7 @@ spec fn suits_both(
   db: State,
   book_id: Str,
   recipe_id: Str,
-  known: Lineage,
+  lineage: Lineage,
   recipe: Recipe,
   line: Line,
   n: Int,
@@ -63,7 +63,7 @@ spec fn suits_both(
   every id: Text {
     if history.stored(db, book_id, id) is some(past) and past.meal.recipe_id == recipe_id {
       every tasted in past.meal.cooked.lines {
-        if known.holder_in(recipe, tasted) == line { past.allows(tasted, n, shown) }
+        if lineage.holder_in(recipe, tasted) == line { past.allows(tasted, n, shown) }
       }
     }
   }
@@ -88,12 +88,12 @@ spec fn is_always_sound(
   db: State,
   book_id: Str,
   recipe_id: Str,
-  known: Lineage,
+  lineage: Lineage,
   recipe: Recipe,
 ) -> Bool {
   opaque
   every shown: Progress {
-    not shown.is_resized(sent) or is_sound(shown, db, book_id, recipe_id, known, recipe)
+    not shown.is_resized(sent) or is_sound(shown, db, book_id, recipe_id, lineage, recipe)
   }
 }
 
@@ -106,11 +106,11 @@ spec fn always_obeys_its_name(sent: Progress, db: State, book_id: Str, recipe_id
 
 // Whether no line of any meal counts toward two of these. By `has_saved_tastings`, each of them has
 // only the verdicts that count toward it.
-spec fn share_no_verdict(answers: [Progress], known: Lineage, recipe: Recipe) -> Bool {
+spec fn share_no_verdict(answers: [Progress], lineage: Lineage, recipe: Recipe) -> Bool {
   every tasted: Line {
     every one in answers {
       every other in answers {
-        holder = known.holder_in(recipe, tasted)
+        holder = lineage.holder_in(recipe, tasted)
         one.line == other.line or holder != one.line or holder != other.line
       }
     }
@@ -118,10 +118,10 @@ spec fn share_no_verdict(answers: [Progress], known: Lineage, recipe: Recipe) ->
 }
 
 // Whether what was said at the meal `cooked` counts along each of these links.
-spec fn are_true(links: [Link], known: Lineage, cooked: Recipe, recipe: Recipe) -> Bool {
+spec fn are_true(links: [Link], lineage: Lineage, cooked: Recipe, recipe: Recipe) -> Bool {
   every link in links {
     any tried in cooked.lines {
-      tried.id == link.tried_id and known.holder_in(recipe, tried)?.id == link.line_id
+      tried.id == link.tried_id and lineage.holder_in(recipe, tried)?.id == link.line_id
     }
   }
 }
@@ -145,13 +145,13 @@ proof fn from_list_to_store(
   book_id: Str,
   recipe_id: Str,
   meals: [PastMeal],
-  known: Lineage,
+  lineage: Lineage,
   recipe: Recipe,
   counted: [Counted],
 ) {
   require history.are_all_meals(meals, db, book_id, recipe_id) and has_just(answer, counted)
-  require history.are_counted(counted, meals, known, recipe)
-  claim has_saved_tastings(answer, db, book_id, recipe_id, known, recipe)
+  require history.are_counted(counted, meals, lineage, recipe)
+  claim has_saved_tastings(answer, db, book_id, recipe_id, lineage, recipe)
 }
 
 proof fn from_tastings_to_suggestion(
@@ -159,23 +159,23 @@ proof fn from_tastings_to_suggestion(
   db: State,
   book_id: Str,
   recipe_id: Str,
-  known: Lineage,
+  lineage: Lineage,
   recipe: Recipe,
 ) {
-  require has_saved_tastings(answer, db, book_id, recipe_id, known, recipe)
+  require has_saved_tastings(answer, db, book_id, recipe_id, lineage, recipe)
     and answer.fits_tastings()
   require is_answered(answer.line, recipe)
-  claim is_sound(answer, db, book_id, recipe_id, known, recipe)
+  claim is_sound(answer, db, book_id, recipe_id, lineage, recipe)
   claim obeys_its_name(answer, db, book_id, recipe_id)
 
   prove every id: Text {
     if history.stored(db, book_id, id) is some(past) and past.meal.recipe_id == recipe_id {
       every tasted in past.meal.cooked.lines {
         every seat: Seat {
-          if known.holder_in(recipe, tasted) == answer.line
+          if lineage.holder_in(recipe, tasted) == answer.line
               and tasted.amount is some(amount)
               and past.verdict(seat, tasted.id) is some(verdict) {
-            past.says(known, recipe, seat, answer.line, Tasting {
+            past.says(lineage, recipe, seat, answer.line, Tasting {
               amount,
               batch: past.meal.batch(),
               verdict,
@@ -188,11 +188,11 @@ proof fn from_tastings_to_suggestion(
 
   prove every n: Int {
     answer.allows(n)
-      == suits_both(db, book_id, recipe_id, known, recipe, answer.line, n, answer.batch)
+      == suits_both(db, book_id, recipe_id, lineage, recipe, answer.line, n, answer.batch)
   }
 
   prove every tasted: Line {
-    not are_alike(tasted, answer.line) or known.holder_in(recipe, tasted) == answer.line
+    not are_alike(tasted, answer.line) or lineage.holder_in(recipe, tasted) == answer.line
   }
 }
 
@@ -201,20 +201,20 @@ proof fn at_every_size(
   db: State,
   book_id: Str,
   recipe_id: Str,
-  known: Lineage,
+  lineage: Lineage,
   recipe: Recipe,
 ) {
-  require has_saved_tastings(sent, db, book_id, recipe_id, known, recipe)
+  require has_saved_tastings(sent, db, book_id, recipe_id, lineage, recipe)
     and is_answered(sent.line, recipe)
-  claim is_always_sound(sent, db, book_id, recipe_id, known, recipe)
+  claim is_always_sound(sent, db, book_id, recipe_id, lineage, recipe)
   claim always_obeys_its_name(sent, db, book_id, recipe_id)
 
   prove every shown: Progress {
     if shown.is_resized(sent) {
-      is_sound(shown, db, book_id, recipe_id, known, recipe)
+      is_sound(shown, db, book_id, recipe_id, lineage, recipe)
         and obeys_its_name(shown, db, book_id, recipe_id)
     }
   } by {
-    from_tastings_to_suggestion(shown, db, book_id, recipe_id, known, recipe)
+    from_tastings_to_suggestion(shown, db, book_id, recipe_id, lineage, recipe)
   }
 }

@@ -41,33 +41,33 @@ pub fn PastMeal.verdict(self, seat: Seat, line_id: Int) -> range.Verdict? {
 pub data Counted { line: Line, seat: Seat, tasting: Tasting }
 
 // Every verdict from these meals that counts toward a line, in the order of the meals.
-pub fn count(meals: [PastMeal], known: Lineage, recipe: KeyedRecipe) -> List<Counted> {
-  claim are_counted(result, meals, known, recipe.recipe)
+pub fn count(meals: [PastMeal], lineage: Lineage, recipe: KeyedRecipe) -> List<Counted> {
+  claim are_counted(result, meals, lineage, recipe.recipe)
   claim (every it in result { it.seat is :first })
     or any past in meals { not past.second.is_empty() }
 
-  meals.flat_map(past => past.count(known, recipe))
+  meals.flat_map(past => past.count(lineage, recipe))
 }
 
-fn PastMeal.count(self, known: Lineage, recipe: KeyedRecipe) -> List<Counted> {
+fn PastMeal.count(self, lineage: Lineage, recipe: KeyedRecipe) -> List<Counted> {
   claim every it: Counted {
-    result.has(it) == @says(known, recipe.recipe, it.seat, it.line, it.tasting)
+    result.has(it) == @says(lineage, recipe.recipe, it.seat, it.line, it.tasting)
   }
 
-  @meal.cooked.lines.flat_map(tasted => @count_one(known, recipe, tasted))
+  @meal.cooked.lines.flat_map(tasted => @count_one(lineage, recipe, tasted))
 }
 
-fn PastMeal.count_one(self, known: Lineage, recipe: KeyedRecipe, tasted: Line) -> List<Counted> {
+fn PastMeal.count_one(self, lineage: Lineage, recipe: KeyedRecipe, tasted: Line) -> List<Counted> {
   claim every it: Counted {
     result.has(it)
-      == (known.holder_in(recipe.recipe, tasted) == it.line
+      == (lineage.holder_in(recipe.recipe, tasted) == it.line
         and tasted.amount == it.tasting.amount
         and @meal.batch() == it.tasting.batch
         and @verdict(it.seat, tasted.id) == it.tasting.verdict)
   }
 
   if not (@first.has(tasted.id) or @second.has(tasted.id)) { return [] }
-  (some(line), some(amount)) = (known.holder(recipe, tasted), tasted.amount) else return []
+  (some(line), some(amount)) = (lineage.holder(recipe, tasted), tasted.amount) else return []
   Seat.all.filter_map(seat => {
     some(Counted {
       line,
@@ -90,19 +90,19 @@ pub fn tastings(counted: [Counted], seat: Seat, line: Line) -> List<Tasting> {
 pub spec fn are_counted(
   counted: [Counted],
   meals: [PastMeal],
-  known: Lineage,
+  lineage: Lineage,
   recipe: Recipe,
 ) -> Bool {
   opaque
   every it: Counted {
-    counted.has(it) == any past in meals { past.says(known, recipe, it.seat, it.line, it.tasting) }
+    counted.has(it) == any past in meals { past.says(lineage, recipe, it.seat, it.line, it.tasting) }
   }
 }
 
 // Whether this partner said that of `line` at this meal.
 pub spec fn PastMeal.says(
   self,
-  known: Lineage,
+  lineage: Lineage,
   recipe: Recipe,
   seat: Seat,
   line: Line,
@@ -111,7 +111,7 @@ pub spec fn PastMeal.says(
   opaque
   verdicts = if seat is :first { @first } else { @second }
   any tasted in @meal.cooked.lines {
-    known.holder_in(recipe, tasted) == line
+    lineage.holder_in(recipe, tasted) == line
       and tasted.amount == said.amount
       and @meal.batch() == said.batch
       and verdicts.get(tasted.id) == said.verdict

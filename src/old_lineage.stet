@@ -12,16 +12,16 @@ pub data OldLineage {
 // A line could have several heirs, even while it was in the recipe itself. It becomes one with the
 // first that's there in its place, or else with the latest. `removed` has up to 100 removed lines.
 pub fn OldLineage.converted(self, recipe: Recipe, removed: [Line]) -> Lineage {
-  var known = Lineage {}
+  var lineage = Lineage {}
   for (tasted_id, heir_id) in @heirs {
-    if recipe.line(known.origin(tasted_id)) is none { known.origins[tasted_id] = heir_id }
+    if recipe.line(lineage.origin(tasted_id)) is none { lineage.origins[tasted_id] = heir_id }
   }
 
   // A key can be longer than a name may be, and then only `removed` can tell what the name was.
   for (tasted_id, key) in @later_names {
-    if LineName.of(key) is some(name) { known.last_names[known.origin(tasted_id)] = name }
+    if LineName.of(key) is some(name) { lineage.last_names[lineage.origin(tasted_id)] = name }
   }
 
-  for line in removed { known.last_names[line.id] = line.name }
-  known
+  for line in removed { lineage.last_names[line.id] = line.name }
+  lineage
 }

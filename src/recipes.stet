@@ -120,8 +120,8 @@ export mutation update(
   check_lines(saved.recipe)
   check_growth(saved.recipe, before.growth)
   tasted = partner.tasted(db, id)
-  known = tasted_lines.follow_edit(partner.lineage(db, id), tasted, before, saved.recipe)
-  partner.save_lineage(edit db, id, known)
+  lineage = tasted_lines.follow_edit(partner.lineage(db, id), tasted, before, saved.recipe)
+  partner.save_lineage(edit db, id, lineage)
   saved.removed = []
   saved.settlements = still_settled(saved.settlements, before, saved.recipe)
   partner.save_recipe(edit db, id, saved)

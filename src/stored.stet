@@ -11,17 +11,17 @@ pub spec fn State.stored_recipe(self, book_id: Str, id: Str) -> SavedRecipe? {
   inside(@recipes.row((book_id, id)))
 }
 
-// Whether `known` is the recipe's lineage.
-pub spec fn State.has_lineage(self, book_id: Str, recipe_id: Str, known: Lineage) -> Bool {
+// Whether this is the lineage that the store has for the recipe.
+pub spec fn State.has_lineage(self, book_id: Str, recipe_id: Str, lineage: Lineage) -> Bool {
   if inside(@lineages.row((book_id, recipe_id))) is some(earlier) {
     saved = @stored_recipe(book_id, recipe_id) else return false
-    if earlier.converted(saved.recipe, saved.removed) returns it { return identical(known, it) }
+    if earlier.converted(saved.recipe, saved.removed) returns it { return identical(lineage, it) }
     return false
   }
 
   every key: Int {
-    known.origins.get(key) == inside(@origins.row((book_id, recipe_id, key)))
-      and known.last_names.get(key) == inside(@last_names.row((book_id, recipe_id, key)))
+    lineage.origins.get(key) == inside(@origins.row((book_id, recipe_id, key)))
+      and lineage.last_names.get(key) == inside(@last_names.row((book_id, recipe_id, key)))
   }
 }
 

@@ -8,13 +8,13 @@ import ./lineage { Keyed, KeyedRecipe, Lineage, are_alike }
 
 // Returns the recipe's lineage after an edit, or refuses the edit. `tasted` has each line that was
 // adjusted at a meal, as it was then.
-pub fn follow_edit(known: Lineage, tasted: [Line], before: Recipe, edited: Recipe) -> Lineage {
+pub fn follow_edit(lineage: Lineage, tasted: [Line], before: Recipe, edited: Recipe) -> Lineage {
   proved require edited.has_distinct_ids()
-  claim if succeeds { spares_verdicts(tasted, known, before, result, edited) }
+  claim if succeeds { spares_verdicts(tasted, lineage, before, result, edited) }
   claim if succeeds { has_own_names(edited) }
 
-  check_units(known, tasted, edited)
-  followed = with_returns(with_removals(known, tasted, before, edited), tasted, before, edited)
+  check_units(lineage, tasted, edited)
+  followed = with_returns(with_removals(lineage, tasted, before, edited), tasted, before, edited)
   check_origins(followed, before, edited)
   check_shared_names(KeyedRecipe(edited), before.lines, ids_in(edited, followed, tasted))
   followed
@@ -36,21 +36,21 @@ pub fn check_may_adjust(line: Line, recipe: Recipe) {
 }
 
 // The ids of the recipe's tasted lines.
-pub fn ids_in(recipe: Recipe, known: Lineage, tasted: [Line]) -> List<Int> {
-  origins = Set.of(tasted.map(it => known.origin(it.id)))
-  recipe.lines.map(it => it.id).filter(id => origins.has(known.origin(id)))
+pub fn ids_in(recipe: Recipe, lineage: Lineage, tasted: [Line]) -> List<Int> {
+  origins = Set.of(tasted.map(it => lineage.origin(it.id)))
+  recipe.lines.map(it => it.id).filter(id => origins.has(lineage.origin(id)))
 }
 
-fn check_units(known: Lineage, tasted: [Line], edited: Recipe) {
+fn check_units(lineage: Lineage, tasted: [Line], edited: Recipe) {
   claim succeeds == every it in tasted {
     every line in edited.lines {
-      known.origin_of(line) != known.origin_of(it) or line.unit == it.unit
+      lineage.origin_of(line) != lineage.origin_of(it) or line.unit == it.unit
     }
   }
 
-  origins = edited.lines.map(it => known.origin(it.id))
+  origins = edited.lines.map(it => lineage.origin(it.id))
   for earlier in reverse tasted {
-    origin = known.origin(earlier.id)
+    origin = lineage.origin(earlier.id)
     for i, line in edited.lines {
       if origins[i] != origin or line.unit == earlier.unit { continue }
       fail calls.invalid(
@@ -63,57 +63,57 @@ fn check_units(known: Lineage, tasted: [Line], edited: Recipe) {
 
 // Notes the name of each tasted line that the edit removes. A removed id that no meal has is
 // forgotten, so that typing lines in again and again takes no room.
-fn with_removals(take known: Lineage, tasted: [Line], before: Recipe, edited: Recipe) -> Lineage {
-  claim every line in tasted { result.origin_of(line) == (old known).origin_of(line) }
-  claim every line in edited.lines { result.origin_of(line) == (old known).origin_of(line) }
+fn with_removals(take lineage: Lineage, tasted: [Line], before: Recipe, edited: Recipe) -> Lineage {
+  claim every line in tasted { result.origin_of(line) == (old lineage).origin_of(line) }
+  claim every line in edited.lines { result.origin_of(line) == (old lineage).origin_of(line) }
 
-  tasted_ids = ids_in(before, known, tasted)
+  tasted_ids = ids_in(before, lineage, tasted)
   for line in before.lines {
     if edited.line(line.id) is not none { continue }
-    if tasted_ids.has(line.id) { known.last_names[known.origin(line.id)] = line.name }
-    if tasted.all(it => it.id != line.id) { _ = known.origins.swap_remove(line.id) }
+    if tasted_ids.has(line.id) { lineage.last_names[lineage.origin(line.id)] = line.name }
+    if tasted.all(it => it.id != line.id) { _ = lineage.origins.swap_remove(line.id) }
   }
 
-  known
+  lineage
 }
 
 // Has each line that takes a removed line's name become that line.
-fn with_returns(known: Lineage, tasted: [Line], before: Recipe, edited: Recipe) -> Lineage {
+fn with_returns(lineage: Lineage, tasted: [Line], before: Recipe, edited: Recipe) -> Lineage {
   proved require edited.has_distinct_ids()
   claim if succeeds {
     every it in tasted {
-      result.origin_of(it) == known.origin_of(it) and every line in edited.lines {
-        known.origin_of(line) != known.origin_of(it)
-          or result.origin_of(line) == known.origin_of(it)
+      result.origin_of(it) == lineage.origin_of(it) and every line in edited.lines {
+        lineage.origin_of(line) != lineage.origin_of(it)
+          or result.origin_of(line) == lineage.origin_of(it)
       }
     }
   }
 
   claim if succeeds {
     every line in edited.lines {
-      becomes_only_an_owner(line, tasted, known, result, edited)
-        and (had_its_name(line, before) or respects_owners(line, tasted, known, result, edited))
+      becomes_only_an_owner(line, tasted, lineage, result, edited)
+        and (had_its_name(line, before) or respects_owners(line, tasted, lineage, result, edited))
     }
   }
 
-  owned = owned_names(known, tasted, edited)
+  owned = owned_names(lineage, tasted, edited)
   earlier = KeyedRecipe(before)
-  var followed = copy known
+  var followed = copy lineage
   for i, line in edited.lines {
-    invariant identical(followed.last_names, known.last_names)
+    invariant identical(followed.last_names, lineage.last_names)
     invariant every it in tasted {
       every other: Line {
-        known.origin_of(other) != known.origin_of(it)
-          or followed.origin_of(other) == known.origin_of(it)
+        lineage.origin_of(other) != lineage.origin_of(it)
+          or followed.origin_of(other) == lineage.origin_of(it)
       }
     }
 
     invariant every other in edited.lines {
-      becomes_only_an_owner(other, tasted, known, followed, edited)
+      becomes_only_an_owner(other, tasted, lineage, followed, edited)
     }
 
     invariant every done in edited.lines[..i] {
-      had_its_name(done, before) or respects_owners(done, tasted, known, followed, edited)
+      had_its_name(done, before) or respects_owners(done, tasted, lineage, followed, edited)
     }
 
     keyed = Keyed(line)
@@ -129,40 +129,40 @@ fn with_returns(known: Lineage, tasted: [Line], before: Recipe, edited: Recipe) 
 data OwnedName { origin: Int, name: Keyed }
 
 // This leaves out the names that tasted lines have in `edited`, which `check_shared_names` guards.
-fn owned_names(known: Lineage, tasted: [Line], edited: Recipe) -> List<OwnedName> {
+fn owned_names(lineage: Lineage, tasted: [Line], edited: Recipe) -> List<OwnedName> {
   claim every it in tasted {
-    any name in result { name.origin == known.origin_of(it) and name.name.line == it }
+    any name in result { name.origin == lineage.origin_of(it) and name.name.line == it }
   }
 
   claim every name in result {
     any it in tasted {
-      name.origin == known.origin_of(it) and goes_by(it, known, name.name.line)
+      name.origin == lineage.origin_of(it) and goes_by(it, lineage, name.name.line)
     }
   }
 
-  present = edited.lines.map(it => known.origin(it.id))
+  present = edited.lines.map(it => lineage.origin(it.id))
   removed = tasted.filter_map(line => {
-    origin = known.origin(line.id)
-    name = try known.last_names.get(origin)
+    origin = lineage.origin(line.id)
+    name = try lineage.last_names.get(origin)
     if present.has(origin) or name == line.name { none } else { some(Line { ..line, name }) }
   })
 
-  (tasted + removed).map(line => OwnedName { origin: known.origin(line.id), name: Keyed(line) })
+  (tasted + removed).map(line => OwnedName { origin: lineage.origin(line.id), name: Keyed(line) })
 }
 
 // The origin of the removed line whose name `keyed` takes, or none if no other line owns that name.
 fn line_to_become(
-  known: Lineage,
+  lineage: Lineage,
   owned: [OwnedName],
   edited: Recipe,
   position: Int,
   keyed: Keyed,
 ) -> Int? {
-  spec mine = known.origin_of(keyed.line)
+  spec mine = lineage.origin_of(keyed.line)
   claim if succeeds {
     every it in owned {
       if it.origin != mine and are_alike(it.name.line, keyed.line) {
-        result is not none and every line in edited.lines { known.origin_of(line) != it.origin }
+        result is not none and every line in edited.lines { lineage.origin_of(line) != it.origin }
       }
     }
   }
@@ -172,13 +172,13 @@ fn line_to_become(
       and any it in owned { it.origin == origin and are_alike(it.name.line, keyed.line) }
   }
 
-  own = known.origin(keyed.line.id)
+  own = lineage.origin(keyed.line.id)
 
   // These have one origin, unless an earlier version let two lines be tasted under one name.
   owners = owned.filter(it => it.origin != own and it.name.is_like(keyed))
   first = try owners.first()
   for line in edited.lines {
-    origin = known.origin(line.id)
+    origin = lineage.origin(line.id)
     if owners.any(it => it.origin == origin) {
       fail refusal(
         "That name belongs to the line that's now called “{line.name}”.",
@@ -189,7 +189,7 @@ fn line_to_become(
   }
 
   if owned.any(it => it.origin == own) {
-    name = known.last_names.get(first.origin) else first.name.line.name
+    name = lineage.last_names.get(first.origin) else first.name.line.name
     fail refusal(
       "That name belongs to a removed line, last called “{name}”, and this one has been tasted too.",
       first.name.line,
@@ -201,15 +201,15 @@ fn line_to_become(
 }
 
 // An editor that was left open can send a removed line back, after another has become it.
-fn check_origins(known: Lineage, before: Recipe, edited: Recipe) {
+fn check_origins(lineage: Lineage, before: Recipe, edited: Recipe) {
   claim succeeds == every line in edited.lines {
-    before.line(line.id) is not none or is_alone(line, known, edited)
+    before.line(line.id) is not none or is_alone(line, lineage, edited)
   }
 
   for i, line in edited.lines {
-    origin = known.origin(line.id)
+    origin = lineage.origin(line.id)
     if before.line(line.id) is none
-        and edited.lines.any(it => it.id != line.id and known.origin(it.id) == origin) {
+        and edited.lines.any(it => it.id != line.id and lineage.origin(it.id) == origin) {
       fail calls.invalid("Remove this line, and add it again.", field: "lines[{i}].name")
     }
   }

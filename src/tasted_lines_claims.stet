@@ -69,8 +69,8 @@ spec fn is_an_owner(line: Line, tasted: [Line], now: Lineage) -> Bool {
   }
 }
 
-spec fn goes_by(tasted: Line, known: Lineage, line: Line) -> Bool {
-  last_name = known.last_names.get(known.origin_of(tasted)) else tasted.name
+spec fn goes_by(tasted: Line, lineage: Lineage, line: Line) -> Bool {
+  last_name = lineage.last_names.get(lineage.origin_of(tasted)) else tasted.name
   are_alike(tasted, line) or are_alike(Line { ..tasted, name: last_name }, line)
 }
 
