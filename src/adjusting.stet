@@ -16,6 +16,7 @@ import ./tasted_lines
 
 export query progress(user: User, db: State, book_id: Text, recipe_id: Text) -> List<Progress> {
   spec stored = db.stored_recipe(book_id, recipe_id)
+  spec saved_meals = SavedMeals { db, book_id, recipe_id }
 
   // A partner gets an answer for each line that's being adjusted, with a taster for each of the
   // couple.
@@ -27,9 +28,7 @@ export query progress(user: User, db: State, book_id: Text, recipe_id: Text) -> 
 
   spec couple_size = if db.books.row(book_id)?.partner_id is none { 1 } else { 2 }
   claim if succeeds {
-    every it in result {
-      it.tasters.size == couple_size and it.follows_from_tastings()
-    }
+    every it in result { it.tasters.size == couple_size }
   }
 
   claim if succeeds and stored is some(saved) {
@@ -43,23 +42,30 @@ export query progress(user: User, db: State, book_id: Text, recipe_id: Text) -> 
     }
   }
 
-  // This holds whatever was edited, since it doesn't go by the recipe's lineage. It and the next
-  // claim are also about all that `Progress.at` can make of an answer, which is every size.
+  // An answer's ranges and suggestion follow from its tastings, as they do at any other size. So
+  // `shown`, in the next two claims, covers the answer itself and all that `Progress.at` makes of
+  // it.
   claim if succeeds {
-    every it in result {
-      obeys_its_name(it, db, book_id, recipe_id)
-        and always_obeys_its_name(it, db, book_id, recipe_id)
+    every sent in result { sent.is_resized(sent) }
+  }
+
+  // This holds whatever was edited, since it doesn't go by the recipe's lineage.
+  claim if succeeds {
+    every sent in result {
+      every shown: Progress {
+        not shown.is_resized(sent) or obeys_its_name(shown, saved_meals)
+      }
     }
   }
 
   claim if succeeds and stored is some(saved) and db.is_partner(book_id, user.id) {
     any lineage: Lineage {
+      traced = TracedMeals { saved_meals, lineage, recipe: saved.recipe }
       db.has_lineage(book_id, recipe_id, lineage)
-        and share_no_verdict(result, lineage, saved.recipe)
-        and every it in result {
-          has_saved_tastings(it, db, book_id, recipe_id, lineage, saved.recipe)
-            and is_sound(it, db, book_id, recipe_id, lineage, saved.recipe)
-            and is_always_sound(it, db, book_id, recipe_id, lineage, saved.recipe)
+        and share_no_verdict(result, traced)
+        and every sent in result {
+          has_saved_tastings(sent, traced)
+            and every shown: Progress { not shown.is_resized(sent) or is_sound(shown, traced) }
         }
     }
   }
@@ -71,16 +77,12 @@ export query progress(user: User, db: State, book_id: Text, recipe_id: Text) -> 
   counted = history.count(meals, lineage, recipe)
   batch = recipe.recipe.batch_for(recipe.recipe.serves)
   answers = answered(recipe, lineage).map(line => progress_of(line, batch, counted, names))
-  prove every it in answers {
-    has_saved_tastings(it, db, book_id, recipe_id, lineage, recipe.recipe)
-      and is_sound(it, db, book_id, recipe_id, lineage, recipe.recipe)
-      and obeys_its_name(it, db, book_id, recipe_id)
-      and is_always_sound(it, db, book_id, recipe_id, lineage, recipe.recipe)
-      and always_obeys_its_name(it, db, book_id, recipe_id)
+  spec traced = TracedMeals { saved_meals, lineage, recipe: recipe.recipe }
+  prove every sent in answers {
+    has_saved_tastings(sent, traced) and holds_at_every_size(sent, traced)
   } by {
-    from_list_to_store(it, db, book_id, recipe_id, meals, lineage, recipe.recipe, counted)
-    from_tastings_to_suggestion(it, db, book_id, recipe_id, lineage, recipe.recipe)
-    at_every_size(it, db, book_id, recipe_id, lineage, recipe.recipe)
+    from_list_to_store(sent, traced, meals, counted)
+    at_every_size(sent, traced)
   }
 
   answers

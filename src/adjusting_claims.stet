@@ -1,6 +1,21 @@
 // What the claims on `progress` and `links` mean.
 part of adjusting
 
+// The meals that the store has for one recipe.
+data SavedMeals { db: State, book_id: Text, recipe_id: Text }
+
+spec fn SavedMeals.get(self, id: Str) -> PastMeal? {
+  past = try history.stored(@db, @book_id, id)
+  if past.meal.recipe_id == @recipe_id { past } else { none }
+}
+
+// The same, with the lineage that traces each of their lines to a line of today's recipe.
+data TracedMeals { saved_meals: SavedMeals, lineage: Lineage, recipe: Recipe }
+
+spec fn TracedMeals.counts_toward(self, tasted: Line, line: Line) -> Bool {
+  @lineage.holder_in(@recipe, tasted) == line
+}
+
 // Whether this is the first line to be adjusted under its name. Edits allow no second one.
 spec fn is_answered(line: Line, recipe: Recipe) -> Bool {
   opaque
@@ -8,72 +23,45 @@ spec fn is_answered(line: Line, recipe: Recipe) -> Bool {
 }
 
 // Whether the tastings are all of the saved verdicts on this line, and no others.
-spec fn has_saved_tastings(
-  answer: Progress,
-  db: State,
-  book_id: Str,
-  recipe_id: Str,
-  lineage: Lineage,
-  recipe: Recipe,
-) -> Bool {
+spec fn has_saved_tastings(answer: Progress, traced: TracedMeals) -> Bool {
   opaque
   every seat: Seat {
     every tasting: Tasting {
       answer.tastings(seat).has(tasting) == any id: Text {
-        history.stored(db, book_id, id) is some(past)
-          and past.meal.recipe_id == recipe_id
-          and past.says(lineage, recipe, seat, answer.line, tasting)
+        traced.saved_meals.get(id) is some(past)
+          and past.says(traced.lineage, traced.recipe, seat, answer.line, tasting)
       }
     }
   }
 }
 
 // The brief's rule, from the saved rows to the reply.
-spec fn is_sound(
-  answer: Progress,
-  db: State,
-  book_id: Str,
-  recipe_id: Str,
-  lineage: Lineage,
-  recipe: Recipe,
-) -> Bool {
+spec fn is_sound(answer: Progress, traced: TracedMeals) -> Bool {
   opaque
   if answer.suggestion is some(next) {
-    suits_both(
-      db, book_id, recipe_id, lineage, recipe, answer.line, next.amount.thousandths, answer.batch,
-    )
+    suits_both(next.amount.thousandths, answer, traced)
   } else {
-    every n in 0..=most {
-      not suits_both(db, book_id, recipe_id, lineage, recipe, answer.line, n, answer.batch)
-    }
+    every n in 0..=most { not suits_both(n, answer, traced) }
   }
 }
 
-// Whether `n` fits what both said of `line` at every meal that's saved for the recipe.
-spec fn suits_both(
-  db: State,
-  book_id: Str,
-  recipe_id: Str,
-  lineage: Lineage,
-  recipe: Recipe,
-  line: Line,
-  n: Int,
-  shown: Batch,
-) -> Bool {
+// Whether `n`, in the answer's batch, fits what both said of its line at every meal.
+spec fn suits_both(n: Int, answer: Progress, traced: TracedMeals) -> Bool {
   every id: Text {
-    if history.stored(db, book_id, id) is some(past) and past.meal.recipe_id == recipe_id {
+    if traced.saved_meals.get(id) is some(past) {
       every tasted in past.meal.cooked.lines {
-        if lineage.holder_in(recipe, tasted) == line { past.allows(tasted, n, shown) }
+        if traced.counts_toward(tasted, answer.line) { past.allows(tasted, n, answer.batch) }
       }
     }
   }
 }
 
 // Whether the suggestion fits every verdict that was given under its line's name and unit.
-spec fn obeys_its_name(answer: Progress, db: State, book_id: Str, recipe_id: Str) -> Bool {
+spec fn obeys_its_name(answer: Progress, saved_meals: SavedMeals) -> Bool {
+  opaque
   next = answer.suggestion else return true
   every id: Text {
-    if history.stored(db, book_id, id) is some(past) and past.meal.recipe_id == recipe_id {
+    if saved_meals.get(id) is some(past) {
       every tasted in past.meal.cooked.lines {
         if are_alike(tasted, answer.line) {
           past.allows(tasted, next.amount.thousandths, answer.batch)
@@ -83,35 +71,15 @@ spec fn obeys_its_name(answer: Progress, db: State, book_id: Str, recipe_id: Str
   }
 }
 
-spec fn is_always_sound(
-  sent: Progress,
-  db: State,
-  book_id: Str,
-  recipe_id: Str,
-  lineage: Lineage,
-  recipe: Recipe,
-) -> Bool {
-  opaque
-  every shown: Progress {
-    not shown.is_resized(sent) or is_sound(shown, db, book_id, recipe_id, lineage, recipe)
-  }
-}
-
-spec fn always_obeys_its_name(sent: Progress, db: State, book_id: Str, recipe_id: Str) -> Bool {
-  opaque
-  every shown: Progress {
-    not shown.is_resized(sent) or obeys_its_name(shown, db, book_id, recipe_id)
-  }
-}
-
 // Whether no line of any meal counts toward two of these. By `has_saved_tastings`, each of them has
 // only the verdicts that count toward it.
-spec fn share_no_verdict(answers: [Progress], lineage: Lineage, recipe: Recipe) -> Bool {
+spec fn share_no_verdict(answers: [Progress], traced: TracedMeals) -> Bool {
   every tasted: Line {
     every one in answers {
       every other in answers {
-        holder = lineage.holder_in(recipe, tasted)
-        one.line == other.line or holder != one.line or holder != other.line
+        if traced.counts_toward(tasted, one.line) and traced.counts_toward(tasted, other.line) {
+          one.line == other.line
+        }
       }
     }
   }
@@ -141,80 +109,63 @@ spec fn has_just(answer: Progress, counted: [Counted]) -> Bool {
 // An answer that has what was counted from all of a recipe's meals has what's in the store.
 proof fn from_list_to_store(
   answer: Progress,
-  db: State,
-  book_id: Str,
-  recipe_id: Str,
+  traced: TracedMeals,
   meals: [PastMeal],
-  lineage: Lineage,
-  recipe: Recipe,
   counted: [Counted],
 ) {
-  require history.are_all_meals(meals, db, book_id, recipe_id) and has_just(answer, counted)
-  require history.are_counted(counted, meals, lineage, recipe)
-  claim has_saved_tastings(answer, db, book_id, recipe_id, lineage, recipe)
+  spec saved = traced.saved_meals
+
+  require history.are_all_meals(meals, saved.db, saved.book_id, saved.recipe_id)
+  require history.are_counted(counted, meals, traced.lineage, traced.recipe)
+  require has_just(answer, counted)
+
+  claim has_saved_tastings(answer, traced)
 }
 
-proof fn from_tastings_to_suggestion(
-  answer: Progress,
-  db: State,
-  book_id: Str,
-  recipe_id: Str,
-  lineage: Lineage,
-  recipe: Recipe,
-) {
-  require has_saved_tastings(answer, db, book_id, recipe_id, lineage, recipe)
-    and answer.fits_tastings()
-  require is_answered(answer.line, recipe)
-  claim is_sound(answer, db, book_id, recipe_id, lineage, recipe)
-  claim obeys_its_name(answer, db, book_id, recipe_id)
+proof fn from_tastings_to_suggestion(answer: Progress, traced: TracedMeals) {
+  require has_saved_tastings(answer, traced) and answer.fits_tastings()
+  require is_answered(answer.line, traced.recipe)
+  claim is_sound(answer, traced) and obeys_its_name(answer, traced.saved_meals)
 
   prove every id: Text {
-    if history.stored(db, book_id, id) is some(past) and past.meal.recipe_id == recipe_id {
+    if traced.saved_meals.get(id) is some(past) {
       every tasted in past.meal.cooked.lines {
         every seat: Seat {
-          if lineage.holder_in(recipe, tasted) == answer.line
+          if traced.counts_toward(tasted, answer.line)
               and tasted.amount is some(amount)
               and past.verdict(seat, tasted.id) is some(verdict) {
-            past.says(lineage, recipe, seat, answer.line, Tasting {
-              amount,
-              batch: past.meal.batch(),
-              verdict,
-            }) and answer.tastings(seat).has(Tasting { amount, batch: past.meal.batch(), verdict })
+            tasting = Tasting { amount, batch: past.meal.batch(), verdict }
+            past.says(traced.lineage, traced.recipe, seat, answer.line, tasting)
+              and answer.tastings(seat).has(tasting)
           }
         }
       }
     }
   }
 
-  prove every n: Int {
-    answer.allows(n)
-      == suits_both(db, book_id, recipe_id, lineage, recipe, answer.line, n, answer.batch)
-  }
-
+  prove every n: Int { answer.allows(n) == suits_both(n, answer, traced) }
   prove every tasted: Line {
-    not are_alike(tasted, answer.line) or lineage.holder_in(recipe, tasted) == answer.line
+    not are_alike(tasted, answer.line) or traced.counts_toward(tasted, answer.line)
   }
 }
 
-proof fn at_every_size(
-  sent: Progress,
-  db: State,
-  book_id: Str,
-  recipe_id: Str,
-  lineage: Lineage,
-  recipe: Recipe,
-) {
-  require has_saved_tastings(sent, db, book_id, recipe_id, lineage, recipe)
-    and is_answered(sent.line, recipe)
-  claim is_always_sound(sent, db, book_id, recipe_id, lineage, recipe)
-  claim always_obeys_its_name(sent, db, book_id, recipe_id)
+spec fn holds_at_every_size(sent: Progress, traced: TracedMeals) -> Bool {
+  every shown: Progress {
+    if shown.is_resized(sent) {
+      is_sound(shown, traced) and obeys_its_name(shown, traced.saved_meals)
+    }
+  }
+}
+
+proof fn at_every_size(sent: Progress, traced: TracedMeals) {
+  require has_saved_tastings(sent, traced) and is_answered(sent.line, traced.recipe)
+  claim holds_at_every_size(sent, traced)
 
   prove every shown: Progress {
     if shown.is_resized(sent) {
-      is_sound(shown, db, book_id, recipe_id, lineage, recipe)
-        and obeys_its_name(shown, db, book_id, recipe_id)
+      is_sound(shown, traced) and obeys_its_name(shown, traced.saved_meals)
     }
   } by {
-    from_tastings_to_suggestion(shown, db, book_id, recipe_id, lineage, recipe)
+    from_tastings_to_suggestion(shown, traced)
   }
 }

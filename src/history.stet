@@ -95,7 +95,8 @@ pub spec fn are_counted(
 ) -> Bool {
   opaque
   every it: Counted {
-    counted.has(it) == any past in meals { past.says(lineage, recipe, it.seat, it.line, it.tasting) }
+    counted.has(it)
+      == any past in meals { past.says(lineage, recipe, it.seat, it.line, it.tasting) }
   }
 }
 

@@ -131,7 +131,9 @@ data OwnedName { origin: Int, name: Keyed }
 // This leaves out the names that tasted lines have in `edited`, which `check_shared_names` guards.
 fn owned_names(lineage: Lineage, tasted: [Line], edited: Recipe) -> List<OwnedName> {
   claim every it in tasted {
-    any name in result { name.origin == lineage.origin_of(it) and name.name.line == it }
+    any name in result {
+      name.origin == lineage.origin_of(it) and name.name.line == it
+    }
   }
 
   claim every name in result {
