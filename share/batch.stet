@@ -17,10 +17,13 @@ pub fn Batch.single(serves: People, growth: Growth? = none) -> Batch {
 // batches needn't cancel out, and no Int is large enough.
 pub data Growth { rewrites: Int, top: Factor, bottom: Factor }
 
+// How many rewrites its recipe had had.
+pub fn Batch.rewrites(self) -> Int { @growth?.rewrites else 0 }
+
 // The growth of a recipe that's rewritten for this batch.
 pub fn Batch.as_growth(self) -> Growth {
   Growth {
-    rewrites: (@growth?.rewrites else 0) + 1,
+    rewrites: @rewrites() + 1,
     top: Factor { number: @top() },
     bottom: Factor { number: @bottom() },
   }

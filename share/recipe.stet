@@ -54,8 +54,8 @@ pub data Recipe {
   method: Method = "",
   growth: Growth? = none,  // Only a rewrite changes this.
 
-  // Only an editor's draft has this, which is `rewrites()` as it was at the first change to the
-  // lines or Serves. The rest of a draft follows the saved recipe, even through a rewrite.
+  // Only the editor's draft has this, for `why_too_late`, and `recipes.accepted` takes it off. It
+  // can't move to a type of its own unnoticed, since stored drafts and open pages name it here.
   begun_after: Int? = none,
 }
 
@@ -115,8 +115,9 @@ pub fn Recipe.rewritten_for(self, people: People) -> Recipe {
   Recipe { ..@scaled_for(people), serves: people, growth: @batch_for(people).as_growth() }
 }
 
-// Says why an edit to the lines or Serves that began after so many rewrites can't be saved now, or
-// is none if it can.
+// An amount that was typed before a rewrite is for the old pot. So the editor and the Settle form
+// each send `begun_after`, which is `rewrites()` as it was when their change began, or none if no
+// line or Serves was changed. This says why that change can't be saved now, or is none if it can.
 pub fn Recipe.why_too_late(self, begun_after: Int?) -> Text? {
   if (try begun_after) == @rewrites() { return none }
   "The recipe has been rewritten since you began this change, and now serves {@serves}. Your change was for its old size, so it can't be saved."

@@ -2,7 +2,6 @@
 // may come from a meal or a verdict.
 import calls { Edit }
 import server/backend { Tx, User }
-import ../share/batch { Growth }
 import ../share/recipe { Course, Line, Recipe }
 import ./access
 import ./account
@@ -59,11 +58,10 @@ export mutation add(
   claim if succeeds { tasted_lines.has_own_names(recipe) }
 
   partner = access.partner(db, user, book_id)
-  check_lines(recipe)
-  check_growth(recipe, none)
-  tasted_lines.check_new(recipe)
+  new = accepted(recipe, none)
+  tasted_lines.check_new(new)
   id = tx.new_id()
-  partner.add_recipe(edit db, id, SavedRecipe { recipe: Recipe { ..recipe, begun_after: none } })
+  partner.add_recipe(edit db, id, SavedRecipe { recipe: new })
   id
 }
 
@@ -112,13 +110,7 @@ export mutation update(
   partner = access.partner(db, user, book_id)
   var saved = partner.recipe(db, id)
   before = copy saved.recipe
-  saved.recipe = change.over(before)
-  if before.why_too_late(saved.recipe.begun_after.take()) is some(reason) {
-    fail calls.invalid(reason)
-  }
-
-  check_lines(saved.recipe)
-  check_growth(saved.recipe, before.growth)
+  saved.recipe = accepted(change.over(before), before)
   tasted = partner.tasted(db, id)
   lineage = tasted_lines.follow_edit(partner.lineage(db, id), tasted, before, saved.recipe)
   partner.save_lineage(edit db, id, lineage)
@@ -126,6 +118,20 @@ export mutation update(
   saved.settlements = still_settled(saved.settlements, before, saved.recipe)
   partner.save_recipe(edit db, id, saved)
   saved.recipe
+}
+
+// The recipe to save for what an editor sent, unless that's refused. `before` is none for a new
+// one.
+fn accepted(sent: Recipe, before: Recipe?) -> Recipe {
+  if before?.why_too_late(sent.begun_after) is some(reason) { fail calls.invalid(reason) }
+  check_lines(sent)
+
+  // All of a recipe comes from the browser, and another growth would rescale its verdicts.
+  if sent.growth != before?.growth {
+    fail calls.invalid("Only a rewrite changes a recipe's size.")
+  }
+
+  Recipe { ..sent, begun_after: none }
 }
 
 // An amount that has been edited is no longer the one that a partner put their name to. One that's
@@ -162,13 +168,6 @@ export mutation set_put_away(
   partner = access.partner(db, user, book_id)
   saved = partner.recipe(db, id)
   partner.save_recipe(edit db, id, SavedRecipe { ..saved, is_put_away })
-}
-
-// All of a recipe comes from the browser, and another growth would rescale its verdicts.
-fn check_growth(recipe: Recipe, expected: Growth?) {
-  if recipe.growth != expected {
-    fail calls.invalid("Only a rewrite changes a recipe's size.")
-  }
 }
 
 fn check_lines(recipe: Recipe) {

@@ -8,7 +8,8 @@ import ./state { Settlement, State }
 import ./tasted_lines
 
 // The amount needn't fit the verdicts, since a compromise is the way out when none does.
-// `begun_after` is how many rewrites the recipe had had when the form opened.
+// `begun_after` is the recipe's `rewrites()` when the form opened. A page that has been open since
+// the release before Rewrite doesn't send it. That counts as 0, which any rewrite makes too late.
 export mutation settle(
   user: User,
   edit db: State,

@@ -11,13 +11,9 @@ import ./wording
 pub view ProgressCard(book: Text, recipe_id: Text, progress: Progress) {
   live line = progress.line
   live decision = calls.deciding_on(@line)
-  var is_settling = false
-  var begun_after = 0
 
-  fn begin_settling() {
-    @is_settling = true
-    @begun_after = progress.written_for.growth?.rewrites else 0
-  }
+  // This is none while the Settle form is closed. See `Recipe.why_too_late`.
+  var begun_after: Int? = none
 
   <article class="card stack progress" class.agreed={progress.suggestion?.reason == :agreed}>
     <div class="top">
@@ -27,21 +23,24 @@ pub view ProgressCard(book: Text, recipe_id: Text, progress: Progress) {
     <RangeChart progress={progress}/>
     <div class="bottom">
       <p class="why">{wording.explanation(progress)}</p>
-      <button aria-label="Settle {@line.name}" on.click={begin_settling()}>
+      <button
+        aria-label="Settle {@line.name}"
+        on.click={@begun_after = progress.written_for.rewrites()}
+      >
         <Icon name={icons.pen_line}/>"Settle"
       </button>
     </div>
-    if @is_settling {
+    if @begun_after is some(rewrites) {
       serves = progress.batch.serves
       <SettleForm
         progress={progress.at(progress.written_for)}
         on.settle={
           size = if progress.batch.people == serves { "" } else { " for {serves}" }
           news = "{@line.name}: settled at {@line.unit.show(value)}{size}."
-          await Server.settling.settle(book, recipe_id, @decision.seen, value, @begun_after)
+          await Server.settling.settle(book, recipe_id, @decision.seen, value, rewrites)
           toasts.show(news, kind: :success)
         }
-        on.close={@is_settling = false}
+        on.close={@begun_after = none}
       />
     }
   </article>
