@@ -8,6 +8,7 @@ import ../../src/books
 import ../../src/recipes
 import ./layout { BookLayout, Field }
 import ./line_editor { LineEditor }
+import ./too_late { TooLateNotice }
 
 view NewRecipeScreen(book: Text) at "/books/{book}/new-recipe" in BookLayout {
   live cover = await Server.books.cover(book)
@@ -31,19 +32,7 @@ view NewRecipeScreen(book: Text) at "/books/{book}/new-recipe" in BookLayout {
     <h1>"Add a recipe"</h1>
     <drafts.Autosave name="new recipe"/>
     <RecipeFields recipe={edit @draft} pasted={edit @pasted} tasted={[]}/>
-    <footer>
-      <button class="primary">"Save the recipe"</button>
-      <button
-        type="button"
-        class="ghost"
-        on.click={
-          form.reset()
-          router.push("/books/{book}")
-        }
-      >
-        "Cancel"
-      </button>
-    </footer>
+    <Footer back_to="/books/{book}"/>
   </form>
 }
 
@@ -53,26 +42,6 @@ view EditRecipeScreen(book: Text, id: Text) at "/books/{book}/recipes/{id}/edit"
   live tasted = await Server.adjusting.tasted(book, id)
   var draft = Draft.of(@page.recipe)
   var pasted = ""
-  live refusal = @page.recipe.why_too_late(@draft.begun_after.value())
-
-  // The note is part of the draft, so that it's kept with it through a reload.
-  task note_when_begun {
-    restart on @draft, @pasted
-
-    if @refusal is not none { return }
-    saved = @page.recipe
-    is_begun = @draft.serves.value() != saved.serves
-      or @draft.lines.value() != saved.lines
-      or not @pasted.is_blank()
-    begun_after = if is_begun { some(saved.rewrites()) } else { none }
-    if @draft.begun_after.value() != begun_after { @draft.begun_after.set(begun_after) }
-  }
-
-  fn drop_changes() {
-    @draft.serves.set(@page.recipe.serves)
-    @draft.lines.set(@page.recipe.lines)
-    @draft.begun_after.set(none)
-  }
 
   <title>"Edit {@page.recipe.title}"</title>
   if not @cover.is_partner {
@@ -84,8 +53,7 @@ view EditRecipeScreen(book: Text, id: Text) at "/books/{book}/recipes/{id}/edit"
     edits={edit @draft}
     key={id}
     on.submit={
-      // The form would otherwise offer to merge the old amounts into the new ones.
-      if @refusal is not none { return Window.focus("too-late") }
+      if too_late.stops_save(@page.recipe, @draft) { return }
       await Server.recipes.update(book, id, form)
       router.push("/books/{book}/recipes/{id}")
     }
@@ -93,28 +61,25 @@ view EditRecipeScreen(book: Text, id: Text) at "/books/{book}/recipes/{id}/edit"
     <hgroup><h1>"Edit the recipe"</h1><p>"Past meals stay just as you cooked them."</p></hgroup>
     <drafts.Autosave name="recipe"/>
     <RecipeFields recipe={edit @draft} pasted={edit @pasted} tasted={@tasted}/>
-    if @refusal is some(reason) {
-      <div id="too-late" class="alert danger stack" role="alert" tabindex="-1">
-        <p>{reason}</p>
-        <button type="button" on.click={drop_changes()}>
-          "Drop my changes to the lines and Serves"
-        </button>
-      </div>
-    }
-    <footer>
-      <button class="primary">"Save the recipe"</button>
-      <button
-        type="button"
-        class="ghost"
-        on.click={
-          form.reset()
-          router.push("/books/{book}/recipes/{id}")
-        }
-      >
-        "Cancel"
-      </button>
-    </footer>
+    <TooLateNotice saved={@page.recipe} draft={edit @draft} pasted={@pasted}/>
+    <Footer back_to="/books/{book}/recipes/{id}"/>
   </form>
+}
+
+view Footer(back_to: Href) {
+  <footer>
+    <button class="primary">"Save the recipe"</button>
+    <button
+      type="button"
+      class="ghost"
+      on.click={
+        form.reset()
+        router.push(back_to)
+      }
+    >
+      "Cancel"
+    </button>
+  </footer>
 }
 
 // The server would refuse a relative's save, but they shouldn't have to type a recipe to learn
