@@ -58,6 +58,12 @@ pub fn Batch.is_same_size(self, other: Batch) -> Bool {
   @top().mul(other.bottom()) == other.top().mul(@bottom())
 }
 
+// Whether this isn't the pot that the recipe now makes for the same number, as an earlier meal's
+// isn't once Serves has been corrected. `written_for` is the recipe's own batch today.
+pub fn Batch.is_another_pot(self, written_for: Batch) -> Bool {
+  not @is_same_size(Batch { ..written_for, people: @people })
+}
+
 pub type Factor { number: Nat } where not number.is_zero()
 
 // It's sent as bytes, since a Nat's text can't be read back past 5,000 digits.

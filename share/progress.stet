@@ -66,11 +66,9 @@ pub fn Progress.at(self, batch: Batch) -> Progress {
   Progress(@line, @written_for, batch, @tasters.map(it => it.name), @tasters[0].tastings, second)
 }
 
-// Whether these amounts are for another pot than the recipe now makes for that number, as an
-// earlier meal's are once Serves has been corrected. To a time or heat, every pot is alike.
+// To a time or heat, every pot is alike.
 pub fn Progress.is_for_another_pot(self) -> Bool {
-  recipes_own = Batch { ..@written_for, people: @batch.people }
-  not @line.unit.is_time_or_heat() and not @batch.is_same_size(recipes_own)
+  not @line.unit.is_time_or_heat() and @batch.is_another_pot(@written_for)
 }
 
 // Whether a tasting's amount is as it would be in this batch.

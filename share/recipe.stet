@@ -80,6 +80,9 @@ pub fn Recipe.batch_for(self, people: People) -> Batch {
   Batch { people, serves: @serves, growth: @growth }
 }
 
+// The pot that the written amounts make.
+pub fn Recipe.written_for(self) -> Batch { @batch_for(@serves) }
+
 pub fn Recipe.rewrites(self) -> Int { @growth?.rewrites else 0 }
 
 // Says why the recipe can't be cooked for so many, or is none if it can.

@@ -75,7 +75,7 @@ export query progress(user: User, db: State, book_id: Text, recipe_id: Text) -> 
   recipe = KeyedRecipe(partner.recipe(db, recipe_id).recipe)
   (meals, lineage) = (partner.meals_of(db, recipe_id), partner.lineage(db, recipe_id))
   counted = history.count(meals, lineage, recipe)
-  batch = recipe.recipe.batch_for(recipe.recipe.serves)
+  batch = recipe.recipe.written_for()
   answers = answered(recipe, lineage).map(line => progress_of(line, batch, counted, names))
   spec traced = TracedMeals { saved_meals, lineage, recipe: recipe.recipe }
   prove every sent in answers {

@@ -61,7 +61,7 @@ view MealScreen(book: Text, id: Text) at "/books/{book}/meals/{id}" in BookLayou
       }
     </div>
   </header>
-  if @current is some(it) and not @batch.is_same_size(it.recipe.batch_for(@meal.people)) {
+  if @current is some(it) and @batch.is_another_pot(it.recipe.written_for()) {
     <p class="alert warning">
       "Serves has been corrected since this meal, so its pot isn't what the recipe now makes for {@meal.people}. The ingredients here, and their suggestions and ranges, are for this meal's pot."
     </p>
