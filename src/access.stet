@@ -82,18 +82,20 @@ fn existing_book(db: State, id: Str) -> Book {
 
 // ## People
 
-// The ids of the book's relatives, with the email addresses that they joined with.
-pub fn Partner.relatives(self, db: State) -> List<(Text, Text)> {
-  db.relatives.all().under(@book_id).keys().map(key => (key.1, joined_with(db, key.1)))
+pub data RelativeAccount { id: Text, saved_address: Text }
+
+pub fn Partner.relatives(self, db: State) -> List<RelativeAccount> {
+  ids = db.relatives.all().under(@book_id).keys().map(key => key.1)
+  ids.map(id => RelativeAccount { id, saved_address: saved_address_of(db, id) })
 }
 
 // Returns none for someone who isn't one of the book's relatives.
-pub fn Partner.relatives_address(self, db: State, user_id: Str) -> Text? {
-  if db.relatives.has((@book_id, user_id)) { address_of(db, user_id) } else { none }
+pub fn Partner.relatives_address_key(self, db: State, user_id: Str) -> Text? {
+  if db.relatives.has((@book_id, user_id)) { address_key_of(db, user_id) } else { none }
 }
 
-pub fn Partner.couples_addresses(self, db: State) -> List<Text> {
-  @book(db).partner_ids().map(id => address_of(db, id))
+pub fn Partner.couples_address_keys(self, db: State) -> List<Text> {
+  @book(db).partner_ids().map(id => address_key_of(db, id))
 }
 
 // The book's open invitations, with the keys of the addresses that they're to.
@@ -102,23 +104,25 @@ pub fn Partner.invitations(self, db: State) -> List<(Text, Invitation)> {
 }
 
 // An invitation lets its recipient see the book's title and who keeps it, and no more.
-pub data Received { book_id: Text, address: Text, book: Book, invitation: Invitation }
+pub data Received { book_id: Text, address_key: Text, book: Book, invitation: Invitation }
 
 pub fn invitation(db: State, user: User, book_id: Str) -> Received {
-  address = address_of(db, user.id)
-  found = db.invitations.get((book_id, address))
+  address_key = address_key_of(db, user.id)
+  found = db.invitations.get((book_id, address_key))
     else fail calls.not_found("That invitation is no longer open.")
-  Received { book_id, address, book: existing_book(db, book_id), invitation: found }
+  Received { book_id, address_key, book: existing_book(db, book_id), invitation: found }
 }
 
 pub fn invitations(db: State, user: User) -> List<Received> {
-  keys = db.invitations.all_with_key(it => it.address, address_of(db, user.id)).keys()
+  keys = db.invitations.all_with_key(it => it.address_key, address_key_of(db, user.id)).keys()
   keys.map(key => invitation(db, user, key.0))
 }
 
-fn address_of(db: State, user_id: Str) -> Text { addresses.key_of(joined_with(db, user_id)) }
+fn address_key_of(db: State, user_id: Str) -> Text {
+  addresses.key_of(saved_address_of(db, user_id))
+}
 
-fn joined_with(db: State, user_id: Str) -> Text {
+fn saved_address_of(db: State, user_id: Str) -> Text {
   db.addresses.get(user_id) else panic("joining saves an address")
 }
 

@@ -3,7 +3,8 @@ import calls { Edit }
 import error
 import server/backend { Password, Session, User }
 import ./account_mail
-import ./old_addresses
+import ./addresses
+import ./chromium_addresses
 import ./state { Book, database, State }
 
 pub type UserName = state.UserName
@@ -17,18 +18,18 @@ pub fn couples_names(db: State, book: Book) -> List<Text> {
   book.partner_ids().map(id => name_of(db, id))
 }
 
-// The address that was typed, in the form that its account is saved in if it has one.
-pub fn saved_form(email: Str) -> Text {
+// The address that this mailbox's account is saved under, or the typed one if it has no account.
+pub fn saved_address(email: Str) -> Text {
   typed = email.trim()
-  with_accounts(old_addresses.same_mailbox(typed)).first() else typed
+  with_accounts(addresses.same_mailbox(typed)).first() else typed
 }
 
 // Those of these addresses that have an account, leaving out a second one for the same account.
-fn with_accounts(forms: [Text]) -> List<Text> {
+fn with_accounts(candidates: [Text]) -> List<Text> {
   var found = List<Text>(), ids = Set<Text>()
-  for form in forms {
-    member = database.members().by_name(form) else continue
-    if ids.add(member.id) { found.push(form) }
+  for candidate in candidates {
+    member = database.members().by_name(candidate) else continue
+    if ids.add(member.id) { found.push(candidate) }
   }
 
   found
@@ -55,8 +56,8 @@ export mutation join(
   safe to repeat
 
   account_mail.check_can_send()
-  address = saved_form(email)
-  backend.sign_up_with_code(edit session, address, password, code, database, (draft, user) => {
+  saved = saved_address(email)
+  backend.sign_up_with_code(edit session, saved, password, code, database, (draft, user) => {
     draft.state.names.insert(user.id, name)
     draft.state.addresses.insert(user.id, user.name.lower_ascii())
   })
@@ -68,19 +69,20 @@ export mutation sign_in(edit session: Session, email: Text, password: Password) 
   safe to repeat
 
   typed = email.trim()
-  var names =
-    with_accounts(old_addresses.same_mailbox(typed) + [old_addresses.as_chromium_sent(typed)])
-  last = names.pop() else typed
-  for name in names {
-    backend.sign_in(edit session, name, password, database) catch error.Error(refusal) {
-      if refusal.status == 401 { continue }
+  var candidates =
+    with_accounts(addresses.same_mailbox(typed) + [chromium_addresses.as_chromium_sent(typed)])
+
+  // An address with no account is tried anyway, so that it's refused just as a wrong password is.
+  if candidates.is_empty() { candidates.push(typed) }
+  for i, candidate in candidates {
+    backend.sign_in(edit session, candidate, password, database) catch error.Error(refusal) {
+      // The password may be the next account's. If there's no other, this refusal is the answer.
+      if refusal.status == 401 and i + 1 < candidates.size { continue }
       fail refusal
     }
 
     return
   }
-
-  backend.sign_in(edit session, last, password, database)
 }
 
 export mutation change_password(

@@ -14,6 +14,7 @@ import ./state { database, DailyCount, State }
 // Anyone can create an account, so without a limit the server could be used to flood a mailbox.
 const most_in_a_day = 20
 
+// `address` is the typed one, with its ASCII letters in lower case.
 pub data Letter { address: Text, sender: Text, book_title: Text, is_for_partner: Bool }
 
 pub Letter is Json { is_saved = true }

@@ -21,7 +21,7 @@ export query mine(user: User, db: State) -> List<Offer> {
 export mutation accept(user: User, edit db: State, now: Now, book_id: Text, seen_role: Seen<Role>) {
   received = access.invitation(db, user, book_id)
   seen_role.check_unchanged(received.invitation.role)
-  db.invitations.remove((book_id, received.address))
+  db.invitations.remove((book_id, received.address_key))
   match received.invitation.role {
     :relative => db.relatives.put((book_id, user.id), Relative { since: now })
     :partner => {
@@ -37,5 +37,5 @@ export mutation accept(user: User, edit db: State, now: Now, book_id: Text, seen
 
 export mutation decline(user: User, edit db: State, book_id: Text) {
   received = access.invitation(db, user, book_id)
-  db.invitations.remove((book_id, received.address))
+  db.invitations.remove((book_id, received.address_key))
 }

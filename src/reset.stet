@@ -8,7 +8,7 @@ import ./state { database }
 // This succeeds whether or not the address has an account, so it can't be used to look for members.
 export mutation send_link(edit session: Session, email: Text) by anyone {
   account_mail.check_can_send()
-  backend_password_reset.request(session, account.saved_form(email), database)
+  backend_password_reset.request(session, account.saved_address(email), database)
 }
 
 // A link works once. This signs the member out everywhere, and doesn't sign them in.

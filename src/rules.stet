@@ -57,8 +57,8 @@ fn State.address_key(self, user_id: Str) -> Text? { key_of(try @addresses.get(us
 
 // Anyone may answer their own invitation, and a relative may leave.
 fn partners_host(before: State, after: State, user_id: Str) -> Bool {
-  inviting = after.invitations.all_changes(before.invitations, ((book_id, address), _, now) => {
-    before.is_partner(book_id, user_id) or (now is none and before.address_key(user_id) == address)
+  inviting = after.invitations.all_changes(before.invitations, ((book_id, key), _, now) => {
+    before.is_partner(book_id, user_id) or (now is none and before.address_key(user_id) == key)
   })
 
   removing = after.relatives.all_changes(before.relatives, ((book_id, relative_id), _, _) => {

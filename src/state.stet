@@ -49,10 +49,10 @@ pub type Role = partner | relative
 
 // `typed` is the address as its sender wrote it. An earlier version kept only its key.
 pub data Invitation { role: Role, sender_id: Text, typed: Text? = none }
-pub data InvitationIndexes { address: store.Index<Text> }
+pub data InvitationIndexes { address_key: store.Index<Text> }
 
 pub InvitationIndexes is store.Indexes<(Text, Text), Invitation> {
-  fn add_keys(edit self, key: (Text, Text), _invitation: Invitation) { @address.add(key.1) }
+  fn add_keys(edit self, key: (Text, Text), _invitation: Invitation) { @address_key.add(key.1) }
 }
 
 pub data DailyCount { day: time.Date, count: Int }
@@ -100,7 +100,7 @@ pub type Verdicts = Map<Int, Verdict>
 
 pub type State {
   pub names: store.Table<Text, UserName> = store.Table(),  // by user
-  pub addresses: store.Table<Text, Text> = store.Table(),  // by user
+  pub addresses: store.Table<Text, Text> = store.Table(),  // saved addresses, by user
   pub books: store.Table<Text, Book, store.InMemory, BookIndexes> = store.Table(),
 
   // By book and user.

@@ -1,22 +1,19 @@
-// An earlier version took addresses from email fields, in which Chromium rewrites a domain that
-// isn't ASCII. So an account may be saved under what Chromium made of its owner's typing.
+// What Chromium makes of an address in a field of type email, where it rewrites a domain that isn't
+// ASCII. The forms once had such fields, and accounts are still saved under what it sent. So every
+// search for an account tries this too.
 import unicode
-import ./addresses
 
 // In bytes. An address has at most 254, and a visitor mustn't have the server convert a megabyte.
 const longest_typed = 2_048
 
-// The forms that an account at this very mailbox may be saved in, starting with the typed one.
-pub fn same_mailbox(typed: Str) -> List<Text> {
-  forms = [Text(typed), addresses.key_of(typed)]
-
-  // Chromium drops or replaces these, which makes another domain, as strasse.de is to straße.de.
+// Whether Chromium drops or replaces a letter of its domain. That makes another domain, as
+// strasse.de is to straße.de.
+pub fn is_misread(typed: Str) -> Bool {
   domain = typed.cut('@').1 else ""
-  is_misread = domain.chars.any(c => c is 'ß' | 'ẞ' | 'ς' | '\u{200c}' | '\u{200d}')
-  if is_misread { forms } else { forms + [as_chromium_sent(typed)] }
+  domain.chars.any(c => c is 'ß' | 'ẞ' | 'ς' | '\u{200c}' | '\u{200d}')
 }
 
-// This may be a stranger's address, so never send mail to it.
+// If it was misread this may be a stranger's address, so never send mail to it then.
 pub fn as_chromium_sent(typed: Str) -> Text {
   (local_part, some(domain)) = typed.cut('@') else return typed
   if not is_ascii(local_part) or typed.size > longest_typed { return typed }

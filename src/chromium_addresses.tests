@@ -1,3 +1,5 @@
+import ./addresses
+
 table Letter | text: Str {
   plain      | "k"
   digit      | "7"
@@ -20,8 +22,4 @@ test "a domain that smtp can convert too comes out the same" (first: Label, seco
 
 test "a domain is left alone after a name that isn't ASCII" {
   expect as_chromium_sent("josé@straße.de") == "josé@straße.de"
-}
-
-test "whatever is typed has a form to try, which is itself" (typed: Text) {
-  expect same_mailbox("{each("", "jo@")}{typed}")[0].ends_with(typed)
 }
