@@ -29,9 +29,13 @@ fn old_book(
   var db = State {}
   db.names.insert("ann", "Ann")
   db.books.insert("ours", Book { title: "Ours", founder_id: "ann" })
-  db.recipes.insert(("ours", "stew"), Private("ours", SavedRecipe { recipe: stew(lines), removed }))
+  db.recipes.insert(("ours", "stew"), Private("ours", SavedRecipe {
+    recipe: stew(lines),
+    old_removed_lines: removed,
+  }))
+
   earlier = OldLineage { heirs: Set.of(heirs), later_names: Set.of(later_names) }
-  db.lineages.insert(("ours", "stew"), Private("ours", earlier))
+  db.old_lineages.insert(("ours", "stew"), Private("ours", earlier))
   for i, cooked in meals {
     day = time.date(Moment.epoch())
     meal = Meal { recipe_id: "stew", cooked: stew(cooked), day, cook_id: "ann", note: "" }
@@ -64,7 +68,7 @@ test "verdicts that were handed down stay with their heir, before the next edit 
   )
   expect counted(db) == ["Cayenne: 3 2"]
   change(edit db, it => it[0].name = "Paprika")
-  expect counted(db) == ["Paprika: 3 2"] and db.lineages.size() == 0
+  expect counted(db) == ["Paprika: 3 2"] and db.old_lineages.size() == 0
   expect change(edit db, it => it.push(line(4, "Chili"))) fails _
 }
 

@@ -26,7 +26,7 @@ fn with_secrets_of(db: State, other: State) -> State {
   swapped.verdicts = copy other.verdicts
   swapped.origins = copy other.origins
   swapped.last_names = copy other.last_names
-  swapped.lineages = copy other.lineages
+  swapped.old_lineages = copy other.old_lineages
   swapped
 }
 

@@ -113,10 +113,8 @@ export mutation update(
   saved.recipe = accepted(change.over(before), before)
   tasted = partner.tasted(db, id)
   lineage = tasted_lines.follow_edit(partner.lineage(db, id), tasted, before, saved.recipe)
-  partner.save_lineage(edit db, id, lineage)
-  saved.removed = []
   saved.settlements = still_settled(saved.settlements, before, saved.recipe)
-  partner.save_recipe(edit db, id, saved)
+  partner.save_with_lineage(edit db, id, saved, lineage)
   saved.recipe
 }
 

@@ -141,7 +141,7 @@ fn partners_trace(before: State, after: State, user_id: Str) -> Bool {
     before.is_partner(book_id, user_id) and (now is none or now?.owner == book_id)
   })
 
-  old_ones = after.lineages.all_changes(before.lineages, ((book_id, _), _, now) => {
+  old_ones = after.old_lineages.all_changes(before.old_lineages, ((book_id, _), _, now) => {
     before.is_partner(book_id, user_id) and now is none
   })
 

@@ -64,8 +64,10 @@ pub data SavedRecipe {
   recipe: Recipe,
   settlements: Map<Int, Settlement> = Map(),  // by line id
   is_put_away: Bool = false,
-  removed: List<Line> = [],  // An earlier version wrote this, for its OldLineage.
+  old_removed_lines: List<Line> = [],  // An earlier version wrote this, for its OldLineage.
 }
+
+pub SavedRecipe is store.Row { old_removed_lines as "removed" }
 
 // `cooked` is a whole copy of the recipe, with the amounts that went into the pot in place of its
 // own. So nothing that's later done to the recipe, or to what it serves, can show in a meal.
@@ -123,13 +125,13 @@ pub type State {
   pub last_names: store.Table<(Text, Text, Int), Private<LineName>> = store.Table(),
 
   // By book and recipe. Only an earlier version wrote these.
-  pub lineages: store.Table<(Text, Text), Private<OldLineage>> = store.Table(),
+  pub old_lineages: store.Table<(Text, Text), Private<OldLineage>> = store.Table(),
 
   // By book, meal and the person who gave them.
   pub verdicts: store.Table<(Text, Text, Text), Private<Verdicts>> = store.Table(),
 }
 
-pub State is store.Tables
+pub State is store.Tables { old_lineages as "lineages" }
 
 pub const database = saved_state.Database<State>.new()
 
@@ -175,7 +177,7 @@ pub State is saved_state.Stored {
       meals: _,
       origins: _,
       last_names: _,
-      lineages: _,
+      old_lineages: _,
       verdicts: _,
     } = after
 

@@ -22,7 +22,7 @@ fn sample_state() -> State {
   for id in ["monday", "friday"] { db.meals.insert(("ours", id), meal_in("ours", "")) }
   db.recipes.insert(("ours", "soup"), Private("ours", soup()))
   db.origins.insert(("ours", "soup", 1), Private("ours", 7))
-  db.lineages.insert(("ours", "soup"), Private("ours", OldLineage {}))
+  db.old_lineages.insert(("ours", "soup"), Private("ours", OldLineage {}))
   db.meals.insert(("ours", "sunday"), soup_meal(soup().recipe))
   db.verdicts.insert(bos_verdict, saying(:right))
   db
@@ -196,10 +196,10 @@ test "only a partner changes a lineage" {
   expect is_allowed(user_id, db => db.origins.put(key, Private(owner, 8))) == is_right
   expect is_allowed(user_id, db => db.last_names.put(key, Private(owner, "Salt"))) == is_right
   expect is_allowed(user_id, db => db.origins.remove(key)) == (user_id == "ann")
-  expect is_allowed(user_id, db => db.lineages.remove(("ours", "soup"))) == (user_id == "ann")
+  expect is_allowed(user_id, db => db.old_lineages.remove(("ours", "soup"))) == (user_id == "ann")
   expect not is_allowed(
     user_id,
-    db => db.lineages.put(("ours", "chili"), Private(owner, OldLineage {})),
+    db => db.old_lineages.put(("ours", "chili"), Private(owner, OldLineage {})),
   )
 }
 

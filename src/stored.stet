@@ -13,9 +13,12 @@ pub spec fn State.stored_recipe(self, book_id: Str, id: Str) -> SavedRecipe? {
 
 // Whether this is the lineage that the store has for the recipe.
 pub spec fn State.has_lineage(self, book_id: Str, recipe_id: Str, lineage: Lineage) -> Bool {
-  if inside(@lineages.row((book_id, recipe_id))) is some(earlier) {
+  if inside(@old_lineages.row((book_id, recipe_id))) is some(earlier) {
     saved = @stored_recipe(book_id, recipe_id) else return false
-    if earlier.converted(saved.recipe, saved.removed) returns it { return identical(lineage, it) }
+    if earlier.converted(saved.recipe, saved.old_removed_lines) returns it {
+      return identical(lineage, it)
+    }
+
     return false
   }
 
